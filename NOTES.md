@@ -1,0 +1,13 @@
+# Notes
+
+## Open questions
+- **Not-a-number patterns and Stet's floats.** SPEC.md wants every NaN pattern back, but an F64 or an F32 in Stet has only one NaN: the language drops the sign and the payload. So the package also takes grids as bit patterns (u64 or u32), and that's how a caller keeps NaN patterns. Reading such a NaN as a float is refused, since it would change.
+
+## Rules that must always hold
+1. Every value comes back with the bits it went in with, even a negative zero, an infinity or a NaN pattern.
+2. A simulation that is stopped and restored finishes identical to one left running.
+3. A checkpoint that is cut short or fails its checksum is refused, and I'm never handed a value from the damaged part.
+4. A checkpoint that I saved on one machine restores on any other, and with any later version of the package.
+5. No file, however mangled, crashes the program that reads it.
+6. Twenty million values pack or unpack in a few seconds, in about two planes of working memory.
+7. A smooth field shrinks, and pure noise grows only slightly.

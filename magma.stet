@@ -1,0 +1,3 @@
+// Lossless checkpoints of three-dimensional floating-point grids.
+
+pub module
