@@ -1,0 +1,74 @@
+fn encoded(symbols: [Symbol]) -> List<u8> {
+  var out = List<u8>()
+  encode(symbols, edit out)
+  out
+}
+
+fn decoded(input: [u8], count: Size) -> List<Symbol>? {
+  var symbols = List<Symbol>.filled(count, 0)
+  rest = try decode(input, edit symbols)
+  expect rest.is_empty()
+  symbols
+}
+
+fn table_of(start: [u8]) -> List<u8> {
+  concat([start, List.filled(table_size - start.size, u8(0))])
+}
+
+test "the format, worked by hand" {
+  // The symbol 2 has the code 0, and the symbols 0 and 3 have 10 and 11.
+  expect encoded([2, 0, 2, 3, 2, 2, 2]) == table_of([0x02, 0x21]) + [0b00_11_0_01_0, 0]
+}
+
+test "decoding undoes encoding" (symbols: List<Symbol>) {
+  bytes = encoded(symbols)
+  expect decoded(bytes, symbols.size) == symbols
+  expect bytes.size <= max_encoded_size(symbols.size)
+}
+
+test "any symbol can be the only one, or one of them all" {
+  symbol = u8(each(0..symbol_count))
+  alone = List<Symbol>.filled(9, symbol)
+  expect decoded(encoded(alone), 9) == alone
+  all = alone + List<Symbol>.filled_by(symbol_count, i => u8(i))
+  expect decoded(encoded(all), all.size) == all
+}
+
+test "counts that double would make long codes, which are held to the limit" {
+  var symbols = List<Symbol>()
+  for symbol in 0..15 { symbols.grow_by(1 << symbol, u8(symbol)) }
+  expect best_sizes(count_each(symbols)).max() == max_code_size
+  expect decoded(encoded(symbols), symbols.size) == symbols
+}
+
+// Huffman's own algorithm: each merge of the two lightest adds a bit to all of their symbols.
+fn plain_total_bits(counts: [Int]) -> Int {
+  var weights = counts.filter(count => count > 0), total = 0
+  while weights.size > 1 {
+    weights.sort()
+    merged = weights.remove(0) + weights.remove(0)
+    weights.push(merged)
+    total += merged
+  }
+
+  total
+}
+
+// Twelve symbols can't need a code that's over the limit.
+test "the code is as short as Huffman's" (weights: [u8; 12]) {
+  var counts = [0; symbol_count]
+  for i, weight in weights { counts[i * 5] = Int(weight) + 1 }
+  var total = 0
+  for symbol, size in best_sizes(counts) { total += counts[symbol] * size }
+  expect total == plain_total_bits(counts)
+}
+
+test "a table that isn't a complete code is refused" {
+  expect decoded(table_of([0x11]) + [0], 1) == [0]
+  expect decoded(table_of(each([], [0x01], [0x21], [0x11, 0x01], [0x11, 0x0c])) + [0], 1) is none
+}
+
+test "input that runs out is refused" {
+  bytes = encoded([2, 0, 2, 3, 2, 2, 2])
+  for size in 0..bytes.size { expect decoded(bytes[..size], 7) is none }
+}
