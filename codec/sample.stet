@@ -1,0 +1,61 @@
+// The types that a grid's values can have.
+
+// Single and double are IEEE 754's 32-bit and 64-bit floats.
+pub table Precision | bits: u8 {
+  single            | 32
+  double            | 64
+}
+
+// A float, or the bit pattern of one. Stet's F64 and F32 have only one NaN each, so a grid whose
+// NaNs have signs or payloads has to be held as u64s or u32s.
+//
+// The codec works on 64-bit words. A single's bits go in the top half, where they wrap as they
+// would by themselves, and a block doesn't store the zeros below them.
+pub trait Sample: Plain {
+  const precision: Precision
+  to_word(self) -> u64
+  from_word(word: u64) -> Self
+}
+
+F64 is Sample {
+  precision = :double
+  fn to_word(self) -> u64 { @bits() }
+  fn from_word(word: u64) -> F64 { F64.from_bits(word) }
+}
+
+u64 is Sample {
+  precision = :double
+  fn to_word(self) -> u64 { self }
+  fn from_word(word: u64) -> u64 { word }
+}
+
+F32 is Sample {
+  precision = :single
+  fn to_word(self) -> u64 { u64(@bits()) << 32 }
+  fn from_word(word: u64) -> F32 { F32.from_bits(u32(word >> 32)) }
+}
+
+u32 is Sample {
+  precision = :single
+  fn to_word(self) -> u64 { u64(self) << 32 }
+  fn from_word(word: u64) -> u32 { u32(word >> 32) }
+}
+
+pub simd fn to_words<T: Sample>(values: [T], edit words: [u64]) {
+  require words.size == values.size
+
+  for i in 0..values.size { words[i] = values[i].to_word() }
+}
+
+// Returns false if any of the values couldn't hold exactly the bits of its word.
+pub simd fn from_words<T: Sample>(words: [u64], edit values: [T]) -> Bool {
+  require words.size == values.size
+
+  var changed_bits = u64(0)
+  for i in 0..words.size {
+    values[i] = T.from_word(words[i])
+    changed_bits |= values[i].to_word() ^ words[i]
+  }
+
+  changed_bits == 0
+}
