@@ -1,12 +1,17 @@
-// The reasons why a checkpoint can't be restored.
+// The reasons why a checkpoint can't be written or restored.
 
-// An offset is where the frame at fault begins.
+import ./sample { Precision }
+
+// The checkpoint can't be restored as asked. An offset is where the frame at fault begins.
 pub type Refusal =
   | not_a_checkpoint
   | unknown_version(u8)
   | cut_short
   | bad_checksum(Size)
+  | malformed(Size)
   | trailing_bytes(Size)
+  | wrong_precision(Precision)
+  | nan_would_change
 
 Refusal is Shown {
   fn text(self) -> LogLine {
@@ -15,7 +20,24 @@ Refusal is Shown {
       :unknown_version(version) => "the checkpoint's format is version {version}, which is unknown"
       :cut_short => "the checkpoint is cut short"
       :bad_checksum(offset) => "the checkpoint fails its checksum in the frame at byte {offset}"
+      :malformed(offset) => "the frame at byte {offset} passes its checksum, but makes no sense"
       :trailing_bytes(offset) => "there's more data after the checkpoint ends, at byte {offset}"
+      :wrong_precision(found) => "the checkpoint holds {found.bits}-bit values, so read it as those"
+      :nan_would_change => "the checkpoint has a NaN that a float can't hold, so read its bits"
+    }
+  }
+}
+
+// The caller's calls don't fit the checkpoint's header.
+pub type Misuse = repeated_name(Text) | too_many_values | too_few_values | earlier_call_failed
+
+Misuse is Shown {
+  fn text(self) -> LogLine {
+    match self {
+      :repeated_name(name) => "two grids are named {name}"
+      :too_many_values => "there are more values than the checkpoint's grids have room for"
+      :too_few_values => "there are too few values to fill the checkpoint's grids"
+      :earlier_call_failed => "an earlier call failed, so the checkpoint can't go on"
     }
   }
 }

@@ -1,9 +1,10 @@
 // The types that a grid's values can have.
 
-// Single and double are IEEE 754's 32-bit and 64-bit floats.
-pub table Precision | bits: u8 {
-  single            | 32
-  double            | 64
+// Single and double are IEEE 754's 32-bit and 64-bit floats. `spare_bits` is how many bits of a
+// 64-bit word they leave unused.
+pub table Precision | bits: u8 | spare_bits: u8 {
+  single            | 32       | 32
+  double            | 64       | 0
 }
 
 // A float, or the bit pattern of one. Stet's F64 and F32 have only one NaN each, so a grid whose
