@@ -6,6 +6,9 @@
 
 pub module
 
+import streams
+import system
+import ./codec/block
 import ./codec/header
 import ./codec/reader { Reader }
 import ./codec/refusal
@@ -20,6 +23,100 @@ pub trait Sample = sample.Sample
 pub type Precision = sample.Precision
 pub type Refusal = refusal.Refusal
 pub type Misuse = refusal.Misuse
+
+// A grid to save. It borrows its values, which are in sweep order: x varies fastest, then y, then
+// z.
+pub data Grid<T: Sample> { name: Str, shape: Shape, values: [T] }
+
+// A checkpoint that has been read to its end, and found whole.
+pub type Checkpoint<T: Sample> { pub readonly header: Header, values: Map<Text, List<T>> }
+
+// Moves a grid's values out of the checkpoint, so each grid can be taken once. The shape is the one
+// that the caller expects, since the right number of values in the wrong shape would go unnoticed.
+pub fn Checkpoint.take_grid(edit self, name: Str, expected: Shape) -> List<T> fails Refusal {
+  if @header.grids.first_where(grid => grid.name == name) is some(grid) and grid.shape != expected {
+    fail Refusal.wrong_shape(name, grid.shape)
+  }
+
+  @values.swap_remove(name) else fail Refusal.no_such_grid(name)
+}
+
+// Writes a checkpoint of the grids. `state` is whatever else the simulation needs in order to
+// resume, such as its step. If this fails, discard the bytes that it has sent.
+//
+//     io.save_with(path, add => magma.write(grids, state, add))
+pub fn write<T: Sample, E>(grids: [Grid<T>], state: [u8], add: fn([u8]) fails E) fails E | Misuse {
+  if grids.first_where(grid => grid.values.size != grid.shape.size()) is some(grid) {
+    fail Misuse.wrong_size(grid.name)
+  }
+
+  contents = Header {
+    grids: grids.map(grid => GridInfo { name: grid.name, shape: grid.shape }),
+    state,
+  }
+
+  write_with<T, E>(contents, add, put => for grid in grids { put(grid.values) })
+}
+
+// Reads a whole checkpoint, or refuses it. Constant grids shrink some 5,000 times, so for a file
+// that you don't trust, set `max_values` to the most that all its grids together may have.
+//
+//     var file = io.reader(path)
+//     var checkpoint = magma.read<F64>(() => file.next())
+pub fn read<T: Sample, E>(
+  source: fn() -> List<u8>? fails E,
+  max_values: Size = system.default_decode_limit,
+) -> Checkpoint<T> fails E | Refusal {
+  var (reader, contents) = Reader<T>.start(source)
+  var allowed = max_values
+  for grid in contents.grids {
+    allowed = Size.of(allowed - grid.shape.size()) else fail Refusal.too_large(max_values)
+  }
+
+  var values = Map<Text, List<T>>()
+  {
+    for grid in contents.grids {
+      values[grid.name] = read_grid(edit reader, grid.shape, source)
+    }
+
+    reader.finish(source)
+  } catch Misuse(_) {
+    panic("it reads just the header's values, and stops at a failure")
+  }
+
+  Checkpoint { header: contents, values }
+}
+
+// The list grows as blocks arrive, so that a header can't claim memory by itself.
+fn read_grid<T: Sample, E>(
+  edit reader: Reader<T>,
+  dimensions: Shape,
+  source: fn() -> List<u8>? fails E,
+) -> List<T> fails E | Refusal | Misuse {
+  var values = List<T>()
+  for start in 0..dimensions.size() by block.max_misses {
+    values.grow_to(min(start + block.max_misses, dimensions.size()), T.from_word(0))
+    reader.get(edit values[start..], source)
+  }
+
+  values
+}
+
+// Like `write`, but returns the checkpoint's bytes.
+pub fn pack<T: Sample>(grids: [Grid<T>], state: [u8] = []) -> List<u8> fails Misuse {
+  var out = List<u8>()
+  write(grids, state, bytes => out.extend(bytes))
+  out
+}
+
+// Like `read`, for a checkpoint that's in memory.
+pub fn unpack<T: Sample>(
+  bytes: [u8],
+  max_values: Size = system.default_decode_limit,
+) -> Checkpoint<T> fails Refusal {
+  var at: Size = 0
+  read<T>(() => streams.next_from(bytes, edit at), max_values)
+}
 
 // Writes a checkpoint whose values are made as it goes. `produce` has to pass all the values of the
 // header's grids, in order and in portions of any size, to the function that it's given.

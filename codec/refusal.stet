@@ -1,6 +1,7 @@
 // The reasons why a checkpoint can't be written or restored.
 
 import ./sample { Precision }
+import ./shape { Shape }
 
 // The checkpoint can't be restored as asked. An offset is where the frame at fault begins.
 pub type Refusal =
@@ -12,6 +13,9 @@ pub type Refusal =
   | trailing_bytes(Size)
   | wrong_precision(Precision)
   | nan_would_change
+  | too_large(Size)
+  | no_such_grid(Text)
+  | wrong_shape(Text, Shape)
 
 Refusal is Shown {
   fn text(self) -> LogLine {
@@ -24,17 +28,26 @@ Refusal is Shown {
       :trailing_bytes(offset) => "there's more data after the checkpoint ends, at byte {offset}"
       :wrong_precision(found) => "the checkpoint holds {found.bits}-bit values, so read it as those"
       :nan_would_change => "the checkpoint has a NaN that a float can't hold, so read its bits"
+      :too_large(limit) => "the checkpoint has more values than max_values, which is {limit}"
+      :no_such_grid(name) => "the checkpoint has no grid named {name}"
+      :wrong_shape(name, found) => "the checkpoint's grid {name} has another shape, {found}"
     }
   }
 }
 
 // The caller's calls don't fit the checkpoint's header.
-pub type Misuse = repeated_name(Text) | too_many_values | too_few_values | earlier_call_failed
+pub type Misuse =
+  | repeated_name(Text)
+  | wrong_size(Text)
+  | too_many_values
+  | too_few_values
+  | earlier_call_failed
 
 Misuse is Shown {
   fn text(self) -> LogLine {
     match self {
       :repeated_name(name) => "two grids are named {name}"
+      :wrong_size(name) => "the grid {name} doesn't have as many values as its shape says"
       :too_many_values => "there are more values than the checkpoint's grids have room for"
       :too_few_values => "there are too few values to fill the checkpoint's grids"
       :earlier_call_failed => "an earlier call failed, so the checkpoint can't go on"
