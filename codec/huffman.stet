@@ -1,8 +1,12 @@
 // Huffman coding for the lengths of misses, which are the symbols 0 to 64.
 //
-// The symbols are written as a table and then their codes. The table has four bits for each symbol,
-// which are the size of its code, or 0 if it has none. The codes are canonical, as DEFLATE's are,
-// and are packed as it packs them. Both parts are padded with zeros to a whole byte.
+//   33 bytes  four bits for each symbol, which are the size of its code, or 0 if it has none
+//   12 bytes  the bit positions at which the second, third and fourth lanes begin, as 32-bit numbers
+//   the rest  the codes, padded with zeros to a whole byte
+//
+// The codes are canonical, as DEFLATE's are, and are packed as it packs them. A code can't be read
+// until the one before it has been, so the decoder works on four stretches of them at once, called
+// lanes. The first three have five codes for each full twenty, and the last has the rest.
 
 import cursor/low_bits
 
@@ -15,24 +19,41 @@ const table_size = (symbol_count + 1) / 2
 const max_code_size = 11
 const codes_per_word = 5
 
+const lanes = 4
+const head_size = table_size + 4 * (lanes - 1)
+
+// The positions of the lanes have to fit in 32 bits.
+const max_symbols = 1 << 28
+
 type CodeSize = u8 where it <= max_code_size
 type CodeSizes = [CodeSize; symbol_count]
 
 // The most bytes that `encode` adds for this many symbols.
-pub fn max_encoded_size(count: Size) -> Int { table_size + (count * max_code_size).ceil_div(8) }
+pub fn max_encoded_size(count: Size) -> Int { head_size + (count * max_code_size).ceil_div(8) }
 
 // Adds the symbols to `out`, in the best code for them.
 pub simd fn encode(symbols: [Symbol], edit out: List<u8>) {
+  require symbols.size <= max_symbols
+
   sizes = best_sizes(count_each(symbols))
   codes = canonical_codes(sizes)
-  for pair in sizes.chunks(2) {
-    out.push(pair[0] | if pair.size == 2 { pair[1] << 4 } else { 0 })
-  }
-
-  var at = out.size, word = u64(0), pending = 0
+  start = out.size
   out.grow_by(max_encoded_size(symbols.size) + 8, 0)
-  for group in symbols.chunks(codes_per_word) {
-    for symbol in group {
+  for symbol, size in sizes { out[start + symbol / 2] |= size << (symbol % 2 * 4) }
+
+  var at = start + head_size, word = u64(0), pending = 0
+  length = lane_length(symbols.size)
+  for first in 0..=symbols.size by codes_per_word {
+    for lane in 1..lanes {
+      if first == lane * length {
+        out.store_le32(
+          start + table_size + 4 * (lane - 1),
+          u32(8 * (at - start - head_size) + pending),
+        )
+      }
+    }
+
+    for symbol in symbols[first..].first_items(codes_per_word) {
       low_bits.add_bits(edit word, edit pending, codes[symbol], sizes[symbol])
     }
 
@@ -43,27 +64,62 @@ pub simd fn encode(symbols: [Symbol], edit out: List<u8>) {
 }
 
 // Fills `symbols` from the start of `input`, and returns the rest of it. Returns none if the table
-// isn't a complete code, or the input runs out.
+// isn't a complete code, a lane doesn't end where the next begins, or the input runs out.
 pub simd fn decode(input: [u8], edit symbols: [Symbol]) -> [u8]? {
+  require symbols.size <= max_symbols
+
+  if input.size < head_size { return none }
   lookup = try lookup_table(try read_sizes(input))
-  packed = input[table_size..]
-  var position = 0
-  for start in 0..symbols.size by codes_per_word {
-    var word = low_bits.peek_at(packed, position)
-    for i in start..min(start + codes_per_word, symbols.size) {
-      entry = lookup[Int(word & ((1 << max_code_size) - 1))]
-      symbols[i] = entry.symbol
-      word >>= entry.size
-      position += entry.size
+  packed = input[head_size..]
+  var starts = [0; lanes]
+  for lane in 1..lanes { starts[lane] = input.load_le32(table_size + 4 * (lane - 1)) }
+
+  var positions = copy starts
+  length = lane_length(symbols.size)
+  for first in 0..length by codes_per_word {
+    for lane in 0..lanes {
+      at = lane * length + first
+      read_codes(lookup, packed, edit positions[lane], edit symbols[at..at + codes_per_word])
     }
+  }
+
+  if positions[..lanes - 1] != starts[1..] { return none }
+  var position = positions[lanes - 1]
+  for at in lanes * length..symbols.size {
+    read_codes(lookup, packed, edit position, edit symbols[at..at + 1])
   }
 
   packed.slice(position.ceil_div(8), packed.size)
 }
 
+// How many codes each of the first three lanes has.
+fn lane_length(count: Size) -> Size { count / (lanes * codes_per_word) * codes_per_word }
+
+inline fn read_codes(lookup: Lookup, packed: [u8], edit position: Int, edit symbols: [Symbol]) {
+  require symbols.size <= codes_per_word
+
+  var word = low_bits.peek_at(packed, position)
+  for edit symbol in symbols {
+    entry = lookup[Int(word & ((1 << max_code_size) - 1))]
+    symbol = entry.symbol
+    word >>= entry.size
+    position += entry.size
+  }
+}
+
+// Neighbors are often equal, so each lane has its own counters, which needn't wait for the others.
 fn count_each(symbols: [Symbol]) -> [Int; symbol_count] {
+  var partial = [[0; symbol_count]; lanes]
+  for group in 0..symbols.size / lanes {
+    for lane in 0..lanes { partial[lane][symbols[group * lanes + lane]] += 1 }
+  }
+
   var counts = [0; symbol_count]
-  for symbol in symbols { counts[symbol] += 1 }
+  for symbol in symbols.last_items(symbols.size % lanes) { counts[symbol] += 1 }
+  for lane in 0..lanes {
+    for symbol in 0..symbol_count { counts[symbol] += partial[lane][symbol] }
+  }
+
   counts
 }
 
@@ -138,9 +194,10 @@ fn read_sizes(input: [u8]) -> CodeSizes? {
 }
 
 data Entry { size: CodeSize, symbol: Symbol }
+type Lookup = [Entry; 1 << max_code_size]
 
 // Gives the code that each pattern of bits starts with. Returns none unless there's exactly one.
-fn lookup_table(sizes: CodeSizes) -> [Entry; 1 << max_code_size]? {
+fn lookup_table(sizes: CodeSizes) -> Lookup? {
   covered = sizes.sum(size => if size == 0 { 0 } else { 1 << (max_code_size - size) })
   if covered != 1 << max_code_size { return none }
 

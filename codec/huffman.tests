@@ -11,19 +11,36 @@ fn decoded(input: [u8], count: Size) -> List<Symbol>? {
   symbols
 }
 
-fn table_of(start: [u8]) -> List<u8> {
-  concat([start, List.filled(table_size - start.size, u8(0))])
-}
+// A table that begins with these bytes, and then lanes that are all empty.
+fn head_of(start: [u8]) -> List<u8> { concat([start, List.filled(head_size - start.size, u8(0))]) }
 
 test "the format, worked by hand" {
   // The symbol 2 has the code 0, and the symbols 0 and 3 have 10 and 11.
-  expect encoded([2, 0, 2, 3, 2, 2, 2]) == table_of([0x02, 0x21]) + [0b00_11_0_01_0, 0]
+  expect encoded([2, 0, 2, 3, 2, 2, 2]) == head_of([0x02, 0x21]) + [0b00_11_0_01_0, 0]
 }
 
 test "decoding undoes encoding" (symbols: List<Symbol>) {
   bytes = encoded(symbols)
   expect decoded(bytes, symbols.size) == symbols
   expect bytes.size <= max_encoded_size(symbols.size)
+}
+
+test "the lanes, worked by hand" {
+  // The symbol 0 has the code 0, and 1 and 2 have 10 and 11. The last lane has the two extra codes.
+  symbols: List<Symbol> = [0, 0, 0, 0, 0, 1, 1, 1, 1, 2, 0, 0, 0, 0, 2, 0, 0, 0, 0, 0, 0, 1]
+  var bytes = encoded(symbols)
+  expect bytes[table_size..head_size] == [5, 0, 0, 0, 15, 0, 0, 0, 21, 0, 0, 0]
+  expect bytes[head_size..] == [0b101_00000, 0b0_11_01_01_0, 0b000_11_000, 0b01_000]
+  expect decoded(bytes, symbols.size) == symbols
+
+  bytes[each(table_size..head_size)] ^= 1
+  expect decoded(bytes, symbols.size) is none
+}
+
+test "every count comes back, wherever its lanes end" {
+  symbols = List<Symbol>.filled_by(each(0..=61), i => u8(i * i % 11))
+  expect decoded(encoded(symbols), symbols.size) == symbols
+  for symbol, count in count_each(symbols) { expect count == symbols.count(s => s == symbol) }
 }
 
 test "any symbol can be the only one, or one of them all" {
@@ -64,8 +81,8 @@ test "the code is as short as Huffman's" (weights: [u8; 12]) {
 }
 
 test "a table that isn't a complete code is refused" {
-  expect decoded(table_of([0x11]) + [0], 1) == [0]
-  expect decoded(table_of(each([], [0x01], [0x21], [0x11, 0x01], [0x11, 0x0c])) + [0], 1) is none
+  expect decoded(head_of([0x11]) + [0], 1) == [0]
+  expect decoded(head_of(each([], [0x01], [0x21], [0x11, 0x01], [0x11, 0x0c])) + [0], 1) is none
 }
 
 test "input that runs out is refused" {
