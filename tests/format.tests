@@ -1,0 +1,132 @@
+// Checkpoints that this build didn't write: old ones, and ones that were made to do harm.
+
+import crc
+import leb128
+import magma { Grid, Refusal, Shape, pack, read_with, unpack }
+import streams
+
+// Never regenerate these. If a change to the format breaks them, it needs a new version number, and
+// a reader for the old one.
+const doubles_v1: [u8] = embed "golden/doubles-v1.magma"
+const singles_v1: [u8] = embed "golden/singles-v1.magma"
+
+const two_blocks = Shape { nx: 30, ny: 28, nz: 20 }
+const small = Shape { nx: 4, ny: 3, nz: 4 }
+
+fn bowl() -> List<u64> {
+  List.filled_by(
+    two_blocks.size(),
+    i => F64(900 + (i % 30) * (i / 30 % 28) * (i / 840) / 64).bits(),
+  )
+}
+
+fn odd_patterns() -> List<u64> {
+  List.filled_by(
+    small.size(),
+    i => (u64(i) *% 0x9e37_79b9_7f4a_7c15) | ((u64(i % 2) * 0x7ff) << 52),
+  )
+}
+
+fn odd_singles() -> List<u32> { odd_patterns().map(n => u32(n >> 32)) }
+
+test "checkpoints from version 1 still restore" {
+  var doubles = unpack<u64>(doubles_v1), singles = unpack<u32>(singles_v1)
+  expect doubles.header.state == "step 7".bytes
+  expect doubles.take_grid("bowl", two_blocks) == bowl()
+  expect doubles.take_grid("odd", small) == odd_patterns()
+  expect singles.take_grid("odd", small) == odd_singles()
+}
+
+test "the same grids give the same bytes on every machine" {
+  (smooth, odd, singles) = (bowl(), odd_patterns(), odd_singles())
+  grids = [
+    Grid { name: "bowl", shape: two_blocks, values: smooth },
+    Grid { name: "odd", shape: small, values: odd },
+  ]
+  expect pack(grids, "step 7") == doubles_v1
+  expect pack([Grid { name: "odd", shape: small, values: singles }]) == singles_v1
+}
+
+// Frames any payloads with good checksums, so that they reach the code behind those.
+fn forged(payloads: [List<u8>]) -> List<u8> {
+  var out = concat(["MAGMACP", [1]]), checksum = u64(0)
+  for payload in payloads {
+    for part in [copy u64(payload.size).le_bytes()[..], payload] {
+      checksum = crc.crc64(checksum, part)
+      out.extend(part)
+      out.extend(checksum.le_bytes())
+    }
+  }
+
+  out
+}
+
+fn payloads_of(bytes: [u8]) -> List<List<u8>> {
+  var payloads = List<List<u8>>(), at = 8
+  while at < bytes.size {
+    size = Int(bytes.load_le64(at))
+    payloads.push(copy bytes[at + 16..at + 16 + size])
+    at += size + 24
+  }
+
+  payloads
+}
+
+// Whatever the bytes, they give grids of the sizes in their header, or a refusal that's about their
+// meaning. A forged header can also promise more blocks than there are, or fewer.
+fn check_forgery(payloads: [List<u8>]) {
+  var checkpoint = unpack<u32>(forged(payloads)) catch refusal {
+    expect refusal is :malformed(_) | :wrong_precision(_) | :cut_short | :trailing_bytes(_)
+    return
+  }
+
+  for grid in copy checkpoint.header.grids {
+    expect checkpoint.take_grid(grid.name, grid.shape).size == grid.shape.size()
+  }
+}
+
+test "no flipped bit behind a good checksum can crash the reader" {
+  var payloads = payloads_of(singles_v1)
+  expect forged(payloads) == singles_v1
+  for frame in 0..payloads.size {
+    for bit in 0..8 * payloads[frame].size {
+      payloads[frame][bit / 8] ^= u8(1) << (bit % 8)
+      check_forgery(payloads)
+      payloads[frame][bit / 8] ^= u8(1) << (bit % 8)
+    }
+  }
+}
+
+test "nor can other edits" (edits: List<(Bool, u16, u8)>) {
+  var payloads = payloads_of(singles_v1)
+  for (is_header, at, byte) in edits {
+    edit payload = payloads[if is_header { 0 } else { 1 }]
+    payload[Int(at) % payload.size] = byte
+    check_forgery(payloads)
+  }
+}
+
+test "a frame that makes no sense is refused, with its offset" {
+  expect unpack<u32>(forged([[7]])) fails :malformed(8)
+  expect unpack<u32>(forged([[32, 0, 1, 'T', 1, 1, 1], [99]])) fails :malformed(39)
+
+  // This block is fine for a double, but has bits that a single doesn't.
+  var payloads =
+    payloads_of(pack([Grid { name: "T", shape: Shape { nx: 1, ny: 1, nz: 1 }, values: [u64(1)] }]))
+  payloads[0][0] = 32
+  expect unpack<u32>(forged(payloads)) fails :malformed(39)
+}
+
+test "a header that promises a vast grid doesn't get the memory for it" {
+  var header: List<u8> = [64, 0, 1, 'T']
+  for side in [1 << 26, 1 << 26, 4] { leb128.put(edit header, u64(side)) }
+  bytes = forged([header, [64]])
+  expect unpack<F64>(bytes) fails :cut_short
+
+  var at: Size = 0, values = [1.0; 3]
+  expect read_with<F64>(
+    () => streams.next_from(bytes, edit at),
+    (_, get) => get(edit values),
+  ) fails Refusal.cut_short
+  expect values == [0.0; 3]
+}
