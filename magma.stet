@@ -6,6 +6,9 @@
 
 pub module
 
+// No index, shift or sum in the package may fail, whatever bytes it's given.
+must only panic explicitly
+
 import streams
 import system
 import ./codec/block

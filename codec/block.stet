@@ -71,6 +71,8 @@ pub simd fn decode(input: [u8], min_shift: Shift, edit misses: [u64]) -> Bool {
 }
 
 inline fn to_code(miss: u64, shift: Shift) -> u64 {
+  claim if ((miss >> shift) <<% shift) == miss { from_code(result, shift) == miss } by bits
+
   signed = Int.wrap(miss) >> shift
   (u64.wrap(signed) <<% 1) ^ u64.wrap(signed >> 63)
 }

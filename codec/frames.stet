@@ -65,12 +65,14 @@ pub fn Reader.offset(self) -> Size { @input.position() }
 pub fn Reader.next<E>(edit self, source: fn() -> List<u8>? fails E) -> edit [u8] fails E | Refusal {
   offset = @offset()
   _ = @input.fill(head_size, source)
-  stated_size = @take_checked(8, offset).load_le64(0)
+  @checksum = verify(@input.buffered(), 8, @checksum, offset)
+  stated_size = @input.read(head_size).load_le64(0)
 
   // No input is as long as a size that doesn't fit.
   size = Size.of(stated_size) else fail Refusal.cut_short
   _ = @input.fill(size + checksum_size, source)
-  @take_checked(size, offset)
+  @checksum = verify(@input.buffered(), size, @checksum, offset)
+  @input.read(size + checksum_size)[..size]
 }
 
 // Fails unless the input ends here.
@@ -78,13 +80,14 @@ pub fn Reader.finish<E>(edit self, source: fn() -> List<u8>? fails E) fails E | 
   if @input.fill(1, source) > 0 { fail Refusal.trailing_bytes(@offset()) }
 }
 
-// Takes `size` buffered bytes and the checksum that follows them.
-fn Reader.take_checked(edit self, size: Size, frame_offset: Size) -> edit [u8] fails Refusal {
-  stored = @input.buffered().le64(size) else fail Refusal.cut_short
-  if crc.crc64(@checksum, @input.buffered()[..size]) != stored {
-    fail Refusal.bad_checksum(frame_offset)
-  }
+// Checks the first `size` bytes against the checksum that follows them, and returns that checksum.
+fn verify(bytes: [u8], size: Size, so_far: u64, frame_offset: Size) -> u64 fails Refusal {
+  claim succeeds
+    == (bytes.size >= size + checksum_size
+      and bytes.load_le64(size) == crc.crc64(so_far, bytes[..size]))
+  claim if succeeds { result == crc.crc64(so_far, bytes[..size]) }
 
-  @checksum = stored
-  @input.read(size + checksum_size)[..size]
+  stored = bytes.le64(size) else fail Refusal.cut_short
+  if crc.crc64(so_far, bytes[..size]) != stored { fail Refusal.bad_checksum(frame_offset) }
+  stored
 }

@@ -44,6 +44,8 @@ pub simd fn encode(symbols: [Symbol], edit out: List<u8>) {
   var at = start + head_size, word = u64(0), pending = 0
   length = lane_length(symbols.size)
   for first in 0..=symbols.size by codes_per_word {
+    invariant 8 * (at - start - head_size) + pending <= first * max_code_size
+
     for lane in 1..lanes {
       if first == lane * length {
         out.store_le32(
@@ -140,8 +142,16 @@ fn best_sizes(counts: [Int; symbol_count]) -> CodeSizes {
   // A symbol's code has a bit for each level in which it's chosen.
   var sizes: CodeSizes = [0; symbol_count], chosen = 2 * coded.size - 2
   for level in reverse levels {
+    if chosen > level.size {
+      panic("codes of the largest size have room for every symbol")
+    }
+
     chosen_symbols = level[..chosen].count(item => item.is_symbol)
-    for symbol in coded[..chosen_symbols] { sizes[symbol] += 1 }
+    if chosen_symbols > coded.size { panic("a level has each symbol once") }
+    for symbol in coded[..chosen_symbols] {
+      sizes[symbol] = CodeSize.of(sizes[symbol] + 1) else panic("there's a level for each size")
+    }
+
     chosen = 2 * (chosen - chosen_symbols)
   }
 
@@ -153,7 +163,8 @@ fn merge_with_packages(leaves: [Item], below: [Item]) -> List<Item> {
   var merged = List<Item>(), next: Size = 0
   merged.reserve(leaves.size + below.size / 2)
   for pair in 0..below.size / 2 {
-    weight = below[2 * pair].weight + below[2 * pair + 1].weight
+    weight = below[2 * pair].weight.checked_add(below[2 * pair + 1].weight)
+      else panic("a package counts each symbol at most once for each level")
     while next < leaves.size and leaves[next].weight <= weight {
       merged.push(leaves[next])
       next += 1
@@ -168,12 +179,12 @@ fn merge_with_packages(leaves: [Item], below: [Item]) -> List<Item> {
 
 // Shorter codes come first, and codes of one size are in the order of their symbols. Each is
 // returned with its first bit lowest.
-fn canonical_codes(sizes: CodeSizes) -> [u64; symbol_count] {
-  var codes = [u64(0); symbol_count], next = u64(0)
+fn canonical_codes(sizes: CodeSizes) -> [u16; symbol_count] {
+  var codes = [u16(0); symbol_count], next = u64(0)
   for size in 1..=max_code_size {
     for symbol in 0..symbol_count {
       if sizes[symbol] != size { continue }
-      codes[symbol] = next.reverse_bits() >> (64 - size)
+      codes[symbol] = u16(next.reverse_bits() >> (64 - size))
       next += 1
     }
 

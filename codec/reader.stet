@@ -54,6 +54,8 @@ pub fn Reader.finish<T: Sample, E>(edit self, source: fn() -> List<u8>? fails E)
 
 fn Reader.read_block<T: Sample, E>(edit self, source: fn() -> List<u8>? fails E)
     fails E | Refusal | Misuse {
+  claim if succeeds { @taken < @words.size }
+
   count = @sweep.next_block() else fail Misuse.too_many_values
   @taken = 0
   @words.truncate(count)

@@ -51,6 +51,7 @@ pub simd fn to_words<T: Sample>(values: [T], edit words: [u64]) {
 // Returns false if any of the values couldn't hold exactly the bits of its word.
 pub simd fn from_words<T: Sample>(words: [u64], edit values: [T]) -> Bool {
   require words.size == values.size
+  claim result == every i in 0..words.size { values[i].to_word() == words[i] }
 
   var changed_bits = u64(0)
   for i in 0..words.size {

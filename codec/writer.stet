@@ -50,6 +50,8 @@ pub fn Writer.finish(edit self) fails Misuse {
 }
 
 fn Writer.begin_block(edit self) fails Misuse {
+  claim if succeeds { @filled < @words.size }
+
   count = @sweep.next_block() else fail Misuse.too_many_values
   @filled = 0
   @words.truncate(count)
