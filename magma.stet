@@ -27,21 +27,21 @@ pub type Precision = sample.Precision
 pub type Refusal = refusal.Refusal
 pub type Misuse = refusal.Misuse
 
-// A grid to save. It borrows its values, which are in sweep order: x varies fastest, then y, then
-// z.
+// A grid to save. It borrows its values, in which x varies fastest and z slowest.
 pub data Grid<T: Sample> { name: Str, shape: Shape, values: [T] }
 
 // A checkpoint that has been read to its end, and found whole.
-pub type Checkpoint<T: Sample> { pub readonly header: Header, values: Map<Text, List<T>> }
+pub type Checkpoint<T: Sample> { pub readonly header: Header, grids: Map<Text, (Shape, List<T>)> }
 
 // Moves a grid's values out of the checkpoint, so each grid can be taken once. The shape is the one
 // that the caller expects, since the right number of values in the wrong shape would go unnoticed.
 pub fn Checkpoint.take_grid(edit self, name: Str, expected: Shape) -> List<T> fails Refusal {
-  if @header.grids.first_where(grid => grid.name == name) is some(grid) and grid.shape != expected {
-    fail Refusal.wrong_shape(name, grid.shape)
+  if @grids.get(name) is some((found, _)) and found != expected {
+    fail Refusal.wrong_shape(name, found)
   }
 
-  @values.swap_remove(name) else fail Refusal.no_such_grid(name)
+  (_, values) = @grids.swap_remove(name) else fail Refusal.no_such_grid(name)
+  values
 }
 
 // Writes a checkpoint of the grids. `state` is whatever else the simulation needs in order to
@@ -76,10 +76,10 @@ pub fn read<T: Sample, E>(
     allowed = Size.of(allowed - grid.shape.size()) else fail Refusal.too_large(max_values)
   }
 
-  var values = Map<Text, List<T>>()
+  var grids = Map<Text, (Shape, List<T>)>()
   {
     for grid in contents.grids {
-      values[grid.name] = read_grid(edit reader, grid.shape, source)
+      grids[grid.name] = (grid.shape, read_grid(edit reader, grid.shape, source))
     }
 
     reader.finish(source)
@@ -87,7 +87,7 @@ pub fn read<T: Sample, E>(
     panic("it reads just the header's values, and stops at a failure")
   }
 
-  Checkpoint { header: contents, values }
+  Checkpoint { header: contents, grids }
 }
 
 // The list grows as blocks arrive, so that a header can't claim memory by itself.
@@ -141,7 +141,7 @@ pub fn write_with<T: Sample, E>(
 // function that fills a slice of any size with the next values. It may stop early, and the rest of
 // the checkpoint is still checked for damage.
 //
-//     magma.read_with<F64>(source, (header, get) => for z in 0..shape.nz { get(edit plane); use(plane) })
+//     magma.read_with<F64>(source, (header, get) => get(edit temperature))
 //
 // Each value has passed a checksum by the time that it's handed over, but a later part can still be
 // refused. So don't resume from the values until this call has returned.

@@ -138,3 +138,11 @@ test "grids that contradict themselves aren't written at all" {
   expect write([grid, grid], [], bytes => sent += bytes.size) fails :repeated_name("T")
   expect sent == 0
 }
+
+test "a source's own failure reaches the caller, even if it's one of this package's" {
+  bytes = two_grids()
+  var chunks: List<List<u8>> = [copy bytes[..bytes.size - 9]]
+  expect read<F64>(
+    () => some(chunks.pop() else fail Misuse.too_few_values)
+  ) fails Misuse.too_few_values
+}

@@ -17,9 +17,6 @@ pub type Shift = Int where 0 <= it < 64
 
 const all_zero = 64
 
-// The most bytes that a block can take.
-pub const max_size = 1 + huffman.max_encoded_size(max_misses) + max_misses * 8
-
 // Adds the block to `out`. It uses `misses` as scratch space.
 pub simd fn encode(edit misses: [u64], edit out: List<u8>) {
   require misses.size <= max_misses

@@ -1,7 +1,7 @@
 // Huffman coding for the lengths of misses, which are the symbols 0 to 64.
 //
 //   33 bytes  four bits for each symbol, which are the size of its code, or 0 if it has none
-//   12 bytes  the bit positions at which the second, third and fourth lanes begin, as 32-bit numbers
+//   12 bytes  the bits at which the last three lanes begin, as little-endian 32-bit numbers
 //   the rest  the codes, padded with zeros to a whole byte
 //
 // The codes are canonical, as DEFLATE's are, and are packed as it packs them. A code can't be read
@@ -29,7 +29,7 @@ type CodeSize = u8 where it <= max_code_size
 type CodeSizes = [CodeSize; symbol_count]
 
 // The most bytes that `encode` adds for this many symbols.
-pub fn max_encoded_size(count: Size) -> Int { head_size + (count * max_code_size).ceil_div(8) }
+fn max_encoded_size(count: Size) -> Int { head_size + (count * max_code_size).ceil_div(8) }
 
 // Adds the symbols to `out`, in the best code for them.
 pub simd fn encode(symbols: [Symbol], edit out: List<u8>) {
