@@ -11,3 +11,14 @@
 5. No file, however mangled, crashes the program that reads it.
 6. Twenty million values pack or unpack in a few seconds, in about two planes of working memory.
 7. A smooth field shrinks, and pure noise grows only slightly.
+
+## Other rules
+- A checkpoint holds any number of grids, each with its own name and shape. They're all 32-bit or all 64-bit, and reading them at the other width is refused.
+- Floats and their bit patterns make the same checkpoint, so either can read what the other wrote.
+- Two grids can't share a name. A grid may be empty, and so may a checkpoint.
+- `take_grid` gives each grid once, and refuses if its shape isn't the one that the caller expects.
+- Bytes after the end of a checkpoint are refused.
+- `read_with` may hand over values from the sound part of a checkpoint before it meets the damage and fails. It checks to the end even if the caller stops reading early.
+- Once a call inside `write_with` or `read_with` has failed, the whole call fails, even if the caller catches that failure.
+- There's no limit on how much a checkpoint may unpack to, unless the caller passes `max_values`.
+- A block costs about 70 bytes, and each grid starts a new one, so a grid of a few values grows.
