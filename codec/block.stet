@@ -7,7 +7,8 @@
 // A miss is a signed number. Once it's shifted, the misses 0, -1, 1, -2, 2… have the codes 0, 1, 2,
 // 3, 4… The shift saves the bits that a grid never uses, as when it holds whole numbers or F32s.
 
-import cursor/low_bits
+import cpu/simd512
+import ./bits { FieldSize }
 import ./huffman { Symbol }
 
 // A larger block would spread its table over more misses, but follow the field's changes less well.
@@ -21,6 +22,7 @@ const all_zero = 64
 pub simd fn encode(edit misses: [u64], edit out: List<u8>) {
   require misses.size <= max_misses
 
+  simd512.enable()
   var used_bits = u64(0)
   for miss in misses { used_bits |= miss }
   shift = Shift.of(used_bits.trailing_zeros()) else {
@@ -32,12 +34,14 @@ pub simd fn encode(edit misses: [u64], edit out: List<u8>) {
   for i in 0..misses.size {
     code = to_code(misses[i], shift)
     lengths[i] = u8(code.bit_width())
-    misses[i] = code
+    misses[i] = code & shifted_down((1 << 63) - 1, u64(code.leading_zeros()))
   }
 
+  var sizes: [FieldSize; max_misses] = [0; max_misses]
+  for i in 0..misses.size { sizes[i] = stored_size(lengths[i]) }
   out.push(u8(shift))
   huffman.encode(lengths[..misses.size], edit out)
-  put_significant_bits(misses, lengths[..misses.size], edit out)
+  bits.pack(misses, sizes[..misses.size], edit out)
 }
 
 // Fills `misses` from a block. Returns false unless `input` is exactly a block of that many misses,
@@ -45,6 +49,7 @@ pub simd fn encode(edit misses: [u64], edit out: List<u8>) {
 pub simd fn decode(input: [u8], min_shift: Shift, edit misses: [u64]) -> Bool {
   require misses.size <= max_misses
 
+  simd512.enable()
   first = input.first() else return false
   if first == all_zero {
     misses.fill(0)
@@ -56,15 +61,14 @@ pub simd fn decode(input: [u8], min_shift: Shift, edit misses: [u64]) -> Bool {
 
   var lengths: [Symbol; max_misses] = [0; max_misses]
   packed = huffman.decode(input[1..], edit lengths[..misses.size]) else return false
-  var position = 0
+  var sizes: [FieldSize; max_misses] = [0; max_misses], zeros = [u8(0); max_misses]
   for i in 0..misses.size {
-    bits = low_bits.peek_at(packed, position) | (low_bits.peek_at(packed, position + 32) <<% 32)
-    form = forms[lengths[i]]
-    misses[i] = from_code((bits & form.mask) | form.leading_one, shift)
-    position += form.stored_bits
+    (sizes[i], zeros[i]) = (stored_size(lengths[i]), 64 - lengths[i])
   }
 
-  position.ceil_div(8) == packed.size
+  bits.unpack(packed, sizes[..misses.size], edit misses, (i, word) => {
+    from_code(shifted_down(word, zeros[i]), shift)
+  })
 }
 
 inline fn to_code(miss: u64, shift: Shift) -> u64 {
@@ -75,38 +79,12 @@ inline fn to_code(miss: u64, shift: Shift) -> u64 {
 }
 
 inline fn from_code(code: u64, shift: Shift) -> u64 {
-  ((code >> 1) ^ (u64(0) -% (code & 1))) <<% shift
+  (if code & 1 == 0 { code >> 1 } else { ~(code >> 1) }) <<% shift
 }
 
-// What a code of one length looks like. The mask covers the bits that are stored.
-data Form { leading_one: u64, mask: u64, stored_bits: Shift }
+// A code's leading 1 isn't stored.
+inline fn stored_size(length: Symbol) -> FieldSize { length.saturating_sub(1) }
 
-const forms = List.filled_by(65, length => form_of(u8(length)))
-
-fn form_of(length: Symbol) -> Form {
-  if length == 0 { return Form { leading_one: 0, mask: 0, stored_bits: 0 } }
-  leading_one = u64(1) << (length - 1)
-  Form { leading_one, mask: leading_one - 1, stored_bits: length - 1 }
-}
-
-// Whether a word fills up is as good as random, so this stores one each time and doesn't branch.
-inline fn put_significant_bits(codes: [u64], lengths: [Symbol], edit out: List<u8>) {
-  require codes.size == lengths.size
-
-  var at = out.size, word = u64(0), pending: Shift = 0
-  out.grow_by(codes.size * 8 + 8, 0)
-  for i in 0..codes.size {
-    form = forms[lengths[i]]
-    bits = codes[i] & form.mask
-    word |= bits <<% pending
-    out.store_le64(at, word)
-    total = pending + form.stored_bits
-    words_filled = total >> 6
-    word = (word & (u64(words_filled) -% 1)) | ((bits >> 1) >> (63 - pending))
-    at += 8 * words_filled
-    pending = total & 63
-  }
-
-  out.store_le64(at, word)
-  out.truncate(at + pending.ceil_div(8))
+inline fn shifted_down(word: u64, places: u64) -> u64 {
+  if places < 64 { word >> Int(places) } else { 0 }
 }
