@@ -9,7 +9,8 @@
 
 import cpu/simd512
 import ./bits { FieldSize }
-import ./huffman { Symbol }
+import ./code_sizes { Symbol }
+import ./huffman
 
 // A larger block would spread its table over more misses, but follow the field's changes less well.
 pub const max_misses = 1 << 14

@@ -8,61 +8,111 @@
 // until the one before it has been, so the decoder works on four stretches of them at once, called
 // lanes. The first three have five codes for each full twenty, and the last has the rest.
 
+import cpu/simd512
 import cursor/low_bits
+import ./bits { FieldSize }
+import ./code_sizes { CodeSize, CodeSizes, Symbol, max_code_size, max_symbols, symbol_count }
 
-pub type Symbol = u8 where it <= 64
-
-const symbol_count = 65
 const table_size = (symbol_count + 1) / 2
 
-// This keeps the decoder's table in the fastest cache, and fits five codes in one load or store.
-const max_code_size = 11
 const codes_per_word = 5
 
 const lanes = 4
 const head_size = table_size + 4 * (lanes - 1)
 
-// The positions of the lanes have to fit in 32 bits.
-const max_symbols = 1 << 28
-
-type CodeSize = u8 where it <= max_code_size
-type CodeSizes = [CodeSize; symbol_count]
-
-// The most bytes that `encode` adds for this many symbols.
-fn max_encoded_size(count: Size) -> Int { head_size + (count * max_code_size).ceil_div(8) }
-
 // Adds the symbols to `out`, in the best code for them.
 pub simd fn encode(symbols: [Symbol], edit out: List<u8>) {
   require symbols.size <= max_symbols
 
-  sizes = best_sizes(count_each(symbols))
+  simd512.enable()
+  sizes = code_sizes.best(code_sizes.count_each(symbols))
   codes = canonical_codes(sizes)
-  start = out.size
-  out.grow_by(max_encoded_size(symbols.size) + 8, 0)
-  for symbol, size in sizes { out[start + symbol / 2] |= size << (symbol % 2 * 4) }
+  var table_bytes = [u8(0); table_size]
+  for symbol, size in sizes { table_bytes[symbol / 2] |= size << (symbol % 2 * 4) }
+  out.extend(table_bytes)
 
-  var at = start + head_size, word = u64(0), pending = 0
-  length = lane_length(symbols.size)
-  for first in 0..=symbols.size by codes_per_word {
-    invariant 8 * (at - start - head_size) + pending <= first * max_code_size
+  // Four codes make one field.
+  var fields = List.filled(symbols.size.ceil_div(4), u64(0))
+  var field_sizes = List<FieldSize>.filled(fields.size, 0)
+  join_codes(symbols, codes, sizes, edit fields, edit field_sizes)
 
-    for lane in 1..lanes {
-      if first == lane * length {
-        out.store_le32(
-          start + table_size + 4 * (lane - 1),
-          u32(8 * (at - start - head_size) + pending),
-        )
-      }
-    }
-
-    for symbol in symbols[first..].first_items(codes_per_word) {
-      low_bits.add_bits(edit word, edit pending, codes[symbol], sizes[symbol])
-    }
-
-    low_bits.flush_bytes(edit out, edit at, edit word, edit pending)
+  for lane in 1..lanes {
+    first = lane * lane_length(symbols.size)
+    var start = 0
+    for size in field_sizes[..first / 4] { start += size }
+    for symbol in symbols[first / 4 * 4..first] { start += sizes[symbol] }
+    out.put_le32(u32(start))
   }
 
-  out.truncate(at + pending.ceil_div(8))
+  bits.pack(fields, field_sizes, edit out)
+}
+
+// Joins the codes of each four symbols. The fields have to begin as zeros.
+inline fn join_codes(
+  symbols: [Symbol],
+  codes: [u16; symbol_count],
+  sizes: CodeSizes,
+  edit fields: [u64],
+  edit field_sizes: [FieldSize],
+) {
+  require fields.size == field_sizes.size == symbols.size.ceil_div(4)
+
+  // A vector looks up bytes in a table of 64, so the last symbol is kept apart.
+  var low_table = [u8(0); 64], high_table = [u8(0); 64], size_table = [u8(0); 64]
+  for k in 0..64 {
+    (low_table[k], high_table[k], size_table[k]) = (u8.wrap(codes[k]), u8(codes[k] >> 8), sizes[k])
+  }
+
+  (last_low, last_high, last_size) = (u8.wrap(codes[64]), u8(codes[64] >> 8), sizes[64])
+
+  for run in 0..symbols.size / 64 {
+    var row = [u8(0); 64], low = [u8(0); 64], high = [u8(0); 64], size = [u8(0); 64]
+    for k in 0..64 { row[k] = symbols[64 * run + k] }
+    for k in 0..64 {
+      low[k] = if row[k] == 64 { last_low } else { low_table[Int(row[k] & 63)] }
+    }
+
+    for k in 0..64 {
+      high[k] = if row[k] == 64 { last_high } else { high_table[Int(row[k] & 63)] }
+    }
+
+    for k in 0..64 {
+      size[k] = if row[k] == 64 { last_size } else { size_table[Int(row[k] & 63)] }
+    }
+
+    var evens = [u16(0); 32], odds = [u16(0); 32]
+    for k in 0..32 {
+      evens[k] = (low.load_le16(2 * k) & 0xff) | (high.load_le16(2 * k) <<% 8)
+    }
+
+    for k in 0..32 {
+      odds[k] = (low.load_le16(2 * k) >> 8) | (high.load_le16(2 * k) & 0xff00)
+    }
+
+    var fronts = [u32(0); 16]
+    var backs = [u32(0); 16]
+    var front_sizes = [u32(0); 16]
+    var totals = [u32(0); 16]
+    for k in 0..16 {
+      four = size.load_le32(4 * k)
+      fronts[k] = u32(evens[2 * k]) | (u32(odds[2 * k]) <<% Int(four & 15))
+      backs[k] = u32(evens[2 * k + 1]) | (u32(odds[2 * k + 1]) <<% Int((four >> 16) & 15))
+      twos = four +% (four >> 8)
+      front_sizes[k] = twos & 31
+      totals[k] = twos +% (twos >> 16)
+    }
+
+    for k in 0..16 {
+      fields[16 * run + k] = u64(fronts[k]) | (u64(backs[k]) <<% Int(front_sizes[k]))
+    }
+
+    for k in 0..16 { field_sizes[16 * run + k] = u8(totals[k] & 63) }
+  }
+
+  for i in symbols.size / 64 * 64..symbols.size {
+    fields[i / 4] |= u64(codes[symbols[i]]) <<% field_sizes[i / 4]
+    field_sizes[i / 4] += sizes[symbols[i]]
+  }
 }
 
 // Fills `symbols` from the start of `input`, and returns the rest of it. Returns none if the table
@@ -109,86 +159,20 @@ inline fn read_codes(lookup: Lookup, packed: [u8], edit position: Int, edit symb
   }
 }
 
-// Neighbors are often equal, so each lane has its own counters, which needn't wait for the others.
-fn count_each(symbols: [Symbol]) -> [Int; symbol_count] {
-  var partial = [[0; symbol_count]; lanes]
-  for group in 0..symbols.size / lanes {
-    for lane in 0..lanes { partial[lane][symbols[group * lanes + lane]] += 1 }
-  }
-
-  var counts = [0; symbol_count]
-  for symbol in symbols.last_items(symbols.size % lanes) { counts[symbol] += 1 }
-  for lane in 0..lanes {
-    for symbol in 0..symbol_count { counts[symbol] += partial[lane][symbol] }
-  }
-
-  counts
-}
-
-// A symbol, or a package of two lighter items.
-data Item { weight: Int, is_symbol: Bool }
-
-// Returns the code sizes that take the fewest bits in all, by the package-merge algorithm of
-// Larmore and Hirschberg.
-fn best_sizes(counts: [Int; symbol_count]) -> CodeSizes {
-  // A complete code needs two symbols, even if they aren't both used.
-  by_count = List.filled_by(symbol_count, symbol => symbol).sorted_by(symbol => counts[symbol])
-  coded = by_count.last_items(max(2, counts.count(count => count > 0)))
-  leaves = coded.map(symbol => Item { weight: counts[symbol], is_symbol: true })
-
-  var levels: List<List<Item>> = [leaves]
-  for level in 1..max_code_size { levels.push(merge_with_packages(leaves, levels[level - 1])) }
-
-  // A symbol's code has a bit for each level in which it's chosen.
-  var sizes: CodeSizes = [0; symbol_count], chosen = 2 * coded.size - 2
-  for level in reverse levels {
-    if chosen > level.size {
-      panic("codes of the largest size have room for every symbol")
-    }
-
-    chosen_symbols = level[..chosen].count(item => item.is_symbol)
-    if chosen_symbols > coded.size { panic("a level has each symbol once") }
-    for symbol in coded[..chosen_symbols] {
-      sizes[symbol] = CodeSize.of(sizes[symbol] + 1) else panic("there's a level for each size")
-    }
-
-    chosen = 2 * (chosen - chosen_symbols)
-  }
-
-  sizes
-}
-
-// Pairs up the items of `below`, and merges those packages with the leaves, lightest first.
-fn merge_with_packages(leaves: [Item], below: [Item]) -> List<Item> {
-  var merged = List<Item>(), next: Size = 0
-  merged.reserve(leaves.size + below.size / 2)
-  for pair in 0..below.size / 2 {
-    weight = below[2 * pair].weight.checked_add(below[2 * pair + 1].weight)
-      else panic("a package counts each symbol at most once for each level")
-    while next < leaves.size and leaves[next].weight <= weight {
-      merged.push(leaves[next])
-      next += 1
-    }
-
-    merged.push(Item { weight, is_symbol: false })
-  }
-
-  merged.extend(leaves[next..])
-  merged
-}
-
 // Shorter codes come first, and codes of one size are in the order of their symbols. Each is
 // returned with its first bit lowest.
 fn canonical_codes(sizes: CodeSizes) -> [u16; symbol_count] {
-  var codes = [u16(0); symbol_count], next = u64(0)
-  for size in 1..=max_code_size {
-    for symbol in 0..symbol_count {
-      if sizes[symbol] != size { continue }
-      codes[symbol] = u16(next.reverse_bits() >> (64 - size))
-      next += 1
-    }
+  var counts = [0; max_code_size + 1], next = [0; max_code_size + 1]
+  for size in sizes {
+    if size > 0 { counts[size] += 1 }
+  }
 
-    next *= 2
+  for size in 1..=max_code_size { next[size] = 2 * (next[size - 1] + counts[size - 1]) }
+  var codes = [u16(0); symbol_count]
+  for symbol, size in sizes {
+    if size == 0 { continue }
+    codes[symbol] = u16.wrap(next[size]).reverse_bits() >> (16 - size)
+    next[size] += 1
   }
 
   codes

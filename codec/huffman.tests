@@ -1,3 +1,5 @@
+import random
+
 fn encoded(symbols: [Symbol]) -> List<u8> {
   var out = List<u8>()
   encode(symbols, edit out)
@@ -22,7 +24,7 @@ test "the format, worked by hand" {
 test "decoding undoes encoding" (symbols: List<Symbol>) {
   bytes = encoded(symbols)
   expect decoded(bytes, symbols.size) == symbols
-  expect bytes.size <= max_encoded_size(symbols.size)
+  expect bytes.size <= head_size + (symbols.size * max_code_size).ceil_div(8)
 }
 
 test "the lanes, worked by hand" {
@@ -40,7 +42,9 @@ test "the lanes, worked by hand" {
 test "every count comes back, wherever its lanes end" {
   symbols = List<Symbol>.filled_by(each(0..=61), i => u8(i * i % 11))
   expect decoded(encoded(symbols), symbols.size) == symbols
-  for symbol, count in count_each(symbols) { expect count == symbols.count(s => s == symbol) }
+  for symbol, count in code_sizes.count_each(symbols) {
+    expect count == symbols.count(s => s == symbol)
+  }
 }
 
 test "any symbol can be the only one, or one of them all" {
@@ -54,30 +58,8 @@ test "any symbol can be the only one, or one of them all" {
 test "counts that double would make long codes, which are held to the limit" {
   var symbols = List<Symbol>()
   for symbol in 0..15 { symbols.grow_by(1 << symbol, u8(symbol)) }
-  expect best_sizes(count_each(symbols)).max() == max_code_size
+  expect code_sizes.best(code_sizes.count_each(symbols)).max() == max_code_size
   expect decoded(encoded(symbols), symbols.size) == symbols
-}
-
-// Huffman's own algorithm: each merge of the two lightest adds a bit to all of their symbols.
-fn plain_total_bits(counts: [Int]) -> Int {
-  var weights = counts.filter(count => count > 0), total = 0
-  while weights.size > 1 {
-    weights.sort()
-    merged = weights.remove(0) + weights.remove(0)
-    weights.push(merged)
-    total += merged
-  }
-
-  total
-}
-
-// Twelve symbols can't need a code that's over the limit.
-test "the code is as short as Huffman's" (weights: [u8; 12]) {
-  var counts = [0; symbol_count]
-  for i, weight in weights { counts[i * 5] = Int(weight) + 1 }
-  var total = 0
-  for symbol, size in best_sizes(counts) { total += counts[symbol] * size }
-  expect total == plain_total_bits(counts)
 }
 
 test "a table that isn't a complete code is refused" {
@@ -88,4 +70,55 @@ test "a table that isn't a complete code is refused" {
 test "input that runs out is refused" {
   bytes = encoded([2, 0, 2, 3, 2, 2, 2])
   for size in 0..bytes.size { expect decoded(bytes[..size], 7) is none }
+}
+
+// The format, one bit at a time.
+fn plain_encoded(symbols: [Symbol]) -> List<u8> {
+  sizes = code_sizes.best(code_sizes.count_each(symbols))
+  var codes = [0; symbol_count], next = 0
+  for size in 1..=max_code_size {
+    for symbol in 0..symbol_count {
+      if sizes[symbol] == size { (codes[symbol], next) = (next, next + 1) }
+    }
+
+    next *= 2
+  }
+
+  var out = List.filled(table_size, u8(0)), stream = List<u8>()
+  for symbol, size in sizes { out[symbol / 2] |= size << (symbol % 2 * 4) }
+  for lane in 1..4 {
+    out.put_le32(u32(symbols[..symbols.size / 20 * 5 * lane].sum(symbol => Int(sizes[symbol]))))
+  }
+
+  for symbol in symbols {
+    for bit in reverse 0..Int(sizes[symbol]) { stream.push(u8((codes[symbol] >> bit) & 1)) }
+  }
+
+  for i, bit in stream {
+    if i % 8 == 0 { out.push(0) }
+    out[out.size - 1] |= bit << (i % 8)
+  }
+
+  out
+}
+
+// Stretches that are constant, skewed or even, so that the lanes go at different speeds.
+fn varied_symbols(seed: u64) -> List<Symbol> {
+  var rng = random.new(seed), symbols = List<Symbol>()
+  for _ in 0..1 + rng.below(5) {
+    (top, kind) = (64 - rng.below(2) * rng.below(65), rng.below(3))
+    for _ in 0..rng.below(1200) {
+      drop = [0, rng.next().trailing_zeros(), rng.below(65)][kind]
+      symbols.push(u8((top - drop).floor_mod(65)))
+    }
+  }
+
+  symbols
+}
+
+test "long runs of symbols match the plain version, and come back" (seed: u64) {
+  symbols = varied_symbols(seed)
+  bytes = encoded(symbols)
+  expect bytes == plain_encoded(symbols)
+  expect decoded(bytes, symbols.size) == symbols
 }

@@ -1,0 +1,100 @@
+// Chooses how many bits the Huffman code for each symbol has.
+
+import masks
+import cpu/simd512
+
+// A symbol is the length of a miss.
+pub type Symbol = u8 where it <= 64
+
+pub const symbol_count = 65
+pub const max_symbols = 1 << 16
+
+// This keeps the decoder's table in the fastest cache, and fits five codes in one load.
+pub const max_code_size = 11
+
+pub type CodeSize = u8 where it <= max_code_size
+pub type CodeSizes = [CodeSize; symbol_count]
+
+pub type Counts = [u32; symbol_count]
+
+// A block's lengths are close together, so a pass in vectors for each of them is quicker than one
+// plain pass for them all.
+pub simd fn count_each(symbols: [Symbol]) -> Counts {
+  require symbols.size <= max_symbols
+
+  simd512.enable()
+  var counts: Counts = [0; symbol_count]
+  for stretch in symbols[..symbols.size / 256 * 256].chunks(2048) {
+    var least: Symbol = 64, most: Symbol = 0
+    for symbol in stretch { (least, most) = (min(least, symbol), max(most, symbol)) }
+    for symbol in least..=most {
+      var count = 0
+      for at in 0..stretch.size - 255 by 256 {
+        for row in 0..4 {
+          count += masks.bitmask_x64(k => stretch[at + 64 * row + k] == symbol).count_ones()
+        }
+      }
+
+      counts[symbol] += u32(count)
+    }
+  }
+
+  for symbol in symbols.last_items(symbols.size % 256) { counts[symbol] += 1 }
+  counts
+}
+
+// A level has each symbol once, and at most as many packages.
+const level_size = 2 * symbol_count
+
+// This is heavier than any item, and ends a list of weights.
+const end_mark = 1 << 50
+
+// Returns the code sizes that take the fewest bits in all, by the package-merge algorithm of
+// Larmore and Hirschberg.
+pub simd fn best(counts: Counts) -> CodeSizes {
+  // A complete code needs two symbols, even if they aren't both used.
+  coded = max(2, counts.count(count => count > 0))
+  by_count = sorted_by_count(counts)
+  symbols = by_count[symbol_count - coded..]
+  var leaves = [end_mark; level_size]
+  for i, symbol in symbols { leaves[i] = counts[symbol] }
+
+  // Each level merges the leaves with pairs of the items of the level below, lightest first.
+  // `leaves_in[level][n]` is how many of its first n items are leaves.
+  var items = copy leaves, size = coded, leaves_in = [[u8(0); level_size + 1]; max_code_size]
+  for n in 0..=coded { leaves_in[0][n] = u8(n) }
+  for level in 1..max_code_size {
+    var packages = [end_mark; level_size]
+    for pair in 0..size / 2 { packages[pair] = items[2 * pair] + items[2 * pair + 1] }
+    size = coded + size / 2
+
+    var leaf = 0
+    for n in 0..size {
+      (leaf_weight, package_weight) = (leaves[leaf], packages[n - leaf])
+      items[n] = min(leaf_weight, package_weight)
+      leaf += Int(leaf_weight <= package_weight)
+      leaves_in[level][n + 1] = u8(leaf)
+    }
+  }
+
+  // A symbol's code has a bit for each level in which it's chosen.
+  var by_rank = [u8(0); symbol_count], chosen = 2 * coded - 2
+  for level in reverse 0..max_code_size {
+    chosen_leaves = leaves_in[level][chosen]
+    for rank in 0..symbol_count { by_rank[rank] += u8(rank < chosen_leaves) }
+    chosen = 2 * (chosen - chosen_leaves)
+  }
+
+  var sizes: CodeSizes = [0; symbol_count]
+  for rank, symbol in symbols { sizes[symbol] = by_rank[rank] }
+  sizes
+}
+
+// Symbols with equal counts stay in their order. Each one's place is the number that go before it,
+// which vectors count without a branch.
+inline fn sorted_by_count(counts: Counts) -> [Symbol; symbol_count] {
+  var keys = [Int.max_value(); 72], sorted: [Symbol; symbol_count] = [0; symbol_count]
+  for symbol, count in counts { keys[symbol] = Int(count) * 128 + symbol }
+  for symbol in 0..symbol_count { sorted[keys.count(key => key < keys[symbol])] = u8(symbol) }
+  sorted
+}
