@@ -60,11 +60,12 @@ pub simd fn decode(input: [u8], min_shift: Shift, edit misses: [u64]) -> Bool {
   shift = Shift.of(first) else return false
   if shift < min_shift { return false }
 
-  var lengths: [Symbol; max_misses] = [0; max_misses]
+  var lengths = [u8(0); max_misses]
   packed = huffman.decode(input[1..], edit lengths[..misses.size]) else return false
   var sizes: [FieldSize; max_misses] = [0; max_misses], zeros = [u8(0); max_misses]
   for i in 0..misses.size {
-    (sizes[i], zeros[i]) = (stored_size(lengths[i]), 64 - lengths[i])
+    length = Symbol.of(lengths[i]) else panic("only symbols have codes")
+    (sizes[i], zeros[i]) = (stored_size(length), 64 - length)
   }
 
   bits.unpack(packed, sizes[..misses.size], edit misses, (i, word) => {

@@ -52,9 +52,11 @@ const end_mark = 1 << 50
 // Returns the code sizes that take the fewest bits in all, by the package-merge algorithm of
 // Larmore and Hirschberg.
 pub simd fn best(counts: Counts) -> CodeSizes {
+  simd512.enable()
+
   // A complete code needs two symbols, even if they aren't both used.
   coded = max(2, counts.count(count => count > 0))
-  by_count = sorted_by_count(counts)
+  by_count = sorted_by(counts)
   symbols = by_count[symbol_count - coded..]
   var leaves = [end_mark; level_size]
   for i, symbol in symbols { leaves[i] = counts[symbol] }
@@ -90,11 +92,17 @@ pub simd fn best(counts: Counts) -> CodeSizes {
   sizes
 }
 
-// Symbols with equal counts stay in their order. Each one's place is the number that go before it,
-// which vectors count without a branch.
-inline fn sorted_by_count(counts: Counts) -> [Symbol; symbol_count] {
-  var keys = [Int.max_value(); 72], sorted: [Symbol; symbol_count] = [0; symbol_count]
-  for symbol, count in counts { keys[symbol] = Int(count) * 128 + symbol }
-  for symbol in 0..symbol_count { sorted[keys.count(key => key < keys[symbol])] = u8(symbol) }
+// Sorts the symbols by a number for each, and keeps those with equal numbers in their order. A
+// symbol's place is how many go before it, which vectors count without a branch.
+pub inline fn sorted_by(numbers: [u32; symbol_count]) -> [Symbol; symbol_count] {
+  var keys = [u32(0); 64], sorted: [Symbol; symbol_count] = [0; symbol_count]
+  for symbol in 0..64 { keys[symbol] = numbers[symbol] }
+  for symbol, number in numbers {
+    lower = masks.bitmask_x64(k => keys[k] < number)
+    equal = masks.bitmask_x64(k => keys[k] == number)
+    earlier = if symbol < 64 { (u64(1) << symbol) - 1 } else { u64.max_value() }
+    sorted[(lower | (equal & earlier)).count_ones() + Int(numbers[64] < number)] = u8(symbol)
+  }
+
   sorted
 }

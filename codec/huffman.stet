@@ -9,9 +9,9 @@
 // lanes. The first three have five codes for each full twenty, and the last has the rest.
 
 import cpu/simd512
-import cursor/low_bits
 import ./bits { FieldSize }
 import ./code_sizes { CodeSize, CodeSizes, Symbol, max_code_size, max_symbols, symbol_count }
+import ./lookup { Lookup }
 
 const table_size = (symbol_count + 1) / 2
 
@@ -117,47 +117,106 @@ inline fn join_codes(
 
 // Fills `symbols` from the start of `input`, and returns the rest of it. Returns none if the table
 // isn't a complete code, a lane doesn't end where the next begins, or the input runs out.
-pub simd fn decode(input: [u8], edit symbols: [Symbol]) -> [u8]? {
+pub fn decode(input: [u8], edit symbols: [u8]) -> [u8]? {
   require symbols.size <= max_symbols
 
   if input.size < head_size { return none }
-  lookup = try lookup_table(try read_sizes(input))
-  packed = input[head_size..]
-  var starts = [0; lanes]
+  sizes = try read_sizes(input)
+  var decoder = Lookup.new()
+  if not decoder.fill(sizes) { return none }
+
+  var starts: [Size; lanes] = [0; lanes]
   for lane in 1..lanes { starts[lane] = input.load_le32(table_size + 4 * (lane - 1)) }
+  packed = input[head_size..]
+  last_lane_size = symbols.size - (lanes - 1) * lane_length(symbols.size)
+  stream = bits_reversed(
+    packed.first_items((starts[lanes - 1] + last_lane_size * max_code_size).ceil_div(8))
+  )
+  ends = try read_lanes(decoder, sizes, stream, starts, edit symbols)
+  if ends[..lanes - 1] != starts[1..] { return none }
+  packed.slice(ends[lanes - 1].ceil_div(8), packed.size)
+}
 
-  var positions = copy starts
+// The lookup wants each code's first bit highest. The zeros at the end let any byte begin a word.
+simd fn bits_reversed(bytes: [u8]) -> List<u8> {
+  var reversed = List.filled(bytes.size + 8, u8(0))
+  for i, byte in bytes { reversed[i] = byte.reverse_bits() }
+  reversed
+}
+
+// The most symbols that one word can give.
+const word_reach = codes_per_word * lookup.max_count
+
+// Returns the bits at which the lanes end, or none if one runs out of the stream.
+simd fn read_lanes(
+  decoder: Lookup,
+  sizes: CodeSizes,
+  stream: [u8],
+  starts: [Size; lanes],
+  edit symbols: [u8],
+) -> [Size; lanes]? {
   length = lane_length(symbols.size)
-  for first in 0..length by codes_per_word {
-    for lane in 0..lanes {
-      at = lane * length + first
-      read_codes(lookup, packed, edit positions[lane], edit symbols[at..at + codes_per_word])
+  var a = Lane { position: starts[0], at: 0, end: length }
+  var b = Lane { position: starts[1], at: length, end: 2 * length }
+  var c = Lane { position: starts[2], at: 2 * length, end: 3 * length }
+  var d = Lane { position: starts[3], at: 3 * length, end: symbols.size }
+
+  // The lanes go side by side until one is near its end, and then each finishes by itself.
+  while a.has_word(stream) and b.has_word(stream) and c.has_word(stream) and d.has_word(stream) {
+    a.read_word(decoder, stream, edit symbols)
+    b.read_word(decoder, stream, edit symbols)
+    c.read_word(decoder, stream, edit symbols)
+    d.read_word(decoder, stream, edit symbols)
+  }
+
+  var ends: [Size; lanes] = [0; lanes]
+  for i, unfinished in [a, b, c, d] {
+    var lane = copy unfinished
+    while lane.has_word(stream) { lane.read_word(decoder, stream, edit symbols) }
+    for edit symbol in symbols[lane.at..lane.end] {
+      if (lane.position >> 3) + 8 > stream.size { return none }
+      symbol = u8.wrap(decoder.get(word_at(stream, lane.position)).symbols)
+      lane.position += sizes.get(symbol) else panic("only symbols have codes")
     }
+
+    ends[i] = lane.position
   }
 
-  if positions[..lanes - 1] != starts[1..] { return none }
-  var position = positions[lanes - 1]
-  for at in lanes * length..symbols.size {
-    read_codes(lookup, packed, edit position, edit symbols[at..at + 1])
+  ends
+}
+
+// The bit of the lane's next code, and the symbols that it has yet to fill.
+data Lane { position: Size, at: Size, end: Size }
+
+inline fn Lane.has_word(self, stream: [u8]) -> Bool {
+  @at + word_reach <= @end and (@position >> 3) + 8 <= stream.size
+}
+
+// Reads codes from one word, and may overwrite the rest of its reach.
+inline fn Lane.read_word(edit self, decoder: Lookup, stream: [u8], edit symbols: [u8]) {
+  require @has_word(stream), @end <= symbols.size
+
+  // The lowest bit isn't needed, so it's set to mark how far the word has been shifted.
+  var word = word_at(stream, @position) | 1
+  for _ in 0..codes_per_word {
+    entry = decoder.get(word)
+    symbols.store_le64(@at, entry.symbols)
+    @at += entry.count
+    word <<%= entry.size & 63
   }
 
-  packed.slice(position.ceil_div(8), packed.size)
+  @position += word.trailing_zeros()
+}
+
+// At least 57 bits of the stream, with the one at `position` highest.
+inline fn word_at(stream: [u8], position: Size) -> u64 {
+  require (position >> 3) + 8 <= stream.size
+
+  stream.load_be64(position >> 3) <<% (position & 7)
 }
 
 // How many codes each of the first three lanes has.
 fn lane_length(count: Size) -> Size { count / (lanes * codes_per_word) * codes_per_word }
-
-inline fn read_codes(lookup: Lookup, packed: [u8], edit position: Int, edit symbols: [Symbol]) {
-  require symbols.size <= codes_per_word
-
-  var word = low_bits.peek_at(packed, position)
-  for edit symbol in symbols {
-    entry = lookup[Int(word & ((1 << max_code_size) - 1))]
-    symbol = entry.symbol
-    word >>= entry.size
-    position += entry.size
-  }
-}
 
 // Shorter codes come first, and codes of one size are in the order of their symbols. Each is
 // returned with its first bit lowest.
@@ -186,24 +245,4 @@ fn read_sizes(input: [u8]) -> CodeSizes? {
   }
 
   sizes
-}
-
-data Entry { size: CodeSize, symbol: Symbol }
-type Lookup = [Entry; 1 << max_code_size]
-
-// Gives the code that each pattern of bits starts with. Returns none unless there's exactly one.
-fn lookup_table(sizes: CodeSizes) -> Lookup? {
-  covered = sizes.sum(size => if size == 0 { 0 } else { 1 << (max_code_size - size) })
-  if covered != 1 << max_code_size { return none }
-
-  var lookup = [Entry { size: 0, symbol: 0 }; 1 << max_code_size]
-  for symbol, code in canonical_codes(sizes) {
-    size = sizes[symbol]
-    if size == 0 { continue }
-    for pattern in Int(code)..lookup.size by 1 << size {
-      lookup[pattern] = Entry { size, symbol: u8(symbol) }
-    }
-  }
-
-  lookup
 }

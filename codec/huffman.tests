@@ -6,8 +6,8 @@ fn encoded(symbols: [Symbol]) -> List<u8> {
   out
 }
 
-fn decoded(input: [u8], count: Size) -> List<Symbol>? {
-  var symbols = List<Symbol>.filled(count, 0)
+fn decoded(input: [u8], count: Size) -> List<u8>? {
+  var symbols = List.filled(count, u8(0))
   rest = try decode(input, edit symbols)
   expect rest.is_empty()
   symbols
@@ -121,4 +121,19 @@ test "long runs of symbols match the plain version, and come back" (seed: u64) {
   bytes = encoded(symbols)
   expect bytes == plain_encoded(symbols)
   expect decoded(bytes, symbols.size) == symbols
+}
+
+test "a damaged stream is refused, or gives symbols that have codes" (
+  seed: u64,
+  at: u16,
+  byte: u8,
+) {
+  symbols = varied_symbols(seed)
+  var bytes = encoded(symbols), found = List.filled(symbols.size, u8(0))
+  bytes[table_size + Int(at) % (bytes.size - table_size)] = byte
+  sizes = read_sizes(bytes) else panic("the table wasn't touched")
+  if decode(bytes, edit found) is some(rest) {
+    expect found.all(symbol => sizes[symbol] > 0)
+    expect found.sum(symbol => Int(sizes[symbol])).ceil_div(8) == bytes.size - head_size - rest.size
+  }
 }
