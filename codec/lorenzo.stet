@@ -9,108 +9,203 @@
 // it's the same on every machine, and NaNs and infinities need no special cases.
 //
 // That also lets the sum be regrouped. A value minus its guess is the same as a difference along z,
-// then along y, then along x. That's three subtractions in place of seven, and it only has to
-// remember one plane, one row and one value.
+// then along x, then along y. That's three subtractions in place of seven, and it only has to look
+// back at one plane, and remember one row and one value. The plane is usually the caller's own.
 
+import cpu/simd512
+import ./lanes { Lanes }
+import ./sample { Sample }
 import ./shape { Shape }
 
-// One sweep of one grid. It takes the values in order, in portions of any size.
-pub type Predictor { first: FirstAxis, others: List<Axis> }
+// The values that a scan looks back at. `recent` is the grid's from the position `start` on, and
+// `saved` is the plane's worth before that, each at its index in its plane.
+pub data Past<T: Sample> { start: Size, recent: [T], saved: [T] }
 
-pub fn Predictor.new(shape: Shape) -> Predictor {
-  // An axis of one point has nothing to predict from. Leaving it out saves its memory and its time.
-  var first = FirstAxis { length: 1 }, others = List<Axis>()
-  for (stride, length) in [(1, shape.nx), (shape.nx, shape.ny), (shape.plane_size(), shape.nz)] {
-    if length <= 1 or stride == 0 { continue }
-    if stride == 1 { first = FirstAxis { length } } else { others.push(Axis { stride, length }) }
-  }
-
-  Predictor { first, others }
-}
-
-// Replaces each of the grid's next values with its miss, which is the value minus its guess.
-pub fn Predictor.to_misses(edit self, edit words: [u64]) {
-  for edit axis in @others { axis.sweep(edit words, subtract_layer) }
-  @first.subtract(edit words)
-}
-
-// Undoes `to_misses`.
-pub fn Predictor.to_values(edit self, edit words: [u64]) {
-  @first.add(edit words)
-  for edit axis in @others { axis.sweep(edit words, add_layer) }
-}
-
-// The axis whose neighbors are next to each other in the sweep, which is usually x.
-type FirstAxis { length: Size, at: Size = 0, previous: u64 = 0 } where at < length
-
-fn FirstAxis.subtract(edit self, edit words: [u64]) {
-  @sweep(edit words, (word, previous) => (word -% previous, word))
-}
-
-fn FirstAxis.add(edit self, edit words: [u64]) {
-  @sweep(edit words, (word, previous) => (word +% previous, word +% previous))
-}
-
-// `step` takes a word and the previous value, and returns their replacements.
-inline fn FirstAxis.sweep(edit self, edit words: [u64], step: fn(u64, u64) -> (u64, u64)) {
-  var done: Size = 0
-  while done < words.size {
-    count = min(words.size - done, @length - @at)
-    var previous = if @at == 0 { 0 } else { @previous }
-    for edit word in words[done..done + count] { (word, previous) = step(word, previous) }
-    @previous = previous
-    @at = if @at + count == @length { 0 } else { @at + count }
-    done += count
-  }
-}
-
-// An axis whose neighbors are `stride` apart. It cuts the sweep into layers of that many values,
-// which are rows for y and planes for z, and starts afresh after `length` of them.
-type Axis {
-  stride: Size,
-  length: Size,
-  layer: Size = 0,
+// A place in the sweep of one grid. It takes the values in order, in portions of any size.
+pub type Scan {
+  pub readonly shape: Shape,
+  pub readonly position: Size = 0,
+  // Where that is in its plane, and in its row.
   at: Size = 0,
-  // The last `stride` values. It grows as they arrive, so that a shape that was read from a file
-  // can't claim memory by itself.
-  behind: List<u64> = [],
-} where at < stride and layer < length and behind.size == if layer == 0 { at } else { stride }
+  x: Size = 0,
+  // The difference along z of the last value.
+  left: u64 = 0,
+  // For each column, the last difference along z and x in this plane. It grows as values arrive, so
+  // that a shape that was read from a file can't claim memory by itself.
+  row: List<u64> = [],
+} where x < shape.nx and at < shape.plane_size()
 
-// Calls `step` with each run of words and the values one layer behind them. The first layer has
-// zeros behind it, so its words stay as they are.
-inline fn Axis.sweep(edit self, edit words: [u64], step: fn(edit [u64], edit [u64])) {
+pub fn Scan.new(shape: Shape) -> Scan {
+  require shape.size() > 0
+
+  // An axis of one point has nothing to predict from. Leaving it out saves its memory and its time.
+  Shape { nx, ny, nz } = shape
+  (a, b, c) = if ny == 1 { (nx, nz, 1) } else { (nx, ny, nz) }
+  Scan { shape: if a == 1 { Shape { nx: b, ny: c, nz: 1 } } else { Shape { nx: a, ny: b, nz: c } } }
+}
+
+// A scan with nothing left, to stand for the one before the first grid.
+pub fn Scan.finished() -> Scan { Scan { shape: Shape { nx: 1, ny: 1, nz: 1 }, position: 1 } }
+
+pub fn Scan.values_left(self) -> Size { @shape.size() - @position }
+
+// Works out the misses of the next values, which have to be among the recent ones. A miss is the
+// value minus its guess.
+pub simd fn Scan.to_misses<T: Sample>(edit self, past: Past<T>, edit misses: [u64]) {
+  simd512.enable()
+  values = past.recent[@position - past.start..][..misses.size]
+  @each_run(misses.size, past, (first, below, edit row, edit left) => {
+    end = first + row.size
+    if below.is_empty() {
+      subtract_guesses(
+        i => values[first..end][i].to_word(),
+        edit row,
+        edit left,
+        edit misses[first..end],
+      )
+    } else {
+      subtract_guesses(
+        i => values[first..end][i].to_word() -% below[i].to_word(),
+        edit row,
+        edit left,
+        edit misses[first..end],
+      )
+    }
+  })
+}
+
+// Undoes `to_misses`. The past has to reach to a plane before the last of these values. Returns
+// false if any of them couldn't hold exactly its bits.
+pub simd fn Scan.to_values<T: Sample>(
+  edit self,
+  past: Past<T>,
+  misses: [u64],
+  edit values: [T],
+) -> Bool {
+  require misses.size == values.size
+
+  simd512.enable()
+  var is_exact = true
+  @each_run(misses.size, past, (first, below, edit row, edit left) => {
+    end = first + row.size
+    is_exact &= if below.is_empty() {
+      add_guesses(misses[first..end], _ => 0, edit row, edit left, edit values[first..end])
+    } else {
+      add_guesses(
+        misses[first..end],
+        i => below[i].to_word(),
+        edit row,
+        edit left,
+        edit values[first..end],
+      )
+    }
+  })
+
+  is_exact
+}
+
+// Moves past `count` values, a run at a time, with no run longer than its row. `step` gets the
+// index of the run's first value, the values a plane before it or nothing, and the scan's state.
+inline fn Scan.each_run<T: Sample>(
+  edit self,
+  count: Size,
+  past: Past<T>,
+  step: fn(Size, [T], edit [u64], edit u64),
+) {
+  (nx, plane_size) = (@shape.nx, @shape.plane_size())
   var done: Size = 0
-  while done < words.size {
-    count = min(words.size - done, @stride - @at)
-    if @layer == 0 {
-      @behind.extend(words[done..done + count])
+  while done < count {
+    since_start = @position - past.start
+    var size = min(count - done, nx - @x)
+    if since_start < plane_size { size = min(size, plane_size - since_start) }
+    below: [T] = if @position < plane_size {
+      past.saved[..0]
+    } else if since_start < plane_size {
+      past.saved[@at..@at + size]
     } else {
-      step(edit words[done..done + count], edit @behind[@at..@at + count])
+      past.recent[since_start - plane_size..][..size]
     }
 
-    done += count
-    if @at + count < @stride {
-      @at += count
-    } else if @layer + 1 < @length {
-      (@layer, @at) = (@layer + 1, 0)
-    } else {
-      (@layer, @at) = (0, 0)
-      @behind.clear()
-    }
+    // A grid of one row doesn't have to remember it.
+    column = if @shape.ny == 1 { 0 } else { @x }
+    if @at == 0 or @shape.ny == 1 { @row.fill(0) }
+    @row.grow_to(column + size, 0)
+    if @x == 0 { @left = 0 }
+    step(done, below, edit @row[column..column + size], edit @left)
+
+    done += size
+    @position += size
+    @at = if @at + size == plane_size { 0 } else { @at + size }
+    @x = if @x + size == nx { 0 } else { @x + size }
   }
 }
 
-simd fn subtract_layer(edit words: [u64], edit behind: [u64]) {
-  require words.size == behind.size
+inline fn subtract_guesses(
+  along_z: fn(Size) -> u64,
+  edit row: [u64],
+  edit left: u64,
+  edit misses: [u64],
+) {
+  require row.size == misses.size
 
-  for i in 0..words.size { (words[i], behind[i]) = (words[i] -% behind[i], words[i]) }
+  var before: Lanes = [left; 8]
+  for i in 0..row.size - 7 by 8 {
+    words = lanes.of(k => along_z(i + k))
+    lefts = lanes.moved_up(words, 1, before)
+    along_x = lanes.of(k => words[k] -% lefts[k])
+    along_y = lanes.of(k => along_x[k] -% row[i + k])
+    for k in 0..8 { row[i + k] = along_x[k] }
+    for k in 0..8 { misses[i + k] = along_y[k] }
+    before = words
+  }
+
+  left = before[7]
+  for i in row.size / 8 * 8..row.size {
+    word = along_z(i)
+    misses[i] = word -% left -% row[i]
+    row[i] = word -% left
+    left = word
+  }
 }
 
-simd fn add_layer(edit words: [u64], edit behind: [u64]) {
-  require words.size == behind.size
+inline fn add_guesses<T: Sample>(
+  misses: [u64],
+  below: fn(Size) -> u64,
+  edit row: [u64],
+  edit left: u64,
+  edit values: [T],
+) -> Bool {
+  require row.size == misses.size == values.size
 
-  for i in 0..words.size {
-    words[i] +%= behind[i]
-    behind[i] = words[i]
+  var along_z: Lanes = [left; 8], is_exact = true
+  for i in 0..row.size - 7 by 8 {
+    along_x = lanes.of(k => row[i + k] +% misses[i + k])
+    for k in 0..8 { row[i + k] = along_x[k] }
+    along_z = lanes.running(along_x, along_z, (a, b) => a +% b)
+    is_exact &= sample.from_words(lanes.of(k => along_z[k] +% below(i + k)), edit values[i..i + 8])
   }
+
+  left = along_z[7]
+  for i in row.size / 8 * 8..row.size {
+    row[i] +%= misses[i]
+    left +%= row[i]
+    is_exact &= sample.from_words([left +% below(i)], edit values[i..i + 1])
+  }
+
+  is_exact
+}
+
+// Keeps what the rest of the grid will look back at, once a scan has passed the `recent` values,
+// which begin at the position `start`. Like the row, `saved` grows as values arrive.
+pub fn save_plane<T: Sample>(shape: Shape, start: Size, recent: [T], edit saved: List<T>) {
+  require shape.size() > 0
+
+  plane_size = shape.plane_size()
+  if shape.nz == 1 or start + recent.size == shape.size() { return }
+  saved.grow_to(min(start + recent.size, plane_size), T.from_word(0))
+  last = recent.last_items(plane_size)
+  at = (start + recent.size - last.size) % plane_size
+  before_wrap = min(last.size, plane_size - at)
+  saved[at..at + before_wrap].copy_from(last[..before_wrap])
+  saved[..last.size - before_wrap].copy_from(last[before_wrap..])
 }

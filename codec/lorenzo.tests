@@ -30,22 +30,42 @@ fn corner(shape: Shape, values: [u64], x: Int, y: Int, z: Int) -> u64 {
   if x < 0 or y < 0 or z < 0 { 0 } else { values[x + shape.nx * (y + shape.ny * z)] }
 }
 
+fn misses_of(shape: Shape, values: [u64], portion: Size) -> List<u64> {
+  var misses = List.filled(values.size, u64(0)), saved = List<u64>(), scan = Scan.new(shape)
+  for start in 0..values.size by portion {
+    recent = values[start..].first_items(portion)
+    scan.to_misses(Past { start, recent, saved }, edit misses[start..start + recent.size])
+    save_plane(scan.shape, start, recent, edit saved)
+  }
+
+  misses
+}
+
+fn values_of(shape: Shape, misses: [u64], portion: Size) -> List<u64> {
+  var values = List<u64>(), saved = List<u64>(), scan = Scan.new(shape)
+  while values.size < misses.size {
+    start = values.size
+    for run in misses[start..].first_items(portion).chunks(scan.shape.plane_size()) {
+      var out = List.filled(run.size, u64(0))
+      expect scan.to_values(Past { start, recent: values[start..], saved }, run, edit out)
+      values.append(out)
+    }
+
+    save_plane(scan.shape, start, values[start..], edit saved)
+  }
+
+  values
+}
+
 fn check_against_plain(shape: Shape, seed: u64, portion: Portion) {
+  if shape.size() == 0 { return }  // The sweep passes over an empty grid.
   var rng = random.new(seed)
   values = List.filled_by(shape.size(), _ => rng.next())
-  var words = copy values, forward = Predictor.new(shape), backward = Predictor.new(shape)
-  for at in 0..words.size by portion {
-    forward.to_misses(edit words[at..min(at + portion, values.size)])
-  }
-
-  expect words == plain_misses(shape, values)
+  misses = misses_of(shape, values, portion)
+  expect misses == plain_misses(shape, values)
 
   // The way back is cut in other places.
-  for at in 0..words.size by portion + 1 {
-    backward.to_values(edit words[at..min(at + portion + 1, values.size)])
-  }
-
-  expect words == values
+  expect values_of(shape, misses, portion + 1) == values
 }
 
 test "the misses are those of the seven corners, on every small shape" {
@@ -63,19 +83,22 @@ test "the misses don't depend on the portions" (
   seed: u64,
   portion: Portion,
 ) {
-  check_against_plain(Shape { nx: nx * 3, ny, nz }, seed, portion)
+  check_against_plain(Shape { nx: nx * 7, ny, nz }, seed, portion)
 }
 
 test "a linear field is guessed exactly, away from the three edges at the origin" {
-  var words: List<u64> = [10, 11, 12, 13, 14, 15, 16, 17]
-  var predictor = Predictor.new(Shape { nx: 2, ny: 2, nz: 2 })
-  predictor.to_misses(edit words)
-  expect words == [10, 1, 2, 0, 4, 0, 0, 0]
+  misses = misses_of(Shape { nx: 2, ny: 2, nz: 2 }, [10, 11, 12, 13, 14, 15, 16, 17], 8)
+  expect misses == [10, 1, 2, 0, 4, 0, 0, 0]
 }
 
 test "the predictor remembers no more than a plane and a row" {
   shape = Shape { nx: each(1, 6), ny: each(1, 5), nz: 7 }
-  var words = List.filled(shape.size() - 1, u64(1)), predictor = Predictor.new(shape)
-  predictor.to_misses(edit words)
-  expect predictor.others.sum(axis => axis.behind.size) <= shape.plane_size() * 6 / 5
+  values = List.filled(shape.size() - 1, u64(1))
+  var scan = Scan.new(shape), saved = List<u64>(), misses = [u64(0)]
+  for _ in values {
+    scan.to_misses(Past { start: 0, recent: values, saved }, edit misses)
+  }
+
+  save_plane(scan.shape, 0, values, edit saved)
+  expect saved.size + scan.row.size <= shape.plane_size() * 6 / 5
 }

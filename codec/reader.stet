@@ -3,19 +3,19 @@
 import ./block
 import ./frames
 import ./header { Header }
+import ./lorenzo { Past }
 import ./refusal { Misuse, Refusal }
 import ./sample { Sample }
 import ./sweep { Sweep }
 
 pub unique type Reader<T: Sample> {
   input: frames.Reader,
-  sweep: Sweep,
-  // The current block, of which `taken` words have been handed out.
-  words: List<u64> = [],
-  taken: Size = 0,
+  sweep: Sweep<T>,
+  // The misses of the current block.
+  misses: List<u64> = [],
   // A call that failed has lost its place in the sweep, so nothing can follow it.
   has_failed: Bool = false,
-} where taken <= words.size <= block.max_misses
+}
 
 pub fn Reader.start<T: Sample, E>(source: fn() -> List<u8>? fails E) -> (Reader<T>, Header)
     fails E | Refusal {
@@ -33,12 +33,12 @@ pub fn Reader.get<T: Sample, E>(edit self, edit values: [T], source: fn() -> Lis
   @has_failed = true
   var done: Size = 0
   while done < values.size {
-    if @taken == @words.size { @read_block(source) }
-    count = min(values.size - done, @words.size - @taken)
-    is_exact = sample.from_words(@words[@taken..@taken + count], edit values[done..done + count])
-    if not is_exact { fail Refusal.nan_would_change }
-    @taken += count
-    done += count
+    left = @sweep.resume() else fail Misuse.too_many_values
+    end = min(values.size, done + left)
+    start = @sweep.scan.position
+    @restore(start, edit values[done..end], source)
+    lorenzo.save_plane(@sweep.scan.shape, start, values[done..end], edit @sweep.saved)
+    done = end
   }
 
   @has_failed = false
@@ -48,22 +48,34 @@ pub fn Reader.get<T: Sample, E>(edit self, edit values: [T], source: fn() -> Lis
 pub fn Reader.finish<T: Sample, E>(edit self, source: fn() -> List<u8>? fails E)
     fails E | Refusal | Misuse {
   if @has_failed { fail Misuse.earlier_call_failed }
-  while @sweep.next_block() is not none { _ = @input.next(source) }
+  @sweep.each_later_block(() => { _ = @input.next(source) })
   @input.finish(source)
 }
 
-fn Reader.read_block<T: Sample, E>(edit self, source: fn() -> List<u8>? fails E)
-    fails E | Refusal | Misuse {
-  claim if succeeds { @taken < @words.size }
+// Fills what's left of `values`, which are the grid's from the position `start` on.
+fn Reader.restore<T: Sample, E>(
+  edit self,
+  start: Size,
+  edit values: [T],
+  source: fn() -> List<u8>? fails E,
+) fails E | Refusal {
+  while @sweep.scan.position < start + values.size {
+    (taken, size) = @sweep.place_in_block()
+    if taken == 0 {
+      @misses.grow_to(size, 0)
+      offset = @input.offset()
+      if not block.decode(@input.next(source), T.precision.spare_bits, edit @misses[..size]) {
+        fail Refusal.malformed(offset)
+      }
+    }
 
-  count = @sweep.next_block() else fail Misuse.too_many_values
-  @taken = 0
-  @words.truncate(count)
-  @words.grow_to(count, 0)
-  offset = @input.offset()
-  if not block.decode(@input.next(source), T.precision.spare_bits, edit @words[..]) {
-    fail Refusal.malformed(offset)
+    done = @sweep.scan.position - start
+    count = min(min(size - taken, values.size - done), @sweep.scan.shape.plane_size())
+    is_exact = values.edit_split(done, (edit recent, edit rest) => {
+      past = Past { start, recent, saved: @sweep.saved }
+      @sweep.scan.to_values(past, @misses[taken..taken + count], edit rest[..count])
+    })
+
+    if not is_exact { fail Refusal.nan_would_change }
   }
-
-  @sweep.predictor.to_values(edit @words[..])
 }

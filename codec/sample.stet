@@ -42,22 +42,16 @@ u32 is Sample {
   fn from_word(word: u64) -> u32 { u32(word >> 32) }
 }
 
-pub simd fn to_words<T: Sample>(values: [T], edit words: [u64]) {
-  require words.size == values.size
-
-  for i in 0..values.size { words[i] = values[i].to_word() }
-}
-
 // Returns false if any of the values couldn't hold exactly the bits of its word.
-pub simd fn from_words<T: Sample>(words: [u64], edit values: [T]) -> Bool {
+pub inline fn from_words<T: Sample>(words: [u64], edit values: [T]) -> Bool {
   require words.size == values.size
   claim result == every i in 0..words.size { values[i].to_word() == words[i] }
 
-  var changed_bits = u64(0)
+  var is_changed = false
   for i in 0..words.size {
     values[i] = T.from_word(words[i])
-    changed_bits |= values[i].to_word() ^ words[i]
+    is_changed |= values[i].to_word() != words[i]
   }
 
-  changed_bits == 0
+  not is_changed
 }

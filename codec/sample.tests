@@ -1,8 +1,7 @@
 fn is_held_by<T: Sample>(word: u64) -> Bool {
-  var values = [T.from_word(0)], words = [u64(0)]
+  var values = [T.from_word(0)]
   is_held = from_words([word], edit values)
-  to_words(values, edit words)
-  expect is_held == (words[0] == word)
+  expect is_held == (values[0].to_word() == word)
   is_held
 }
 

@@ -1,33 +1,51 @@
-// Goes through a checkpoint's grids a block at a time, in the same way for writing and reading.
+// Goes through a checkpoint's grids, in the same way for writing and reading. Each is cut into
+// blocks, which are full, except perhaps for its last.
 
 import ./block
 import ./header { Header }
-import ./lorenzo { Predictor }
+import ./lorenzo { Scan }
+import ./sample { Sample }
 import ./shape { Shape }
 
-pub type Sweep {
-  // The grids that haven't been started, with the next one last.
+pub type Sweep<T: Sample> {
+  // The grids that have values and haven't been started, with the next one last.
   waiting: List<Shape>,
-  left_in_grid: Size = 0,
-  pub predictor: Predictor = Predictor.new(Shape { nx: 0, ny: 0, nz: 0 }),
+  pub scan: Scan = Scan.finished(),
+  // The last plane's worth of values from this grid's earlier portions.
+  pub saved: List<T> = [],
 }
 
-pub fn Sweep.new(header: Header) -> Sweep {
-  Sweep { waiting: header.grids.map(grid => grid.shape).reversed() }
+pub fn Sweep.new<T: Sample>(header: Header) -> Sweep<T> {
+  Sweep {
+    waiting: header.grids.map(grid => grid.shape).filter(shape => shape.size() > 0).reversed(),
+  }
 }
 
-// Moves on to the next block, and returns how many values it has, or none if there are no more.
-// Every block is full, except perhaps for a grid's last.
-pub fn Sweep.next_block(edit self) -> Size? {
-  claim if result is some(count) { 1 <= count <= block.max_misses }
-
-  while @left_in_grid == 0 {
-    shape = try @waiting.pop()
-    @left_in_grid = shape.size()
-    @predictor = Predictor.new(shape)
+// Starts the next grid if this one has ended, and returns how many values are left in it. Returns
+// none if there are no more grids.
+pub fn Sweep.resume<T: Sample>(edit self) -> Size? {
+  if @scan.values_left() == 0 {
+    @scan = Scan.new(try @waiting.pop())
+    @saved.clear()
   }
 
-  count = min(@left_in_grid, block.max_misses)
-  @left_in_grid -= count
-  count
+  @scan.values_left()
+}
+
+// How many values of the current block the scan has passed, and how many it has in all.
+pub fn Sweep.place_in_block(self) -> (Size, Size) {
+  passed = @scan.position % block.max_misses
+  (passed, min(passed + @scan.values_left(), block.max_misses))
+}
+
+// Calls `visit` once for each block that hasn't been started.
+pub fn Sweep.each_later_block<T: Sample, E>(self, visit: fn() fails E) fails E {
+  for _ in @scan.position.ceil_div(block.max_misses)..@scan.shape.size()
+      .ceil_div(block.max_misses) {
+    visit()
+  }
+
+  for shape in @waiting {
+    for _ in 0..shape.size().ceil_div(block.max_misses) { visit() }
+  }
 }

@@ -3,20 +3,20 @@
 import ./block
 import ./frames
 import ./header { Header }
+import ./lorenzo { Past }
 import ./refusal { Misuse }
 import ./sample { Sample }
 import ./sweep { Sweep }
 
 pub type Writer<T: Sample> {
   output: frames.Writer,
-  sweep: Sweep,
-  // The current block, of which `filled` words have been given.
-  words: List<u64> = [],
-  filled: Size = 0,
+  sweep: Sweep<T>,
+  // The misses of the current block.
+  misses: List<u64> = [],
   payload: List<u8> = [],
   // A call that failed may have sent part of a block, so nothing can follow it.
   has_failed: Bool = false,
-} where filled <= words.size <= block.max_misses
+}
 
 pub fn Writer.start<T: Sample, E>(contents: Header, add: fn([u8]) fails E) -> Writer<T>
     fails E | Misuse {
@@ -32,12 +32,10 @@ pub fn Writer.put<T: Sample, E>(edit self, values: [T], add: fn([u8]) fails E) f
   @has_failed = true
   var done: Size = 0
   while done < values.size {
-    if @filled == @words.size { @begin_block() }
-    count = min(values.size - done, @words.size - @filled)
-    sample.to_words(values[done..done + count], edit @words[@filled..@filled + count])
-    @filled += count
-    done += count
-    if @filled == @words.size { @send_block(add) }
+    left = @sweep.resume() else fail Misuse.too_many_values
+    portion = values[done..].first_items(left)
+    @put_in_grid(portion, add)
+    done += portion.size
   }
 
   @has_failed = false
@@ -46,21 +44,25 @@ pub fn Writer.put<T: Sample, E>(edit self, values: [T], add: fn([u8]) fails E) f
 // Fails unless the whole checkpoint has been sent.
 pub fn Writer.finish(edit self) fails Misuse {
   if @has_failed { fail Misuse.earlier_call_failed }
-  if @filled < @words.size or @sweep.next_block() is not none { fail Misuse.too_few_values }
+  if @sweep.resume() is not none { fail Misuse.too_few_values }
 }
 
-fn Writer.begin_block(edit self) fails Misuse {
-  claim if succeeds { @filled < @words.size }
+fn Writer.put_in_grid<T: Sample, E>(edit self, values: [T], add: fn([u8]) fails E) fails E {
+  start = @sweep.scan.position
+  while @sweep.scan.position < start + values.size {
+    (filled, size) = @sweep.place_in_block()
+    end = min(size, filled + start + values.size - @sweep.scan.position)
+    @misses.grow_to(size, 0)
+    @sweep.scan.to_misses(
+      Past { start, recent: values, saved: @sweep.saved },
+      edit @misses[filled..end],
+    )
+    if end == size {
+      @payload.clear()
+      block.encode(edit @misses[..size], edit @payload)
+      @output.put(@payload, add)
+    }
+  }
 
-  count = @sweep.next_block() else fail Misuse.too_many_values
-  @filled = 0
-  @words.truncate(count)
-  @words.grow_to(count, 0)
-}
-
-fn Writer.send_block<T: Sample, E>(edit self, add: fn([u8]) fails E) fails E {
-  @sweep.predictor.to_misses(edit @words[..])
-  @payload.clear()
-  block.encode(edit @words[..], edit @payload)
-  @output.put(@payload, add)
+  lorenzo.save_plane(@sweep.scan.shape, start, values, edit @sweep.saved)
 }
