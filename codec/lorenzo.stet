@@ -13,6 +13,7 @@
 // back at one plane, and remember one row and one value. The plane is usually the caller's own.
 
 import cpu/simd512
+import ./block
 import ./lanes { Lanes }
 import ./sample { Sample }
 import ./shape { Shape }
@@ -72,6 +73,32 @@ pub simd fn Scan.to_misses<T: Sample>(edit self, past: Past<T>, edit misses: [u6
       )
     }
   })
+}
+
+// How many of the last values decide the state of a scan that's working out misses.
+pub fn Scan.memory(self) -> Size {
+  if @shape.ny == 1 { 1 } else { @shape.nx + 1 }
+}
+
+// Returns the scan as `to_misses` would leave it at a later position, without going through more
+// than its memory's worth of values.
+pub fn Scan.ahead<T: Sample>(self, position: Size, past: Past<T>, edit scratch: List<u64>) -> Scan {
+  require @position <= position
+
+  var scan = if position - @position > @memory() {
+    @blank_at(position - @memory())
+  } else {
+    copy self
+  }
+
+  count = position - scan.position
+  scratch.grow_to(count, 0)
+  scan.to_misses(past, edit scratch[..count])
+  scan
+}
+
+fn Scan.blank_at(self, position: Size) -> Scan {
+  Scan { shape: @shape, position, at: position % @shape.plane_size(), x: position % @shape.nx }
 }
 
 // Undoes `to_misses`. The past has to reach to a plane before the last of these values. Returns
@@ -206,6 +233,17 @@ pub fn save_plane<T: Sample>(shape: Shape, start: Size, recent: [T], edit saved:
   last = recent.last_items(plane_size)
   at = (start + recent.size - last.size) % plane_size
   before_wrap = min(last.size, plane_size - at)
-  saved[at..at + before_wrap].copy_from(last[..before_wrap])
-  saved[..last.size - before_wrap].copy_from(last[before_wrap..])
+  copy_on_cores(last[..before_wrap], edit saved[at..at + before_wrap])
+  copy_on_cores(last[before_wrap..], edit saved[..last.size - before_wrap])
+}
+
+// It goes by blocks, as the scans do, so that each core tends to copy what's in its own cache.
+fn copy_on_cores<T: Sample>(values: [T], edit copies: [T]) {
+  require values.size == copies.size
+
+  if values.size <= block.max_misses { return copies.copy_from(values) }
+  copies.parallel_chunks(
+    block.max_misses,
+    (start, edit part) => part.copy_from(values[start..start + part.size]),
+  )
 }

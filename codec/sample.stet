@@ -14,8 +14,8 @@ pub table Precision | bits: u8 | spare_bits: u8 {
 // would by themselves, and a block doesn't store the zeros below them.
 pub trait Sample: Plain {
   const precision: Precision
-  to_word(self) -> u64
-  from_word(word: u64) -> Self
+  pure to_word(self) -> u64
+  pure from_word(word: u64) -> Self
 }
 
 F64 is Sample {

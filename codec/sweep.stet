@@ -7,6 +7,10 @@ import ./lorenzo { Scan }
 import ./sample { Sample }
 import ./shape { Shape }
 
+// How many blocks are worked on at once, each by a core of its own if there are enough. Each takes
+// about 200 KB.
+pub const batch_size = 4
+
 pub type Sweep<T: Sample> {
   // The grids that have values and haven't been started, with the next one last.
   waiting: List<Shape>,
@@ -30,6 +34,18 @@ pub fn Sweep.resume<T: Sample>(edit self) -> Size? {
   }
 
   @scan.values_left()
+}
+
+// The positions of the blocks, or the parts of blocks, that come next: a batch's worth, up to
+// `end`. Each is from one of the positions to the following one.
+pub fn Sweep.next_batch(self, end: Size) -> List<Size> {
+  var bounds: List<Size> = [@scan.position], position = @scan.position
+  while position < end and bounds.size <= batch_size {
+    position = min(end, (position / block.max_misses + 1) * block.max_misses)
+    bounds.push(position)
+  }
+
+  bounds
 }
 
 // How many values of the current block the scan has passed, and how many it has in all.
