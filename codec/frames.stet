@@ -14,7 +14,7 @@
 // The size has a checksum of its own, so that a damaged one is never used to wait for more input.
 
 import crc
-import streams
+import ./input { Input }
 import ./refusal { Refusal }
 
 const magic = "MAGMACP"
@@ -42,42 +42,71 @@ fn Writer.put_checked<E>(edit self, bytes: [u8], add: fn([u8]) fails E) fails E 
   add(@checksum.le_bytes())
 }
 
-pub unique type Reader { input: streams.Buffer, checksum: u64 }
-
-// Reads the bytes that begin a checkpoint.
-pub fn Reader.start<E>(source: fn() -> List<u8>? fails E) -> Reader fails E | Refusal {
-  var input = streams.Buffer.new()
-  _ = input.fill(magic.size + 1, source)
-  if not magic.bytes.starts_with(input.buffered().first_items(magic.size)) {
-    fail Refusal.not_a_checkpoint
-  }
-
-  found = input.buffered().get(magic.size) else fail Refusal.cut_short
-  if found != version { fail Refusal.unknown_version(found) }
-  input.skip(magic.size + 1)
-  Reader { input, checksum: 0 }
+pub unique type Reader {
+  input: Input,
+  // Where the next frame begins.
+  pub readonly offset: Size,
+  // The last checksum in the input before that.
+  checksum: u64 = 0,
 }
 
-// Where the next frame begins.
-pub fn Reader.offset(self) -> Size { @input.position() }
+// A frame that has arrived, and whose size has passed its checksum. `so_far` is that checksum.
+pub type Frame { pub readonly offset: Size, size: Size, so_far: u64 }
 
-// Returns the next frame's payload, once it has passed its checksum.
-pub fn Reader.next<E>(edit self, source: fn() -> List<u8>? fails E) -> edit [u8] fails E | Refusal {
-  offset = @offset()
-  _ = @input.fill(head_size, source)
-  @checksum = verify(@input.buffered(), 8, @checksum, offset)
-  stated_size = @input.read(head_size).load_le64(0)
+// Reads the bytes that begin a checkpoint. It's either all in `whole`, or all to come from
+// `source`.
+pub fn Reader.start<E>(source: fn() -> List<u8>? fails E, whole: [u8] = []) -> Reader
+    fails E | Refusal {
+  var input = Input.of(whole)
+  _ = input.fill(magic.size + 1, source)
+  first = input.lend(0, min(input.size, magic.size + 1), bytes => bytes.list())
+  if not magic.bytes.starts_with(first.first_items(magic.size)) { fail Refusal.not_a_checkpoint }
+  found = first.get(magic.size) else fail Refusal.cut_short
+  if found != version { fail Refusal.unknown_version(found) }
+  Reader { input, offset: magic.size + 1 }
+}
+
+// Moves past the next frame, and leaves its payload for `open` to check. Several can be found
+// before any is opened. If one of them is damaged, so may the later ones seem to be.
+pub fn Reader.find<E>(edit self, source: fn() -> List<u8>? fails E) -> Frame fails E | Refusal {
+  offset = @offset
+  if not @input.fill(offset + head_size, source) { fail Refusal.cut_short }
+  (stated_size, so_far) = @input.lend(offset, offset + head_size, head => {
+    (head.load_le64(0), verify(head, 8, @checksum, offset))
+  })
 
   // No input is as long as a size that doesn't fit.
   size = Size.of(stated_size) else fail Refusal.cut_short
-  _ = @input.fill(size + checksum_size, source)
-  @checksum = verify(@input.buffered(), size, @checksum, offset)
-  @input.read(size + checksum_size)[..size]
+  end = offset + head_size + size + checksum_size
+  if not @input.fill(end, source) { fail Refusal.cut_short }
+  @checksum = @input.lend(end - checksum_size, end, bytes => bytes.load_le64(0))
+  @offset = end
+  Frame { offset, size, so_far }
+}
+
+// Lends a frame's payload, once it has passed its checksum.
+pub fn Reader.open<R: Owned>(self, frame: Frame, use: fn([u8]) -> R) -> R fails Refusal {
+  start = frame.offset + head_size
+  @input.lend(start, start + frame.size + checksum_size, bytes => {
+    _ = verify(bytes, frame.size, frame.so_far, frame.offset)
+    use(bytes[..frame.size])
+  })
+}
+
+// Lets go of the frames that have been found, which can't be opened after this.
+pub fn Reader.release(edit self) { @input.release(@offset) }
+
+// Returns the next frame's payload, once it has passed its checksum.
+pub fn Reader.next<E>(edit self, source: fn() -> List<u8>? fails E) -> List<u8> fails E | Refusal {
+  frame = @find(source)
+  payload = @open(frame, bytes => bytes.list())
+  @release()
+  payload
 }
 
 // Fails unless the input ends here.
 pub fn Reader.finish<E>(edit self, source: fn() -> List<u8>? fails E) fails E | Refusal {
-  if @input.fill(1, source) > 0 { fail Refusal.trailing_bytes(@offset()) }
+  if @input.fill(@offset + 1, source) { fail Refusal.trailing_bytes(@offset) }
 }
 
 // Checks the first `size` bytes against the checksum that follows them, and returns that checksum.

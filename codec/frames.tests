@@ -18,7 +18,7 @@ fn unframed(input: [u8], count: Size, chunk_size: ChunkSize = 50) -> List<List<u
   var at: Size = 0, payloads = List<List<u8>>()
   var reader = Reader.start(() => next_chunk(input, edit at, chunk_size))
   for _ in 0..count {
-    payloads.push(copy reader.next(() => next_chunk(input, edit at, chunk_size)))
+    payloads.push(reader.next(() => next_chunk(input, edit at, chunk_size)))
   }
 
   reader.finish(() => next_chunk(input, edit at, chunk_size))

@@ -131,6 +131,49 @@ pub simd fn Scan.to_values<T: Sample>(
   is_exact
 }
 
+// What some misses do to a scan's row: they add `sums` to it, after clearing it if a plane begins
+// among them. That lets a scan skip them, so that each core can start at its own block.
+pub type Stretch { size: Size = 0, starts_plane: Bool = false, sums: List<u64> = [] }
+
+pub fn Stretch.new() -> Stretch { Stretch {} }
+
+// Sums up the misses that a grid of this shape has from `position` on.
+pub simd fn Stretch.sum_up(edit self, shape: Shape, position: Size, misses: [u64]) {
+  require shape.size() > 0
+
+  simd512.enable()
+  in_last_plane = (position + misses.size - 1) % shape.plane_size() + 1
+  (@size, @starts_plane) = (misses.size, in_last_plane <= misses.size)
+  @sums.clear()
+  @sums.grow_to(shape.nx, 0)
+  var done = max(misses.size - in_last_plane, 0)
+  var x = (position + done) % shape.nx
+  while done < misses.size {
+    count = min(misses.size - done, shape.nx - x)
+    add_each(misses[done..done + count], edit @sums[x..x + count])
+    (done, x) = (done + count, 0)
+  }
+}
+
+// Leaves the scan as `to_values` would after the stretch, which has to be the next.
+pub simd fn Scan.skip(edit self, stretch: Stretch) {
+  require stretch.sums.size == @shape.nx
+
+  var row = @row.take()
+  if stretch.starts_plane { row.clear() }
+  row.grow_to(@shape.nx, 0)
+  add_each(stretch.sums, edit row[..@shape.nx])
+  self = @blank_at(@position + stretch.size)
+  for word in row[..@x] { @left +%= word }
+  @row = row
+}
+
+inline fn add_each(words: [u64], edit sums: [u64]) {
+  require words.size == sums.size
+
+  for i in 0..words.size { sums[i] +%= words[i] }
+}
+
 // Moves past `count` values, a run at a time, with no run longer than its row. `step` gets the
 // index of the run's first value, the values a plane before it or nothing, and the scan's state.
 inline fn Scan.each_run<T: Sample>(

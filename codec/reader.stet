@@ -1,9 +1,10 @@
 // Turns a checkpoint back into values.
 
+import parallel
 import ./block
-import ./frames
+import ./frames { Frame }
 import ./header { Header }
-import ./lorenzo { Past }
+import ./lorenzo { Past, Scan, Stretch }
 import ./refusal { Misuse, Refusal }
 import ./sample { Sample }
 import ./sweep { Sweep }
@@ -11,16 +12,22 @@ import ./sweep { Sweep }
 pub unique type Reader<T: Sample> {
   input: frames.Reader,
   sweep: Sweep<T>,
-  // The misses of the current block.
-  misses: List<u64> = [],
+  // The first has the block that's under way.
+  jobs: List<Job> = [],
   // A call that failed has lost its place in the sweep, so nothing can follow it.
   has_failed: Bool = false,
 }
 
+// One core's block.
+type Job { misses: List<u64> = [], stretch: Stretch = Stretch.new(), refusal: Refusal? = none }
+
+// A row that's longer than this takes too long to sum up and skip.
+const max_shared_row = block.max_misses / 4
+
 pub fn Reader.start<T: Sample, E>(source: fn() -> List<u8>? fails E) -> (Reader<T>, Header)
     fails E | Refusal {
   var input = frames.Reader.start(source)
-  offset = input.offset()
+  offset = input.offset
   (contents, precision) = header.decode(input.next(source)) else fail Refusal.malformed(offset)
   if precision != T.precision { fail Refusal.wrong_precision(precision) }
   (Reader { input, sweep: Sweep.new(contents) }, contents)
@@ -52,30 +59,112 @@ pub fn Reader.finish<T: Sample, E>(edit self, source: fn() -> List<u8>? fails E)
   @input.finish(source)
 }
 
-// Fills what's left of `values`, which are the grid's from the position `start` on.
+// Fills what's left of `values`, which are the grid's from the position `start` on. It reads no
+// block that they don't need, and a failure comes only after the values from before it.
 fn Reader.restore<T: Sample, E>(
   edit self,
   start: Size,
   edit values: [T],
   source: fn() -> List<u8>? fails E,
 ) fails E | Refusal {
+  // An earlier call may have left a block under way.
+  taken = @sweep.scan.position % block.max_misses
+  if taken > 0 {
+    restore_alone(edit @sweep, @jobs[0].misses[taken..], start, edit values)
+  }
+
   while @sweep.scan.position < start + values.size {
-    (taken, size) = @sweep.place_in_block()
-    if taken == 0 {
-      @misses.grow_to(size, 0)
-      offset = @input.offset()
-      if not block.decode(@input.next(source), T.precision.spare_bits, edit @misses[..size]) {
-        fail Refusal.malformed(offset)
+    var found = List<Frame>()
+    for _ in 1..@sweep.next_batch(start + values.size).size {
+      frame = @input.find(source) catch failure {
+        @restore_batch(found, start, edit values)
+        fail failure
       }
+
+      found.push(frame)
     }
 
-    done = @sweep.scan.position - start
-    count = min(min(size - taken, values.size - done), @sweep.scan.shape.plane_size())
-    is_exact = values.edit_split(done, (edit recent, edit rest) => {
-      past = Past { start, recent, saved: @sweep.saved }
-      @sweep.scan.to_values(past, @misses[taken..taken + count], edit rest[..count])
+    @restore_batch(found, start, edit values)
+    @input.release()
+  }
+}
+
+// Decodes the next blocks, and then turns their misses into values.
+fn Reader.restore_batch<T: Sample>(edit self, found: [Frame], start: Size, edit values: [T])
+    fails Refusal {
+  (shape, first) = (@sweep.scan.shape, @sweep.scan.position)
+
+  // Blocks can only be restored side by side if none is in the plane before another.
+  at_once = if shape.nx > max_shared_row {
+    1
+  } else {
+    min(max(shape.plane_size() / block.max_misses, 1), found.size)
+  }
+
+  @jobs.grow_to(found.size, Job {})
+  @jobs[..found.size].parallel_each((k, edit job) => {
+    position = first + k * block.max_misses
+    job.decode(
+      @input,
+      found[k],
+      min(shape.size() - position, block.max_misses),
+      T.precision.spare_bits,
+    )
+    if at_once > 1 { job.stretch.sum_up(shape, position, job.misses) }
+  })
+
+  sound = @jobs[..found.size].find_where(job => job.refusal is not none) else found.size
+  for jobs in @jobs[..sound].chunks(max(at_once, 1)) {
+    if jobs.size == 1 {
+      restore_alone(edit @sweep, jobs[0].misses, start, edit values)
+    } else {
+      restore_together(edit @sweep, jobs, start, edit values)
+    }
+  }
+
+  if sound < found.size and @jobs[sound].refusal is some(refusal) { fail copy refusal }
+  if sound > 1 and @sweep.scan.position < min(first + sound * block.max_misses, shape.size()) {
+    @jobs.swap(0, sound - 1)
+  }
+}
+
+fn Job.decode(edit self, input: frames.Reader, frame: Frame, count: Size, min_shift: block.Shift) {
+  @misses.truncate(count)
+  @misses.grow_to(count, 0)
+  @refusal = {
+    is_block = input.open(frame, payload => block.decode(payload, min_shift, edit @misses[..]))
+    if is_block { none } else { some(Refusal.malformed(frame.offset)) }
+  } catch refusal {
+    some(refusal)
+  }
+}
+
+// Turns the next misses into values, as far as there's room for them.
+fn restore_alone<T: Sample>(edit sweep: Sweep<T>, misses: [u64], start: Size, edit values: [T])
+    fails Refusal {
+  wanted = misses.first_items(start + values.size - sweep.scan.position)
+  for run in wanted.chunks(sweep.scan.shape.plane_size()) {
+    is_exact = values.edit_split(sweep.scan.position - start, (edit recent, edit rest) => {
+      sweep.scan.to_values(Past { start, recent, saved: sweep.saved }, run, edit rest[..run.size])
     })
 
     if not is_exact { fail Refusal.nan_would_change }
   }
+}
+
+// Does that for several blocks at once. Each core's scan skips the blocks before its own.
+fn restore_together<T: Sample>(edit sweep: Sweep<T>, jobs: [Job], start: Size, edit values: [T])
+    fails Refusal {
+  var scans = List<Scan?>.filled(jobs.size, none)
+  values.edit_split(sweep.scan.position - start, (edit recent, edit rest) => {
+    past = Past { start, recent, saved: sweep.saved }
+    parallel.each_index(jobs.size, k => {
+      var scan = copy sweep.scan
+      for earlier in jobs[..k] { scan.skip(earlier.stretch) }
+      edit part = rest.chunk_up_to(k, block.max_misses)
+      if scan.to_values(past, jobs[k].misses[..part.size], edit part) { scans[k] = scan }
+    })
+  })
+
+  for scan in take scans { sweep.scan = scan else fail Refusal.nan_would_change }
 }

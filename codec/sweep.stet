@@ -48,12 +48,6 @@ pub fn Sweep.next_batch(self, end: Size) -> List<Size> {
   bounds
 }
 
-// How many values of the current block the scan has passed, and how many it has in all.
-pub fn Sweep.place_in_block(self) -> (Size, Size) {
-  passed = @scan.position % block.max_misses
-  (passed, min(passed + @scan.values_left(), block.max_misses))
-}
-
 // Calls `visit` once for each block that hasn't been started.
 pub fn Sweep.each_later_block<T: Sample, E>(self, visit: fn() fails E) fails E {
   for _ in @scan.position.ceil_div(block.max_misses)..@scan.shape.size()

@@ -1,7 +1,7 @@
 // Grids of many blocks, which are shared among cores, against a plain version of the whole package.
 
 import crc
-import magma { GridInfo, Header, Sample, Shape, read_with, unpack, write_with }
+import magma { GridInfo, Header, Refusal, Sample, Shape, read_with, unpack, write_with }
 import random
 import streams
 import /codec/block
@@ -133,4 +133,70 @@ test "so do singles, in portions that run from one grid into the next" {
   ]
   values = wave(shapes.sum(shape => shape.size())).map(x => F32(x))
   check_against_plain(shapes, values, [[values.size], [70_000], [32_768, 5]])
+}
+
+const six_blocks = Shape { nx: 256, ny: 192, nz: 2 }
+
+data BadDisk {}
+
+// Where each frame begins, and where the last one ends.
+fn frame_offsets(bytes: [u8]) -> List<Size> {
+  var offsets: List<Size> = [8]
+  while offsets[offsets.size - 1] < bytes.size {
+    at = offsets[offsets.size - 1]
+    offsets.push(at + Int(bytes.load_le64(at)) + 24)
+  }
+
+  offsets
+}
+
+// Reads into `back` from a source that fails at `limit`, and returns the refusal if there is one.
+fn refusal_of<T: Sample>(bytes: [u8], limit: Size, edit back: [T]) -> Refusal? fails BadDisk {
+  var at: Size = 0
+  read_with<T>(
+    () => if at == limit {
+      fail BadDisk {}
+    } else {
+      streams.next_from(bytes.first_items(limit), edit at)
+    },
+    (_, get) => get(edit back),
+  ) catch failure {
+    match failure {
+      Refusal(refusal) => return refusal
+      BadDisk(_) => fail BadDisk {}
+      magma.Misuse(_) => panic("it reads just the grid")
+    }
+  }
+
+  none
+}
+
+test "the first fault in a batch is the one reported, and only the values before it come back" {
+  set_time_limit(120s)
+  values = wave(six_blocks.size())
+  bytes = plain_checkpoint(header_of([six_blocks]), values)
+  offsets = frame_offsets(bytes)
+  for bad in 0..6 {
+    (start, end, sound) = (offsets[bad + 1], offsets[bad + 2], bad * block.max_misses)
+    expected = values[..sound] + List.filled(values.size - sound, 7.0)
+    for at in [start, start + 8, start + 16, end - 1] {
+      // The source goes on to fail as well, before the batch is full.
+      var damaged = copy bytes, back = List.filled(values.size, 7.0)
+      damaged[at] ^= 1
+      expect refusal_of(damaged, end + 3, edit back) == Refusal.bad_checksum(start)
+      expect back == expected
+      expect unpack<F64>(damaged) fails Refusal.bad_checksum(_)
+    }
+
+    var cut = List.filled(values.size, 7.0), failed = List.filled(values.size, 7.0)
+    expect refusal_of(bytes[..end - 1], end, edit cut) == Refusal.cut_short
+    expect refusal_of(bytes, end - 1, edit failed) fails BadDisk {}
+    expect cut == expected and failed == expected
+  }
+}
+
+test "a NaN with a payload is refused as a float, in whichever block and lane" {
+  var patterns = wave(six_blocks.size()).map(x => x.bits())
+  patterns[each(0..6) * 16_387] = 0x7ff8_0000_0000_0001
+  expect unpack<F64>(plain_checkpoint(header_of([six_blocks]), patterns)) fails :nan_would_change
 }
