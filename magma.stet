@@ -9,9 +9,7 @@ pub module
 // No index, shift or sum in the package may fail, whatever bytes it's given.
 must only panic explicitly
 
-import streams
 import system
-import ./codec/block
 import ./codec/header
 import ./codec/reader { Reader }
 import ./codec/refusal
@@ -70,39 +68,29 @@ pub fn read<T: Sample, E>(
   source: fn() -> List<u8>? fails E,
   max_values: Size = system.default_decode_limit,
 ) -> Checkpoint<T> fails E | Refusal {
-  var (reader, contents) = Reader<T>.start(source)
+  read_all<T, E>([], source, max_values)
+}
+
+// The checkpoint is either all in `whole`, or all to come from `source`.
+fn read_all<T: Sample, E>(
+  whole: [u8],
+  source: fn() -> List<u8>? fails E,
+  max_values: Size,
+) -> Checkpoint<T> fails E | Refusal {
+  var (reader, contents) = Reader<T>.start(source, whole)
   var allowed = max_values
   for grid in contents.grids {
     allowed = Size.of(allowed - grid.shape.size()) else fail Refusal.too_large(max_values)
   }
 
   var grids = Map<Text, (Shape, List<T>)>()
-  {
-    for grid in contents.grids {
-      grids[grid.name] = (grid.shape, read_grid(edit reader, grid.shape, source))
-    }
-
-    reader.finish(source)
-  } catch Misuse(_) {
-    panic("it reads just the header's values, and stops at a failure")
+  for grid in contents.grids {
+    grids[grid.name] =
+      (grid.shape, if grid.shape.size() == 0 { [] } else { reader.next_grid(source) })
   }
 
+  reader.finish(source) catch Misuse(_) { panic("it stops at the first failure") }
   Checkpoint { header: contents, grids }
-}
-
-// The list grows as blocks arrive, so that a header can't claim memory by itself.
-fn read_grid<T: Sample, E>(
-  edit reader: Reader<T>,
-  dimensions: Shape,
-  source: fn() -> List<u8>? fails E,
-) -> List<T> fails E | Refusal | Misuse {
-  var values = List<T>()
-  for start in 0..dimensions.size() by block.max_misses {
-    values.grow_to(min(start + block.max_misses, dimensions.size()), T.from_word(0))
-    reader.get(edit values[start..], source)
-  }
-
-  values
 }
 
 // Like `write`, but returns the checkpoint's bytes.
@@ -117,8 +105,7 @@ pub fn unpack<T: Sample>(
   bytes: [u8],
   max_values: Size = system.default_decode_limit,
 ) -> Checkpoint<T> fails Refusal {
-  var at: Size = 0
-  read<T>(() => streams.next_from(bytes, edit at), max_values)
+  read_all<T>(bytes, () => none, max_values)
 }
 
 // Writes a checkpoint whose values are made as it goes. `produce` has to pass all the values of the

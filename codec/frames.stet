@@ -23,6 +23,9 @@ const version: u8 = 1
 const checksum_size = 8
 const head_size = 8 + checksum_size
 
+// The size of a frame with one byte in it.
+pub const least_frame_size = head_size + 1 + checksum_size
+
 pub type Writer { checksum: u64 }
 
 // Sends the bytes that begin a checkpoint.

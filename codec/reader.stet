@@ -6,6 +6,7 @@ import ./frames { Frame }
 import ./header { Header }
 import ./lorenzo { Past, Scan, Stretch }
 import ./refusal { Misuse, Refusal }
+import ./room
 import ./sample { Sample }
 import ./sweep { Sweep }
 
@@ -24,9 +25,12 @@ type Job { misses: List<u64> = [], stretch: Stretch = Stretch.new(), refusal: Re
 // A row that's longer than this takes too long to sum up and skip.
 const max_shared_row = block.max_misses / 4
 
-pub fn Reader.start<T: Sample, E>(source: fn() -> List<u8>? fails E) -> (Reader<T>, Header)
-    fails E | Refusal {
-  var input = frames.Reader.start(source)
+// The checkpoint is either all in `whole`, or all to come from `source`.
+pub fn Reader.start<T: Sample, E>(
+  source: fn() -> List<u8>? fails E,
+  whole: [u8] = [],
+) -> (Reader<T>, Header) fails E | Refusal {
+  var input = frames.Reader.start(source, whole)
   offset = input.offset
   (contents, precision) = header.decode(input.next(source)) else fail Refusal.malformed(offset)
   if precision != T.precision { fail Refusal.wrong_precision(precision) }
@@ -49,6 +53,37 @@ pub fn Reader.get<T: Sample, E>(edit self, edit values: [T], source: fn() -> Lis
   }
 
   @has_failed = false
+}
+
+// Returns the whole of the next grid that has any values, or an empty list if there's none.
+pub fn Reader.next_grid<T: Sample, E>(edit self, source: fn() -> List<u8>? fails E) -> List<T>
+    fails E | Refusal {
+  size = @sweep.resume() else return []
+
+  // The list grows as blocks arrive, so that a header can't claim memory by itself. Making it in
+  // one go is much quicker, so that's done as soon as enough have come.
+  var values = List<T>()
+  while values.size < size {
+    if deserves_room(size, values.size, @input.offset) {
+      var all = room.zeros(size, T.from_word(0), T.precision.bits / 8)
+      all[..values.size].copy_from(values)
+      values = all
+    } else {
+      values.grow_to(min(size, values.size + sweep.batch_size * block.max_misses), T.from_word(0))
+    }
+
+    @restore(0, edit values[..], source)
+  }
+
+  values
+}
+
+// Whether to make room for all of a grid. A fair part of it has to have arrived, in enough bytes
+// that a sound checkpoint could have filled the room. Past half, moving the values would raise the
+// peak.
+fn deserves_room(size: Size, arrived: Size, bytes_read: Size) -> Bool {
+  size / 128 < arrived <= size / 2
+    and size / block.max_misses <= bytes_read / frames.least_frame_size
 }
 
 // Checks the frames that weren't asked for, and that nothing follows them.
