@@ -10,6 +10,7 @@ pub module
 must only panic explicitly
 
 import system
+import ./codec/frames
 import ./codec/header
 import ./codec/reader { Reader }
 import ./codec/refusal
@@ -47,16 +48,15 @@ pub fn Checkpoint.take_grid(edit self, name: Str, expected: Shape) -> List<T> fa
 //
 //     io.save_with(path, add => magma.write(grids, state, add))
 pub fn write<T: Sample, E>(grids: [Grid<T>], state: [u8], add: fn([u8]) fails E) fails E | Misuse {
+  write_with<T, E>(header_of(grids, state), add, put => for grid in grids { put(grid.values) })
+}
+
+fn header_of<T: Sample>(grids: [Grid<T>], state: [u8]) -> Header fails Misuse {
   if grids.first_where(grid => grid.values.size != grid.shape.size()) is some(grid) {
     fail Misuse.wrong_size(grid.name)
   }
 
-  contents = Header {
-    grids: grids.map(grid => GridInfo { name: grid.name, shape: grid.shape }),
-    state,
-  }
-
-  write_with<T, E>(contents, add, put => for grid in grids { put(grid.values) })
+  Header { grids: grids.map(grid => GridInfo { name: grid.name, shape: grid.shape }), state }
 }
 
 // Reads a whole checkpoint, or refuses it. Constant grids shrink some 5,000 times, so for a file
@@ -95,9 +95,12 @@ fn read_all<T: Sample, E>(
 
 // Like `write`, but returns the checkpoint's bytes.
 pub fn pack<T: Sample>(grids: [Grid<T>], state: [u8] = []) -> List<u8> fails Misuse {
-  var out = List<u8>()
-  write(grids, state, bytes => out.extend(bytes))
-  out
+  contents = header_of(grids, state)
+  var blocks = Writer<T>.new(contents)
+  var output = frames.Builder.new(grids.sum(grid => writer.estimate_size(grid.shape, grid.values)))
+  output.put([header.encode(contents, T.precision)[..]])
+  for grid in grids { blocks.put(grid.values, payloads => output.put(payloads)) }
+  output.finish()
 }
 
 // Like `read`, for a checkpoint that's in memory.
@@ -119,9 +122,12 @@ pub fn write_with<T: Sample, E>(
   add: fn([u8]) fails E,
   produce: fn(fn([T]) fails E | Misuse) fails E | Misuse,
 ) fails E | Misuse {
-  var writer = Writer<T>.start(contents, add)
-  produce(values => writer.put(values, add))
-  writer.finish()
+  var blocks = Writer<T>.new(contents), output = frames.Writer.start(add)
+  output.put(header.encode(contents, T.precision), add)
+  produce(
+    values => blocks.put(values, payloads => for payload in payloads { output.put(payload, add) })
+  )
+  blocks.finish()
 }
 
 // Reads a checkpoint into memory that the caller provides. `consume` gets the header, and a

@@ -14,8 +14,11 @@
 // The size has a checksum of its own, so that a damaged one is never used to wait for more input.
 
 import crc
+import parallel
+import ./checksum
 import ./input { Input }
 import ./refusal { Refusal }
+import ./room
 
 const magic = "MAGMACP"
 const version: u8 = 1
@@ -43,6 +46,46 @@ fn Writer.put_checked<E>(edit self, bytes: [u8], add: fn([u8]) fails E) fails E 
   @checksum = crc.crc64(@checksum, bytes)
   add(bytes)
   add(@checksum.le_bytes())
+}
+
+// Writes the same bytes as a Writer, but to memory, where several cores can put a frame each. The
+// first `size` of the bytes are in use.
+pub type Builder { bytes: List<u8>, size: Size, checksum: u64 = 0 } where size <= bytes.size
+
+// It's quickest if the whole checkpoint takes about `expected_size` bytes.
+pub fn Builder.new(expected_size: Size) -> Builder {
+  var bytes = room.zeros(expected_size, u8(0), 1, spare: expected_size / 4)
+  bytes.grow_to(magic.size + 1, 0)
+  bytes[..magic.size + 1].copy_from(concat([magic, [version]]))
+  Builder { bytes, size: magic.size + 1 }
+}
+
+pub fn Builder.put(edit self, payloads: [[u8]]) {
+  var bounds: List<Int> = [@size]
+  for k, payload in payloads {
+    bounds.push(bounds[k] + head_size + payload.size + checksum_size)
+  }
+
+  @bytes.grow_to(bounds[payloads.size], 0)
+  @size = bounds[payloads.size]
+  checksums = parallel.map_parts(edit @bytes[..], bounds, (k, edit frame) => {
+    frame[head_size..head_size + payloads[k].size].copy_from(payloads[k])
+    crc.crc64(0, payloads[k])
+  })
+
+  for k, payload in payloads {
+    @checksum = crc.crc64(@checksum, u64(payload.size).le_bytes())
+    @bytes.store_le64(bounds[k], u64(payload.size))
+    @bytes.store_le64(bounds[k] + 8, @checksum)
+    @checksum = checksum.joined(@checksum, checksums[k], payload.size)
+    @bytes.store_le64(bounds[k + 1] - checksum_size, @checksum)
+  }
+}
+
+pub fn Builder.finish(take self) -> List<u8> {
+  var bytes = take @bytes
+  bytes.truncate(@size)
+  bytes
 }
 
 pub unique type Reader {

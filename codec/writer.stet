@@ -1,15 +1,15 @@
-// Turns values into a checkpoint: a frame for the header, and then a frame for each block.
+// Turns values into blocks. A checkpoint has a frame for its header, and then one for each block.
 
+import parallel
 import ./block
-import ./frames
 import ./header { Header }
 import ./lorenzo { Past, Scan }
 import ./refusal { Misuse }
 import ./sample { Sample }
+import ./shape { Shape }
 import ./sweep { Sweep }
 
 pub type Writer<T: Sample> {
-  output: frames.Writer,
   sweep: Sweep<T>,
   // The first has the block that's under way.
   jobs: List<Job> = [],
@@ -20,23 +20,20 @@ pub type Writer<T: Sample> {
 // One core's block, and its scan as it left it.
 type Job { scan: Scan = Scan.finished(), misses: List<u64> = [], payload: List<u8> = [] }
 
-pub fn Writer.start<T: Sample, E>(contents: Header, add: fn([u8]) fails E) -> Writer<T>
-    fails E | Misuse {
+pub fn Writer.new<T: Sample>(contents: Header) -> Writer<T> fails Misuse {
   if contents.repeated_name() is some(name) { fail Misuse.repeated_name(name) }
-  var output = frames.Writer.start(add)
-  output.put(header.encode(contents, T.precision), add)
-  Writer { output, sweep: Sweep.new(contents) }
+  Writer { sweep: Sweep.new(contents) }
 }
 
-// Takes the next values of the sweep, and sends each block that they complete.
-pub fn Writer.put<T: Sample, E>(edit self, values: [T], add: fn([u8]) fails E) fails E | Misuse {
+// Takes the next values of the sweep, and sends the blocks that they complete, a few at a time.
+pub fn Writer.put<T: Sample, E>(edit self, values: [T], send: fn([[u8]]) fails E) fails E | Misuse {
   if @has_failed { fail Misuse.earlier_call_failed }
   @has_failed = true
   var done: Size = 0
   while done < values.size {
     left = @sweep.resume() else fail Misuse.too_many_values
     portion = values[done..].first_items(left)
-    @put_in_grid(portion, add)
+    @put_in_grid(portion, send)
     done += portion.size
   }
 
@@ -49,14 +46,14 @@ pub fn Writer.finish(edit self) fails Misuse {
   if @sweep.resume() is not none { fail Misuse.too_few_values }
 }
 
-fn Writer.put_in_grid<T: Sample, E>(edit self, values: [T], add: fn([u8]) fails E) fails E {
+fn Writer.put_in_grid<T: Sample, E>(edit self, values: [T], send: fn([[u8]]) fails E) fails E {
   start = @sweep.scan.position
   while @sweep.scan.position < start + values.size {
     bounds = @sweep.next_batch(start + values.size)
     @jobs.grow_to(bounds.size - 1, Job {})
     past = Past { start, recent: values, saved: @sweep.saved }
     finished = encode_batch(edit @sweep.scan, past, bounds, edit @jobs[..bounds.size - 1])
-    for job in @jobs[..finished] { @output.put(job.payload, add) }
+    if finished > 0 { send(@jobs[..finished].map(job => job.payload[..])) }
     if 0 < finished < bounds.size - 1 { @jobs.swap(0, finished) }
   }
 
@@ -106,4 +103,30 @@ fn predict<T: Sample>(edit scan: Scan, past: Past<T>, end: Size, edit misses: Li
   misses.truncate(size)
   misses.grow_to(size, 0)
   scan.to_misses(past, edit misses[filled..])
+}
+
+// One block in this many is tried. It's a prime, so that they come from all parts of the planes.
+const trial_spacing = 61
+
+// About how many bytes a whole grid's blocks will take, or 0 if it's too small to be worth a trial.
+pub fn estimate_size<T: Sample>(shape: Shape, values: [T]) -> Size {
+  require values.size == shape.size()
+
+  (blocks, trials) =
+    (values.size / block.max_misses, values.size / block.max_misses / trial_spacing)
+  if trials == 0 { return 0 }
+  scan = Scan.new(shape)
+  if scan.memory() > block.max_misses { return 0 }
+
+  past = Past { start: 0, recent: values, saved: values[..0] }
+  sizes = parallel.filled_by(trials, k => {
+    position = (k * trial_spacing + trial_spacing / 2) * block.max_misses
+    var misses = List<u64>(), payload = List<u8>()
+    var trial = scan.ahead(position, past, edit misses)
+    predict(edit trial, past, position + block.max_misses, edit misses)
+    block.encode(edit misses[..], edit payload)
+    payload.size
+  })
+
+  sizes.sum() / trials * blocks
 }

@@ -1,7 +1,7 @@
 // Grids of many blocks, which are shared among cores, against a plain version of the whole package.
 
 import crc
-import magma { GridInfo, Header, Refusal, Sample, Shape, read_with, unpack, write_with }
+import magma { Grid, GridInfo, Header, Refusal, Sample, Shape, pack, read_with, unpack, write_with }
 import random
 import streams
 import /codec/block
@@ -98,11 +98,15 @@ fn check_against_plain<T: Sample + Equal>(shapes: [Shape], values: [T], ways: [L
     expect back == values
   }
 
-  var checkpoint = unpack<T>(expected), start = 0
+  var checkpoint = unpack<T>(expected), start = 0, grids = List<Grid<T>>()
   for grid in contents.grids {
-    expect checkpoint.take_grid(grid.name, grid.shape) == values[start..start + grid.shape.size()]
-    start += grid.shape.size()
+    part = values[start..start + grid.shape.size()]
+    expect checkpoint.take_grid(grid.name, grid.shape) == part
+    grids.push(Grid { name: grid.name, shape: grid.shape, values: part })
+    start += part.size
   }
+
+  expect pack(grids) == expected
 }
 
 test "large grids of every kind of shape match the plain version, in any portions" {
@@ -199,4 +203,16 @@ test "a NaN with a payload is refused as a float, in whichever block and lane" {
   var patterns = wave(six_blocks.size()).map(x => x.bits())
   patterns[each(0..6) * 16_387] = 0x7ff8_0000_0000_0001
   expect unpack<F64>(plain_checkpoint(header_of([six_blocks]), patterns)) fails :nan_would_change
+}
+
+test "a grid that's large enough for a trial comes out the same, even if the trial misleads" {
+  set_time_limit(120s)
+  shape = Shape { nx: 128, ny: 128, nz: 62 }
+  is_trial_noisy = each(false, true)
+  var rng = random.new(1)
+  values = List.filled_by(shape.size(), i => {
+    if (29 <= i / shape.plane_size() <= 30) == is_trial_noisy { rng.next() } else { 0 }
+  })
+
+  check_against_plain([shape], values, [])
 }
