@@ -5,9 +5,14 @@
 
 import masks
 import cpu/simd512
+import cursor/low_bits
 import ./lanes { Lanes }
 
-pub const max_fields = 1 << 14
+// The most fields in one call. That many words fit in the fastest cache, with room to spare.
+pub const max_fields = 1024
+
+// Fields are laid out in runs of this many.
+pub const run_size = 64
 
 pub type FieldSize = u8 where it < 64
 
@@ -19,101 +24,98 @@ type Layout {
   word_ends: [u8; max_fields / 8] = [0; max_fields / 8],
 }
 
-// Adds the fields to `out`, padded with zeros to a whole byte. Each has to fit in its size.
+// Writes fields from the bit `position` of `out` on, and returns where they end. Each has to fit in
+// its size. The list grows if it has to, and past the last field's word it's left with scraps.
 //
 // A field that's rotated by its offset has its bits in their places, in this word and the next. The
 // fields don't overlap, so a word is the XOR of its parts. This stores a running XOR of all the
 // parts at the end of each word, and then takes the differences.
-pub simd fn pack(fields: [u64], sizes: [FieldSize], edit out: List<u8>) {
-  require fields.size == sizes.size <= max_fields
+pub simd fn pack(fields: [u64], sizes: [FieldSize], edit out: List<u8>, position: Size) -> Size {
+  require fields.size == sizes.size <= max_fields, sizes.size % run_size == 0
 
   simd512.enable()
   var layout = Layout {}
-  size = layout.fill(sizes, (end, size) => (end -% size) & 63).ceil_div(8)
-  start = out.size
-  out.grow_by(size + 64, 0)
-  edit words = out[start..]
+  end = layout.fill(sizes, position, (end, size) => (end -% size) & 63)
+  out.grow_to(end / 64 * 8 + run_reach, 0)
+  edit words = out[position / 64 * 8..]
 
-  var at: Size = 0, sums: Lanes = [0; 8]
-  for group in 0..fields.size / 8 {
-    row = lanes.of(k => fields[8 * group + k])
-    offsets = lanes.of(k => layout.turns[8 * group + k])
-    rotated = lanes.of(k => row[k].rotate_left(Int(offsets[k])))
-    sums = lanes.running(rotated, sums, (a, b) => a ^ b)
-    at_word_end = lanes.of(k => sums[k] ^ rotated[k] ^ (row[k] <<% Int(offsets[k])))
-    ends = layout.word_ends[group]
-    store(edit words, at, picked(at_word_end, set_bits[ends]))
-    at += 8 * ends.count_ones()
+  var at: Size = 0, sums: Lanes = [words.load_le64(0) & ~(u64.max_value() <<% (position % 64)); 8]
+  for first in 0..fields.size by run_size {
+    edit room = words[at..at + run_reach]
+    var filled: Size = 0
+    for group in 0..8 {
+      i = first + 8 * group
+      row = lanes.of(k => fields[i + k])
+      offsets = lanes.of(k => layout.turns[i + k])
+      rotated = lanes.of(k => row[k].rotate_left(Int(offsets[k])))
+      sums = lanes.running(rotated, sums, (a, b) => a ^ b)
+      at_word_end = lanes.of(k => sums[k] ^ rotated[k] ^ (row[k] <<% Int(offsets[k])))
+      ends = layout.word_ends[first / 8 + group]
+      store(edit room, 8 * filled, picked(at_word_end, set_bits[ends]))
+      filled += ends.count_ones()
+    }
+
+    at += 8 * filled
   }
 
-  var sum = sums[7]
-  for i in fields.size / 8 * 8..fields.size {
-    offset = layout.turns[i]
-    words.store_le64(at, sum ^ (fields[i] <<% offset))
-    sum ^= fields[i].rotate_left(offset)
-    if offset + sizes[i] >= 64 { at += 8 }
-  }
-
-  words.store_le64(at, sum)
-  take_differences(edit words)
-  out.truncate(start + size)
+  words.store_le64(at, sums[7])
+  take_differences(edit words[..at + 64])
+  end
 }
 
-// Reads fields of the given sizes into `out`, unless they don't end in the last byte of `packed`.
-// `finish` gets an index, and a word whose top bit is set and has that field just below it. The
-// word's lower bits come from the earlier fields.
+// Reads fields from the bit `position` of `packed` on, and returns where they end. Bits past its
+// end count as zeros. `finish` gets an index, and a word whose top bit is set and has that field
+// just below it. The word's lower bits mean nothing.
 pub inline fn unpack(
   packed: [u8],
+  position: Size,
   sizes: [FieldSize],
   edit out: [u64],
   finish: fn(Size, u64) -> u64,
-) -> Bool {
+) -> Size {
   require out.size == sizes.size <= max_fields
 
   var layout = Layout {}
-  if layout.fill(sizes, (end, _) => 63 - end).ceil_div(8) != packed.size { return false }
+  whole = sizes.size / run_size * run_size
+  var end = layout.fill(sizes[..whole], position, (end, _) => 63 - end)
 
   // A field's bits are in the word where it ends and the one before, which is where `at` points.
-  var at = -8, group: Size = 0, edge = [u8(0); 2 * reach]
-  while group < out.size / 8 {
-    // A group reads whole vectors, so at either end of the input it reads from a padded copy.
-    is_inside = 0 <= at <= packed.size - reach
+  var at = position / 64 * 8 - 8, edge = [u8(0); run_reach]
+  for first in 0..whole by run_size {
+    // A run reads whole vectors, so at either end of the input it reads from a padded copy.
+    is_inside = 0 <= at <= packed.size - run_reach
     if not is_inside { copy_padded(packed, at, edit edge) }
-    window = if is_inside { packed[at..] } else { edge[..] }
+    window = if is_inside { packed[at..at + run_reach] } else { edge[..] }
     var used: Size = 0
-    while group < out.size / 8 and used + reach <= window.size {
-      ends = layout.word_ends[group]
+    for group in 0..8 {
+      i = first + 8 * group
 
       // A row has only eight words to pick from, so they're counted from the first field's.
-      first = used + 8 * Int(ends & 1)
-      low = picked(load(window, first), bits_up_to[ends & 0xfe])
-      high = picked(load(window, first + 8), bits_up_to[ends & 0xfe])
+      ends = layout.word_ends[first / 8 + group]
+      from = 8 * (used + Int(ends & 1))
+      low = picked(load(window, from), later_ends[ends])
+      high = picked(load(window, from + 8), later_ends[ends])
       for k in 0..8 {
-        i = 8 * group + k
-        out[i] = finish(i, joined(low[k], high[k], layout.turns[i]))
+        out[i + k] = finish(i + k, joined(low[k], high[k], layout.turns[i + k]))
       }
 
-      used += 8 * ends.count_ones()
-      group += 1
+      used += ends.count_ones()
     }
 
-    at += used
+    at += 8 * used
   }
 
-  if out.size % 8 != 0 {
-    copy_padded(packed, at, edit edge)
-    for k in 0..out.size % 8 {
-      (i, word) = (8 * group + k, Int(bits_up_to[layout.word_ends[group]][k]))
-      out[i] =
-        finish(i, joined(edge.load_le64(8 * word), edge.load_le64(8 * word + 8), layout.turns[i]))
-    }
+  for i in whole..sizes.size {
+    word = low_bits.peek_at(packed, end) | (low_bits.peek_at(packed, end + 32) <<% 32)
+    out[i] = finish(i, (word <<% (63 - sizes[i])) | (1 << 63))
+    end += sizes[i]
   }
 
-  true
+  end
 }
 
-// How many bytes a group of eight fields may read.
-const reach = 80
+// How many bytes a run may touch.
+const run_reach = 8 * (run_size + 2)
 
 // Shifts a pair of words up by `turn` bits, and returns the high one with its top bit set.
 inline fn joined(low: u64, high: u64, turn: FieldSize) -> u64 {
@@ -128,27 +130,26 @@ fn copy_padded(bytes: [u8], at: Int, edit out: [u8]) {
   if first < end { out[first - at..end - at].copy_from(bytes[first..end]) }
 }
 
-// Lays out the fields, and returns their total size. `turn_of` gets the offset of a field's end in
-// its word, and its size. Only remainders by 64 matter, so the sums are left to wrap in their
-// bytes.
+// Lays out whole runs of fields from the bit `position` on, and returns where they end. `turn_of`
+// gets the offset of a field's end in its word, and its size. Only remainders by 64 matter, so the
+// sums are left to wrap in their bytes.
 inline fn Layout.fill(
   edit self,
   sizes: [FieldSize],
+  position: Size,
   turn_of: fn(FieldSize, u8) -> FieldSize,
-) -> Int {
-  require sizes.size <= max_fields
+) -> Size {
+  require sizes.size <= max_fields, sizes.size % run_size == 0
 
-  var words = 0, before = [u8(0); 64], last: [FieldSize; 64] = [0; 64]
-  last[..sizes.size % 64].copy_from(sizes.last_items(sizes.size % 64))
-  for run in 0..sizes.size.ceil_div(64) {
-    source = if run < sizes.size / 64 { sizes[64 * run..64 * run + 64] } else { last[..] }
+  var words = position / 64, before = [u8(position % 64); 64]
+  for first in 0..sizes.size by run_size {
     var row = [u8(0); 64], ends = [u8(0); 64]
-    for k in 0..64 { row[k] = source[k] }
+    for k in 0..64 { row[k] = sizes[first + k] }
     sums = running_sums(row)
     for k in 0..64 { ends[k] = (sums[k] +% before[63]) & 63 }
-    for k in 0..64 { @turns[64 * run + k] = turn_of(ends[k], row[k]) }
+    for k in 0..64 { @turns[first + k] = turn_of(ends[k], row[k]) }
     word_ends = masks.bitmask_x64(k => ends[k] < row[k])
-    @word_ends.store_le64(8 * run, word_ends)
+    @word_ends.store_le64(first / 8, word_ends)
     words += word_ends.count_ones()
     for k in 0..64 { before[k] = ends[k] }
   }
@@ -195,11 +196,11 @@ inline fn store(edit bytes: [u8], at: Size, row: Lanes) {
 
 inline fn picked(row: Lanes, choices: Lanes) -> Lanes { lanes.of(k => row[Int(choices[k] & 7)]) }
 
-// For each byte, the positions of its set bits, and how many are set up to each position.
+// For each byte, the positions of its set bits, and how many after the lowest are set up to each.
 const set_bits = List.filled_by(256, byte => lanes.of(k => set_bit(u8(byte), k)))
 
-const bits_up_to =
-  List.filled_by(256, byte => lanes.of(k => u64((u8(byte) <<% (7 - k)).count_ones())))
+const later_ends =
+  List.filled_by(256, byte => lanes.of(k => u64((u8(byte & 0xfe) <<% (7 - k)).count_ones())))
 
 fn set_bit(byte: u8, skipped: Size) -> u64 {
   var rest = u64(byte)

@@ -13,24 +13,41 @@ fn plain_packed(fields: [u64], sizes: [FieldSize]) -> List<u8> {
   out
 }
 
-fn unpacked(packed: [u8], sizes: [FieldSize]) -> List<u64>? {
-  var fields = List.filled(sizes.size, u64(7))
-  is_whole = unpack(packed, sizes, edit fields, (i, word) => {
-    (word >> (63 - sizes[i])) - (u64(1) << sizes[i])
-  })
+// This and `unpacked` start three bytes in, and take the fields in portions.
+fn packed(fields: [u64], sizes: [FieldSize], portion: Size) -> List<u8> {
+  var out = List.filled(40, u8(9)), position: Size = 24
+  for first in 0..sizes.size by portion {
+    var some_fields = copy fields[first..].first_items(portion)
+    var some_sizes = copy sizes[first..].first_items(portion)
+    some_fields.grow_to(some_fields.size.round_up(run_size), 0)
+    some_sizes.grow_to(some_fields.size, 0)
+    position = pack(some_fields, some_sizes, edit out, position)
+  }
 
-  if is_whole { fields } else { none }
+  copy out[..position.ceil_div(8)]
+}
+
+fn unpacked(bytes: [u8], sizes: [FieldSize], portion: Size) -> List<u64> {
+  var fields = List.filled(sizes.size, u64(7)), position: Size = 24
+  for first in 0..sizes.size by portion {
+    part = sizes[first..].first_items(portion)
+    position = unpack(bytes, position, part, edit fields[first..first + part.size], (i, word) => {
+      (word >> (63 - part[i])) - (u64(1) << part[i])
+    })
+  }
+
+  expect position == 24 + sizes.sum(size => Int(size))
+  fields
 }
 
 fn check_against_plain(sizes: [FieldSize], seed: u64) {
-  var rng = random.new(seed), out: List<u8> = [9, 9, 9]
+  var rng = random.new(seed)
   fields = sizes.map(size => rng.next() & ((u64(1) << size) - 1))
-  packed = plain_packed(fields, sizes)
-  pack(fields, sizes, edit out)
-  expect out == concat([[9, 9, 9], packed])
-  expect unpacked(packed, sizes) == fields
-  expect unpacked(packed + [0], sizes) is none
-  expect packed.is_empty() or unpacked(packed[1..], sizes) is none
+  expected = concat([[9, 9, 9], plain_packed(fields, sizes)])
+  for portion in [70, max_fields] {
+    expect packed(fields, sizes, portion) == expected
+    expect unpacked(expected, sizes, portion) == fields
+  }
 }
 
 test "any fields match the plain version, and come back" (sizes: List<FieldSize>, seed: u64) {

@@ -19,31 +19,113 @@ pub type Shift = Int where 0 <= it < 64
 
 const all_zero = 64
 
-// Adds the block to `out`. It uses `misses` as scratch space.
-pub simd fn encode(edit misses: [u64], edit out: List<u8>) {
-  require misses.size <= max_misses
+// Misses are packed this many at a time, while they're still in the fastest cache.
+const tile_size = bits.max_fields
 
-  simd512.enable()
-  var used_bits = u64(0)
-  for miss in misses { used_bits |= miss }
-  shift = Shift.of(used_bits.trailing_zeros()) else {
-    out.push(all_zero)
-    return
-  }
-
-  var lengths: [Symbol; max_misses] = [0; max_misses]
-  for i in 0..misses.size {
-    code = to_code(misses[i], shift)
-    lengths[i] = u8(code.bit_width())
-    misses[i] = code & shifted_down((1 << 63) - 1, u64(code.leading_zeros()))
-  }
-
-  var sizes: [FieldSize; max_misses] = [0; max_misses]
-  for i in 0..misses.size { sizes[i] = stored_size(lengths[i]) }
-  out.push(u8(shift))
-  huffman.encode(lengths[..misses.size], edit out)
-  bits.pack(misses, sizes[..misses.size], edit out)
+// Takes the misses of one block after another, in portions of any size.
+pub type Encoder {
+  // No block's shift is less than this.
+  min_shift: Shift,
+  size: Size = 0,
+  // The first `waiting` of these haven't been packed. That can't start until the shift is known,
+  // which is at once if the values use all their digits, and otherwise at the end of the block.
+  misses: List<u64> = [],
+  waiting: Size = 0,
+  used_bits: u64 = 0,
+  // The first `packed` of these are the lengths of the misses before those.
+  lengths: List<Symbol> = [],
+  packed: Size = 0,
+  // The significant bits go after a gap, and end at the bit `position`. What comes before them in
+  // the block is written last, from `start` to the end of the gap.
+  bytes: List<u8> = [],
+  position: Size = 0,
+  start: Size = 0,
 }
+
+pub fn Encoder.new(min_shift: Shift) -> Encoder { Encoder { min_shift } }
+
+// Begins a block of `size` misses.
+pub fn Encoder.begin(edit self, size: Size) {
+  require size <= max_misses
+
+  (@size, @waiting, @packed, @used_bits) = (size, 0, 0, 0)
+  @lengths.grow_to(size.round_up(bits.run_size), 0)
+  @position = 8 * gap_size(size)
+  if size == 0 { @finish() }
+}
+
+pub fn Encoder.is_finished(self) -> Bool { @packed == @size }
+
+// The bytes of a block that's finished.
+pub fn Encoder.block(self) -> [u8] { @bytes[@start..@position.ceil_div(8)] }
+
+// Takes the block's next `count` misses, which `fill` has to write, a stretch at a time.
+pub fn Encoder.add(edit self, count: Size, fill: fn(edit [u64])) {
+  require @packed + @waiting + count <= @size
+
+  var left = count
+  while left > 0 {
+    end = @waiting + min(left, tile_size - @waiting % tile_size)
+    @misses.grow_to(end, 0)
+    fill(edit @misses[@waiting..end])
+    @used_bits |= any_bits(@misses[@waiting..end])
+    left -= end - @waiting
+    @waiting = end
+    if @packed + end == @size {
+      @finish()
+    } else if end % tile_size == 0 and @used_bits.trailing_zeros() <= @min_shift {
+      @pack_waiting(@min_shift)
+    }
+  }
+}
+
+simd fn any_bits(words: [u64]) -> u64 {
+  simd512.enable()
+  var all = u64(0)
+  for word in words { all |= word }
+  all
+}
+
+simd fn Encoder.pack_waiting(edit self, shift: Shift) {
+  simd512.enable()
+
+  // Misses of zero fill up the last run, and take no bits.
+  padded = @waiting.round_up(bits.run_size)
+  @misses.grow_to(padded, 0)
+  @misses[@waiting..padded].fill(0)
+  var sizes: [FieldSize; tile_size] = [0; tile_size]
+  for first in 0..padded by tile_size {
+    count = min(padded - first, tile_size)
+    edit fields = @misses[first..first + count]
+    edit lengths = @lengths[@packed + first..@packed + first + count]
+    for i in 0..count {
+      code = to_code(fields[i], shift)
+      lengths[i] = u8(code.bit_width())
+      fields[i] = code & shifted_down((1 << 63) - 1, u64(code.leading_zeros()))
+    }
+
+    for i in 0..count { sizes[i] = stored_size(lengths[i]) }
+    @position = bits.pack(fields, sizes[..count], edit @bytes, @position)
+  }
+
+  (@packed, @waiting) = (@packed + @waiting, 0)
+}
+
+fn Encoder.finish(edit self) {
+  var head: List<u8> = [u8(@used_bits.trailing_zeros())]
+  if Shift.of(@used_bits.trailing_zeros()) is some(shift) {
+    if shift < @min_shift { panic("a single's word has nothing in its low half") }
+    @pack_waiting(shift)
+    huffman.encode(@lengths[..@size], edit head)
+  }
+
+  gap = gap_size(@size)
+  (@packed, @waiting, @start) = (@size, 0, gap - head.size)
+  @bytes.grow_to(gap, 0)
+  @bytes[@start..gap].copy_from(head)
+}
+
+fn gap_size(count: Size) -> Size { (1 + huffman.max_encoded_size(count)).round_up(64) }
 
 // Fills `misses` from a block. Returns false unless `input` is exactly a block of that many misses,
 // with a shift of at least `min_shift`.
@@ -51,26 +133,35 @@ pub simd fn decode(input: [u8], min_shift: Shift, edit misses: [u64]) -> Bool {
   require misses.size <= max_misses
 
   simd512.enable()
-  first = input.first() else return false
-  if first == all_zero {
+  stated = input.first() else return false
+  if stated == all_zero {
     misses.fill(0)
     return input.size == 1
   }
 
-  shift = Shift.of(first) else return false
+  shift = Shift.of(stated) else return false
   if shift < min_shift { return false }
 
   var lengths = [u8(0); max_misses]
   packed = huffman.decode(input[1..], edit lengths[..misses.size]) else return false
-  var sizes: [FieldSize; max_misses] = [0; max_misses], zeros = [u8(0); max_misses]
-  for i in 0..misses.size {
-    length = Symbol.of(lengths[i]) else panic("only symbols have codes")
-    (sizes[i], zeros[i]) = (stored_size(length), 64 - length)
+  var sizes: [FieldSize; tile_size] = [0; tile_size], zeros = [u8(0); tile_size], position: Size = 0
+  for first in 0..misses.size by tile_size {
+    count = min(misses.size - first, tile_size)
+    for i in 0..count {
+      length = Symbol.of(lengths[first + i]) else panic("only symbols have codes")
+      (sizes[i], zeros[i]) = (stored_size(length), 64 - length)
+    }
+
+    position = bits.unpack(
+      packed,
+      position,
+      sizes[..count],
+      edit misses[first..first + count],
+      (i, word) => { from_code(shifted_down(word, zeros[i]), shift) },
+    )
   }
 
-  bits.unpack(packed, sizes[..misses.size], edit misses, (i, word) => {
-    from_code(shifted_down(word, zeros[i]), shift)
-  })
+  position.ceil_div(8) == packed.size
 }
 
 inline fn to_code(miss: u64, shift: Shift) -> u64 {

@@ -1,9 +1,23 @@
 import random
 
 fn encoded(misses: [u64]) -> List<u8> {
-  var scratch = copy misses, out = List<u8>()
-  encode(edit scratch, edit out)
-  out
+  var encoder = Encoder.new(0)
+  encode_next(edit encoder, misses, max_misses)
+}
+
+fn encode_next(edit encoder: Encoder, misses: [u64], portion: Size) -> List<u8> {
+  encoder.begin(misses.size)
+  var done: Size = 0
+  while done < misses.size {
+    expect not encoder.is_finished()
+    encoder.add(min(portion, misses.size - done), (edit room) => {
+      room.copy_from(misses[done..done + room.size])
+      done += room.size
+    })
+  }
+
+  expect encoder.is_finished()
+  copy encoder.block()
 }
 
 fn decoded(input: [u8], count: Size, min_shift: Shift = 0) -> List<u64>? {
@@ -92,4 +106,18 @@ test "a shift that's too large or too small is refused" {
   expect decoded(bytes, 1, min_shift: 32) is none
   bytes[0] = 65
   expect decoded(bytes, 1) is none
+}
+
+test "one encoder matches the plain version, however late each block's shift is settled" {
+  var rng = random.new(1), encoder = Encoder.new(8)
+  portion = each(1, 1000, 5000)
+  for (size, first_odd) in [(3100, 0), (3000, 1500), (70, 70), (2048, 2047), (2100, 2100), (1, 0)] {
+    misses = List.filled_by(size, i => {
+      if i == first_odd { 1 << 8 } else { (rng.next() >> rng.below(64)) <<% 11 }
+    })
+
+    bytes = encode_next(edit encoder, misses, portion)
+    expect bytes == plain_encoded(misses) and decoded(bytes, size) == misses
+    expect encode_next(edit encoder, List.filled(size, 0), portion) == [64]
+  }
 }

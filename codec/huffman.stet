@@ -20,6 +20,9 @@ const codes_per_word = 5
 const lanes = 4
 const head_size = table_size + 4 * (lanes - 1)
 
+// The most bytes that `encode` adds for this many symbols.
+pub fn max_encoded_size(count: Size) -> Size { head_size + (count * max_code_size).ceil_div(8) }
+
 // Adds the symbols to `out`, in the best code for them.
 pub simd fn encode(symbols: [Symbol], edit out: List<u8>) {
   require symbols.size <= max_symbols
@@ -31,23 +34,36 @@ pub simd fn encode(symbols: [Symbol], edit out: List<u8>) {
   for symbol, size in sizes { table_bytes[symbol / 2] |= size << (symbol % 2 * 4) }
   out.extend(table_bytes)
 
-  // Four codes make one field.
-  var fields = List.filled(symbols.size.ceil_div(4), u64(0))
-  var field_sizes = List<FieldSize>.filled(fields.size, 0)
-  join_codes(symbols, codes, sizes, edit fields, edit field_sizes)
+  // The head is filled in as each lane begins.
+  starts_at = out.size
+  start = 8 * (starts_at + 4 * (lanes - 1))
+  out.grow_to(start / 8, 0)
 
-  for lane in 1..lanes {
-    first = lane * lane_length(symbols.size)
-    var start = 0
-    for size in field_sizes[..first / 4] { start += size }
-    for symbol in symbols[first / 4 * 4..first] { start += sizes[symbol] }
-    out.put_le32(u32(start))
+  // Four codes make one field.
+  var fields = [u64(0); bits.max_fields]
+  var field_sizes: [FieldSize; bits.max_fields] = [0; bits.max_fields]
+  var position: Size = start
+  for first in 0..symbols.size by 4 * bits.max_fields {
+    part = symbols[first..].first_items(4 * bits.max_fields)
+    count = part.size.ceil_div(4).round_up(bits.run_size)
+    join_codes(part, codes, sizes, edit fields[..count], edit field_sizes[..count])
+    for lane in 1..lanes {
+      at = lane * lane_length(symbols.size) - first
+      if 0 <= at < part.size {
+        var offset = position - start
+        for size in field_sizes[..at / 4] { offset += size }
+        for symbol in part[at / 4 * 4..at] { offset += sizes[symbol] }
+        out.store_le32(starts_at + 4 * (lane - 1), u32(offset))
+      }
+    }
+
+    position = bits.pack(fields[..count], field_sizes[..count], edit out, position)
   }
 
-  bits.pack(fields, field_sizes, edit out)
+  out.truncate(position.ceil_div(8))
 }
 
-// Joins the codes of each four symbols. The fields have to begin as zeros.
+// Joins the codes of each four symbols. Any more fields are left empty.
 inline fn join_codes(
   symbols: [Symbol],
   codes: [u16; symbol_count],
@@ -55,7 +71,7 @@ inline fn join_codes(
   edit fields: [u64],
   edit field_sizes: [FieldSize],
 ) {
-  require fields.size == field_sizes.size == symbols.size.ceil_div(4)
+  require fields.size == field_sizes.size >= symbols.size.ceil_div(4)
 
   // A vector looks up bytes in a table of 64, so the last symbol is kept apart.
   var low_table = [u8(0); 64], high_table = [u8(0); 64], size_table = [u8(0); 64]
@@ -109,6 +125,8 @@ inline fn join_codes(
     for k in 0..16 { field_sizes[16 * run + k] = u8(totals[k] & 63) }
   }
 
+  fields[symbols.size / 64 * 16..].fill(0)
+  field_sizes[symbols.size / 64 * 16..].fill(0)
   for i in symbols.size / 64 * 64..symbols.size {
     fields[i / 4] |= u64(codes[symbols[i]]) <<% field_sizes[i / 4]
     field_sizes[i / 4] += sizes[symbols[i]]

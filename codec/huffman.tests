@@ -24,7 +24,7 @@ test "the format, worked by hand" {
 test "decoding undoes encoding" (symbols: List<Symbol>) {
   bytes = encoded(symbols)
   expect decoded(bytes, symbols.size) == symbols
-  expect bytes.size <= head_size + (symbols.size * max_code_size).ceil_div(8)
+  expect bytes.size <= max_encoded_size(symbols.size)
 }
 
 test "the lanes, worked by hand" {

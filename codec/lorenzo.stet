@@ -82,7 +82,7 @@ pub fn Scan.memory(self) -> Size {
 
 // Returns the scan as `to_misses` would leave it at a later position, without going through more
 // than its memory's worth of values.
-pub fn Scan.ahead<T: Sample>(self, position: Size, past: Past<T>, edit scratch: List<u64>) -> Scan {
+pub fn Scan.ahead<T: Sample>(self, position: Size, past: Past<T>) -> Scan {
   require @position <= position
 
   var scan = if position - @position > @memory() {
@@ -91,9 +91,11 @@ pub fn Scan.ahead<T: Sample>(self, position: Size, past: Past<T>, edit scratch: 
     copy self
   }
 
-  count = position - scan.position
-  scratch.grow_to(count, 0)
-  scan.to_misses(past, edit scratch[..count])
+  var unused = [u64(0); 128]
+  while scan.position < position {
+    scan.to_misses(past, edit unused.first_items(position - scan.position))
+  }
+
   scan
 }
 

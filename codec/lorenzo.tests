@@ -111,13 +111,13 @@ test "a scan that jumps ahead finds the same misses" (
   to: u8,
 ) {
   shape = Shape { nx: 1 + nx * 2, ny: 1 + ny, nz: 1 + nz }
-  var rng = random.new(1), scan = Scan.new(shape), scratch = List<u64>()
+  var rng = random.new(1), scan = Scan.new(shape)
   values = List.filled_by(shape.size(), _ => rng.next())
   past = Past { start: 0, recent: values, saved: values[..0] }
   var misses = List.filled(values.size, u64(0))
   scan.to_misses(past, edit misses[..Int(from) % values.size])
   position = scan.position + Int(to) % scan.values_left()
-  scan = scan.ahead(position, past, edit scratch)
+  scan = scan.ahead(position, past)
   scan.to_misses(past, edit misses[position..])
   expect misses[position..] == plain_misses(shape, values)[position..]
 }

@@ -1,7 +1,7 @@
 // Turns values into blocks. A checkpoint has a frame for its header, and then one for each block.
 
 import parallel
-import ./block
+import ./block { Encoder }
 import ./header { Header }
 import ./lorenzo { Past, Scan }
 import ./refusal { Misuse }
@@ -18,7 +18,7 @@ pub type Writer<T: Sample> {
 }
 
 // One core's block, and its scan as it left it.
-type Job { scan: Scan = Scan.finished(), misses: List<u64> = [], payload: List<u8> = [] }
+type Job { encoder: Encoder, scan: Scan = Scan.finished() }
 
 pub fn Writer.new<T: Sample>(contents: Header) -> Writer<T> fails Misuse {
   if contents.repeated_name() is some(name) { fail Misuse.repeated_name(name) }
@@ -50,10 +50,10 @@ fn Writer.put_in_grid<T: Sample, E>(edit self, values: [T], send: fn([[u8]]) fai
   start = @sweep.scan.position
   while @sweep.scan.position < start + values.size {
     bounds = @sweep.next_batch(start + values.size)
-    @jobs.grow_to(bounds.size - 1, Job {})
+    @jobs.grow_to(bounds.size - 1, Job { encoder: Encoder.new(T.precision.spare_bits) })
     past = Past { start, recent: values, saved: @sweep.saved }
     finished = encode_batch(edit @sweep.scan, past, bounds, edit @jobs[..bounds.size - 1])
-    if finished > 0 { send(@jobs[..finished].map(job => job.payload[..])) }
+    if finished > 0 { send(@jobs[..finished].map(job => job.encoder.block())) }
     if 0 < finished < bounds.size - 1 { @jobs.swap(0, finished) }
   }
 
@@ -70,39 +70,29 @@ fn encode_batch<T: Sample>(
 ) -> Size {
   require bounds.size == jobs.size + 1 >= 2
 
-  end = bounds[jobs.size]
-  finished = jobs.size - Int(end % block.max_misses != 0 and end < scan.shape.size())
-
   // With very long rows, it would take a job longer to find its place than to do its own block.
-  is_shared = jobs.size > 1 and scan.memory() <= block.max_misses
-  if not is_shared {
-    for k, edit job in jobs { predict(edit scan, past, bounds[k + 1], edit job.misses) }
+  if jobs.size == 1 or scan.memory() > block.max_misses {
+    for k, edit job in jobs { encode_to(bounds[k + 1], edit scan, past, edit job.encoder) }
+  } else {
+    jobs.parallel_each((k, edit job) => {
+      var own = scan.ahead(bounds[k], past)
+      encode_to(bounds[k + 1], edit own, past, edit job.encoder)
+      job.scan = own
+    })
+
+    swap(edit scan, edit jobs[jobs.size - 1].scan)
   }
 
-  if finished == 0 { return 0 }
-  jobs.parallel_each((k, edit job) => {
-    if is_shared {
-      job.scan = scan.ahead(bounds[k], past, edit job.misses)
-      predict(edit job.scan, past, bounds[k + 1], edit job.misses)
-    }
-
-    if k < finished {
-      job.payload.clear()
-      block.encode(edit job.misses[..], edit job.payload)
-    }
-  })
-
-  if is_shared { swap(edit scan, edit jobs[jobs.size - 1].scan) }
-  finished
+  jobs.count(job => job.encoder.is_finished())
 }
 
-// Leaves `misses` with those of the scan's block, as far as the position `end`.
-fn predict<T: Sample>(edit scan: Scan, past: Past<T>, end: Size, edit misses: List<u64>) {
-  filled = scan.position % block.max_misses
-  size = filled + end - scan.position
-  misses.truncate(size)
-  misses.grow_to(size, 0)
-  scan.to_misses(past, edit misses[filled..])
+// Gives the encoder the misses of the scan's block, as far as the position `end`.
+fn encode_to<T: Sample>(end: Size, edit scan: Scan, past: Past<T>, edit encoder: Encoder) {
+  if scan.position % block.max_misses == 0 {
+    encoder.begin(min(scan.values_left(), block.max_misses))
+  }
+
+  encoder.add(end - scan.position, (edit misses) => scan.to_misses(past, edit misses))
 }
 
 // One block in this many is tried. It's a prime, so that they come from all parts of the planes.
@@ -121,11 +111,9 @@ pub fn estimate_size<T: Sample>(shape: Shape, values: [T]) -> Size {
   past = Past { start: 0, recent: values, saved: values[..0] }
   sizes = parallel.filled_by(trials, k => {
     position = (k * trial_spacing + trial_spacing / 2) * block.max_misses
-    var misses = List<u64>(), payload = List<u8>()
-    var trial = scan.ahead(position, past, edit misses)
-    predict(edit trial, past, position + block.max_misses, edit misses)
-    block.encode(edit misses[..], edit payload)
-    payload.size
+    var trial = scan.ahead(position, past), encoder = Encoder.new(T.precision.spare_bits)
+    encode_to(position + block.max_misses, edit trial, past, edit encoder)
+    encoder.block().size
   })
 
   sizes.sum() / trials * blocks

@@ -28,10 +28,11 @@ fn plain_checkpoint<T: Sample>(contents: Header, values: [T]) -> List<u8> {
       misses.push(miss)
     }
 
-    for at in 0..misses.size by block.max_misses {
-      var payload = List<u8>()
-      block.encode(edit misses[at..min(at + block.max_misses, misses.size)], edit payload)
-      payloads.push(payload)
+    for part in misses.chunks(block.max_misses) {
+      var encoder = block.Encoder.new(0)
+      encoder.begin(part.size)
+      for miss in part { encoder.add(1, (edit room) => room.fill(miss)) }
+      payloads.push(copy encoder.block())
     }
 
     start += misses.size
