@@ -10,7 +10,7 @@ pub module
 must only panic explicitly
 
 import system
-import ./codec/frames
+import ./codec/frames { Payload }
 import ./codec/header
 import ./codec/reader { Reader }
 import ./codec/refusal
@@ -98,7 +98,7 @@ pub fn pack<T: Sample>(grids: [Grid<T>], state: [u8] = []) -> List<u8> fails Mis
   contents = header_of(grids, state)
   var blocks = Writer<T>.new(contents)
   var output = frames.Builder.new(grids.sum(grid => writer.estimate_size(grid.shape, grid.values)))
-  output.put([header.encode(contents, T.precision)[..]])
+  output.put([Payload.of(header.encode(contents, T.precision))])
   for grid in grids { blocks.put(grid.values, payloads => output.put(payloads)) }
   output.finish()
 }
@@ -123,7 +123,7 @@ pub fn write_with<T: Sample, E>(
   produce: fn(fn([T]) fails E | Misuse) fails E | Misuse,
 ) fails E | Misuse {
   var blocks = Writer<T>.new(contents), output = frames.Writer.start(add)
-  output.put(header.encode(contents, T.precision), add)
+  output.put(Payload.of(header.encode(contents, T.precision)), add)
   produce(
     values => blocks.put(values, payloads => for payload in payloads { output.put(payload, add) })
   )

@@ -14,7 +14,6 @@
 // The size has a checksum of its own, so that a damaged one is never used to wait for more input.
 
 import crc
-import parallel
 import ./checksum
 import ./input { Input }
 import ./refusal { Refusal }
@@ -29,6 +28,11 @@ const head_size = 8 + checksum_size
 // The size of a frame with one byte in it.
 pub const least_frame_size = head_size + 1 + checksum_size
 
+// `checksum` is the CRC-64 of these bytes alone, so that the core that made them can work it out.
+pub data Payload { bytes: [u8], checksum: u64 }
+
+pub fn Payload.of(bytes: [u8]) -> Payload { Payload { bytes, checksum: crc.crc64(0, bytes) } }
+
 pub type Writer { checksum: u64 }
 
 // Sends the bytes that begin a checkpoint.
@@ -37,49 +41,56 @@ pub fn Writer.start<E>(add: fn([u8]) fails E) -> Writer fails E {
   Writer { checksum: 0 }
 }
 
-pub fn Writer.put<E>(edit self, payload: [u8], add: fn([u8]) fails E) fails E {
-  @put_checked(u64(payload.size).le_bytes(), add)
-  @put_checked(payload, add)
+pub fn Writer.put<E>(edit self, payload: Payload, add: fn([u8]) fails E) fails E {
+  (head, tail) = @wrap(payload)
+  add(head)
+  add(payload.bytes)
+  add(tail)
 }
 
-fn Writer.put_checked<E>(edit self, bytes: [u8], add: fn([u8]) fails E) fails E {
-  @checksum = crc.crc64(@checksum, bytes)
-  add(bytes)
-  add(@checksum.le_bytes())
+// Returns the bytes that go before and after the next payload.
+fn Writer.wrap(edit self, payload: Payload) -> ([u8; head_size], [u8; checksum_size]) {
+  var head = [u8(0); head_size]
+  head.store_le64(0, u64(payload.bytes.size))
+  @checksum = crc.crc64(@checksum, head[..8])
+  head.store_le64(8, @checksum)
+  @checksum = checksum.joined(@checksum, payload.checksum, payload.bytes.size)
+  (head, @checksum.le_bytes())
 }
 
-// Writes the same bytes as a Writer, but to memory, where several cores can put a frame each. The
-// first `size` of the bytes are in use.
-pub type Builder { bytes: List<u8>, size: Size, checksum: u64 = 0 } where size <= bytes.size
+// Writes a checkpoint to memory, on several cores. The first `size` of the bytes are in use.
+pub type Builder { writer: Writer, bytes: List<u8>, size: Size } where size <= bytes.size
 
 // It's quickest if the whole checkpoint takes about `expected_size` bytes.
 pub fn Builder.new(expected_size: Size) -> Builder {
-  var bytes = room.zeros(expected_size, u8(0), 1, spare: expected_size / 4)
-  bytes.grow_to(magic.size + 1, 0)
-  bytes[..magic.size + 1].copy_from(concat([magic, [version]]))
-  Builder { bytes, size: magic.size + 1 }
+  var start = List<u8>(), bytes = room.zeros(expected_size, u8(0), 1, spare: expected_size / 4)
+  writer = Writer.start(more => start.extend(more))
+  bytes.grow_to(start.size, 0)
+  bytes[..start.size].copy_from(start)
+  Builder { writer, bytes, size: start.size }
 }
 
-pub fn Builder.put(edit self, payloads: [[u8]]) {
-  var bounds: List<Int> = [@size]
+pub fn Builder.put(edit self, payloads: [Payload]) {
+  wrappings = payloads.map(payload => @writer.wrap(payload))
+  var pieces = List<[u8]>()
   for k, payload in payloads {
-    bounds.push(bounds[k] + head_size + payload.size + checksum_size)
+    pieces.extend([wrappings[k].0[..], payload.bytes, wrappings[k].1[..]])
   }
 
-  @bytes.grow_to(bounds[payloads.size], 0)
-  @size = bounds[payloads.size]
-  checksums = parallel.map_parts(edit @bytes[..], bounds, (k, edit frame) => {
-    frame[head_size..head_size + payloads[k].size].copy_from(payloads[k])
-    crc.crc64(0, payloads[k])
+  (start, size) = (@size, pieces.sum(piece => piece.size))
+  @bytes.grow_to(start + size, 0)
+  @size = start + size
+  if size == 0 { return }
+
+  // With equal parts, each core mostly gets the block that's in its own cache.
+  @bytes[start..start + size].parallel_chunks(size.ceil_div(payloads.size), (offset, edit part) => {
+    var at = -offset
+    for piece in pieces {
+      (first, end) = (max(at, 0), min(at + piece.size, part.size))
+      if first < end { part[first..end].copy_from(piece[first - at..end - at]) }
+      at += piece.size
+    }
   })
-
-  for k, payload in payloads {
-    @checksum = crc.crc64(@checksum, u64(payload.size).le_bytes())
-    @bytes.store_le64(bounds[k], u64(payload.size))
-    @bytes.store_le64(bounds[k] + 8, @checksum)
-    @checksum = checksum.joined(@checksum, checksums[k], payload.size)
-    @bytes.store_le64(bounds[k + 1] - checksum_size, @checksum)
-  }
 }
 
 pub fn Builder.finish(take self) -> List<u8> {

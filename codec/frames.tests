@@ -3,7 +3,7 @@ type ChunkSize = Int where 1 <= it <= 50
 fn framed(payloads: [List<u8>]) -> List<u8> {
   var out = List<u8>()
   var writer = Writer.start(bytes => out.extend(bytes))
-  for payload in payloads { writer.put(payload, bytes => out.extend(bytes)) }
+  for payload in payloads { writer.put(Payload.of(payload), bytes => out.extend(bytes)) }
   out
 }
 
@@ -49,7 +49,7 @@ test "a builder makes the same bytes, whatever size it expects" (
   expected_size: u8,
 ) {
   var builder = Builder.new(expected_size)
-  for batch in batches { builder.put(batch.map(payload => payload[..])) }
+  for batch in batches { builder.put(batch.map(payload => Payload.of(payload))) }
   expect builder.finish() == framed(batches.flatten())
 }
 

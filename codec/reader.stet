@@ -8,6 +8,7 @@ import ./lorenzo { Past, Scan, Stretch }
 import ./refusal { Misuse, Refusal }
 import ./room
 import ./sample { Sample }
+import ./shape { Shape }
 import ./sweep { Sweep }
 
 pub unique type Reader<T: Sample> {
@@ -21,6 +22,10 @@ pub unique type Reader<T: Sample> {
 
 // One core's block.
 type Job { misses: List<u64> = [], stretch: Stretch = Stretch.new(), refusal: Refusal? = none }
+
+// How many blocks are decoded at once. Each takes up to 400 KB, and it's little use to have more of
+// them than a plane does.
+fn batch_size(shape: Shape) -> Size { (shape.plane_size() / block.max_misses).clamp(4, 8) }
 
 // A row that's longer than this takes too long to sum up and skip.
 const max_shared_row = block.max_misses / 4
@@ -69,7 +74,10 @@ pub fn Reader.next_grid<T: Sample, E>(edit self, source: fn() -> List<u8>? fails
       all[..values.size].copy_from(values)
       values = all
     } else {
-      values.grow_to(min(size, values.size + sweep.batch_size * block.max_misses), T.from_word(0))
+      values.grow_to(
+        min(size, values.size + batch_size(@sweep.scan.shape) * block.max_misses),
+        T.from_word(0),
+      )
     }
 
     @restore(0, edit values[..], source)
@@ -110,7 +118,7 @@ fn Reader.restore<T: Sample, E>(
 
   while @sweep.scan.position < start + values.size {
     var found = List<Frame>()
-    for _ in 1..@sweep.next_batch(start + values.size).size {
+    for _ in 1..@sweep.next_batch(start + values.size, batch_size(@sweep.scan.shape)).size {
       frame = @input.find(source) catch failure {
         @restore_batch(found, start, edit values)
         fail failure

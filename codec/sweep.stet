@@ -7,10 +7,6 @@ import ./lorenzo { Scan }
 import ./sample { Sample }
 import ./shape { Shape }
 
-// How many blocks are worked on at once, each by a core of its own if there are enough. Each takes
-// about 200 KB.
-pub const batch_size = 4
-
 pub type Sweep<T: Sample> {
   // The grids that have values and haven't been started, with the next one last.
   waiting: List<Shape>,
@@ -36,11 +32,11 @@ pub fn Sweep.resume<T: Sample>(edit self) -> Size? {
   @scan.values_left()
 }
 
-// The positions of the blocks, or the parts of blocks, that come next: a batch's worth, up to
-// `end`. Each is from one of the positions to the following one.
-pub fn Sweep.next_batch(self, end: Size) -> List<Size> {
+// Cuts what comes next into at most `most` blocks or parts of blocks, which stop at the position
+// `end`. Returns where each begins, and where the last ends.
+pub fn Sweep.next_batch(self, end: Size, most: Size) -> List<Size> {
   var bounds: List<Size> = [@scan.position], position = @scan.position
-  while position < end and bounds.size <= batch_size {
+  while position < end and bounds.size <= most {
     position = min(end, (position / block.max_misses + 1) * block.max_misses)
     bounds.push(position)
   }

@@ -2,12 +2,17 @@
 
 import parallel
 import ./block { Encoder }
+import ./frames { Payload }
 import ./header { Header }
 import ./lorenzo { Past, Scan }
 import ./refusal { Misuse }
 import ./sample { Sample }
 import ./shape { Shape }
 import ./sweep { Sweep }
+
+// How many blocks are encoded at once. More would keep the cores a little busier, but each takes
+// about 130 KB.
+const batch_size = 8
 
 pub type Writer<T: Sample> {
   sweep: Sweep<T>,
@@ -17,8 +22,8 @@ pub type Writer<T: Sample> {
   has_failed: Bool = false,
 }
 
-// One core's block, and its scan as it left it.
-type Job { encoder: Encoder, scan: Scan = Scan.finished() }
+// One core's block, its checksum once it's finished, and the scan as that core left it.
+type Job { encoder: Encoder, checksum: u64 = 0, scan: Scan = Scan.finished() }
 
 pub fn Writer.new<T: Sample>(contents: Header) -> Writer<T> fails Misuse {
   if contents.repeated_name() is some(name) { fail Misuse.repeated_name(name) }
@@ -26,7 +31,8 @@ pub fn Writer.new<T: Sample>(contents: Header) -> Writer<T> fails Misuse {
 }
 
 // Takes the next values of the sweep, and sends the blocks that they complete, a few at a time.
-pub fn Writer.put<T: Sample, E>(edit self, values: [T], send: fn([[u8]]) fails E) fails E | Misuse {
+pub fn Writer.put<T: Sample, E>(edit self, values: [T], send: fn([Payload]) fails E)
+    fails E | Misuse {
   if @has_failed { fail Misuse.earlier_call_failed }
   @has_failed = true
   var done: Size = 0
@@ -46,18 +52,28 @@ pub fn Writer.finish(edit self) fails Misuse {
   if @sweep.resume() is not none { fail Misuse.too_few_values }
 }
 
-fn Writer.put_in_grid<T: Sample, E>(edit self, values: [T], send: fn([[u8]]) fails E) fails E {
+fn Writer.put_in_grid<T: Sample, E>(edit self, values: [T], send: fn([Payload]) fails E) fails E {
   start = @sweep.scan.position
   while @sweep.scan.position < start + values.size {
-    bounds = @sweep.next_batch(start + values.size)
+    bounds = @sweep.next_batch(start + values.size, batch_size)
     @jobs.grow_to(bounds.size - 1, Job { encoder: Encoder.new(T.precision.spare_bits) })
     past = Past { start, recent: values, saved: @sweep.saved }
     finished = encode_batch(edit @sweep.scan, past, bounds, edit @jobs[..bounds.size - 1])
-    if finished > 0 { send(@jobs[..finished].map(job => job.encoder.block())) }
+
+    // This comes before the sink is called, since the other cores go to sleep during that.
+    if @sweep.scan.position == start + values.size {
+      lorenzo.save_plane(@sweep.scan.shape, start, values, edit @sweep.saved)
+    }
+
+    if finished > 0 {
+      send(@jobs[..finished].map(job => Payload {
+        bytes: job.encoder.block(),
+        checksum: job.checksum,
+      }))
+    }
+
     if 0 < finished < bounds.size - 1 { @jobs.swap(0, finished) }
   }
-
-  lorenzo.save_plane(@sweep.scan.shape, start, values, edit @sweep.saved)
 }
 
 // Gives each job the misses between two bounds. Returns how many jobs have all of their block, and
@@ -72,11 +88,11 @@ fn encode_batch<T: Sample>(
 
   // With very long rows, it would take a job longer to find its place than to do its own block.
   if jobs.size == 1 or scan.memory() > block.max_misses {
-    for k, edit job in jobs { encode_to(bounds[k + 1], edit scan, past, edit job.encoder) }
+    for k, edit job in jobs { job.encode_to(bounds[k + 1], edit scan, past) }
   } else {
     jobs.parallel_each((k, edit job) => {
       var own = scan.ahead(bounds[k], past)
-      encode_to(bounds[k + 1], edit own, past, edit job.encoder)
+      job.encode_to(bounds[k + 1], edit own, past)
       job.scan = own
     })
 
@@ -87,12 +103,13 @@ fn encode_batch<T: Sample>(
 }
 
 // Gives the encoder the misses of the scan's block, as far as the position `end`.
-fn encode_to<T: Sample>(end: Size, edit scan: Scan, past: Past<T>, edit encoder: Encoder) {
+fn Job.encode_to<T: Sample>(edit self, end: Size, edit scan: Scan, past: Past<T>) {
   if scan.position % block.max_misses == 0 {
-    encoder.begin(min(scan.values_left(), block.max_misses))
+    @encoder.begin(min(scan.values_left(), block.max_misses))
   }
 
-  encoder.add(end - scan.position, (edit misses) => scan.to_misses(past, edit misses))
+  @encoder.add(end - scan.position, (edit misses) => scan.to_misses(past, edit misses))
+  if @encoder.is_finished() { @checksum = Payload.of(@encoder.block()).checksum }
 }
 
 // One block in this many is tried. It's a prime, so that they come from all parts of the planes.
@@ -111,9 +128,10 @@ pub fn estimate_size<T: Sample>(shape: Shape, values: [T]) -> Size {
   past = Past { start: 0, recent: values, saved: values[..0] }
   sizes = parallel.filled_by(trials, k => {
     position = (k * trial_spacing + trial_spacing / 2) * block.max_misses
-    var trial = scan.ahead(position, past), encoder = Encoder.new(T.precision.spare_bits)
-    encode_to(position + block.max_misses, edit trial, past, edit encoder)
-    encoder.block().size
+    var trial = scan.ahead(position, past)
+    var job = Job { encoder: Encoder.new(T.precision.spare_bits) }
+    job.encode_to(position + block.max_misses, edit trial, past)
+    job.encoder.block().size
   })
 
   sizes.sum() / trials * blocks

@@ -116,6 +116,7 @@ test "large grids of every kind of shape match the plain version, in any portion
     (256, 256, 2),  // The blocks line up with the rows and the planes.
     (201, 187, 4),  // They don't, and a plane is less than a batch.
     (301, 251, 3),
+    (401, 350, 2),  // A plane is more than a batch.
     (30, 20, 150),  // A block has many planes.
     (3, 13_000, 3),
     (4000, 9, 3),    // A block has few rows.
