@@ -200,7 +200,7 @@ inline fn Scan.each_run<T: Sample>(
 
     // A grid of one row doesn't have to remember it.
     column = if @shape.ny == 1 { 0 } else { @x }
-    if @at == 0 or @shape.ny == 1 { @row.fill(0) }
+    if @shape.ny == 1 { @row.clear() } else if @at == 0 { @row.fill(0) }
     @row.grow_to(column + size, 0)
     if @x == 0 { @left = 0 }
     step(done, below, edit @row[column..column + size], edit @left)
@@ -250,11 +250,14 @@ inline fn add_guesses<T: Sample>(
   require row.size == misses.size == values.size
 
   var along_z: Lanes = [left; 8], is_exact = true
-  for i in 0..row.size - 7 by 8 {
+  for group in 0..row.size / 8 {
+    i = 8 * group
     along_x = lanes.of(k => row[i + k] +% misses[i + k])
     for k in 0..8 { row[i + k] = along_x[k] }
     along_z = lanes.running(along_x, along_z, (a, b) => a +% b)
-    is_exact &= sample.from_words(lanes.of(k => along_z[k] +% below(i + k)), edit values[i..i + 8])
+    if not sample.from_words(lanes.of(k => along_z[k] +% below(i + k)), edit values[i..i + 8]) {
+      return false
+    }
   }
 
   left = along_z[7]
@@ -267,19 +270,17 @@ inline fn add_guesses<T: Sample>(
   is_exact
 }
 
-// Keeps what the rest of the grid will look back at, once a scan has passed the `recent` values,
-// which begin at the position `start`. Like the row, `saved` grows as values arrive.
-pub fn save_plane<T: Sample>(shape: Shape, start: Size, recent: [T], edit saved: List<T>) {
-  require shape.size() > 0
-
-  plane_size = shape.plane_size()
-  if shape.nz == 1 or start + recent.size == shape.size() { return }
-  saved.grow_to(min(start + recent.size, plane_size), T.from_word(0))
+// Keeps what the rest of the grid will look back at, given the `recent` values, which the scan has
+// just passed. Like the row, `saved` grows as values arrive.
+pub fn Scan.save_plane<T: Sample>(self, recent: [T], edit saved: List<T>) {
+  if @shape.nz == 1 or @values_left() == 0 { return }
+  plane_size = @shape.plane_size()
+  saved.grow_to(min(@position, plane_size), T.from_word(0))
   last = recent.last_items(plane_size)
-  at = (start + recent.size - last.size) % plane_size
-  before_wrap = min(last.size, plane_size - at)
-  copy_on_cores(last[..before_wrap], edit saved[at..at + before_wrap])
-  copy_on_cores(last[before_wrap..], edit saved[..last.size - before_wrap])
+  in_this_plane = last.last_items(@at)
+  in_plane_before = last[..last.size - in_this_plane.size]
+  copy_on_cores(in_this_plane, edit saved[@at - in_this_plane.size..@at])
+  copy_on_cores(in_plane_before, edit saved.last_items(in_plane_before.size))
 }
 
 // It goes by blocks, as the scans do, so that each core tends to copy what's in its own cache.

@@ -35,7 +35,7 @@ fn misses_of(shape: Shape, values: [u64], portion: Size) -> List<u64> {
   for start in 0..values.size by portion {
     recent = values[start..].first_items(portion)
     scan.to_misses(Past { start, recent, saved }, edit misses[start..start + recent.size])
-    save_plane(scan.shape, start, recent, edit saved)
+    scan.save_plane(recent, edit saved)
   }
 
   misses
@@ -51,7 +51,7 @@ fn values_of(shape: Shape, misses: [u64], portion: Size) -> List<u64> {
       values.append(out)
     }
 
-    save_plane(scan.shape, start, values[start..], edit saved)
+    scan.save_plane(values[start..], edit saved)
   }
 
   values
@@ -99,7 +99,7 @@ test "the predictor remembers no more than a plane and a row" {
     scan.to_misses(Past { start: 0, recent: values, saved }, edit misses)
   }
 
-  save_plane(scan.shape, 0, values, edit saved)
+  scan.save_plane(values, edit saved)
   expect saved.size + scan.row.size <= shape.plane_size() * 6 / 5
 }
 

@@ -53,7 +53,7 @@ pub fn Reader.get<T: Sample, E>(edit self, edit values: [T], source: fn() -> Lis
     end = min(values.size, done + left)
     start = @sweep.scan.position
     @restore(start, edit values[done..end], source)
-    lorenzo.save_plane(@sweep.scan.shape, start, values[done..end], edit @sweep.saved)
+    @sweep.scan.save_plane(values[done..end], edit @sweep.saved)
     done = end
   }
 
@@ -118,7 +118,7 @@ fn Reader.restore<T: Sample, E>(
 
   while @sweep.scan.position < start + values.size {
     var found = List<Frame>()
-    for _ in 1..@sweep.next_batch(start + values.size, batch_size(@sweep.scan.shape)).size {
+    for _ in 0..@sweep.next_batch(start + values.size, batch_size(@sweep.scan.shape)).size() {
       frame = @input.find(source) catch failure {
         @restore_batch(found, start, edit values)
         fail failure

@@ -32,26 +32,33 @@ pub fn Sweep.resume<T: Sample>(edit self) -> Size? {
   @scan.values_left()
 }
 
-// Cuts what comes next into at most `most` blocks or parts of blocks, which stop at the position
-// `end`. Returns where each begins, and where the last ends.
-pub fn Sweep.next_batch(self, end: Size, most: Size) -> List<Size> {
-  var bounds: List<Size> = [@scan.position], position = @scan.position
-  while position < end and bounds.size <= most {
-    position = min(end, (position / block.max_misses + 1) * block.max_misses)
-    bounds.push(position)
-  }
+// Blocks that are worked on together. The first and the last may be only partly in it.
+pub type Batch { start: Size, end: Size } where start < end
 
-  bounds
+// Returns what comes next, up to the position `end`, in no more than `most` blocks.
+pub fn Sweep.next_batch(self, end: Size, most: Size) -> Batch {
+  require @scan.position < end, most > 0
+
+  start = @scan.position
+  Batch { start, end: min(end, (start / block.max_misses + most) * block.max_misses) }
+}
+
+// How many blocks it has.
+pub fn Batch.size(self) -> Size { blocks_in(@end) - @start / block.max_misses }
+
+// The position at which its `k`th block begins, or at which it ends, if `k` is its size.
+pub fn Batch.bound(self, k: Size) -> Size {
+  require k <= @size()
+
+  ((@start / block.max_misses + k) * block.max_misses).clamp(@start, @end)
 }
 
 // Calls `visit` once for each block that hasn't been started.
 pub fn Sweep.each_later_block<T: Sample, E>(self, visit: fn() fails E) fails E {
-  for _ in @scan.position.ceil_div(block.max_misses)..@scan.shape.size()
-      .ceil_div(block.max_misses) {
-    visit()
-  }
-
+  for _ in blocks_in(@scan.position)..blocks_in(@scan.shape.size()) { visit() }
   for shape in @waiting {
-    for _ in 0..shape.size().ceil_div(block.max_misses) { visit() }
+    for _ in 0..blocks_in(shape.size()) { visit() }
   }
 }
+
+fn blocks_in(values: Size) -> Size { values.ceil_div(block.max_misses) }

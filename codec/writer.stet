@@ -6,9 +6,9 @@ import ./frames { Payload }
 import ./header { Header }
 import ./lorenzo { Past, Scan }
 import ./refusal { Misuse }
-import ./sample { Sample }
+import ./sample { Precision, Sample }
 import ./shape { Shape }
-import ./sweep { Sweep }
+import ./sweep { Batch, Sweep }
 
 // How many blocks are encoded at once. More would keep the cores a little busier, but each takes
 // about 130 KB.
@@ -24,6 +24,8 @@ pub type Writer<T: Sample> {
 
 // One core's block, its checksum once it's finished, and the scan as that core left it.
 type Job { encoder: Encoder, checksum: u64 = 0, scan: Scan = Scan.finished() }
+
+fn Job.new(precision: Precision) -> Job { Job { encoder: Encoder.new(precision.spare_bits) } }
 
 pub fn Writer.new<T: Sample>(contents: Header) -> Writer<T> fails Misuse {
   if contents.repeated_name() is some(name) { fail Misuse.repeated_name(name) }
@@ -55,14 +57,14 @@ pub fn Writer.finish(edit self) fails Misuse {
 fn Writer.put_in_grid<T: Sample, E>(edit self, values: [T], send: fn([Payload]) fails E) fails E {
   start = @sweep.scan.position
   while @sweep.scan.position < start + values.size {
-    bounds = @sweep.next_batch(start + values.size, batch_size)
-    @jobs.grow_to(bounds.size - 1, Job { encoder: Encoder.new(T.precision.spare_bits) })
+    batch = @sweep.next_batch(start + values.size, batch_size)
+    while @jobs.size < batch.size() { @jobs.push(Job.new(T.precision)) }
     past = Past { start, recent: values, saved: @sweep.saved }
-    finished = encode_batch(edit @sweep.scan, past, bounds, edit @jobs[..bounds.size - 1])
+    finished = encode_batch(edit @sweep.scan, past, batch, edit @jobs[..batch.size()])
 
     // This comes before the sink is called, since the other cores go to sleep during that.
     if @sweep.scan.position == start + values.size {
-      lorenzo.save_plane(@sweep.scan.shape, start, values, edit @sweep.saved)
+      @sweep.scan.save_plane(values, edit @sweep.saved)
     }
 
     if finished > 0 {
@@ -72,27 +74,22 @@ fn Writer.put_in_grid<T: Sample, E>(edit self, values: [T], send: fn([Payload]) 
       }))
     }
 
-    if 0 < finished < bounds.size - 1 { @jobs.swap(0, finished) }
+    if 0 < finished < batch.size() { @jobs.swap(0, finished) }
   }
 }
 
-// Gives each job the misses between two bounds. Returns how many jobs have all of their block, and
-// so have encoded it.
-fn encode_batch<T: Sample>(
-  edit scan: Scan,
-  past: Past<T>,
-  bounds: [Size],
-  edit jobs: [Job],
-) -> Size {
-  require bounds.size == jobs.size + 1 >= 2
+// Gives each job the misses of one of the blocks. Returns how many jobs have all of their block,
+// and so have encoded it.
+fn encode_batch<T: Sample>(edit scan: Scan, past: Past<T>, batch: Batch, edit jobs: [Job]) -> Size {
+  require jobs.size == batch.size()
 
   // With very long rows, it would take a job longer to find its place than to do its own block.
   if jobs.size == 1 or scan.memory() > block.max_misses {
-    for k, edit job in jobs { job.encode_to(bounds[k + 1], edit scan, past) }
+    for k, edit job in jobs { job.encode_to(batch.bound(k + 1), edit scan, past) }
   } else {
     jobs.parallel_each((k, edit job) => {
-      var own = scan.ahead(bounds[k], past)
-      job.encode_to(bounds[k + 1], edit own, past)
+      var own = scan.ahead(batch.bound(k), past)
+      job.encode_to(batch.bound(k + 1), edit own, past)
       job.scan = own
     })
 
@@ -119,8 +116,8 @@ const trial_spacing = 61
 pub fn estimate_size<T: Sample>(shape: Shape, values: [T]) -> Size {
   require values.size == shape.size()
 
-  (blocks, trials) =
-    (values.size / block.max_misses, values.size / block.max_misses / trial_spacing)
+  blocks = values.size / block.max_misses
+  trials = blocks / trial_spacing
   if trials == 0 { return 0 }
   scan = Scan.new(shape)
   if scan.memory() > block.max_misses { return 0 }
@@ -129,7 +126,7 @@ pub fn estimate_size<T: Sample>(shape: Shape, values: [T]) -> Size {
   sizes = parallel.filled_by(trials, k => {
     position = (k * trial_spacing + trial_spacing / 2) * block.max_misses
     var trial = scan.ahead(position, past)
-    var job = Job { encoder: Encoder.new(T.precision.spare_bits) }
+    var job = Job.new(T.precision)
     job.encode_to(position + block.max_misses, edit trial, past)
     job.encoder.block().size
   })
