@@ -36,11 +36,13 @@ pub simd fn pack(fields: [u64], sizes: [FieldSize], edit out: List<u8>, position
   simd512.enable()
   var layout = Layout {}
   end = layout.fill(sizes, position, (end, size) => (end -% size) & 63)
-  out.grow_to(end / 64 * 8 + run_reach, 0)
+  out.grow_to(position / 64 * 8 + 8 * fields.size + run_reach, 0)
   edit words = out[position / 64 * 8..]
 
   var at: Size = 0, sums: Lanes = [words.load_le64(0) & ~(u64.max_value() <<% (position % 64)); 8]
   for first in 0..fields.size by run_size {
+    invariant at <= 8 * first
+
     edit room = words[at..at + run_reach]
     var filled: Size = 0
     for group in 0..8 {
@@ -125,6 +127,8 @@ inline fn joined(low: u64, high: u64, turn: FieldSize) -> u64 {
 
 // Copies the bytes from `at` on, with zeros for those that are outside `bytes`.
 fn copy_padded(bytes: [u8], at: Int, edit out: [u8]) {
+  require -8 <= at <= 1 << 57
+
   out.fill(0)
   (first, end) = (max(at, 0), min(at + out.size, bytes.size))
   if first < end { out[first - at..end - at].copy_from(bytes[first..end]) }
@@ -154,7 +158,7 @@ inline fn Layout.fill(
     for k in 0..64 { before[k] = ends[k] }
   }
 
-  64 * words + before[63]
+  Size.of(64 * words + before[63]) else panic("a block's bits can be counted")
 }
 
 inline fn running_sums(row: [u8; 64]) -> [u8; 64] {

@@ -32,15 +32,14 @@ pub type Encoder {
   misses: List<u64> = [],
   waiting: Size = 0,
   used_bits: u64 = 0,
-  // The first `packed` of these are the lengths of the misses before those.
+  // The lengths of the misses before those.
   lengths: List<Symbol> = [],
-  packed: Size = 0,
   // The significant bits go after a gap, and end at the bit `position`. What comes before them in
   // the block is written last, from `start` to the end of the gap.
   bytes: List<u8> = [],
   position: Size = 0,
   start: Size = 0,
-}
+} where lengths.size + waiting <= size <= max_misses and waiting <= misses.size
 
 pub fn Encoder.new(min_shift: Shift) -> Encoder { Encoder { min_shift } }
 
@@ -48,30 +47,34 @@ pub fn Encoder.new(min_shift: Shift) -> Encoder { Encoder { min_shift } }
 pub fn Encoder.begin(edit self, size: Size) {
   require size <= max_misses
 
-  (@size, @waiting, @packed, @used_bits) = (size, 0, 0, 0)
-  @lengths.grow_to(size.round_up(bits.run_size), 0)
+  (@size, @waiting, @used_bits) = (size, 0, 0)
+  @lengths.clear()
   @position = 8 * gap_size(size)
   if size == 0 { @finish() }
 }
 
-pub fn Encoder.is_finished(self) -> Bool { @packed == @size }
+pub fn Encoder.is_finished(self) -> Bool { @lengths.size == @size }
 
 // The bytes of a block that's finished.
-pub fn Encoder.block(self) -> [u8] { @bytes[@start..@position.ceil_div(8)] }
+pub fn Encoder.block(self) -> [u8] {
+  @bytes.slice(@start, @position.ceil_div(8)) else panic("only a finished block is sent")
+}
 
 // Takes the block's next `count` misses, which `fill` has to write, a stretch at a time.
 pub fn Encoder.add(edit self, count: Size, fill: fn(edit [u64])) {
-  require @packed + @waiting + count <= @size
-
   var left = count
   while left > 0 {
     end = @waiting + min(left, tile_size - @waiting % tile_size)
+    if @lengths.size + end > @size {
+      panic("a block gets no more misses than it began with room for")
+    }
+
     @misses.grow_to(end, 0)
     fill(edit @misses[@waiting..end])
     @used_bits |= any_bits(@misses[@waiting..end])
     left -= end - @waiting
     @waiting = end
-    if @packed + end == @size {
+    if @lengths.size + end == @size {
       @finish()
     } else if end % tile_size == 0 and @used_bits.trailing_zeros() <= @min_shift {
       @pack_waiting(@min_shift)
@@ -90,14 +93,15 @@ simd fn Encoder.pack_waiting(edit self, shift: Shift) {
   simd512.enable()
 
   // Misses of zero fill up the last run, and take no bits.
-  padded = @waiting.round_up(bits.run_size)
+  (packed, padded) = (@lengths.size, @waiting.round_up(bits.run_size))
+  @lengths.grow_by(padded, 0)
   @misses.grow_to(padded, 0)
   @misses[@waiting..padded].fill(0)
   var sizes: [FieldSize; tile_size] = [0; tile_size]
   for first in 0..padded by tile_size {
     count = min(padded - first, tile_size)
     edit fields = @misses[first..first + count]
-    edit lengths = @lengths[@packed + first..@packed + first + count]
+    edit lengths = @lengths[packed + first..packed + first + count]
     for i in 0..count {
       code = to_code(fields[i], shift)
       lengths[i] = u8(code.bit_width())
@@ -108,7 +112,8 @@ simd fn Encoder.pack_waiting(edit self, shift: Shift) {
     @position = bits.pack(fields, sizes[..count], edit @bytes, @position)
   }
 
-  (@packed, @waiting) = (@packed + @waiting, 0)
+  @lengths.truncate(packed + @waiting)
+  @waiting = 0
 }
 
 fn Encoder.finish(edit self) {
@@ -116,16 +121,22 @@ fn Encoder.finish(edit self) {
   if Shift.of(@used_bits.trailing_zeros()) is some(shift) {
     if shift < @min_shift { panic("a single's word has nothing in its low half") }
     @pack_waiting(shift)
-    huffman.encode(@lengths[..@size], edit head)
+    huffman.encode(@lengths, edit head)
   }
 
   gap = gap_size(@size)
-  (@packed, @waiting, @start) = (@size, 0, gap - head.size)
+  @start = Size.of(gap - head.size) else panic("the gap has room for the longest codes")
+  @waiting = 0
+  @lengths.grow_to(@size, 0)
   @bytes.grow_to(gap, 0)
   @bytes[@start..gap].copy_from(head)
 }
 
-fn gap_size(count: Size) -> Size { (1 + huffman.max_encoded_size(count)).round_up(64) }
+fn gap_size(count: Size) -> Size {
+  require count <= max_misses
+
+  (1 + huffman.max_encoded_size(count)).round_up(64)
+}
 
 // Fills `misses` from a block. Returns false unless `input` is exactly a block of that many misses,
 // with a shift of at least `min_shift`.
@@ -157,7 +168,7 @@ pub simd fn decode(input: [u8], min_shift: Shift, edit misses: [u64]) -> Bool {
       position,
       sizes[..count],
       edit misses[first..first + count],
-      (i, word) => { from_code(shifted_down(word, zeros[i]), shift) },
+      (i, word) => from_code(shifted_down(word, zeros[i]), shift),
     )
   }
 

@@ -35,12 +35,16 @@ pub simd fn count_each(symbols: [Symbol]) -> Counts {
         }
       }
 
-      counts[symbol] += u32(count)
+      add_to(edit counts[symbol], count)
     }
   }
 
-  for symbol in symbols.last_items(symbols.size % 256) { counts[symbol] += 1 }
+  for symbol in symbols.last_items(symbols.size % 256) { add_to(edit counts[symbol], 1) }
   counts
+}
+
+inline fn add_to(edit total: u32, count: Int) {
+  total = u32.of(i128(total) + count) else panic("no count is more than max_symbols")
 }
 
 // A level has each symbol once, and at most as many packages.
@@ -82,7 +86,8 @@ pub simd fn best(counts: Counts) -> CodeSizes {
   // A symbol's code has a bit for each level in which it's chosen.
   var by_rank = [u8(0); symbol_count], chosen = 2 * coded - 2
   for level in reverse 0..max_code_size {
-    chosen_leaves = leaves_in[level][chosen]
+    chosen_leaves =
+      leaves_in[level].get(chosen) else panic("a level has room for all that's chosen")
     for rank in 0..symbol_count { by_rank[rank] += u8(rank < chosen_leaves) }
     chosen = 2 * (chosen - chosen_leaves)
   }

@@ -72,23 +72,26 @@ pub fn Builder.new(expected_size: Size) -> Builder {
 
 pub fn Builder.put(edit self, payloads: [Payload]) {
   wrappings = payloads.map(payload => @writer.wrap(payload))
-  var pieces = List<[u8]>()
+  start = @size
+
+  // Each piece has its offset from the start.
+  var pieces = List<(Size, [u8])>()
   for k, payload in payloads {
-    pieces.extend([wrappings[k].0[..], payload.bytes, wrappings[k].1[..]])
+    for piece in [wrappings[k].0[..], payload.bytes, wrappings[k].1[..]] {
+      end = @size + piece.size
+      pieces.push((@size - start, piece))
+      @bytes.grow_to(end, 0)
+      @size = end
+    }
   }
 
-  (start, size) = (@size, pieces.sum(piece => piece.size))
-  @bytes.grow_to(start + size, 0)
-  @size = start + size
-  if size == 0 { return }
-
   // With equal parts, each core mostly gets the block that's in its own cache.
-  @bytes[start..start + size].parallel_chunks(size.ceil_div(payloads.size), (offset, edit part) => {
-    var at = -offset
-    for piece in pieces {
+  part_size = (@size - start) / max(payloads.size, 1) + 1
+  @bytes[start..@size].parallel_chunks(part_size, (offset, edit part) => {
+    for (piece_offset, piece) in pieces {
+      at = piece_offset - offset
       (first, end) = (max(at, 0), min(at + piece.size, part.size))
       if first < end { part[first..end].copy_from(piece[first - at..end - at]) }
-      at += piece.size
     }
   })
 }
@@ -128,7 +131,7 @@ pub fn Reader.start<E>(source: fn() -> List<u8>? fails E, whole: [u8] = []) -> R
 pub fn Reader.find<E>(edit self, source: fn() -> List<u8>? fails E) -> Frame fails E | Refusal {
   offset = @offset
   if not @input.fill(offset + head_size, source) { fail Refusal.cut_short }
-  (stated_size, so_far) = @input.lend(offset, offset + head_size, head => {
+  (stated_size, so_far) = @input.lend(offset, head_size, head => {
     (head.load_le64(0), verify(head, 8, @checksum, offset))
   })
 
@@ -136,15 +139,14 @@ pub fn Reader.find<E>(edit self, source: fn() -> List<u8>? fails E) -> Frame fai
   size = Size.of(stated_size) else fail Refusal.cut_short
   end = offset + head_size + size + checksum_size
   if not @input.fill(end, source) { fail Refusal.cut_short }
-  @checksum = @input.lend(end - checksum_size, end, bytes => bytes.load_le64(0))
+  @checksum = @input.lend(end - checksum_size, checksum_size, bytes => bytes.load_le64(0))
   @offset = end
   Frame { offset, size, so_far }
 }
 
 // Lends a frame's payload, once it has passed its checksum.
-pub fn Reader.open<R: Owned>(self, frame: Frame, use: fn([u8]) -> R) -> R fails Refusal {
-  start = frame.offset + head_size
-  @input.lend(start, start + frame.size + checksum_size, bytes => {
+pub inline fn Reader.open<R: Owned>(self, frame: Frame, use: fn([u8]) -> R) -> R fails Refusal {
+  @input.lend(frame.offset + head_size, frame.size + checksum_size, bytes => {
     _ = verify(bytes, frame.size, frame.so_far, frame.offset)
     use(bytes[..frame.size])
   })

@@ -21,7 +21,7 @@ const lanes = 4
 const head_size = table_size + 4 * (lanes - 1)
 
 // The most bytes that `encode` adds for this many symbols.
-pub fn max_encoded_size(count: Size) -> Size { head_size + (count * max_code_size).ceil_div(8) }
+pub fn max_encoded_size(count: Size) -> Int { head_size + (count * max_code_size).ceil_div(8) }
 
 // Adds the symbols to `out`, in the best code for them.
 pub simd fn encode(symbols: [Symbol], edit out: List<u8>) {
@@ -53,7 +53,10 @@ pub simd fn encode(symbols: [Symbol], edit out: List<u8>) {
         var offset = position - start
         for size in field_sizes[..at / 4] { offset += size }
         for symbol in part[at / 4 * 4..at] { offset += sizes[symbol] }
-        out.store_le32(starts_at + 4 * (lane - 1), u32(offset))
+        out.store_le32(
+          starts_at + 4 * (lane - 1),
+          u32.of(offset) else panic("a lane begins within 2^32 bits"),
+        )
       }
     }
 

@@ -18,10 +18,13 @@ pub fn Input.of(whole: [u8]) -> Input { Input { whole, size: whole.size } }
 
 // Calls `source` until `size` bytes have arrived in all. Returns false if it ends first.
 pub fn Input.fill<E>(edit self, size: Int, source: fn() -> List<u8>? fails E) -> Bool fails E {
+  claim @size >= old @size
+  claim if succeeds { result == (@size >= size) }
+
   while @size < size {
     bytes = source() else return false
     offset = @size
-    @size += bytes.size
+    @size = Size.of(offset + bytes.size) else panic("no input has 2^56 bytes")
     if edit @chunks.last() is some(last) and max(last.bytes.size, bytes.size) < small_chunk {
       last.bytes.extend(bytes)
     } else {
@@ -38,18 +41,27 @@ pub fn Input.release(edit self, offset: Size) {
 }
 
 // Lends bytes that have arrived and haven't been released, in one piece.
-pub fn Input.lend<R: Owned, E>(self, start: Size, end: Size, use: fn([u8]) -> R fails E) -> R
+pub inline fn Input.lend<R: Owned, E>(self, start: Int, size: Int, use: fn([u8]) -> R fails E) -> R
     fails E {
-  require start <= end <= @size
+  require 0 <= start <= 1 << 57, 0 <= size <= 1 << 57
+
+  gathered = @gather(start, size)
+  bytes = @whole.slice(start, start + size) else gathered[..]
+  if bytes.size != size { panic("only bytes that are held are asked for") }
+  use(bytes)
+}
+
+// Copies what the chunks have of some bytes.
+fn Input.gather(self, start: Int, size: Int) -> List<u8> {
+  require 0 <= start <= 1 << 57, 0 <= size <= 1 << 57
 
   var gathered = List<u8>()
-  if end > @whole.size {
-    gathered.reserve_exact(end - start)
-    for chunk in @chunks {
-      (first, last) = (max(start - chunk.offset, 0), min(end - chunk.offset, chunk.bytes.size))
-      if first < last { gathered.extend(chunk.bytes[first..last]) }
-    }
+  if not @chunks.is_empty() { gathered.reserve_exact(size) }
+  for chunk in @chunks {
+    (first, end) =
+      (max(start - chunk.offset, 0), min(start + size - chunk.offset, chunk.bytes.size))
+    if first < end { gathered.extend(chunk.bytes[first..end]) }
   }
 
-  use(if end > @whole.size { gathered[..] } else { @whole[start..end] })
+  gathered
 }

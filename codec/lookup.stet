@@ -50,6 +50,7 @@ pub simd fn Lookup.fill(edit self, sizes: CodeSizes) -> Bool {
       size = sizes[symbol]
       if size > width { break }
       patterns = 1 << (width - size)
+      if at + patterns > 2 << width { panic("a complete code has a pattern for each of its codes") }
       for done in 0..patterns by 8 { @copy_row(patterns + done, at + done, symbol, size) }
       at += patterns
     }

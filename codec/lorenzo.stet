@@ -22,9 +22,24 @@ import ./shape { Shape }
 // `saved` is the plane's worth before that, each at its index in its plane.
 pub data Past<T: Sample> { start: Size, recent: [T], saved: [T] }
 
+// How many values a row, a plane and the whole grid have.
+pub data Extents { row: Size, plane: Size, grid: Size } where 1 <= row <= plane <= grid
+
+// Returns none for an empty grid. An axis of one point has nothing to predict from, so it's left
+// out, which saves its memory and its time.
+pub fn Extents.of(shape: Shape) -> Extents? {
+  claim (result is none) == (shape.size() == 0)
+  claim if result is some(extents) { extents.grid == shape.size() }
+
+  (nx, plane_size, grid) = (shape.nx, shape.plane_size(), shape.size())
+  if grid == 0 { return none }
+  row = if nx > 1 { nx } else if plane_size > 1 { plane_size } else { grid }
+  Extents { row, plane: if plane_size > row { plane_size } else { grid }, grid }
+}
+
 // A place in the sweep of one grid. It takes the values in order, in portions of any size.
 pub type Scan {
-  pub readonly shape: Shape,
+  pub readonly extents: Extents,
   pub readonly position: Size = 0,
   // Where that is in its plane, and in its row.
   at: Size = 0,
@@ -34,27 +49,26 @@ pub type Scan {
   // For each column, the last difference along z and x in this plane. It grows as values arrive, so
   // that a shape that was read from a file can't claim memory by itself.
   row: List<u64> = [],
-} where x < shape.nx and at < shape.plane_size()
+} where x < extents.row and at < extents.plane and at <= position <= extents.grid
 
-pub fn Scan.new(shape: Shape) -> Scan {
-  require shape.size() > 0
-
-  // An axis of one point has nothing to predict from. Leaving it out saves its memory and its time.
-  Shape { nx, ny, nz } = shape
-  (a, b, c) = if ny == 1 { (nx, nz, 1) } else { (nx, ny, nz) }
-  Scan { shape: if a == 1 { Shape { nx: b, ny: c, nz: 1 } } else { Shape { nx: a, ny: b, nz: c } } }
-}
+pub fn Scan.new(extents: Extents) -> Scan { Scan { extents } }
 
 // A scan with nothing left, to stand for the one before the first grid.
-pub fn Scan.finished() -> Scan { Scan { shape: Shape { nx: 1, ny: 1, nz: 1 }, position: 1 } }
+pub fn Scan.finished() -> Scan {
+  Scan { extents: Extents { row: 1, plane: 1, grid: 1 }, position: 1 }
+}
 
-pub fn Scan.values_left(self) -> Size { @shape.size() - @position }
+pub fn Scan.values_left(self) -> Size { @extents.grid - @position }
+
+fn Scan.is_one_row(self) -> Bool { @extents.row == @extents.grid }
 
 // Works out the misses of the next values, which have to be among the recent ones. A miss is the
 // value minus its guess.
 pub simd fn Scan.to_misses<T: Sample>(edit self, past: Past<T>, edit misses: [u64]) {
   simd512.enable()
-  values = past.recent[@position - past.start..][..misses.size]
+  first_value = @position - past.start
+  values = past.recent.slice(first_value, first_value + misses.size)
+    else panic("a scan's values are among the recent ones")
   @each_run(misses.size, past, (first, below, edit row, edit left) => {
     end = first + row.size
     if below.is_empty() {
@@ -77,14 +91,12 @@ pub simd fn Scan.to_misses<T: Sample>(edit self, past: Past<T>, edit misses: [u6
 
 // How many of the last values decide the state of a scan that's working out misses.
 pub fn Scan.memory(self) -> Size {
-  if @shape.ny == 1 { 1 } else { @shape.nx + 1 }
+  if @is_one_row() { 1 } else { @extents.row + 1 }
 }
 
 // Returns the scan as `to_misses` would leave it at a later position, without going through more
 // than its memory's worth of values.
 pub fn Scan.ahead<T: Sample>(self, position: Size, past: Past<T>) -> Scan {
-  require @position <= position
-
   var scan = if position - @position > @memory() {
     @blank_at(position - @memory())
   } else {
@@ -99,8 +111,11 @@ pub fn Scan.ahead<T: Sample>(self, position: Size, past: Past<T>) -> Scan {
   scan
 }
 
-fn Scan.blank_at(self, position: Size) -> Scan {
-  Scan { shape: @shape, position, at: position % @shape.plane_size(), x: position % @shape.nx }
+fn Scan.blank_at(self, position: Int) -> Scan {
+  claim result.extents == @extents
+
+  if not (0 <= position <= @extents.grid) { panic("a scan stays in its grid") }
+  Scan { extents: @extents, position, at: position % @extents.plane, x: position % @extents.row }
 }
 
 // Undoes `to_misses`. The past has to reach to a plane before the last of these values. Returns
@@ -139,19 +154,17 @@ pub type Stretch { size: Size = 0, starts_plane: Bool = false, sums: List<u64> =
 
 pub fn Stretch.new() -> Stretch { Stretch {} }
 
-// Sums up the misses that a grid of this shape has from `position` on.
-pub simd fn Stretch.sum_up(edit self, shape: Shape, position: Size, misses: [u64]) {
-  require shape.size() > 0
-
+// Sums up the misses that a grid has from `position` on.
+pub simd fn Stretch.sum_up(edit self, extents: Extents, position: Size, misses: [u64]) {
   simd512.enable()
-  in_last_plane = (position + misses.size - 1) % shape.plane_size() + 1
+  in_last_plane = (position + misses.size - 1) % extents.plane + 1
   (@size, @starts_plane) = (misses.size, in_last_plane <= misses.size)
   @sums.clear()
-  @sums.grow_to(shape.nx, 0)
+  @sums.grow_to(extents.row, 0)
   var done = max(misses.size - in_last_plane, 0)
-  var x = (position + done) % shape.nx
+  var x = (position + done) % extents.row
   while done < misses.size {
-    count = min(misses.size - done, shape.nx - x)
+    count = min(misses.size - done, extents.row - x)
     add_each(misses[done..done + count], edit @sums[x..x + count])
     (done, x) = (done + count, 0)
   }
@@ -159,14 +172,12 @@ pub simd fn Stretch.sum_up(edit self, shape: Shape, position: Size, misses: [u64
 
 // Leaves the scan as `to_values` would after the stretch, which has to be the next.
 pub simd fn Scan.skip(edit self, stretch: Stretch) {
-  require stretch.sums.size == @shape.nx
-
   var row = @row.take()
   if stretch.starts_plane { row.clear() }
-  row.grow_to(@shape.nx, 0)
-  add_each(stretch.sums, edit row[..@shape.nx])
+  row.grow_to(stretch.sums.size, 0)
+  add_each(stretch.sums, edit row[..stretch.sums.size])
   self = @blank_at(@position + stretch.size)
-  for word in row[..@x] { @left +%= word }
+  for word in row.first_items(@x) { @left +%= word }
   @row = row
 }
 
@@ -184,31 +195,40 @@ inline fn Scan.each_run<T: Sample>(
   past: Past<T>,
   step: fn(Size, [T], edit [u64], edit u64),
 ) {
-  (nx, plane_size) = (@shape.nx, @shape.plane_size())
+  if count > @values_left() { panic("a scan stays in its grid") }
+  (row_size, plane_size, is_one_row) = (@extents.row, @extents.plane, @is_one_row())
   var done: Size = 0
   while done < count {
+    invariant done <= count and @position == old @position + done
+    invariant @x < row_size and @at < plane_size and @at <= @position
+
     since_start = @position - past.start
-    var size = min(count - done, nx - @x)
+    var size = min(count - done, min(row_size - @x, plane_size - @at))
     if since_start < plane_size { size = min(size, plane_size - since_start) }
-    below: [T] = if @position < plane_size {
-      past.saved[..0]
+    found = if @position < plane_size {
+      past.saved.slice(0, 0)
     } else if since_start < plane_size {
-      past.saved[@at..@at + size]
+      past.saved.slice(@at, @at + size)
     } else {
-      past.recent[since_start - plane_size..][..size]
+      past.recent.slice(since_start - plane_size, since_start - plane_size + size)
     }
 
     // A grid of one row doesn't have to remember it.
-    column = if @shape.ny == 1 { 0 } else { @x }
-    if @shape.ny == 1 { @row.clear() } else if @at == 0 { @row.fill(0) }
+    column = if is_one_row { 0 } else { @x }
+    if is_one_row { @row.clear() } else if @at == 0 { @row.fill(0) }
     @row.grow_to(column + size, 0)
     if @x == 0 { @left = 0 }
-    step(done, below, edit @row[column..column + size], edit @left)
+    step(
+      done,
+      found else panic("the past reaches back a plane"),
+      edit @row[column..column + size],
+      edit @left,
+    )
 
     done += size
     @position += size
     @at = if @at + size == plane_size { 0 } else { @at + size }
-    @x = if @x + size == nx { 0 } else { @x + size }
+    @x = if @x + size == row_size { 0 } else { @x + size }
   }
 }
 
@@ -273,10 +293,11 @@ inline fn add_guesses<T: Sample>(
 // Keeps what the rest of the grid will look back at, given the `recent` values, which the scan has
 // just passed. Like the row, `saved` grows as values arrive.
 pub fn Scan.save_plane<T: Sample>(self, recent: [T], edit saved: List<T>) {
-  if @shape.nz == 1 or @values_left() == 0 { return }
-  plane_size = @shape.plane_size()
-  saved.grow_to(min(@position, plane_size), T.from_word(0))
-  last = recent.last_items(plane_size)
+  plane_size = @extents.plane
+  if plane_size == @extents.grid or @values_left() == 0 { return }
+  kept = min(@position, plane_size)
+  saved.grow_to(kept, T.from_word(0))
+  last = recent.last_items(kept)
   in_this_plane = last.last_items(@at)
   in_plane_before = last[..last.size - in_this_plane.size]
   copy_on_cores(in_this_plane, edit saved[@at - in_this_plane.size..@at])

@@ -30,8 +30,10 @@ fn corner(shape: Shape, values: [u64], x: Int, y: Int, z: Int) -> u64 {
   if x < 0 or y < 0 or z < 0 { 0 } else { values[x + shape.nx * (y + shape.ny * z)] }
 }
 
+fn scan_of(shape: Shape) -> Scan { Scan.new(Extents.of(shape) else panic("it has values")) }
+
 fn misses_of(shape: Shape, values: [u64], portion: Size) -> List<u64> {
-  var misses = List.filled(values.size, u64(0)), saved = List<u64>(), scan = Scan.new(shape)
+  var misses = List.filled(values.size, u64(0)), saved = List<u64>(), scan = scan_of(shape)
   for start in 0..values.size by portion {
     recent = values[start..].first_items(portion)
     scan.to_misses(Past { start, recent, saved }, edit misses[start..start + recent.size])
@@ -42,10 +44,10 @@ fn misses_of(shape: Shape, values: [u64], portion: Size) -> List<u64> {
 }
 
 fn values_of(shape: Shape, misses: [u64], portion: Size) -> List<u64> {
-  var values = List<u64>(), saved = List<u64>(), scan = Scan.new(shape)
+  var values = List<u64>(), saved = List<u64>(), scan = scan_of(shape)
   while values.size < misses.size {
     start = values.size
-    for run in misses[start..].first_items(portion).chunks(scan.shape.plane_size()) {
+    for run in misses[start..].first_items(portion).chunks(scan.extents.plane) {
       var out = List.filled(run.size, u64(0))
       expect scan.to_values(Past { start, recent: values[start..], saved }, run, edit out)
       values.append(out)
@@ -94,7 +96,7 @@ test "a linear field is guessed exactly, away from the three edges at the origin
 test "the predictor remembers no more than a plane and a row" {
   shape = Shape { nx: each(1, 6), ny: each(1, 5), nz: 7 }
   values = List.filled(shape.size() - 1, u64(1))
-  var scan = Scan.new(shape), saved = List<u64>(), misses = [u64(0)]
+  var scan = scan_of(shape), saved = List<u64>(), misses = [u64(0)]
   for _ in values {
     scan.to_misses(Past { start: 0, recent: values, saved }, edit misses)
   }
@@ -111,7 +113,7 @@ test "a scan that jumps ahead finds the same misses" (
   to: u8,
 ) {
   shape = Shape { nx: 1 + nx * 2, ny: 1 + ny, nz: 1 + nz }
-  var rng = random.new(1), scan = Scan.new(shape)
+  var rng = random.new(1), scan = scan_of(shape)
   values = List.filled_by(shape.size(), _ => rng.next())
   past = Past { start: 0, recent: values, saved: values[..0] }
   var misses = List.filled(values.size, u64(0))

@@ -4,11 +4,10 @@ import parallel
 import ./block
 import ./frames { Frame }
 import ./header { Header }
-import ./lorenzo { Past, Scan, Stretch }
+import ./lorenzo { Extents, Past, Scan, Stretch }
 import ./refusal { Misuse, Refusal }
 import ./room
 import ./sample { Sample }
-import ./shape { Shape }
 import ./sweep { Sweep }
 
 pub unique type Reader<T: Sample> {
@@ -25,7 +24,7 @@ type Job { misses: List<u64> = [], stretch: Stretch = Stretch.new(), refusal: Re
 
 // How many blocks are decoded at once. Each takes up to 400 KB, and it's little use to have more of
 // them than a plane does.
-fn batch_size(shape: Shape) -> Size { (shape.plane_size() / block.max_misses).clamp(4, 8) }
+fn batch_size(extents: Extents) -> Size { (extents.plane / block.max_misses).clamp(4, 8) }
 
 // A row that's longer than this takes too long to sum up and skip.
 const max_shared_row = block.max_misses / 4
@@ -75,7 +74,7 @@ pub fn Reader.next_grid<T: Sample, E>(edit self, source: fn() -> List<u8>? fails
       values = all
     } else {
       values.grow_to(
-        min(size, values.size + batch_size(@sweep.scan.shape) * block.max_misses),
+        min(size, values.size + batch_size(@sweep.scan.extents) * block.max_misses),
         T.from_word(0),
       )
     }
@@ -113,12 +112,16 @@ fn Reader.restore<T: Sample, E>(
   // An earlier call may have left a block under way.
   taken = @sweep.scan.position % block.max_misses
   if taken > 0 {
+    if @jobs.is_empty() or @jobs[0].misses.size < taken {
+      panic("a block that's under way is kept")
+    }
+
     restore_alone(edit @sweep, @jobs[0].misses[taken..], start, edit values)
   }
 
   while @sweep.scan.position < start + values.size {
     var found = List<Frame>()
-    for _ in 0..@sweep.next_batch(start + values.size, batch_size(@sweep.scan.shape)).size() {
+    for _ in 0..@sweep.next_batch(start + values.size, batch_size(@sweep.scan.extents)).size() {
       frame = @input.find(source) catch failure {
         @restore_batch(found, start, edit values)
         fail failure
@@ -135,29 +138,25 @@ fn Reader.restore<T: Sample, E>(
 // Decodes the next blocks, and then turns their misses into values.
 fn Reader.restore_batch<T: Sample>(edit self, found: [Frame], start: Size, edit values: [T])
     fails Refusal {
-  (shape, first) = (@sweep.scan.shape, @sweep.scan.position)
+  (extents, first) = (copy @sweep.scan.extents, @sweep.scan.position)
 
   // Blocks can only be restored side by side if none is in the plane before another.
-  at_once = if shape.nx > max_shared_row {
-    1
-  } else {
-    min(max(shape.plane_size() / block.max_misses, 1), found.size)
-  }
-
+  at_once = if extents.row > max_shared_row { 1 } else { max(extents.plane / block.max_misses, 1) }
   @jobs.grow_to(found.size, Job {})
   @jobs[..found.size].parallel_each((k, edit job) => {
     position = first + k * block.max_misses
+    if position >= extents.grid { panic("a batch stays in its grid") }
     job.decode(
       @input,
       found[k],
-      min(shape.size() - position, block.max_misses),
+      min(extents.grid - position, block.max_misses),
       T.precision.spare_bits,
     )
-    if at_once > 1 { job.stretch.sum_up(shape, position, job.misses) }
+    if at_once > 1 and found.size > 1 { job.stretch.sum_up(extents, position, job.misses) }
   })
 
   sound = @jobs[..found.size].find_where(job => job.refusal is not none) else found.size
-  for jobs in @jobs[..sound].chunks(max(at_once, 1)) {
+  for jobs in @jobs[..sound].chunks(at_once) {
     if jobs.size == 1 {
       restore_alone(edit @sweep, jobs[0].misses, start, edit values)
     } else {
@@ -166,12 +165,12 @@ fn Reader.restore_batch<T: Sample>(edit self, found: [Frame], start: Size, edit 
   }
 
   if sound < found.size and @jobs[sound].refusal is some(refusal) { fail copy refusal }
-  if sound > 1 and @sweep.scan.position < min(first + sound * block.max_misses, shape.size()) {
-    @jobs.swap(0, sound - 1)
-  }
+  if sound > 1 and @sweep.scan.position % block.max_misses != 0 { @jobs.swap(0, sound - 1) }
 }
 
 fn Job.decode(edit self, input: frames.Reader, frame: Frame, count: Size, min_shift: block.Shift) {
+  require count <= block.max_misses
+
   @misses.truncate(count)
   @misses.grow_to(count, 0)
   @refusal = {
@@ -182,16 +181,26 @@ fn Job.decode(edit self, input: frames.Reader, frame: Frame, count: Size, min_sh
   }
 }
 
+// How many of `values` the scan has passed, if they begin at the position `start`.
+fn filled<T: Sample>(scan: Scan, start: Size, values: [T]) -> Size {
+  claim result <= values.size
+
+  if not (start <= scan.position <= start + values.size) { panic("the scan is among the values") }
+  scan.position - start
+}
+
 // Turns the next misses into values, as far as there's room for them.
 fn restore_alone<T: Sample>(edit sweep: Sweep<T>, misses: [u64], start: Size, edit values: [T])
     fails Refusal {
-  wanted = misses.first_items(start + values.size - sweep.scan.position)
-  for run in wanted.chunks(sweep.scan.shape.plane_size()) {
-    is_exact = values.edit_split(sweep.scan.position - start, (edit recent, edit rest) => {
+  for plane in misses.chunks(sweep.scan.extents.plane) {
+    done = filled(sweep.scan, start, values)
+    run = plane.first_items(values.size - done)
+    is_exact = values.edit_split(done, (edit recent, edit rest) => {
       sweep.scan.to_values(Past { start, recent, saved: sweep.saved }, run, edit rest[..run.size])
     })
 
     if not is_exact { fail Refusal.nan_would_change }
+    if done + run.size == values.size { return }
   }
 }
 
@@ -199,13 +208,15 @@ fn restore_alone<T: Sample>(edit sweep: Sweep<T>, misses: [u64], start: Size, ed
 fn restore_together<T: Sample>(edit sweep: Sweep<T>, jobs: [Job], start: Size, edit values: [T])
     fails Refusal {
   var scans = List<Scan?>.filled(jobs.size, none)
-  values.edit_split(sweep.scan.position - start, (edit recent, edit rest) => {
+  values.edit_split(filled(sweep.scan, start, values), (edit recent, edit rest) => {
+    if (jobs.size - 1) * block.max_misses >= rest.size { panic("each block is needed") }
     past = Past { start, recent, saved: sweep.saved }
     parallel.each_index(jobs.size, k => {
       var scan = copy sweep.scan
       for earlier in jobs[..k] { scan.skip(earlier.stretch) }
       edit part = rest.chunk_up_to(k, block.max_misses)
-      if scan.to_values(past, jobs[k].misses[..part.size], edit part) { scans[k] = scan }
+      misses = jobs[k].misses.slice(0, part.size) else panic("only a grid's last block is short")
+      if scan.to_values(past, misses, edit part) { scans[k] = scan }
     })
   })
 

@@ -3,22 +3,19 @@
 
 import ./block
 import ./header { Header }
-import ./lorenzo { Scan }
+import ./lorenzo { Extents, Scan }
 import ./sample { Sample }
-import ./shape { Shape }
 
 pub type Sweep<T: Sample> {
   // The grids that have values and haven't been started, with the next one last.
-  waiting: List<Shape>,
+  waiting: List<Extents>,
   pub scan: Scan = Scan.finished(),
   // The last plane's worth of values from this grid's earlier portions.
   pub saved: List<T> = [],
 }
 
 pub fn Sweep.new<T: Sample>(header: Header) -> Sweep<T> {
-  Sweep {
-    waiting: header.grids.map(grid => grid.shape).filter(shape => shape.size() > 0).reversed(),
-  }
+  Sweep { waiting: header.grids.filter_map(grid => Extents.of(grid.shape)).reversed() }
 }
 
 // Starts the next grid if this one has ended, and returns how many values are left in it. Returns
@@ -37,7 +34,7 @@ pub type Batch { start: Size, end: Size } where start < end
 
 // Returns what comes next, up to the position `end`, in no more than `most` blocks.
 pub fn Sweep.next_batch(self, end: Size, most: Size) -> Batch {
-  require @scan.position < end, most > 0
+  require @scan.position < end, 1 <= most <= 64
 
   start = @scan.position
   Batch { start, end: min(end, (start / block.max_misses + most) * block.max_misses) }
@@ -55,9 +52,9 @@ pub fn Batch.bound(self, k: Size) -> Size {
 
 // Calls `visit` once for each block that hasn't been started.
 pub fn Sweep.each_later_block<T: Sample, E>(self, visit: fn() fails E) fails E {
-  for _ in blocks_in(@scan.position)..blocks_in(@scan.shape.size()) { visit() }
-  for shape in @waiting {
-    for _ in 0..blocks_in(shape.size()) { visit() }
+  for _ in blocks_in(@scan.position)..blocks_in(@scan.extents.grid) { visit() }
+  for extents in @waiting {
+    for _ in 0..blocks_in(extents.grid) { visit() }
   }
 }
 

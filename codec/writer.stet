@@ -4,7 +4,7 @@ import parallel
 import ./block { Encoder }
 import ./frames { Payload }
 import ./header { Header }
-import ./lorenzo { Past, Scan }
+import ./lorenzo { Extents, Past, Scan }
 import ./refusal { Misuse }
 import ./sample { Precision, Sample }
 import ./shape { Shape }
@@ -105,7 +105,8 @@ fn Job.encode_to<T: Sample>(edit self, end: Size, edit scan: Scan, past: Past<T>
     @encoder.begin(min(scan.values_left(), block.max_misses))
   }
 
-  @encoder.add(end - scan.position, (edit misses) => scan.to_misses(past, edit misses))
+  count = Size.of(end - scan.position) else panic("a scan only goes forward")
+  @encoder.add(count, (edit misses) => scan.to_misses(past, edit misses))
   if @encoder.is_finished() { @checksum = Payload.of(@encoder.block()).checksum }
 }
 
@@ -113,14 +114,12 @@ fn Job.encode_to<T: Sample>(edit self, end: Size, edit scan: Scan, past: Past<T>
 const trial_spacing = 61
 
 // About how many bytes a whole grid's blocks will take, or 0 if it's too small to be worth a trial.
-pub fn estimate_size<T: Sample>(shape: Shape, values: [T]) -> Size {
-  require values.size == shape.size()
-
+pub fn estimate_size<T: Sample>(shape: Shape, values: [T]) -> F64 {
   blocks = values.size / block.max_misses
   trials = blocks / trial_spacing
-  if trials == 0 { return 0 }
-  scan = Scan.new(shape)
-  if scan.memory() > block.max_misses { return 0 }
+  if trials == 0 { return 0.0 }
+  scan = Scan.new(Extents.of(shape) else return 0.0)
+  if scan.memory() > block.max_misses { return 0.0 }
 
   past = Past { start: 0, recent: values, saved: values[..0] }
   sizes = parallel.filled_by(trials, k => {
@@ -131,5 +130,5 @@ pub fn estimate_size<T: Sample>(shape: Shape, values: [T]) -> Size {
     job.encoder.block().size
   })
 
-  sizes.sum() / trials * blocks
+  sizes.sum(size => F64(size)) / F64(trials) * F64(blocks)
 }
