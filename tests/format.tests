@@ -106,6 +106,24 @@ test "nor can other edits" (edits: List<(Bool, u16, u8)>) {
   }
 }
 
+test "nor can edits to a block that's long enough for the vector code" (edits: List<(u16, u8)>) {
+  shape = Shape { nx: 20, ny: 10, nz: 7 }
+  values = List.filled_by(shape.size(), i => (u32(i) *% 0x9e37_79b9) >> (i / 50))
+  original = payloads_of(pack([Grid { name: "T", shape, values }]))
+  for (at, byte) in edits {
+    // Half of them go in the code's table and lanes.
+    var payloads = copy original
+    payloads[1][Int(at / 2) % (if at % 2 == 0 { 46 } else { original[1].size })] = byte
+    check_forgery(payloads)
+  }
+}
+
+test "nor can any shape, over blocks that fit them all" (sides: [u16; 3], shifts: [u8; 3]) {
+  var header: List<u8> = [32, 0, 1, 'T']
+  for k in 0..3 { leb128.put(edit header, u64(sides[k] >> (shifts[k] % 16))) }
+  check_forgery([header] + List<List<u8>>.filled(9, [64]))
+}
+
 test "a frame that makes no sense is refused, with its offset" {
   expect unpack<u32>(forged([[7]])) fails :malformed(8)
   expect unpack<u32>(forged([[32, 0, 1, 'T', 1, 1, 1], [99]])) fails :malformed(39)

@@ -141,6 +141,16 @@ test "so do singles, in portions that run from one grid into the next" {
   check_against_plain(shapes, values, [[values.size], [70_000], [32_768, 5]])
 }
 
+test "so do generated shapes and portions" (seed: u64) {
+  set_time_limit(120s)
+  var rng = random.new(seed)
+  nx = 1 + rng.below(1 << rng.below(15))
+  ny = 1 + rng.below(1 + ((50_000 / nx) >> rng.below(3)))
+  shape = Shape { nx, ny, nz: 2 + rng.below(1 + 60_000 / (nx * ny)) }
+  portions = List<Size>.filled_by(3, _ => 1 + rng.below(1 << (10 + rng.below(8))))
+  check_against_plain([shape], wave(shape.size()), [portions])
+}
+
 const six_blocks = Shape { nx: 256, ny: 192, nz: 2 }
 
 data BadDisk {}
