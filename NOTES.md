@@ -2,6 +2,7 @@
 
 ## Open questions
 - **Not-a-number patterns and Stet's floats.** SPEC.md wants every NaN pattern back, but an F64 or an F32 in Stet has only one NaN: the language drops the sign and the payload. So the package also takes grids as bit patterns (u64 or u32), and that's how a caller keeps NaN patterns. Reading such a NaN as a float is refused, since it would change.
+- **Two planes, when planes are small.** SPEC.md asks for about two planes of working memory. The package keeps at most one, but its cores' buffers take 2 to 4 MB whatever the plane's size. For planes of 256 x 256 F64s, that's four to seven planes in all. I took the rule to be about how memory grows, since the tuning ticket puts time first. Smaller batches, in writer.stet and reader.stet, would trade speed for that memory.
 
 ## Rules that must always hold
 1. Every value comes back with the bits it went in with, even a negative zero, an infinity or a NaN pattern.
@@ -21,4 +22,6 @@
 - `read_with` may hand over values from the sound part of a checkpoint before it meets the damage and fails. It checks to the end even if the caller stops reading early.
 - Once a call inside `write_with` or `read_with` has failed, the whole call fails, even if the caller catches that failure.
 - There's no limit on how much a checkpoint may unpack to, unless the caller passes `max_values`.
+- `read` and `unpack` don't take a header's word for a grid's size. They make room for all of it only once over 1/128 of its values have passed their checksums, and they've read enough bytes for a constant grid of that size.
+- A caller's own `Sample` type can't use ports in its conversions, which run on other cores. If it's a single, the low half of its word has to be zero, or writing it panics.
 - A block costs about 70 bytes, and each grid starts a new one, so a grid of a few values grows.

@@ -48,33 +48,38 @@ A made-up magma chamber, which saves every 50 steps. Stop it or kill it, and the
     cmp tmp/stopped.magma tmp/straight.magma && echo identical
 
 ## Speed and size
-Twenty million values (272 x 272 x 272), in memory, on one core of a recent Xeon:
+Twenty million values (272 x 272 x 272), in memory, on a busy Xeon with AVX-512:
 
-| Field | Size | Pack | Unpack |
-|-|-:|-:|-:|
-| Smooth F64 | 51% | 0.2 s | 0.2 s |
-| Smooth F32 | 12% | 0.15 s | 0.15 s |
-| 64-bit noise | 100.06% | 0.2 s | 0.2 s |
+| Field | Size | Pack, 4 cores | Unpack, 4 cores | Pack, 1 core | Unpack, 1 core |
+|-|-:|-:|-:|-:|-:|
+| Smooth F64 | 51% | 35 ms | 45 ms | 95 ms | 110 ms |
+| Smooth F32 | 12% | 25 ms | 30 ms | 50 ms | 60 ms |
+| 64-bit noise | 100.06% | 45 ms | 45 ms | 125 ms | 120 ms |
 
     stet build bench/main.stet -o tmp/bench
     tmp/bench smooth64 272 272 272 whole
 
-Besides your own grids, the package keeps one plane and one row at eight bytes a value, and under a megabyte of buffers. That's one plane of an F64 grid, or two of an F32 grid.
+With only AVX2 it takes up to twice as long. Through a file, the disk's time is added to that, since the cores wait while the sink or the source is called. bench/load.stet times twenty rounds of saving and restoring, in all three ways.
+
+The package uses up to eight cores, or as many as `STET_CORES` allows, and the bytes are the same on any number. They share the blocks of one call, each of 16,384 values, so **pass whole grids or large planes.** Small portions stay on one core, and a single value costs some 50 ns. Restoring gains less from the cores if a plane has under 32,768 values or a row has over 4,096, and writing gains nothing if rows are a block long.
+
+Besides your own grids, the package takes 2 to 4 MB for its cores' buffers and rows, however large the planes are. If you pass a grid in portions, it also keeps one plane of it. A very long row adds eight bytes for each of its values. The list that `pack` returns has spare room, usually a quarter of its size, which is never touched.
 
 ## The format
-The prediction is wrapping integer arithmetic on the floats' bits, so nothing is rounded and every machine agrees. A corner outside the grid counts as zero. Each layer is described at the top of its file in codec/: frames.stet (checksums), header.stet, lorenzo.stet (the predictor), block.stet (16,384 misses) and huffman.stet (their lengths).
+The prediction is wrapping integer arithmetic on the floats' bits, so nothing is rounded and every machine agrees. A corner outside the grid counts as zero. Each layer is described at the top of its file in codec/: frames.stet (checksums), header.stet, lorenzo.stet (the predictor), block.stet (16,384 misses) and huffman.stet (their lengths). writer.stet and reader.stet share the blocks among the cores.
 
 ## What's proved
-- No index, shift or sum in the package can fail, whatever bytes it reads. Five deliberate panics remain, for conditions that are believed impossible and are checked as it runs: four in choosing a Huffman code when writing, and one on `read`'s own bookkeeping.
+- No index, shift or sum in the package can fail, whatever bytes it reads. But it has 25 deliberate panics, for conditions that are believed impossible. Those are checked on every call, and not proved: that a Huffman code and its table fit their room, that only bytes which have arrived are read, and that the scans, tiles and batches stay in step with the grid.
 - The checksum test passes exactly when the bytes and their checksum are all there, and their CRC-64 matches. That every frame goes through it is only tested.
 - The number that's stored for a miss gives that miss back, provided that the low bits which its block leaves out are zero.
-- When restored bits become values, the conversion reports success exactly when every value holds all of its bits, so it can't quietly change a NaN.
+- When restored bits become values, the conversion reports success exactly when every value holds all of its bits, so it can't quietly change a NaN. That a failed conversion always becomes a refusal is only tested.
 
 ## What's only tested
-- The whole round trip, on generated and special bit patterns. The predictor and the bit packer are compared with plain versions.
+- The whole round trip, on generated and special bit patterns. The predictor, the bit packer and the Huffman code are compared with plain versions, and so are whole checkpoints of many blocks, in many shapes and portions.
 - The demo finishes identical when it's stopped at any step, and through simulated crashes, power cuts and disk failures.
 - Sample checkpoints are refused when they're cut at any byte or have any one bit flipped. Lost, repeated and spliced frames are refused too, and forged ones with good checksums don't crash the reader.
 - Saved checkpoints of format version 1 still restore, and the same grids still give those bytes.
-- Time, memory and size on twenty million values (test/full_size.py).
+- If several blocks are read at once, the first fault is the one that's reported, and no value from it or after it is handed over.
+- Time, memory and size on twenty million values (test/full_size.py), and that one core and several write the same bytes (test/cores.py).
 
 The checksum finds accidents. It doesn't stop someone who alters a checkpoint on purpose.
