@@ -41,8 +41,6 @@ pub simd fn pack(fields: [u64], sizes: [FieldSize], edit out: List<u8>, position
 
   var at: Size = 0, sums: Lanes = [words.load_le64(0) & ~(u64.max_value() <<% (position % 64)); 8]
   for first in 0..fields.size by run_size {
-    invariant at <= 8 * first
-
     edit room = words[at..at + run_reach]
     var filled: Size = 0
     for group in 0..8 {

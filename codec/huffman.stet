@@ -15,6 +15,7 @@ import ./lookup { Lookup }
 
 const table_size = (symbol_count + 1) / 2
 
+// Five of the longest codes fit in one load, wherever in a byte they begin.
 const codes_per_word = 5
 
 const lanes = 4
@@ -99,6 +100,7 @@ inline fn join_codes(
       size[k] = if row[k] == 64 { last_size } else { size_table[Int(row[k] & 63)] }
     }
 
+    // These are the whole codes, of the symbols at even and at odd places.
     var evens = [u16(0); 32], odds = [u16(0); 32]
     for k in 0..32 {
       evens[k] = (low.load_le16(2 * k) & 0xff) | (high.load_le16(2 * k) <<% 8)
@@ -108,6 +110,7 @@ inline fn join_codes(
       odds[k] = (low.load_le16(2 * k) >> 8) | (high.load_le16(2 * k) & 0xff00)
     }
 
+    // Each pair of codes is joined, and then each two pairs. Four sizes add up within one byte.
     var fronts = [u32(0); 16]
     var backs = [u32(0); 16]
     var front_sizes = [u32(0); 16]

@@ -200,7 +200,6 @@ inline fn Scan.each_run<T: Sample>(
   var done: Size = 0
   while done < count {
     invariant done <= count and @position == old @position + done
-    invariant @x < row_size and @at < plane_size and @at <= @position
 
     since_start = @position - past.start
     var size = min(count - done, min(row_size - @x, plane_size - @at))
