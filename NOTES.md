@@ -22,6 +22,6 @@
 - `read_with` may hand over values from the sound part of a checkpoint before it meets the damage and fails. It checks to the end even if the caller stops reading early.
 - Once a call inside `write_with` or `read_with` has failed, the whole call fails, even if the caller catches that failure.
 - There's no limit on how much a checkpoint may unpack to, unless the caller passes `max_values`.
-- `read` and `unpack` don't take a header's word for a grid's size. They make room for all of it only once over 1/128 of its values have passed their checksums, and they've read enough bytes for a constant grid of that size.
+- `read` and `unpack` don't take a header's word for a grid's size. They start with room for at most 65,536 of its values, and make four times as much each time that it has been filled with values that passed their checksums.
 - A caller's own `Sample` type can't use ports in its conversions, which run on other cores. If it's a single, the low half of its word has to be zero, or writing it panics.
 - A block costs about 70 bytes, and each grid starts a new one, so a grid of a few values grows.

@@ -25,9 +25,6 @@ const version: u8 = 1
 const checksum_size = 8
 const head_size = 8 + checksum_size
 
-// The size of a frame with one byte in it.
-pub const least_frame_size = head_size + 1 + checksum_size
-
 // `checksum` is the CRC-64 of these bytes alone, so that the core that made them can work it out.
 pub data Payload { bytes: [u8], checksum: u64 }
 
@@ -63,7 +60,7 @@ pub type Builder { writer: Writer, bytes: List<u8>, size: Size } where size <= b
 
 // It's quickest if the whole checkpoint takes about `expected_size` bytes.
 pub fn Builder.new(expected_size: Size) -> Builder {
-  var start = List<u8>(), bytes = room.zeros(expected_size, u8(0), 1, spare: expected_size / 4)
+  var start = List<u8>(), bytes = room.zeros(expected_size, spare: expected_size / 4)
   writer = Writer.start(more => start.extend(more))
   bytes.grow_to(start.size, 0)
   bytes[..start.size].copy_from(start)

@@ -15,6 +15,7 @@
 import cpu/simd512
 import ./block
 import ./lanes { Lanes }
+import ./room
 import ./sample { Sample }
 import ./shape { Shape }
 
@@ -299,17 +300,8 @@ pub fn Scan.save_plane<T: Sample>(self, recent: [T], edit saved: List<T>) {
   last = recent.last_items(kept)
   in_this_plane = last.last_items(@at)
   in_plane_before = last[..last.size - in_this_plane.size]
-  copy_on_cores(in_this_plane, edit saved[@at - in_this_plane.size..@at])
-  copy_on_cores(in_plane_before, edit saved.last_items(in_plane_before.size))
-}
 
-// It goes by blocks, as the scans do, so that each core tends to copy what's in its own cache.
-fn copy_on_cores<T: Sample>(values: [T], edit copies: [T]) {
-  require values.size == copies.size
-
-  if values.size <= block.max_misses { return copies.copy_from(values) }
-  copies.parallel_chunks(
-    block.max_misses,
-    (start, edit part) => part.copy_from(values[start..start + part.size]),
-  )
+  // It goes by blocks, as the scans do, so that each core tends to copy what's in its own cache.
+  room.copy_on_cores(in_this_plane, edit saved[@at - in_this_plane.size..@at], block.max_misses)
+  room.copy_on_cores(in_plane_before, edit saved.last_items(in_plane_before.size), block.max_misses)
 }

@@ -64,33 +64,35 @@ pub fn Reader.next_grid<T: Sample, E>(edit self, source: fn() -> List<u8>? fails
     fails E | Refusal {
   size = @sweep.resume() else return []
 
-  // The list grows as blocks arrive, so that a header can't claim memory by itself. Making it in
-  // one go is much quicker, so that's done as soon as enough have come.
   var values = List<T>()
   while values.size < size {
-    if deserves_room(size, values.size, @input.offset) {
-      var all = room.zeros(size, T.from_word(0), T.precision.bits / 8)
-      all[..values.size].copy_from(values)
-      values = all
-    } else {
-      values.grow_to(
-        min(size, values.size + batch_size(@sweep.scan.extents) * block.max_misses),
-        T.from_word(0),
-      )
-    }
-
+    room.grow(edit values, earned_room(size, values.size), T.from_word(0), T.precision.bits / 8)
     @restore(0, edit values[..], source)
   }
 
   values
 }
 
-// Whether to make room for all of a grid. A fair part of it has to have arrived, in enough bytes
-// that a sound checkpoint could have filled the room. Past half, moving the values would raise the
-// peak.
-fn deserves_room(size: Size, arrived: Size, bytes_read: Size) -> Bool {
-  size / 128 < arrived <= size / 2
-    and size / block.max_misses <= bytes_read / frames.least_frame_size
+// How many values a grid has room for before any have arrived.
+const first_room = 4 * block.max_misses
+
+// How many of a grid's values to make room for, once some have arrived. The steps are counted back
+// from its size, so that no more than a third of the grid is ever moved.
+fn earned_room(size: Size, arrived: Size) -> Size {
+  require arrived < size
+  claim arrived < result <= size
+
+  // A header can't claim memory by itself, and nor can bytes that aren't this grid's.
+  claim result <= max(4 * arrived, 65_536)
+
+  var earned = size
+  while earned > max(4 * arrived, first_room) {
+    decreases earned
+
+    earned = earned.ceil_div(4)
+  }
+
+  earned
 }
 
 // Checks the frames that weren't asked for, and that nothing follows them.

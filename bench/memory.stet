@@ -1,0 +1,102 @@
+// Prints the working memory of one call, in bytes: how far it raises the program's peak, less the
+// grid or the bytes that it returns. A peak never falls, so each call needs a run of its own.
+
+import io
+import magma { Grid, GridInfo, Header, Refusal, Shape }
+import splitmix
+import unix
+
+// The first three take noise, which fills the most of the buffers. The next three read what one of
+// those left in the file. `write_cut` leaves the start of a grid of zeros, for `read_cut`.
+type Call = write | pack | write_with | read | unpack | read_with | write_cut | read_cut
+
+data NotRefused {}
+
+fn main() -> u8 {
+  [name, nx, ny, nz, portion, file] = Env.args() else return usage()
+  call = Call.from_name("{name}") else return usage()
+  [x, y, z, count] =
+    [nx, ny, nz, portion].filter_map(arg => Size.of(try arg.to_int())) else return usage()
+  Console.print("{measure(call, Shape { nx: x, ny: y, nz: z }, count, "{file}")}")
+  0
+}
+
+fn usage() -> u8 { io.report(2, "usage: memory CALL NX NY NZ PORTION FILE") }
+
+fn measure(call: Call, shape: Shape, portion: Size, path: Path) -> Int {
+  match call {
+    :write | :pack | :write_with => measure_saving(call, shape, portion, path)
+    :read | :unpack | :read_with => measure_restoring(call, shape, portion, path)
+    :write_cut => write_cut(shape, portion, path)
+    :read_cut => measure_refusal(path)
+  }
+}
+
+fn measure_saving(call: Call, shape: Shape, portion: Size, path: Path) -> Int {
+  values = List.filled_by(shape.size(), i => splitmix.mix(u64(i)))
+  grids = [Grid { name: "T", shape, values }]
+  before = peak()
+  if call == :pack {
+    bytes = magma.pack(grids)
+    used = peak() - before - bytes.size
+    io.save(path, bytes)
+    return used
+  }
+
+  io.save_with(path, durable: false, add => if call == :write {
+    magma.write(grids, [], add)
+  } else {
+    header = Header { grids: [GridInfo { name: "T", shape }] }
+    magma.write_with<u64>(header, add, put => for part in values.chunks(portion) { put(part) })
+  })
+
+  peak() - before
+}
+
+fn measure_restoring(call: Call, shape: Shape, portion: Size, path: Path) -> Int {
+  var file = io.reader(path)
+  var values = List.filled(if call == :read_with { portion } else { 0 }, u64(1))
+  bytes = if call == :unpack { io.read(path) } else { List<u8>() }
+  before = peak()
+  if call == :read_with {
+    magma.read_with<u64>(
+      () => file.next(),
+      (_, get) => {
+        for at in 0..shape.size() by portion { get(edit values.first_items(shape.size() - at)) }
+      },
+    )
+
+    return peak() - before
+  }
+
+  _ = if call == :read { magma.read<u64>(() => file.next()) } else { magma.unpack<u64>(bytes) }
+  peak() - before - 8 * shape.size()
+}
+
+// The large state makes the file as long as a whole checkpoint of such a grid could be.
+fn write_cut(shape: Shape, count: Size, path: Path) -> Int {
+  header = Header { grids: [GridInfo { name: "T", shape }], state: List.filled(900_000, u8(7)) }
+  var bytes = List<u8>()
+  magma.write_with<F64>(
+    header,
+    more => bytes.extend(more),
+    put => put(List.filled(count, 0.0)),
+  ) catch :too_few_values {}
+  io.save(path, bytes)
+  0
+}
+
+fn measure_refusal(path: Path) -> Int {
+  var file = io.reader(path)
+  before = peak()
+  _ = magma.read<F64>(() => file.next()) catch Refusal(:cut_short | :bad_checksum(_)) {
+    return peak() - before
+  }
+
+  fail NotRefused {}
+}
+
+fn peak() -> Int {
+  :ok(_, _, bytes) = Process.resource_usage() else panic("a process can see its own usage")
+  bytes
+}
