@@ -63,7 +63,7 @@ With only AVX2 it takes up to twice as long. Through a file, the disk's time is 
 
 The package uses up to eight cores, or as many as `STET_CORES` allows, and the bytes are the same on any number. They share the blocks of one call, each of 16,384 values, so **pass whole grids or large planes.** Small portions stay on one core, and a single value costs some 50 ns. Restoring gains less from the cores if a plane has under 32,768 values or a row has over 4,096, and writing gains nothing if rows are a block long.
 
-Besides your own grids, the package takes 2 to 4 MB for its cores' buffers and rows, however large the planes are. If you pass a grid in portions, it also keeps one plane of it. A very long row adds eight bytes for each of its values. The list that `pack` returns has spare room, usually a quarter of its size, which is never touched.
+Besides your own grids, the package takes 2 to 4 MB for its cores' buffers and rows, however large the planes are, and up to 8 MB to restore rows of a few thousand values. If you pass a grid in portions, it also keeps one plane of it. A very long row adds eight bytes for each of its values. The list that `pack` returns has spare room, usually a quarter of its size, which is never touched.
 
 ## The format
 The prediction is wrapping integer arithmetic on the floats' bits, so nothing is rounded and every machine agrees. A corner outside the grid counts as zero. Each layer is described at the top of its file in codec/: frames.stet (checksums), header.stet, lorenzo.stet (the predictor), block.stet (16,384 misses) and huffman.stet (their lengths). writer.stet and reader.stet share the blocks among the cores.
@@ -80,6 +80,6 @@ The prediction is wrapping integer arithmetic on the floats' bits, so nothing is
 - Sample checkpoints are refused when they're cut at any byte or have any one bit flipped. Lost, repeated and spliced frames are refused too, and forged ones with good checksums don't crash the reader.
 - Saved checkpoints of format version 1 still restore, and the same grids still give those bytes.
 - If several blocks are read at once, the first fault is the one that's reported, and no value from it or after it is handed over.
-- Time, memory and size on twenty million values (test/full_size.py), and that one core and several write the same bytes (test/cores.py).
+- Time and size on twenty million values (test/full_size.py), the working memory of each call on whole grids and on planes of several sizes (test/memory.py), and that one core and several write the same bytes (test/cores.py).
 
 The checksum finds accidents. It doesn't stop someone who alters a checkpoint on purpose.

@@ -1,6 +1,7 @@
 #!/usr/bin/env python3
 """Checks the working memory of each call, as bench/memory.stet measures it."""
 
+import math
 import os
 import subprocess
 import tempfile
@@ -27,7 +28,29 @@ def check_refusals():
     assert working_memory("read_cut", shape) < 4 * 8 * sound
 
 
+def check_buffers(shape, buffers):
+    """Every call stays within its buffers, and a plane more if the grid is passed in portions."""
+    plane, grid = shape[0] * shape[1], math.prod(shape)
+    assert working_memory("write", shape) < buffers
+
+    # The list that these return ends in a huge page that's only partly used, and may start in one.
+    for call in ["pack", "read", "unpack"]:
+        assert working_memory(call, shape) < buffers + 3 * MB
+
+    for call in ["write_with", "read_with"]:
+        assert working_memory(call, shape, grid) < buffers
+        for portion in [4096, plane, 3 * plane + 1]:
+            assert working_memory(call, shape, portion) < buffers + 8 * plane
+
+
+os.environ["STET_CORES"] = "4"
 with tempfile.TemporaryDirectory() as folder:
     program, file = f"{folder}/memory", f"{folder}/checkpoint"
     subprocess.run(["stet", "build", "bench/memory.stet", "-o", program], check=True)
     check_refusals()
+
+    # Each has some twenty million values, so memory that's kept for each block would show too.
+    check_buffers((256, 256, 300), 4.5 * MB)
+    check_buffers((30, 20, 30_000), 4.5 * MB)
+    check_buffers((1000, 1000, 20), 6 * MB)  # The reader's batches are largest from here on.
+    check_buffers((4096, 64, 70), 9 * MB)  # These are the longest rows that each core copies.
