@@ -68,12 +68,12 @@ pub fn read<T: Sample, E>(
   source: fn() -> List<u8>? fails E,
   max_values: Size = system.default_decode_limit,
 ) -> Checkpoint<T> fails E | Refusal {
-  read_all<T, E>([], source, max_values)
+  read_all<T, E>(none, source, max_values)
 }
 
 // The checkpoint is either all in `whole`, or all to come from `source`.
 fn read_all<T: Sample, E>(
-  whole: [u8],
+  whole: [u8]?,
   source: fn() -> List<u8>? fails E,
   max_values: Size,
 ) -> Checkpoint<T> fails E | Refusal {

@@ -99,21 +99,75 @@ pub fn Builder.finish(take self) -> List<u8> {
   bytes
 }
 
+// The checksum that ends just before `offset`, where a frame begins.
+spec fn checksum_before(bytes: [u8], offset: Int) -> u64 {
+  if 8 < offset <= bytes.size { bytes.load_le64(offset - 8) } else { 0 }
+}
+
+// The checksum at `end` is there, and follows from `so_far` and the bytes since `start`.
+spec fn checks_out(bytes: [u8], start: Int, end: Int, so_far: u64) -> Bool {
+  0 <= start <= end <= bytes.size - 8
+    and bytes.load_le64(end) == crc.crc64_of(so_far, bytes[start..end])
+}
+
+// A whole frame goes from `start` to `end`, and its size has passed its checksum.
+pub spec fn is_frame(bytes: [u8], start: Int, end: Int) -> Bool {
+  checks_out(bytes, start, start + 8, checksum_before(bytes, start))
+    and end == start + 24 + Int(bytes.load_le64(start))
+    and end <= bytes.size
+}
+
+// So has its payload.
+pub spec fn is_sound(bytes: [u8], start: Int, end: Int) -> Bool {
+  is_frame(bytes, start, end) and checks_out(bytes, start + 16, end - 8, bytes.load_le64(start + 8))
+}
+
+// Bytes that arrive later change neither of those.
+pub proof fn frame_stays(bytes: [u8], longer: [u8], start: Int, end: Int) {
+  require bytes.is_prefix_of(longer), is_frame(bytes, start, end)
+  claim is_frame(longer, start, end) and longer.load_le64(start + 8) == bytes.load_le64(start + 8)
+  claim is_sound(longer, start, end) == is_sound(bytes, start, end)
+}
+
 pub unique type Reader {
-  input: Input,
+  pub readonly input: Input,
   // Where the next frame begins.
   pub readonly offset: Size,
   // The last checksum in the input before that.
   checksum: u64 = 0,
 }
+  claim @input.held_from <= @offset and 8 <= @offset <= @input.size
+  claim @checksum == checksum_before(@input.arrived, @offset)
 
 // A frame that has arrived, and whose size has passed its checksum. `so_far` is that checksum.
-pub type Frame { pub readonly offset: Size, size: Size, so_far: u64 }
+pub type Frame { pub readonly offset: Size, pub readonly size: Size, pub readonly so_far: u64 }
+
+pub spec fn Frame.end(self) -> Int { @offset + head_size + @size + checksum_size }
+
+pub spec fn Frame.is_in(self, bytes: [u8]) -> Bool {
+  opaque
+
+  is_frame(bytes, @offset, @end()) and @so_far == bytes.load_le64(@offset + 8)
+}
+
+pub proof fn found_stay(bytes: [u8], longer: [u8], found: [Frame]) {
+  require bytes.is_prefix_of(longer), every frame in found { frame.is_in(bytes) }
+  claim every frame in found { frame.is_in(longer) } by {
+    frame_stays(bytes, longer, frame.offset, frame.end())
+  }
+}
+
+// The frame was found in this input, and hasn't been released.
+pub spec fn Reader.holds(self, frame: Frame) -> Bool {
+  @input.held_from <= frame.offset and frame.is_in(@input.arrived)
+}
 
 // Reads the bytes that begin a checkpoint. It's either all in `whole`, or all to come from
 // `source`.
-pub fn Reader.start<E>(source: fn() -> List<u8>? fails E, whole: [u8] = []) -> Reader
+pub fn Reader.start<E>(source: fn() -> List<u8>? fails E, whole: [u8]? = none) -> Reader
     fails E | Refusal {
+  claim if succeeds { result.offset == 8 and result.input.whole == whole }
+
   var input = Input.of(whole)
   _ = input.fill(magic.size + 1, source)
   first = input.lend(0, min(input.size, magic.size + 1), bytes => bytes.list())
@@ -126,6 +180,12 @@ pub fn Reader.start<E>(source: fn() -> List<u8>? fails E, whole: [u8] = []) -> R
 // Moves past the next frame, and leaves its payload for `open` to check. Several can be found
 // before any is opened. If one of them is damaged, so may the later ones seem to be.
 pub fn Reader.find<E>(edit self, source: fn() -> List<u8>? fails E) -> Frame fails E | Refusal {
+  claim (old @input.arrived).is_prefix_of(@input.arrived)
+  claim @input.whole == old @input.whole and @input.held_from == old @input.held_from
+  claim if succeeds {
+    result.offset == old @offset and result.end() == @offset and @holds(result)
+  }
+
   offset = @offset
   if not @input.fill(offset + head_size, source) { fail Refusal.cut_short }
   (stated_size, so_far) = @input.lend(offset, head_size, head => {
@@ -135,7 +195,13 @@ pub fn Reader.find<E>(edit self, source: fn() -> List<u8>? fails E) -> Frame fai
   // No input is as long as a size that doesn't fit.
   size = Size.of(stated_size) else fail Refusal.cut_short
   end = offset + head_size + size + checksum_size
+  prove checks_out(@input.arrived, offset, offset + 8, checksum_before(@input.arrived, offset))
+  spec with_head = @input.arrived
   if not @input.fill(end, source) { fail Refusal.cut_short }
+  prove @input.arrived[offset..offset + 8] == with_head[offset..offset + 8]
+  prove @input.arrived.load_le64(offset) == stated_size
+  prove @input.arrived.load_le64(offset + 8) == so_far
+  prove is_frame(@input.arrived, offset, end)
   @checksum = @input.lend(end - checksum_size, checksum_size, bytes => bytes.load_le64(0))
   @offset = end
   Frame { offset, size, so_far }
@@ -143,6 +209,9 @@ pub fn Reader.find<E>(edit self, source: fn() -> List<u8>? fails E) -> Frame fai
 
 // Lends a frame's payload, once it has passed its checksum.
 pub inline fn Reader.open<R: Owned>(self, frame: Frame, use: fn([u8]) -> R) -> R fails Refusal {
+  proved require @holds(frame)
+  claim succeeds == is_sound(@input.arrived, frame.offset, frame.end())
+
   @input.lend(frame.offset + head_size, frame.size + checksum_size, bytes => {
     _ = verify(bytes, frame.size, frame.so_far, frame.offset)
     use(bytes[..frame.size])
@@ -154,6 +223,12 @@ pub fn Reader.release(edit self) { @input.release(@offset) }
 
 // Returns the next frame's payload, once it has passed its checksum.
 pub fn Reader.next<E>(edit self, source: fn() -> List<u8>? fails E) -> List<u8> fails E | Refusal {
+  claim (old @input.arrived).is_prefix_of(@input.arrived) and @input.whole == old @input.whole
+  claim if succeeds {
+    is_sound(@input.arrived, old @offset, @offset)
+      and result == @input.arrived[old @offset + 16..@offset - 8]
+  }
+
   frame = @find(source)
   payload = @open(frame, bytes => bytes.list())
   @release()
@@ -162,6 +237,9 @@ pub fn Reader.next<E>(edit self, source: fn() -> List<u8>? fails E) -> List<u8> 
 
 // Fails unless the input ends here.
 pub fn Reader.finish<E>(edit self, source: fn() -> List<u8>? fails E) fails E | Refusal {
+  claim (old @input.arrived).is_prefix_of(@input.arrived) and @input.whole == old @input.whole
+  claim if succeeds { @input.size == @offset }
+
   if @input.fill(@offset + 1, source) { fail Refusal.trailing_bytes(@offset) }
 }
 

@@ -32,7 +32,7 @@ const max_shared_row = block.max_misses / 4
 // The checkpoint is either all in `whole`, or all to come from `source`.
 pub fn Reader.start<T: Sample, E>(
   source: fn() -> List<u8>? fails E,
-  whole: [u8] = [],
+  whole: [u8]? = none,
 ) -> (Reader<T>, Header) fails E | Refusal {
   var input = frames.Reader.start(source, whole)
   offset = input.offset
@@ -124,11 +124,16 @@ fn Reader.restore<T: Sample, E>(
   while @sweep.scan.position < start + values.size {
     var found = List<Frame>()
     for _ in 0..@sweep.next_batch(start + values.size, batch_size(@sweep.scan.extents)).size() {
+      invariant every frame in found { @input.holds(frame) }
+
+      spec before = @input.input.arrived
       frame = @input.find(source) catch failure {
+        proof frames.found_stay(before, @input.input.arrived, found)
         @restore_batch(found, start, edit values)
         fail failure
       }
 
+      proof frames.found_stay(before, @input.input.arrived, found)
       found.push(frame)
     }
 
@@ -140,6 +145,8 @@ fn Reader.restore<T: Sample, E>(
 // Decodes the next blocks, and then turns their misses into values.
 fn Reader.restore_batch<T: Sample>(edit self, found: [Frame], start: Size, edit values: [T])
     fails Refusal {
+  proved require every frame in found { @input.holds(frame) }
+
   (extents, first) = (copy @sweep.scan.extents, @sweep.scan.position)
 
   // Blocks can only be restored side by side if none is in the plane before another.
@@ -172,6 +179,7 @@ fn Reader.restore_batch<T: Sample>(edit self, found: [Frame], start: Size, edit 
 
 fn Job.decode(edit self, input: frames.Reader, frame: Frame, count: Size, min_shift: block.Shift) {
   require count <= block.max_misses
+  proved require input.holds(frame)
 
   @misses.truncate(count)
   @misses.grow_to(count, 0)
