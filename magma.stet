@@ -85,11 +85,13 @@ fn read_all<T: Sample, E>(
 
   var grids = Map<Text, (Shape, List<T>)>()
   for grid in contents.grids {
+    invariant reader.is_between_grids()
+
     grids[grid.name] =
       (grid.shape, if grid.shape.size() == 0 { [] } else { reader.next_grid(source) })
   }
 
-  reader.finish(source) catch Misuse(_) { panic("it stops at the first failure") }
+  reader.finish(source)
   Checkpoint { header: contents, grids }
 }
 
@@ -145,5 +147,6 @@ pub fn read_with<T: Sample, E>(
 ) fails E | Refusal | Misuse {
   var (reader, contents) = Reader<T>.start(source)
   consume(contents, (edit values) => reader.get(edit values, source))
+  if reader.has_failed { fail Misuse.earlier_call_failed }
   reader.finish(source)
 }

@@ -23,8 +23,25 @@ import ./shape { Shape }
 // `saved` is the plane's worth before that, each at its index in its plane.
 pub data Past<T: Sample> { start: Size, recent: [T], saved: [T] }
 
+// It has all that's a plane before the positions from `first` to `end`.
+pub spec fn Past.reaches<T: Sample>(self, extents: Extents, first: Int, end: Int) -> Bool {
+  @start <= first <= end <= extents.grid
+    and end - extents.plane <= @start + @recent.size
+    and extents.are_saved(@start, @saved.size)
+}
+
+// It has the values at those positions too.
+pub spec fn Past.has<T: Sample>(self, extents: Extents, first: Int, end: Int) -> Bool {
+  @reaches(extents, first, end) and end <= @start + @recent.size
+}
+
 // How many values a row, a plane and the whole grid have.
 pub data Extents { row: Size, plane: Size, grid: Size } where 1 <= row <= plane <= grid
+
+// That many values are all that the grid looks back at from `position` on.
+pub spec fn Extents.are_saved(self, position: Int, count: Int) -> Bool {
+  @plane == @grid or position == @grid or count == min(position, @plane)
+}
 
 // Returns none for an empty grid. An axis of one point has nothing to predict from, so it's left
 // out, which saves its memory and its time.
@@ -51,6 +68,7 @@ pub type Scan {
   // that a shape that was read from a file can't claim memory by itself.
   row: List<u64> = [],
 } where x < extents.row and at < extents.plane and at <= position <= extents.grid
+  claim @at == @position % @extents.plane and @x == @position % @extents.row
 
 pub fn Scan.new(extents: Extents) -> Scan { Scan { extents } }
 
@@ -66,10 +84,11 @@ fn Scan.is_one_row(self) -> Bool { @extents.row == @extents.grid }
 // Works out the misses of the next values, which have to be among the recent ones. A miss is the
 // value minus its guess.
 pub simd fn Scan.to_misses<T: Sample>(edit self, past: Past<T>, edit misses: [u64]) {
+  proved require past.has(@extents, @position, @position + misses.size)
+  claim @position == old @position + misses.size
+
   simd512.enable()
-  first_value = @position - past.start
-  values = past.recent.slice(first_value, first_value + misses.size)
-    else panic("a scan's values are among the recent ones")
+  values = past.recent[@position - past.start..][..misses.size]
   @each_run(misses.size, past, (first, below, edit row, edit left) => {
     end = first + row.size
     if below.is_empty() {
@@ -98,6 +117,9 @@ pub fn Scan.memory(self) -> Size {
 // Returns the scan as `to_misses` would leave it at a later position, without going through more
 // than its memory's worth of values.
 pub fn Scan.ahead<T: Sample>(self, position: Size, past: Past<T>) -> Scan {
+  proved require past.has(@extents, @position, position)
+  claim result.extents == @extents and result.position == position
+
   var scan = if position - @position > @memory() {
     @blank_at(position - @memory())
   } else {
@@ -106,6 +128,9 @@ pub fn Scan.ahead<T: Sample>(self, position: Size, past: Past<T>) -> Scan {
 
   var unused = [u64(0); 128]
   while scan.position < position {
+    invariant scan.extents == @extents and @position <= scan.position <= position
+    decreases position - scan.position
+
     scan.to_misses(past, edit unused.first_items(position - scan.position))
   }
 
@@ -113,9 +138,9 @@ pub fn Scan.ahead<T: Sample>(self, position: Size, past: Past<T>) -> Scan {
 }
 
 fn Scan.blank_at(self, position: Int) -> Scan {
-  claim result.extents == @extents
+  proved require 0 <= position <= @extents.grid
+  claim result.extents == @extents and result.position == position
 
-  if not (0 <= position <= @extents.grid) { panic("a scan stays in its grid") }
   Scan { extents: @extents, position, at: position % @extents.plane, x: position % @extents.row }
 }
 
@@ -128,6 +153,8 @@ pub simd fn Scan.to_values<T: Sample>(
   edit values: [T],
 ) -> Bool {
   require misses.size == values.size
+  proved require past.reaches(@extents, @position, @position + misses.size)
+  claim @position == old @position + misses.size
 
   simd512.enable()
   var is_exact = true
@@ -151,12 +178,14 @@ pub simd fn Scan.to_values<T: Sample>(
 
 // What some misses do to a scan's row: they add `sums` to it, after clearing it if a plane begins
 // among them. That lets a scan skip them, so that each core can start at its own block.
-pub type Stretch { size: Size = 0, starts_plane: Bool = false, sums: List<u64> = [] }
+pub type Stretch { pub readonly size: Size = 0, starts_plane: Bool = false, sums: List<u64> = [] }
 
 pub fn Stretch.new() -> Stretch { Stretch {} }
 
 // Sums up the misses that a grid has from `position` on.
 pub simd fn Stretch.sum_up(edit self, extents: Extents, position: Size, misses: [u64]) {
+  claim @size == misses.size
+
   simd512.enable()
   in_last_plane = (position + misses.size - 1) % extents.plane + 1
   (@size, @starts_plane) = (misses.size, in_last_plane <= misses.size)
@@ -165,6 +194,8 @@ pub simd fn Stretch.sum_up(edit self, extents: Extents, position: Size, misses: 
   var done = max(misses.size - in_last_plane, 0)
   var x = (position + done) % extents.row
   while done < misses.size {
+    decreases misses.size - done
+
     count = min(misses.size - done, extents.row - x)
     add_each(misses[done..done + count], edit @sums[x..x + count])
     (done, x) = (done + count, 0)
@@ -173,6 +204,9 @@ pub simd fn Stretch.sum_up(edit self, extents: Extents, position: Size, misses: 
 
 // Leaves the scan as `to_values` would after the stretch, which has to be the next.
 pub simd fn Scan.skip(edit self, stretch: Stretch) {
+  proved require stretch.size <= @values_left()
+  claim @extents == old @extents and @position == old @position + stretch.size
+
   var row = @row.take()
   if stretch.starts_plane { row.clear() }
   row.grow_to(stretch.sums.size, 0)
@@ -196,21 +230,23 @@ inline fn Scan.each_run<T: Sample>(
   past: Past<T>,
   step: fn(Size, [T], edit [u64], edit u64),
 ) {
-  if count > @values_left() { panic("a scan stays in its grid") }
+  proved require past.reaches(@extents, @position, @position + count)
+
   (row_size, plane_size, is_one_row) = (@extents.row, @extents.plane, @is_one_row())
   var done: Size = 0
   while done < count {
     invariant done <= count and @position == old @position + done
+    decreases count - done
 
     since_start = @position - past.start
     var size = min(count - done, min(row_size - @x, plane_size - @at))
     if since_start < plane_size { size = min(size, plane_size - since_start) }
-    found = if @position < plane_size {
-      past.saved.slice(0, 0)
+    below = if @position < plane_size {
+      past.saved[..0]
     } else if since_start < plane_size {
-      past.saved.slice(@at, @at + size)
+      past.saved[@at..@at + size]
     } else {
-      past.recent.slice(since_start - plane_size, since_start - plane_size + size)
+      past.recent[since_start - plane_size..since_start - plane_size + size]
     }
 
     // A grid of one row doesn't have to remember it.
@@ -218,12 +254,7 @@ inline fn Scan.each_run<T: Sample>(
     if is_one_row { @row.clear() } else if @at == 0 { @row.fill(0) }
     @row.grow_to(column + size, 0)
     if @x == 0 { @left = 0 }
-    step(
-      done,
-      found else panic("the past reaches back a plane"),
-      edit @row[column..column + size],
-      edit @left,
-    )
+    step(done, below, edit @row[column..column + size], edit @left)
 
     done += size
     @position += size
@@ -293,6 +324,9 @@ inline fn add_guesses<T: Sample>(
 // Keeps what the rest of the grid will look back at, given the `recent` values, which the scan has
 // just passed. Like the row, `saved` grows as values arrive.
 pub fn Scan.save_plane<T: Sample>(self, recent: [T], edit saved: List<T>) {
+  proved require @extents.are_saved(@position - recent.size, saved.size)
+  claim @extents.are_saved(@position, saved.size)
+
   plane_size = @extents.plane
   if plane_size == @extents.grid or @values_left() == 0 { return }
   kept = min(@position, plane_size)

@@ -7,8 +7,8 @@ import ./header { Header }
 import ./lorenzo { Extents, Past, Scan, Stretch }
 import ./refusal { Misuse, Refusal }
 import ./room
-import ./sample { Sample }
-import ./sweep { Sweep }
+import ./sample { Precision, Sample }
+import ./sweep { Sweep, block_size, is_in_block }
 
 pub unique type Reader<T: Sample> {
   input: frames.Reader,
@@ -16,7 +16,26 @@ pub unique type Reader<T: Sample> {
   // The first has the block that's under way.
   jobs: List<Job> = [],
   // A call that failed has lost its place in the sweep, so nothing can follow it.
-  has_failed: Bool = false,
+  pub readonly has_failed: Bool = false,
+}
+  // The sweep is in step with the grid.
+  claim @has_failed or @sweep.is_saved() and keeps_block(@jobs, @sweep.scan)
+
+spec fn keeps_block(jobs: [Job], scan: Scan) -> Bool {
+  if is_in_block(scan) {
+    jobs.size > 0 and jobs[0].misses.size == block_size(scan.extents, scan.position)
+  }
+}
+
+// All of each grid that has been started has been read.
+pub spec fn Reader.is_between_grids<T: Sample>(self) -> Bool {
+  not @has_failed and @sweep.scan.values_left() == 0
+}
+
+// These values are the grid's from `start` on, and the sweep is among them or at their end.
+spec fn is_among<T: Sample>(sweep: Sweep<T>, start: Int, values: [T]) -> Bool {
+  start <= sweep.scan.position <= start + values.size <= sweep.scan.extents.grid
+    and sweep.scan.extents.are_saved(start, sweep.saved.size)
 }
 
 // One core's block.
@@ -34,6 +53,8 @@ pub fn Reader.start<T: Sample, E>(
   source: fn() -> List<u8>? fails E,
   whole: [u8]? = none,
 ) -> (Reader<T>, Header) fails E | Refusal {
+  claim if succeeds { result.0.is_between_grids() }
+
   var input = frames.Reader.start(source, whole)
   offset = input.offset
   (contents, precision) = header.decode(input.next(source)) else fail Refusal.malformed(offset)
@@ -48,6 +69,9 @@ pub fn Reader.get<T: Sample, E>(edit self, edit values: [T], source: fn() -> Lis
   @has_failed = true
   var done: Size = 0
   while done < values.size {
+    invariant @has_failed and @sweep.is_saved() and keeps_block(@jobs, @sweep.scan)
+    decreases values.size - done
+
     left = @sweep.resume() else fail Misuse.too_many_values
     end = min(values.size, done + left)
     start = @sweep.scan.position
@@ -62,14 +86,22 @@ pub fn Reader.get<T: Sample, E>(edit self, edit values: [T], source: fn() -> Lis
 // Returns the whole of the next grid that has any values, or an empty list if there's none.
 pub fn Reader.next_grid<T: Sample, E>(edit self, source: fn() -> List<u8>? fails E) -> List<T>
     fails E | Refusal {
-  size = @sweep.resume() else return []
+  proved require @is_between_grids()
+  claim if succeeds { @is_between_grids() }
 
+  size = @sweep.resume() else return []
+  @has_failed = true
   var values = List<T>()
   while values.size < size {
+    invariant @has_failed and @sweep.scan.extents.grid == size and @sweep.saved.is_empty()
+    invariant @sweep.scan.position == values.size and keeps_block(@jobs, @sweep.scan)
+    decreases size - values.size
+
     room.grow(edit values, earned_room(size, values.size), T.from_word(0), T.precision.bits / 8)
     @restore(0, edit values[..], source)
   }
 
+  @has_failed = false
   values
 }
 
@@ -96,9 +128,9 @@ fn earned_room(size: Size, arrived: Size) -> Size {
 }
 
 // Checks the frames that weren't asked for, and that nothing follows them.
-pub fn Reader.finish<T: Sample, E>(edit self, source: fn() -> List<u8>? fails E)
-    fails E | Refusal | Misuse {
-  if @has_failed { fail Misuse.earlier_call_failed }
+pub fn Reader.finish<T: Sample, E>(edit self, source: fn() -> List<u8>? fails E) fails E | Refusal {
+  proved require not @has_failed
+
   @sweep.each_later_block(() => { _ = @input.next(source) })
   @input.finish(source)
 }
@@ -111,20 +143,28 @@ fn Reader.restore<T: Sample, E>(
   edit values: [T],
   source: fn() -> List<u8>? fails E,
 ) fails E | Refusal {
-  // An earlier call may have left a block under way.
-  taken = @sweep.scan.position % block.max_misses
-  if taken > 0 {
-    if @jobs.is_empty() or @jobs[0].misses.size < taken {
-      panic("a block that's under way is kept")
-    }
+  proved require @has_failed and is_among(@sweep, start, values) and keeps_block(@jobs, @sweep.scan)
+  proved require @sweep.scan.position < start + values.size
+  claim @sweep.scan.extents == old @sweep.scan.extents
+  claim if succeeds {
+    @sweep.scan.position == start + values.size and keeps_block(@jobs, @sweep.scan)
+  }
 
+  // An earlier call may have left a block under way.
+  (end, taken) = (start + values.size, @sweep.scan.position % block.max_misses)
+  if taken > 0 {
     restore_alone(edit @sweep, @jobs[0].misses[taken..], start, edit values)
   }
 
-  while @sweep.scan.position < start + values.size {
+  while @sweep.scan.position < end {
+    invariant @sweep.scan.extents == old @sweep.scan.extents
+    invariant start <= @sweep.scan.position <= end and keeps_block(@jobs, @sweep.scan)
+    invariant @sweep.scan.position == end or @sweep.scan.position % block.max_misses == 0
+    decreases end - @sweep.scan.position
+
     var found = List<Frame>()
-    for _ in 0..@sweep.next_batch(start + values.size, batch_size(@sweep.scan.extents)).size() {
-      invariant every frame in found { @input.holds(frame) }
+    for k in 0..@sweep.next_batch(end, batch_size(@sweep.scan.extents)).size() {
+      invariant found.size == k and every frame in found { @input.holds(frame) }
 
       spec before = @input.input.arrived
       frame = @input.find(source) catch failure {
@@ -142,44 +182,92 @@ fn Reader.restore<T: Sample, E>(
   }
 }
 
+// The sweep is at the start of a block, and the values reach into the last of `count` blocks.
+spec fn needs_blocks<T: Sample>(sweep: Sweep<T>, count: Int, start: Int, values: [T]) -> Bool {
+  is_among(sweep, start, values)
+    and sweep.scan.position % block.max_misses == 0
+    and sweep.scan.position + max(count - 1, 0) * block.max_misses < start + values.size
+}
+
+// The job has the whole block at `position`, and its sums if it's to be restored beside others.
+spec fn Job.has_block(self, extents: Extents, position: Int, is_shared: Bool) -> Bool {
+  @misses.size == min(extents.grid - position, block.max_misses)
+    and if is_shared { @stretch.size == @misses.size }
+}
+
 // Decodes the next blocks, and then turns their misses into values.
 fn Reader.restore_batch<T: Sample>(edit self, found: [Frame], start: Size, edit values: [T])
     fails Refusal {
+  proved require @has_failed and needs_blocks(@sweep, found.size, start, values)
   proved require every frame in found { @input.holds(frame) }
+  claim @sweep.scan.extents == old @sweep.scan.extents
+  claim if succeeds {
+    @sweep.scan.position
+        == min(old @sweep.scan.position + found.size * block.max_misses, start + values.size)
+      and keeps_block(@jobs, @sweep.scan)
+  }
 
   (extents, first) = (copy @sweep.scan.extents, @sweep.scan.position)
 
   // Blocks can only be restored side by side if none is in the plane before another.
   at_once = if extents.row > max_shared_row { 1 } else { max(extents.plane / block.max_misses, 1) }
+  is_shared = at_once > 1 and found.size > 1
   @jobs.grow_to(found.size, Job {})
-  @jobs[..found.size].parallel_each((k, edit job) => {
-    position = first + k * block.max_misses
-    if position >= extents.grid { panic("a batch stays in its grid") }
-    job.decode(
-      @input,
-      found[k],
-      min(extents.grid - position, block.max_misses),
-      T.precision.spare_bits,
-    )
-    if at_once > 1 and found.size > 1 { job.stretch.sum_up(extents, position, job.misses) }
-  })
+  decode_each(edit @jobs[..found.size], @input, found, extents, first, T.precision, is_shared)
 
   sound = @jobs[..found.size].find_where(job => job.refusal is not none) else found.size
-  for jobs in @jobs[..sound].chunks(at_once) {
+  var done: Size = 0
+  while done < sound {
+    invariant done <= sound and @sweep.scan.extents == extents
+    invariant @sweep.scan.position == min(first + done * block.max_misses, start + values.size)
+    decreases sound - done
+
+    jobs = @jobs[done..min(done + at_once, sound)]
     if jobs.size == 1 {
       restore_alone(edit @sweep, jobs[0].misses, start, edit values)
     } else {
       restore_together(edit @sweep, jobs, start, edit values)
     }
+
+    done += jobs.size
   }
 
   if sound < found.size and @jobs[sound].refusal is some(refusal) { fail copy refusal }
   if sound > 1 and @sweep.scan.position % block.max_misses != 0 { @jobs.swap(0, sound - 1) }
 }
 
+// Gives each job a frame, whose blocks are the grid's from the position `first` on.
+fn decode_each(
+  edit jobs: [Job],
+  input: frames.Reader,
+  found: [Frame],
+  extents: Extents,
+  first: Size,
+  precision: Precision,
+  is_shared: Bool,
+) {
+  proved require jobs.size == found.size and every frame in found { input.holds(frame) }
+  proved require first + (jobs.size - 1) * block.max_misses < extents.grid
+  claim every k, job in jobs {
+    job.has_block(extents, first + k * block.max_misses, is_shared)
+  }
+
+  jobs.parallel_each((k, edit job) => {
+    invariant every j in 0..k {
+      jobs[j].has_block(extents, first + j * block.max_misses, is_shared)
+    }
+
+    position = first + k * block.max_misses
+    count = min(extents.grid - position, block.max_misses)
+    job.decode(input, found[k], count, precision.spare_bits)
+    if is_shared { job.stretch.sum_up(extents, position, job.misses) }
+  })
+}
+
 fn Job.decode(edit self, input: frames.Reader, frame: Frame, count: Size, min_shift: block.Shift) {
   require count <= block.max_misses
   proved require input.holds(frame)
+  claim @misses.size == count
 
   @misses.truncate(count)
   @misses.grow_to(count, 0)
@@ -191,44 +279,85 @@ fn Job.decode(edit self, input: frames.Reader, frame: Frame, count: Size, min_sh
   }
 }
 
-// How many of `values` the scan has passed, if they begin at the position `start`.
-fn filled<T: Sample>(scan: Scan, start: Size, values: [T]) -> Size {
-  claim result <= values.size
-
-  if not (start <= scan.position <= start + values.size) { panic("the scan is among the values") }
-  scan.position - start
-}
-
 // Turns the next misses into values, as far as there's room for them.
 fn restore_alone<T: Sample>(edit sweep: Sweep<T>, misses: [u64], start: Size, edit values: [T])
     fails Refusal {
-  for plane in misses.chunks(sweep.scan.extents.plane) {
-    done = filled(sweep.scan, start, values)
-    run = plane.first_items(values.size - done)
-    is_exact = values.edit_split(done, (edit recent, edit rest) => {
+  proved require is_among(sweep, start, values)
+  claim sweep.scan.extents == old sweep.scan.extents
+  claim if succeeds {
+    sweep.scan.position == min(old sweep.scan.position + misses.size, start + values.size)
+  }
+
+  first = sweep.scan.position - start
+  needed = misses.first_items(values.size - first)
+  var done: Size = 0
+  while done < needed.size {
+    invariant sweep.scan.extents == old sweep.scan.extents
+    invariant done <= needed.size and sweep.scan.position == start + first + done
+    decreases needed.size - done
+
+    run = needed[done..].first_items(sweep.scan.extents.plane)
+    is_exact = values.edit_split(first + done, (edit recent, edit rest) => {
       sweep.scan.to_values(Past { start, recent, saved: sweep.saved }, run, edit rest[..run.size])
     })
 
     if not is_exact { fail Refusal.nan_would_change }
-    if done + run.size == values.size { return }
+    done += run.size
   }
 }
 
 // Does that for several blocks at once. Each core's scan skips the blocks before its own.
 fn restore_together<T: Sample>(edit sweep: Sweep<T>, jobs: [Job], start: Size, edit values: [T])
     fails Refusal {
+  spec extents = old sweep.scan.extents
+  spec first = old sweep.scan.position
+
+  proved require needs_blocks(sweep, jobs.size, start, values)
+  proved require jobs.size * block.max_misses <= extents.plane
+  proved require every k, job in jobs { job.has_block(extents, first + k * block.max_misses, true) }
+  claim sweep.scan.extents == extents
+  claim if succeeds {
+    sweep.scan.position == min(first + jobs.size * block.max_misses, start + values.size)
+  }
+
+  spec end = start + values.size
   var scans = List<Scan?>.filled(jobs.size, none)
-  values.edit_split(filled(sweep.scan, start, values), (edit recent, edit rest) => {
-    if (jobs.size - 1) * block.max_misses >= rest.size { panic("each block is needed") }
+  values.edit_split(sweep.scan.position - start, (edit recent, edit rest) => {
     past = Past { start, recent, saved: sweep.saved }
     parallel.each_index(jobs.size, k => {
-      var scan = copy sweep.scan
-      for earlier in jobs[..k] { scan.skip(earlier.stretch) }
+      invariant every j, after in scans {
+        if after is some(scan) {
+          scan.extents == extents and scan.position == min(first + (j + 1) * block.max_misses, end)
+        }
+      }
+
+      var scan = skipped(sweep.scan, jobs[..k])
       edit part = rest.chunk_up_to(k, block.max_misses)
-      misses = jobs[k].misses.slice(0, part.size) else panic("only a grid's last block is short")
-      if scan.to_values(past, misses, edit part) { scans[k] = scan }
+      if scan.to_values(past, jobs[k].misses[..part.size], edit part) { scans[k] = scan }
     })
   })
 
-  for scan in take scans { sweep.scan = scan else fail Refusal.nan_would_change }
+  for k, scan in take scans {
+    invariant sweep.scan.extents == extents
+    invariant sweep.scan.position == min(first + k * block.max_misses, end)
+
+    sweep.scan = scan else fail Refusal.nan_would_change
+  }
+}
+
+// Returns the scan as it would be after these jobs' blocks.
+fn skipped(take scan: Scan, jobs: [Job]) -> Scan {
+  proved require jobs.size * block.max_misses <= scan.values_left()
+  proved require every job in jobs { job.stretch.size == block.max_misses }
+  claim result.extents == scan.extents
+  claim result.position == scan.position + jobs.size * block.max_misses
+
+  for k, job in jobs {
+    invariant scan.extents == old scan.extents
+    invariant scan.position == old scan.position + k * block.max_misses
+
+    scan.skip(job.stretch)
+  }
+
+  scan
 }

@@ -21,6 +21,13 @@ pub fn Sweep.new<T: Sample>(header: Header) -> Sweep<T> {
 // Starts the next grid if this one has ended, and returns how many values are left in it. Returns
 // none if there are no more grids.
 pub fn Sweep.resume<T: Sample>(edit self) -> Size? {
+  claim if result is some(left) { left == @scan.values_left() > 0 }
+  claim if old @scan.values_left() == 0 and result is not none {
+    @scan.position == 0 and @saved.is_empty()
+  } else {
+    identical(self, old self)
+  }
+
   if @scan.values_left() == 0 {
     @scan = Scan.new(try @waiting.pop())
     @saved.clear()
@@ -29,12 +36,28 @@ pub fn Sweep.resume<T: Sample>(edit self) -> Size? {
   @scan.values_left()
 }
 
+pub spec fn Sweep.is_saved<T: Sample>(self) -> Bool {
+  @scan.extents.are_saved(@scan.position, @saved.size)
+}
+
+// Whether the scan has begun a block and not ended it.
+pub spec fn is_in_block(scan: Scan) -> Bool {
+  scan.position % block.max_misses != 0 and scan.values_left() > 0
+}
+
+// How many values are in the block that has this position.
+pub spec fn block_size(extents: Extents, position: Int) -> Int {
+  min(extents.grid - position / block.max_misses * block.max_misses, block.max_misses)
+}
+
 // Blocks that are worked on together. The first and the last may be only partly in it.
-pub type Batch { start: Size, end: Size } where start < end
+pub type Batch { pub readonly start: Size, pub readonly end: Size } where start < end
 
 // Returns what comes next, up to the position `end`, in no more than `most` blocks.
 pub fn Sweep.next_batch(self, end: Size, most: Size) -> Batch {
   require @scan.position < end, 1 <= most <= 64
+  claim result.start == @scan.position and result.end <= end
+  claim result.end == end or result.end % block.max_misses == 0
 
   start = @scan.position
   Batch { start, end: min(end, (start / block.max_misses + most) * block.max_misses) }
