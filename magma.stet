@@ -52,6 +52,8 @@ pub fn write<T: Sample, E>(grids: [Grid<T>], state: [u8], add: fn([u8]) fails E)
 }
 
 fn header_of<T: Sample>(grids: [Grid<T>], state: [u8]) -> Header fails Misuse {
+  claim succeeds == every grid in grids { grid.values.size == grid.shape.size() }
+
   if grids.first_where(grid => grid.values.size != grid.shape.size()) is some(grid) {
     fail Misuse.wrong_size(grid.name)
   }

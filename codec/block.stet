@@ -26,7 +26,7 @@ const tile_size = bits.max_fields
 pub type Encoder {
   // No block's shift is less than this.
   min_shift: Shift,
-  size: Size = 0,
+  pub readonly size: Size = 0,
   // The first `waiting` of these haven't been packed. That can't start until the shift is known,
   // which is at once if the values use all their digits, and otherwise at the end of the block.
   misses: List<u64> = [],
@@ -46,12 +46,16 @@ pub fn Encoder.new(min_shift: Shift) -> Encoder { Encoder { min_shift } }
 // Begins a block of `size` misses.
 pub fn Encoder.begin(edit self, size: Size) {
   require size <= max_misses
+  claim @size == size and @taken() == 0 and @is_finished() == (size == 0)
 
   (@size, @waiting, @used_bits) = (size, 0, 0)
   @lengths.clear()
   @position = 8 * gap_size(size)
   if size == 0 { @finish() }
 }
+
+// How many of the block's misses it has been given.
+pub spec fn Encoder.taken(self) -> Int { @lengths.size + @waiting }
 
 pub fn Encoder.is_finished(self) -> Bool { @lengths.size == @size }
 
@@ -60,25 +64,25 @@ pub fn Encoder.block(self) -> [u8] {
   @bytes.slice(@start, @position.ceil_div(8)) else panic("only a finished block is sent")
 }
 
-// Takes the block's next `count` misses, which `fill` has to write, a stretch at a time.
-pub fn Encoder.add(edit self, count: Size, fill: fn(edit [u64])) {
-  var left = count
-  while left > 0 {
-    end = @waiting + min(left, tile_size - @waiting % tile_size)
-    if @lengths.size + end > @size {
-      panic("a block gets no more misses than it began with room for")
-    }
+// Takes some of the block's next `most` misses, which `fill` has to write.
+pub inline fn Encoder.add(edit self, most: Size, fill: fn(edit [u64])) {
+  end = @waiting + min(most, tile_size - @waiting % tile_size)
+  @misses.grow_to(end, 0)
+  fill(edit @misses[@waiting..end])
+  @accept(end)
+}
 
-    @misses.grow_to(end, 0)
-    fill(edit @misses[@waiting..end])
-    @used_bits |= any_bits(@misses[@waiting..end])
-    left -= end - @waiting
-    @waiting = end
-    if @lengths.size + end == @size {
-      @finish()
-    } else if end % tile_size == 0 and @used_bits.trailing_zeros() <= @min_shift {
-      @pack_waiting(@min_shift)
-    }
+// Takes the misses that have been written after the waiting ones, up to `end`.
+fn Encoder.accept(edit self, end: Size) {
+  proved require @waiting <= end <= @misses.size and @lengths.size + end <= @size
+  claim @taken() == old @lengths.size + end and @is_finished() == (@taken() == @size)
+
+  @used_bits |= any_bits(@misses[@waiting..end])
+  @waiting = end
+  if @lengths.size + end == @size {
+    @finish()
+  } else if end % tile_size == 0 and @used_bits.trailing_zeros() <= @min_shift {
+    @pack_waiting(@min_shift)
   }
 }
 
@@ -90,6 +94,8 @@ simd fn any_bits(words: [u64]) -> u64 {
 }
 
 simd fn Encoder.pack_waiting(edit self, shift: Shift) {
+  claim @lengths.size == (old self).taken() and @waiting == 0
+
   simd512.enable()
 
   // Misses of zero fill up the last run, and take no bits.
@@ -117,6 +123,8 @@ simd fn Encoder.pack_waiting(edit self, shift: Shift) {
 }
 
 fn Encoder.finish(edit self) {
+  claim @is_finished()
+
   var head: List<u8> = [u8(@used_bits.trailing_zeros())]
   if Shift.of(@used_bits.trailing_zeros()) is some(shift) {
     if shift < @min_shift { panic("a single's word has nothing in its low half") }

@@ -8,7 +8,7 @@ import ./lorenzo { Extents, Past, Scan }
 import ./refusal { Misuse }
 import ./sample { Precision, Sample }
 import ./shape { Shape }
-import ./sweep { Batch, Sweep }
+import ./sweep { Batch, Sweep, block_size, is_in_block }
 
 // How many blocks are encoded at once. More would keep the cores a little busier, but each takes
 // about 130 KB.
@@ -21,9 +21,29 @@ pub type Writer<T: Sample> {
   // A call that failed may have sent part of a block, so nothing can follow it.
   has_failed: Bool = false,
 }
+  // The sweep is in step with the grid.
+  claim @has_failed or @sweep.is_saved() and keeps_block(@jobs, @sweep.scan)
+
+spec fn keeps_block(jobs: [Job], scan: Scan) -> Bool {
+  if is_in_block(scan) { jobs.size > 0 and jobs[0].is_at(scan.extents, scan.position) }
+}
 
 // One core's block, its checksum once it's finished, and the scan as that core left it.
 type Job { encoder: Encoder, checksum: u64 = 0, scan: Scan = Scan.finished() }
+
+// It has its block's misses from before `position`, and room for the rest.
+spec fn Job.is_at(self, extents: Extents, position: Int) -> Bool {
+  @encoder.size == block_size(extents, position) and @encoder.taken() == position % block.max_misses
+}
+
+// It's finished if its block ends at `end`, and otherwise it can go on from there.
+spec fn Job.has_reached(self, extents: Extents, end: Int) -> Bool {
+  if end % block.max_misses == 0 or end == extents.grid {
+    @encoder.is_finished()
+  } else {
+    not @encoder.is_finished() and @is_at(extents, end)
+  }
+}
 
 fn Job.new(precision: Precision) -> Job { Job { encoder: Encoder.new(precision.spare_bits) } }
 
@@ -39,6 +59,9 @@ pub fn Writer.put<T: Sample, E>(edit self, values: [T], send: fn([Payload]) fail
   @has_failed = true
   var done: Size = 0
   while done < values.size {
+    invariant @has_failed and @sweep.is_saved() and keeps_block(@jobs, @sweep.scan)
+    decreases values.size - done
+
     left = @sweep.resume() else fail Misuse.too_many_values
     portion = values[done..].first_items(left)
     @put_in_grid(portion, send)
@@ -55,8 +78,23 @@ pub fn Writer.finish(edit self) fails Misuse {
 }
 
 fn Writer.put_in_grid<T: Sample, E>(edit self, values: [T], send: fn([Payload]) fails E) fails E {
+  proved require @has_failed and @sweep.is_saved() and keeps_block(@jobs, @sweep.scan)
+  proved require 0 < values.size <= @sweep.scan.values_left()
+  claim if succeeds { @sweep.is_saved() and keeps_block(@jobs, @sweep.scan) }
+  claim if succeeds {
+    @sweep.scan.position == old @sweep.scan.position + values.size
+  }
+
   start = @sweep.scan.position
   while @sweep.scan.position < start + values.size {
+    spec position = @sweep.scan.position
+    spec saved_at = if position == start + values.size { position } else { start }
+
+    invariant @sweep.scan.extents == old @sweep.scan.extents
+    invariant start <= position <= start + values.size and keeps_block(@jobs, @sweep.scan)
+    invariant @sweep.scan.extents.are_saved(saved_at, @sweep.saved.size)
+    decreases start + values.size - position
+
     batch = @sweep.next_batch(start + values.size, batch_size)
     while @jobs.size < batch.size() { @jobs.push(Job.new(T.precision)) }
     past = Past { start, recent: values, saved: @sweep.saved }
@@ -81,13 +119,33 @@ fn Writer.put_in_grid<T: Sample, E>(edit self, values: [T], send: fn([Payload]) 
 // Gives each job the misses of one of the blocks. Returns how many jobs have all of their block,
 // and so have encoded it.
 fn encode_batch<T: Sample>(edit scan: Scan, past: Past<T>, batch: Batch, edit jobs: [Job]) -> Size {
+  spec extents = old scan.extents
+
   require jobs.size == batch.size()
+  proved require batch.start == scan.position and past.has(extents, batch.start, batch.end)
+  proved require keeps_block(jobs, scan)
+  claim scan.extents == extents and scan.position == batch.end
+  claim result == jobs.size - Int(is_in_block(scan))
+  claim every k, job in jobs { job.has_reached(extents, batch.bound(k + 1)) }
 
   // With very long rows, it would take a job longer to find its place than to do its own block.
   if jobs.size == 1 or scan.memory() > block.max_misses {
-    for k, edit job in jobs { job.encode_to(batch.bound(k + 1), edit scan, past) }
+    for k in 0..jobs.size {
+      invariant scan.extents == extents and scan.position == batch.bound(k)
+      invariant if k == 0 { keeps_block(jobs, scan) }
+      invariant every j in 0..k { jobs[j].has_reached(extents, batch.bound(j + 1)) }
+
+      jobs[k].encode_to(batch.bound(k + 1), edit scan, past)
+    }
   } else {
     jobs.parallel_each((k, edit job) => {
+      invariant if k == 0 { keeps_block(jobs, scan) }
+      invariant every j in 0..k {
+        jobs[j].has_reached(extents, batch.bound(j + 1))
+          and jobs[j].scan.extents == extents
+          and jobs[j].scan.position == batch.bound(j + 1)
+      }
+
       var own = scan.ahead(batch.bound(k), past)
       job.encode_to(batch.bound(k + 1), edit own, past)
       job.scan = own
@@ -96,17 +154,33 @@ fn encode_batch<T: Sample>(edit scan: Scan, past: Past<T>, batch: Batch, edit jo
     swap(edit scan, edit jobs[jobs.size - 1].scan)
   }
 
-  jobs.count(job => job.encoder.is_finished())
+  jobs.size - Int(not jobs[jobs.size - 1].encoder.is_finished())
 }
 
 // Gives the encoder the misses of the scan's block, as far as the position `end`.
 fn Job.encode_to<T: Sample>(edit self, end: Size, edit scan: Scan, past: Past<T>) {
+  spec block_start = old scan.position / block.max_misses * block.max_misses
+
+  proved require scan.position < end <= block_start + block.max_misses
+  proved require past.has(scan.extents, scan.position, end)
+  proved require if is_in_block(scan) { @is_at(scan.extents, scan.position) }
+  claim scan.extents == old scan.extents and scan.position == end
+  claim @has_reached(scan.extents, end)
+
   if scan.position % block.max_misses == 0 {
     @encoder.begin(min(scan.values_left(), block.max_misses))
   }
 
-  count = Size.of(end - scan.position) else panic("a scan only goes forward")
-  @encoder.add(count, (edit misses) => scan.to_misses(past, edit misses))
+  while scan.position < end {
+    invariant scan.extents == old scan.extents and old scan.position <= scan.position <= end
+    invariant @encoder.size == block_size(scan.extents, block_start)
+    invariant @encoder.taken() == scan.position - block_start
+    invariant @encoder.is_finished() == (@encoder.taken() == @encoder.size)
+    decreases end - scan.position
+
+    @encoder.add(end - scan.position, (edit misses) => scan.to_misses(past, edit misses))
+  }
+
   if @encoder.is_finished() { @checksum = Payload.of(@encoder.block()).checksum }
 }
 
@@ -115,6 +189,8 @@ const trial_spacing = 61
 
 // About how many bytes a whole grid's blocks will take, or 0 if it's too small to be worth a trial.
 pub fn estimate_size<T: Sample>(shape: Shape, values: [T]) -> F64 {
+  proved require values.size == shape.size()
+
   blocks = values.size / block.max_misses
   trials = blocks / trial_spacing
   if trials == 0 { return 0.0 }
