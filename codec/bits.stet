@@ -60,7 +60,7 @@ pub simd fn pack(fields: [u64], sizes: [FieldSize], edit out: List<u8>, position
 
   words.store_le64(at, sums[7])
   take_differences(edit words[..at + 64])
-  end
+  Size.of(end) else panic("a block's bits can be counted")
 }
 
 // Reads fields from the bit `position` of `packed` on, and returns where they end. Bits past its
@@ -140,8 +140,9 @@ inline fn Layout.fill(
   sizes: [FieldSize],
   position: Size,
   turn_of: fn(FieldSize, u8) -> FieldSize,
-) -> Size {
+) -> Int {
   require sizes.size <= max_fields, sizes.size % run_size == 0
+  claim 0 <= result <= position + 64 * sizes.size + 63
 
   var words = position / 64, before = [u8(position % 64); 64]
   for first in 0..sizes.size by run_size {
@@ -156,7 +157,7 @@ inline fn Layout.fill(
     for k in 0..64 { before[k] = ends[k] }
   }
 
-  Size.of(64 * words + before[63]) else panic("a block's bits can be counted")
+  64 * words + before[63]
 }
 
 inline fn running_sums(row: [u8; 64]) -> [u8; 64] {

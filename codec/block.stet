@@ -150,6 +150,8 @@ fn gap_size(count: Size) -> Size {
 // with a shift of at least `min_shift`.
 pub simd fn decode(input: [u8], min_shift: Shift, edit misses: [u64]) -> Bool {
   require misses.size <= max_misses
+  claim never panics
+  claim terminates
 
   simd512.enable()
   stated = input.first() else return false
@@ -163,11 +165,23 @@ pub simd fn decode(input: [u8], min_shift: Shift, edit misses: [u64]) -> Bool {
 
   var lengths = [u8(0); max_misses]
   packed = huffman.decode(input[1..], edit lengths[..misses.size]) else return false
+  unpack_misses(packed, lengths[..misses.size], shift, edit misses).ceil_div(8) == packed.size
+}
+
+// Returns the bit at which they end.
+simd fn unpack_misses(packed: [u8], lengths: [u8], shift: Shift, edit misses: [u64]) -> Size {
+  require lengths.size == misses.size <= max_misses
+  proved require huffman.are_symbols(lengths)
+  claim never panics
+
+  simd512.enable()
   var sizes: [FieldSize; tile_size] = [0; tile_size], zeros = [u8(0); tile_size], position: Size = 0
   for first in 0..misses.size by tile_size {
+    invariant position <= 128 * first
+
     count = min(misses.size - first, tile_size)
     for i in 0..count {
-      length = Symbol.of(lengths[first + i]) else panic("only symbols have codes")
+      length: Symbol = lengths[first + i]
       (sizes[i], zeros[i]) = (stored_size(length), 64 - length)
     }
 
@@ -180,7 +194,7 @@ pub simd fn decode(input: [u8], min_shift: Shift, edit misses: [u64]) -> Bool {
     )
   }
 
-  position.ceil_div(8) == packed.size
+  position
 }
 
 inline fn to_code(miss: u64, shift: Shift) -> u64 {

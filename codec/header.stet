@@ -41,6 +41,9 @@ pub fn encode(header: Header, precision: Precision) -> List<u8> {
 
 // Returns none unless the bytes are exactly a header, whose grids have different names.
 pub fn decode(bytes: [u8]) -> (Header, Precision)? {
+  claim never panics
+  claim terminates
+
   var input = cursor.new(bytes)
   read_fields(edit input) catch cursor.Error(_) { none }
 }

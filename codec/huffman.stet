@@ -12,6 +12,7 @@ import cpu/simd512
 import ./bits { FieldSize }
 import ./code_sizes { CodeSize, CodeSizes, Symbol, max_code_size, max_symbols, symbol_count }
 import ./lookup { Lookup }
+import ./prefix_code { Code }
 
 const table_size = (symbol_count + 1) / 2
 
@@ -30,7 +31,7 @@ pub simd fn encode(symbols: [Symbol], edit out: List<u8>) {
 
   simd512.enable()
   sizes = code_sizes.best(code_sizes.count_each(symbols))
-  codes = canonical_codes(sizes)
+  codes = codes_of(Code.of(sizes) else panic("the best code is complete"))
   var table_bytes = [u8(0); table_size]
   for symbol, size in sizes { table_bytes[symbol / 2] |= size << (symbol % 2 * 4) }
   out.extend(table_bytes)
@@ -139,15 +140,21 @@ inline fn join_codes(
   }
 }
 
+pub spec fn are_symbols(bytes: [u8]) -> Bool {
+  every byte in bytes { byte < symbol_count }
+}
+
 // Fills `symbols` from the start of `input`, and returns the rest of it. Returns none if the table
 // isn't a complete code, a lane doesn't end where the next begins, or the input runs out.
 pub fn decode(input: [u8], edit symbols: [u8]) -> [u8]? {
   require symbols.size <= max_symbols
+  claim if are_symbols(old symbols) { are_symbols(symbols) }
+  claim never panics
 
   if input.size < head_size { return none }
   sizes = try read_sizes(input)
   var decoder = Lookup.new()
-  if not decoder.fill(sizes) { return none }
+  decoder.fill(try Code.of(sizes))
 
   var starts: [Size; lanes] = [0; lanes]
   for lane in 1..lanes { starts[lane] = input.load_le32(table_size + 4 * (lane - 1)) }
@@ -179,6 +186,9 @@ simd fn read_lanes(
   starts: [Size; lanes],
   edit symbols: [u8],
 ) -> [Size; lanes]? {
+  proved require decoder.is_filled()
+  claim if are_symbols(old symbols) { are_symbols(symbols) }
+
   length = lane_length(symbols.size)
   var a = Lane { position: starts[0], at: 0, end: length }
   var b = Lane { position: starts[1], at: length, end: 2 * length }
@@ -187,6 +197,9 @@ simd fn read_lanes(
 
   // The lanes go side by side until one is near its end, and then each finishes by itself.
   while a.has_word(stream) and b.has_word(stream) and c.has_word(stream) and d.has_word(stream) {
+    invariant if are_symbols(old symbols) { are_symbols(symbols) }
+    decreases a.end - a.at
+
     a.read_word(decoder, stream, edit symbols)
     b.read_word(decoder, stream, edit symbols)
     c.read_word(decoder, stream, edit symbols)
@@ -195,12 +208,22 @@ simd fn read_lanes(
 
   var ends: [Size; lanes] = [0; lanes]
   for i, unfinished in [a, b, c, d] {
+    invariant if are_symbols(old symbols) { are_symbols(symbols) }
+
     var lane = copy unfinished
-    while lane.has_word(stream) { lane.read_word(decoder, stream, edit symbols) }
-    for edit symbol in symbols[lane.at..lane.end] {
+    while lane.has_word(stream) {
+      invariant if are_symbols(old symbols) { are_symbols(symbols) }
+      decreases lane.end - lane.at
+
+      lane.read_word(decoder, stream, edit symbols)
+    }
+
+    for at in lane.at..lane.end {
+      invariant if are_symbols(old symbols) { are_symbols(symbols) }
+
       if (lane.position >> 3) + 8 > stream.size { return none }
-      symbol = u8.wrap(decoder.get(word_at(stream, lane.position)).symbols)
-      lane.position += sizes.get(symbol) else panic("only symbols have codes")
+      symbols[at] = u8.wrap(decoder.get(word_at(stream, lane.position)).symbols)
+      lane.position += sizes[symbols[at]]
     }
 
     ends[i] = lane.position
@@ -219,10 +242,15 @@ inline fn Lane.has_word(self, stream: [u8]) -> Bool {
 // Reads codes from one word, and may overwrite the rest of its reach.
 inline fn Lane.read_word(edit self, decoder: Lookup, stream: [u8], edit symbols: [u8]) {
   require @has_word(stream), @end <= symbols.size
+  claim if decoder.is_filled() { @at > old @at }
+  claim if are_symbols(old symbols) { are_symbols(symbols) }
 
   // The lowest bit isn't needed, so it's set to mark how far the word has been shifted.
   var word = word_at(stream, @position) | 1
-  for _ in 0..codes_per_word {
+  for n in 0..codes_per_word {
+    invariant if decoder.is_filled() { @at >= old @at + n }
+    invariant if are_symbols(old symbols) { are_symbols(symbols) }
+
     entry = decoder.get(word)
     symbols.store_le64(@at, entry.symbols)
     @at += entry.count
@@ -242,20 +270,11 @@ inline fn word_at(stream: [u8], position: Size) -> u64 {
 // How many codes each of the first three lanes has.
 fn lane_length(count: Size) -> Size { count / (lanes * codes_per_word) * codes_per_word }
 
-// Shorter codes come first, and codes of one size are in the order of their symbols. Each is
-// returned with its first bit lowest.
-fn canonical_codes(sizes: CodeSizes) -> [u16; symbol_count] {
-  var counts = [0; max_code_size + 1], next = [0; max_code_size + 1]
-  for size in sizes {
-    if size > 0 { counts[size] += 1 }
-  }
-
-  for size in 1..=max_code_size { next[size] = 2 * (next[size - 1] + counts[size - 1]) }
+// Each symbol's code, with its first bit lowest.
+fn codes_of(code: Code) -> [u16; symbol_count] {
   var codes = [u16(0); symbol_count]
-  for symbol, size in sizes {
-    if size == 0 { continue }
-    codes[symbol] = u16.wrap(next[size]).reverse_bits() >> (16 - size)
-    next[size] += 1
+  for symbol in 0..symbol_count {
+    codes[symbol] = code.firsts[symbol].reverse_bits() >> (16 - max_code_size)
   }
 
   codes

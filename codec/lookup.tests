@@ -1,5 +1,5 @@
 import random
-import ./code_sizes { Counts }
+import ./code_sizes { CodeSizes, Counts, symbol_count }
 
 // Returns the symbol whose code starts the pattern, if a whole code does.
 fn plain_first(sizes: CodeSizes, pattern: Int, width: Int) -> Int? {
@@ -22,7 +22,7 @@ test "each entry has at least one code, and only those that its pattern starts w
   for _ in 0..1 << rng.below(8) { counts[rng.below(symbol_count)] = u32(1) << rng.below(14) }
   sizes = code_sizes.best(counts)
   var lookup = Lookup.new()
-  expect lookup.fill(sizes)
+  lookup.fill(Code.of(sizes) else panic("the best code is complete"))
   for pattern in 0..1 << max_code_size {
     entry = lookup.get(u64(pattern) << (64 - max_code_size))
     var width = max_code_size

@@ -200,6 +200,8 @@ fn Reader.restore_batch<T: Sample>(edit self, found: [Frame], start: Size, edit 
     fails Refusal {
   proved require @has_failed and needs_blocks(@sweep, found.size, start, values)
   proved require every frame in found { @input.holds(frame) }
+  claim never panics
+  claim terminates
   claim @sweep.scan.extents == old @sweep.scan.extents
   claim if succeeds {
     @sweep.scan.position
@@ -268,6 +270,8 @@ fn Job.decode(edit self, input: frames.Reader, frame: Frame, count: Size, min_sh
   require count <= block.max_misses
   proved require input.holds(frame)
   claim @misses.size == count
+  claim never panics
+  claim terminates
 
   @misses.truncate(count)
   @misses.grow_to(count, 0)

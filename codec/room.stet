@@ -16,6 +16,8 @@ pub fn grow<T: Plain>(edit items: List<T>, size: Size, zero: T, item_bytes: Size
   require items.size <= size, 1 <= item_bytes <= page_bytes
   claim items.size == size
   claim identical(items[..old items.size], old items)
+  claim never panics
+  claim terminates
 
   (kept, page_size) = (items.size, page_bytes / item_bytes)
   var longer = List.filled(size, zero)
