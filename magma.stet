@@ -16,6 +16,7 @@ import ./codec/reader { Reader }
 import ./codec/refusal
 import ./codec/sample
 import ./codec/shape
+import ./codec/sweep
 import ./codec/writer { Writer }
 
 pub type Shape = shape.Shape
@@ -79,6 +80,8 @@ fn read_all<T: Sample, E>(
   source: fn() -> List<u8>? fails E,
   max_values: Size,
 ) -> Checkpoint<T> fails E | Refusal {
+  claim if succeeds and whole is some(bytes) { is_whole(bytes, result.header) }
+
   var (reader, contents) = Reader<T>.start(source, whole)
   var allowed = max_values
   for grid in contents.grids {
@@ -87,7 +90,7 @@ fn read_all<T: Sample, E>(
 
   var grids = Map<Text, (Shape, List<T>)>()
   for grid in contents.grids {
-    invariant reader.is_between_grids()
+    invariant reader.is_between_grids() and reader.input.input.whole == whole
 
     grids[grid.name] =
       (grid.shape, if grid.shape.size() == 0 { [] } else { reader.next_grid(source) })
@@ -108,11 +111,19 @@ pub fn pack<T: Sample>(grids: [Grid<T>], state: [u8] = []) -> List<u8> fails Mis
   output.finish()
 }
 
+// The bytes are exactly a frame for the header and one for each block, and all pass their
+// checksums.
+spec fn is_whole(bytes: [u8], contents: Header) -> Bool {
+  frames.sound_end(bytes, 1 + sweep.block_count(contents)) == bytes.size
+}
+
 // Like `read`, for a checkpoint that's in memory.
 pub fn unpack<T: Sample>(
   bytes: [u8],
   max_values: Size = system.default_decode_limit,
 ) -> Checkpoint<T> fails Refusal {
+  claim if succeeds { is_whole(bytes, result.header) }
+
   read_all<T>(bytes, () => none, max_values)
 }
 

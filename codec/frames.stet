@@ -119,14 +119,39 @@ pub spec fn is_frame(bytes: [u8], start: Int, end: Int) -> Bool {
 
 // So has its payload.
 pub spec fn is_sound(bytes: [u8], start: Int, end: Int) -> Bool {
+  opaque
+
   is_frame(bytes, start, end) and checks_out(bytes, start + 16, end - 8, bytes.load_le64(start + 8))
 }
 
-// Bytes that arrive later change neither of those.
+// Where the first `count` frames end, if they're all sound.
+pub spec fn sound_end(bytes: [u8], count: Int) -> Int? {
+  opaque
+
+  claim if result is some(end) { end >= 8 + 24 * count }
+
+  if count <= 0 { return 8 }
+  start = try sound_end(bytes, count - 1)
+  if not (0 <= start <= bytes.size - 8) { return none }
+  end = start + 24 + Int(bytes.load_le64(start))
+  if is_sound(bytes, start, end) { end } else { none }
+}
+
+// Bytes that arrive later change none of those.
 pub proof fn frame_stays(bytes: [u8], longer: [u8], start: Int, end: Int) {
   require bytes.is_prefix_of(longer), is_frame(bytes, start, end)
   claim is_frame(longer, start, end) and longer.load_le64(start + 8) == bytes.load_le64(start + 8)
   claim is_sound(longer, start, end) == is_sound(bytes, start, end)
+}
+
+proof fn frames_stay(bytes: [u8], longer: [u8], count: Int) {
+  require bytes.is_prefix_of(longer), sound_end(bytes, count) is not none
+  claim sound_end(longer, count) == sound_end(bytes, count)
+
+  if count > 0 {
+    frames_stay(bytes, longer, count - 1)
+    frame_stays(bytes, longer, sound_end(bytes, count - 1) else 0, sound_end(bytes, count) else 0)
+  }
 }
 
 pub unique type Reader {
@@ -135,12 +160,18 @@ pub unique type Reader {
   pub readonly offset: Size,
   // The last checksum in the input before that.
   checksum: u64 = 0,
+  // How many frames have been found sound, with none left out, where they end, and the input then.
+  pub readonly passed: ProofOnly<Size> = proof_only(0),
+  pub readonly passed_to: ProofOnly<Size> = proof_only(8),
+  pub readonly checked: ProofOnly<List<u8>> = proof_only([]),
 }
+  claim @checked.is_prefix_of(@input.arrived) and sound_end(@checked, @passed) == @passed_to
   claim @input.held_from <= @offset and 8 <= @offset <= @input.size
   claim @checksum == checksum_before(@input.arrived, @offset)
 
 // A frame that has arrived, and whose size has passed its checksum. `so_far` is that checksum.
 pub type Frame { pub readonly offset: Size, pub readonly size: Size, pub readonly so_far: u64 }
+  where offset + head_size + size + checksum_size <= 1 << 56
 
 pub spec fn Frame.end(self) -> Int { @offset + head_size + @size + checksum_size }
 
@@ -166,7 +197,9 @@ pub spec fn Reader.holds(self, frame: Frame) -> Bool {
 // `source`.
 pub fn Reader.start<E>(source: fn() -> List<u8>? fails E, whole: [u8]? = none) -> Reader
     fails E | Refusal {
-  claim if succeeds { result.offset == 8 and result.input.whole == whole }
+  claim if succeeds {
+    result.offset == result.passed_to == 8 and result.passed == 0 and result.input.whole == whole
+  }
 
   var input = Input.of(whole)
   _ = input.fill(magic.size + 1, source)
@@ -218,29 +251,49 @@ pub inline fn Reader.open<R: Owned>(self, frame: Frame, use: fn([u8]) -> R) -> R
   })
 }
 
+// Each of these frames begins where the last one ends, and they go from `start` to `end`.
+pub spec fn are_in_a_row(found: [Frame], start: Int, end: Int) -> Bool {
+  (if found.is_empty() { end } else { found[0].offset }) == start and every k, frame in found {
+    frame.end() == if k + 1 < found.size { found[k + 1].offset } else { end }
+  }
+}
+
+// Notes, for the proofs, that the next frame has been found sound.
+pub fn Reader.pass(edit self, frame: Frame) {
+  proved require frame.offset == @passed_to and is_sound(@input.arrived, frame.offset, frame.end())
+  claim @passed == old @passed + 1 and @passed_to == frame.end() and @checked == @input.arrived
+
+  proof frames_stay(@checked, @input.arrived, @passed)
+  prove sound_end(@input.arrived, @passed + 1) == frame.end()
+  @checked = proof_only(@input.arrived)
+  @passed = proof_only(@passed + 1)
+  @passed_to = proof_only(frame.end())
+}
+
 // Lets go of the frames that have been found, which can't be opened after this.
 pub fn Reader.release(edit self) { @input.release(@offset) }
 
 // Returns the next frame's payload, once it has passed its checksum.
 pub fn Reader.next<E>(edit self, source: fn() -> List<u8>? fails E) -> List<u8> fails E | Refusal {
-  claim (old @input.arrived).is_prefix_of(@input.arrived) and @input.whole == old @input.whole
-  claim if succeeds {
-    is_sound(@input.arrived, old @offset, @offset)
-      and result == @input.arrived[old @offset + 16..@offset - 8]
-  }
+  proved require @passed_to == @offset
+  claim @input.whole == old @input.whole
+  claim if succeeds { @passed == old @passed + 1 and @passed_to == @offset }
 
   frame = @find(source)
   payload = @open(frame, bytes => bytes.list())
+  @pass(frame)
   @release()
   payload
 }
 
 // Fails unless the input ends here.
 pub fn Reader.finish<E>(edit self, source: fn() -> List<u8>? fails E) fails E | Refusal {
-  claim (old @input.arrived).is_prefix_of(@input.arrived) and @input.whole == old @input.whole
-  claim if succeeds { @input.size == @offset }
+  proved require @passed_to == @offset
+  claim @input.whole == old @input.whole
+  claim if succeeds { sound_end(@input.arrived, @passed) == @input.size }
 
   if @input.fill(@offset + 1, source) { fail Refusal.trailing_bytes(@offset) }
+  proof frames_stay(@checked, @input.arrived, @passed)
 }
 
 // Checks the first `size` bytes against the checksum that follows them, and returns that checksum.

@@ -8,11 +8,12 @@ import ./lorenzo { Extents, Past, Scan, Stretch }
 import ./refusal { Misuse, Refusal }
 import ./room
 import ./sample { Precision, Sample }
-import ./sweep { Sweep, block_size, is_in_block }
+import ./sweep { Sweep, block_count, block_size, blocks_in, is_in_block }
 
 pub unique type Reader<T: Sample> {
-  input: frames.Reader,
+  pub readonly input: frames.Reader,
   sweep: Sweep<T>,
+  pub readonly contents: ProofOnly<Header>,
   // The first has the block that's under way.
   jobs: List<Job> = [],
   // A call that failed has lost its place in the sweep, so nothing can follow it.
@@ -20,6 +21,13 @@ pub unique type Reader<T: Sample> {
 }
   // The sweep is in step with the grid.
   claim @has_failed or @sweep.is_saved() and keeps_block(@jobs, @sweep.scan)
+  // The header and each block that has been started have passed their checksums.
+  claim @has_failed or has_passed(@input, @sweep, @contents)
+
+spec fn has_passed<T: Sample>(input: frames.Reader, progress: Sweep<T>, contents: Header) -> Bool {
+  input.passed_to == input.offset
+    and input.passed == 1 + block_count(contents) - progress.blocks_left()
+}
 
 spec fn keeps_block(jobs: [Job], scan: Scan) -> Bool {
   if is_in_block(scan) {
@@ -53,13 +61,17 @@ pub fn Reader.start<T: Sample, E>(
   source: fn() -> List<u8>? fails E,
   whole: [u8]? = none,
 ) -> (Reader<T>, Header) fails E | Refusal {
-  claim if succeeds { result.0.is_between_grids() }
+  claim if succeeds {
+    result.0.is_between_grids() and result.0.input.input.whole == whole
+  }
+
+  claim if succeeds { result.0.contents == result.1 }
 
   var input = frames.Reader.start(source, whole)
   offset = input.offset
   (contents, precision) = header.decode(input.next(source)) else fail Refusal.malformed(offset)
   if precision != T.precision { fail Refusal.wrong_precision(precision) }
-  (Reader { input, sweep: Sweep.new(contents) }, contents)
+  (Reader { input, sweep: Sweep.new(contents), contents: proof_only(contents) }, contents)
 }
 
 // Fills `values` with the next ones of the sweep.
@@ -70,6 +82,7 @@ pub fn Reader.get<T: Sample, E>(edit self, edit values: [T], source: fn() -> Lis
   var done: Size = 0
   while done < values.size {
     invariant @has_failed and @sweep.is_saved() and keeps_block(@jobs, @sweep.scan)
+    invariant has_passed(@input, @sweep, @contents)
     decreases values.size - done
 
     left = @sweep.resume() else fail Misuse.too_many_values
@@ -88,6 +101,7 @@ pub fn Reader.next_grid<T: Sample, E>(edit self, source: fn() -> List<u8>? fails
     fails E | Refusal {
   proved require @is_between_grids()
   claim if succeeds { @is_between_grids() }
+  claim @input.input.whole == old @input.input.whole
 
   size = @sweep.resume() else return []
   @has_failed = true
@@ -95,6 +109,7 @@ pub fn Reader.next_grid<T: Sample, E>(edit self, source: fn() -> List<u8>? fails
   while values.size < size {
     invariant @has_failed and @sweep.scan.extents.grid == size and @sweep.saved.is_empty()
     invariant @sweep.scan.position == values.size and keeps_block(@jobs, @sweep.scan)
+    invariant has_passed(@input, @sweep, @contents) and @input.input.whole == old @input.input.whole
     decreases size - values.size
 
     room.grow(edit values, earned_room(size, values.size), T.from_word(0), T.precision.bits / 8)
@@ -130,9 +145,35 @@ fn earned_room(size: Size, arrived: Size) -> Size {
 // Checks the frames that weren't asked for, and that nothing follows them.
 pub fn Reader.finish<T: Sample, E>(edit self, source: fn() -> List<u8>? fails E) fails E | Refusal {
   proved require not @has_failed
+  claim @input.input.whole == old @input.input.whole
 
-  @sweep.each_later_block(() => { _ = @input.next(source) })
+  // The input is exactly the header and all of its grids' blocks, and each passed its checksums.
+  claim if succeeds {
+    frames.sound_end(@input.input.arrived, 1 + block_count(@contents)) == @input.input.size
+  }
+
+  // Nothing can follow this.
+  @has_failed = true
+  counts = @sweep.later_blocks()
+  for grid, count in counts {
+    invariant @input.passed_to == @input.offset and @input.input.whole == old @input.input.whole
+    invariant @input.passed == old @input.passed + counts[..grid].sum()
+
+    for k in 0..count {
+      invariant @input.passed_to == @input.offset and @input.input.whole == old @input.input.whole
+      invariant @input.passed == old @input.passed + counts[..grid].sum() + k
+
+      _ = @input.next(source)
+    }
+  }
+
   @input.finish(source)
+}
+
+// The values from the position `end` on are as they were.
+spec fn are_untouched<T: Sample>(values: [T], before: [T], start: Int, end: Int) -> Bool {
+  values.size == before.size
+    and every i in max(end - start, 0)..values.size { identical(values[i], before[i]) }
 }
 
 // Fills what's left of `values`, which are the grid's from the position `start` on. It reads no
@@ -143,9 +184,19 @@ fn Reader.restore<T: Sample, E>(
   edit values: [T],
   source: fn() -> List<u8>? fails E,
 ) fails E | Refusal {
+  // How many frames come before this grid's.
+  spec earlier = old @input.passed - blocks_in(old @sweep.scan.position)
+
   proved require @has_failed and is_among(@sweep, start, values) and keeps_block(@jobs, @sweep.scan)
-  proved require @sweep.scan.position < start + values.size
+  proved require @sweep.scan.position < start + values.size and @input.passed_to == @input.offset
   claim @sweep.scan.extents == old @sweep.scan.extents
+    and @input.input.whole == old @input.input.whole
+  claim if succeeds {
+    @input.passed_to == @input.offset and @input.passed - earlier == blocks_in(@sweep.scan.position)
+  }
+
+  // Even if it fails, no value is handed over from a block that hasn't passed its checksums.
+  claim are_untouched(values, old values, start, (@input.passed - earlier) * block.max_misses)
   claim if succeeds {
     @sweep.scan.position == start + values.size and keeps_block(@jobs, @sweep.scan)
   }
@@ -160,11 +211,16 @@ fn Reader.restore<T: Sample, E>(
     invariant @sweep.scan.extents == old @sweep.scan.extents
     invariant start <= @sweep.scan.position <= end and keeps_block(@jobs, @sweep.scan)
     invariant @sweep.scan.position == end or @sweep.scan.position % block.max_misses == 0
+    invariant @input.passed_to == @input.offset and @input.input.whole == old @input.input.whole
+    invariant @input.passed - earlier == blocks_in(@sweep.scan.position)
+    invariant are_untouched(values, old values, start, @sweep.scan.position)
     decreases end - @sweep.scan.position
 
     var found = List<Frame>()
     for k in 0..@sweep.next_batch(end, batch_size(@sweep.scan.extents)).size() {
       invariant found.size == k and every frame in found { @input.holds(frame) }
+      invariant frames.are_in_a_row(found, @input.passed_to, @input.offset)
+      invariant @input.input.whole == old @input.input.whole
 
       spec before = @input.input.arrived
       frame = @input.find(source) catch failure {
@@ -200,6 +256,18 @@ fn Reader.restore_batch<T: Sample>(edit self, found: [Frame], start: Size, edit 
     fails Refusal {
   proved require @has_failed and needs_blocks(@sweep, found.size, start, values)
   proved require every frame in found { @input.holds(frame) }
+  proved require frames.are_in_a_row(found, @input.passed_to, @input.offset)
+  claim if succeeds {
+    @input.passed == old @input.passed + found.size and @input.passed_to == @input.offset
+  }
+
+  claim @input.passed >= old @input.passed
+  claim are_untouched(
+    values,
+    old values,
+    start,
+    old @sweep.scan.position + (@input.passed - old @input.passed) * block.max_misses,
+  )
   claim never panics
   claim terminates
   claim @sweep.scan.extents == old @sweep.scan.extents
@@ -218,10 +286,18 @@ fn Reader.restore_batch<T: Sample>(edit self, found: [Frame], start: Size, edit 
   decode_each(edit @jobs[..found.size], @input, found, extents, first, T.precision, is_shared)
 
   sound = @jobs[..found.size].find_where(job => job.refusal is not none) else found.size
+  for k, frame in found[..sound] {
+    invariant @input.passed == old @input.passed + k
+    invariant @input.passed_to == if k < found.size { found[k].offset } else { @input.offset }
+
+    @input.pass(frame)
+  }
+
   var done: Size = 0
   while done < sound {
     invariant done <= sound and @sweep.scan.extents == extents
     invariant @sweep.scan.position == min(first + done * block.max_misses, start + values.size)
+    invariant are_untouched(values, old values, start, @sweep.scan.position)
     decreases sound - done
 
     jobs = @jobs[done..min(done + at_once, sound)]
@@ -236,6 +312,10 @@ fn Reader.restore_batch<T: Sample>(edit self, found: [Frame], start: Size, edit 
 
   if sound < found.size and @jobs[sound].refusal is some(refusal) { fail copy refusal }
   if sound > 1 and @sweep.scan.position % block.max_misses != 0 { @jobs.swap(0, sound - 1) }
+}
+
+spec fn Job.refuses_damage(self, input: frames.Reader, frame: Frame) -> Bool {
+  @refusal is not none or frames.is_sound(input.input.arrived, frame.offset, frame.end())
 }
 
 // Gives each job a frame, whose blocks are the grid's from the position `first` on.
@@ -254,10 +334,14 @@ fn decode_each(
     job.has_block(extents, first + k * block.max_misses, is_shared)
   }
 
+  claim every k, job in jobs { job.refuses_damage(input, found[k]) }
+
   jobs.parallel_each((k, edit job) => {
     invariant every j in 0..k {
       jobs[j].has_block(extents, first + j * block.max_misses, is_shared)
     }
+
+    invariant every j in 0..k { jobs[j].refuses_damage(input, found[j]) }
 
     position = first + k * block.max_misses
     count = min(extents.grid - position, block.max_misses)
@@ -269,7 +353,7 @@ fn decode_each(
 fn Job.decode(edit self, input: frames.Reader, frame: Frame, count: Size, min_shift: block.Shift) {
   require count <= block.max_misses
   proved require input.holds(frame)
-  claim @misses.size == count
+  claim @misses.size == count and @refuses_damage(input, frame)
   claim never panics
   claim terminates
 
@@ -287,6 +371,7 @@ fn Job.decode(edit self, input: frames.Reader, frame: Frame, count: Size, min_sh
 fn restore_alone<T: Sample>(edit sweep: Sweep<T>, misses: [u64], start: Size, edit values: [T])
     fails Refusal {
   proved require is_among(sweep, start, values)
+  claim are_untouched(values, old values, start, old sweep.scan.position + misses.size)
   claim sweep.scan.extents == old sweep.scan.extents
   claim if succeeds {
     sweep.scan.position == min(old sweep.scan.position + misses.size, start + values.size)
@@ -298,6 +383,7 @@ fn restore_alone<T: Sample>(edit sweep: Sweep<T>, misses: [u64], start: Size, ed
   while done < needed.size {
     invariant sweep.scan.extents == old sweep.scan.extents
     invariant done <= needed.size and sweep.scan.position == start + first + done
+    invariant are_untouched(values, old values, start, sweep.scan.position)
     decreases needed.size - done
 
     run = needed[done..].first_items(sweep.scan.extents.plane)
@@ -319,6 +405,7 @@ fn restore_together<T: Sample>(edit sweep: Sweep<T>, jobs: [Job], start: Size, e
   proved require needs_blocks(sweep, jobs.size, start, values)
   proved require jobs.size * block.max_misses <= extents.plane
   proved require every k, job in jobs { job.has_block(extents, first + k * block.max_misses, true) }
+  claim are_untouched(values, old values, start, first + jobs.size * block.max_misses)
   claim sweep.scan.extents == extents
   claim if succeeds {
     sweep.scan.position == min(first + jobs.size * block.max_misses, start + values.size)

@@ -8,13 +8,27 @@ import ./sample { Sample }
 
 pub type Sweep<T: Sample> {
   // The grids that have values and haven't been started, with the next one last.
-  waiting: List<Extents>,
+  pub readonly waiting: List<Extents>,
   pub scan: Scan = Scan.finished(),
   // The last plane's worth of values from this grid's earlier portions.
   pub saved: List<T> = [],
 }
 
+// How many blocks a checkpoint with this header has.
+pub spec fn block_count(header: Header) -> Int {
+  header.grids.sum(grid => grid.shape.size().ceil_div(block.max_misses))
+}
+
+// How many of those haven't been started.
+pub spec fn Sweep.blocks_left<T: Sample>(self) -> Int {
+  blocks_in(@scan.extents.grid)
+    - blocks_in(@scan.position)
+    + @waiting.sum(extents => blocks_in(extents.grid))
+}
+
 pub fn Sweep.new<T: Sample>(header: Header) -> Sweep<T> {
+  claim result.blocks_left() == block_count(header) and result.scan.values_left() == 0
+
   Sweep { waiting: header.grids.filter_map(grid => Extents.of(grid.shape)).reversed() }
 }
 
@@ -22,6 +36,7 @@ pub fn Sweep.new<T: Sample>(header: Header) -> Sweep<T> {
 // none if there are no more grids.
 pub fn Sweep.resume<T: Sample>(edit self) -> Size? {
   claim if result is some(left) { left == @scan.values_left() > 0 }
+  claim @blocks_left() == (old self).blocks_left()
   claim if old @scan.values_left() == 0 and result is not none {
     @scan.position == 0 and @saved.is_empty()
   } else {
@@ -73,12 +88,13 @@ pub fn Batch.bound(self, k: Size) -> Size {
   ((@start / block.max_misses + k) * block.max_misses).clamp(@start, @end)
 }
 
-// Calls `visit` once for each block that hasn't been started.
-pub fn Sweep.each_later_block<T: Sample, E>(self, visit: fn() fails E) fails E {
-  for _ in blocks_in(@scan.position)..blocks_in(@scan.extents.grid) { visit() }
-  for extents in @waiting {
-    for _ in 0..blocks_in(extents.grid) { visit() }
-  }
+// How many blocks haven't been started, in each grid that's left.
+pub fn Sweep.later_blocks<T: Sample>(self) -> List<Size> {
+  claim result.sum() == @blocks_left()
+
+  var counts = @waiting.map(extents => blocks_in(extents.grid))
+  counts.push(blocks_in(@scan.extents.grid) - blocks_in(@scan.position))
+  counts
 }
 
-fn blocks_in(values: Size) -> Size { values.ceil_div(block.max_misses) }
+pub fn blocks_in(values: Size) -> Size { values.ceil_div(block.max_misses) }
