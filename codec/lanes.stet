@@ -8,6 +8,13 @@ pub inline fn of(word_at: fn(Size) -> u64) -> Lanes {
   row
 }
 
+pub inline fn put(row: Lanes, edit words: [u64]) {
+  require words.size == 8
+  claim every k in 0..8 { words[k] == row[k] }
+
+  for k in 0..8 { words[k] = row[k] }
+}
+
 // Moves each word up by some lanes, and the last words of `before` into the gap.
 pub inline fn moved_up(row: Lanes, count: Size, before: Lanes = [0; 8]) -> Lanes {
   require count <= 8

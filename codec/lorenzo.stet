@@ -12,12 +12,57 @@
 // then along x, then along y. That's three subtractions in place of seven, and it only has to look
 // back at one plane, and remember one row and one value. The plane is usually the caller's own.
 
+part proofs/lorenzo
+
 import cpu/simd512
 import ./block
 import ./lanes { Lanes }
 import ./room
 import ./sample { Sample }
 import ./shape { Shape }
+
+// What the predictor means, for a whole grid of words.
+pub spec fn word_at(grid: [u64], i: Int) -> u64 {
+  if 0 <= i < grid.size { grid[i] } else { 0 }
+}
+
+pub spec fn along_z(extents: Extents, grid: [u64], i: Int) -> u64 {
+  opaque
+
+  word_at(grid, i) -% word_at(grid, i - extents.plane)
+}
+
+pub spec fn along_x(extents: Extents, grid: [u64], i: Int) -> u64 {
+  opaque
+
+  along_z(extents, grid, i) -% if i % extents.row > 0 { along_z(extents, grid, i - 1) } else { 0 }
+}
+
+pub spec fn miss_at(extents: Extents, grid: [u64], i: Int) -> u64 {
+  opaque
+
+  along_x(extents, grid, i)
+    -% if i % extents.plane >= extents.row { along_x(extents, grid, i - extents.row) } else { 0 }
+}
+
+// These are the grid's misses from the position `start` on.
+pub spec fn are_misses(misses: [u64], extents: Extents, grid: [u64], start: Int) -> Bool {
+  every i in 0..misses.size { misses[i] == miss_at(extents, grid, start + i) }
+}
+
+// These values have the bits of its words from there on.
+pub spec fn are_words<T: Sample>(values: [T], grid: [u64], start: Int) -> Bool {
+  every i in 0..values.size { values[i].to_word() == word_at(grid, start + i) }
+}
+
+// These are its plane's worth before `end`, each at its index in its plane, unless none is needed.
+pub spec fn are_last_plane<T: Sample>(saved: [T], extents: Extents, grid: [u64], end: Int) -> Bool {
+  extents.plane == extents.grid
+    or end == extents.grid
+    or every i in max(end - extents.plane, 0)..end {
+      i % extents.plane < saved.size and saved[i % extents.plane].to_word() == word_at(grid, i)
+    }
+}
 
 // The values that a scan looks back at. `recent` is the grid's from the position `start` on, and
 // `saved` is the plane's worth before that, each at its index in its plane.
@@ -33,6 +78,31 @@ pub spec fn Past.reaches<T: Sample>(self, extents: Extents, first: Int, end: Int
 // It has the values at those positions too.
 pub spec fn Past.has<T: Sample>(self, extents: Extents, first: Int, end: Int) -> Bool {
   @reaches(extents, first, end) and end <= @start + @recent.size
+}
+
+pub spec fn Past.is_of<T: Sample>(self, extents: Extents, grid: [u64]) -> Bool {
+  are_words(@recent, grid, @start) and are_last_plane(@saved, extents, grid, @start)
+}
+
+// The values a plane before the scan's next `size`, or nothing in the first plane.
+inline fn Past.below<T: Sample>(self, scan: Scan, size: Size) -> [T] {
+  from self
+  proved require @reaches(scan.extents, scan.position, scan.position + size)
+  proved require scan.is_run(size, @start)
+  claim result.size == if scan.position < scan.extents.plane { 0 } else { size }
+  claim every grid: List<u64> {
+    if @is_of(scan.extents, grid) { are_words(result, grid, scan.position - scan.extents.plane) }
+  }
+
+  since_start = scan.position - @start
+  proof same_plane(scan.position, scan.extents.plane, size)
+  if scan.position < scan.extents.plane {
+    @saved[..0]
+  } else if since_start < scan.extents.plane {
+    @saved[scan.at..scan.at + size]
+  } else {
+    @recent[since_start - scan.extents.plane..since_start - scan.extents.plane + size]
+  }
 }
 
 // How many values a row, a plane and the whole grid have.
@@ -67,10 +137,45 @@ pub type Scan {
   // For each column, the last difference along z and x in this plane. It grows as values arrive, so
   // that a shape that was read from a file can't claim memory by itself.
   row: List<u64> = [],
+  // Those two say nothing about the values up to this position, which `ahead` has jumped over.
+  blank_to: ProofOnly<Int> = proof_only(-1 << 57),
 } where x < extents.row and at < extents.plane and at <= position <= extents.grid
   claim @at == @position % @extents.plane and @x == @position % @extents.row
 
-pub fn Scan.new(extents: Extents) -> Scan { Scan { extents } }
+// The last position before `end` that's in this column.
+spec fn last_in(column: Int, end: Int, x: Int, row_size: Int) -> Int {
+  end - x + column - if column < x { 0 } else { row_size }
+}
+
+// Its state is what this grid's values would leave, apart from any that it has jumped over.
+pub spec fn Scan.remembers(self, grid: [u64]) -> Bool {
+  opaque
+
+  (if @x > 0 and @position > @blank_to { @left == along_z(@extents, grid, @position - 1) })
+    and if @at > 0 and not @is_one_row() { @has_row(grid) }
+}
+
+spec fn Scan.has_row(self, grid: [u64]) -> Bool {
+  every column in 0..@extents.row {
+    last = last_in(column, @position, @x, @extents.row)
+    if last > @blank_to {
+      word_at(@row, column)
+        == if last >= @position - @at { along_x(@extents, grid, last) } else { 0 }
+    }
+  }
+}
+
+// Its state is all as this grid's values would leave it.
+pub spec fn Scan.follows(self, grid: [u64]) -> Bool { @is_warm() and @remembers(grid) }
+
+pub spec fn Scan.is_warm(self) -> Bool { @position - @memory() >= @blank_to }
+
+pub fn Scan.new(extents: Extents) -> Scan {
+  claim result.extents == extents and result.position == 0
+  claim every grid: List<u64> { result.follows(grid) }
+
+  Scan { extents }
+}
 
 // A scan with nothing left, to stand for the one before the first grid.
 pub fn Scan.finished() -> Scan {
@@ -86,27 +191,75 @@ fn Scan.is_one_row(self) -> Bool { @extents.row == @extents.grid }
 pub simd fn Scan.to_misses<T: Sample>(edit self, past: Past<T>, edit misses: [u64]) {
   proved require past.has(@extents, @position, @position + misses.size)
   claim @position == old @position + misses.size
+  claim every grid: List<u64> {
+    if (old self).remembers(grid) and past.is_of(@extents, grid) {
+      @remembers(grid)
+        and if (old self).is_warm() { are_misses(misses, @extents, grid, old @position) }
+    }
+  }
 
   simd512.enable()
-  values = past.recent[@position - past.start..][..misses.size]
-  @each_run(misses.size, past, (first, below, edit row, edit left) => {
-    end = first + row.size
-    if below.is_empty() {
-      subtract_guesses(
-        i => values[first..end][i].to_word(),
-        edit row,
-        edit left,
-        edit misses[first..end],
-      )
-    } else {
-      subtract_guesses(
-        i => values[first..end][i].to_word() -% below[i].to_word(),
-        edit row,
-        edit left,
-        edit misses[first..end],
-      )
+  var done: Size = 0
+  while done < misses.size {
+    invariant done <= misses.size and @position == old @position + done
+    invariant every grid: List<u64> {
+      if (old self).remembers(grid) and past.is_of(@extents, grid) {
+        @remembers(grid)
+          and if (old self).is_warm() { are_misses(misses[..done], @extents, grid, old @position) }
+      }
     }
-  })
+
+    decreases misses.size - done
+
+    size = @run_size(misses.size - done, past.start)
+    values = past.recent[@position - past.start..][..size]
+    @run_to_misses(values, past.below(self, size), edit misses[done..done + size])
+    done += size
+  }
+}
+
+inline fn Scan.run_to_misses<T: Sample>(edit self, values: [T], below: [T], edit misses: [u64]) {
+  require values.size == misses.size, below.is_empty() or below.size == misses.size
+  proved require @fits(misses.size) and below.is_empty() == (@position < @extents.plane)
+  claim @position == old @position + misses.size
+  claim every grid: List<u64> {
+    if (old self).remembers(grid)
+        and are_words(values, grid, old @position)
+        and are_words(below, grid, old @position - @extents.plane) {
+      @remembers(grid)
+        and if (old self).is_warm() { are_misses(misses, @extents, grid, old @position) }
+    }
+  }
+
+  column = @begin_run(misses.size)
+  spec begun = self
+  edit row = @row[column..column + misses.size]
+  if below.is_empty() {
+    subtract_guesses(i => values[i].to_word(), edit row, edit @left, edit misses)
+  } else {
+    subtract_guesses(
+      i => values[i].to_word() -% below[i].to_word(),
+      edit row,
+      edit @left,
+      edit misses,
+    )
+  }
+
+  spec differences = range_list(0, misses.size)
+    .map(i => values[i].to_word() -% if below.is_empty() { 0 } else { below[i].to_word() })
+  @end_run(misses.size)
+  prove is_step(begun, differences, misses, self)
+  prove every grid: List<u64> {
+    if (old self).remembers(grid)
+        and are_words(values, grid, old @position)
+        and are_words(below, grid, old @position - @extents.plane) {
+      @remembers(grid)
+        and if (old self).is_warm() { are_misses(misses, @extents, grid, old @position) }
+    }
+  } by {
+    prove every i in 0..misses.size { differences[i] == along_z(@extents, grid, old @position + i) }
+    step_follows(begun, differences, misses, self, grid)
+  }
 }
 
 // How many of the last values decide the state of a scan that's working out misses.
@@ -119,6 +272,9 @@ pub fn Scan.memory(self) -> Size {
 pub fn Scan.ahead<T: Sample>(self, position: Size, past: Past<T>) -> Scan {
   proved require past.has(@extents, @position, position)
   claim result.extents == @extents and result.position == position
+  claim every grid: List<u64> {
+    if @follows(grid) and past.is_of(@extents, grid) { result.follows(grid) }
+  }
 
   var scan = if position - @position > @memory() {
     @blank_at(position - @memory())
@@ -129,6 +285,11 @@ pub fn Scan.ahead<T: Sample>(self, position: Size, past: Past<T>) -> Scan {
   var unused = [u64(0); 128]
   while scan.position < position {
     invariant scan.extents == @extents and @position <= scan.position <= position
+    invariant if @is_warm() { position - @memory() >= scan.blank_to }
+    invariant every grid: List<u64> {
+      if @follows(grid) and past.is_of(@extents, grid) { scan.remembers(grid) }
+    }
+
     decreases position - scan.position
 
     scan.to_misses(past, edit unused.first_items(position - scan.position))
@@ -139,9 +300,16 @@ pub fn Scan.ahead<T: Sample>(self, position: Size, past: Past<T>) -> Scan {
 
 fn Scan.blank_at(self, position: Int) -> Scan {
   proved require 0 <= position <= @extents.grid
-  claim result.extents == @extents and result.position == position
+  claim result.extents == @extents and result.position == result.blank_to == position
+  claim every grid: List<u64> { result.remembers(grid) }
 
-  Scan { extents: @extents, position, at: position % @extents.plane, x: position % @extents.row }
+  Scan {
+    extents: @extents,
+    position,
+    at: position % @extents.plane,
+    x: position % @extents.row,
+    blank_to: proof_only(position),
+  }
 }
 
 // Undoes `to_misses`. The past has to reach to a plane before the last of these values. Returns
@@ -154,25 +322,48 @@ pub simd fn Scan.to_values<T: Sample>(
 ) -> Bool {
   require misses.size == values.size
   proved require past.reaches(@extents, @position, @position + misses.size)
-  claim @position == old @position + misses.size
+  claim if result { @position == old @position + misses.size }
 
   simd512.enable()
-  var is_exact = true
-  @each_run(misses.size, past, (first, below, edit row, edit left) => {
-    end = first + row.size
-    is_exact &= if below.is_empty() {
-      add_guesses(misses[first..end], _ => 0, edit row, edit left, edit values[first..end])
-    } else {
-      add_guesses(
-        misses[first..end],
-        i => below[i].to_word(),
-        edit row,
-        edit left,
-        edit values[first..end],
-      )
-    }
-  })
+  var done: Size = 0
+  while done < misses.size {
+    invariant done <= misses.size and @position == old @position + done
+    decreases misses.size - done
 
+    size = @run_size(misses.size - done, past.start)
+    if not @run_to_values(
+      misses[done..done + size],
+      past.below(self, size),
+      edit values[done..done + size],
+    ) {
+      return false
+    }
+
+    done += size
+  }
+
+  true
+}
+
+inline fn Scan.run_to_values<T: Sample>(
+  edit self,
+  misses: [u64],
+  below: [T],
+  edit values: [T],
+) -> Bool {
+  require values.size == misses.size, below.is_empty() or below.size == misses.size
+  proved require @fits(misses.size) and below.is_empty() == (@position < @extents.plane)
+  claim @position == old @position + misses.size
+
+  column = @begin_run(misses.size)
+  edit row = @row[column..column + misses.size]
+  is_exact = if below.is_empty() {
+    add_guesses(misses, _ => 0, edit row, edit @left, edit values)
+  } else {
+    add_guesses(misses, i => below[i].to_word(), edit row, edit @left, edit values)
+  }
+
+  @end_run(misses.size)
   is_exact
 }
 
@@ -222,69 +413,101 @@ inline fn add_each(words: [u64], edit sums: [u64]) {
   for i in 0..words.size { sums[i] +%= words[i] }
 }
 
-// Moves past `count` values, a run at a time, with no run longer than its row. `step` gets the
-// index of the run's first value, the values a plane before it or nothing, and the scan's state.
-inline fn Scan.each_run<T: Sample>(
-  edit self,
-  count: Size,
-  past: Past<T>,
-  step: fn(Size, [T], edit [u64], edit u64),
-) {
-  proved require past.reaches(@extents, @position, @position + count)
+// A scan goes a run at a time. A run stays in its row.
+spec fn Scan.fits(self, size: Int) -> Bool {
+  0 < size <= @values_left() and @x + size <= @extents.row and @at + size <= @extents.plane
+}
 
-  (row_size, plane_size, is_one_row) = (@extents.row, @extents.plane, @is_one_row())
-  var done: Size = 0
-  while done < count {
-    invariant done <= count and @position == old @position + done
-    decreases count - done
+// And the values a plane before it are all from before `start`, or all from after it.
+spec fn Scan.is_run(self, size: Int, start: Int) -> Bool {
+  @fits(size) and not (@position < start + @extents.plane < @position + size)
+}
 
-    since_start = @position - past.start
-    var size = min(count - done, min(row_size - @x, plane_size - @at))
-    if since_start < plane_size { size = min(size, plane_size - since_start) }
-    below = if @position < plane_size {
-      past.saved[..0]
-    } else if since_start < plane_size {
-      past.saved[@at..@at + size]
-    } else {
-      past.recent[since_start - plane_size..since_start - plane_size + size]
-    }
+inline fn Scan.run_size(self, most: Size, start: Size) -> Size {
+  proved require 0 < most <= @values_left()
+  claim result <= most and @is_run(result, start)
 
-    // A grid of one row doesn't have to remember it.
-    column = if is_one_row { 0 } else { @x }
-    if is_one_row { @row.clear() } else if @at == 0 { @row.fill(0) }
-    @row.grow_to(column + size, 0)
-    if @x == 0 { @left = 0 }
-    step(done, below, edit @row[column..column + size], edit @left)
-
-    done += size
-    @position += size
-    @at = if @at + size == plane_size { 0 } else { @at + size }
-    @x = if @x + size == row_size { 0 } else { @x + size }
+  size = min(most, min(@extents.row - @x, @extents.plane - @at))
+  if @position < start + @extents.plane {
+    min(size, start + @extents.plane - @position)
+  } else {
+    size
   }
 }
 
+// Where a run's part of the row is. A grid of one row doesn't have to remember it.
+inline fn Scan.column(self) -> Size {
+  if @is_one_row() { 0 } else { @x }
+}
+
+// Clears what's outside the grid, and returns the column.
+inline fn Scan.begin_run(edit self, size: Size) -> Size {
+  proved require @fits(size)
+  claim result == @column() and result + size <= @row.size
+  claim every grid: List<u64> {
+    if (old self).remembers(grid) { @is_ready(grid) }
+  }
+
+  column = @column()
+  if @is_one_row() { @row.clear() } else if @at == 0 { @row.fill(0) }
+  @row.grow_to(column + size, 0)
+  if @x == 0 { @left = 0 }
+  column
+}
+
+inline fn Scan.end_run(edit self, size: Size) {
+  proved require @fits(size)
+
+  proof same_plane(@position, @extents.plane, size)
+  proof same_plane(@position, @extents.row, size)
+  @position += size
+  @at = if @at + size == @extents.plane { 0 } else { @at + size }
+  @x = if @x + size == @extents.row { 0 } else { @x + size }
+}
+
+// `difference` gives the run's differences along z.
 inline fn subtract_guesses(
-  along_z: fn(Size) -> u64,
+  difference: fn(Size) -> u64,
   edit row: [u64],
   edit left: u64,
   edit misses: [u64],
 ) {
   require row.size == misses.size
+  claim left == if row.is_empty() { old left } else { difference(row.size - 1) }
+  claim every i in 0..row.size {
+    row[i] == difference(i) -% (if i == 0 { old left } else { difference(i - 1) })
+      and misses[i] == row[i] -% old row[i]
+  }
 
   var before: Lanes = [left; 8]
-  for i in 0..row.size - 7 by 8 {
-    words = lanes.of(k => along_z(i + k))
+  for group in 0..row.size / 8 {
+    invariant before[7] == if group == 0 { left } else { difference(8 * group - 1) }
+    invariant every j in 8 * group..row.size { row[j] == old row[j] }
+    invariant every j in 0..8 * group {
+      row[j] == difference(j) -% (if j == 0 { old left } else { difference(j - 1) })
+        and misses[j] == row[j] -% old row[j]
+    }
+
+    i = 8 * group
+    words = lanes.of(k => difference(i + k))
     lefts = lanes.moved_up(words, 1, before)
-    along_x = lanes.of(k => words[k] -% lefts[k])
-    along_y = lanes.of(k => along_x[k] -% row[i + k])
-    for k in 0..8 { row[i + k] = along_x[k] }
-    for k in 0..8 { misses[i + k] = along_y[k] }
+    across = lanes.of(k => words[k] -% lefts[k])
+    down = lanes.of(k => across[k] -% row[i + k])
+    lanes.put(across, edit row[i..i + 8])
+    lanes.put(down, edit misses[i..i + 8])
     before = words
   }
 
   left = before[7]
   for i in row.size / 8 * 8..row.size {
-    word = along_z(i)
+    invariant left == if i == 0 { old left } else { difference(i - 1) }
+    invariant every j in i..row.size { row[j] == old row[j] }
+    invariant every j in 0..i {
+      row[j] == difference(j) -% (if j == 0 { old left } else { difference(j - 1) })
+        and misses[j] == row[j] -% old row[j]
+    }
+
+    word = difference(i)
     misses[i] = word -% left -% row[i]
     row[i] = word -% left
     left = word
@@ -300,18 +523,18 @@ inline fn add_guesses<T: Sample>(
 ) -> Bool {
   require row.size == misses.size == values.size
 
-  var along_z: Lanes = [left; 8], is_exact = true
+  var sums: Lanes = [left; 8], is_exact = true
   for group in 0..row.size / 8 {
     i = 8 * group
-    along_x = lanes.of(k => row[i + k] +% misses[i + k])
-    for k in 0..8 { row[i + k] = along_x[k] }
-    along_z = lanes.running(along_x, along_z, (a, b) => a +% b)
-    if not sample.from_words(lanes.of(k => along_z[k] +% below(i + k)), edit values[i..i + 8]) {
+    across = lanes.of(k => row[i + k] +% misses[i + k])
+    lanes.put(across, edit row[i..i + 8])
+    sums = lanes.running(across, sums, (a, b) => a +% b)
+    if not sample.from_words(lanes.of(k => sums[k] +% below(i + k)), edit values[i..i + 8]) {
       return false
     }
   }
 
-  left = along_z[7]
+  left = sums[7]
   for i in row.size / 8 * 8..row.size {
     row[i] +%= misses[i]
     left +%= row[i]

@@ -1,0 +1,80 @@
+// Why a scan's row and last difference give the misses of the whole grid.
+
+part of lorenzo
+
+// Positions that stay in one row, or in one plane, have consecutive indexes in it.
+proof fn same_plane(position: Int, size: Int, count: Int) {
+  require position >= 0, count >= 0, size > 0, position % size + count <= size
+  claim every i in position..position + count { i % size == position % size + i - position }
+  claim (position + count) % size
+    == if position % size + count == size { 0 } else { position % size + count }
+  claim if position >= size {
+    every i in position - size..position - size + count {
+      i % size == position % size + i + size - position
+    }
+  }
+}
+
+// As `begin_run` leaves a scan that remembers this grid.
+spec fn Scan.is_ready(self, grid: [u64]) -> Bool {
+  opaque
+
+  (if @x == 0 {
+    @left == 0
+  } else {
+    @position <= @blank_to or @left == along_z(@extents, grid, @position - 1)
+  })
+    and if @is_one_row() {
+      every word in @row { word == 0 }
+    } else {
+      @has_row(grid)
+    }
+}
+
+// A run with these differences along z has these misses, and takes one scan to the other.
+spec fn is_step(before: Scan, differences: [u64], misses: [u64], after: Scan) -> Bool {
+  (size, column) = (misses.size, before.column())
+  before.fits(size)
+    and differences.size == size
+    and after.extents == before.extents
+    and after.blank_to == before.blank_to
+    and after.position == before.position + size
+    and column + size <= before.row.size == after.row.size
+    and after.left == differences[size - 1]
+    and (every i in 0..size {
+      after.row[column + i]
+          == differences[i] -% (if i == 0 { before.left } else { differences[i - 1] })
+        and misses[i] == after.row[column + i] -% before.row[column + i]
+    })
+    and every c in 0..before.row.size {
+      column <= c < column + size or after.row[c] == before.row[c]
+    }
+}
+
+proof fn step_follows(before: Scan, differences: [u64], misses: [u64], after: Scan, grid: [u64]) {
+  spec extents = before.extents
+  spec start = before.position
+
+  require is_step(before, differences, misses, after), before.is_ready(grid)
+  require every i in 0..misses.size { differences[i] == along_z(extents, grid, start + i) }
+
+  claim after.remembers(grid)
+  claim if before.is_warm() { are_misses(misses, extents, grid, start) }
+
+  same_plane(start, extents.plane, misses.size)
+  same_plane(start, extents.row, misses.size)
+  unfold before.is_ready(grid)
+  prove every i in 0..misses.size {
+    if start + i > before.blank_to {
+      after.row[before.column() + i] == along_x(extents, grid, start + i)
+    }
+  } by {
+    unfold along_x(extents, grid, start + i)
+  }
+
+  prove if before.is_warm() {
+    every i in 0..misses.size { misses[i] == miss_at(extents, grid, start + i) }
+  }
+
+  prove if after.at > 0 and not after.is_one_row() { after.has_row(grid) }
+}
