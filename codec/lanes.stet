@@ -31,3 +31,10 @@ pub inline fn running(row: Lanes, before: Lanes, combine: fn(u64, u64) -> u64) -
   by_4 = moved_up(fours, 4)
   of(k => combine(combine(fours[k], by_4[k]), before[7]))
 }
+
+pub inline fn running_sums(row: Lanes, before: Lanes) -> Lanes {
+  claim result[0] == before[7] +% row[0]
+    and every k in 1..8 { result[k] == result[k - 1] +% row[k] }
+
+  running(row, before, (a, b) => a +% b)
+}

@@ -55,6 +55,11 @@ pub spec fn are_words<T: Sample>(values: [T], grid: [u64], start: Int) -> Bool {
   every i in 0..values.size { values[i].to_word() == word_at(grid, start + i) }
 }
 
+// Values of this type can have the bits of its words from `start` to `end`.
+pub spec fn can_hold<T: Sample>(grid: [u64], start: Int, end: Int) -> Bool {
+  every i in start..end { sample.holds<T>(word_at(grid, i)) }
+}
+
 // These are its plane's worth before `end`, each at its index in its plane, unless none is needed.
 pub spec fn are_last_plane<T: Sample>(saved: [T], extents: Extents, grid: [u64], end: Int) -> Bool {
   extents.plane == extents.grid
@@ -106,7 +111,9 @@ inline fn Past.below<T: Sample>(self, scan: Scan, size: Size) -> [T] {
 }
 
 // How many values a row, a plane and the whole grid have.
-pub data Extents { row: Size, plane: Size, grid: Size } where 1 <= row <= plane <= grid
+pub type Extents { pub readonly row: Size, pub readonly plane: Size, pub readonly grid: Size }
+  where 1 <= row <= plane <= grid
+  claim @plane % @row == 0
 
 // That many values are all that the grid looks back at from `position` on.
 pub spec fn Extents.are_saved(self, position: Int, count: Int) -> Bool {
@@ -323,11 +330,29 @@ pub simd fn Scan.to_values<T: Sample>(
   require misses.size == values.size
   proved require past.reaches(@extents, @position, @position + misses.size)
   claim if result { @position == old @position + misses.size }
+  claim every grid: List<u64> {
+    if (old self).follows(grid)
+        and past.is_of(@extents, grid)
+        and are_misses(misses, @extents, grid, old @position) {
+      result == can_hold<T>(grid, old @position, old @position + misses.size)
+        and if result { @follows(grid) and are_words(values, grid, old @position) }
+    }
+  }
 
   simd512.enable()
   var done: Size = 0
   while done < misses.size {
     invariant done <= misses.size and @position == old @position + done
+    invariant every grid: List<u64> {
+      if (old self).follows(grid)
+          and past.is_of(@extents, grid)
+          and are_misses(misses, @extents, grid, old @position) {
+        can_hold<T>(grid, old @position, @position)
+          and @follows(grid)
+          and are_words(values[..done], grid, old @position)
+      }
+    }
+
     decreases misses.size - done
 
     size = @run_size(misses.size - done, past.start)
@@ -354,8 +379,17 @@ inline fn Scan.run_to_values<T: Sample>(
   require values.size == misses.size, below.is_empty() or below.size == misses.size
   proved require @fits(misses.size) and below.is_empty() == (@position < @extents.plane)
   claim @position == old @position + misses.size
+  claim every grid: List<u64> {
+    if (old self).follows(grid)
+        and are_misses(misses, @extents, grid, old @position)
+        and are_words(below, grid, old @position - @extents.plane) {
+      result == can_hold<T>(grid, old @position, @position)
+        and if result { @follows(grid) and are_words(values, grid, old @position) }
+    }
+  }
 
   column = @begin_run(misses.size)
+  spec begun = self
   edit row = @row[column..column + misses.size]
   is_exact = if below.is_empty() {
     add_guesses(misses, _ => 0, edit row, edit @left, edit values)
@@ -364,6 +398,27 @@ inline fn Scan.run_to_values<T: Sample>(
   }
 
   @end_run(misses.size)
+  spec differences = range_list(0, misses.size)
+    .map(i => summed(begun.left, begun.row[column..column + misses.size], misses, i + 1))
+  spec words = range_list(0, misses.size)
+    .map(i => differences[i] +% if below.is_empty() { 0 } else { below[i].to_word() })
+  prove is_exact == every i in 0..misses.size { sample.holds<T>(words[i]) }
+  prove if is_exact { is_step(begun, differences, misses, self) }
+  prove every grid: List<u64> {
+    if (old self).follows(grid)
+        and are_misses(misses, @extents, grid, old @position)
+        and are_words(below, grid, old @position - @extents.plane) {
+      is_exact == can_hold<T>(grid, old @position, @position)
+        and if is_exact { @follows(grid) and are_words(values, grid, old @position) }
+    }
+  } by {
+    sums_undo(begun, misses, grid)
+    prove every i in 0..misses.size { differences[i] == along_z(@extents, grid, old @position + i) }
+    prove every i in 0..misses.size { words[i] == word_at(grid, old @position + i) }
+    prove every i in old @position..@position { words[i - old @position] == word_at(grid, i) }
+    if is_exact { step_follows(begun, differences, misses, self, grid) }
+  }
+
   is_exact
 }
 
@@ -514,6 +569,12 @@ inline fn subtract_guesses(
   }
 }
 
+// The difference along z after `count` misses of a run.
+spec fn summed(left: u64, row: [u64], misses: [u64], count: Int) -> u64 {
+  if count <= 0 { return left }
+  summed(left, row, misses, count - 1) +% (word_at(row, count - 1) +% word_at(misses, count - 1))
+}
+
 inline fn add_guesses<T: Sample>(
   misses: [u64],
   below: fn(Size) -> u64,
@@ -522,26 +583,55 @@ inline fn add_guesses<T: Sample>(
   edit values: [T],
 ) -> Bool {
   require row.size == misses.size == values.size
+  claim result == every j in 0..row.size {
+    sample.holds<T>(summed(old left, old row, misses, j + 1) +% below(j))
+  }
 
-  var sums: Lanes = [left; 8], is_exact = true
+  claim if result {
+    left == summed(old left, old row, misses, row.size) and every j in 0..row.size {
+      row[j] == old row[j] +% misses[j]
+        and values[j].to_word() == summed(old left, old row, misses, j + 1) +% below(j)
+    }
+  }
+
+  var sums: Lanes = [left; 8]
   for group in 0..row.size / 8 {
+    invariant sums[7] == summed(old left, old row, misses, 8 * group)
+    invariant every j in 8 * group..row.size { row[j] == old row[j] }
+    invariant every j in 0..8 * group {
+      word = summed(old left, old row, misses, j + 1) +% below(j)
+      row[j] == old row[j] +% misses[j] and values[j].to_word() == word and sample.holds<T>(word)
+    }
+
     i = 8 * group
     across = lanes.of(k => row[i + k] +% misses[i + k])
     lanes.put(across, edit row[i..i + 8])
-    sums = lanes.running(across, sums, (a, b) => a +% b)
-    if not sample.from_words(lanes.of(k => sums[k] +% below(i + k)), edit values[i..i + 8]) {
-      return false
+    sums = lanes.running_sums(across, sums)
+    prove every k in 0..8 { sums[k] == summed(old left, old row, misses, i + k + 1) }
+    words = lanes.of(k => sums[k] +% below(i + k))
+    prove every j in i..i + 8 {
+      words[j - i] == summed(old left, old row, misses, j + 1) +% below(j)
     }
+
+    if not sample.from_words(words, edit values[i..i + 8]) { return false }
   }
 
   left = sums[7]
   for i in row.size / 8 * 8..row.size {
+    invariant left == summed(old left, old row, misses, i)
+    invariant every j in i..row.size { row[j] == old row[j] }
+    invariant every j in 0..i {
+      word = summed(old left, old row, misses, j + 1) +% below(j)
+      row[j] == old row[j] +% misses[j] and values[j].to_word() == word and sample.holds<T>(word)
+    }
+
     row[i] +%= misses[i]
     left +%= row[i]
-    is_exact &= sample.from_words([left +% below(i)], edit values[i..i + 1])
+    prove left == summed(old left, old row, misses, i + 1)
+    if not sample.from_words([left +% below(i)], edit values[i..i + 1]) { return false }
   }
 
-  is_exact
+  true
 }
 
 // Keeps what the rest of the grid will look back at, given the `recent` values, which the scan has
@@ -549,6 +639,12 @@ inline fn add_guesses<T: Sample>(
 pub fn Scan.save_plane<T: Sample>(self, recent: [T], edit saved: List<T>) {
   proved require @extents.are_saved(@position - recent.size, saved.size)
   claim @extents.are_saved(@position, saved.size)
+  claim every grid: List<u64> {
+    if are_words(recent, grid, @position - recent.size)
+        and are_last_plane(old saved, @extents, grid, @position - recent.size) {
+      are_last_plane(saved, @extents, grid, @position)
+    }
+  }
 
   plane_size = @extents.plane
   if plane_size == @extents.grid or @values_left() == 0 { return }
@@ -561,4 +657,14 @@ pub fn Scan.save_plane<T: Sample>(self, recent: [T], edit saved: List<T>) {
   // It goes by blocks, as the scans do, so that each core tends to copy what's in its own cache.
   room.copy_on_cores(in_this_plane, edit saved[@at - in_this_plane.size..@at], block.max_misses)
   room.copy_on_cores(in_plane_before, edit saved.last_items(in_plane_before.size), block.max_misses)
+  proof last_plane(@position, plane_size)
+  prove every i in max(@position - plane_size, 0)..@position {
+    i % plane_size < saved.size
+      and if i >= @position - recent.size {
+        identical(saved[i % plane_size], recent[i - @position + recent.size])
+      } else {
+        i % plane_size < (old saved).size
+          and identical(saved[i % plane_size], (old saved)[i % plane_size])
+      }
+  }
 }

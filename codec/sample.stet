@@ -42,10 +42,14 @@ u32 is Sample {
   fn from_word(word: u64) -> u32 { u32(word >> 32) }
 }
 
+// A value of this type can have exactly these bits.
+pub spec fn holds<T: Sample>(word: u64) -> Bool { T.from_word(word).to_word() == word }
+
 // Returns false if any of the values couldn't hold exactly the bits of its word.
 pub inline fn from_words<T: Sample>(words: [u64], edit values: [T]) -> Bool {
   require words.size == values.size
   claim result == every i in 0..words.size { values[i].to_word() == words[i] }
+  claim result == every word in words { holds<T>(word) }
 
   var is_changed = false
   for i in 0..words.size {

@@ -15,6 +15,14 @@ proof fn same_plane(position: Int, size: Int, count: Int) {
   }
 }
 
+// The indexes of the plane's worth of positions before `end`.
+proof fn last_plane(end: Int, size: Int) {
+  require end >= 0, size > 0
+  claim every i in max(end - size, 0)..end {
+    i % size == end % size - (end - i) + if end - i > end % size { size } else { 0 }
+  }
+}
+
 // As `begin_run` leaves a scan that remembers this grid.
 spec fn Scan.is_ready(self, grid: [u64]) -> Bool {
   opaque
@@ -77,4 +85,33 @@ proof fn step_follows(before: Scan, differences: [u64], misses: [u64], after: Sc
   }
 
   prove if after.at > 0 and not after.is_one_row() { after.has_row(grid) }
+}
+
+// Adding up a run's misses gives back its differences along z.
+proof fn sums_undo(scan: Scan, misses: [u64], grid: [u64]) {
+  spec (extents, start, column) = (scan.extents, scan.position, scan.column())
+
+  require scan.fits(misses.size), column + misses.size <= scan.row.size
+  require scan.is_ready(grid), scan.is_warm(), are_misses(misses, extents, grid, start)
+
+  claim every i in 0..misses.size {
+    summed(scan.left, scan.row[column..column + misses.size], misses, i + 1)
+      == along_z(extents, grid, start + i)
+  }
+
+  same_plane(start, extents.plane, misses.size)
+  same_plane(start, extents.row, misses.size)
+  unfold scan.is_ready(grid)
+  prove every i in 0..misses.size {
+    scan.row[column + i] +% misses[i] == along_x(extents, grid, start + i)
+  } by {
+    unfold miss_at(extents, grid, start + i)
+  }
+
+  prove every i in 0..misses.size {
+    summed(scan.left, scan.row[column..column + misses.size], misses, i + 1)
+      == along_z(extents, grid, start + i)
+  } by {
+    unfold along_x(extents, grid, start + i)
+  }
 }
