@@ -428,42 +428,125 @@ pub type Stretch { pub readonly size: Size = 0, starts_plane: Bool = false, sums
 
 pub fn Stretch.new() -> Stretch { Stretch {} }
 
+// What the row has for a column at the position `end`, in the plane that begins at `plane_start`.
+spec fn row_at(extents: Extents, grid: [u64], column: Int, end: Int, plane_start: Int) -> u64 {
+  last = last_in(column, end, end % extents.row, extents.row)
+  if last >= plane_start { along_x(extents, grid, last) } else { 0 }
+}
+
+// These sums take the row from the position `start` to `end`.
+spec fn are_sums(
+  sums: [u64],
+  extents: Extents,
+  grid: [u64],
+  start: Int,
+  end: Int,
+  plane_start: Int,
+) -> Bool {
+  sums.size == extents.row and every column in 0..sums.size {
+    sums[column]
+      == row_at(extents, grid, column, end, plane_start)
+        -% row_at(extents, grid, column, start, plane_start)
+  }
+}
+
+// It sums up this grid's misses from `start` on.
+pub spec fn Stretch.is_of(self, extents: Extents, grid: [u64], start: Int) -> Bool {
+  opaque
+
+  end = start + @size
+  plane_start = end - 1 - (end - 1) % extents.plane
+  @size > 0
+    and @starts_plane == (plane_start >= start)
+    and are_sums(@sums, extents, grid, start, end, plane_start)
+}
+
 // Sums up the misses that a grid has from `position` on.
 pub simd fn Stretch.sum_up(edit self, extents: Extents, position: Size, misses: [u64]) {
+  proved require misses.size > 0
   claim @size == misses.size
+  claim every grid: List<u64> {
+    if are_misses(misses, extents, grid, position) { @is_of(extents, grid, position) }
+  }
 
   simd512.enable()
   in_last_plane = (position + misses.size - 1) % extents.plane + 1
   (@size, @starts_plane) = (misses.size, in_last_plane <= misses.size)
   @sums.clear()
   @sums.grow_to(extents.row, 0)
+  spec plane_start = position + misses.size - in_last_plane
+  proof last_plane(position + misses.size - 1, extents.plane)
   var done = max(misses.size - in_last_plane, 0)
   var x = (position + done) % extents.row
   while done < misses.size {
+    invariant 0 <= done <= misses.size
+      and position + done >= plane_start
+      and x == (position + done) % extents.row
+    invariant every grid: List<u64> {
+      if are_misses(misses, extents, grid, position) {
+        are_sums(@sums, extents, grid, position, position + done, plane_start)
+      }
+    }
+
     decreases misses.size - done
 
     count = min(misses.size - done, extents.row - x)
+    spec before = @sums
     add_each(misses[done..done + count], edit @sums[x..x + count])
-    (done, x) = (done + count, 0)
+    proof same_plane(position + done, extents.row, count)
+    prove every grid: List<u64> {
+      if are_misses(misses, extents, grid, position) {
+        are_sums(@sums, extents, grid, position, position + done + count, plane_start)
+      }
+    } by {
+      prove every i in position + done..position + done + count {
+        i % extents.plane == i - plane_start and misses[i - position] == miss_at(extents, grid, i)
+      }
+
+      misses_move_row(extents, grid, position + done, count, plane_start)
+    }
+
+    (done, x) = (done + count, if x + count == extents.row { 0 } else { x + count })
   }
 }
 
 // Leaves the scan as `to_values` would after the stretch, which has to be the next.
 pub simd fn Scan.skip(edit self, stretch: Stretch) {
-  proved require stretch.size <= @values_left()
+  proved require stretch.size <= @values_left() and @extents.row < @extents.grid
   claim @extents == old @extents and @position == old @position + stretch.size
+  claim every grid: List<u64> {
+    if (old self).follows(grid) and stretch.is_of(@extents, grid, old @position) { @follows(grid) }
+  }
 
-  var row = @row.take()
-  if stretch.starts_plane { row.clear() }
-  row.grow_to(stretch.sums.size, 0)
-  add_each(stretch.sums, edit row[..stretch.sums.size])
-  self = @blank_at(@position + stretch.size)
-  for word in row.first_items(@x) { @left +%= word }
-  @row = row
+  if stretch.starts_plane { @row.clear() }
+  @row.grow_to(stretch.sums.size, 0)
+  add_each(stretch.sums, edit @row[..stretch.sums.size])
+  @position += stretch.size
+  (@at, @x) = (@position % @extents.plane, @position % @extents.row)
+  @left = total(@row.first_items(@x))
+  prove every grid: List<u64> {
+    if (old self).follows(grid) and stretch.is_of(@extents, grid, old @position) { @follows(grid) }
+  } by {
+    skip_follows(old self, stretch, self, grid)
+  }
+}
+
+inline fn total(words: [u64]) -> u64 {
+  claim result == summed(0, words, [], words.size)
+
+  var sum = u64(0)
+  for i, word in words {
+    invariant sum == summed(0, words, [], i)
+
+    sum +%= word
+  }
+
+  sum
 }
 
 inline fn add_each(words: [u64], edit sums: [u64]) {
   require words.size == sums.size
+  claim every i in 0..sums.size { sums[i] == old sums[i] +% words[i] }
 
   for i in 0..words.size { sums[i] +%= words[i] }
 }

@@ -4,7 +4,7 @@ import parallel
 import ./block
 import ./frames { Frame }
 import ./header { Header }
-import ./lorenzo { Extents, Past, Scan, Stretch }
+import ./lorenzo { Extents, Past, Scan, Stretch, are_last_plane, are_misses, are_words, can_hold }
 import ./refusal { Misuse, Refusal }
 import ./room
 import ./sample { Precision, Sample }
@@ -367,14 +367,29 @@ fn Job.decode(edit self, input: frames.Reader, frame: Frame, count: Size, min_sh
   }
 }
 
+// The sweep has restored this grid so far, and `values` has what it has passed since `start`.
+spec fn has_restored<T: Sample>(progress: Sweep<T>, grid: [u64], start: Int, values: [T]) -> Bool {
+  progress.scan.follows(grid)
+    and are_last_plane(progress.saved, progress.scan.extents, grid, start)
+    and 0 <= progress.scan.position - start <= values.size
+    and are_words(values[..progress.scan.position - start], grid, start)
+}
+
 // Turns the next misses into values, as far as there's room for them.
 fn restore_alone<T: Sample>(edit sweep: Sweep<T>, misses: [u64], start: Size, edit values: [T])
     fails Refusal {
+  spec end = min(old sweep.scan.position + misses.size, start + old values.size)
+
   proved require is_among(sweep, start, values)
   claim are_untouched(values, old values, start, old sweep.scan.position + misses.size)
   claim sweep.scan.extents == old sweep.scan.extents
-  claim if succeeds {
-    sweep.scan.position == min(old sweep.scan.position + misses.size, start + values.size)
+  claim if succeeds { sweep.scan.position == end }
+  claim every grid: List<u64> {
+    if has_restored(old sweep, grid, start, old values)
+        and are_misses(misses, sweep.scan.extents, grid, old sweep.scan.position) {
+      succeeds == can_hold<T>(grid, old sweep.scan.position, end)
+        and if succeeds { has_restored(sweep, grid, start, values) }
+    }
   }
 
   first = sweep.scan.position - start
@@ -384,6 +399,14 @@ fn restore_alone<T: Sample>(edit sweep: Sweep<T>, misses: [u64], start: Size, ed
     invariant sweep.scan.extents == old sweep.scan.extents
     invariant done <= needed.size and sweep.scan.position == start + first + done
     invariant are_untouched(values, old values, start, sweep.scan.position)
+    invariant every grid: List<u64> {
+      if has_restored(old sweep, grid, start, old values)
+          and are_misses(misses, sweep.scan.extents, grid, old sweep.scan.position) {
+        can_hold<T>(grid, old sweep.scan.position, sweep.scan.position)
+          and has_restored(sweep, grid, start, values)
+      }
+    }
+
     decreases needed.size - done
 
     run = needed[done..].first_items(sweep.scan.extents.plane)
@@ -396,59 +419,133 @@ fn restore_alone<T: Sample>(edit sweep: Sweep<T>, misses: [u64], start: Size, ed
   }
 }
 
-// Does that for several blocks at once. Each core's scan skips the blocks before its own.
+// The jobs have this grid's blocks from the position `first` on, and their sums.
+spec fn are_blocks_of(jobs: [Job], extents: Extents, grid: [u64], first: Int) -> Bool {
+  every k, job in jobs {
+    are_misses(job.misses, extents, grid, first + k * block.max_misses)
+      and job.stretch.is_of(extents, grid, first + k * block.max_misses)
+  }
+}
+
+// Does that for several blocks at once.
 fn restore_together<T: Sample>(edit sweep: Sweep<T>, jobs: [Job], start: Size, edit values: [T])
     fails Refusal {
   spec extents = old sweep.scan.extents
   spec first = old sweep.scan.position
+  spec end = min(first + jobs.size * block.max_misses, start + old values.size)
 
-  proved require needs_blocks(sweep, jobs.size, start, values)
-  proved require jobs.size * block.max_misses <= extents.plane
-  proved require every k, job in jobs { job.has_block(extents, first + k * block.max_misses, true) }
-  claim are_untouched(values, old values, start, first + jobs.size * block.max_misses)
+  proved require needs_blocks(sweep, jobs.size, start, values) and can_share(jobs, sweep.scan)
+  claim are_untouched(values, old values, start, end)
   claim sweep.scan.extents == extents
-  claim if succeeds {
-    sweep.scan.position == min(first + jobs.size * block.max_misses, start + values.size)
+  claim if succeeds { sweep.scan.position == end }
+  claim every grid: List<u64> {
+    if has_restored(old sweep, grid, start, old values)
+        and are_blocks_of(jobs, extents, grid, first) {
+      succeeds == can_hold<T>(grid, first, end)
+        and if succeeds { has_restored(sweep, grid, start, values) }
+    }
   }
 
-  spec end = start + values.size
-  var scans = List<Scan?>.filled(jobs.size, none)
-  values.edit_split(sweep.scan.position - start, (edit recent, edit rest) => {
+  after = values.edit_split(sweep.scan.position - start, (edit recent, edit rest) => {
     past = Past { start, recent, saved: sweep.saved }
-    parallel.each_index(jobs.size, k => {
-      invariant every j, after in scans {
-        if after is some(scan) {
-          scan.extents == extents and scan.position == min(first + (j + 1) * block.max_misses, end)
-        }
-      }
-
-      var scan = skipped(sweep.scan, jobs[..k])
-      edit part = rest.chunk_up_to(k, block.max_misses)
-      if scan.to_values(past, jobs[k].misses[..part.size], edit part) { scans[k] = scan }
-    })
+    restore_parts(sweep.scan, past, jobs, edit rest.first_items(jobs.size * block.max_misses))
   })
 
-  for k, scan in take scans {
-    invariant sweep.scan.extents == extents
-    invariant sweep.scan.position == min(first + k * block.max_misses, end)
-
-    sweep.scan = scan else fail Refusal.nan_would_change
-  }
+  sweep.scan = after else fail Refusal.nan_would_change
 }
 
-// Returns the scan as it would be after these jobs' blocks.
-fn skipped(take scan: Scan, jobs: [Job]) -> Scan {
-  proved require jobs.size * block.max_misses <= scan.values_left()
-  proved require every job in jobs { job.stretch.size == block.max_misses }
-  claim result.extents == scan.extents
-  claim result.position == scan.position + jobs.size * block.max_misses
+// The jobs have the scan's next blocks, of which none is in the plane before another.
+spec fn can_share(jobs: [Job], scan: Scan) -> Bool {
+  0 < jobs.size * block.max_misses <= scan.extents.plane
+    and scan.extents.row < scan.extents.grid
+    and every k, job in jobs {
+      job.has_block(scan.extents, scan.position + k * block.max_misses, true)
+    }
+}
 
-  for k, job in jobs {
-    invariant scan.extents == old scan.extents
-    invariant scan.position == old scan.position + k * block.max_misses
+// Restores a block on each core, and returns the scan as the last leaves it. Returns none if a
+// value couldn't hold its bits.
+fn restore_parts<T: Sample>(scan: Scan, past: Past<T>, jobs: [Job], edit values: [T]) -> Scan? {
+  spec extents = scan.extents
+  spec first = scan.position
 
-    scan.skip(job.stretch)
+  proved require can_share(jobs, scan) and past.reaches(extents, first, first + values.size)
+  proved require (jobs.size - 1) * block.max_misses < values.size <= jobs.size * block.max_misses
+  claim if result is some(after) {
+    after.extents == extents and after.position == first + values.size
   }
 
-  scan
+  claim every grid: List<u64> {
+    if scan.follows(grid)
+        and past.is_of(extents, grid)
+        and are_blocks_of(jobs, extents, grid, first) {
+      (result is not none) == can_hold<T>(grid, first, first + values.size)
+        and if result is some(after) { after.follows(grid) and are_words(values, grid, first) }
+    }
+  }
+
+  var scans = List<Scan?>.filled(jobs.size, none)
+  parallel.each_index(jobs.size, k => {
+    spec done = min(k * block.max_misses, values.size)
+
+    invariant if k > 0 and scans[k - 1] is some(after) {
+      after.extents == extents and after.position == first + done
+    }
+
+    invariant every grid: List<u64> {
+      if scan.follows(grid)
+          and past.is_of(extents, grid)
+          and are_blocks_of(jobs, extents, grid, first) {
+        (every j in 0..k { scans[j] is not none }) == can_hold<T>(grid, first, first + done)
+          and (if can_hold<T>(grid, first, first + done) { are_words(values[..done], grid, first) })
+          and if k > 0 and scans[k - 1] is some(after) { after.follows(grid) }
+      }
+    }
+
+    scans[k] = restore_part(scan, past, jobs, k, edit values.chunk_up_to(k, block.max_misses))
+  })
+
+  if scans.any(after => after is none) { return none }
+  scans.remove(jobs.size - 1)
+}
+
+// Restores one job's block, with a scan that skips the blocks before it.
+fn restore_part<T: Sample>(
+  scan: Scan,
+  past: Past<T>,
+  jobs: [Job],
+  k: Size,
+  edit values: [T],
+) -> Scan? {
+  spec extents = scan.extents
+  spec first = scan.position + k * block.max_misses
+
+  proved require can_share(jobs, scan) and k < jobs.size and values.size <= block.max_misses
+  proved require past.reaches(extents, scan.position, first + values.size)
+  claim if result is some(after) {
+    after.extents == extents and after.position == first + values.size
+  }
+
+  claim every grid: List<u64> {
+    if scan.follows(grid)
+        and past.is_of(extents, grid)
+        and are_blocks_of(jobs, extents, grid, scan.position) {
+      (result is not none) == can_hold<T>(grid, first, first + values.size)
+        and if result is some(after) { after.follows(grid) and are_words(values, grid, first) }
+    }
+  }
+
+  var own = copy scan
+  for j in 0..k {
+    invariant own.extents == extents and own.position == scan.position + j * block.max_misses
+    invariant every grid: List<u64> {
+      if scan.follows(grid) and are_blocks_of(jobs, extents, grid, scan.position) {
+        own.follows(grid)
+      }
+    }
+
+    own.skip(jobs[j].stretch)
+  }
+
+  if own.to_values(past, jobs[k].misses[..values.size], edit values) { own } else { none }
 }

@@ -115,3 +115,81 @@ proof fn sums_undo(scan: Scan, misses: [u64], grid: [u64]) {
     unfold along_x(extents, grid, start + i)
   }
 }
+
+// A miss is what its position adds to its column of the row.
+proof fn misses_move_row(extents: Extents, grid: [u64], start: Int, count: Int, plane_start: Int) {
+  spec x = start % extents.row
+
+  require start >= 0, start >= plane_start, count > 0, x + count <= extents.row
+  require every i in start..start + count { i % extents.plane == i - plane_start }
+
+  claim every column in 0..extents.row {
+    row_at(extents, grid, column, start + count, plane_start)
+      == row_at(extents, grid, column, start, plane_start)
+        +% if x <= column < x + count { miss_at(extents, grid, start + column - x) } else { 0 }
+  } by {
+    same_plane(start, extents.row, count)
+    unfold miss_at(extents, grid, start + column - x)
+  }
+}
+
+// A plane has whole rows.
+proof fn row_in_plane(extents: Extents, position: Int) {
+  require position >= 0
+  claim position % extents.row <= position % extents.plane
+
+  rows = extents.plane / extents.row * (position / extents.plane)
+  prove position == extents.row * rows + position % extents.plane
+  prove position % extents.row == position % extents.plane % extents.row
+}
+
+// The differences along x in a row add up to the last difference along z.
+proof fn row_adds_up(extents: Extents, grid: [u64], start: Int, row: [u64], count: Int) {
+  require start >= 0, start % extents.row == 0, 0 <= count <= row.size <= extents.row
+  require every column in 0..row.size { row[column] == along_x(extents, grid, start + column) }
+  claim summed(0, row, [], count)
+    == if count == 0 { 0 } else { along_z(extents, grid, start + count - 1) }
+
+  if count > 0 {
+    row_adds_up(extents, grid, start, row, count - 1)
+    same_plane(start, extents.row, count)
+    unfold along_x(extents, grid, start + count - 1)
+  }
+}
+
+proof fn skip_follows(before: Scan, stretch: Stretch, after: Scan, grid: [u64]) {
+  spec extents = before.extents
+
+  require before.follows(grid),
+    stretch.is_of(extents, grid, before.position),
+    extents.row < extents.grid
+  require after.extents == extents, after.blank_to == before.blank_to
+  require after.position == before.position + stretch.size, stretch.sums.size <= after.row.size
+  require every column in 0..stretch.sums.size {
+    after.row[column]
+      == (if stretch.starts_plane { 0 } else { word_at(before.row, column) })
+        +% stretch.sums[column]
+  }
+
+  require after.left
+    == summed(0, after.row.first_items(after.x), [], after.row.first_items(after.x).size)
+
+  claim after.follows(grid)
+
+  unfold stretch.is_of(extents, grid, before.position)
+  unfold before.remembers(grid)
+  end = after.position
+  plane_start = end - 1 - (end - 1) % extents.plane
+  last_plane(end - 1, extents.plane)
+  same_plane(end - 1, extents.plane, 1)
+  prove if not stretch.starts_plane { before.at == before.position - plane_start > 0 }
+  prove every column in 0..extents.row {
+    after.row[column] == row_at(extents, grid, column, end, plane_start)
+  }
+
+  row_in_plane(extents, end)
+  if after.x > 0 {
+    prove (end - after.x) % extents.row == 0
+    row_adds_up(extents, grid, end - after.x, after.row.first_items(after.x), after.x)
+  }
+}
