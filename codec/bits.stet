@@ -3,6 +3,8 @@
 // Where a field goes depends on all those before it, so a plain loop takes them one at a time. This
 // first lays them all out, by a running sum of their sizes, and then moves eight at a time.
 
+part proofs/bits
+
 import masks
 import cpu/simd512
 import cursor/low_bits
@@ -15,6 +17,22 @@ pub const max_fields = 1024
 pub const run_size = 64
 
 pub type FieldSize = u8 where it < 64
+
+// The bit at which the field `i` begins, if the first one begins at `start`.
+pub spec fn offset(sizes: [u8], start: Int, i: Int) -> Int {
+  opaque
+
+  claim result >= start
+
+  if 0 < i <= sizes.size { offset(sizes, start, i - 1) + sizes[i - 1] } else { start }
+}
+
+// The 63 bits before `end`, under a top bit that's set.
+pub spec fn word_before(bytes: [u8], end: Int) -> u64 {
+  opaque
+
+  low_bits.word_at(bytes, end - 63) | (1 << 63)
+}
 
 // Where the fields fall in a stream of 64-bit words.
 type Layout {
@@ -35,7 +53,7 @@ pub simd fn pack(fields: [u64], sizes: [FieldSize], edit out: List<u8>, position
 
   simd512.enable()
   var layout = Layout {}
-  end = layout.fill(sizes, position, (end, size) => (end -% size) & 63)
+  end = layout.fill(sizes, sizes.size, position, (end, size) => (end -% size) & 63)
   out.grow_to(position / 64 * 8 + 8 * fields.size + run_reach, 0)
   edit words = out[position / 64 * 8..]
 
@@ -74,31 +92,49 @@ pub inline fn unpack(
   finish: fn(Size, u64) -> u64,
 ) -> Size {
   require out.size == sizes.size <= max_fields
+  proved require position <= 1 << 48
+  claim result == offset(sizes, position, sizes.size) and result <= position + 63 * sizes.size
+  claim every i in 0..out.size {
+    out[i] == finish(i, word_before(packed, offset(sizes, position, i + 1)))
+  }
 
   var layout = Layout {}
   whole = sizes.size / run_size * run_size
-  var end = layout.fill(sizes[..whole], position, (end, _) => 63 - end)
+  var end = layout.fill(sizes, whole, position, (end, _) => 63 - end)
+  proof offsets_grow(sizes, position)
 
   // A field's bits are in the word where it ends and the one before, which is where `at` points.
   var at = position / 64 * 8 - 8, edge = [u8(0); run_reach]
-  for first in 0..whole by run_size {
+  for run in 0..whole / run_size {
+    invariant at == offset(sizes, position, run * run_size) / 64 * 8 - 8
+    invariant every j in 0..run * run_size {
+      out[j] == finish(j, word_before(packed, offset(sizes, position, j + 1)))
+    }
+
     // A run reads whole vectors, so at either end of the input it reads from a padded copy.
     is_inside = 0 <= at <= packed.size - run_reach
     if not is_inside { copy_padded(packed, at, edit edge) }
     window = if is_inside { packed[at..at + run_reach] } else { edge[..] }
+    proof window_has_words(window, packed, at)
     var used: Size = 0
     for group in 0..8 {
-      i = first + 8 * group
-
-      // A row has only eight words to pick from, so they're counted from the first field's.
-      ends = layout.word_ends[first / 8 + group]
-      from = 8 * (used + Int(ends & 1))
-      low = picked(load(window, from), later_ends[ends])
-      high = picked(load(window, from + 8), later_ends[ends])
-      for k in 0..8 {
-        out[i + k] = finish(i + k, joined(low[k], high[k], layout.turns[i + k]))
+      invariant used <= 8 * group
+      invariant at + 8 * used == offset(sizes, position, run * run_size + 8 * group) / 64 * 8 - 8
+      invariant every j in 0..run * run_size + 8 * group {
+        out[j] == finish(j, word_before(packed, offset(sizes, position, j + 1)))
       }
 
+      i = run * run_size + 8 * group
+      ends = layout.word_ends[8 * run + group]
+      words = read_row(window, used, ends, layout.turns[i..i + 8])
+      proof row_counts(sizes, position, i, ends)
+      prove every k in 0..8 {
+        words[k] == word_before(packed, offset(sizes, position, i + k + 1))
+      } by {
+        joined_is_before(packed, offset(sizes, position, i + k + 1))
+      }
+
+      lanes.put(lanes.of(k => finish(i + k, words[k])), edit out[i..i + 8])
       used += ends.count_ones()
     }
 
@@ -106,12 +142,43 @@ pub inline fn unpack(
   }
 
   for i in whole..sizes.size {
-    word = low_bits.peek_at(packed, end) | (low_bits.peek_at(packed, end + 32) <<% 32)
-    out[i] = finish(i, (word <<% (63 - sizes[i])) | (1 << 63))
+    invariant end == offset(sizes, position, i)
+    invariant every j in 0..i {
+      out[j] == finish(j, word_before(packed, offset(sizes, position, j + 1)))
+    }
+
     end += sizes[i]
+    proof joined_is_before(packed, end)
+    out[i] =
+      finish(i, joined(word_in(packed, end / 64 - 1), word_in(packed, end / 64), u8(63 - end % 64)))
   }
 
   end
+}
+
+// Joins the two words of each of eight fields. The first field begins in the word after `used`.
+inline fn read_row(window: [u8], used: Size, ends: u8, turns: [FieldSize]) -> Lanes {
+  require 8 * used + 80 <= window.size, turns.size == 8
+  claim every k in 0..8 {
+    at = 8 * (used + count_below(ends, k + 1))
+    result[k] == joined(window.load_le64(at), window.load_le64(at + 8), turns[k])
+  }
+
+  // A row has only eight words to pick from, so they're counted from the first field's.
+  from = 8 * (used + Int(ends & 1))
+  proof tables_are_right(ends)
+  low = picked(load(window, from), later_ends[ends])
+  high = picked(load(window, from + 8), later_ends[ends])
+  lanes.of(k => joined(low[k], high[k], turns[k]))
+}
+
+// One of the words of `bytes`, with zeros for what's outside them.
+inline fn word_in(bytes: [u8], index: Int) -> u64 {
+  require index <= 1 << 56
+  claim result == low_bits.word_at(bytes, 64 * index)
+
+  proof if index < 0 { low_bits.matching_word_is_unique(0, bytes, 64 * index) }
+  if index < 0 { 0 } else { low_bits.peek_at(bytes, 64 * index) }
 }
 
 // How many bytes a run may touch.
@@ -126,46 +193,107 @@ inline fn joined(low: u64, high: u64, turn: FieldSize) -> u64 {
 // Copies the bytes from `at` on, with zeros for those that are outside `bytes`.
 fn copy_padded(bytes: [u8], at: Int, edit out: [u8]) {
   require -8 <= at <= 1 << 57
+  claim is_window(out, bytes, at)
 
   out.fill(0)
   (first, end) = (max(at, 0), min(at + out.size, bytes.size))
   if first < end { out[first - at..end - at].copy_from(bytes[first..end]) }
 }
 
-// Lays out whole runs of fields from the bit `position` on, and returns where they end. `turn_of`
-// gets the offset of a field's end in its word, and its size. Only remainders by 64 matter, so the
-// sums are left to wrap in their bytes.
+// Lays out the first `count` fields from the bit `position` on, and returns where they end.
+// `turn_of` gets the offset of a field's end in its word, and its size. Only remainders by 64
+// matter, so the sums are left to wrap in their bytes.
 inline fn Layout.fill(
   edit self,
   sizes: [FieldSize],
+  count: Size,
   position: Size,
   turn_of: fn(FieldSize, u8) -> FieldSize,
 ) -> Int {
-  require sizes.size <= max_fields, sizes.size % run_size == 0
-  claim 0 <= result <= position + 64 * sizes.size + 63
+  require count <= sizes.size <= max_fields, count % run_size == 0
+  claim result == offset(sizes, position, count) and 0 <= result <= position + 64 * count + 63
+  claim every i in 0..count {
+    @turns[i] == turn_of(u8(offset(sizes, position, i + 1) % 64), sizes[i])
+  }
+
+  claim every row in 0..count / 8 { marks_ends(@word_ends[row], sizes, position, 8 * row) }
 
   var words = position / 64, before = [u8(position % 64); 64]
-  for first in 0..sizes.size by run_size {
+  for run in 0..count / run_size {
+    invariant words <= position / 64 + run * run_size and before[63] < 64
+    invariant 64 * words + before[63] == offset(sizes, position, run * run_size)
+    invariant every i in 0..run * run_size {
+      @turns[i] == turn_of(u8(offset(sizes, position, i + 1) % 64), sizes[i])
+    }
+
+    invariant every row in 0..8 * run { marks_ends(@word_ends[row], sizes, position, 8 * row) }
+
+    first = run * run_size
     var row = [u8(0); 64], ends = [u8(0); 64]
-    for k in 0..64 { row[k] = sizes[first + k] }
+    for k in 0..64 {
+      invariant every j in 0..k { row[j] == sizes[first + j] }
+
+      row[k] = sizes[first + k]
+    }
+
     sums = running_sums(row)
-    for k in 0..64 { ends[k] = (sums[k] +% before[63]) & 63 }
-    for k in 0..64 { @turns[first + k] = turn_of(ends[k], row[k]) }
+    proof run_offsets(sizes, position, first, row)
+    for k in 0..64 {
+      invariant every j in 0..k { ends[j] == offset(sizes, position, first + j + 1) % 64 }
+
+      ends[k] = (sums[k] +% before[63]) & 63
+    }
+
+    for k in 0..64 {
+      invariant every i in 0..first + k {
+        @turns[i] == turn_of(u8(offset(sizes, position, i + 1) % 64), sizes[i])
+      }
+
+      @turns[first + k] = turn_of(ends[k], row[k])
+    }
+
     word_ends = masks.bitmask_x64(k => ends[k] < row[k])
-    @word_ends.store_le64(first / 8, word_ends)
+    prove every k in 0..64 {
+      has_bit(word_ends, k) == ends_word(sizes, position, first + k)
+    } by {
+      unfold offset(sizes, position, first + k + 1)
+    }
+
+    @word_ends.store_le64(8 * run, word_ends)
+    proof run_counts(sizes, position, first, word_ends)
+    prove every k in 0..8 { @word_ends[8 * run + k] == u8.wrap(word_ends >> (8 * k)) }
     words += word_ends.count_ones()
-    for k in 0..64 { before[k] = ends[k] }
+    before = ends
   }
 
   64 * words + before[63]
 }
 
 inline fn running_sums(row: [u8; 64]) -> [u8; 64] {
-  eights = plus_moved_up(plus_moved_up(plus_moved_up(row, 1), 2), 4)
-  plus_moved_up(plus_moved_up(plus_moved_up(eights, 8), 16), 32)
+  claim every k in 0..64 { result[k] == offset(row, 0, k + 1) % 256 }
+
+  prove every k in 0..64 { offset(row, 0, k + 1) == offset(row, 0, k) + row[k] }
+  prove are_sums(row, row, 1)
+  twos = plus_moved_up(row, 1)
+  proof sums_double(row, row, twos, 1)
+  fours = plus_moved_up(twos, 2)
+  proof sums_double(row, twos, fours, 2)
+  eights = plus_moved_up(fours, 4)
+  proof sums_double(row, fours, eights, 4)
+  sixteens = plus_moved_up(eights, 8)
+  proof sums_double(row, eights, sixteens, 8)
+  halves = plus_moved_up(sixteens, 16)
+  proof sums_double(row, sixteens, halves, 16)
+  all = plus_moved_up(halves, 32)
+  proof sums_double(row, halves, all, 32)
+  all
 }
 
 inline fn plus_moved_up(row: [u8; 64], count: Size) -> [u8; 64] {
+  claim every k in 0..64 {
+    result[k] == row[k] +% (if k >= count { row[k - count] } else { 0 })
+  }
+
   var sums = [u8(0); 64]
   for k in 0..64 {
     sums[k] = row[k] +% (if k >= count { row[k - count] } else { 0 })

@@ -177,7 +177,7 @@ simd fn unpack_misses(packed: [u8], lengths: [u8], shift: Shift, edit misses: [u
   simd512.enable()
   var sizes: [FieldSize; tile_size] = [0; tile_size], zeros = [u8(0); tile_size], position: Size = 0
   for first in 0..misses.size by tile_size {
-    invariant position <= 128 * first
+    invariant position <= 63 * first
 
     count = min(misses.size - first, tile_size)
     for i in 0..count {
