@@ -27,6 +27,20 @@ pub spec fn offset(sizes: [u8], start: Int, i: Int) -> Int {
   if 0 < i <= sizes.size { offset(sizes, start, i - 1) + sizes[i - 1] } else { start }
 }
 
+// The bytes have the lowest `size` bits of the field, from the bit `at` on.
+pub spec fn has_field(bytes: [u8], at: Int, size: Int, field: u64) -> Bool {
+  opaque
+
+  low_bits.word_matches(field, bytes, at, 0, size)
+}
+
+pub spec fn fits(field: u64, size: Int) -> Bool { field & ~low_bits.low_mask(size) == 0 }
+
+// They have the same bits before the bit `end`.
+pub spec fn start_alike(a: [u8], b: [u8], end: Int) -> Bool {
+  every at in 0..end { low_bits.bit_at(a, at) == low_bits.bit_at(b, at) }
+}
+
 // The 63 bits before `end`, under a top bit that's set.
 pub spec fn word_before(bytes: [u8], end: Int) -> u64 {
   opaque
@@ -50,35 +64,75 @@ type Layout {
 // parts at the end of each word, and then takes the differences.
 pub simd fn pack(fields: [u64], sizes: [FieldSize], edit out: List<u8>, position: Size) -> Size {
   require fields.size == sizes.size <= max_fields, sizes.size % run_size == 0
+  proved require position <= 1 << 52 and every i in 0..fields.size { fits(fields[i], sizes[i]) }
+  claim result == offset(sizes, position, sizes.size) and result <= position + 63 * sizes.size
+  claim result <= 8 * out.size and out.size >= old out.size and start_alike(out, old out, position)
+  claim every i in 0..fields.size {
+    has_field(out, offset(sizes, position, i), sizes[i], fields[i])
+  }
 
   simd512.enable()
   var layout = Layout {}
   end = layout.fill(sizes, sizes.size, position, (end, size) => (end -% size) & 63)
-  out.grow_to(position / 64 * 8 + 8 * fields.size + run_reach, 0)
-  edit words = out[position / 64 * 8..]
-
-  var at: Size = 0, sums: Lanes = [words.load_le64(0) & ~(u64.max_value() <<% (position % 64)); 8]
-  for first in 0..fields.size by run_size {
-    edit room = words[at..at + run_reach]
-    var filled: Size = 0
-    for group in 0..8 {
-      i = first + 8 * group
-      row = lanes.of(k => fields[i + k])
-      offsets = lanes.of(k => layout.turns[i + k])
-      rotated = lanes.of(k => row[k].rotate_left(Int(offsets[k])))
-      sums = lanes.running(rotated, sums, (a, b) => a ^ b)
-      at_word_end = lanes.of(k => sums[k] ^ rotated[k] ^ (row[k] <<% Int(offsets[k])))
-      ends = layout.word_ends[first / 8 + group]
-      store(edit room, 8 * filled, picked(at_word_end, set_bits[ends]))
-      filled += ends.count_ones()
-    }
-
-    at += 8 * filled
+  proof offsets_grow(sizes, position)
+  prove every i in 0..sizes.size { layout.turns[i] == offset(sizes, position, i) % 64 } by {
+    unfold offset(sizes, position, i + 1)
   }
 
-  words.store_le64(at, sums[7])
-  take_differences(edit words[..at + 64])
-  Size.of(end) else panic("a block's bits can be counted")
+  start = position / 64 * 8
+  out.grow_to(start + 8 * fields.size + run_reach, 0)
+  spec grown = out
+  prove start_alike(grown, old out, position)
+  kept = out.load_le64(start) & ~(u64.max_value() <<% (position % 64))
+  spec stream = Stream { fields, sizes, start: position, kept }
+  prove stream.is_valid()
+  fill_words(fields, layout, kept, edit out[start..], proof_only(stream))
+  proof words_have_fields(stream, grown, out)
+  end
+}
+
+// Writes the words that the fields fall in. `kept` is what the first already has.
+inline fn fill_words(
+  fields: [u64],
+  layout: Layout,
+  kept: u64,
+  edit words: [u8],
+  stream: ProofOnly<Stream>,
+) {
+  require fields.size <= max_fields, fields.size % 8 == 0, words.size >= 8 * fields.size + run_reach
+  proved require stream.is_valid()
+    and stream.fields == fields
+    and stream.kept == kept
+    and stream.has_layout(layout)
+  claim stream.fills(words)
+
+  var filled: Size = 0, sums: Lanes = [kept; 8]
+  for group in 0..fields.size / 8 {
+    invariant filled <= 8 * group and filled == stream.word_of(8 * group)
+    invariant sums[7] == stream.sum_before(8 * group) and stream.has_sums(words, 8 * group)
+
+    i = 8 * group
+    row = lanes.of(k => fields[i + k])
+    offsets = lanes.of(k => layout.turns[i + k])
+    rotated = lanes.of(k => row[k].rotate_left(Int(offsets[k])))
+    sums = lanes.running_xors(rotated, sums)
+    proof sums_run_on(stream, i, sums)
+    at_word_end = lanes.of(k => sums[k] ^ rotated[k] ^ (row[k] <<% Int(offsets[k])))
+    prove every k in 0..8 { at_word_end[k] == stream.sum_at_end(i + k) }
+    ends = layout.word_ends[group]
+    spec before = words
+    store(edit words, 8 * filled, picked(at_word_end, set_bits[ends]))
+    proof row_counts(stream.sizes, stream.start, i, ends)
+    proof row_stores_sums(stream, i, ends, at_word_end, before, words)
+    filled += ends.count_ones()
+  }
+
+  spec all_but_last = words
+  words.store_le64(8 * filled, sums[7])
+  prove every w in 0..filled { word(words, w) == word(all_but_last, w) }
+  spec summed = words
+  take_differences(edit words, filled / 8 + 1)
+  proof differences_fill(stream, all_but_last, summed, words)
 }
 
 // Reads fields from the bit `position` of `packed` on, and returns where they end. Bits past its
@@ -302,13 +356,26 @@ inline fn plus_moved_up(row: [u8; 64], count: Size) -> [u8; 64] {
   sums
 }
 
-// XORs each word with the one before it, as far as there are whole rows.
-inline fn take_differences(edit words: [u8]) {
+// XORs each word of the first rows with the one before it.
+inline fn take_differences(edit words: [u8], rows: Size) {
+  require 64 * rows <= words.size
+  claim every w in 0..8 * rows {
+    word(words, w) == word(old words, w) ^ word(old words, w - 1)
+  }
+
   var last: Lanes = [0; 8]
-  for at in 0..words.size - 63 by 64 {
-    sums = load(words, at)
+  for row in 0..rows {
+    invariant last[7] == word(old words, 8 * row - 1)
+    invariant every w in 0..8 * row {
+      word(words, w) == word(old words, w) ^ word(old words, w - 1)
+    }
+
+    invariant every w in 8 * row..8 * rows { word(words, w) == word(old words, w) }
+
+    sums = load(words, 64 * row)
+    prove every k in 0..8 { sums[k] == word(words, 8 * row + k) }
     before = lanes.moved_up(sums, 1, last)
-    store(edit words, at, lanes.of(k => sums[k] ^ before[k]))
+    store(edit words, 64 * row, lanes.of(k => sums[k] ^ before[k]))
     last = sums
   }
 }
@@ -321,8 +388,18 @@ inline fn load(bytes: [u8], at: Size) -> Lanes {
 
 inline fn store(edit bytes: [u8], at: Size, row: Lanes) {
   require at + 64 <= bytes.size
+  proved require at % 8 == 0
+  claim every w: Int {
+    word(bytes, w) == if 0 <= w - at / 8 < 8 { row[w - at / 8] } else { word(old bytes, w) }
+  }
 
-  for k in 0..8 { bytes.store_le64(at + 8 * k, row[k]) }
+  for k in 0..8 {
+    invariant every w: Int {
+      word(bytes, w) == if 0 <= w - at / 8 < k { row[w - at / 8] } else { word(old bytes, w) }
+    }
+
+    bytes.store_le64(at + 8 * k, row[k])
+  }
 }
 
 inline fn picked(row: Lanes, choices: Lanes) -> Lanes { lanes.of(k => row[Int(choices[k] & 7)]) }

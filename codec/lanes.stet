@@ -23,7 +23,7 @@ pub inline fn moved_up(row: Lanes, count: Size, before: Lanes = [0; 8]) -> Lanes
 }
 
 // Combines each word with all those before it, including the last of `before`.
-pub inline fn running(row: Lanes, before: Lanes, combine: fn(u64, u64) -> u64) -> Lanes {
+inline fn running(row: Lanes, before: Lanes, combine: fn(u64, u64) -> u64) -> Lanes {
   by_1 = moved_up(row, 1)
   twos = of(k => combine(row[k], by_1[k]))
   by_2 = moved_up(twos, 2)
@@ -37,4 +37,10 @@ pub inline fn running_sums(row: Lanes, before: Lanes) -> Lanes {
     and every k in 1..8 { result[k] == result[k - 1] +% row[k] }
 
   running(row, before, (a, b) => a +% b)
+}
+
+pub inline fn running_xors(row: Lanes, before: Lanes) -> Lanes {
+  claim result[0] == before[7] ^ row[0] and every k in 1..8 { result[k] == result[k - 1] ^ row[k] }
+
+  running(row, before, (a, b) => a ^ b)
 }
