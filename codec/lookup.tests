@@ -1,5 +1,5 @@
 import random
-import ./code_sizes { CodeSizes, Counts, symbol_count }
+import ./code_sizes { Counts, symbol_count }
 
 // Returns the symbol whose code starts the pattern, if a whole code does.
 fn plain_first(sizes: CodeSizes, pattern: Int, width: Int) -> Int? {
