@@ -21,26 +21,68 @@ pub type Counts = [u32; symbol_count]
 // plain pass for them all.
 pub simd fn count_each(symbols: [Symbol]) -> Counts {
   require symbols.size <= max_symbols
+  claim every symbol in symbols { result[symbol] > 0 }
 
   simd512.enable()
   var counts: Counts = [0; symbol_count]
-  for stretch in symbols[..symbols.size / 256 * 256].chunks(2048) {
-    var least: Symbol = 64, most: Symbol = 0
-    for symbol in stretch { (least, most) = (min(least, symbol), max(most, symbol)) }
-    for symbol in least..=most {
-      var count = 0
-      for at in 0..stretch.size - 255 by 256 {
-        for row in 0..4 {
-          count += masks.bitmask_x64(k => stretch[at + 64 * row + k] == symbol).count_ones()
-        }
-      }
+  whole = symbols.size / 256 * 256
+  for part in 0..whole.ceil_div(2048) {
+    invariant every i in 0..min(2048 * part, whole) { counts[symbols[i]] > 0 }
 
-      add_to(edit counts[symbol], count)
+    count_stretch(symbols[2048 * part..min(2048 * part + 2048, whole)], edit counts)
+  }
+
+  for i in whole..symbols.size {
+    invariant every j in 0..i { counts[symbols[j]] > 0 }
+
+    add_to(edit counts[symbols[i]], 1)
+  }
+
+  counts
+}
+
+inline fn count_stretch(stretch: [Symbol], edit counts: Counts) {
+  require stretch.size <= 2048, stretch.size % 256 == 0
+  claim every symbol in 0..symbol_count { counts[symbol] >= old counts[symbol] }
+  claim every symbol in stretch { counts[symbol] > 0 }
+
+  var least: Symbol = 64, most: Symbol = 0
+  for i, symbol in stretch {
+    invariant every j in 0..i { least <= stretch[j] <= most }
+
+    (least, most) = (min(least, symbol), max(most, symbol))
+  }
+
+  for symbol in least..most + 1 {
+    invariant every s in 0..symbol_count { counts[s] >= old counts[s] }
+    invariant every s in stretch { s >= symbol or counts[s] > 0 }
+
+    add_to(edit counts[symbol], count_of(stretch, symbol))
+  }
+}
+
+inline fn count_of(stretch: [Symbol], symbol: u8) -> Size {
+  require stretch.size <= 2048, stretch.size % 256 == 0
+  claim result > 0 or every other in stretch { other != symbol }
+
+  var count: Size = 0
+  for group in 0..stretch.size / 256 {
+    invariant count <= 256 * group
+      and (count > 0 or every i in 0..256 * group { stretch[i] != symbol })
+
+    for row in 0..4 {
+      invariant count <= 256 * group + 64 * row
+      invariant count > 0 or every i in 0..256 * group + 64 * row { stretch[i] != symbol }
+
+      at = 256 * group + 64 * row
+      found = masks.bitmask_x64(k => stretch[at + k] == symbol)
+      prove found.count_ones() > 0 or found == 0
+      prove every i in at..at + 64 { has_bit(found, i - at) == (stretch[i] == symbol) }
+      count += found.count_ones()
     }
   }
 
-  for symbol in symbols.last_items(symbols.size % 256) { add_to(edit counts[symbol], 1) }
-  counts
+  count
 }
 
 inline fn add_to(edit total: u32, count: Int) {

@@ -68,46 +68,147 @@ pub spec fn is_encoding(bytes: [u8], size: Int, symbols: [u8]) -> Bool {
 pub fn max_encoded_size(count: Size) -> Int { head_size + (count * max_code_size).ceil_div(8) }
 
 // Adds the symbols to `out`, in the best code for them.
-pub simd fn encode(symbols: [Symbol], edit out: List<u8>) {
+pub fn encode(symbols: [Symbol], edit out: List<u8>) {
   require symbols.size <= max_symbols
+  claim (old out).is_prefix_of(out) and out.size - old out.size <= max_encoded_size(symbols.size)
+  claim is_encoding(out[old out.size..], out.size - old out.size, symbols)
+
+  code = best_code(symbols)
+  var starts = [u32(0); lanes]
+  packed = pack_codes(symbols, code, edit starts)
+  head = head_for(code.sizes, starts)
+  out.extend(head)
+  out.extend(packed)
+  proof parts_make_encoding(out[old out.size..], head, packed, code, symbols)
+}
+
+// Choosing the sizes isn't proved, so this checks that they'll do.
+fn best_code(symbols: [Symbol]) -> Code {
+  require symbols.size <= max_symbols
+  claim prefix_code.is_complete(result.sizes) and have_codes(symbols, result)
+
+  counts = code_sizes.count_each(symbols)
+  sizes = code_sizes.best(counts)
+  if any symbol in 0..symbol_count { counts[symbol] > 0 and sizes[symbol] == 0 } {
+    panic("each symbol that's used gets a code")
+  }
+
+  Code.of(sizes) else panic("the best code is complete")
+}
+
+fn head_for(sizes: CodeSizes, starts: [u32; lanes]) -> [u8; head_size] {
+  claim every symbol in 0..symbol_count { size_in(result, symbol) == sizes[symbol] }
+  claim every lane in 1..lanes {
+    result.load_le32(table_size + 4 * (lane - 1)) == starts[lane]
+  }
+
+  var head = [u8(0); head_size]
+  for at in 0..table_size {
+    invariant every symbol in 0..min(2 * at, symbol_count) {
+      size_in(head, symbol) == sizes[symbol]
+    }
+
+    head[at] = sizes[2 * at] + 16 * (sizes.get(2 * at + 1) else 0)
+  }
+
+  for lane in 1..lanes { head.store_le32(table_size + 4 * (lane - 1), starts[lane]) }
+  head
+}
+
+// Returns the symbols' codes, and notes the bit at which each lane begins.
+simd fn pack_codes(symbols: [Symbol], code: Code, edit starts: [u32; lanes]) -> List<u8> {
+  require symbols.size <= max_symbols
+  proved require have_codes(symbols, code) and every start in starts { start == 0 }
+  claim result.size == bits_for(code.sizes, symbols, symbols.size).ceil_div(8)
+  claim spells(result, code.sizes, symbols, symbols.size)
+  claim every lane in 1..lanes {
+    starts[lane] == bits_for(code.sizes, symbols, lane * lane_length(symbols.size))
+  }
 
   simd512.enable()
-  sizes = code_sizes.best(code_sizes.count_each(symbols))
-  codes = codes_of(Code.of(sizes) else panic("the best code is complete"))
-  var table_bytes = [u8(0); table_size]
-  for symbol, size in sizes { table_bytes[symbol / 2] |= size << (symbol % 2 * 4) }
-  out.extend(table_bytes)
-
-  // The head is filled in as each lane begins.
-  starts_at = out.size
-  start = 8 * (starts_at + 4 * (lanes - 1))
-  out.grow_to(start / 8, 0)
+  codes = codes_of(code)
 
   // Four codes make one field.
   var fields = [u64(0); bits.max_fields]
   var field_sizes: [FieldSize; bits.max_fields] = [0; bits.max_fields]
-  var position: Size = start
-  for first in 0..symbols.size by 4 * bits.max_fields {
+  var packed = List<u8>(), position: Size = 0, first: Size = 0
+  while first < symbols.size {
+    invariant first <= symbols.size
+      and position == bits_for(code.sizes, symbols, first) <= 8 * packed.size
+    invariant spells(packed, code.sizes, symbols, first)
+    invariant every lane in 1..lanes {
+      at = lane * lane_length(symbols.size)
+      if at < first or at == 0 { starts[lane] == bits_for(code.sizes, symbols, at) }
+    }
+
+    decreases symbols.size - first
+
     part = symbols[first..].first_items(4 * bits.max_fields)
     count = part.size.ceil_div(4).round_up(bits.run_size)
-    join_codes(part, codes, sizes, edit fields[..count], edit field_sizes[..count])
+    join_codes(part, codes, code.sizes, edit fields[..count], edit field_sizes[..count])
+    proof fields_fit(part, code, codes, fields[..count], field_sizes[..count], position)
+    proof part_bits(code.sizes, symbols, first, part)
     for lane in 1..lanes {
+      invariant every other in 1..lanes {
+        at = other * lane_length(symbols.size)
+        if at < first + (if other < lane { part.size } else { 0 }) or at == 0 {
+          starts[other] == bits_for(code.sizes, symbols, at)
+        }
+      }
+
       at = lane * lane_length(symbols.size) - first
       if 0 <= at < part.size {
-        var offset = position - start
-        for size in field_sizes[..at / 4] { offset += size }
-        for symbol in part[at / 4 * 4..at] { offset += sizes[symbol] }
-        out.store_le32(
-          starts_at + 4 * (lane - 1),
-          u32.of(offset) else panic("a lane begins within 2^32 bits"),
-        )
+        starts[lane] = u32(position + bits_before(at, part, code.sizes, field_sizes[..count]))
       }
     }
 
-    position = bits.pack(fields[..count], field_sizes[..count], edit out, position)
+    spec before = packed
+    position = bits.pack(fields[..count], field_sizes[..count], edit packed, position)
+    proof prefix_code.spelling_stays(before, packed, code.sizes, symbols, first)
+    proof fields_spell(
+      packed,
+      symbols,
+      first,
+      part,
+      code,
+      codes,
+      fields[..count],
+      field_sizes[..count],
+    )
+    first += part.size
   }
 
-  out.truncate(position.ceil_div(8))
+  spec with_scraps = packed
+  packed.truncate(position.ceil_div(8))
+  proof prefix_code.spelling_stays(with_scraps, packed, code.sizes, symbols, symbols.size)
+  packed
+}
+
+// How many bits the codes of the first `count` symbols take.
+inline fn bits_before(
+  count: Size,
+  symbols: [Symbol],
+  sizes: CodeSizes,
+  field_sizes: [FieldSize],
+) -> Size {
+  require count <= symbols.size <= max_symbols, count / 4 <= field_sizes.size
+  proved require are_field_sizes(field_sizes, symbols, sizes, symbols.size)
+  claim result == bits_for(sizes, symbols, count)
+
+  var total: Size = 0
+  for field in 0..count / 4 {
+    invariant total <= 64 * field and total == bits_for(sizes, symbols, 4 * field)
+
+    total += field_sizes[field]
+  }
+
+  for i in count / 4 * 4..count {
+    invariant total <= 16 * i and total == bits_for(sizes, symbols, i)
+
+    total += sizes[symbols[i]]
+  }
+
+  total
 }
 
 // Joins the codes of each four symbols. Any more fields are left empty.
@@ -119,67 +220,152 @@ inline fn join_codes(
   edit field_sizes: [FieldSize],
 ) {
   require fields.size == field_sizes.size >= symbols.size.ceil_div(4)
+  proved require every code in codes { code < prefix_code.pattern_count }
+  claim are_fields(fields, symbols, codes, sizes, symbols.size)
+  claim are_field_sizes(field_sizes, symbols, sizes, symbols.size)
 
-  // A vector looks up bytes in a table of 64, so the last symbol is kept apart.
-  var low_table = [u8(0); 64], high_table = [u8(0); 64], size_table = [u8(0); 64]
-  for k in 0..64 {
-    (low_table[k], high_table[k], size_table[k]) = (u8.wrap(codes[k]), u8(codes[k] >> 8), sizes[k])
+  var low = [u8(0); symbol_count], high = [u8(0); symbol_count]
+  for k in 0..symbol_count { (low[k], high[k]) = (u8.wrap(codes[k]), u8(codes[k] >> 8)) }
+  (low_table, high_table, size_table) = (Table.of(low), Table.of(high), Table.of(sizes))
+  whole = symbols.size / 64 * 64
+  for run in 0..whole / 64 {
+    invariant are_fields(fields[..16 * run], symbols, codes, sizes, whole)
+    invariant are_field_sizes(field_sizes[..16 * run], symbols, sizes, whole)
+
+    row = symbols[64 * run..64 * run + 64]
+    (joined, joined_sizes) =
+      join_row(low_table.look_up(row), high_table.look_up(row), size_table.look_up(row))
+    prove every k in 0..16 {
+      joined[k] == joined_codes(symbols, codes, sizes, 64 * run + 4 * k, 64 * run + 4 * k + 4)
+        and joined_sizes[k] == bits_between(sizes, symbols, 64 * run + 4 * k, 64 * run + 4 * k + 4)
+    } by {
+      four_codes(symbols, codes, sizes, 64 * run + 4 * k)
+    }
+
+    fields[16 * run..16 * run + 16].copy_from(joined)
+    field_sizes[16 * run..16 * run + 16].copy_from(joined_sizes)
   }
 
-  (last_low, last_high, last_size) = (u8.wrap(codes[64]), u8(codes[64] >> 8), sizes[64])
+  fields[whole / 4..].fill(0)
+  field_sizes[whole / 4..].fill(0)
+  for i in whole..symbols.size {
+    invariant are_fields(fields, symbols, codes, sizes, i)
+      and are_field_sizes(field_sizes, symbols, sizes, i)
 
-  for run in 0..symbols.size / 64 {
-    var row = [u8(0); 64], low = [u8(0); 64], high = [u8(0); 64], size = [u8(0); 64]
-    for k in 0..64 { row[k] = symbols[64 * run + k] }
-    for k in 0..64 {
-      low[k] = if row[k] == 64 { last_low } else { low_table[Int(row[k] & 63)] }
-    }
-
-    for k in 0..64 {
-      high[k] = if row[k] == 64 { last_high } else { high_table[Int(row[k] & 63)] }
-    }
-
-    for k in 0..64 {
-      size[k] = if row[k] == 64 { last_size } else { size_table[Int(row[k] & 63)] }
-    }
-
-    // These are the whole codes, of the symbols at even and at odd places.
-    var evens = [u16(0); 32], odds = [u16(0); 32]
-    for k in 0..32 {
-      evens[k] = (low.load_le16(2 * k) & 0xff) | (high.load_le16(2 * k) <<% 8)
-    }
-
-    for k in 0..32 {
-      odds[k] = (low.load_le16(2 * k) >> 8) | (high.load_le16(2 * k) & 0xff00)
-    }
-
-    // Each pair of codes is joined, and then each two pairs. Four sizes add up within one byte.
-    var fronts = [u32(0); 16]
-    var backs = [u32(0); 16]
-    var front_sizes = [u32(0); 16]
-    var totals = [u32(0); 16]
-    for k in 0..16 {
-      four = size.load_le32(4 * k)
-      fronts[k] = u32(evens[2 * k]) | (u32(odds[2 * k]) <<% Int(four & 15))
-      backs[k] = u32(evens[2 * k + 1]) | (u32(odds[2 * k + 1]) <<% Int((four >> 16) & 15))
-      twos = four +% (four >> 8)
-      front_sizes[k] = twos & 31
-      totals[k] = twos +% (twos >> 16)
-    }
-
-    for k in 0..16 {
-      fields[16 * run + k] = u64(fronts[k]) | (u64(backs[k]) <<% Int(front_sizes[k]))
-    }
-
-    for k in 0..16 { field_sizes[16 * run + k] = u8(totals[k] & 63) }
-  }
-
-  fields[symbols.size / 64 * 16..].fill(0)
-  field_sizes[symbols.size / 64 * 16..].fill(0)
-  for i in symbols.size / 64 * 64..symbols.size {
+    proof prefix_code.bits_grow(sizes, symbols, i / 4 * 4, i)
+    proof unfold joined_codes(symbols, codes, sizes, i / 4 * 4, i + 1)
+    proof unfold bits_for(sizes, symbols, i + 1)
     fields[i / 4] |= u64(codes[symbols[i]]) <<% field_sizes[i / 4]
     field_sizes[i / 4] += sizes[symbols[i]]
   }
+}
+
+// A byte for each symbol. A vector looks up bytes in a table of 64, so the last is kept apart.
+data Table { bytes: [u8; 64], last: u8 }
+
+inline fn Table.of(bytes: [u8]) -> Table {
+  require bytes.size == symbol_count
+  claim result.last == bytes[64] and every k in 0..64 { result.bytes[k] == bytes[k] }
+
+  var first = [u8(0); 64]
+  for k in 0..64 { first[k] = bytes[k] }
+  Table { bytes: first, last: bytes[64] }
+}
+
+inline fn Table.look_up(self, symbols: [Symbol]) -> [u8; 64] {
+  require symbols.size == 64
+  claim every k in 0..64 {
+    result[k] == if symbols[k] == 64 { @last } else { @bytes[symbols[k]] }
+  }
+
+  var row = [u8(0); 64], found = [u8(0); 64]
+  for k in 0..64 { row[k] = symbols[k] }
+  for k in 0..64 {
+    found[k] = if row[k] == 64 { @last } else { @bytes[Int(row[k] & 63)] }
+  }
+
+  found
+}
+
+// Makes sixteen fields and their sizes, from the two bytes and the size of each of 64 codes.
+inline fn join_row(low: [u8; 64], high: [u8; 64], size: [u8; 64]) -> ([u64; 16], [FieldSize; 16]) {
+  proved require every k in 0..64 { high[k] < 8 and size[k] <= max_code_size }
+  claim every k in 0..16 {
+    result.0[k] == four_joined(
+      u16(low[4 * k]) + 256 * u16(high[4 * k]),
+      u16(low[4 * k + 1]) + 256 * u16(high[4 * k + 1]),
+      u16(low[4 * k + 2]) + 256 * u16(high[4 * k + 2]),
+      u16(low[4 * k + 3]) + 256 * u16(high[4 * k + 3]),
+      size[4 * k],
+      size[4 * k + 1],
+      size[4 * k + 2],
+    ) and result.1[k] == size[4 * k] + size[4 * k + 1] + size[4 * k + 2] + size[4 * k + 3]
+  }
+
+  // These are the whole codes, of the symbols at even and at odd places.
+  var evens = [u16(0); 32], odds = [u16(0); 32]
+  for k in 0..32 {
+    invariant every j in 0..k { evens[j] == u16(low[2 * j]) + 256 * u16(high[2 * j]) }
+
+    evens[k] = (low.load_le16(2 * k) & 0xff) | (high.load_le16(2 * k) <<% 8)
+  }
+
+  for k in 0..32 {
+    invariant every j in 0..k { odds[j] == u16(low[2 * j + 1]) + 256 * u16(high[2 * j + 1]) }
+
+    odds[k] = (low.load_le16(2 * k) >> 8) | (high.load_le16(2 * k) & 0xff00)
+  }
+
+  // Each pair of codes is joined, and then each two pairs. Four sizes add up within one byte.
+  var fronts = [u32(0); 16]
+  var backs = [u32(0); 16]
+  var front_sizes = [u32(0); 16]
+  var totals = [u32(0); 16]
+  for k in 0..16 {
+    invariant every j in 0..k {
+      fronts[j] == u32(evens[2 * j]) | (u32(odds[2 * j]) <<% size[4 * j])
+        and backs[j] == u32(evens[2 * j + 1]) | (u32(odds[2 * j + 1]) <<% size[4 * j + 2])
+        and front_sizes[j] == size[4 * j] + size[4 * j + 1]
+        and totals[j] & 63 == size[4 * j] + size[4 * j + 1] + size[4 * j + 2] + size[4 * j + 3]
+    }
+
+    four = size.load_le32(4 * k)
+    proof sizes_add_up(four, size[4 * k], size[4 * k + 1], size[4 * k + 2], size[4 * k + 3])
+    fronts[k] = u32(evens[2 * k]) | (u32(odds[2 * k]) <<% Int(four & 15))
+    backs[k] = u32(evens[2 * k + 1]) | (u32(odds[2 * k + 1]) <<% Int((four >> 16) & 15))
+    twos = four +% (four >> 8)
+    front_sizes[k] = twos & 31
+    totals[k] = twos +% (twos >> 16)
+  }
+
+  var fields = [u64(0); 16], field_sizes: [FieldSize; 16] = [0; 16]
+  for k in 0..16 {
+    invariant every j in 0..k {
+      fields[j] == four_joined(
+        evens[2 * j],
+        odds[2 * j],
+        evens[2 * j + 1],
+        odds[2 * j + 1],
+        size[4 * j],
+        size[4 * j + 1],
+        size[4 * j + 2],
+      )
+    }
+
+    proof pairs_join(
+      evens[2 * k],
+      odds[2 * k],
+      evens[2 * k + 1],
+      odds[2 * k + 1],
+      size[4 * k],
+      size[4 * k + 1],
+      size[4 * k + 2],
+    )
+    fields[k] = u64(fronts[k]) | (u64(backs[k]) <<% Int(front_sizes[k] & 31))
+  }
+
+  for k in 0..16 { field_sizes[k] = u8(totals[k] & 63) }
+  (fields, field_sizes)
 }
 
 pub spec fn are_symbols(bytes: [u8]) -> Bool {
@@ -477,6 +663,8 @@ pub fn lane_length(count: Size) -> Size { count / (lanes * codes_per_word) * cod
 
 // Each symbol's code, with its first bit lowest.
 fn codes_of(code: Code) -> [u16; symbol_count] {
+  claim are_codes(result, code)
+
   var codes = [u16(0); symbol_count]
   for symbol in 0..symbol_count {
     codes[symbol] = code.firsts[symbol].reverse_bits() >> (16 - max_code_size)
