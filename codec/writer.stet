@@ -33,13 +33,15 @@ type Job { encoder: Encoder, checksum: u64 = 0, scan: Scan = Scan.finished() }
 
 // It has its block's misses from before `position`, and room for the rest.
 spec fn Job.is_at(self, extents: Extents, position: Int) -> Bool {
-  @encoder.size == block_size(extents, position) and @encoder.taken() == position % block.max_misses
+  @encoder.is_valid()
+    and @encoder.size == block_size(extents, position)
+    and @encoder.taken() == position % block.max_misses
 }
 
 // It's finished if its block ends at `end`, and otherwise it can go on from there.
 spec fn Job.has_reached(self, extents: Extents, end: Int) -> Bool {
   if end % block.max_misses == 0 or end == extents.grid {
-    @encoder.is_finished()
+    @encoder.is_valid() and @encoder.is_finished()
   } else {
     not @encoder.is_finished() and @is_at(extents, end)
   }
@@ -175,7 +177,7 @@ fn Job.encode_to<T: Sample>(edit self, end: Size, edit scan: Scan, past: Past<T>
     invariant scan.extents == old scan.extents and old scan.position <= scan.position <= end
     invariant @encoder.size == block_size(scan.extents, block_start)
     invariant @encoder.taken() == scan.position - block_start
-    invariant @encoder.is_finished() == (@encoder.taken() == @encoder.size)
+    invariant @encoder.is_valid()
     decreases end - scan.position
 
     @encoder.add(end - scan.position, (edit misses) => scan.to_misses(past, edit misses))
