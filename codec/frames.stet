@@ -175,6 +175,10 @@ pub type Frame { pub readonly offset: Size, pub readonly size: Size, pub readonl
 
 pub spec fn Frame.end(self) -> Int { @offset + head_size + @size + checksum_size }
 
+pub spec fn Frame.payload(self, bytes: [u8]) -> [u8] {
+  if @end() <= bytes.size { bytes[@offset + head_size..@offset + head_size + @size] } else { [] }
+}
+
 pub spec fn Frame.is_in(self, bytes: [u8]) -> Bool {
   opaque
 

@@ -8,7 +8,7 @@ import ./lorenzo { Extents, Past, Scan, Stretch, are_last_plane, are_misses, are
 import ./refusal { Misuse, Refusal }
 import ./room
 import ./sample { Precision, Sample }
-import ./sweep { Sweep, block_count, block_size, blocks_in, is_in_block }
+import ./sweep { Sweep, block_count, block_size, blocks_in, is_in_block, misses_from }
 
 pub unique type Reader<T: Sample> {
   pub readonly input: frames.Reader,
@@ -251,6 +251,30 @@ spec fn Job.has_block(self, extents: Extents, position: Int, is_shared: Bool) ->
     and if is_shared { @stretch.size == @misses.size }
 }
 
+// The frames are sound, and have this grid's blocks from the position `first` on.
+spec fn have_blocks(
+  found: [Frame],
+  bytes: [u8],
+  precision: Precision,
+  extents: Extents,
+  grid: [u64],
+  first: Int,
+) -> Bool {
+  every k, frame in found {
+    has_misses(
+      frame,
+      bytes,
+      precision.spare_bits,
+      misses_from(first + k * block.max_misses, extents, grid),
+    )
+  }
+}
+
+spec fn has_misses(frame: Frame, bytes: [u8], min_shift: block.Shift, misses: [u64]) -> Bool {
+  frames.is_sound(bytes, frame.offset, frame.end())
+    and block.is_block(frame.payload(bytes), min_shift, misses)
+}
+
 // Decodes the next blocks, and then turns their misses into values.
 fn Reader.restore_batch<T: Sample>(edit self, found: [Frame], start: Size, edit values: [T])
     fails Refusal {
@@ -277,6 +301,22 @@ fn Reader.restore_batch<T: Sample>(edit self, found: [Frame], start: Size, edit 
       and keeps_block(@jobs, @sweep.scan)
   }
 
+  // A grid's blocks give back its values bit for bit, unless their type can't hold those bits, as
+  // a float can't a NaN's payload. Then the call fails, and it fails for no other reason.
+  claim every grid: List<u64> {
+    position = old @sweep.scan.position
+    if has_restored(old @sweep, grid, start, old values)
+        and have_blocks(
+          found, @input.input.arrived, T.precision, @sweep.scan.extents, grid, position,
+        ) {
+      succeeds == can_hold<T>(
+        grid,
+        position,
+        min(position + found.size * block.max_misses, start + values.size),
+      ) and if succeeds { has_restored(@sweep, grid, start, values) }
+    }
+  }
+
   (extents, first) = (copy @sweep.scan.extents, @sweep.scan.position)
 
   // Blocks can only be restored side by side if none is in the plane before another.
@@ -298,6 +338,13 @@ fn Reader.restore_batch<T: Sample>(edit self, found: [Frame], start: Size, edit 
     invariant done <= sound and @sweep.scan.extents == extents
     invariant @sweep.scan.position == min(first + done * block.max_misses, start + values.size)
     invariant are_untouched(values, old values, start, @sweep.scan.position)
+    invariant every grid: List<u64> {
+      if has_restored(old @sweep, grid, start, old values)
+          and have_blocks(found, @input.input.arrived, T.precision, extents, grid, first) {
+        can_hold<T>(grid, first, @sweep.scan.position) and has_restored(@sweep, grid, start, values)
+      }
+    }
+
     decreases sound - done
 
     jobs = @jobs[done..min(done + at_once, sound)]
@@ -312,6 +359,14 @@ fn Reader.restore_batch<T: Sample>(edit self, found: [Frame], start: Size, edit 
 
   if sound < found.size and @jobs[sound].refusal is some(refusal) { fail copy refusal }
   if sound > 1 and @sweep.scan.position % block.max_misses != 0 { @jobs.swap(0, sound - 1) }
+}
+
+// It has this grid's misses from `position` on, and their sums if it's to be restored beside
+// others.
+spec fn Job.is_of(self, extents: Extents, grid: [u64], position: Int, is_shared: Bool) -> Bool {
+  @refusal is none
+    and are_misses(@misses, extents, grid, position)
+    and if is_shared { @stretch.is_of(extents, grid, position) }
 }
 
 spec fn Job.refuses_damage(self, input: frames.Reader, frame: Frame) -> Bool {
@@ -335,6 +390,13 @@ fn decode_each(
   }
 
   claim every k, job in jobs { job.refuses_damage(input, found[k]) }
+  claim every grid: List<u64> {
+    if have_blocks(found, input.input.arrived, precision, extents, grid, first) {
+      every k, job in jobs {
+        job.is_of(extents, grid, first + k * block.max_misses, is_shared)
+      }
+    }
+  }
 
   jobs.parallel_each((k, edit job) => {
     invariant every j in 0..k {
@@ -342,6 +404,13 @@ fn decode_each(
     }
 
     invariant every j in 0..k { jobs[j].refuses_damage(input, found[j]) }
+    invariant every grid: List<u64> {
+      if have_blocks(found, input.input.arrived, precision, extents, grid, first) {
+        every j in 0..k {
+          jobs[j].is_of(extents, grid, first + j * block.max_misses, is_shared)
+        }
+      }
+    }
 
     position = first + k * block.max_misses
     count = min(extents.grid - position, block.max_misses)
@@ -354,6 +423,12 @@ fn Job.decode(edit self, input: frames.Reader, frame: Frame, count: Size, min_sh
   require count <= block.max_misses
   proved require input.holds(frame)
   claim @misses.size == count and @refuses_damage(input, frame)
+  claim every original: List<u64> {
+    if has_misses(frame, input.input.arrived, min_shift, original) and original.size == count {
+      @refusal is none and @misses == original
+    }
+  }
+
   claim never panics
   claim terminates
 
@@ -421,10 +496,7 @@ fn restore_alone<T: Sample>(edit sweep: Sweep<T>, misses: [u64], start: Size, ed
 
 // The jobs have this grid's blocks from the position `first` on, and their sums.
 spec fn are_blocks_of(jobs: [Job], extents: Extents, grid: [u64], first: Int) -> Bool {
-  every k, job in jobs {
-    are_misses(job.misses, extents, grid, first + k * block.max_misses)
-      and job.stretch.is_of(extents, grid, first + k * block.max_misses)
-  }
+  every k, job in jobs { job.is_of(extents, grid, first + k * block.max_misses, true) }
 }
 
 // Does that for several blocks at once.

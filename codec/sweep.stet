@@ -65,6 +65,17 @@ pub spec fn block_size(extents: Extents, position: Int) -> Int {
   min(extents.grid - position / block.max_misses * block.max_misses, block.max_misses)
 }
 
+// The misses of a grid's block that begins at this position.
+pub spec fn misses_from(position: Int, extents: Extents, grid: [u64]) -> [u64] {
+  opaque
+
+  claim result.size == max(min(extents.grid - position, block.max_misses), 0)
+  claim lorenzo.are_misses(result, extents, grid, position)
+
+  range_list(0, max(min(extents.grid - position, block.max_misses), 0))
+    .map(i => lorenzo.miss_at(extents, grid, position + i))
+}
+
 // Blocks that are worked on together. The first and the last may be only partly in it.
 pub type Batch { pub readonly start: Size, pub readonly end: Size } where start < end
 

@@ -4,7 +4,7 @@ import parallel
 import ./block { Encoder }
 import ./frames { Payload }
 import ./header { Header }
-import ./lorenzo { Extents, Past, Scan }
+import ./lorenzo { Extents, Past, Scan, are_misses }
 import ./refusal { Misuse }
 import ./sample { Precision, Sample }
 import ./shape { Shape }
@@ -45,6 +45,18 @@ spec fn Job.has_reached(self, extents: Extents, end: Int) -> Bool {
   } else {
     not @encoder.is_finished() and @is_at(extents, end)
   }
+}
+
+// The misses that it has been given are this grid's, in the block that has `position`.
+spec fn Job.is_of(self, extents: Extents, grid: [u64], position: Int) -> Bool {
+  are_misses(@encoder.given, extents, grid, position / block.max_misses * block.max_misses)
+}
+
+// It can go on with this grid from where the scan is.
+spec fn Job.follows<T: Sample>(self, scan: Scan, past: Past<T>, grid: [u64]) -> Bool {
+  scan.follows(grid)
+    and past.is_of(scan.extents, grid)
+    and if is_in_block(scan) { @is_of(scan.extents, grid, scan.position) }
 }
 
 fn Job.new(precision: Precision) -> Job { Job { encoder: Encoder.new(precision.spare_bits) } }
@@ -130,12 +142,26 @@ fn encode_batch<T: Sample>(edit scan: Scan, past: Past<T>, batch: Batch, edit jo
   claim result == jobs.size - Int(is_in_block(scan))
   claim every k, job in jobs { job.has_reached(extents, batch.bound(k + 1)) }
 
+  // However the cores share the work, each encoder has been given its block of the grid's misses.
+  claim every grid: List<u64> {
+    if (old jobs)[0].follows(old scan, past, grid) {
+      scan.follows(grid) and every k, job in jobs { job.is_of(extents, grid, batch.bound(k)) }
+    }
+  }
+
   // With very long rows, it would take a job longer to find its place than to do its own block.
   if jobs.size == 1 or scan.memory() > block.max_misses {
     for k in 0..jobs.size {
       invariant scan.extents == extents and scan.position == batch.bound(k)
       invariant if k == 0 { keeps_block(jobs, scan) }
       invariant every j in 0..k { jobs[j].has_reached(extents, batch.bound(j + 1)) }
+      invariant every grid: List<u64> {
+        if (old jobs)[0].follows(old scan, past, grid) {
+          scan.follows(grid)
+            and (if k == 0 { jobs[0].follows(scan, past, grid) })
+            and every j in 0..k { jobs[j].is_of(extents, grid, batch.bound(j)) }
+        }
+      }
 
       jobs[k].encode_to(batch.bound(k + 1), edit scan, past)
     }
@@ -146,6 +172,14 @@ fn encode_batch<T: Sample>(edit scan: Scan, past: Past<T>, batch: Batch, edit jo
         jobs[j].has_reached(extents, batch.bound(j + 1))
           and jobs[j].scan.extents == extents
           and jobs[j].scan.position == batch.bound(j + 1)
+      }
+
+      invariant every grid: List<u64> {
+        if (old jobs)[0].follows(scan, past, grid) {
+          (if k == 0 { jobs[0].follows(scan, past, grid) }) and every j in 0..k {
+            jobs[j].is_of(extents, grid, batch.bound(j)) and jobs[j].scan.follows(grid)
+          }
+        }
       }
 
       var own = scan.ahead(batch.bound(k), past)
@@ -168,6 +202,11 @@ fn Job.encode_to<T: Sample>(edit self, end: Size, edit scan: Scan, past: Past<T>
   proved require if is_in_block(scan) { @is_at(scan.extents, scan.position) }
   claim scan.extents == old scan.extents and scan.position == end
   claim @has_reached(scan.extents, end)
+  claim every grid: List<u64> {
+    if (old self).follows(old scan, past, grid) {
+      scan.follows(grid) and @is_of(scan.extents, grid, old scan.position)
+    }
+  }
 
   if scan.position % block.max_misses == 0 {
     @encoder.begin(min(scan.values_left(), block.max_misses))
@@ -178,6 +217,12 @@ fn Job.encode_to<T: Sample>(edit self, end: Size, edit scan: Scan, past: Past<T>
     invariant @encoder.size == block_size(scan.extents, block_start)
     invariant @encoder.taken() == scan.position - block_start
     invariant @encoder.is_valid()
+    invariant every grid: List<u64> {
+      if (old self).follows(old scan, past, grid) {
+        scan.follows(grid) and are_misses(@encoder.given, scan.extents, grid, block_start)
+      }
+    }
+
     decreases end - scan.position
 
     @encoder.add(end - scan.position, (edit misses) => scan.to_misses(past, edit misses))
