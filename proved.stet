@@ -1,6 +1,8 @@
 // Claims about the package's calls, for each type of value. Nothing imports this.
 
+import ./codec/block { Encoder }
 import ./codec/input
+import ./codec/lorenzo { Extents, along_x, along_z, miss_at, word_at }
 import ./magma { Misuse, Refusal, Sample }
 
 // No bytes crash `unpack`, or keep it busy for ever.
@@ -47,4 +49,54 @@ fn next_answer(edit answers: List<Answer>) -> List<u8>? fails SourceFailed {
     :end => none
     :failure => fail SourceFailed {}
   }
+}
+
+// Any misses come back from their block, through the Huffman code and the bit packer.
+pub fn block_comes_back(misses: [u64]) -> Bool {
+  require misses.size <= block.max_misses
+  claim result
+
+  var encoder = Encoder.new(0), done: Size = 0
+  encoder.begin(misses.size)
+  while done < misses.size {
+    invariant done <= misses.size == encoder.size and encoder.min_shift == 0
+    invariant encoder.is_valid() and encoder.given == misses[..done]
+    decreases misses.size - done
+
+    encoder.add(misses.size - done, (edit room) => {
+      room.copy_from(misses[done..done + room.size])
+      done += room.size
+    })
+  }
+
+  var back = List.filled(misses.size, u64(0))
+  block.decode(encoder.block(), 0, edit back) and back == misses
+}
+
+// A corner of the cube at the position `i`, which is some steps back. It's zero outside the grid.
+spec fn corner(extents: Extents, grid: [u64], i: Int, dx: Int, dy: Int, dz: Int) -> u64 {
+  if i % extents.row < dx or i % extents.plane < dy * extents.row { return 0 }
+  word_at(grid, i - dx - dy * extents.row - dz * extents.plane)
+}
+
+// The misses that the scans are proved to give are those of the seven corners, as SPEC.md has them.
+pub proof fn miss_is_of_seven_corners(extents: Extents, grid: [u64], i: Size) {
+  claim word_at(grid, i) -% miss_at(extents, grid, i)
+    == corner(extents, grid, i, 1, 0, 0)
+      +% corner(extents, grid, i, 0, 1, 0)
+      +% corner(extents, grid, i, 0, 0, 1)
+      -% corner(extents, grid, i, 1, 1, 0)
+      -% corner(extents, grid, i, 1, 0, 1)
+      -% corner(extents, grid, i, 0, 1, 1)
+      +% corner(extents, grid, i, 1, 1, 1)
+
+  prove if i >= extents.row { (i - extents.row) % extents.row == i % extents.row }
+
+  unfold miss_at(extents, grid, i)
+  unfold along_x(extents, grid, i)
+  unfold along_x(extents, grid, i - extents.row)
+  unfold along_z(extents, grid, i)
+  unfold along_z(extents, grid, i - 1)
+  unfold along_z(extents, grid, i - extents.row)
+  unfold along_z(extents, grid, i - extents.row - 1)
 }

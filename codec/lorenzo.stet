@@ -654,6 +654,8 @@ inline fn subtract_guesses(
 
 // The difference along z after `count` misses of a run.
 spec fn summed(left: u64, row: [u64], misses: [u64], count: Int) -> u64 {
+  opaque
+
   if count <= 0 { return left }
   summed(left, row, misses, count - 1) +% (word_at(row, count - 1) +% word_at(misses, count - 1))
 }
@@ -690,7 +692,7 @@ inline fn add_guesses<T: Sample>(
     across = lanes.of(k => row[i + k] +% misses[i + k])
     lanes.put(across, edit row[i..i + 8])
     sums = lanes.running_sums(across, sums)
-    prove every k in 0..8 { sums[k] == summed(old left, old row, misses, i + k + 1) }
+    proof sums_run_on(old left, old row, misses, i, across, sums)
     words = lanes.of(k => sums[k] +% below(i + k))
     prove every j in i..i + 8 {
       words[j - i] == summed(old left, old row, misses, j + 1) +% below(j)
@@ -710,7 +712,10 @@ inline fn add_guesses<T: Sample>(
 
     row[i] +%= misses[i]
     left +%= row[i]
-    prove left == summed(old left, old row, misses, i + 1)
+    prove left == summed(old left, old row, misses, i + 1) by {
+      unfold summed(old left, old row, misses, i + 1)
+    }
+
     if not sample.from_words([left +% below(i)], edit values[i..i + 1]) { return false }
   }
 

@@ -87,6 +87,16 @@ proof fn step_follows(before: Scan, differences: [u64], misses: [u64], after: Sc
   prove if after.at > 0 and not after.is_one_row() { after.has_row(grid) }
 }
 
+proof fn sums_run_on(left: u64, row: [u64], misses: [u64], first: Int, across: Lanes, sums: Lanes) {
+  require 0 <= first <= min(row.size, misses.size) - 8,
+    every k in 0..8 { across[k] == row[first + k] +% misses[first + k] }
+  require sums[0] == summed(left, row, misses, first) +% across[0]
+  require every k in 1..8 { sums[k] == sums[k - 1] +% across[k] }
+  claim every k in 0..8 { sums[k] == summed(left, row, misses, first + k + 1) } by {
+    unfold summed(left, row, misses, first + k + 1)
+  }
+}
+
 // Adding up a run's misses gives back its differences along z.
 proof fn sums_undo(scan: Scan, misses: [u64], grid: [u64]) {
   spec (extents, start, column) = (scan.extents, scan.position, scan.column())
