@@ -137,6 +137,14 @@ pub spec fn sound_end(bytes: [u8], count: Int) -> Int? {
   if is_sound(bytes, start, end) { end } else { none }
 }
 
+// The payload of the frame `index`, if it's sound and so are all those before it.
+pub spec fn payload_of(bytes: [u8], index: Int) -> [u8]? {
+  opaque
+
+  (start, end) = (try sound_end(bytes, index), try sound_end(bytes, index + 1))
+  if 0 <= start and start + 24 <= end <= bytes.size { bytes[start + 16..end - 8] } else { none }
+}
+
 // Bytes that arrive later change none of those.
 pub proof fn frame_stays(bytes: [u8], longer: [u8], start: Int, end: Int) {
   require bytes.is_prefix_of(longer), is_frame(bytes, start, end)
@@ -185,7 +193,7 @@ pub spec fn Frame.is_in(self, bytes: [u8]) -> Bool {
   is_frame(bytes, @offset, @end()) and @so_far == bytes.load_le64(@offset + 8)
 }
 
-pub proof fn found_stay(bytes: [u8], longer: [u8], found: [Frame]) {
+proof fn found_stay(bytes: [u8], longer: [u8], found: [Frame]) {
   require bytes.is_prefix_of(longer), every frame in found { frame.is_in(bytes) }
   claim every frame in found { frame.is_in(longer) } by {
     frame_stays(bytes, longer, frame.offset, frame.end())
@@ -219,6 +227,7 @@ pub fn Reader.start<E>(source: fn() -> List<u8>? fails E, whole: [u8]? = none) -
 pub fn Reader.find<E>(edit self, source: fn() -> List<u8>? fails E) -> Frame fails E | Refusal {
   claim (old @input.arrived).is_prefix_of(@input.arrived)
   claim @input.whole == old @input.whole and @input.held_from == old @input.held_from
+  claim if fails { @offset == old @offset }
   claim if succeeds {
     result.offset == old @offset and result.end() == @offset and @holds(result)
   }
@@ -244,6 +253,34 @@ pub fn Reader.find<E>(edit self, source: fn() -> List<u8>? fails E) -> Frame fai
   Frame { offset, size, so_far }
 }
 
+// Finds `count` frames. If it fails, `found` has those from before that.
+pub fn Reader.find_several<E>(
+  edit self,
+  count: Size,
+  edit found: List<Frame>,
+  source: fn() -> List<u8>? fails E,
+) fails E | Refusal {
+  proved require found.is_empty()
+  claim (old @input.arrived).is_prefix_of(@input.arrived) and @input.whole == old @input.whole
+  claim found.size <= count and if succeeds { found.size == count }
+  claim are_in_a_row(found, old @offset, @offset) and every frame in found { @holds(frame) }
+
+  for k in 0..count {
+    invariant (old @input.arrived).is_prefix_of(@input.arrived) and @input.whole == old @input.whole
+    invariant found.size == k and are_in_a_row(found, old @offset, @offset)
+    invariant every frame in found { @holds(frame) }
+
+    spec before = @input.arrived
+    frame = @find(source) catch failure {
+      proof found_stay(before, @input.arrived, found)
+      fail failure
+    }
+
+    proof found_stay(before, @input.arrived, found)
+    found.push(frame)
+  }
+}
+
 // Lends a frame's payload, once it has passed its checksum.
 pub inline fn Reader.open<R: Owned>(self, frame: Frame, use: fn([u8]) -> R) -> R fails Refusal {
   proved require @holds(frame)
@@ -262,6 +299,29 @@ pub spec fn are_in_a_row(found: [Frame], start: Int, end: Int) -> Bool {
   }
 }
 
+// The frames that have been found are the file's next, if the input is the start of that file.
+pub proof fn found_are_next(reader: Reader, found: [Frame], file: [u8], k: Int) {
+  require reader.input.arrived.is_prefix_of(file),
+    are_in_a_row(found, reader.passed_to, reader.offset)
+  require 0 <= k < found.size, every frame in found { reader.holds(frame) }
+  require every j in 0..found.size { payload_of(file, reader.passed + j) is not none }
+  claim sound_end(file, reader.passed + k + 1) == found[k].end()
+  claim is_sound(reader.input.arrived, found[k].offset, found[k].end())
+  claim payload_of(file, reader.passed + k) == found[k].payload(reader.input.arrived)
+
+  if k > 0 {
+    found_are_next(reader, found, file, k - 1)
+  } else {
+    frames_stay(reader.checked, file, reader.passed)
+  }
+
+  prove sound_end(file, reader.passed + k) == found[k].offset
+  unfold found[k].is_in(reader.input.arrived)
+  frame_stays(reader.input.arrived, file, found[k].offset, found[k].end())
+  unfold payload_of(file, reader.passed + k)
+  unfold sound_end(file, reader.passed + k + 1)
+}
+
 // Notes, for the proofs, that the next frame has been found sound.
 pub fn Reader.pass(edit self, frame: Frame) {
   proved require frame.offset == @passed_to and is_sound(@input.arrived, frame.offset, frame.end())
@@ -275,7 +335,11 @@ pub fn Reader.pass(edit self, frame: Frame) {
 }
 
 // Lets go of the frames that have been found, which can't be opened after this.
-pub fn Reader.release(edit self) { @input.release(@offset) }
+pub fn Reader.release(edit self) {
+  claim @input.arrived == old @input.arrived and @input.whole == old @input.whole
+
+  @input.release(@offset)
+}
 
 // Returns the next frame's payload, once it has passed its checksum.
 pub fn Reader.next<E>(edit self, source: fn() -> List<u8>? fails E) -> List<u8> fails E | Refusal {

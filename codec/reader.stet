@@ -35,6 +35,100 @@ spec fn keeps_block(jobs: [Job], scan: Scan) -> Bool {
   }
 }
 
+spec fn keeps_misses(jobs: [Job], scan: Scan, grid: [u64]) -> Bool {
+  if is_in_block(scan) {
+    jobs.size > 0
+      and are_misses(
+        jobs[0].misses,
+        scan.extents,
+        grid,
+        scan.position / block.max_misses * block.max_misses,
+      )
+  }
+}
+
+// After its first `earlier` frames, the file has a sound one for each block of this grid.
+spec fn has_grid(
+  file: [u8],
+  earlier: Int,
+  precision: Precision,
+  extents: Extents,
+  grid: [u64],
+) -> Bool {
+  opaque
+
+  every k in 0..blocks_in(extents.grid) {
+    frames.payload_of(file, earlier + k) is some(payload)
+      and block.is_block(
+        payload,
+        precision.spare_bits,
+        misses_from(k * block.max_misses, extents, grid),
+      )
+  }
+}
+
+proof fn found_have_blocks(
+  input: frames.Reader,
+  found: [Frame],
+  file: [u8],
+  precision: Precision,
+  extents: Extents,
+  grid: [u64],
+  blocks: Int,
+) {
+  require input.input.arrived.is_prefix_of(file),
+    has_grid(file, input.passed - blocks, precision, extents, grid)
+  require frames.are_in_a_row(found, input.passed_to, input.offset),
+    every frame in found { input.holds(frame) }
+  require 0 <= blocks <= blocks_in(extents.grid) - found.size
+  claim have_blocks(found, input.input.arrived, precision, extents, grid, blocks * block.max_misses)
+
+  unfold has_grid(file, input.passed - blocks, precision, extents, grid)
+  prove every k in 0..found.size {
+    frames.payload_of(file, input.passed - blocks + (blocks + k)) is some(payload)
+      and block.is_block(
+        payload,
+        precision.spare_bits,
+        misses_from((blocks + k) * block.max_misses, extents, grid),
+      )
+  }
+
+  prove every k, frame in found {
+    has_misses(
+      frame,
+      input.input.arrived,
+      precision.spare_bits,
+      misses_from((blocks + k) * block.max_misses, extents, grid),
+    )
+  } by {
+    frames.found_are_next(input, found, file, k)
+  }
+}
+
+spec fn Reader.is_restoring<T: Sample>(self, grid: [u64], start: Int, values: [T]) -> Bool {
+  has_restored(@sweep, grid, start, values) and keeps_misses(@jobs, @sweep.scan, grid)
+}
+
+// What has arrived is the start of this file, which has this grid after its first `earlier` frames.
+spec fn Reader.is_reading<T: Sample>(self, file: [u8], earlier: Int, grid: [u64]) -> Bool {
+  @input.input.arrived.is_prefix_of(file)
+    and has_grid(file, earlier, T.precision, @sweep.scan.extents, grid)
+}
+
+// It has only gone further in the same grid of the same input.
+spec fn Reader.goes_on_from<T: Sample>(self, before: Reader<T>) -> Bool {
+  @sweep.scan.extents == before.sweep.scan.extents
+    and @input.input.whole == before.input.input.whole
+    and before.input.input.arrived.is_prefix_of(@input.input.arrived)
+}
+
+// Its frames and its block under way are in step with the scan.
+spec fn Reader.is_in_step<T: Sample>(self, earlier: Int) -> Bool {
+  keeps_block(@jobs, @sweep.scan)
+    and @input.passed_to == @input.offset
+    and @input.passed - earlier == blocks_in(@sweep.scan.position)
+}
+
 // All of each grid that has been started has been read.
 pub spec fn Reader.is_between_grids<T: Sample>(self) -> Bool {
   not @has_failed and @sweep.scan.values_left() == 0
@@ -103,6 +197,11 @@ pub fn Reader.next_grid<T: Sample, E>(edit self, source: fn() -> List<u8>? fails
   claim if succeeds { @is_between_grids() }
   claim @input.input.whole == old @input.input.whole
 
+  // If the input goes on with a grid's blocks, it returns that grid bit for bit, or it fails.
+  claim every file: List<u8>, grid: List<u64> {
+    if succeeds and @is_reading(file, old @input.passed, grid) { are_words(result, grid, 0) }
+  }
+
   size = @sweep.resume() else return []
   @has_failed = true
   var values = List<T>()
@@ -110,6 +209,11 @@ pub fn Reader.next_grid<T: Sample, E>(edit self, source: fn() -> List<u8>? fails
     invariant @has_failed and @sweep.scan.extents.grid == size and @sweep.saved.is_empty()
     invariant @sweep.scan.position == values.size and keeps_block(@jobs, @sweep.scan)
     invariant has_passed(@input, @sweep, @contents) and @input.input.whole == old @input.input.whole
+    invariant @input.passed == old @input.passed + blocks_in(values.size)
+    invariant every file: List<u8>, grid: List<u64> {
+      if @is_reading(file, old @input.passed, grid) { @is_restoring(grid, 0, values) }
+    }
+
     decreases size - values.size
 
     room.grow(edit values, earned_room(size, values.size), T.from_word(0), T.precision.bits / 8)
@@ -187,55 +291,114 @@ fn Reader.restore<T: Sample, E>(
   // How many frames come before this grid's.
   spec earlier = old @input.passed - blocks_in(old @sweep.scan.position)
 
-  proved require @has_failed and is_among(@sweep, start, values) and keeps_block(@jobs, @sweep.scan)
-  proved require @sweep.scan.position < start + values.size and @input.passed_to == @input.offset
-  claim @sweep.scan.extents == old @sweep.scan.extents
-    and @input.input.whole == old @input.input.whole
+  proved require @has_failed and is_among(@sweep, start, values) and @is_in_step(earlier)
+  proved require @sweep.scan.position < start + values.size
+  claim @goes_on_from(old self)
   claim if succeeds {
-    @input.passed_to == @input.offset and @input.passed - earlier == blocks_in(@sweep.scan.position)
+    @sweep.scan.position == start + values.size and @is_in_step(earlier)
   }
 
   // Even if it fails, no value is handed over from a block that hasn't passed its checksums.
   claim are_untouched(values, old values, start, (@input.passed - earlier) * block.max_misses)
-  claim if succeeds {
-    @sweep.scan.position == start + values.size and keeps_block(@jobs, @sweep.scan)
+
+  // What it hands over without a failure has the grid's own bits, so no NaN was changed.
+  claim every file: List<u8>, grid: List<u64> {
+    if succeeds
+        and @is_reading(file, earlier, grid)
+        and (old self).is_restoring(grid, start, old values) {
+      @is_restoring(grid, start, values)
+    }
   }
 
-  // An earlier call may have left a block under way.
   (end, taken) = (start + values.size, @sweep.scan.position % block.max_misses)
+
+  // An earlier call may have left a block under way.
   if taken > 0 {
+    prove every grid: List<u64> {
+      if keeps_misses(@jobs, @sweep.scan, grid) {
+        are_misses(@jobs[0].misses[taken..], @sweep.scan.extents, grid, @sweep.scan.position)
+      }
+    }
+
     restore_alone(edit @sweep, @jobs[0].misses[taken..], start, edit values)
   }
 
+  prove every grid: List<u64> {
+    if (old self).is_restoring(grid, start, old values) { @is_restoring(grid, start, values) }
+  }
+
   while @sweep.scan.position < end {
-    invariant @sweep.scan.extents == old @sweep.scan.extents
-    invariant start <= @sweep.scan.position <= end and keeps_block(@jobs, @sweep.scan)
+    invariant @goes_on_from(old self)
+      and @is_in_step(earlier)
+      and start <= @sweep.scan.position <= end
     invariant @sweep.scan.position == end or @sweep.scan.position % block.max_misses == 0
-    invariant @input.passed_to == @input.offset and @input.input.whole == old @input.input.whole
-    invariant @input.passed - earlier == blocks_in(@sweep.scan.position)
     invariant are_untouched(values, old values, start, @sweep.scan.position)
-    decreases end - @sweep.scan.position
-
-    var found = List<Frame>()
-    for k in 0..@sweep.next_batch(end, batch_size(@sweep.scan.extents)).size() {
-      invariant found.size == k and every frame in found { @input.holds(frame) }
-      invariant frames.are_in_a_row(found, @input.passed_to, @input.offset)
-      invariant @input.input.whole == old @input.input.whole
-
-      spec before = @input.input.arrived
-      frame = @input.find(source) catch failure {
-        proof frames.found_stay(before, @input.input.arrived, found)
-        @restore_batch(found, start, edit values)
-        fail failure
+    invariant every file: List<u8>, grid: List<u64> {
+      if @is_reading(file, earlier, grid) and (old self).is_restoring(grid, start, old values) {
+        @is_restoring(grid, start, values)
       }
-
-      proof frames.found_stay(before, @input.input.arrived, found)
-      found.push(frame)
     }
 
-    @restore_batch(found, start, edit values)
-    @input.release()
+    decreases end - @sweep.scan.position
+
+    @read_batch(start, edit values, source)
   }
+}
+
+// Reads as many of the next blocks as are decoded at once, and restores their values.
+fn Reader.read_batch<T: Sample, E>(
+  edit self,
+  start: Size,
+  edit values: [T],
+  source: fn() -> List<u8>? fails E,
+) fails E | Refusal {
+  spec earlier = old @input.passed - blocks_in(old @sweep.scan.position)
+
+  proved require @has_failed and needs_blocks(@sweep, 1, start, values) and @is_in_step(earlier)
+  claim @goes_on_from(old self) and @input.passed >= old @input.passed
+  claim if succeeds {
+    @is_in_step(earlier)
+      and @sweep.scan.position > old @sweep.scan.position
+      and @sweep.scan.position
+        == min((@input.passed - earlier) * block.max_misses, start + values.size)
+  }
+
+  claim are_untouched(values, old values, start, (@input.passed - earlier) * block.max_misses)
+  claim every file: List<u8>, grid: List<u64> {
+    if succeeds
+        and @is_reading(file, earlier, grid)
+        and (old self).is_restoring(grid, start, old values) {
+      @is_restoring(grid, start, values)
+    }
+  }
+
+  count = @sweep.next_batch(start + values.size, batch_size(@sweep.scan.extents)).size()
+  var found = List<Frame>()
+  @input.find_several(count, edit found, source) catch failure {
+    @restore_batch(found, start, edit values)
+    fail failure
+  }
+
+  prove every file: List<u8>, grid: List<u64> {
+    if @is_reading(file, earlier, grid) {
+      have_blocks(
+        found, @input.input.arrived, T.precision, @sweep.scan.extents, grid, @sweep.scan.position,
+      )
+    }
+  } by {
+    found_have_blocks(
+      @input,
+      found,
+      file,
+      T.precision,
+      @sweep.scan.extents,
+      grid,
+      @input.passed - earlier,
+    )
+  }
+
+  @restore_batch(found, start, edit values)
+  @input.release()
 }
 
 // The sweep is at the start of a block, and the values reach into the last of `count` blocks.
@@ -313,7 +476,7 @@ fn Reader.restore_batch<T: Sample>(edit self, found: [Frame], start: Size, edit 
         grid,
         position,
         min(position + found.size * block.max_misses, start + values.size),
-      ) and if succeeds { has_restored(@sweep, grid, start, values) }
+      ) and if succeeds { @is_restoring(grid, start, values) }
     }
   }
 

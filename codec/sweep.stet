@@ -38,7 +38,7 @@ pub fn Sweep.resume<T: Sample>(edit self) -> Size? {
   claim if result is some(left) { left == @scan.values_left() > 0 }
   claim @blocks_left() == (old self).blocks_left()
   claim if old @scan.values_left() == 0 and result is not none {
-    @scan.position == 0 and @saved.is_empty()
+    @scan.position == 0 and @saved.is_empty() and every grid: List<u64> { @scan.follows(grid) }
   } else {
     identical(self, old self)
   }

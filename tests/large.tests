@@ -217,6 +217,26 @@ test "a NaN with a payload is refused as a float, in whichever block and lane" {
   expect unpack<F64>(plain_checkpoint(header_of([six_blocks]), patterns)) fails :nan_would_change
 }
 
+test "so is one that's read in portions, even in a block that an earlier call began" {
+  set_time_limit(120s)
+  var patterns = wave(six_blocks.size()).map(x => x.bits())
+  nan_at = each(0, 10_007, 16_383, 16_384, 60_001)
+  patterns[nan_at] = 0xfff8_0000_0000_0000
+  bytes = pack([Grid { name: "T", shape: six_blocks, values: patterns }])
+  for portion in [10_000, 50_000] {
+    var back = List.filled(portion, 0.0), at: Size = 0, handed_over = 0
+    expect read_with<F64>(
+      () => streams.next_from(bytes, edit at),
+      (_, get) => for _ in 0..patterns.size by portion {
+        get(edit back.first_items(patterns.size - handed_over))
+        handed_over += portion
+      },
+    ) fails Refusal.nan_would_change
+
+    expect handed_over == nan_at / portion * portion
+  }
+}
+
 test "a grid that's large enough for a trial comes out the same, even if the trial misleads" {
   set_time_limit(120s)
   shape = Shape { nx: 128, ny: 128, nz: 62 }
