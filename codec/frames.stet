@@ -13,6 +13,8 @@
 //
 // The size has a checksum of its own, so that a damaged one is never used to wait for more input.
 
+part proofs/frames
+
 import crc
 import ./checksum
 import ./input { Input }
@@ -145,23 +147,6 @@ pub spec fn payload_of(bytes: [u8], index: Int) -> [u8]? {
   if 0 <= start and start + 24 <= end <= bytes.size { bytes[start + 16..end - 8] } else { none }
 }
 
-// Bytes that arrive later change none of those.
-pub proof fn frame_stays(bytes: [u8], longer: [u8], start: Int, end: Int) {
-  require bytes.is_prefix_of(longer), is_frame(bytes, start, end)
-  claim is_frame(longer, start, end) and longer.load_le64(start + 8) == bytes.load_le64(start + 8)
-  claim is_sound(longer, start, end) == is_sound(bytes, start, end)
-}
-
-proof fn frames_stay(bytes: [u8], longer: [u8], count: Int) {
-  require bytes.is_prefix_of(longer), sound_end(bytes, count) is not none
-  claim sound_end(longer, count) == sound_end(bytes, count)
-
-  if count > 0 {
-    frames_stay(bytes, longer, count - 1)
-    frame_stays(bytes, longer, sound_end(bytes, count - 1) else 0, sound_end(bytes, count) else 0)
-  }
-}
-
 pub unique type Reader {
   pub readonly input: Input,
   // Where the next frame begins.
@@ -191,13 +176,6 @@ pub spec fn Frame.is_in(self, bytes: [u8]) -> Bool {
   opaque
 
   is_frame(bytes, @offset, @end()) and @so_far == bytes.load_le64(@offset + 8)
-}
-
-proof fn found_stay(bytes: [u8], longer: [u8], found: [Frame]) {
-  require bytes.is_prefix_of(longer), every frame in found { frame.is_in(bytes) }
-  claim every frame in found { frame.is_in(longer) } by {
-    frame_stays(bytes, longer, frame.offset, frame.end())
-  }
 }
 
 // The frame was found in this input, and hasn't been released.
@@ -297,29 +275,6 @@ pub spec fn are_in_a_row(found: [Frame], start: Int, end: Int) -> Bool {
   (if found.is_empty() { end } else { found[0].offset }) == start and every k, frame in found {
     frame.end() == if k + 1 < found.size { found[k + 1].offset } else { end }
   }
-}
-
-// The frames that have been found are the file's next, if the input is the start of that file.
-pub proof fn found_are_next(reader: Reader, found: [Frame], file: [u8], k: Int) {
-  require reader.input.arrived.is_prefix_of(file),
-    are_in_a_row(found, reader.passed_to, reader.offset)
-  require 0 <= k < found.size, every frame in found { reader.holds(frame) }
-  require every j in 0..found.size { payload_of(file, reader.passed + j) is not none }
-  claim sound_end(file, reader.passed + k + 1) == found[k].end()
-  claim is_sound(reader.input.arrived, found[k].offset, found[k].end())
-  claim payload_of(file, reader.passed + k) == found[k].payload(reader.input.arrived)
-
-  if k > 0 {
-    found_are_next(reader, found, file, k - 1)
-  } else {
-    frames_stay(reader.checked, file, reader.passed)
-  }
-
-  prove sound_end(file, reader.passed + k) == found[k].offset
-  unfold found[k].is_in(reader.input.arrived)
-  frame_stays(reader.input.arrived, file, found[k].offset, found[k].end())
-  unfold payload_of(file, reader.passed + k)
-  unfold sound_end(file, reader.passed + k + 1)
 }
 
 // Notes, for the proofs, that the next frame has been found sound.

@@ -1,5 +1,7 @@
 // Turns a checkpoint back into values.
 
+part proofs/reader
+
 import parallel
 import ./block
 import ./frames { Frame }
@@ -24,120 +26,9 @@ pub unique type Reader<T: Sample> {
   // The header and each block that has been started have passed their checksums.
   claim @has_failed or has_passed(@input, @sweep, @contents)
 
-spec fn has_passed<T: Sample>(input: frames.Reader, progress: Sweep<T>, contents: Header) -> Bool {
-  input.passed_to == input.offset
-    and input.passed == 1 + block_count(contents) - progress.blocks_left()
-}
-
-spec fn keeps_block(jobs: [Job], scan: Scan) -> Bool {
-  if is_in_block(scan) {
-    jobs.size > 0 and jobs[0].misses.size == block_size(scan.extents, scan.position)
-  }
-}
-
-spec fn keeps_misses(jobs: [Job], scan: Scan, grid: [u64]) -> Bool {
-  if is_in_block(scan) {
-    jobs.size > 0
-      and are_misses(
-        jobs[0].misses,
-        scan.extents,
-        grid,
-        scan.position / block.max_misses * block.max_misses,
-      )
-  }
-}
-
-// After its first `earlier` frames, the file has a sound one for each block of this grid.
-spec fn has_grid(
-  file: [u8],
-  earlier: Int,
-  precision: Precision,
-  extents: Extents,
-  grid: [u64],
-) -> Bool {
-  opaque
-
-  every k in 0..blocks_in(extents.grid) {
-    frames.payload_of(file, earlier + k) is some(payload)
-      and block.is_block(
-        payload,
-        precision.spare_bits,
-        misses_from(k * block.max_misses, extents, grid),
-      )
-  }
-}
-
-proof fn found_have_blocks(
-  input: frames.Reader,
-  found: [Frame],
-  file: [u8],
-  precision: Precision,
-  extents: Extents,
-  grid: [u64],
-  blocks: Int,
-) {
-  require input.input.arrived.is_prefix_of(file),
-    has_grid(file, input.passed - blocks, precision, extents, grid)
-  require frames.are_in_a_row(found, input.passed_to, input.offset),
-    every frame in found { input.holds(frame) }
-  require 0 <= blocks <= blocks_in(extents.grid) - found.size
-  claim have_blocks(found, input.input.arrived, precision, extents, grid, blocks * block.max_misses)
-
-  unfold has_grid(file, input.passed - blocks, precision, extents, grid)
-  prove every k in 0..found.size {
-    frames.payload_of(file, input.passed - blocks + (blocks + k)) is some(payload)
-      and block.is_block(
-        payload,
-        precision.spare_bits,
-        misses_from((blocks + k) * block.max_misses, extents, grid),
-      )
-  }
-
-  prove every k, frame in found {
-    has_misses(
-      frame,
-      input.input.arrived,
-      precision.spare_bits,
-      misses_from((blocks + k) * block.max_misses, extents, grid),
-    )
-  } by {
-    frames.found_are_next(input, found, file, k)
-  }
-}
-
-spec fn Reader.is_restoring<T: Sample>(self, grid: [u64], start: Int, values: [T]) -> Bool {
-  has_restored(@sweep, grid, start, values) and keeps_misses(@jobs, @sweep.scan, grid)
-}
-
-// What has arrived is the start of this file, which has this grid after its first `earlier` frames.
-spec fn Reader.is_reading<T: Sample>(self, file: [u8], earlier: Int, grid: [u64]) -> Bool {
-  @input.input.arrived.is_prefix_of(file)
-    and has_grid(file, earlier, T.precision, @sweep.scan.extents, grid)
-}
-
-// It has only gone further in the same grid of the same input.
-spec fn Reader.goes_on_from<T: Sample>(self, before: Reader<T>) -> Bool {
-  @sweep.scan.extents == before.sweep.scan.extents
-    and @input.input.whole == before.input.input.whole
-    and before.input.input.arrived.is_prefix_of(@input.input.arrived)
-}
-
-// Its frames and its block under way are in step with the scan.
-spec fn Reader.is_in_step<T: Sample>(self, earlier: Int) -> Bool {
-  keeps_block(@jobs, @sweep.scan)
-    and @input.passed_to == @input.offset
-    and @input.passed - earlier == blocks_in(@sweep.scan.position)
-}
-
 // All of each grid that has been started has been read.
 pub spec fn Reader.is_between_grids<T: Sample>(self) -> Bool {
   not @has_failed and @sweep.scan.values_left() == 0
-}
-
-// These values are the grid's from `start` on, and the sweep is among them or at their end.
-spec fn is_among<T: Sample>(sweep: Sweep<T>, start: Int, values: [T]) -> Bool {
-  start <= sweep.scan.position <= start + values.size <= sweep.scan.extents.grid
-    and sweep.scan.extents.are_saved(start, sweep.saved.size)
 }
 
 // One core's block.
@@ -156,10 +47,10 @@ pub fn Reader.start<T: Sample, E>(
   whole: [u8]? = none,
 ) -> (Reader<T>, Header) fails E | Refusal {
   claim if succeeds {
-    result.0.is_between_grids() and result.0.input.input.whole == whole
+    result.0.is_between_grids() and result.0.contents == result.1
   }
 
-  claim if succeeds { result.0.contents == result.1 }
+  claim if succeeds { result.0.input.input.whole == whole }
 
   var input = frames.Reader.start(source, whole)
   offset = input.offset
@@ -195,6 +86,10 @@ pub fn Reader.next_grid<T: Sample, E>(edit self, source: fn() -> List<u8>? fails
     fails E | Refusal {
   proved require @is_between_grids()
   claim if succeeds { @is_between_grids() }
+  claim if succeeds and not old @sweep.waiting.is_empty() {
+    result.size == @sweep.scan.extents.grid
+  }
+
   claim @input.input.whole == old @input.input.whole
 
   // If the input goes on with a grid's blocks, it returns that grid bit for bit, or it fails.
@@ -272,12 +167,6 @@ pub fn Reader.finish<T: Sample, E>(edit self, source: fn() -> List<u8>? fails E)
   }
 
   @input.finish(source)
-}
-
-// The values from the position `end` on are as they were.
-spec fn are_untouched<T: Sample>(values: [T], before: [T], start: Int, end: Int) -> Bool {
-  values.size == before.size
-    and every i in max(end - start, 0)..values.size { identical(values[i], before[i]) }
 }
 
 // Fills what's left of `values`, which are the grid's from the position `start` on. It reads no
@@ -401,43 +290,6 @@ fn Reader.read_batch<T: Sample, E>(
   @input.release()
 }
 
-// The sweep is at the start of a block, and the values reach into the last of `count` blocks.
-spec fn needs_blocks<T: Sample>(sweep: Sweep<T>, count: Int, start: Int, values: [T]) -> Bool {
-  is_among(sweep, start, values)
-    and sweep.scan.position % block.max_misses == 0
-    and sweep.scan.position + max(count - 1, 0) * block.max_misses < start + values.size
-}
-
-// The job has the whole block at `position`, and its sums if it's to be restored beside others.
-spec fn Job.has_block(self, extents: Extents, position: Int, is_shared: Bool) -> Bool {
-  @misses.size == min(extents.grid - position, block.max_misses)
-    and if is_shared { @stretch.size == @misses.size }
-}
-
-// The frames are sound, and have this grid's blocks from the position `first` on.
-spec fn have_blocks(
-  found: [Frame],
-  bytes: [u8],
-  precision: Precision,
-  extents: Extents,
-  grid: [u64],
-  first: Int,
-) -> Bool {
-  every k, frame in found {
-    has_misses(
-      frame,
-      bytes,
-      precision.spare_bits,
-      misses_from(first + k * block.max_misses, extents, grid),
-    )
-  }
-}
-
-spec fn has_misses(frame: Frame, bytes: [u8], min_shift: block.Shift, misses: [u64]) -> Bool {
-  frames.is_sound(bytes, frame.offset, frame.end())
-    and block.is_block(frame.payload(bytes), min_shift, misses)
-}
-
 // Decodes the next blocks, and then turns their misses into values.
 fn Reader.restore_batch<T: Sample>(edit self, found: [Frame], start: Size, edit values: [T])
     fails Refusal {
@@ -524,18 +376,6 @@ fn Reader.restore_batch<T: Sample>(edit self, found: [Frame], start: Size, edit 
   if sound > 1 and @sweep.scan.position % block.max_misses != 0 { @jobs.swap(0, sound - 1) }
 }
 
-// It has this grid's misses from `position` on, and their sums if it's to be restored beside
-// others.
-spec fn Job.is_of(self, extents: Extents, grid: [u64], position: Int, is_shared: Bool) -> Bool {
-  @refusal is none
-    and are_misses(@misses, extents, grid, position)
-    and if is_shared { @stretch.is_of(extents, grid, position) }
-}
-
-spec fn Job.refuses_damage(self, input: frames.Reader, frame: Frame) -> Bool {
-  @refusal is not none or frames.is_sound(input.input.arrived, frame.offset, frame.end())
-}
-
 // Gives each job a frame, whose blocks are the grid's from the position `first` on.
 fn decode_each(
   edit jobs: [Job],
@@ -605,14 +445,6 @@ fn Job.decode(edit self, input: frames.Reader, frame: Frame, count: Size, min_sh
   }
 }
 
-// The sweep has restored this grid so far, and `values` has what it has passed since `start`.
-spec fn has_restored<T: Sample>(progress: Sweep<T>, grid: [u64], start: Int, values: [T]) -> Bool {
-  progress.scan.follows(grid)
-    and are_last_plane(progress.saved, progress.scan.extents, grid, start)
-    and 0 <= progress.scan.position - start <= values.size
-    and are_words(values[..progress.scan.position - start], grid, start)
-}
-
 // Turns the next misses into values, as far as there's room for them.
 fn restore_alone<T: Sample>(edit sweep: Sweep<T>, misses: [u64], start: Size, edit values: [T])
     fails Refusal {
@@ -657,11 +489,6 @@ fn restore_alone<T: Sample>(edit sweep: Sweep<T>, misses: [u64], start: Size, ed
   }
 }
 
-// The jobs have this grid's blocks from the position `first` on, and their sums.
-spec fn are_blocks_of(jobs: [Job], extents: Extents, grid: [u64], first: Int) -> Bool {
-  every k, job in jobs { job.is_of(extents, grid, first + k * block.max_misses, true) }
-}
-
 // Does that for several blocks at once.
 fn restore_together<T: Sample>(edit sweep: Sweep<T>, jobs: [Job], start: Size, edit values: [T])
     fails Refusal {
@@ -687,15 +514,6 @@ fn restore_together<T: Sample>(edit sweep: Sweep<T>, jobs: [Job], start: Size, e
   })
 
   sweep.scan = after else fail Refusal.nan_would_change
-}
-
-// The jobs have the scan's next blocks, of which none is in the plane before another.
-spec fn can_share(jobs: [Job], scan: Scan) -> Bool {
-  0 < jobs.size * block.max_misses <= scan.extents.plane
-    and scan.extents.row < scan.extents.grid
-    and every k, job in jobs {
-      job.has_block(scan.extents, scan.position + k * block.max_misses, true)
-    }
 }
 
 // Restores a block on each core, and returns the scan as the last leaves it. Returns none if a
