@@ -3,11 +3,12 @@
 import ./codec/block { Encoder }
 import ./codec/input
 import ./codec/lorenzo { Extents, along_x, along_z, miss_at, word_at }
-import ./magma { Misuse, Refusal, Sample }
+import ./magma { Sample }
 
 // No bytes crash `unpack`, or keep it busy for ever.
 pub fn unpack_anything(bytes: [u8], max_values: Size) {
   claim never panics
+  claim terminates
 
   _ = magma.unpack<F64>(bytes, max_values) catch _ {}
   _ = magma.unpack<F32>(bytes, max_values) catch _ {}

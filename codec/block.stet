@@ -143,6 +143,8 @@ pub fn Encoder.block(self) -> [u8] {
 
 // Takes some of the block's next `most` misses, which `fill` has to write.
 pub inline fn Encoder.add(edit self, most: Size, fill: fn(edit [u64])) {
+  proved require @is_valid() and 0 < most <= @size - @taken()
+
   end = @waiting + min(most, tile_size - @waiting % tile_size)
   @misses.grow_to(end, 0)
   fill(edit @misses[@waiting..end])

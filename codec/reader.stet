@@ -307,8 +307,6 @@ fn Reader.restore_batch<T: Sample>(edit self, found: [Frame], start: Size, edit 
     start,
     old @sweep.scan.position + (@input.passed - old @input.passed) * block.max_misses,
   )
-  claim never panics
-  claim terminates
   claim @sweep.scan.extents == old @sweep.scan.extents
   claim if succeeds {
     @sweep.scan.position
@@ -392,6 +390,8 @@ fn decode_each(
     job.has_block(extents, first + k * block.max_misses, is_shared)
   }
 
+  claim never panics
+  claim terminates
   claim every k, job in jobs { job.refuses_damage(input, found[k]) }
   claim every grid: List<u64> {
     if have_blocks(found, input.input.arrived, precision, extents, grid, first) {
