@@ -2,7 +2,7 @@
 
 ## Open questions
 - **Not-a-number patterns and Stet's floats.** SPEC.md wants every NaN pattern back, but an F64 or an F32 in Stet has only one NaN: the language drops the sign and the payload. So the package also takes grids as bit patterns (u64 or u32), and that's how a caller keeps NaN patterns. Reading such a NaN as a float is refused, since it would change.
-- **Two planes, when planes are small.** SPEC.md asks for about two planes of working memory. The package keeps at most one, but its cores' buffers take 2 to 4 MB whatever the plane's size. For planes of 256 x 256 F64s, that's four to seven planes in all. I took the rule to be about how memory grows, since the tuning ticket puts time first. Smaller batches, in writer.stet and reader.stet, would trade speed for that memory.
+- **Two planes, when planes are small.** SPEC.md asks for about two planes of working memory. The package keeps at most one, but its cores' buffers take 2 to 4 MB whatever the plane's size. For planes of 256 x 256 F64s, that's four to seven planes in all. Restoring rows of a few thousand values takes up to 8 MB. I took the rule to be about how memory grows, since the tuning ticket puts time first. Smaller batches, in writer.stet and reader.stet, would trade speed for that memory.
 
 ## Rules that must always hold
 1. Every value comes back with the bits it went in with, even a negative zero, an infinity or a NaN pattern.

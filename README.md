@@ -59,27 +59,45 @@ Twenty million values (272 x 272 x 272), in memory, on a busy Xeon with AVX-512:
     stet build bench/main.stet -o tmp/bench
     tmp/bench smooth64 272 272 272 whole
 
-With only AVX2 it takes up to twice as long. Through a file, the disk's time is added to that, since the cores wait while the sink or the source is called. bench/load.stet times twenty rounds of saving and restoring, in all three ways.
+`read` and `unpack` make room for a grid only as its values arrive, which adds about a tenth to those times for unpacking. With only AVX2 it takes up to twice as long. Through a file, the disk's time is added to that, since the cores wait while the sink or the source is called. bench/load.stet times twenty rounds of saving and restoring, in all three ways.
 
 The package uses up to eight cores, or as many as `STET_CORES` allows, and the bytes are the same on any number. They share the blocks of one call, each of 16,384 values, so **pass whole grids or large planes.** Small portions stay on one core, and a single value costs some 50 ns. Restoring gains less from the cores if a plane has under 32,768 values or a row has over 4,096, and writing gains nothing if rows are a block long.
 
 Besides your own grids, the package takes 2 to 4 MB for its cores' buffers and rows, however large the planes are, and up to 8 MB to restore rows of a few thousand values. If you pass a grid in portions, it also keeps one plane of it. A very long row adds eight bytes for each of its values. The list that `pack` returns has spare room, usually a quarter of its size, which is never touched.
 
 ## The format
-The prediction is wrapping integer arithmetic on the floats' bits, so nothing is rounded and every machine agrees. A corner outside the grid counts as zero. Each layer is described at the top of its file in codec/: frames.stet (checksums), header.stet, lorenzo.stet (the predictor), block.stet (16,384 misses) and huffman.stet (their lengths). writer.stet and reader.stet share the blocks among the cores.
+The prediction is wrapping integer arithmetic on the floats' bits, so nothing is rounded and every machine agrees. A corner outside the grid counts as zero. Each layer is described at the top of its file in codec/: frames.stet (checksums), header.stet, lorenzo.stet (the predictor), block.stet (16,384 misses) and huffman.stet (their lengths) and bits.stet (the bit packer). writer.stet and reader.stet share the blocks among the cores. The lemmas are in codec/proofs/, and `stet doc FILE --code` prints a file without its proofs.
 
 ## What's proved
-- No index, shift or sum in the package can fail, whatever bytes it reads. But it has 25 deliberate panics, for conditions that are believed impossible. Those are checked on every call, and not proved: that a Huffman code and its table fit their room, that only bytes which have arrived are read, and that the scans, tiles and batches stay in step with the grid.
-- The checksum test passes exactly when the bytes and their checksum are all there, and their CRC-64 matches. That every frame goes through it is only tested.
-- The number that's stored for a miss gives that miss back, provided that the low bits which its block leaves out are zero.
-- When restored bits become values, the conversion reports success exactly when every value holds all of its bits, so it can't quietly change a NaN. That a failed conversion always becomes a refusal is only tested.
+These hold for the package's four types of value. They suppose that memory doesn't run out, and that work on several cores has a plain loop's result.
+
+**Values come back.** This is proved a layer at a time, on the vector code that ships.
+- The predictor's misses are those of the seven corners, however a grid's rows are cut into portions or shared among the cores. Those misses give back the grid's bits.
+- Any block of misses is accepted and comes back, through the Huffman code and the bit packer (`block_comes_back` in proved.stet).
+- If the input has a grid's blocks where the reader expects them, it restores that grid bit for bit or fails, so it never quietly changes a NaN. A batch of sound blocks is refused exactly when the type can't hold one of its values.
+- The proofs stop at one batch of blocks when writing, and at one grid, or one portion of it, when reading. The code that joins those into a whole checkpoint is only tested, as the next list says.
+
+**Damage is refused.**
+- A checkpoint is only accepted if it's exactly one frame for its header and one for each block of the grids that it lists, and every frame passes both of its checksums.
+- Even when a read fails, no value is handed over from a block that hasn't passed its checksums, or from one after it.
+- The room for a grid's values is never more than 65,536 of them, or four times as many as have arrived.
+
+**No file crashes the reader.**
+- No bytes make `unpack` panic or run for ever. None make `read` or `read_with` panic, however they arrive and whatever portions are asked for, short of 2^56 bytes of input (proved.stet). Those two keep calling a source that keeps giving empty chunks.
+- No index, shift or sum in the package can fail. The scans, tiles and batches stay in step with the grid, both in writing and in reading.
+
+## What's checked as it runs
+Writing has six deliberate panics, which are checked on every call and not proved. Choosing a block's Huffman code has four: that the code is complete, that each length in use has a code, and two on its counts. So a slip there would stop a save, and not spoil it. The others are that a single's word has nothing in its low half, and that `pack`'s estimate of the size is in range.
 
 ## What's only tested
-- The whole round trip, on generated and special bit patterns. The predictor, the bit packer and the Huffman code are compared with plain versions, and so are whole checkpoints of many blocks, in many shapes and portions.
+- The whole round trip, on generated and special bit patterns, with whole checkpoints of many blocks compared with a plain version, in many shapes and portions. That's all that covers the header, the rows and planes that a shape gives, the order in which blocks and grids are sent and returned, carrying a grid from one call to the next, and writing the frames and their checksums.
+- That writing ends, and that the Huffman code is the shortest one.
 - The demo finishes identical when it's stopped at any step, and through simulated crashes, power cuts and disk failures.
-- Sample checkpoints are refused when they're cut at any byte or have any one bit flipped. Lost, repeated and spliced frames are refused too, and forged ones with good checksums don't crash the reader.
+- Sample checkpoints are refused when they're cut at any byte or have any one bit flipped. Lost, repeated and spliced frames are refused too.
 - Saved checkpoints of format version 1 still restore, and the same grids still give those bytes.
-- If several blocks are read at once, the first fault is the one that's reported, and no value from it or after it is handed over.
-- Time and size on twenty million values (test/full_size.py), the working memory of each call on whole grids and on planes of several sizes (test/memory.py), and that one core and several write the same bytes (test/cores.py).
+- If several blocks are read at once, the first fault is the one that's reported.
+- Time and size on twenty million values (test/full_size.py). The working memory of each call, on whole grids and on planes of several sizes, and of refusing a vast grid that's cut short (test/memory.py).
+- One core and several write the same bytes, with AVX-512 and without (test/cores.py).
+- Another program can add the package and run the example above (test/as_dependency.py).
 
 The checksum finds accidents. It doesn't stop someone who alters a checkpoint on purpose.
