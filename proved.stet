@@ -60,7 +60,6 @@ pub fn block_comes_back(misses: [u64]) -> Bool {
   var encoder = Encoder.new(0), done: Size = 0
   encoder.begin(misses.size)
   while done < misses.size {
-    invariant done <= misses.size == encoder.size and encoder.min_shift == 0
     invariant encoder.is_valid() and encoder.given == misses[..done]
     decreases misses.size - done
 
@@ -92,12 +91,4 @@ pub proof fn miss_is_of_seven_corners(extents: Extents, grid: [u64], i: Size) {
       +% corner(extents, grid, i, 1, 1, 1)
 
   prove if i >= extents.row { (i - extents.row) % extents.row == i % extents.row }
-
-  unfold miss_at(extents, grid, i)
-  unfold along_x(extents, grid, i)
-  unfold along_x(extents, grid, i - extents.row)
-  unfold along_z(extents, grid, i)
-  unfold along_z(extents, grid, i - 1)
-  unfold along_z(extents, grid, i - extents.row)
-  unfold along_z(extents, grid, i - extents.row - 1)
 }

@@ -75,17 +75,12 @@ pub simd fn pack(fields: [u64], sizes: [FieldSize], edit out: List<u8>, position
   var layout = Layout {}
   end = layout.fill(sizes, sizes.size, position, (end, size) => (end -% size) & 63)
   proof offsets_grow(sizes, position)
-  prove every i in 0..sizes.size { layout.turns[i] == offset(sizes, position, i) % 64 } by {
-    unfold offset(sizes, position, i + 1)
-  }
 
   start = position / 64 * 8
   out.grow_to(start + 8 * fields.size + run_reach, 0)
   spec grown = out
-  prove start_alike(grown, old out, position)
   kept = out.load_le64(start) & ~(u64.max_value() <<% (position % 64))
   spec stream = Stream { fields, sizes, start: position, kept }
-  prove stream.is_valid()
   fill_words(fields, layout, kept, edit out[start..], proof_only(stream))
   proof words_have_fields(stream, grown, out)
   end
@@ -118,7 +113,6 @@ inline fn fill_words(
     sums = lanes.running_xors(rotated, sums)
     proof sums_run_on(stream, i, sums)
     at_word_end = lanes.of(k => sums[k] ^ rotated[k] ^ (row[k] <<% Int(offsets[k])))
-    prove every k in 0..8 { at_word_end[k] == stream.sum_at_end(i + k) }
     ends = layout.word_ends[group]
     spec before = words
     store(edit words, 8 * filled, picked(at_word_end, set_bits[ends]))
@@ -155,16 +149,10 @@ pub inline fn unpack(
   var layout = Layout {}
   whole = sizes.size / run_size * run_size
   var end = layout.fill(sizes, whole, position, (end, _) => 63 - end)
-  proof offsets_grow(sizes, position)
 
   // A field's bits are in the word where it ends and the one before, which is where `at` points.
   var at = position / 64 * 8 - 8, edge = [u8(0); run_reach]
   for run in 0..whole / run_size {
-    invariant at == offset(sizes, position, run * run_size) / 64 * 8 - 8
-    invariant every j in 0..run * run_size {
-      out[j] == finish(j, word_before(packed, offset(sizes, position, j + 1)))
-    }
-
     // A run reads whole vectors, so at either end of the input it reads from a padded copy.
     is_inside = 0 <= at <= packed.size - run_reach
     if not is_inside { copy_padded(packed, at, edit edge) }
@@ -172,7 +160,6 @@ pub inline fn unpack(
     proof window_has_words(window, packed, at)
     var used: Size = 0
     for group in 0..8 {
-      invariant used <= 8 * group
       invariant at + 8 * used == offset(sizes, position, run * run_size + 8 * group) / 64 * 8 - 8
       invariant every j in 0..run * run_size + 8 * group {
         out[j] == finish(j, word_before(packed, offset(sizes, position, j + 1)))
@@ -202,7 +189,6 @@ pub inline fn unpack(
     }
 
     end += sizes[i]
-    proof joined_is_before(packed, end)
     out[i] =
       finish(i, joined(word_in(packed, end / 64 - 1), word_in(packed, end / 64), u8(63 - end % 64)))
   }
@@ -276,19 +262,10 @@ inline fn Layout.fill(
   for run in 0..count / run_size {
     invariant words <= position / 64 + run * run_size and before[63] < 64
     invariant 64 * words + before[63] == offset(sizes, position, run * run_size)
-    invariant every i in 0..run * run_size {
-      @turns[i] == turn_of(u8(offset(sizes, position, i + 1) % 64), sizes[i])
-    }
-
-    invariant every row in 0..8 * run { marks_ends(@word_ends[row], sizes, position, 8 * row) }
 
     first = run * run_size
     var row = [u8(0); 64], ends = [u8(0); 64]
-    for k in 0..64 {
-      invariant every j in 0..k { row[j] == sizes[first + j] }
-
-      row[k] = sizes[first + k]
-    }
+    for k in 0..64 { row[k] = sizes[first + k] }
 
     sums = running_sums(row)
     proof run_offsets(sizes, position, first, row)
@@ -298,13 +275,7 @@ inline fn Layout.fill(
       ends[k] = (sums[k] +% before[63]) & 63
     }
 
-    for k in 0..64 {
-      invariant every i in 0..first + k {
-        @turns[i] == turn_of(u8(offset(sizes, position, i + 1) % 64), sizes[i])
-      }
-
-      @turns[first + k] = turn_of(ends[k], row[k])
-    }
+    for k in 0..64 { @turns[first + k] = turn_of(ends[k], row[k]) }
 
     word_ends = masks.bitmask_x64(k => ends[k] < row[k])
     prove every k in 0..64 {
@@ -326,20 +297,23 @@ inline fn Layout.fill(
 inline fn running_sums(row: [u8; 64]) -> [u8; 64] {
   claim every k in 0..64 { result[k] == offset(row, 0, k + 1) % 256 }
 
-  prove every k in 0..64 { offset(row, 0, k + 1) == offset(row, 0, k) + row[k] }
-  prove are_sums(row, row, 1)
   twos = plus_moved_up(row, 1)
-  proof sums_double(row, row, twos, 1)
   fours = plus_moved_up(twos, 2)
-  proof sums_double(row, twos, fours, 2)
   eights = plus_moved_up(fours, 4)
-  proof sums_double(row, fours, eights, 4)
   sixteens = plus_moved_up(eights, 8)
-  proof sums_double(row, eights, sixteens, 8)
   halves = plus_moved_up(sixteens, 16)
-  proof sums_double(row, sixteens, halves, 16)
   all = plus_moved_up(halves, 32)
-  proof sums_double(row, halves, all, 32)
+
+  // Each step doubles how many sizes a lane has summed.
+  proof {
+    sums_double(row, row, twos, 1)
+    sums_double(row, twos, fours, 2)
+    sums_double(row, fours, eights, 4)
+    sums_double(row, eights, sixteens, 8)
+    sums_double(row, sixteens, halves, 16)
+    sums_double(row, halves, all, 32)
+  }
+
   all
 }
 

@@ -158,14 +158,10 @@ fn Encoder.accept(edit self, end: Size) {
 
   @given = proof_only(@given + @misses[@waiting..end])
   added = any_bits(@misses[@waiting..end])
-  prove every miss in @given { miss & ~(@used_bits | added) == 0 } by {
-    more_bits(miss, @used_bits, added)
-  }
+  prove every miss in @given { miss & ~(@used_bits | added) == 0 }
 
-  proof more_bits(0, @used_bits, added)
   @used_bits |= added
   @waiting = end
-  prove @given[..@lengths.size] == (old @given)[..@lengths.size]
   if @lengths.size + end == @size {
     @finish()
   } else if end % tile_size == 0 and @used_bits.trailing_zeros() <= @min_shift {
@@ -178,15 +174,7 @@ simd fn any_bits(words: [u64]) -> u64 {
 
   simd512.enable()
   var all = u64(0)
-  for i, word in words {
-    invariant every j in 0..i { words[j] & ~all == 0 }
-
-    prove every j in 0..i + 1 { words[j] & ~(all | word) == 0 } by {
-      more_bits(words[j], all, word)
-    }
-
-    all |= word
-  }
+  for word in words { all |= word }
 
   all
 }
@@ -217,7 +205,6 @@ simd fn Encoder.pack_waiting(edit self, shift: Shift) {
     first = tile * tile_size
     (count, end) = (min(@waiting - first, tile_size), min(padded, first + tile_size))
     spec (before, position, lengths) = (@bytes, @position, @lengths)
-    prove @misses[first..end][..count] == @given[packed + first..packed + first + count]
     @position = pack_tile(
       count,
       shift,
@@ -227,9 +214,6 @@ simd fn Encoder.pack_waiting(edit self, shift: Shift) {
       edit @bytes,
       @position,
     )
-    prove @lengths[..packed + first] == lengths[..packed + first]
-    prove @lengths[packed + first..packed + end][..count]
-      == @lengths[packed + first..packed + first + count]
     proof packed_join(
       @given,
       shift,
@@ -269,13 +253,11 @@ inline fn pack_tile(
   misses[count..].fill(0)
   spec padded = misses
   for i in 0..misses.size {
-    invariant every j in i..misses.size { misses[j] == padded[j] }
     invariant every j in 0..i {
       lengths[j] == length_of(padded[j], shift) and misses[j] == field_of(to_code(padded[j], shift))
     }
 
     code = to_code(misses[i], shift)
-    proof unfold length_of(padded[i], shift)
     lengths[i] = u8(code.bit_width())
     misses[i] = field_of(code)
   }
@@ -287,7 +269,6 @@ inline fn pack_tile(
 
   end = bits.pack(misses, sizes, edit bytes, position)
   proof fields_are_bits(bytes, position, padded, count, shift, misses, sizes)
-  prove padded[..count] == (old misses)[..count]
   end
 }
 
@@ -313,11 +294,7 @@ fn Encoder.finish(edit self) {
   @lengths.grow_to(@size, 0)
   @bytes.grow_to(gap, 0)
   @bytes[@start..gap].copy_from(head)
-  proof if @used_bits == 0 {
-    prove @bytes[@start..@position.ceil_div(8)] == [all_zero]
-    unfold is_block(@bytes[@start..@position.ceil_div(8)], @min_shift, @given)
-  } else {
-    prove packed.given[..packed.lengths.size] == @given
+  proof if @used_bits != 0 {
     parts_make_block(@given, @min_shift, head, packed.lengths, packed.bytes, @bytes, gap, @position)
   }
 }
@@ -401,7 +378,6 @@ simd fn unpack_misses(packed: [u8], lengths: [u8], shift: Shift, edit misses: [u
       (sizes[i], zeros[i]) = (stored_size(length), 64 - length)
     }
 
-    spec start = position
     position = bits.unpack(
       packed,
       position,
@@ -417,13 +393,6 @@ simd fn unpack_misses(packed: [u8], lengths: [u8], shift: Shift, edit misses: [u
       }
     } by {
       tile_reads_back(packed, lengths, shift, original, first, sizes[..count])
-      prove every i in first..first + count {
-        misses[i] == miss_of(
-          bits.word_before(packed, bits.offset(sizes[..count], start, i - first + 1)),
-          64 - lengths[i],
-          shift,
-        )
-      }
     }
   }
 

@@ -32,11 +32,7 @@ pub simd fn count_each(symbols: [Symbol]) -> Counts {
     count_stretch(symbols[2048 * part..min(2048 * part + 2048, whole)], edit counts)
   }
 
-  for i in whole..symbols.size {
-    invariant every j in 0..i { counts[symbols[j]] > 0 }
-
-    add_to(edit counts[symbols[i]], 1)
-  }
+  for i in whole..symbols.size { add_to(edit counts[symbols[i]], 1) }
 
   counts
 }
@@ -53,12 +49,7 @@ inline fn count_stretch(stretch: [Symbol], edit counts: Counts) {
     (least, most) = (min(least, symbol), max(most, symbol))
   }
 
-  for symbol in least..most + 1 {
-    invariant every s in 0..symbol_count { counts[s] >= old counts[s] }
-    invariant every s in stretch { s >= symbol or counts[s] > 0 }
-
-    add_to(edit counts[symbol], count_of(stretch, symbol))
-  }
+  for symbol in least..most + 1 { add_to(edit counts[symbol], count_of(stretch, symbol)) }
 }
 
 inline fn count_of(stretch: [Symbol], symbol: u8) -> Size {
@@ -76,8 +67,6 @@ inline fn count_of(stretch: [Symbol], symbol: u8) -> Size {
 
       at = 256 * group + 64 * row
       found = masks.bitmask_x64(k => stretch[at + k] == symbol)
-      prove found.count_ones() > 0 or found == 0
-      prove every i in at..at + 64 { has_bit(found, i - at) == (stretch[i] == symbol) }
       count += found.count_ones()
     }
   }

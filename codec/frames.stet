@@ -219,13 +219,7 @@ pub fn Reader.find<E>(edit self, source: fn() -> List<u8>? fails E) -> Frame fai
   // No input is as long as a size that doesn't fit.
   size = Size.of(stated_size) else fail Refusal.cut_short
   end = offset + head_size + size + checksum_size
-  prove checks_out(@input.arrived, offset, offset + 8, checksum_before(@input.arrived, offset))
-  spec with_head = @input.arrived
   if not @input.fill(end, source) { fail Refusal.cut_short }
-  prove @input.arrived[offset..offset + 8] == with_head[offset..offset + 8]
-  prove @input.arrived.load_le64(offset) == stated_size
-  prove @input.arrived.load_le64(offset + 8) == so_far
-  prove is_frame(@input.arrived, offset, end)
   @checksum = @input.lend(end - checksum_size, checksum_size, bytes => bytes.load_le64(0))
   @offset = end
   Frame { offset, size, so_far }
@@ -244,9 +238,7 @@ pub fn Reader.find_several<E>(
   claim are_in_a_row(found, old @offset, @offset) and every frame in found { @holds(frame) }
 
   for k in 0..count {
-    invariant (old @input.arrived).is_prefix_of(@input.arrived) and @input.whole == old @input.whole
     invariant found.size == k and are_in_a_row(found, old @offset, @offset)
-    invariant every frame in found { @holds(frame) }
 
     spec before = @input.arrived
     frame = @find(source) catch failure {
@@ -283,7 +275,6 @@ pub fn Reader.pass(edit self, frame: Frame) {
   claim @passed == old @passed + 1 and @passed_to == frame.end() and @checked == @input.arrived
 
   proof frames_stay(@checked, @input.arrived, @passed)
-  prove sound_end(@input.arrived, @passed + 1) == frame.end()
   @checked = proof_only(@input.arrived)
   @passed = proof_only(@passed + 1)
   @passed_to = proof_only(frame.end())
@@ -316,7 +307,6 @@ pub fn Reader.finish<E>(edit self, source: fn() -> List<u8>? fails E) fails E | 
   claim if succeeds { sound_end(@input.arrived, @passed) == @input.size }
 
   if @input.fill(@offset + 1, source) { fail Refusal.trailing_bytes(@offset) }
-  proof frames_stay(@checked, @input.arrived, @passed)
 }
 
 // Checks the first `size` bytes against the checksum that follows them, and returns that checksum.

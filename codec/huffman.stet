@@ -104,10 +104,6 @@ fn head_for(sizes: CodeSizes, starts: [u32; lanes]) -> [u8; head_size] {
 
   var head = [u8(0); head_size]
   for at in 0..table_size {
-    invariant every symbol in 0..min(2 * at, symbol_count) {
-      size_in(head, symbol) == sizes[symbol]
-    }
-
     head[at] = sizes[2 * at] + 16 * (sizes.get(2 * at + 1) else 0)
   }
 
@@ -135,6 +131,8 @@ simd fn pack_codes(symbols: [Symbol], code: Code, edit starts: [u32; lanes]) -> 
   while first < symbols.size {
     invariant first <= symbols.size
       and position == bits_for(code.sizes, symbols, first) <= 8 * packed.size
+
+    // The codes so far are in place, and so are the starts of their lanes.
     invariant spells(packed, code.sizes, symbols, first)
     invariant every lane in 1..lanes {
       at = lane * lane_length(symbols.size)
@@ -149,22 +147,13 @@ simd fn pack_codes(symbols: [Symbol], code: Code, edit starts: [u32; lanes]) -> 
     proof fields_fit(part, code, codes, fields[..count], field_sizes[..count], position)
     proof part_bits(code.sizes, symbols, first, part)
     for lane in 1..lanes {
-      invariant every other in 1..lanes {
-        at = other * lane_length(symbols.size)
-        if at < first + (if other < lane { part.size } else { 0 }) or at == 0 {
-          starts[other] == bits_for(code.sizes, symbols, at)
-        }
-      }
-
       at = lane * lane_length(symbols.size) - first
       if 0 <= at < part.size {
         starts[lane] = u32(position + bits_before(at, part, code.sizes, field_sizes[..count]))
       }
     }
 
-    spec before = packed
     position = bits.pack(fields[..count], field_sizes[..count], edit packed, position)
-    proof prefix_code.spelling_stays(before, packed, code.sizes, symbols, first)
     proof fields_spell(
       packed,
       symbols,
@@ -252,9 +241,6 @@ inline fn join_codes(
     invariant are_fields(fields, symbols, codes, sizes, i)
       and are_field_sizes(field_sizes, symbols, sizes, i)
 
-    proof prefix_code.bits_grow(sizes, symbols, i / 4 * 4, i)
-    proof unfold joined_codes(symbols, codes, sizes, i / 4 * 4, i + 1)
-    proof unfold bits_for(sizes, symbols, i + 1)
     fields[i / 4] |= u64(codes[symbols[i]]) <<% field_sizes[i / 4]
     field_sizes[i / 4] += sizes[symbols[i]]
   }
@@ -330,7 +316,6 @@ inline fn join_row(low: [u8; 64], high: [u8; 64], size: [u8; 64]) -> ([u64; 16],
     }
 
     four = size.load_le32(4 * k)
-    proof sizes_add_up(four, size[4 * k], size[4 * k + 1], size[4 * k + 2], size[4 * k + 3])
     fronts[k] = u32(evens[2 * k]) | (u32(odds[2 * k]) <<% Int(four & 15))
     backs[k] = u32(evens[2 * k + 1]) | (u32(odds[2 * k + 1]) <<% Int((four >> 16) & 15))
     twos = four +% (four >> 8)
@@ -407,7 +392,6 @@ pub fn decode(input: [u8], edit symbols: [u8]) -> [u8]? {
         and size == head_size + bits_for(sizes, original, original.size).ceil_div(8) <= input.size
     }
   } by {
-    unfold is_encoding(input, size, original)
     prefix_code.bits_grow(sizes, original, 3 * lane_length(original.size), original.size)
     stream_spells(packed, reach.size, stream, sizes, original)
   }
@@ -462,7 +446,6 @@ simd fn read_lanes(
   // The lanes go side by side until one is near its end, and then each finishes by itself.
   while a.has_word(stream) and b.has_word(stream) and c.has_word(stream) and d.has_word(stream) {
     invariant if are_symbols(old symbols) { are_symbols(symbols) }
-    invariant a.at <= length <= b.at <= 2 * length <= c.at <= 3 * length <= d.at <= symbols.size
     invariant every original: List<u8> {
       if can_read(decoder, code, stream, original)
           and are_starts(starts, code, original)
@@ -523,7 +506,6 @@ inline fn Lane.read_word(
     invariant old @at <= @at <= old @at + n * lookup.max_count and used >= 0
     invariant if decoder.is_filled() { @at >= old @at + n }
     invariant if are_symbols(old symbols) { are_symbols(symbols) }
-    invariant (old self).leaves_others(symbols, old symbols)
     invariant every original: List<u8> {
       if can_read(decoder, _code, stream, original)
           and (old self).has_read(old @at, _code, old symbols, original) {
@@ -623,14 +605,6 @@ inline fn Lane.read_one(
     }
   }
 
-  prove every original: List<u8> {
-    if can_read(decoder, code, stream, original) and @has_read(@at, code, symbols, original) {
-      (@position >> 3) + 8 <= stream.size
-    }
-  } by {
-    prefix_code.bits_grow(code.sizes, original, @at, original.size)
-  }
-
   if (@position >> 3) + 8 > stream.size { return false }
   word = word_at(stream, @position) | 1
   symbol = u8.wrap(decoder.get(word).symbols)
@@ -642,7 +616,6 @@ inline fn Lane.read_one(
   } by {
     word_has_pattern(stream, @position, 0)
     lookup_reads(decoder, code, stream, original, @at, word)
-    unfold bits_for(code.sizes, original, @at + 1)
   }
 
   symbols[@at] = symbol
@@ -681,9 +654,6 @@ fn read_sizes(input: [u8]) -> CodeSizes? {
 
   var sizes: CodeSizes = [0; symbol_count]
   for symbol in 0..symbol_count {
-    invariant every s in 0..symbol { sizes[s] == size_in(input, s) }
-
-    prove size_in(input, symbol) == (input[symbol / 2] >> (symbol % 2 * 4)) & 15
     sizes[symbol] = try CodeSize.of((input[symbol / 2] >> (symbol % 2 * 4)) & 15)
   }
 

@@ -91,7 +91,6 @@ pub inline fn Input.lend<R: Owned, E>(
 
   gathered = @gather(start, size)
   bytes = if @whole is some(whole) { whole[start..start + size] } else { gathered[..size] }
-  prove bytes == @arrived[start..start + size]
   use(bytes)
 }
 

@@ -119,14 +119,11 @@ pub simd fn Lookup.fill(edit self, code: Code) {
   simd512.enable()
   proof blank_table(self, code.sizes, 0)
   for width in 1..max_code_size {
+    // The narrower tables are right, even any that's left blank.
     invariant @is_blank_from(1 << width) and every w in 0..width { @has_table(code.sizes, w) }
 
     // No code leaves room for a wider table than this after it.
-    if width <= max_code_size - code.sizes[code.in_order[0]] {
-      @fill_width(code, width)
-    } else {
-      proof blank_table(self, code.sizes, width)
-    }
+    if width <= max_code_size - code.sizes[code.in_order[0]] { @fill_width(code, width) }
   }
 
   @fill_width(code, max_code_size)
@@ -152,20 +149,14 @@ inline fn Lookup.fill_width(edit self, code: Code, width: Size) {
     size = code.sizes[symbol]
     if size > width { break }
     patterns = 1 << (width - size)
-    prove patterns << (max_code_size - width) == prefix_code.span(size) by { cases width }
-    prove (at + patterns - (1 << width)) << (max_code_size - width)
-        == next + prefix_code.span(size) by {
-      cases width
-    }
+    prove patterns << (max_code_size - width) == prefix_code.span(size)
 
-    prove at + patterns <= 2 << width and 2 * patterns <= 1 << width by { cases width }
+    prove at + patterns <= 2 << width and 2 * patterns <= 1 << width
     spec before = self
     @copy_table(patterns, at, symbol, size)
     prove every j in at..at + patterns {
       is_entry(@entry(j), code.sizes, width, j - (1 << width))
     } by {
-      prove (old self).has_table(code.sizes, width - size)
-      prove (old self).is_right(code.sizes, width - size, j - at)
       code_in_front(code, symbol, width, at - (1 << width), j - at, before.entry(patterns + j - at))
     }
 
@@ -173,18 +164,12 @@ inline fn Lookup.fill_width(edit self, code: Code, width: Size) {
   }
 
   // The other patterns don't hold a whole code, but the last row may have run over into them.
-  spec before = self
   @counts[at..at + 8].fill(0)
   @sizes[at..at + 8].fill(0)
-  prove @is_blank_from(at) and @has_entries_of(before, at)
   prove every index in 0..1 << width { @is_right(code.sizes, width, index) } by {
     if index + (1 << width) >= at {
       blank_entry(@entry(index + (1 << width)), code.sizes, width, index)
     }
-  }
-
-  prove every w in 0..width { @has_table(code.sizes, w) } by {
-    table_stays(old self, self, code.sizes, w, width)
   }
 }
 

@@ -100,7 +100,6 @@ inline fn Past.below<T: Sample>(self, scan: Scan, size: Size) -> [T] {
   }
 
   since_start = scan.position - @start
-  proof same_plane(scan.position, scan.extents.plane, size)
   if scan.position < scan.extents.plane {
     @saved[..0]
   } else if since_start < scan.extents.plane {
@@ -208,14 +207,6 @@ pub simd fn Scan.to_misses<T: Sample>(edit self, past: Past<T>, edit misses: [u6
   simd512.enable()
   var done: Size = 0
   while done < misses.size {
-    invariant done <= misses.size and @position == old @position + done
-    invariant every grid: List<u64> {
-      if (old self).remembers(grid) and past.is_of(@extents, grid) {
-        @remembers(grid)
-          and if (old self).is_warm() { are_misses(misses[..done], @extents, grid, old @position) }
-      }
-    }
-
     decreases misses.size - done
 
     size = @run_size(misses.size - done, past.start)
@@ -291,8 +282,6 @@ pub fn Scan.ahead<T: Sample>(self, position: Size, past: Past<T>) -> Scan {
 
   var unused = [u64(0); 128]
   while scan.position < position {
-    invariant scan.extents == @extents and @position <= scan.position <= position
-    invariant if @is_warm() { position - @memory() >= scan.blank_to }
     invariant every grid: List<u64> {
       if @follows(grid) and past.is_of(@extents, grid) { scan.remembers(grid) }
     }
@@ -415,7 +404,6 @@ inline fn Scan.run_to_values<T: Sample>(
     sums_undo(begun, misses, grid)
     prove every i in 0..misses.size { differences[i] == along_z(@extents, grid, old @position + i) }
     prove every i in 0..misses.size { words[i] == word_at(grid, old @position + i) }
-    prove every i in old @position..@position { words[i - old @position] == word_at(grid, i) }
     if is_exact { step_follows(begun, differences, misses, self, grid) }
   }
 
@@ -475,7 +463,6 @@ pub simd fn Stretch.sum_up(edit self, extents: Extents, position: Size, misses: 
   @sums.clear()
   @sums.grow_to(extents.row, 0)
   spec plane_start = position + misses.size - in_last_plane
-  proof last_plane(position + misses.size - 1, extents.plane)
   var done = max(misses.size - in_last_plane, 0)
   var x = (position + done) % extents.row
   while done < misses.size {
@@ -493,16 +480,11 @@ pub simd fn Stretch.sum_up(edit self, extents: Extents, position: Size, misses: 
     count = min(misses.size - done, extents.row - x)
     spec before = @sums
     add_each(misses[done..done + count], edit @sums[x..x + count])
-    proof same_plane(position + done, extents.row, count)
     prove every grid: List<u64> {
       if are_misses(misses, extents, grid, position) {
         are_sums(@sums, extents, grid, position, position + done + count, plane_start)
       }
     } by {
-      prove every i in position + done..position + done + count {
-        i % extents.plane == i - plane_start and misses[i - position] == miss_at(extents, grid, i)
-      }
-
       misses_move_row(extents, grid, position + done, count, plane_start)
     }
 
@@ -535,11 +517,7 @@ inline fn total(words: [u64]) -> u64 {
   claim result == summed(0, words, [], words.size)
 
   var sum = u64(0)
-  for i, word in words {
-    invariant sum == summed(0, words, [], i)
-
-    sum +%= word
-  }
+  for word in words { sum +%= word }
 
   sum
 }
@@ -597,7 +575,6 @@ inline fn Scan.end_run(edit self, size: Size) {
   proved require @fits(size)
 
   proof same_plane(@position, @extents.plane, size)
-  proof same_plane(@position, @extents.row, size)
   @position += size
   @at = if @at + size == @extents.plane { 0 } else { @at + size }
   @x = if @x + size == @extents.row { 0 } else { @x + size }
@@ -746,13 +723,4 @@ pub fn Scan.save_plane<T: Sample>(self, recent: [T], edit saved: List<T>) {
   room.copy_on_cores(in_this_plane, edit saved[@at - in_this_plane.size..@at], block.max_misses)
   room.copy_on_cores(in_plane_before, edit saved.last_items(in_plane_before.size), block.max_misses)
   proof last_plane(@position, plane_size)
-  prove every i in max(@position - plane_size, 0)..@position {
-    i % plane_size < saved.size
-      and if i >= @position - recent.size {
-        identical(saved[i % plane_size], recent[i - @position + recent.size])
-      } else {
-        i % plane_size < (old saved).size
-          and identical(saved[i % plane_size], (old saved)[i % plane_size])
-      }
-  }
 }

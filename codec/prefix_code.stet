@@ -113,7 +113,6 @@ pub fn Code.of(sizes: CodeSizes) -> Code? {
 
     for symbol in 0..symbol_count {
       invariant at <= pattern_count and at % span(u8(size)) == 0
-      invariant are_end_to_end(sizes, firsts, in_order, at)
       invariant are_apart(sizes, firsts, size, symbol, at)
       invariant every placed in in_order {
         0 < sizes[in_order[0]] <= sizes[placed] and is_before(sizes, placed, size, symbol)
@@ -124,7 +123,6 @@ pub fn Code.of(sizes: CodeSizes) -> Code? {
         if is_before(sizes, s, size, symbol) { firsts[s] == first_of(sizes, s) }
       }
 
-      proof unfold patterns_before(sizes, size, symbol + 1)
       proof patterns_grow(sizes, size, symbol + 1)
       if sizes[symbol] != size { continue }
       if at + span(u8(size)) > pattern_count { return none }

@@ -66,8 +66,6 @@ pub fn Reader.get<T: Sample, E>(edit self, edit values: [T], source: fn() -> Lis
   @has_failed = true
   var done: Size = 0
   while done < values.size {
-    invariant @has_failed and @sweep.is_saved() and keeps_block(@jobs, @sweep.scan)
-    invariant has_passed(@input, @sweep, @contents)
     decreases values.size - done
 
     left = @sweep.resume() else fail Misuse.too_many_values
@@ -103,7 +101,6 @@ pub fn Reader.next_grid<T: Sample, E>(edit self, source: fn() -> List<u8>? fails
   while values.size < size {
     invariant @has_failed and @sweep.scan.extents.grid == size and @sweep.saved.is_empty()
     invariant @sweep.scan.position == values.size and keeps_block(@jobs, @sweep.scan)
-    invariant has_passed(@input, @sweep, @contents) and @input.input.whole == old @input.input.whole
     invariant @input.passed == old @input.passed + blocks_in(values.size)
     invariant every file: List<u8>, grid: List<u64> {
       if @is_reading(file, old @input.passed, grid) { @is_restoring(grid, 0, values) }
@@ -155,11 +152,9 @@ pub fn Reader.finish<T: Sample, E>(edit self, source: fn() -> List<u8>? fails E)
   @has_failed = true
   counts = @sweep.later_blocks()
   for grid, count in counts {
-    invariant @input.passed_to == @input.offset and @input.input.whole == old @input.input.whole
     invariant @input.passed == old @input.passed + counts[..grid].sum()
 
     for k in 0..count {
-      invariant @input.passed_to == @input.offset and @input.input.whole == old @input.input.whole
       invariant @input.passed == old @input.passed + counts[..grid].sum() + k
 
       _ = @input.next(source)
@@ -203,17 +198,7 @@ fn Reader.restore<T: Sample, E>(
 
   // An earlier call may have left a block under way.
   if taken > 0 {
-    prove every grid: List<u64> {
-      if keeps_misses(@jobs, @sweep.scan, grid) {
-        are_misses(@jobs[0].misses[taken..], @sweep.scan.extents, grid, @sweep.scan.position)
-      }
-    }
-
     restore_alone(edit @sweep, @jobs[0].misses[taken..], start, edit values)
-  }
-
-  prove every grid: List<u64> {
-    if (old self).is_restoring(grid, start, old values) { @is_restoring(grid, start, values) }
   }
 
   while @sweep.scan.position < end {
@@ -222,11 +207,6 @@ fn Reader.restore<T: Sample, E>(
       and start <= @sweep.scan.position <= end
     invariant @sweep.scan.position == end or @sweep.scan.position % block.max_misses == 0
     invariant are_untouched(values, old values, start, @sweep.scan.position)
-    invariant every file: List<u8>, grid: List<u64> {
-      if @is_reading(file, earlier, grid) and (old self).is_restoring(grid, start, old values) {
-        @is_restoring(grid, start, values)
-      }
-    }
 
     decreases end - @sweep.scan.position
 
@@ -350,7 +330,6 @@ fn Reader.restore_batch<T: Sample>(edit self, found: [Frame], start: Size, edit 
   while done < sound {
     invariant done <= sound and @sweep.scan.extents == extents
     invariant @sweep.scan.position == min(first + done * block.max_misses, start + values.size)
-    invariant are_untouched(values, old values, start, @sweep.scan.position)
     invariant every grid: List<u64> {
       if has_restored(old @sweep, grid, start, old values)
           and have_blocks(found, @input.input.arrived, T.precision, extents, grid, first) {
@@ -466,9 +445,7 @@ fn restore_alone<T: Sample>(edit sweep: Sweep<T>, misses: [u64], start: Size, ed
   needed = misses.first_items(values.size - first)
   var done: Size = 0
   while done < needed.size {
-    invariant sweep.scan.extents == old sweep.scan.extents
     invariant done <= needed.size and sweep.scan.position == start + first + done
-    invariant are_untouched(values, old values, start, sweep.scan.position)
     invariant every grid: List<u64> {
       if has_restored(old sweep, grid, start, old values)
           and are_misses(misses, sweep.scan.extents, grid, old sweep.scan.position) {

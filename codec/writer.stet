@@ -43,7 +43,6 @@ pub fn Writer.put<T: Sample, E>(edit self, values: [T], send: fn([Payload]) fail
   @has_failed = true
   var done: Size = 0
   while done < values.size {
-    invariant @has_failed and @sweep.is_saved() and keeps_block(@jobs, @sweep.scan)
     decreases values.size - done
 
     left = @sweep.resume() else fail Misuse.too_many_values
@@ -137,7 +136,6 @@ fn encode_batch<T: Sample>(edit scan: Scan, past: Past<T>, batch: Batch, edit jo
     }
   } else {
     jobs.parallel_each((k, edit job) => {
-      invariant if k == 0 { keeps_block(jobs, scan) }
       invariant every j in 0..k {
         jobs[j].has_reached(extents, batch.bound(j + 1))
           and jobs[j].scan.extents == extents
@@ -183,15 +181,7 @@ fn Job.encode_to<T: Sample>(edit self, end: Size, edit scan: Scan, past: Past<T>
   }
 
   while scan.position < end {
-    invariant scan.extents == old scan.extents and old scan.position <= scan.position <= end
-    invariant @encoder.size == block_size(scan.extents, block_start)
     invariant @encoder.taken() == scan.position - block_start
-    invariant @encoder.is_valid()
-    invariant every grid: List<u64> {
-      if (old self).follows(old scan, past, grid) {
-        scan.follows(grid) and are_misses(@encoder.given, scan.extents, grid, block_start)
-      }
-    }
 
     decreases end - scan.position
 

@@ -36,10 +36,7 @@ proof fn bits_count_words(sizes: [FieldSize], start: Int, first: Int, ends: u64,
   claim count_below(ends, count)
     == offset(sizes, start, first + count) / 64 - offset(sizes, start, first) / 64
 
-  if count > 0 {
-    bits_count_words(sizes, start, first, ends, count - 1)
-    unfold offset(sizes, start, first + count)
-  }
+  if count > 0 { bits_count_words(sizes, start, first, ends, count - 1) }
 }
 
 proof fn ones_below(word: u64, count: Int) {
@@ -49,9 +46,7 @@ proof fn ones_below(word: u64, count: Int) {
   if count > 0 {
     ones_below(word, count - 1)
     prove (word & low_bits.low_mask(count)).count_ones()
-        == (word & low_bits.low_mask(count - 1)).count_ones() + Int(has_bit(word, count - 1)) by {
-      cases count
-    }
+      == (word & low_bits.low_mask(count - 1)).count_ones() + Int(has_bit(word, count - 1))
   }
 }
 
@@ -59,11 +54,9 @@ proof fn row_counts(sizes: [FieldSize], start: Int, first: Int, ends: u8) {
   require start >= 0, 0 <= first <= sizes.size - 8, marks_ends(ends, sizes, start, first)
   claim every k in 0..9 {
     count_below(ends, k) == offset(sizes, start, first + k) / 64 - offset(sizes, start, first) / 64
-  } by {
-    bits_count_words(sizes, start, first, ends, k)
   }
 
-  claim ends.count_ones() == count_below(ends, 8) by { ones_below(ends, 8) }
+  claim ends.count_ones() == count_below(ends, 8)
 }
 
 proof fn run_counts(sizes: [FieldSize], start: Int, first: Int, ends: u64) {
@@ -72,15 +65,10 @@ proof fn run_counts(sizes: [FieldSize], start: Int, first: Int, ends: u64) {
   claim ends.count_ones()
       == offset(sizes, start, first + 64) / 64 - offset(sizes, start, first) / 64 by {
     bits_count_words(sizes, start, first, ends, 64)
-    ones_below(ends, 64)
   }
 
   claim every row in 0..8 {
     marks_ends(u8.wrap(ends >> (8 * row)), sizes, start, first + 8 * row)
-  } by {
-    prove every k in 0..8 {
-      has_bit(u64(u8.wrap(ends >> (8 * row))), k) == has_bit(ends, 8 * row + k)
-    }
   }
 }
 
@@ -115,7 +103,6 @@ proof fn tables_are_right(ends: u8) {
   claim every k in 0..8 {
     later_ends[ends][k] < 8 and Int(later_ends[ends][k]) + Int(ends & 1) == count_below(ends, k + 1)
   } by {
-    cases k
     ones_below(ends, k + 1)
   }
 }
@@ -126,7 +113,6 @@ proof fn set_bits_are_right(ends: u8) {
       count_below(ends, k) < 8 and set_bits[ends][count_below(ends, k)] == k
     }
   } by {
-    cases k
     ones_below(ends, k)
   }
 }
@@ -183,8 +169,6 @@ proof fn joined_is_before(bytes: [u8], end: Int) {
     prove has_bit(word_before(bytes, end), k)
       == (k == 63 or has_bit(low_bits.word_at(bytes, end - 63), k))
   }
-
-  same_bits(joined(low, high, u8(63 - end % 64)), word_before(bytes, end))
 }
 
 // Writing.
@@ -269,9 +253,7 @@ proof fn sums_run_on(stream: Stream, first: Int, sums: Lanes) {
     sums[k] == sums[k - 1] ^ stream.field(first + k).rotate_left(stream.turn(first + k))
   }
 
-  claim every k in 0..8 { sums[k] == stream.sum_before(first + k + 1) } by {
-    unfold stream.sum_before(first + k + 1)
-  }
+  claim every k in 0..8 { sums[k] == stream.sum_before(first + k + 1) }
 
   claim every k in 0..8 {
     sums[k] ^ stream.field(first + k).rotate_left(stream.turn(first + k))
@@ -302,33 +284,19 @@ proof fn row_stores_sums(
   offsets_grow(stream.sizes, stream.start)
   row_counts(stream.sizes, stream.start, first, ends)
   set_bits_are_right(ends)
-  unfold marks_ends(ends, stream.sizes, stream.start, first)
-  prove every i in 0..first {
-    if ends_word(stream.sizes, stream.start, i) { 0 <= stream.word_of(i) < at }
-  }
-
-  prove every i in first..first + 8 {
-    if ends_word(stream.sizes, stream.start, i) {
-      word(after, stream.word_of(i)) == stream.sum_at_end(i)
-    }
-  } by {
-    prove has_bit(u64(ends), i - first) and stream.word_of(i) == at + count_below(ends, i - first)
-  }
 }
 
 // What one field does to a word that has nothing from its place on.
 proof fn field_in_word(partial: u64, field: u64, turn: Int, size: Int) {
   require 0 <= turn < 64, 0 <= size < 64, fits(partial, turn), fits(field, size)
   claim field.rotate_left(turn) == (field <<% turn) ^ spill(field, turn) by { cases turn }
-  claim partial | (field <<% turn) == partial ^ (field <<% turn) by { cases turn }
-  claim (partial | (field <<% turn)) & low_bits.low_mask(turn) == partial by { cases turn }
+  claim partial | (field <<% turn) == partial ^ (field <<% turn)
+  claim (partial | (field <<% turn)) & low_bits.low_mask(turn) == partial
   claim if turn + size < 64 {
     spill(field, turn) == 0 and fits(partial | (field <<% turn), turn + size)
-  } by {
-    cases turn
   }
 
-  claim if turn + size >= 64 { fits(spill(field, turn), turn + size - 64) } by { cases turn }
+  claim if turn + size >= 64 { fits(spill(field, turn), turn + size - 64) }
 }
 
 proof fn next_field(stream: Stream, i: Int) {
@@ -339,18 +307,14 @@ proof fn next_field(stream: Stream, i: Int) {
   claim ends_word(stream.sizes, stream.start, i) == (end >= 64)
   claim stream.turn(i + 1) == if end >= 64 { end - 64 } else { end }
   claim stream.word_of(i + 1) == stream.word_of(i) + Int(end >= 64)
-
-  unfold offset(stream.sizes, stream.start, i + 1)
 }
 
 proof fn partial_fits(stream: Stream, i: Int) {
   require stream.is_valid(), 0 <= i <= stream.sizes.size
   claim fits(stream.partial(i), stream.turn(i))
 
-  unfold stream.partial(i)
   if i > 0 {
     partial_fits(stream, i - 1)
-    next_field(stream, i - 1)
     field_in_word(
       stream.partial(i - 1),
       stream.field(i - 1),
@@ -370,8 +334,6 @@ proof fn sum_has_partial(stream: Stream, words: [u8], i: Int) {
   require stream.is_valid(), 0 <= i <= stream.sizes.size, stream.has_sums(words, stream.sizes.size)
   claim stream.sum_before(i) == word(words, stream.word_of(i) - 1) ^ stream.partial(i)
 
-  unfold stream.partial(i)
-  unfold stream.sum_before(i)
   if i > 0 {
     sum_has_partial(stream, words, i - 1)
     (field, turn) = (stream.field(i - 1), stream.turn(i - 1))
@@ -382,7 +344,6 @@ proof fn sum_has_partial(stream: Stream, words: [u8], i: Int) {
       spill(field, turn),
     )
     partial_fits(stream, i - 1)
-    next_field(stream, i - 1)
     field_in_word(
       stream.partial(i - 1),
       stream.field(i - 1),
@@ -405,11 +366,7 @@ proof fn differences_fill(stream: Stream, all_but_last: [u8], summed: [u8], word
   claim stream.fills(words)
 
   offsets_grow(stream.sizes, stream.start)
-  prove every i in 0..count {
-    if ends_word(stream.sizes, stream.start, i) { 0 <= stream.word_of(i) < last }
-  }
 
-  prove stream.has_sums(summed, count)
   sum_has_partial(stream, summed, count)
   xor_regroups(word(summed, last - 1), stream.partial(count), 0, 0)
   prove every i in 0..count {
@@ -417,7 +374,6 @@ proof fn differences_fill(stream: Stream, all_but_last: [u8], summed: [u8], word
       word(words, stream.word_of(i)) == stream.partial(i) | (stream.field(i) <<% stream.turn(i))
     }
   } by {
-    sum_has_partial(stream, summed, i)
     xor_regroups(
       word(summed, stream.word_of(i) - 1),
       stream.partial(i),
@@ -438,8 +394,6 @@ proof fn partial_stays(stream: Stream, words: [u8], i: Int) {
   partial_fits(stream, i)
   if i < stream.sizes.size {
     partial_stays(stream, words, i + 1)
-    next_field(stream, i)
-    unfold stream.partial(i + 1)
     field_in_word(stream.partial(i), stream.field(i), stream.turn(i), stream.sizes[i])
     if not ends_word(stream.sizes, stream.start, i) {
       masks_nest(word(words, stream.word_of(i)), stream.turn(i), stream.turn(i + 1))
@@ -461,22 +415,16 @@ pub proof fn masked_bit(word: u64, size: Int, k: Int) {
 proof fn placed_bit(partial: u64, field: u64, turn: Int, k: Int) {
   require 0 <= turn < 64, 0 <= k < 64, fits(partial, turn)
   claim has_bit(field, k)
-      == if turn + k < 64 {
-        has_bit(partial | (field <<% turn), turn + k)
-      } else {
-        has_bit(spill(field, turn), turn + k - 64)
-      } by {
-    cases turn
-  }
+    == if turn + k < 64 {
+      has_bit(partial | (field <<% turn), turn + k)
+    } else {
+      has_bit(spill(field, turn), turn + k - 64)
+    }
 }
 
 proof fn word_has_bits(bytes: [u8], first: Int, index: Int) {
   require first >= 0, index >= 0, 8 * (first + index + 1) <= bytes.size
   claim low_bits.word_matches(word(bytes[8 * first..], index), bytes, 64 * (first + index), 0, 64)
-
-  prove word(bytes[8 * first..], index) == bytes.load_le64(8 * (first + index))
-
-  low_bits.load_matches(bytes, 8 * (first + index))
 }
 
 proof fn field_is_there(stream: Stream, bytes: [u8], i: Int) {
@@ -498,14 +446,11 @@ proof fn field_is_there(stream: Stream, bytes: [u8], i: Int) {
   unfold stream.partial(i + 1)
   word_has_bits(bytes, first, stream.word_of(i))
   word_has_bits(bytes, first, stream.word_of(i + 1))
-  prove at == 64 * (first + stream.word_of(i)) + turn
   prove every k in 0..Int(stream.sizes[i]) {
     Int(has_bit(field, k)) == low_bits.bit_at(bytes, at + k)
   } by {
     placed_bit(stream.partial(i), field, turn, k)
     masked_bit(word(words, stream.word_of(i + 1)), stream.turn(i + 1), (turn + k) % 64)
-    prove has_bit(field, k)
-      == has_bit(word(words, stream.word_of(i) + (turn + k) / 64), (turn + k) % 64)
   }
 }
 
@@ -529,12 +474,5 @@ proof fn words_have_fields(stream: Stream, before: [u8], bytes: [u8]) {
     unfold stream.partial(0)
     word_has_bits(bytes, first, 0)
     low_bits.load_matches(before, 8 * first)
-    prove every at in 0..64 * first { low_bits.bit_at(bytes, at) == low_bits.bit_at(before, at) }
-    prove every at in 64 * first..stream.start {
-      low_bits.bit_at(bytes, at) == low_bits.bit_at(before, at)
-    } by {
-      masked_bit(word(bytes[8 * first..], 0), stream.start % 64, at - 64 * first)
-      masked_bit(before.load_le64(8 * first), stream.start % 64, at - 64 * first)
-    }
   }
 }

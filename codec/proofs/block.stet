@@ -4,11 +4,6 @@ part of block
 
 // One miss.
 
-proof fn more_bits(word: u64, known: u64, more: u64) {
-  claim if word & ~known == 0 or word & ~more == 0 { word & ~(known | more) == 0 } by bits
-  claim (known | more).trailing_zeros() <= known.trailing_zeros() by bits
-}
-
 proof fn shift_keeps(miss: u64, used: u64) {
   require used != 0, miss & ~used == 0
   claim (miss >> used.trailing_zeros()) <<% used.trailing_zeros() == miss by bits
@@ -17,13 +12,6 @@ proof fn shift_keeps(miss: u64, used: u64) {
 proof fn field_fits(miss: u64, shift: Shift) {
   claim bits.fits(field_of(to_code(miss, shift)), stored_size(length_of(miss, shift)))
   claim if miss == 0 { length_of(miss, shift) == 0 }
-
-  unfold length_of(miss, shift)
-  code_fits(to_code(miss, shift))
-}
-
-proof fn code_fits(code: u64) {
-  claim bits.fits(field_of(code), max(code.bit_width() - 1, 0)) by bits
 }
 
 proof fn code_bit(code: u64, word: u64, k: Int) {
@@ -45,8 +33,6 @@ proof fn miss_reads_back(bytes: [u8], at: Int, miss: u64, shift: Shift) {
   claim miss_of(bits.word_before(bytes, at + size), 64 - length, shift) == miss
 
   word = bits.word_before(bytes, at + size)
-  unfold length_of(miss, shift)
-  unfold bits.has_field(bytes, at, size, field_of(code))
   unfold bits.word_before(bytes, at + size)
   low_bits.word_at_matches(bytes, at + size - 63)
   prove every k in 0..64 {
@@ -92,7 +78,6 @@ proof fn bits_move(a: [u8], a_start: Int, b: [u8], b_start: Int, misses: [u64], 
 
   claim has_bits(b, b_start, misses, shift)
 
-  unfold has_bits(a, a_start, misses, shift)
   prove every i, miss in misses {
     bits.has_field(
       b,
@@ -102,8 +87,6 @@ proof fn bits_move(a: [u8], a_start: Int, b: [u8], b_start: Int, misses: [u64], 
     )
   } by {
     (at, size) = (bit_count(misses[..i], shift), stored_size(length_of(miss, shift)))
-    prove at + size == bit_count(misses[..i + 1], shift) <= bit_count(misses, shift)
-    unfold bits.has_field(a, a_start + at, size, field_of(to_code(miss, shift)))
     prove every k in 0..Int(size) {
       low_bits.bit_at(a, a_start + (at + k)) == low_bits.bit_at(b, b_start + (at + k))
     }
@@ -171,12 +154,6 @@ proof fn fields_are_bits(
 
   counts_are_offsets(padded, shift, 0, sizes, start)
   field_fits(0, shift)
-  prove every i in count..sizes.size + 1 {
-    bits.offset(sizes, start, i) == bits.offset(sizes, start, count)
-  }
-
-  prove every i in 0..count { padded[..count][..i] == padded[..i] }
-  unfold has_bits(bytes, start, padded[..count], shift)
 }
 
 proof fn packed_join(
@@ -199,33 +176,7 @@ proof fn packed_join(
   claim are_packed(misses[..count], shift, lengths[..count], bytes, start, end)
 
   bits_move(before, start, bytes, start, misses[..done], shift)
-  unfold has_bits(bytes, start, misses[..done], shift)
   unfold has_bits(bytes, middle, misses[done..count], shift)
-  prove every i in 0..count { lengths[i] == length_of(misses[i], shift) } by {
-    prove if i < done {
-      lengths[..done][i] == lengths[i]
-    } else {
-      lengths[done..count][i - done] == lengths[i]
-    }
-  }
-
-  prove every i, miss in misses[..count] {
-    bits.has_field(
-      bytes,
-      start + bit_count(misses[..count][..i], shift),
-      stored_size(length_of(miss, shift)),
-      field_of(to_code(miss, shift)),
-    )
-  } by {
-    if i < done {
-      prove misses[..count][..i] == misses[..done][..i] and misses[..done][i] == miss
-    } else {
-      prove misses[..count][..i] == misses[..done] + misses[done..count][..i - done]
-        and misses[done..count][i - done] == miss
-    }
-  }
-
-  unfold has_bits(bytes, start, misses[..count], shift)
 }
 
 // `bytes` is `packed` with the head put at the end of its gap.
@@ -249,19 +200,9 @@ proof fn parts_make_block(
 
   (whole, shift) = (bytes[gap - head.size..end.ceil_div(8)], Int(head[0]))
   rest = whole[1..][head.size - 1..]
-  prove whole[0] == head[0] and rest == bytes[gap..end.ceil_div(8)]
   huffman.encoding_stays(head[1..], whole[1..], lengths)
-  prove every k in 0..bit_count(misses, shift) {
-    low_bits.bit_at(packed, 8 * gap + k) == low_bits.bit_at(rest, k)
-  } by {
-    prove (8 * gap + k) / 8 == gap + k / 8
-      and (8 * gap + k) % 8 == k % 8
-      and rest[k / 8] == packed[gap + k / 8]
-  }
 
   bits_move(packed, 8 * gap, rest, 0, misses, shift)
-  prove are_parts(whole[1..], head.size - 1, shift, misses)
-  unfold is_block(whole, min_shift, misses)
 }
 
 // Reading.
@@ -297,7 +238,6 @@ proof fn tile_reads_back(
   }
 
   counts_are_offsets(original, shift, first, sizes, start)
-  unfold has_bits(packed, 0, original, shift)
   prove every i in first..first + sizes.size {
     miss_of(
       bits.word_before(packed, bits.offset(sizes, start, i - first + 1)),
@@ -305,8 +245,6 @@ proof fn tile_reads_back(
       shift,
     ) == original[i]
   } by {
-    unfold bits.offset(sizes, start, i - first + 1)
-    prove bits.offset(sizes, start, i - first) == bit_count(original[..i], shift)
     miss_reads_back(packed, bit_count(original[..i], shift), original[i], shift)
   }
 }

@@ -21,9 +21,7 @@ proof fn frames_stay(bytes: [u8], longer: [u8], count: Int) {
 
 proof fn found_stay(bytes: [u8], longer: [u8], found: [Frame]) {
   require bytes.is_prefix_of(longer), every frame in found { frame.is_in(bytes) }
-  claim every frame in found { frame.is_in(longer) } by {
-    frame_stays(bytes, longer, frame.offset, frame.end())
-  }
+  claim every frame in found { frame.is_in(longer) }
 }
 
 // The frames that have been found are the file's next, if the input is the start of that file.
@@ -45,6 +43,4 @@ pub proof fn found_are_next(reader: Reader, found: [Frame], file: [u8], k: Int) 
   prove sound_end(file, reader.passed + k) == found[k].offset
   unfold found[k].is_in(reader.input.arrived)
   frame_stays(reader.input.arrived, file, found[k].offset, found[k].end())
-  unfold payload_of(file, reader.passed + k)
-  unfold sound_end(file, reader.passed + k + 1)
 }

@@ -78,27 +78,11 @@ spec fn are_field_sizes(
   }
 }
 
-proof fn sizes_add_up(four: u32, a: u8, b: u8, c: u8, d: u8) {
-  spec twos = four +% (four >> 8)
-
-  require a <= 11,
-    b <= 11,
-    c <= 11,
-    d <= 11,
-    four == Int(a) + 256 * Int(b) + 65_536 * Int(c) + 16_777_216 * Int(d)
-
-  claim four & 15 == a and (four >> 16) & 15 == c by bits
-  claim twos & 31 == a + b and (twos +% (twos >> 16)) & 63 == a + b + c + d by bits
-}
-
 proof fn pairs_join(a: u16, b: u16, c: u16, d: u16, a_size: u8, b_size: u8, c_size: u8) {
   require a < 2048, b < 2048, c < 2048, d < 2048, a_size <= 11, b_size <= 11, c_size <= 11
   claim u64(u32(a) | (u32(b) <<% a_size))
-        | (u64(u32(c) | (u32(d) <<% c_size)) <<% (a_size + b_size))
-      == four_joined(a, b, c, d, a_size, b_size, c_size) by {
-    unfold four_joined(a, b, c, d, a_size, b_size, c_size)
-    cases a_size
-  }
+      | (u64(u32(c) | (u32(d) <<% c_size)) <<% (a_size + b_size))
+    == four_joined(a, b, c, d, a_size, b_size, c_size)
 }
 
 proof fn four_codes(symbols: [Symbol], codes: [u16; symbol_count], sizes: CodeSizes, i: Int) {
@@ -114,9 +98,6 @@ proof fn four_codes(symbols: [Symbol], codes: [u16; symbol_count], sizes: CodeSi
   )
   claim bits_between(sizes, symbols, i, i + 4)
     == sizes[symbols[i]] + sizes[symbols[i + 1]] + sizes[symbols[i + 2]] + sizes[symbols[i + 3]]
-
-  unfold bits_for(sizes, symbols, i + 4) 4
-  unfold joined_codes(symbols, codes, sizes, i, i + 4) 5
 }
 
 // A code with its first bit lowest fits its size, and has the first bits of its pattern.
@@ -127,7 +108,7 @@ proof fn reversed_code(first: u16, size: Int) {
     first < prefix_code.pattern_count,
     first % (1 << (max_code_size - size)) == 0
 
-  claim bits.fits(word, size) by { cases size }
+  claim bits.fits(word, size)
   claim every k in 0..11 { has_bit(word, k) == has_bit(first, 10 - k) } by bits
 }
 
@@ -139,9 +120,7 @@ proof fn append_bits(field: u64, size: Int, code: u16, code_size: Int, k: Int) {
     0 <= k < 64
   claim bits.fits(appended(field, size, code), size + code_size) by { cases size }
   claim has_bit(appended(field, size, code), k)
-      == if k < size { has_bit(field, k) } else { has_bit(code, k - size) } by {
-    cases size
-  }
+    == if k < size { has_bit(field, k) } else { has_bit(code, k - size) }
 }
 
 proof fn joined_fits(
@@ -160,14 +139,10 @@ proof fn joined_fits(
   )
   decreases end - start
 
-  unfold joined_codes(symbols, codes, code.sizes, start, end)
   if start < end {
     symbol = symbols[end - 1]
     joined_fits(symbols, code, codes, start, end - 1)
-    prefix_code.bits_grow(code.sizes, symbols, start, end - 1)
-    prefix_code.has_a_code(code, symbol)
     reversed_code(code.firsts[symbol], code.sizes[symbol])
-    unfold bits_for(code.sizes, symbols, end)
     append_bits(
       joined_codes(symbols, codes, code.sizes, start, end - 1),
       bits_between(code.sizes, symbols, start, end - 1),
@@ -217,11 +192,7 @@ proof fn field_has_codes(
     unfold bits.has_field(bytes, at, bits_between(code.sizes, symbols, start, end), field)
     joined_fits(symbols, code, codes, start, end - 1)
     prefix_code.bits_grow(code.sizes, symbols, start, end - 1)
-    prefix_code.has_a_code(code, symbol)
     reversed_code(code.firsts[symbol], code.sizes[symbol])
-    prove every k in 0..size { Int(has_bit(front, k)) == low_bits.bit_at(bytes, at + k) } by {
-      append_bits(front, size, codes[symbol], code.sizes[symbol], k)
-    }
 
     prove every k in 0..Int(code.sizes[symbol]) {
       low_bits.bit_at(bytes, at + size + k) == Int(has_bit(code.firsts[symbol], 10 - k))
@@ -229,8 +200,6 @@ proof fn field_has_codes(
       append_bits(front, size, codes[symbol], code.sizes[symbol], size + k)
     }
 
-    prove prefix_code.has_code(bytes, at + size, code.sizes, symbol)
-    prove bits.has_field(bytes, at, size, front)
     field_has_codes(bytes, at, symbols, code, codes, start, end - 1)
   }
 }
@@ -300,7 +269,6 @@ proof fn fields_spell(
     prefix_code.has_code(bytes, bits_for(code.sizes, symbols, i), code.sizes, symbols[i])
   } by {
     f = (i - first) / 4
-    prove bits.offset(field_sizes, start, f) == start + bits_for(code.sizes, part, 4 * f)
     field_has_codes(
       bytes,
       bits.offset(field_sizes, start, f),
@@ -309,12 +277,6 @@ proof fn fields_spell(
       codes,
       4 * f,
       min(4 * f + 4, part.size),
-    )
-    prove prefix_code.has_code(
-      bytes,
-      start + bits_for(code.sizes, part, i - first),
-      code.sizes,
-      part[i - first],
     )
   }
 }
@@ -338,7 +300,6 @@ proof fn parts_make_encoding(
   claim is_encoding(bytes, bytes.size, symbols)
 
   prove every symbol in 0..symbol_count { size_in(bytes, symbol) == code.sizes[symbol] }
-  prove sizes_in(bytes) == code.sizes and bytes[head_size..] == packed
 }
 
 // What follows an encoding doesn't matter.
@@ -347,8 +308,6 @@ pub proof fn encoding_stays(bytes: [u8], longer: [u8], symbols: [u8]) {
   claim is_encoding(longer, bytes.size, symbols)
 
   unfold is_encoding(bytes, bytes.size, symbols)
-  prove every symbol in 0..symbol_count { size_in(bytes, symbol) == size_in(longer, symbol) }
-  prove sizes_in(bytes) == sizes_in(longer)
   prefix_code.spelling_stays(
     bytes[head_size..],
     longer[head_size..],
@@ -408,21 +367,19 @@ proof fn stream_spells(packed: [u8], size: Int, stream: [u8], sizes: CodeSizes, 
     every i in 0..size { stream[i] == packed[i].reverse_bits() }
   claim spells(mirrored(stream), sizes, original, original.size)
 
-  prove every i in 0..size { mirrored(stream)[i] == packed[i] } by { reversed_twice(packed[i]) }
+  prove every i in 0..size { mirrored(stream)[i] == packed[i] }
 
   prefix_code.spelling_stays(packed, mirrored(stream), sizes, original, original.size)
 }
 
-proof fn reversed_twice(byte: u8) { claim byte.reverse_bits().reverse_bits() == byte by bits }
-
 proof fn shifts_add(word: u64, first: Int, second: u8) {
   require first >= 0, first + second < 64
-  claim (word <<% first) <<% (second & 63) == word <<% (first + second) by { cases first }
+  claim (word <<% first) <<% (second & 63) == word <<% (first + second)
 }
 
 proof fn mark_moves(word: u64, places: Int) {
   require 0 <= places < 64
-  claim ((word | 1) <<% places).trailing_zeros() == places by { cases places }
+  claim ((word | 1) <<% places).trailing_zeros() == places
 }
 
 proof fn loaded_bit(stream: [u8], at: Int, k: Int) {
@@ -430,25 +387,20 @@ proof fn loaded_bit(stream: [u8], at: Int, k: Int) {
   claim Int(has_bit(stream.load_be64(at), 63 - k)) == low_bits.bit_at(mirrored(stream), 8 * at + k)
 
   byte = stream[at + k / 8]
-  prove u8.wrap(stream.load_be64(at) >> (56 - k / 8 * 8)) == byte by { cases k / 8 }
+  prove u8.wrap(stream.load_be64(at) >> (56 - k / 8 * 8)) == byte
   high_bit(stream.load_be64(at), k)
-  prove (8 * at + k) / 8 == at + k / 8 and (8 * at + k) % 8 == k % 8
 }
 
 proof fn high_bit(word: u64, k: Int) {
   require 0 <= k < 64
   claim Int(has_bit(word, 63 - k))
-      == Int(u8.wrap(word >> (56 - k / 8 * 8)).reverse_bits() >> (k % 8)) % 2 by {
-    cases k
-  }
+    == Int(u8.wrap(word >> (56 - k / 8 * 8)).reverse_bits() >> (k % 8)) % 2
 }
 
 proof fn top_bit(word: u64, first: Int, used: Int, k: Int) {
   require 0 <= first < 8, 0 <= used <= 44, 0 <= k < max_code_size
   claim has_bit((((word <<% first) | 1) <<% used) >> 53, 10 - k)
-      == has_bit(word, 63 - (first + used + k)) by {
-    cases first, k
-  }
+    == has_bit(word, 63 - (first + used + k))
 }
 
 // A word still begins with the stream's next pattern once four codes have been shifted out of it.
@@ -490,9 +442,6 @@ proof fn lookup_reads(
     bits_for(code.sizes, original, i + entry.count) == at + entry.size
   }
 
-  unfold can_read(decoder, code, stream, original)
-  prove decoder.is_right(code.sizes, max_code_size, Int(word >> 53))
-  unfold lookup.is_entry(entry, code.sizes, max_code_size, Int(word >> 53))
   lookup.entry_reads(
     code,
     mirrored(stream),

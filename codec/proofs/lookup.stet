@@ -27,22 +27,6 @@ proof fn blank_entry(entry: Entry, code: CodeSizes, width: Int, index: Int) {
 proof fn blank_table(table: Lookup, code: CodeSizes, width: Int) {
   require 0 <= width <= max_code_size, table.is_blank_from(1 << width)
   claim table.has_table(code, width)
-
-  prove every index in 0..1 << width { table.is_right(code, width, index) } by {
-    blank_entry(table.entry((1 << width) + index), code, width, index)
-  }
-}
-
-proof fn table_stays(before: Lookup, after: Lookup, code: CodeSizes, width: Int, wider: Int) {
-  require before.has_table(code, width),
-    width < wider <= max_code_size,
-    after.has_entries_of(before, 1 << wider)
-  claim after.has_table(code, width)
-
-  prove 2 << width <= 1 << wider
-  prove every index in 0..1 << width { after.is_right(code, width, index) } by {
-    prove before.is_right(code, width, index)
-  }
 }
 
 proof fn symbols_move_up(
@@ -58,12 +42,8 @@ proof fn symbols_move_up(
   claim starts_with(pattern, code, (symbols <<% 8) | symbol, k + 1, count + 1, size)
   decreases count - k
 
-  unfold starts_with(pattern, code, symbols, k, count, size)
-  unfold starts_with(pattern, code, (symbols <<% 8) | symbol, k + 1, count + 1, size)
   if k < count {
-    prove u8.wrap(((symbols <<% 8) | symbol) >> (8 * (k + 1))) == u8.wrap(symbols >> (8 * k)) by {
-      cases k
-    }
+    prove u8.wrap(((symbols <<% 8) | symbol) >> (8 * (k + 1))) == u8.wrap(symbols >> (8 * k))
 
     own = size_of(code, Int(u8.wrap(symbols >> (8 * k))))
     symbols_move_up(
@@ -85,10 +65,8 @@ proof fn pattern_parts(first: Int, index: Int, width: Int, size: Int) {
   require 0 < size <= width <= max_code_size, first >= 0, 0 <= index < 1 << (width - size)
   require start % (1 << (max_code_size - size)) == 0
 
-  claim start <= pattern < start + (1 << (max_code_size - size)) by { cases width, size }
-  claim (pattern << size) % pattern_count == index << (max_code_size - (width - size)) by {
-    cases width, size
-  }
+  claim start <= pattern < start + (1 << (max_code_size - size))
+  claim (pattern << size) % pattern_count == index << (max_code_size - (width - size))
 }
 
 // `first` is the first of the table's patterns that start with the symbol's code.
@@ -111,21 +89,10 @@ proof fn code_in_front(
   (longer, rest) = (in_front(symbol, size, entry), index << (max_code_size - (width - size)))
   prefix_code.has_a_code(code, symbol)
   pattern_parts(first, index, width, size)
-  unfold is_entry(entry, code.sizes, width - size, index)
   prove u8.wrap(longer.symbols) == symbol
   if entry.count < max_count {
     symbols_move_up(rest, code.sizes, entry.symbols, symbol, 0, entry.count, entry.size)
   }
-
-  prove starts_with(rest, code.sizes, longer.symbols, 1, longer.count, Int(longer.size) - size)
-  unfold starts_with(
-    (first + index) << (max_code_size - width),
-    code.sizes,
-    longer.symbols,
-    0,
-    longer.count,
-    longer.size,
-  )
 }
 
 // If some bytes spell `symbols`, an entry whose pattern they have from the code `i` on has those.
@@ -156,13 +123,11 @@ pub proof fn entry_reads(
 
   decreases entry.count - k
 
-  unfold starts_with(pattern, code.sizes, entry.symbols, k, entry.count, size)
   if k < entry.count and i < symbols.size {
     symbol = Int(u8.wrap(entry.symbols >> (8 * k)))
     own = size_of(code.sizes, symbol)
     prefix_code.pattern_has_code(code, bytes, at, known, pattern, symbol)
     prefix_code.one_code(code, bytes, at, symbol, symbols[i])
-    unfold prefix_code.bits_for(code.sizes, symbols, i + 1)
     entry_reads(
       code,
       bytes,

@@ -71,13 +71,10 @@ proof fn step_follows(before: Scan, differences: [u64], misses: [u64], after: Sc
 
   same_plane(start, extents.plane, misses.size)
   same_plane(start, extents.row, misses.size)
-  unfold before.is_ready(grid)
   prove every i in 0..misses.size {
     if start + i > before.blank_to {
       after.row[before.column() + i] == along_x(extents, grid, start + i)
     }
-  } by {
-    unfold along_x(extents, grid, start + i)
   }
 
   prove if before.is_warm() {
@@ -92,9 +89,7 @@ proof fn sums_run_on(left: u64, row: [u64], misses: [u64], first: Int, across: L
     every k in 0..8 { across[k] == row[first + k] +% misses[first + k] }
   require sums[0] == summed(left, row, misses, first) +% across[0]
   require every k in 1..8 { sums[k] == sums[k - 1] +% across[k] }
-  claim every k in 0..8 { sums[k] == summed(left, row, misses, first + k + 1) } by {
-    unfold summed(left, row, misses, first + k + 1)
-  }
+  claim every k in 0..8 { sums[k] == summed(left, row, misses, first + k + 1) }
 }
 
 // Adding up a run's misses gives back its differences along z.
@@ -109,20 +104,9 @@ proof fn sums_undo(scan: Scan, misses: [u64], grid: [u64]) {
       == along_z(extents, grid, start + i)
   }
 
-  same_plane(start, extents.plane, misses.size)
   same_plane(start, extents.row, misses.size)
-  unfold scan.is_ready(grid)
   prove every i in 0..misses.size {
     scan.row[column + i] +% misses[i] == along_x(extents, grid, start + i)
-  } by {
-    unfold miss_at(extents, grid, start + i)
-  }
-
-  prove every i in 0..misses.size {
-    summed(scan.left, scan.row[column..column + misses.size], misses, i + 1)
-      == along_z(extents, grid, start + i)
-  } by {
-    unfold along_x(extents, grid, start + i)
   }
 }
 
@@ -137,9 +121,6 @@ proof fn misses_move_row(extents: Extents, grid: [u64], start: Int, count: Int, 
     row_at(extents, grid, column, start + count, plane_start)
       == row_at(extents, grid, column, start, plane_start)
         +% if x <= column < x + count { miss_at(extents, grid, start + column - x) } else { 0 }
-  } by {
-    same_plane(start, extents.row, count)
-    unfold miss_at(extents, grid, start + column - x)
   }
 }
 
@@ -147,10 +128,6 @@ proof fn misses_move_row(extents: Extents, grid: [u64], start: Int, count: Int, 
 proof fn row_in_plane(extents: Extents, position: Int) {
   require position >= 0
   claim position % extents.row <= position % extents.plane
-
-  rows = extents.plane / extents.row * (position / extents.plane)
-  prove position == extents.row * rows + position % extents.plane
-  prove position % extents.row == position % extents.plane % extents.row
 }
 
 // The differences along x in a row add up to the last difference along z.
@@ -160,11 +137,7 @@ proof fn row_adds_up(extents: Extents, grid: [u64], start: Int, row: [u64], coun
   claim summed(0, row, [], count)
     == if count == 0 { 0 } else { along_z(extents, grid, start + count - 1) }
 
-  if count > 0 {
-    row_adds_up(extents, grid, start, row, count - 1)
-    same_plane(start, extents.row, count)
-    unfold along_x(extents, grid, start + count - 1)
-  }
+  if count > 0 { row_adds_up(extents, grid, start, row, count - 1) }
 }
 
 proof fn skip_follows(before: Scan, stretch: Stretch, after: Scan, grid: [u64]) {
@@ -186,20 +159,15 @@ proof fn skip_follows(before: Scan, stretch: Stretch, after: Scan, grid: [u64]) 
 
   claim after.follows(grid)
 
-  unfold stretch.is_of(extents, grid, before.position)
-  unfold before.remembers(grid)
   end = after.position
   plane_start = end - 1 - (end - 1) % extents.plane
-  last_plane(end - 1, extents.plane)
   same_plane(end - 1, extents.plane, 1)
-  prove if not stretch.starts_plane { before.at == before.position - plane_start > 0 }
   prove every column in 0..extents.row {
     after.row[column] == row_at(extents, grid, column, end, plane_start)
   }
 
   row_in_plane(extents, end)
   if after.x > 0 {
-    prove (end - after.x) % extents.row == 0
     row_adds_up(extents, grid, end - after.x, after.row.first_items(after.x), after.x)
   }
 }

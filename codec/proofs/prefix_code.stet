@@ -9,9 +9,7 @@ proof fn patterns_grow(sizes: CodeSizes, size: Int, symbol: Int) {
 
   if symbol < symbol_count {
     patterns_grow(sizes, size, symbol + 1)
-    unfold patterns_before(sizes, size, symbol + 1)
   } else {
-    unfold patterns_before(sizes, size + 1, 0)
     if size < max_code_size { patterns_grow(sizes, size + 1, 0) }
   }
 }
@@ -22,8 +20,6 @@ proof fn same_start(first: u64, pattern: u64, size: Int) {
   require first % (1 << (max_code_size - size)) == 0
   claim (first <= pattern < first + (1 << (max_code_size - size))) == every k in 0..11 {
     k >= size or has_bit(first, 10 - k) == has_bit(pattern, 10 - k)
-  } by {
-    cases size
   }
 }
 
@@ -52,8 +48,6 @@ pub proof fn pattern_has_code(
   claim has_code(bytes, at, code.sizes, symbol)
   claim has_pattern(bytes, at + size, count - size, (pattern << size) % pattern_count)
 
-  unfold has_pattern(bytes, at, count, pattern)
-  has_a_code(code, symbol)
   same_start(u64(first), u64(pattern), size)
   prove every k in 0..count - size {
     low_bits.bit_at(bytes, at + size + k)
@@ -66,9 +60,7 @@ pub proof fn pattern_has_code(
 proof fn shifted_bit(pattern: u64, size: Int, k: Int) {
   require pattern < pattern_count, size > 0, k >= 0, size + k < max_code_size
   claim has_bit(u64((Int(pattern) << size) % pattern_count), 10 - k)
-      == has_bit(pattern, 10 - (size + k)) by {
-    cases size
-  }
+    == has_bit(pattern, 10 - (size + k))
 }
 
 // No code starts with another.
@@ -76,21 +68,8 @@ pub proof fn one_code(code: Code, bytes: [u8], at: Int, a: Int, b: Int) {
   require has_code(bytes, at, code.sizes, a), has_code(bytes, at, code.sizes, b)
   claim a == b
 
-  has_a_code(code, a)
-  has_a_code(code, b)
-  unfold has_pattern(bytes, at, size_of(code.sizes, a), first_of(code.sizes, a))
-  unfold has_pattern(bytes, at, size_of(code.sizes, b), first_of(code.sizes, b))
   same_start(code.firsts[a], code.firsts[b], code.sizes[a])
   same_start(code.firsts[b], code.firsts[a], code.sizes[b])
-  prove every k in 0..min(Int(code.sizes[a]), Int(code.sizes[b])) {
-    has_bit(code.firsts[a], 10 - k) == has_bit(code.firsts[b], 10 - k)
-  } by {
-    prove low_bits.bit_at(bytes, at + k) == Int(has_bit(code.firsts[a], 10 - k))
-  }
-
-  prove a == b
-    or is_before(code.sizes, a, code.sizes[b], b)
-    or is_before(code.sizes, b, code.sizes[a], a)
 }
 
 pub proof fn bits_grow(sizes: CodeSizes, symbols: [u8], less: Int, more: Int) {
@@ -99,10 +78,7 @@ pub proof fn bits_grow(sizes: CodeSizes, symbols: [u8], less: Int, more: Int) {
     <= bits_for(sizes, symbols, more) - bits_for(sizes, symbols, less)
     <= max_code_size * (more - less)
 
-  if less < more {
-    bits_grow(sizes, symbols, less, more - 1)
-    unfold bits_for(sizes, symbols, more)
-  }
+  if less < more { bits_grow(sizes, symbols, less, more - 1) }
 }
 
 // Only the bytes that the codes are in matter.
@@ -113,15 +89,4 @@ pub proof fn spelling_stays(a: [u8], b: [u8], sizes: CodeSizes, symbols: [u8], c
   }
 
   claim spells(b, sizes, symbols, count)
-
-  prove every i in 0..count { has_code(b, bits_for(sizes, symbols, i), sizes, symbols[i]) } by {
-    bits_grow(sizes, symbols, i + 1, count)
-    unfold bits_for(sizes, symbols, i + 1)
-    unfold has_pattern(
-      a,
-      bits_for(sizes, symbols, i),
-      size_of(sizes, symbols[i]),
-      first_of(sizes, symbols[i]),
-    )
-  }
 }

@@ -61,16 +61,6 @@ proof fn found_have_blocks(
   require 0 <= blocks <= blocks_in(extents.grid) - found.size
   claim have_blocks(found, input.input.arrived, precision, extents, grid, blocks * block.max_misses)
 
-  unfold has_grid(file, input.passed - blocks, precision, extents, grid)
-  prove every k in 0..found.size {
-    frames.payload_of(file, input.passed - blocks + (blocks + k)) is some(payload)
-      and block.is_block(
-        payload,
-        precision.spare_bits,
-        misses_from((blocks + k) * block.max_misses, extents, grid),
-      )
-  }
-
   prove every k, frame in found {
     has_misses(
       frame,
