@@ -80,7 +80,7 @@ These hold for the package's four types of value. They suppose that memory doesn
 **Damage is refused.**
 - A checkpoint is only accepted if it's exactly one frame for its header and one for each block of the grids that it lists, and every frame passes both of its checksums.
 - Even when a read fails, no value is handed over from a block that hasn't passed its checksums, or from one after it.
-- The room for a grid's values is never more than 65,536 of them, or four times as many as have arrived.
+- The rule that makes room for a grid never gives more than 65,536 values, or four times as many as have arrived. The memory that a refusal really takes is only tested.
 
 **No file crashes the reader.**
 - No bytes make `unpack` panic or run for ever. None make `read` or `read_with` panic, however they arrive and whatever portions are asked for, short of 2^56 bytes of input (proved.stet). Those two keep calling a source that keeps giving empty chunks.
