@@ -3,7 +3,7 @@
 Lossless checkpoints of three-dimensional floating-point grids, as a Stet package. A simulation saves its grids, and after a crash it restarts from them bit for bit. Each value is guessed from the seven visited corners of its cube (the Lorenzo predictor), and only the length of the miss and its significant bits are stored. A checkpoint that's cut short or fails its checksum is refused.
 
 ## Use it
-Add the package with `stet add PATH_TO_THIS_FOLDER volcano/magma`. It opens no files itself, so it needs no permissions. The program below needs `may edit run.magma` in the limits of its own package.stet.
+Add the package with `stet add PATH_TO_THIS_FOLDER volcano/magma`. The first time, that takes a minute or two, since it checks some of the proofs. It opens no files itself, so it needs no permissions. The program below needs `may edit run.magma` in the limits of its own package.stet.
 
 ```stet
 import io
@@ -98,6 +98,6 @@ Writing has six deliberate panics, which are checked on every call and not prove
 - If several blocks are read at once, the first fault is the one that's reported.
 - Time and size on twenty million values (test/full_size.py). The working memory of each call, on whole grids and on planes of several sizes, and of refusing a vast grid that's cut short (test/memory.py).
 - One core and several write the same bytes, with AVX-512 and without (test/cores.py).
-- Another program can add the package and run the example above (test/as_dependency.py).
+- Another program can add the package and run the example above (slow/as_dependency.py, which has to be run by hand).
 
 The checksum finds accidents. It doesn't stop someone who alters a checkpoint on purpose.
