@@ -6,34 +6,45 @@ import magma { Grid, GridInfo, Header, Refusal, Shape }
 import splitmix
 import unix
 
-// The first three take noise, which fills the most of the buffers. The next three read what one of
-// those left in the file. `write_cut` leaves the start of a grid of zeros, for `read_cut`.
+// The first three save a field, and the next three read what one of those left in the file.
+// `write_cut` leaves the start of a grid of zeros, for `read_cut`.
 type Call = write | pack | write_with | read | unpack | read_with | write_cut | read_cut
 
 data NotRefused {}
 
+// A field that repeats every `period` values. It has noise from `start` to `end`, and else zeros.
+data Field { period: Size, start: Size, end: Size }
+
+fn Field.word_at(self, i: Size) -> u64 {
+  if @start <= i % @period < @end { splitmix.mix(u64(i)) } else { 0 }
+}
+
 fn main() -> u8 {
-  [name, nx, ny, nz, portion, file] = Env.args() else return usage()
+  args = Env.args()
+  [name, file, ..] = args else return usage()
   call = Call.from_name("{name}") else return usage()
-  [x, y, z, count] =
-    [nx, ny, nz, portion].filter_map(arg => Size.of(try arg.to_int())) else return usage()
-  Console.print("{measure(call, Shape { nx: x, ny: y, nz: z }, count, "{file}")}")
+  numbers = args[2..].filter_map(arg => Size.of(try arg.to_int()))
+  [nx, ny, nz, portion, period, start, end] = numbers else return usage()
+  (shape, field) = (Shape { nx, ny, nz }, Field { period, start, end })
+  Console.print("{measure(call, shape, field, portion, "{file}")}")
   0
 }
 
-fn usage() -> u8 { io.report(2, "usage: memory CALL NX NY NZ PORTION FILE") }
+fn usage() -> u8 {
+  io.report(2, "usage: memory CALL FILE NX NY NZ PORTION PERIOD START END")
+}
 
-fn measure(call: Call, shape: Shape, portion: Size, path: Path) -> Int {
+fn measure(call: Call, shape: Shape, field: Field, portion: Size, path: Path) -> Int {
   match call {
-    :write | :pack | :write_with => measure_saving(call, shape, portion, path)
+    :write | :pack | :write_with => measure_saving(call, shape, field, portion, path)
     :read | :unpack | :read_with => measure_restoring(call, shape, portion, path)
     :write_cut => write_cut(shape, portion, path)
     :read_cut => measure_refusal(path)
   }
 }
 
-fn measure_saving(call: Call, shape: Shape, portion: Size, path: Path) -> Int {
-  values = List.filled_by(shape.size(), i => splitmix.mix(u64(i)))
+fn measure_saving(call: Call, shape: Shape, field: Field, portion: Size, path: Path) -> Int {
+  values = List.filled_by(shape.size(), i => field.word_at(i))
   grids = [Grid { name: "T", shape, values }]
   before = peak()
   if call == :pack {

@@ -8,12 +8,16 @@ import tempfile
 
 MB = 1 << 20
 
+# A field is a period, and the start and the end of the noise in it. This fills the most buffers.
+NOISE = (1, 0, 1)
 
-def working_memory(call, shape, portion=0):
+
+def working_memory(call, shape, portion=0, field=NOISE):
     # A child's peak starts at its parent's, so a small shell stands between it and Python.
-    command = ["sh", "-c", '"$@"; exit $?', "sh", program, call, *map(str, [*shape, portion]), file]
+    numbers = map(str, [*shape, portion, *field])
+    command = ["sh", "-c", '"$@"; exit $?', "sh", program, call, file, *numbers]
     used = int(subprocess.run(command, check=True, stdout=subprocess.PIPE).stdout)
-    print(call, shape, portion, f"{used / MB:.1f} MB", flush=True)
+    print(call, shape, portion, field, f"{used / MB:.1f} MB", flush=True)
     return used
 
 
@@ -54,3 +58,6 @@ with tempfile.TemporaryDirectory() as folder:
     check_buffers((30, 20, 30_000), 4.5 * MB)
     check_buffers((1000, 1000, 20), 6 * MB)  # The reader's batches are largest from here on.
     check_buffers((4096, 64, 70), 9 * MB)  # These are the longest rows that each core copies.
+
+    # A dike of magma runs through the middle of each plane, and the rock around it is uniform.
+    assert working_memory("pack", (1000, 1000, 20), field=(1_000_000, 450_000, 550_000)) < 9 * MB
