@@ -3,6 +3,7 @@
 
 import math
 import os
+import random
 import subprocess
 import tempfile
 
@@ -47,11 +48,29 @@ def check_buffers(shape, buffers):
             assert working_memory(call, shape, portion) < buffers + 8 * plane
 
 
+def between(low, high):
+    """Draws a number, with each order of magnitude as likely as another."""
+    return round(low * (high / low) ** draws.random())
+
+
+def check_drawn_fields():
+    """The memory that saving takes doesn't depend on what's in the grid, or where."""
+    for _ in range(25):
+        nx, ny = between(30, 1000), between(30, 1000)
+        shape = (nx, ny, between(2_000_000, 10_000_000) // (nx * ny))
+        period = between(100_000, math.prod(shape))
+        field = (period, *sorted(draws.sample(range(period), 2)))
+        assert working_memory("write", shape, field=field) < 5 * MB
+        assert working_memory("pack", shape, field=field) < 9 * MB
+
+
+draws = random.Random(1)
 os.environ["STET_CORES"] = "4"
 with tempfile.TemporaryDirectory() as folder:
     program, file = f"{folder}/memory", f"{folder}/checkpoint"
     subprocess.run(["stet", "build", "bench/memory.stet", "-o", program], check=True)
     check_refusals()
+    check_drawn_fields()
 
     # Each has some twenty million values, so memory that's kept for each block would show too.
     check_buffers((256, 256, 300), 4.5 * MB)
