@@ -63,7 +63,7 @@ Twenty million values (272 x 272 x 272), in memory, on a busy Xeon with AVX-512:
 
 The package uses up to eight cores, or as many as `STET_CORES` allows, and the bytes are the same on any number. They share the blocks of one call, each of 16,384 values, so **pass whole grids or large planes.** Small portions stay on one core, and a single value costs some 50 ns. Restoring gains less from the cores if a plane has under 32,768 values or a row has over 4,096, and writing gains nothing if rows are a block long.
 
-Besides your own grids, the package takes 2 to 4 MB for its cores' buffers and rows, however large the planes are, and up to 8 MB to restore rows of a few thousand values. If you pass a grid in portions, it also keeps one plane of it. A very long row adds eight bytes for each of its values. The list that `pack` returns has spare room, usually a quarter of its size, which is never touched.
+Besides your own grids, the package takes 2 to 4 MB for its cores' buffers and rows, however large the planes are, and up to 8 MB to restore rows of a few thousand values. If you pass a grid in portions, it also keeps one plane of it. A very long row adds eight bytes for each of its values. The list that `pack` returns has spare room, up to its own size again, which is never touched.
 
 ## The format
 The prediction is wrapping integer arithmetic on the floats' bits, so nothing is rounded and every machine agrees. A corner outside the grid counts as zero. Each layer is described at the top of its file in codec/: frames.stet (checksums), header.stet, lorenzo.stet (the predictor), block.stet (16,384 misses) and huffman.stet (their lengths) and bits.stet (the bit packer). writer.stet and reader.stet share the blocks among the cores. The lemmas are in codec/proofs/, and `stet doc FILE --code` prints a file without its proofs.
@@ -87,7 +87,7 @@ These hold for the package's four types of value. They suppose that memory doesn
 - No index, shift or sum in the package can fail. The scans, tiles and batches stay in step with the grid, both in writing and in reading.
 
 ## What's checked as it runs
-Writing has six deliberate panics, which are checked on every call and not proved. Choosing a block's Huffman code has four: that the code is complete, that each length in use has a code, and two on its counts. So a slip there would stop a save, and not spoil it. The others are that a single's word has nothing in its low half, and that `pack`'s estimate of the size is in range.
+Writing has five deliberate panics, which are checked on every call and not proved. Choosing a block's Huffman code has four: that the code is complete, that each length in use has a code, and two on its counts. So a slip there would stop a save, and not spoil it. The other is that a single's word has nothing in its low half.
 
 ## What's only tested
 - The whole round trip, on generated and special bit patterns, with whole checkpoints of many blocks compared with a plain version, in many shapes and portions. That's all that covers the header, the rows and planes that a shape gives, the order in which blocks and grids are sent and returned, carrying a grid from one call to the next, and writing the frames and their checksums.

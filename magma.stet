@@ -102,13 +102,9 @@ fn read_all<T: Sample, E>(
 
 // Like `write`, but returns the checkpoint's bytes.
 pub fn pack<T: Sample>(grids: [Grid<T>], state: [u8] = []) -> List<u8> fails Misuse {
-  contents = header_of(grids, state)
-  var blocks = Writer<T>.new(contents)
-  estimate = grids.sum(grid => writer.estimate_size(grid.shape, grid.values))
-  var output = frames.Builder.new(estimate.to_int(0, 1 << 55) else panic("the grids are in memory"))
-  output.put([Payload.of(header.encode(contents, T.precision))])
-  for grid in grids { blocks.put(grid.values, payloads => output.put(payloads)) }
-  output.finish()
+  var bytes = List<u8>()
+  write(grids, state, more => bytes.extend(more))
+  bytes
 }
 
 // The bytes are exactly a frame for the header and one for each block, and all pass their

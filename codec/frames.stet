@@ -19,7 +19,6 @@ import crc
 import ./checksum
 import ./input { Input }
 import ./refusal { Refusal }
-import ./room
 
 const magic = "MAGMACP"
 const version: u8 = 1
@@ -41,64 +40,14 @@ pub fn Writer.start<E>(add: fn([u8]) fails E) -> Writer fails E {
 }
 
 pub fn Writer.put<E>(edit self, payload: Payload, add: fn([u8]) fails E) fails E {
-  (head, tail) = @wrap(payload)
-  add(head)
-  add(payload.bytes)
-  add(tail)
-}
-
-// Returns the bytes that go before and after the next payload.
-fn Writer.wrap(edit self, payload: Payload) -> ([u8; head_size], [u8; checksum_size]) {
   var head = [u8(0); head_size]
   head.store_le64(0, u64(payload.bytes.size))
   @checksum = crc.crc64(@checksum, head[..8])
   head.store_le64(8, @checksum)
   @checksum = checksum.joined(@checksum, payload.checksum, payload.bytes.size)
-  (head, @checksum.le_bytes())
-}
-
-// Writes a checkpoint to memory, on several cores. The first `size` of the bytes are in use.
-pub type Builder { writer: Writer, bytes: List<u8>, size: Size } where size <= bytes.size
-
-// It's quickest if the whole checkpoint takes about `expected_size` bytes.
-pub fn Builder.new(expected_size: Size) -> Builder {
-  var start = List<u8>(), bytes = room.zeros(expected_size, spare: expected_size / 4)
-  writer = Writer.start(more => start.extend(more))
-  bytes.grow_to(start.size, 0)
-  bytes[..start.size].copy_from(start)
-  Builder { writer, bytes, size: start.size }
-}
-
-pub fn Builder.put(edit self, payloads: [Payload]) {
-  wrappings = payloads.map(payload => @writer.wrap(payload))
-  start = @size
-
-  // Each piece has its offset from the start.
-  var pieces = List<(Size, [u8])>()
-  for k, payload in payloads {
-    for piece in [wrappings[k].0[..], payload.bytes, wrappings[k].1[..]] {
-      end = @size + piece.size
-      pieces.push((@size - start, piece))
-      @bytes.grow_to(end, 0)
-      @size = end
-    }
-  }
-
-  // With equal parts, each core mostly gets the block that's in its own cache.
-  part_size = (@size - start) / max(payloads.size, 1) + 1
-  @bytes[start..@size].parallel_chunks(part_size, (offset, edit part) => {
-    for (piece_offset, piece) in pieces {
-      at = piece_offset - offset
-      (first, end) = (max(at, 0), min(at + piece.size, part.size))
-      if first < end { part[first..end].copy_from(piece[first - at..end - at]) }
-    }
-  })
-}
-
-pub fn Builder.finish(take self) -> List<u8> {
-  var bytes = take @bytes
-  bytes.truncate(@size)
-  bytes
+  add(head)
+  add(payload.bytes)
+  add(@checksum.le_bytes())
 }
 
 // The checksum that ends just before `offset`, where a frame begins.

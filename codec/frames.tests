@@ -44,15 +44,6 @@ test "frames come back, however they arrive" (payloads: List<List<u8>>, chunk_si
   expect unframed(framed(payloads), payloads.size, chunk_size) == payloads
 }
 
-test "a builder makes the same bytes, whatever size it expects" (
-  batches: List<List<List<u8>>>,
-  expected_size: u8,
-) {
-  var builder = Builder.new(expected_size)
-  for batch in batches { builder.put(batch.map(payload => Payload.of(payload))) }
-  expect builder.finish() == framed(batches.flatten())
-}
-
 test "input that's cut short anywhere is refused" {
   bytes = three_frames()
   for size in 0..bytes.size { expect unframed(bytes[..size], 3) fails Refusal.cut_short }

@@ -3,14 +3,6 @@
 // The size of a huge page.
 const page_bytes = 2 << 20
 
-// Returns a list of zeros whose memory is ready. After those come `spare` more zeros, which take no
-// memory unless they're used.
-pub fn zeros(size: Size, spare: Size) -> List<u8> {
-  var bytes = List.filled(size + spare, u8(0))
-  touch(edit bytes[..size], 0, page_bytes)
-  bytes
-}
-
 // Adds zeros whose memory is ready, until the list has `size` items.
 pub fn grow<T: Plain>(edit items: List<T>, size: Size, zero: T, item_bytes: Size) {
   require items.size <= size, 1 <= item_bytes <= page_bytes

@@ -2,14 +2,12 @@
 
 part proofs/writer
 
-import parallel
 import ./block { Encoder }
 import ./frames { Payload }
 import ./header { Header }
 import ./lorenzo { Extents, Past, Scan, are_misses }
 import ./refusal { Misuse }
 import ./sample { Precision, Sample }
-import ./shape { Shape }
 import ./sweep { Batch, Sweep, block_size, is_in_block }
 
 // How many blocks are encoded at once. More would keep the cores a little busier, but each takes
@@ -189,29 +187,4 @@ fn Job.encode_to<T: Sample>(edit self, end: Size, edit scan: Scan, past: Past<T>
   }
 
   if @encoder.is_finished() { @checksum = Payload.of(@encoder.block()).checksum }
-}
-
-// One block in this many is tried. It's a prime, so that they come from all parts of the planes.
-const trial_spacing = 61
-
-// About how many bytes a whole grid's blocks will take, or 0 if it's too small to be worth a trial.
-pub fn estimate_size<T: Sample>(shape: Shape, values: [T]) -> F64 {
-  proved require values.size == shape.size()
-
-  blocks = values.size / block.max_misses
-  trials = blocks / trial_spacing
-  if trials == 0 { return 0.0 }
-  scan = Scan.new(Extents.of(shape) else return 0.0)
-  if scan.memory() > block.max_misses { return 0.0 }
-
-  past = Past { start: 0, recent: values, saved: values[..0] }
-  sizes = parallel.filled_by(trials, k => {
-    position = (k * trial_spacing + trial_spacing / 2) * block.max_misses
-    var trial = scan.ahead(position, past)
-    var job = Job.new(T.precision)
-    job.encode_to(position + block.max_misses, edit trial, past)
-    job.encoder.block().size
-  })
-
-  sizes.sum(size => F64(size)) / F64(trials) * F64(blocks)
 }

@@ -237,13 +237,13 @@ test "so is one that's read in portions, even in a block that an earlier call be
   }
 }
 
-test "a grid that's large enough for a trial comes out the same, even if the trial misleads" {
+test "a large grid comes out the same when a few planes are unlike all the others" {
   set_time_limit(120s)
   shape = Shape { nx: 128, ny: 128, nz: 62 }
-  is_trial_noisy = each(false, true)
+  is_layer_noisy = each(false, true)
   var rng = random.new(1)
   values = List.filled_by(shape.size(), i => {
-    if (29 <= i / shape.plane_size() <= 30) == is_trial_noisy { rng.next() } else { 0 }
+    if (29 <= i / shape.plane_size() <= 30) == is_layer_noisy { rng.next() } else { 0 }
   })
 
   check_against_plain([shape], values, [])
