@@ -80,3 +80,6 @@ with tempfile.TemporaryDirectory() as folder:
 
     # A dike of magma runs through the middle of each plane, and the rock around it is uniform.
     assert working_memory("pack", (1000, 1000, 20), field=(1_000_000, 450_000, 550_000)) < 9 * MB
+
+    # The rooms that this grid outgrows are small enough for the allocator to keep them.
+    check_buffers((272, 272, 200), 4.5 * MB)
