@@ -2,7 +2,7 @@
 // grid or the bytes that it returns. A peak never falls, so each call needs a run of its own.
 
 import io
-import magma { Grid, GridInfo, Header, Refusal, Shape }
+import magma { Grid, GridInfo, Header, Refusal, Sample, Shape }
 import splitmix
 import unix
 
@@ -24,27 +24,40 @@ fn main() -> u8 {
   [name, file, ..] = args else return usage()
   call = Call.from_name("{name}") else return usage()
   numbers = args[2..].filter_map(arg => Size.of(try arg.to_int()))
-  [nx, ny, nz, portion, period, start, end] = numbers else return usage()
+  [bits, nx, ny, nz, portion, period, start, end] = numbers else return usage()
   (shape, field) = (Shape { nx, ny, nz }, Field { period, start, end })
-  Console.print("{measure(call, shape, field, portion, "{file}")}")
+  path: Path = "{file}"
+  used = match bits {
+    32 => measure<F32>(call, shape, field, portion, path)
+    64 => measure<F64>(call, shape, field, portion, path)
+    else => return usage()
+  }
+
+  Console.print("{used}")
   0
 }
 
 fn usage() -> u8 {
-  io.report(2, "usage: memory CALL FILE NX NY NZ PORTION PERIOD START END")
+  io.report(2, "usage: memory CALL FILE BITS NX NY NZ PORTION PERIOD START END")
 }
 
-fn measure(call: Call, shape: Shape, field: Field, portion: Size, path: Path) -> Int {
+fn measure<T: Sample>(call: Call, shape: Shape, field: Field, portion: Size, path: Path) -> Int {
   match call {
-    :write | :pack | :write_with => measure_saving(call, shape, field, portion, path)
-    :read | :unpack | :read_with => measure_restoring(call, shape, portion, path)
+    :write | :pack | :write_with => measure_saving<T>(call, shape, field, portion, path)
+    :read | :unpack | :read_with => measure_restoring<T>(call, shape, portion, path)
     :write_cut => write_cut(shape, portion, path)
     :read_cut => measure_refusal(path)
   }
 }
 
-fn measure_saving(call: Call, shape: Shape, field: Field, portion: Size, path: Path) -> Int {
-  values = List.filled_by(shape.size(), i => field.word_at(i))
+fn measure_saving<T: Sample>(
+  call: Call,
+  shape: Shape,
+  field: Field,
+  portion: Size,
+  path: Path,
+) -> Int {
+  values = List.filled_by(shape.size(), i => T.from_word(field.word_at(i)))
   grids = [Grid { name: "T", shape, values }]
   before = peak()
   if call == :pack {
@@ -58,19 +71,19 @@ fn measure_saving(call: Call, shape: Shape, field: Field, portion: Size, path: P
     magma.write(grids, [], add)
   } else {
     header = Header { grids: [GridInfo { name: "T", shape }] }
-    magma.write_with<u64>(header, add, put => for part in values.chunks(portion) { put(part) })
+    magma.write_with<T>(header, add, put => for part in values.chunks(portion) { put(part) })
   })
 
   peak() - before
 }
 
-fn measure_restoring(call: Call, shape: Shape, portion: Size, path: Path) -> Int {
+fn measure_restoring<T: Sample>(call: Call, shape: Shape, portion: Size, path: Path) -> Int {
   var file = io.reader(path)
-  var values = List.filled(if call == :read_with { portion } else { 0 }, u64(1))
+  var values = List.filled(if call == :read_with { portion } else { 0 }, T.from_word(1 << 32))
   bytes = if call == :unpack { io.read(path) } else { List<u8>() }
   before = peak()
   if call == :read_with {
-    magma.read_with<u64>(
+    magma.read_with<T>(
       () => file.next(),
       (_, get) => {
         for at in 0..shape.size() by portion { get(edit values.first_items(shape.size() - at)) }
@@ -80,8 +93,8 @@ fn measure_restoring(call: Call, shape: Shape, portion: Size, path: Path) -> Int
     return peak() - before
   }
 
-  _ = if call == :read { magma.read<u64>(() => file.next()) } else { magma.unpack<u64>(bytes) }
-  peak() - before - 8 * shape.size()
+  _ = if call == :read { magma.read<T>(() => file.next()) } else { magma.unpack<T>(bytes) }
+  peak() - before - shape.size() * T.precision.bits / 8
 }
 
 // The large state makes the file as long as a whole checkpoint of such a grid could be.

@@ -13,12 +13,12 @@ MB = 1 << 20
 NOISE = (1, 0, 1)
 
 
-def working_memory(call, shape, portion=0, field=NOISE):
+def working_memory(call, shape, portion=0, field=NOISE, bits=64):
     # A child's peak starts at its parent's, so a small shell stands between it and Python.
-    numbers = map(str, [*shape, portion, *field])
+    numbers = map(str, [bits, *shape, portion, *field])
     command = ["sh", "-c", '"$@"; exit $?', "sh", program, call, file, *numbers]
     used = int(subprocess.run(command, check=True, stdout=subprocess.PIPE).stdout)
-    print(call, shape, portion, field, f"{used / MB:.1f} MB", flush=True)
+    print(call, bits, shape, portion, field, f"{used / MB:.1f} MB", flush=True)
     return used
 
 
@@ -53,15 +53,17 @@ def between(low, high):
     return round(low * (high / low) ** draws.random())
 
 
-def check_drawn_fields():
-    """The memory that saving takes doesn't depend on what's in the grid, or where."""
+def check_drawn_grids():
+    """A call's memory doesn't depend on the grid's size, its width of value, or what's in it."""
     for _ in range(25):
         nx, ny = between(30, 1000), between(30, 1000)
-        shape = (nx, ny, between(2_000_000, 10_000_000) // (nx * ny))
+        shape = (nx, ny, between(2_000_000, 20_000_000) // (nx * ny))
         period = between(100_000, math.prod(shape))
         field = (period, *sorted(draws.sample(range(period), 2)))
-        assert working_memory("write", shape, field=field) < 5 * MB
-        assert working_memory("pack", shape, field=field) < 9 * MB
+        bits = draws.choice([32, 64])
+        assert working_memory("write", shape, field=field, bits=bits) < 5 * MB
+        for call in ["pack", "read", "unpack"]:
+            assert working_memory(call, shape, field=field, bits=bits) < 9 * MB
 
 
 draws = random.Random(1)
@@ -70,7 +72,7 @@ with tempfile.TemporaryDirectory() as folder:
     program, file = f"{folder}/memory", f"{folder}/checkpoint"
     subprocess.run(["stet", "build", "bench/memory.stet", "-o", program], check=True)
     check_refusals()
-    check_drawn_fields()
+    check_drawn_grids()
 
     # Each has some twenty million values, so memory that's kept for each block would show too.
     check_buffers((256, 256, 300), 4.5 * MB)
