@@ -17,7 +17,6 @@ part proofs/lorenzo
 import cpu/simd512
 import ./block
 import ./lanes { Lanes }
-import ./room
 import ./sample { Sample }
 import ./shape { Shape }
 
@@ -718,9 +717,19 @@ pub fn Scan.save_plane<T: Sample>(self, recent: [T], edit saved: List<T>) {
   last = recent.last_items(kept)
   in_this_plane = last.last_items(@at)
   in_plane_before = last[..last.size - in_this_plane.size]
-
-  // It goes by blocks, as the scans do, so that each core tends to copy what's in its own cache.
-  room.copy_on_cores(in_this_plane, edit saved[@at - in_this_plane.size..@at], block.max_misses)
-  room.copy_on_cores(in_plane_before, edit saved.last_items(in_plane_before.size), block.max_misses)
+  copy_on_cores(in_this_plane, edit saved[@at - in_this_plane.size..@at])
+  copy_on_cores(in_plane_before, edit saved.last_items(in_plane_before.size))
   proof last_plane(@position, plane_size)
+}
+
+// It goes by blocks, as the scans do, so that each core tends to copy what's in its own cache.
+fn copy_on_cores<T: Plain>(items: [T], edit copies: [T]) {
+  require items.size == copies.size
+  claim identical(copies, items)
+
+  if items.size <= block.max_misses { return copies.copy_from(items) }
+  copies.parallel_chunks(
+    block.max_misses,
+    (start, edit part) => part.copy_from(items[start..start + part.size]),
+  )
 }

@@ -8,7 +8,6 @@ import ./frames { Frame }
 import ./header { Header }
 import ./lorenzo { Extents, Past, Scan, Stretch, are_last_plane, are_misses, are_words, can_hold }
 import ./refusal { Misuse, Refusal }
-import ./room
 import ./sample { Precision, Sample }
 import ./sweep { Sweep, block_count, block_size, blocks_in, is_in_block, misses_from }
 
@@ -108,7 +107,10 @@ pub fn Reader.next_grid<T: Sample, E>(edit self, source: fn() -> List<u8>? fails
 
     decreases size - values.size
 
-    room.grow(edit values, earned_room(size, values.size), T.from_word(0), T.precision.bits / 8)
+    // The list grows in place. If it were copied to a new one, the allocator might keep the old.
+    room = earned_room(size, values.size)
+    values.reserve_exact(room - values.size)
+    values.grow_to(room, T.from_word(0))
     @restore(0, edit values[..], source)
   }
 
@@ -120,7 +122,7 @@ pub fn Reader.next_grid<T: Sample, E>(edit self, source: fn() -> List<u8>? fails
 const first_room = 4 * block.max_misses
 
 // How many of a grid's values to make room for, once some have arrived. The steps are counted back
-// from its size, so that no more than a third of the grid is ever moved.
+// from its size, so that little is moved even if the list can't grow in place.
 fn earned_room(size: Size, arrived: Size) -> Size {
   require arrived < size
   claim arrived < result <= size
