@@ -85,3 +85,6 @@ with tempfile.TemporaryDirectory() as folder:
 
     # The rooms that this grid outgrows are small enough for the allocator to keep them.
     check_buffers((272, 272, 200), 4.5 * MB)
+
+    # Each core that writes has a copy of these rows, which are nearly a block long.
+    check_buffers((16_000, 10, 125), 6 * MB)
