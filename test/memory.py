@@ -66,6 +66,15 @@ def check_drawn_grids():
             assert working_memory(call, shape, field=field, bits=bits) < 9 * MB
 
 
+def check_drawn_rows():
+    """Nor does it depend much on the length of a row, whether or not the cores share those."""
+    for _ in range(15):
+        nx, ny = between(1000, 40_000), between(2, 100)
+        shape = (nx, ny, 2 + 5_000_000 // (nx * ny))
+        assert working_memory("write", shape) < 6 * MB
+        assert working_memory("read", shape) < 9 * MB
+
+
 draws = random.Random(1)
 os.environ["STET_CORES"] = "4"
 with tempfile.TemporaryDirectory() as folder:
@@ -73,6 +82,7 @@ with tempfile.TemporaryDirectory() as folder:
     subprocess.run(["stet", "build", "bench/memory.stet", "-o", program], check=True)
     check_refusals()
     check_drawn_grids()
+    check_drawn_rows()
 
     # Each has some twenty million values, so memory that's kept for each block would show too.
     check_buffers((256, 256, 300), 4.5 * MB)
