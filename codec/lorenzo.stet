@@ -279,6 +279,9 @@ pub fn Scan.ahead<T: Sample>(self, position: Size, past: Past<T>) -> Scan {
     copy self
   }
 
+  // If the row grew by steps, each core's allocator would keep every size that it passed through.
+  scan.row.reserve_exact(max(@memory() - 1 - scan.row.size, 0))
+
   var unused = [u64(0); 128]
   while scan.position < position {
     invariant every grid: List<u64> {
