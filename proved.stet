@@ -3,6 +3,7 @@
 import ./codec/block { Encoder }
 import ./codec/input
 import ./codec/lorenzo { Extents, along_x, along_z, miss_at, word_at }
+import ./codec/reader { Reader }
 import ./magma { Sample }
 
 // No bytes crash `unpack`, or keep it busy for ever.
@@ -33,15 +34,28 @@ pub fn read_anything(answers: [Answer], max_values: Size, portions: [u32]) {
 }
 
 fn read_both_ways<T: Sample>(answers: [Answer], max_values: Size, portions: [u32]) {
-  var first = copy answers, second = copy answers
-  _ = magma.read<T>(() => next_answer(edit first), max_values) catch _ {}
+  read_whole<T>(copy answers, max_values) catch _ {}
+  read_portions<T>(copy answers, portions) catch _ {}
+}
+
+// Neither call accepts a checkpoint unless `Reader.finish` has, which claims that it's whole and
+// that every frame passed its checksums.
+fn read_whole<T: Sample>(take answers: List<Answer>, max_values: Size) {
+  claim if succeeds { Reader.finish returned _ }
+
+  _ = magma.read<T>(() => next_answer(edit answers), max_values)
+}
+
+fn read_portions<T: Sample>(take answers: List<Answer>, portions: [u32]) {
+  claim if succeeds { Reader.finish returned _ }
+
   magma.read_with<T>(
-    () => next_answer(edit second),
+    () => next_answer(edit answers),
     (_, get) => for size in portions {
       var values = List.filled(size, T.from_word(0))
       get(edit values) catch _ {}
     },
-  ) catch _ {}
+  )
 }
 
 fn next_answer(edit answers: List<Answer>) -> List<u8>? fails SourceFailed {
@@ -50,6 +64,16 @@ fn next_answer(edit answers: List<Answer>) -> List<u8>? fails SourceFailed {
     :end => none
     :failure => fail SourceFailed {}
   }
+}
+
+// The other claims are about 64-bit words. A value's word has all of its bits, and gives them back.
+pub proof fn words_keep_bits(double: F64, single: F32, wide: u64, narrow: u32) {
+  claim double.to_word() == double.bits()
+    and F64.from_word(double.to_word()).bits() == double.bits()
+  claim single.to_word() == u64(single.bits()) << 32
+    and F32.from_word(single.to_word()).bits() == single.bits()
+  claim wide.to_word() == wide and u64.from_word(wide.to_word()) == wide
+  claim narrow.to_word() == u64(narrow) << 32 and u32.from_word(narrow.to_word()) == narrow
 }
 
 // Any misses come back from their block, through the Huffman code and the bit packer.
