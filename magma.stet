@@ -63,7 +63,8 @@ fn header_of<T: Sample>(grids: [Grid<T>], state: [u8]) -> Header fails Misuse {
 }
 
 // Reads a whole checkpoint, or refuses it. Constant grids shrink some 5,000 times, so for a file
-// that you don't trust, set `max_values` to the most that all its grids together may have.
+// that you don't trust, set `max_values` to the most that all its grids together may have. That
+// doesn't limit its header, so limit the file's size too.
 //
 //     var file = io.reader(path)
 //     var checkpoint = magma.read<F64>(() => file.next())
@@ -144,9 +145,13 @@ pub fn write_with<T: Sample, E>(
 
 // Reads a checkpoint into memory that the caller provides. `consume` gets the header, and a
 // function that fills a slice of any size with the next values. It may stop early, and the rest of
-// the checkpoint is still checked for damage.
+// the checkpoint is still checked for damage. It has to check the header itself, since the values
+// of another grid, or of another shape, would fill its slices just as well.
 //
-//     magma.read_with<F64>(source, (header, get) => get(edit temperature))
+//     magma.read_with<F64>(source, (header, get) => {
+//       if header.grids != [GridInfo { name: "temperature", shape }] { fail OtherGrids {} }
+//       get(edit temperature)
+//     })
 //
 // Each value has passed a checksum by the time that it's handed over, but a later part can still be
 // refused. So don't resume from the values until this call has returned.

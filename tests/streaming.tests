@@ -6,6 +6,7 @@ type Side = Int where 0 <= it <= 6
 type Portion = Int where 1 <= it <= 50
 
 data DiskFull {}
+data OtherGrids {}
 
 fn header_of(shapes: [Shape]) -> Header {
   Header { grids: List.filled_by(shapes.size, i => GridInfo { name: "{i}", shape: shapes[i] }) }
@@ -109,4 +110,19 @@ test "a read can't succeed by ignoring a refusal, and gets no value from the dam
   ) fails Misuse.earlier_call_failed
 
   expect values == [5, 0] and later == :earlier_call_failed
+}
+
+test "a reader that checks the header can refuse other grids, before it gets any value" {
+  shape = Shape { nx: 2, ny: 2, nz: 1 }
+  bytes = streamed_out(header_of([Shape { nx: 3, ny: 2, nz: 1 }]), noise(6), 6)
+  var values = [u64(0); 4], at: Size = 0
+  expect read_with<u64>(
+    () => streams.next_from(bytes, edit at),
+    (header, get) => {
+      if header.grids != [GridInfo { name: "0", shape }] { fail OtherGrids {} }
+      get(edit values)
+    },
+  ) fails OtherGrids {}
+
+  expect values == [0; 4]
 }
