@@ -52,18 +52,18 @@ Twenty million values (272 x 272 x 272), in memory, on a busy Xeon with AVX-512:
 
 | Field | Size | Pack, 4 cores | Unpack, 4 cores | Pack, 1 core | Unpack, 1 core |
 |-|-:|-:|-:|-:|-:|
-| Smooth F64 | 51% | 35 ms | 45 ms | 95 ms | 110 ms |
-| Smooth F32 | 12% | 25 ms | 30 ms | 50 ms | 60 ms |
-| 64-bit noise | 100.06% | 45 ms | 45 ms | 125 ms | 120 ms |
+| Smooth F64 | 51% | 55 ms | 75 ms | 95 ms | 130 ms |
+| Smooth F32 | 12% | 25 ms | 40 ms | 60 ms | 80 ms |
+| 64-bit noise | 100.06% | 90 ms | 80 ms | 115 ms | 125 ms |
 
     stet build bench/main.stet -o tmp/bench
     tmp/bench smooth64 272 272 272 whole
 
-`read` and `unpack` make room for a grid only as its values arrive, which adds about a tenth to those times for unpacking. With only AVX2 it takes up to twice as long. Through a file, the disk's time is added to that, since the cores wait while the sink or the source is called. bench/load.stet times twenty rounds of saving and restoring, in all three ways.
+Some 20 to 40 ms of each time for doubles goes to clearing new memory on one core, so `read_with` into grids that you already have is quicker. With only AVX2 it takes up to twice as long. Through a file, the disk's time is added to that, since the cores wait while the sink or the source is called. bench/load.stet times twenty rounds of saving and restoring, in all three ways.
 
 The package uses up to eight cores, or as many as `STET_CORES` allows, and the bytes are the same on any number. They share the blocks of one call, each of 16,384 values, so **pass whole grids or large planes.** Small portions stay on one core, and a single value costs some 50 ns. Restoring gains less from the cores if a plane has under 32,768 values or a row has over 4,096, and writing gains nothing if rows are a block long.
 
-Besides your own grids, the package takes 2 to 4 MB for its cores' buffers and rows, however large the planes are, and up to 8 MB to restore rows of a few thousand values. If you pass a grid in portions, it also keeps one plane of it. A very long row adds eight bytes for each of its values. The list that `pack` returns has spare room, up to its own size again, which is never touched.
+Besides your own grids, the package takes 2 to 5 MB for its cores' buffers and rows, however large the planes are, and up to 8 MB to restore rows of a few thousand values. Each list that it returns may add up to 4 MB, since memory comes in huge pages. If you pass a grid in portions, it also keeps one plane of it. A very long row adds eight bytes for each of its values. The list that `pack` returns has spare room, up to its own size again, which is never touched. The header is held whole, which takes up to three times the size of the state, and some 200 bytes for each grid.
 
 ## The format
 The prediction is wrapping integer arithmetic on the floats' bits, so nothing is rounded and every machine agrees. A corner outside the grid counts as zero. Each layer is described at the top of its file in codec/: frames.stet (checksums), header.stet, lorenzo.stet (the predictor), block.stet (16,384 misses) and huffman.stet (their lengths) and bits.stet (the bit packer). writer.stet and reader.stet share the blocks among the cores. The lemmas are in codec/proofs/, and `stet doc FILE --code` prints a file without its proofs.
@@ -72,14 +72,15 @@ The prediction is wrapping integer arithmetic on the floats' bits, so nothing is
 These hold for the package's four types of value. They suppose that memory doesn't run out, and that work on several cores has a plain loop's result.
 
 **Values come back.** This is proved a layer at a time, on the vector code that ships.
+- Each value becomes a 64-bit word that has all of its bits, and that word gives it back.
 - The predictor's misses are those of the seven corners, however a grid's rows are cut into portions or shared among the cores. Those misses give back the grid's bits.
 - Any block of misses is accepted and comes back, through the Huffman code and the bit packer (`block_comes_back` in proved.stet).
 - If the input has a grid's blocks where the reader expects them, it restores that grid bit for bit or fails, so it never quietly changes a NaN. A batch of sound blocks is refused exactly when the type can't hold one of its values.
 - The proofs stop at one batch of blocks when writing, and at one grid, or one portion of it, when reading. The code that joins those into a whole checkpoint is only tested, as the next list says.
 
 **Damage is refused.**
-- A checkpoint is only accepted if it's exactly one frame for its header and one for each block of the grids that it lists, and every frame passes both of its checksums.
-- Even when a read fails, no value is handed over from a block that hasn't passed its checksums, or from one after it.
+- `unpack`, `read` and `read_with` only accept a checkpoint if it's exactly one frame for its header and one for each block of the grids that it lists, and every frame passes both of its checksums.
+- Even when reading a portion of a grid fails, no value is handed over from a block that hasn't passed its checksums, or from one after it. Cutting a caller's slice into those portions is only tested.
 - The rule that makes room for a grid never gives more than 65,536 values, or four times as many as have arrived. The memory that a refusal really takes is only tested.
 
 **No file crashes the reader.**
@@ -91,12 +92,12 @@ Writing has five deliberate panics, which are checked on every call and not prov
 
 ## What's only tested
 - The whole round trip, on generated and special bit patterns, with whole checkpoints of many blocks compared with a plain version, in many shapes and portions. That's all that covers the header, the rows and planes that a shape gives, the order in which blocks and grids are sent and returned, carrying a grid from one call to the next, and writing the frames and their checksums.
-- That writing ends, and that the Huffman code is the shortest one.
+- That writing ends, that the Huffman code is the shortest one, and that `max_values` is kept to.
 - The demo finishes identical when it's stopped at any step, and through simulated crashes, power cuts and disk failures.
 - Sample checkpoints are refused when they're cut at any byte or have any one bit flipped. Lost, repeated and spliced frames are refused too.
 - Saved checkpoints of format version 1 still restore, and the same grids still give those bytes.
 - If several blocks are read at once, the first fault is the one that's reported.
-- Time and size on twenty million values (test/full_size.py). The working memory of each call, on whole grids and on planes of several sizes, and of refusing a vast grid that's cut short (test/memory.py).
+- Time and size on twenty million values (test/full_size.py). The working memory of each call, on whole grids and on planes of several sizes, with drawn shapes and fields, and of refusing a vast grid that's cut short (test/memory.py).
 - One core and several write the same bytes, with AVX-512 and without (test/cores.py).
 - Another program can add the package and run the example above (slow/as_dependency.py, which has to be run by hand).
 
