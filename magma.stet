@@ -83,7 +83,7 @@ fn read_all<T: Sample, E>(
 ) -> Checkpoint<T> fails E | Refusal {
   claim if succeeds and whole is some(bytes) { is_whole(bytes, result.header) }
 
-  var (reader, contents) = Reader<T>.start(source, whole)
+  var (reader, contents) = Reader.start(T.precision, source, whole)
   var allowed = max_values
   for grid in contents.grids {
     allowed = Size.of(allowed - grid.shape.size()) else fail Refusal.too_large(max_values)
@@ -94,7 +94,7 @@ fn read_all<T: Sample, E>(
     invariant reader.is_between_grids() and reader.input.input.whole == whole
 
     grids[grid.name] =
-      (grid.shape, if grid.shape.size() == 0 { [] } else { reader.next_grid(source) })
+      (grid.shape, if grid.shape.size() == 0 { [] } else { reader.next_grid<T, E>(source) })
   }
 
   reader.finish(source)
@@ -135,7 +135,7 @@ pub fn write_with<T: Sample, E>(
   add: fn([u8]) fails E,
   produce: fn(fn([T]) fails E | Misuse) fails E | Misuse,
 ) fails E | Misuse {
-  var blocks = Writer<T>.new(contents), output = frames.Writer.start(add)
+  var blocks = Writer.new(contents, T.precision), output = frames.Writer.start(add)
   output.put(Payload.of(header.encode(contents, T.precision)), add)
   produce(
     values => blocks.put(values, payloads => for payload in payloads { output.put(payload, add) })
@@ -159,7 +159,7 @@ pub fn read_with<T: Sample, E>(
   source: fn() -> List<u8>? fails E,
   consume: fn(Header, fn(edit [T]) fails E | Refusal | Misuse) fails E | Refusal | Misuse,
 ) fails E | Refusal | Misuse {
-  var (reader, contents) = Reader<T>.start(source)
+  var (reader, contents) = Reader.start(T.precision, source)
   consume(contents, (edit values) => reader.get(edit values, source))
   if reader.has_failed { fail Misuse.earlier_call_failed }
   reader.finish(source)

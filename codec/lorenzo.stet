@@ -17,7 +17,7 @@ part proofs/lorenzo
 import cpu/simd512
 import ./block
 import ./lanes { Lanes }
-import ./sample { Sample }
+import ./sample { Precision, Sample }
 import ./shape { Shape }
 
 // What the predictor means, for a whole grid of words.
@@ -59,8 +59,38 @@ pub spec fn can_hold<T: Sample>(grid: [u64], start: Int, end: Int) -> Bool {
   every i in start..end { sample.holds<T>(word_at(grid, i)) }
 }
 
-// These are its plane's worth before `end`, each at its index in its plane, unless none is needed.
-pub spec fn are_last_plane<T: Sample>(saved: [T], extents: Extents, grid: [u64], end: Int) -> Bool {
+// A plane's worth of a grid's values, each at its index in its plane. They're kept as bit patterns,
+// since a portion of floats may have to look back at a NaN that no float can hold.
+pub type Plane = singles(List<u32>) | doubles(List<u64>)
+
+pub spec fn Plane.size(self) -> Int {
+  match self {
+    :singles(patterns) => patterns.size
+    :doubles(patterns) => patterns.size
+  }
+}
+
+// Empties it for another grid, and keeps its memory if that has the same width.
+pub fn Plane.clear(edit self, precision: Precision) {
+  claim @size() == 0 and (self is :singles(_)) == (precision == :single)
+
+  match edit self {
+    :singles(patterns) if precision == :single => patterns.clear()
+    :doubles(patterns) if precision == :double => patterns.clear()
+    :singles(_) => self = :doubles([])
+    :doubles(_) => self = :singles([])
+  }
+}
+
+// It's the grid's plane's worth before `end`, unless none is needed.
+pub spec fn Plane.is_of(self, extents: Extents, grid: [u64], end: Int) -> Bool {
+  match self {
+    :singles(patterns) => are_last_plane(patterns, extents, grid, end)
+    :doubles(patterns) => are_last_plane(patterns, extents, grid, end)
+  }
+}
+
+spec fn are_last_plane<T: Sample>(saved: [T], extents: Extents, grid: [u64], end: Int) -> Bool {
   extents.plane == extents.grid
     or end == extents.grid
     or every i in max(end - extents.plane, 0)..end {
@@ -69,14 +99,14 @@ pub spec fn are_last_plane<T: Sample>(saved: [T], extents: Extents, grid: [u64],
 }
 
 // The values that a scan looks back at. `recent` is the grid's from the position `start` on, and
-// `saved` is the plane's worth before that, each at its index in its plane.
-pub data Past<T: Sample> { start: Size, recent: [T], saved: [T] }
+// `saved` is the plane's worth before that.
+pub data Past<T: Sample> { start: Size, recent: [T], saved: read Plane }
 
 // It has all that's a plane before the positions from `first` to `end`.
 pub spec fn Past.reaches<T: Sample>(self, extents: Extents, first: Int, end: Int) -> Bool {
   @start <= first <= end <= extents.grid
     and end - extents.plane <= @start + @recent.size
-    and extents.are_saved(@start, @saved.size)
+    and extents.are_saved(@start, @saved.size())
 }
 
 // It has the values at those positions too.
@@ -85,27 +115,36 @@ pub spec fn Past.has<T: Sample>(self, extents: Extents, first: Int, end: Int) ->
 }
 
 pub spec fn Past.is_of<T: Sample>(self, extents: Extents, grid: [u64]) -> Bool {
-  are_words(@recent, grid, @start) and are_last_plane(@saved, extents, grid, @start)
+  are_words(@recent, grid, @start) and @saved.is_of(extents, grid, @start)
 }
 
-// The values a plane before the scan's next `size`, or nothing in the first plane.
-inline fn Past.below<T: Sample>(self, scan: Scan, size: Size) -> [T] {
+// The values a plane before the scan's next `size`, if they're among the recent ones.
+inline fn Past.recent_below<T: Sample>(self, scan: Scan, size: Size) -> [T] {
   from self
   proved require @reaches(scan.extents, scan.position, scan.position + size)
-  proved require scan.is_run(size, @start)
-  claim result.size == if scan.position < scan.extents.plane { 0 } else { size }
+  proved require scan.position - @start >= scan.extents.plane
+  claim result.size == size
   claim every grid: List<u64> {
     if @is_of(scan.extents, grid) { are_words(result, grid, scan.position - scan.extents.plane) }
   }
 
-  since_start = scan.position - @start
-  if scan.position < scan.extents.plane {
-    @saved[..0]
-  } else if since_start < scan.extents.plane {
-    @saved[scan.at..scan.at + size]
-  } else {
-    @recent[since_start - scan.extents.plane..since_start - scan.extents.plane + size]
+  @recent[scan.position - @start - scan.extents.plane..][..size]
+}
+
+// The same, if they're in the saved plane. There are none in the grid's first plane.
+inline fn Scan.saved_below<B: Sample>(self, saved: [B], size: Size) -> [B] {
+  from saved
+  proved require @fits(size) and (@position < @extents.plane or @at + size <= saved.size)
+  claim result.size == if @position < @extents.plane { 0 } else { size }
+  claim every grid: List<u64>, start: Size {
+    if start <= @position
+        and @position + size <= start + @extents.plane
+        and are_last_plane(saved, @extents, grid, start) {
+      are_words(result, grid, @position - @extents.plane)
+    }
   }
+
+  if @position < @extents.plane { saved[..0] } else { saved[@at..@at + size] }
 }
 
 // How many values a row, a plane and the whole grid have.
@@ -210,12 +249,26 @@ pub simd fn Scan.to_misses<T: Sample>(edit self, past: Past<T>, edit misses: [u6
 
     size = @run_size(misses.size - done, past.start)
     values = past.recent[@position - past.start..][..size]
-    @run_to_misses(values, past.below(self, size), edit misses[done..done + size])
+    edit run = misses[done..done + size]
+    if @position - past.start >= @extents.plane {
+      @run_to_misses(values, past.recent_below(self, size), edit run)
+    } else {
+      match past.saved {
+        :singles(saved) => @run_to_misses(values, @saved_below(saved, size), edit run)
+        :doubles(saved) => @run_to_misses(values, @saved_below(saved, size), edit run)
+      }
+    }
+
     done += size
   }
 }
 
-inline fn Scan.run_to_misses<T: Sample>(edit self, values: [T], below: [T], edit misses: [u64]) {
+inline fn Scan.run_to_misses<T: Sample, B: Sample>(
+  edit self,
+  values: [T],
+  below: [B],
+  edit misses: [u64],
+) {
   require values.size == misses.size, below.is_empty() or below.size == misses.size
   proved require @fits(misses.size) and below.is_empty() == (@position < @extents.plane)
   claim @position == old @position + misses.size
@@ -347,24 +400,28 @@ pub simd fn Scan.to_values<T: Sample>(
     decreases misses.size - done
 
     size = @run_size(misses.size - done, past.start)
-    if not @run_to_values(
-      misses[done..done + size],
-      past.below(self, size),
-      edit values[done..done + size],
-    ) {
-      return false
+    run = misses[done..done + size]
+    edit room = values[done..done + size]
+    is_exact = if @position - past.start >= @extents.plane {
+      @run_to_values(run, past.recent_below(self, size), edit room)
+    } else {
+      match past.saved {
+        :singles(saved) => @run_to_values(run, @saved_below(saved, size), edit room)
+        :doubles(saved) => @run_to_values(run, @saved_below(saved, size), edit room)
+      }
     }
 
+    if not is_exact { return false }
     done += size
   }
 
   true
 }
 
-inline fn Scan.run_to_values<T: Sample>(
+inline fn Scan.run_to_values<T: Sample, B: Sample>(
   edit self,
   misses: [u64],
-  below: [T],
+  below: [B],
   edit values: [T],
 ) -> Bool {
   require values.size == misses.size, below.is_empty() or below.size == misses.size
@@ -703,11 +760,30 @@ inline fn add_guesses<T: Sample>(
 
 // Keeps what the rest of the grid will look back at, given the `recent` values, which the scan has
 // just passed. Like the row, `saved` grows as values arrive.
-pub fn Scan.save_plane<T: Sample>(self, recent: [T], edit saved: List<T>) {
+pub fn Scan.save_plane<T: Sample>(self, recent: [T], edit saved: Plane) {
+  proved require @extents.are_saved(@position - recent.size, saved.size())
+  claim @extents.are_saved(@position, saved.size())
+  claim (saved is :singles(_)) == (old saved is :singles(_))
+  claim every grid: List<u64> {
+    if (saved is :singles(_)) == (T.precision == :single)
+        and are_words(recent, grid, @position - recent.size)
+        and (old saved).is_of(@extents, grid, @position - recent.size) {
+      saved.is_of(@extents, grid, @position)
+    }
+  }
+
+  match edit saved {
+    :singles(patterns) => @save_patterns(recent, edit patterns)
+    :doubles(patterns) => @save_patterns(recent, edit patterns)
+  }
+}
+
+fn Scan.save_patterns<T: Sample, B: Sample>(self, recent: [T], edit saved: List<B>) {
   proved require @extents.are_saved(@position - recent.size, saved.size)
   claim @extents.are_saved(@position, saved.size)
   claim every grid: List<u64> {
-    if are_words(recent, grid, @position - recent.size)
+    if B.precision == T.precision
+        and are_words(recent, grid, @position - recent.size)
         and are_last_plane(old saved, @extents, grid, @position - recent.size) {
       are_last_plane(saved, @extents, grid, @position)
     }
@@ -716,7 +792,7 @@ pub fn Scan.save_plane<T: Sample>(self, recent: [T], edit saved: List<T>) {
   plane_size = @extents.plane
   if plane_size == @extents.grid or @values_left() == 0 { return }
   kept = min(@position, plane_size)
-  saved.grow_to(kept, T.from_word(0))
+  saved.grow_to(kept, B.from_word(0))
   last = recent.last_items(kept)
   in_this_plane = last.last_items(@at)
   in_plane_before = last[..last.size - in_this_plane.size]
@@ -726,13 +802,21 @@ pub fn Scan.save_plane<T: Sample>(self, recent: [T], edit saved: List<T>) {
 }
 
 // It goes by blocks, as the scans do, so that each core tends to copy what's in its own cache.
-fn copy_on_cores<T: Plain>(items: [T], edit copies: [T]) {
-  require items.size == copies.size
-  claim identical(copies, items)
+fn copy_on_cores<T: Sample, B: Sample>(values: [T], edit patterns: [B]) {
+  require values.size == patterns.size
+  claim every i in 0..values.size { identical(patterns[i], B.from_word(values[i].to_word())) }
 
-  if items.size <= block.max_misses { return copies.copy_from(items) }
-  copies.parallel_chunks(
+  if values.size <= block.max_misses { return copy_bits(values, edit patterns) }
+  patterns.parallel_chunks(
     block.max_misses,
-    (start, edit part) => part.copy_from(items[start..start + part.size]),
+    (start, edit part) => copy_bits(values[start..start + part.size], edit part),
   )
+}
+
+simd fn copy_bits<T: Sample, B: Sample>(values: [T], edit patterns: [B]) {
+  require values.size == patterns.size
+  claim every i in 0..values.size { identical(patterns[i], B.from_word(values[i].to_word())) }
+
+  simd512.enable()
+  for i in 0..values.size { patterns[i] = B.from_word(values[i].to_word()) }
 }

@@ -33,7 +33,7 @@ fn corner(shape: Shape, values: [u64], x: Int, y: Int, z: Int) -> u64 {
 fn scan_of(shape: Shape) -> Scan { Scan.new(Extents.of(shape) else panic("it has values")) }
 
 fn misses_of(shape: Shape, values: [u64], portion: Size) -> List<u64> {
-  var misses = List.filled(values.size, u64(0)), saved = List<u64>(), scan = scan_of(shape)
+  var misses = List.filled(values.size, u64(0)), saved = Plane.doubles([]), scan = scan_of(shape)
   for start in 0..values.size by portion {
     recent = values[start..].first_items(portion)
     scan.to_misses(Past { start, recent, saved }, edit misses[start..start + recent.size])
@@ -44,7 +44,7 @@ fn misses_of(shape: Shape, values: [u64], portion: Size) -> List<u64> {
 }
 
 fn values_of(shape: Shape, misses: [u64], portion: Size) -> List<u64> {
-  var values = List<u64>(), saved = List<u64>(), scan = scan_of(shape)
+  var values = List<u64>(), saved = Plane.doubles([]), scan = scan_of(shape)
   while values.size < misses.size {
     start = values.size
     for run in misses[start..].first_items(portion).chunks(scan.extents.plane) {
@@ -96,13 +96,13 @@ test "a linear field is guessed exactly, away from the three edges at the origin
 test "the predictor remembers no more than a plane and a row" {
   shape = Shape { nx: each(1, 6), ny: each(1, 5), nz: 7 }
   values = List.filled(shape.size() - 1, u64(1))
-  var scan = scan_of(shape), saved = List<u64>(), misses = [u64(0)]
+  var scan = scan_of(shape), saved = Plane.doubles([]), misses = [u64(0)]
   for _ in values {
     scan.to_misses(Past { start: 0, recent: values, saved }, edit misses)
   }
 
   scan.save_plane(values, edit saved)
-  expect saved.size + scan.row.size <= shape.plane_size() * 6 / 5
+  expect saved is :doubles(patterns) and patterns.size + scan.row.size <= shape.plane_size() * 6 / 5
 }
 
 test "a scan that jumps ahead finds the same misses" (
@@ -115,11 +115,28 @@ test "a scan that jumps ahead finds the same misses" (
   shape = Shape { nx: 1 + nx * 2, ny: 1 + ny, nz: 1 + nz }
   var rng = random.new(1), scan = scan_of(shape)
   values = List.filled_by(shape.size(), _ => rng.next())
-  past = Past { start: 0, recent: values, saved: values[..0] }
+  saved = Plane.doubles([])
+  past = Past { start: 0, recent: values, saved }
   var misses = List.filled(values.size, u64(0))
   scan.to_misses(past, edit misses[..Int(from) % values.size])
   position = scan.position + Int(to) % scan.values_left()
   scan = scan.ahead(position, past)
   scan.to_misses(past, edit misses[position..])
   expect misses[position..] == plain_misses(shape, values)[position..]
+}
+
+test "floats can look back at a plane of NaN patterns" {
+  shape = Shape { nx: 2, ny: 2, nz: 2 }
+  nans: [u32; 4] = [0x7fc0_0001, 0xff80_0001, 0xffff_ffff, 0x7f80_0002]
+  floats: [F32; 4] = [0.5, -0.0, 3.0, 1e30]
+  expected = plain_misses(shape, nans.map(x => x.to_word()) + floats.map(x => x.to_word()))
+  var scan = scan_of(shape), saved = Plane.singles([]), misses = [u64(0); 4], back = [F32(0); 4]
+  scan.to_misses(Past { start: 0, recent: nans, saved }, edit misses)
+  scan.save_plane(nans, edit saved)
+
+  var reading = copy scan
+  scan.to_misses(Past { start: 4, recent: floats, saved }, edit misses)
+  expect misses == expected[4..]
+  expect reading.to_values(Past { start: 4, recent: floats[..0], saved }, misses, edit back)
+  expect back.map(x => x.bits()) == floats.map(x => x.bits())
 }

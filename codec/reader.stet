@@ -6,14 +6,14 @@ import parallel
 import ./block
 import ./frames { Frame }
 import ./header { Header }
-import ./lorenzo { Extents, Past, Scan, Stretch, are_last_plane, are_misses, are_words, can_hold }
+import ./lorenzo { Extents, Past, Scan, Stretch, are_misses, are_words, can_hold }
 import ./refusal { Misuse, Refusal }
 import ./sample { Precision, Sample }
 import ./sweep { Sweep, block_count, block_size, blocks_in, is_in_block, misses_from }
 
-pub unique type Reader<T: Sample> {
+pub unique type Reader {
   pub readonly input: frames.Reader,
-  sweep: Sweep<T>,
+  sweep: Sweep,
   pub readonly contents: ProofOnly<Header>,
   // The first has the block that's under way.
   jobs: List<Job> = [],
@@ -26,7 +26,7 @@ pub unique type Reader<T: Sample> {
   claim @has_failed or has_passed(@input, @sweep, @contents)
 
 // All of each grid that has been started has been read.
-pub spec fn Reader.is_between_grids<T: Sample>(self) -> Bool {
+pub spec fn Reader.is_between_grids(self) -> Bool {
   not @has_failed and @sweep.scan.values_left() == 0
 }
 
@@ -41,10 +41,11 @@ fn batch_size(extents: Extents) -> Size { (extents.plane / block.max_misses).cla
 const max_shared_row = block.max_misses / 4
 
 // The checkpoint is either all in `whole`, or all to come from `source`.
-pub fn Reader.start<T: Sample, E>(
+pub fn Reader.start<E>(
+  wanted: Precision,
   source: fn() -> List<u8>? fails E,
   whole: [u8]? = none,
-) -> (Reader<T>, Header) fails E | Refusal {
+) -> (Reader, Header) fails E | Refusal {
   claim if succeeds {
     result.0.is_between_grids() and result.0.contents == result.1
   }
@@ -54,8 +55,11 @@ pub fn Reader.start<T: Sample, E>(
   var input = frames.Reader.start(source, whole)
   offset = input.offset
   (contents, precision) = header.decode(input.next(source)) else fail Refusal.malformed(offset)
-  if precision != T.precision { fail Refusal.wrong_precision(precision) }
-  (Reader { input, sweep: Sweep.new(contents), contents: proof_only(contents) }, contents)
+  if precision != wanted { fail Refusal.wrong_precision(precision) }
+  (
+    Reader { input, sweep: Sweep.new(contents, precision), contents: proof_only(contents) },
+    contents,
+  )
 }
 
 // Fills `values` with the next ones of the sweep.
@@ -91,18 +95,18 @@ pub fn Reader.next_grid<T: Sample, E>(edit self, source: fn() -> List<u8>? fails
 
   // If the input goes on with a grid's blocks, it returns that grid bit for bit, or it fails.
   claim every file: List<u8>, grid: List<u64> {
-    if succeeds and @is_reading(file, old @input.passed, grid) { are_words(result, grid, 0) }
+    if succeeds and @is_reading<T>(file, old @input.passed, grid) { are_words(result, grid, 0) }
   }
 
   size = @sweep.resume() else return []
   @has_failed = true
   var values = List<T>()
   while values.size < size {
-    invariant @has_failed and @sweep.scan.extents.grid == size and @sweep.saved.is_empty()
+    invariant @has_failed and @sweep.scan.extents.grid == size and @sweep.saved.size() == 0
     invariant @sweep.scan.position == values.size and keeps_block(@jobs, @sweep.scan)
     invariant @input.passed == old @input.passed + blocks_in(values.size)
     invariant every file: List<u8>, grid: List<u64> {
-      if @is_reading(file, old @input.passed, grid) { @is_restoring(grid, 0, values) }
+      if @is_reading<T>(file, old @input.passed, grid) { @is_restoring(grid, 0, values) }
     }
 
     decreases size - values.size
@@ -141,7 +145,7 @@ fn earned_room(size: Size, arrived: Size) -> Size {
 }
 
 // Checks the frames that weren't asked for, and that nothing follows them.
-pub fn Reader.finish<T: Sample, E>(edit self, source: fn() -> List<u8>? fails E) fails E | Refusal {
+pub fn Reader.finish<E>(edit self, source: fn() -> List<u8>? fails E) fails E | Refusal {
   proved require not @has_failed
   claim @input.input.whole == old @input.input.whole
 
@@ -190,7 +194,7 @@ fn Reader.restore<T: Sample, E>(
   // What it hands over without a failure has the grid's own bits, so no NaN was changed.
   claim every file: List<u8>, grid: List<u64> {
     if succeeds
-        and @is_reading(file, earlier, grid)
+        and @is_reading<T>(file, earlier, grid)
         and (old self).is_restoring(grid, start, old values) {
       @is_restoring(grid, start, values)
     }
@@ -237,7 +241,7 @@ fn Reader.read_batch<T: Sample, E>(
   claim are_untouched(values, old values, start, (@input.passed - earlier) * block.max_misses)
   claim every file: List<u8>, grid: List<u64> {
     if succeeds
-        and @is_reading(file, earlier, grid)
+        and @is_reading<T>(file, earlier, grid)
         and (old self).is_restoring(grid, start, old values) {
       @is_restoring(grid, start, values)
     }
@@ -251,7 +255,7 @@ fn Reader.read_batch<T: Sample, E>(
   }
 
   prove every file: List<u8>, grid: List<u64> {
-    if @is_reading(file, earlier, grid) {
+    if @is_reading<T>(file, earlier, grid) {
       have_blocks(
         found, @input.input.arrived, T.precision, @sweep.scan.extents, grid, @sweep.scan.position,
       )
@@ -427,7 +431,7 @@ fn Job.decode(edit self, input: frames.Reader, frame: Frame, count: Size, min_sh
 }
 
 // Turns the next misses into values, as far as there's room for them.
-fn restore_alone<T: Sample>(edit sweep: Sweep<T>, misses: [u64], start: Size, edit values: [T])
+fn restore_alone<T: Sample>(edit sweep: Sweep, misses: [u64], start: Size, edit values: [T])
     fails Refusal {
   spec end = min(old sweep.scan.position + misses.size, start + old values.size)
 
@@ -469,7 +473,7 @@ fn restore_alone<T: Sample>(edit sweep: Sweep<T>, misses: [u64], start: Size, ed
 }
 
 // Does that for several blocks at once.
-fn restore_together<T: Sample>(edit sweep: Sweep<T>, jobs: [Job], start: Size, edit values: [T])
+fn restore_together<T: Sample>(edit sweep: Sweep, jobs: [Job], start: Size, edit values: [T])
     fails Refusal {
   spec extents = old sweep.scan.extents
   spec first = old sweep.scan.position

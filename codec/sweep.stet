@@ -3,16 +3,18 @@
 
 import ./block
 import ./header { Header }
-import ./lorenzo { Extents, Scan }
-import ./sample { Sample }
+import ./lorenzo { Extents, Plane, Scan }
+import ./sample { Precision }
 
-pub type Sweep<T: Sample> {
+pub type Sweep {
   // The grids that have values and haven't been started, with the next one last.
-  pub readonly waiting: List<Extents>,
+  pub readonly waiting: List<Waiting>,
   pub scan: Scan = Scan.finished(),
   // The last plane's worth of values from this grid's earlier portions.
-  pub saved: List<T> = [],
+  pub saved: Plane = :doubles([]),
 }
+
+pub data Waiting { extents: Extents, precision: Precision }
 
 // How many blocks a checkpoint with this header has.
 pub spec fn block_count(header: Header) -> Int {
@@ -20,40 +22,41 @@ pub spec fn block_count(header: Header) -> Int {
 }
 
 // How many of those haven't been started.
-pub spec fn Sweep.blocks_left<T: Sample>(self) -> Int {
+pub spec fn Sweep.blocks_left(self) -> Int {
   blocks_in(@scan.extents.grid)
     - blocks_in(@scan.position)
-    + @waiting.sum(extents => blocks_in(extents.grid))
+    + @waiting.sum(grid => blocks_in(grid.extents.grid))
 }
 
-pub fn Sweep.new<T: Sample>(header: Header) -> Sweep<T> {
+pub fn Sweep.new(header: Header, precision: Precision) -> Sweep {
   claim result.blocks_left() == block_count(header) and result.scan.values_left() == 0
 
-  Sweep { waiting: header.grids.filter_map(grid => Extents.of(grid.shape)).reversed() }
+  waiting =
+    header.grids.filter_map(grid => Waiting { extents: try Extents.of(grid.shape), precision })
+  Sweep { waiting: waiting.reversed() }
 }
 
 // Starts the next grid if this one has ended, and returns how many values are left in it. Returns
 // none if there are no more grids.
-pub fn Sweep.resume<T: Sample>(edit self) -> Size? {
+pub fn Sweep.resume(edit self) -> Size? {
   claim if result is some(left) { left == @scan.values_left() > 0 }
   claim @blocks_left() == (old self).blocks_left()
   claim if old @scan.values_left() == 0 and result is not none {
-    @scan.position == 0 and @saved.is_empty() and every grid: List<u64> { @scan.follows(grid) }
+    @scan.position == 0 and @saved.size() == 0 and every grid: List<u64> { @scan.follows(grid) }
   } else {
     identical(self, old self)
   }
 
   if @scan.values_left() == 0 {
-    @scan = Scan.new(try @waiting.pop())
-    @saved.clear()
+    grid = try @waiting.pop()
+    @scan = Scan.new(grid.extents)
+    @saved.clear(grid.precision)
   }
 
   @scan.values_left()
 }
 
-pub spec fn Sweep.is_saved<T: Sample>(self) -> Bool {
-  @scan.extents.are_saved(@scan.position, @saved.size)
-}
+pub spec fn Sweep.is_saved(self) -> Bool { @scan.extents.are_saved(@scan.position, @saved.size()) }
 
 // Whether the scan has begun a block and not ended it.
 pub spec fn is_in_block(scan: Scan) -> Bool {
@@ -100,10 +103,10 @@ pub fn Batch.bound(self, k: Size) -> Size {
 }
 
 // How many blocks haven't been started, in each grid that's left.
-pub fn Sweep.later_blocks<T: Sample>(self) -> List<Size> {
+pub fn Sweep.later_blocks(self) -> List<Size> {
   claim result.sum() == @blocks_left()
 
-  var counts = @waiting.map(extents => blocks_in(extents.grid))
+  var counts = @waiting.map(grid => blocks_in(grid.extents.grid))
   counts.push(blocks_in(@scan.extents.grid) - blocks_in(@scan.position))
   counts
 }

@@ -14,8 +14,8 @@ import ./sweep { Batch, Sweep, block_size, is_in_block }
 // about 130 KB.
 const batch_size = 8
 
-pub type Writer<T: Sample> {
-  sweep: Sweep<T>,
+pub type Writer {
+  sweep: Sweep,
   // The first has the block that's under way.
   jobs: List<Job> = [],
   // A call that failed may have sent part of a block, so nothing can follow it.
@@ -29,9 +29,9 @@ type Job { encoder: Encoder, checksum: u64 = 0, scan: Scan = Scan.finished() }
 
 fn Job.new(precision: Precision) -> Job { Job { encoder: Encoder.new(precision.spare_bits) } }
 
-pub fn Writer.new<T: Sample>(contents: Header) -> Writer<T> fails Misuse {
+pub fn Writer.new(contents: Header, precision: Precision) -> Writer fails Misuse {
   if contents.repeated_name() is some(name) { fail Misuse.repeated_name(name) }
-  Writer { sweep: Sweep.new(contents) }
+  Writer { sweep: Sweep.new(contents, precision) }
 }
 
 // Takes the next values of the sweep, and sends the blocks that they complete, a few at a time.
@@ -73,7 +73,7 @@ fn Writer.put_in_grid<T: Sample, E>(edit self, values: [T], send: fn([Payload]) 
 
     invariant @sweep.scan.extents == old @sweep.scan.extents
     invariant start <= position <= start + values.size and keeps_block(@jobs, @sweep.scan)
-    invariant @sweep.scan.extents.are_saved(saved_at, @sweep.saved.size)
+    invariant @sweep.scan.extents.are_saved(saved_at, @sweep.saved.size())
     decreases start + values.size - position
 
     batch = @sweep.next_batch(start + values.size, batch_size)

@@ -2,7 +2,7 @@
 
 part of reader
 
-spec fn has_passed<T: Sample>(input: frames.Reader, progress: Sweep<T>, contents: Header) -> Bool {
+spec fn has_passed(input: frames.Reader, progress: Sweep, contents: Header) -> Bool {
   input.passed_to == input.offset
     and input.passed == 1 + block_count(contents) - progress.blocks_left()
 }
@@ -84,23 +84,23 @@ spec fn Reader.is_reading<T: Sample>(self, file: [u8], earlier: Int, grid: [u64]
 }
 
 // It has only gone further in the same grid of the same input.
-spec fn Reader.goes_on_from<T: Sample>(self, before: Reader<T>) -> Bool {
+spec fn Reader.goes_on_from(self, before: Reader) -> Bool {
   @sweep.scan.extents == before.sweep.scan.extents
     and @input.input.whole == before.input.input.whole
     and before.input.input.arrived.is_prefix_of(@input.input.arrived)
 }
 
 // Its frames and its block under way are in step with the scan.
-spec fn Reader.is_in_step<T: Sample>(self, earlier: Int) -> Bool {
+spec fn Reader.is_in_step(self, earlier: Int) -> Bool {
   keeps_block(@jobs, @sweep.scan)
     and @input.passed_to == @input.offset
     and @input.passed - earlier == blocks_in(@sweep.scan.position)
 }
 
 // These values are the grid's from `start` on, and the sweep is among them or at their end.
-spec fn is_among<T: Sample>(sweep: Sweep<T>, start: Int, values: [T]) -> Bool {
+spec fn is_among<T: Sample>(sweep: Sweep, start: Int, values: [T]) -> Bool {
   start <= sweep.scan.position <= start + values.size <= sweep.scan.extents.grid
-    and sweep.scan.extents.are_saved(start, sweep.saved.size)
+    and sweep.scan.extents.are_saved(start, sweep.saved.size())
 }
 
 // The values from the position `end` on are as they were.
@@ -110,7 +110,7 @@ spec fn are_untouched<T: Sample>(values: [T], before: [T], start: Int, end: Int)
 }
 
 // The sweep is at the start of a block, and the values reach into the last of `count` blocks.
-spec fn needs_blocks<T: Sample>(sweep: Sweep<T>, count: Int, start: Int, values: [T]) -> Bool {
+spec fn needs_blocks<T: Sample>(sweep: Sweep, count: Int, start: Int, values: [T]) -> Bool {
   is_among(sweep, start, values)
     and sweep.scan.position % block.max_misses == 0
     and sweep.scan.position + max(count - 1, 0) * block.max_misses < start + values.size
@@ -159,9 +159,9 @@ spec fn Job.refuses_damage(self, input: frames.Reader, frame: Frame) -> Bool {
 }
 
 // The sweep has restored this grid so far, and `values` has what it has passed since `start`.
-spec fn has_restored<T: Sample>(progress: Sweep<T>, grid: [u64], start: Int, values: [T]) -> Bool {
+spec fn has_restored<T: Sample>(progress: Sweep, grid: [u64], start: Int, values: [T]) -> Bool {
   progress.scan.follows(grid)
-    and are_last_plane(progress.saved, progress.scan.extents, grid, start)
+    and progress.saved.is_of(progress.scan.extents, grid, start)
     and 0 <= progress.scan.position - start <= values.size
     and are_words(values[..progress.scan.position - start], grid, start)
 }
