@@ -3,11 +3,15 @@
 // The values can be F64s or F32s, or their bit patterns as u64s or u32s. The package does no input
 // or output of its own. It sends bytes to a sink, such as the one that `io.save_with` gives, and
 // takes them from a source, such as `File.next_at`.
+//
+// The calls in this file are for checkpoints of one width, and those in mixed.stet are for any.
 
 pub module
 
 // No index, shift or sum in the package may fail, whatever bytes it's given.
 must only panic explicitly
+
+part mixed
 
 import system
 import ./codec/frames { Payload }
@@ -17,6 +21,7 @@ import ./codec/refusal
 import ./codec/sample
 import ./codec/shape
 import ./codec/sweep
+import ./codec/typed
 import ./codec/writer { Writer }
 
 pub type Shape = shape.Shape
@@ -26,6 +31,7 @@ pub trait Sample = sample.Sample
 pub type Precision = sample.Precision
 pub type Refusal = refusal.Refusal
 pub type Misuse = refusal.Misuse
+pub type GridMisuse = refusal.GridMisuse
 
 // A grid to save. It borrows its values, in which x varies fastest and z slowest.
 pub data Grid<T: Sample> { name: Str, shape: Shape, values: [T] }
@@ -83,7 +89,8 @@ fn read_all<T: Sample, E>(
 ) -> Checkpoint<T> fails E | Refusal {
   claim if succeeds and whole is some(bytes) { is_whole(bytes, result.header) }
 
-  var (reader, contents) = Reader.start(T.precision, source, whole)
+  var (reader, listed) = Reader.start(source, whole, only: T.precision)
+  contents = header.without_widths(listed)
   var allowed = max_values
   for grid in contents.grids {
     allowed = Size.of(allowed - grid.shape.size()) else fail Refusal.too_large(max_values)
@@ -111,7 +118,8 @@ pub fn pack<T: Sample>(grids: [Grid<T>], state: [u8] = []) -> List<u8> fails Mis
 // The bytes are exactly a frame for the header and one for each block, and all pass their
 // checksums.
 spec fn is_whole(bytes: [u8], contents: Header) -> Bool {
-  frames.sound_end(bytes, 1 + sweep.block_count(contents)) == bytes.size
+  frames.sound_end(bytes, 1 + contents.grids.sum(grid => sweep.blocks_in(grid.shape.size())))
+    == bytes.size
 }
 
 // Like `read`, for a checkpoint that's in memory.
@@ -135,7 +143,7 @@ pub fn write_with<T: Sample, E>(
   add: fn([u8]) fails E,
   produce: fn(fn([T]) fails E | Misuse) fails E | Misuse,
 ) fails E | Misuse {
-  var blocks = Writer.new(contents, T.precision), output = frames.Writer.start(add)
+  var blocks = Writer.new(header.grids_at(contents, T.precision)), output = frames.Writer.start(add)
   output.put(Payload.of(header.encode(contents, T.precision)), add)
   produce(
     values => blocks.put(values, payloads => for payload in payloads { output.put(payload, add) })
@@ -159,8 +167,8 @@ pub fn read_with<T: Sample, E>(
   source: fn() -> List<u8>? fails E,
   consume: fn(Header, fn(edit [T]) fails E | Refusal | Misuse) fails E | Refusal | Misuse,
 ) fails E | Refusal | Misuse {
-  var (reader, contents) = Reader.start(T.precision, source)
-  consume(contents, (edit values) => reader.get(edit values, source))
+  var (reader, contents) = Reader.start(source, only: T.precision)
+  consume(header.without_widths(contents), (edit values) => reader.get(edit values, source))
   if reader.has_failed { fail Misuse.earlier_call_failed }
   reader.finish(source)
 }

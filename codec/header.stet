@@ -1,10 +1,12 @@
 // The first frame of a checkpoint, which says what it holds.
 //
-//   1 byte    the bits in a value, 32 or 64
+//   1 byte    the bits in a value, 32 or 64, or else 0 if there are grids of both widths
 //   state     its size, and then its bytes
-//   each grid the size of its name, the name in UTF-8, and then nx, ny and nz
+//   each grid the size of its name, the name in UTF-8, and then nx, ny and nz. If there are both
+//             widths, a byte follows with the bits in this grid's values
 //
-// Sizes and dimensions are unsigned LEB128 numbers.
+// Sizes and dimensions are unsigned LEB128 numbers. Releases from before mixed widths refuse a
+// first byte of 0.
 
 import cursor
 import leb128
@@ -17,10 +19,28 @@ pub data Header { grids: List<GridInfo>, state: List<u8> = [] }
 
 pub data GridInfo { name: Text, shape: Shape }
 
+// The same, for a checkpoint in which each grid has its own width.
+pub data MixedHeader { grids: List<MixedGridInfo>, state: List<u8> = [] }
+
+pub data MixedGridInfo { name: Text, shape: Shape, precision: Precision }
+
+const both_widths: u8 = 0
+
+pub fn grids_at(header: Header, precision: Precision) -> List<MixedGridInfo> {
+  header.grids.map(grid => MixedGridInfo { name: grid.name, shape: grid.shape, precision })
+}
+
+pub fn without_widths(take header: MixedHeader) -> Header {
+  grids = header.grids.map(grid => GridInfo { name: grid.name, shape: grid.shape })
+  Header { grids, state: take header.state }
+}
+
 // Returns the first name that two grids share, if any.
-pub fn Header.repeated_name(self) -> Text? {
+pub fn Header.repeated_name(self) -> Text? { repeated_name(grids_at(self, :double)) }
+
+pub fn repeated_name(grids: [MixedGridInfo]) -> Text? {
   var seen = Set<Text>()
-  for grid in @grids {
+  for grid in grids {
     if seen.has(grid.name) { return grid.name }
     seen.add(grid.name)
   }
@@ -29,18 +49,34 @@ pub fn Header.repeated_name(self) -> Text? {
 }
 
 pub fn encode(header: Header, precision: Precision) -> List<u8> {
-  var out: List<u8> = [precision.bits]
-  cursor.put_length_prefixed(edit out, header.state)
-  for grid in header.grids {
+  write_fields(grids_at(header, precision), header.state, precision)
+}
+
+// Grids of a single width get the bytes that `encode` gives them. No grids at all count as doubles.
+pub fn encode_mixed(header: MixedHeader) -> List<u8> {
+  write_fields(header.grids, header.state, shared_precision(header.grids))
+}
+
+fn shared_precision(grids: [MixedGridInfo]) -> Precision? {
+  first = grids.first() else return Precision.double
+  if grids.all(grid => grid.precision == first.precision) { first.precision } else { none }
+}
+
+fn write_fields(grids: [MixedGridInfo], state: [u8], common: Precision?) -> List<u8> {
+  var out: List<u8> = [common?.bits else both_widths]
+  cursor.put_length_prefixed(edit out, state)
+  for grid in grids {
     cursor.put_length_prefixed(edit out, grid.name)
     for side in [grid.shape.nx, grid.shape.ny, grid.shape.nz] { leb128.put(edit out, u64(side)) }
+    if common is none { out.push(grid.precision.bits) }
   }
 
   out
 }
 
-// Returns none unless the bytes are exactly a header, whose grids have different names.
-pub fn decode(bytes: [u8]) -> (Header, Precision)? {
+// Returns none unless the bytes are exactly a header, whose grids have different names. It comes
+// with the width of the whole checkpoint, unless that's mixed.
+pub fn decode(bytes: [u8]) -> (MixedHeader, Precision?)? {
   claim never panics
   claim terminates
 
@@ -48,16 +84,22 @@ pub fn decode(bytes: [u8]) -> (Header, Precision)? {
   read_fields(edit input) catch cursor.Error(_) { none }
 }
 
-fn read_fields(edit input: cursor.Cursor) -> (Header, Precision)? {
+fn read_fields(edit input: cursor.Cursor) -> (MixedHeader, Precision?)? {
   bits = input.u8()
-  precision = try Precision.all.first_where(precision => precision.bits == bits)
-  var header = Header { grids: [], state: input.length_prefixed() }
+  common = if bits == both_widths { none } else { some(try precision_of(bits)) }
+  var header = MixedHeader { grids: [], state: input.length_prefixed() }
   while not input.is_at_end() {
     name = try input.length_prefixed().utf8()
     shape = try Shape.of(input.varint_size(), input.varint_size(), input.varint_size())
-    header.grids.push(GridInfo { name, shape })
+    precision = common else try precision_of(input.u8())
+    header.grids.push(MixedGridInfo { name, shape, precision })
   }
 
-  if header.repeated_name() is not none { return none }
-  (header, precision)
+  if common is none and shared_precision(header.grids) is not none { return none }
+  if repeated_name(header.grids) is not none { return none }
+  (header, common)
+}
+
+fn precision_of(bits: u8) -> Precision? {
+  Precision.all.first_where(precision => precision.bits == bits)
 }

@@ -6,8 +6,37 @@ test "the format, worked by hand" {
 
 test "a header comes back, unless it repeats a name" (header: Header, precision: Precision) {
   names = Set.of(header.grids.map(grid => grid.name))
-  expected = if names.size == header.grids.size { some((header, precision)) } else { none }
+  listed = MixedHeader { grids: grids_at(header, precision), state: header.state }
+  expected = if names.size == header.grids.size { some((listed, some(precision))) } else { none }
   expect decode(encode(header, precision)) == expected
+  expect without_widths(listed) == header
+  expect (header.repeated_name() is none) == (names.size == header.grids.size)
+}
+
+test "the format of both widths, worked by hand" {
+  shape = Shape { nx: 3, ny: 2, nz: 0 }
+  header = MixedHeader {
+    grids: [
+      MixedGridInfo { name: "T", shape, precision: :double },
+      MixedGridInfo { name: "m", shape, precision: :single },
+    ],
+    state: [9],
+  }
+
+  expect encode_mixed(header) == [0, 1, 9, 1, 'T', 3, 2, 0, 64, 1, 'm', 3, 2, 0, 32]
+}
+
+test "a header comes back with each grid's width" (header: MixedHeader) {
+  names = Set.of(header.grids.map(grid => grid.name))
+  expected = if names.size == header.grids.size { some(header) } else { none }
+  expect decode(encode_mixed(header)).map(decoded => decoded.0) == expected
+}
+
+test "a header of both widths has to give each grid one, and to use both" {
+  expect decode([0, 0, 1, 'T', 1, 1, 1, 64, 1, 'm', 1, 1, 1, 32]) is some((_, none))
+  expect decode([0, 0, 1, 'T', 1, 1, 1, 64, 1, 'm', 1, 1, 1]) is none
+  expect decode([0, 0, 1, 'T', 1, 1, 1, 64, 1, 'm', 1, 1, 1, each(0, 16, 64)]) is none
+  expect decode([0, 0]) is none
 }
 
 test "bytes that aren't a header are refused" {

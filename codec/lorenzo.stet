@@ -70,9 +70,16 @@ pub spec fn Plane.size(self) -> Int {
   }
 }
 
+pub fn Plane.precision(self) -> Precision {
+  match self {
+    :singles(_) => :single
+    :doubles(_) => :double
+  }
+}
+
 // Empties it for another grid, and keeps its memory if that has the same width.
 pub fn Plane.clear(edit self, precision: Precision) {
-  claim @size() == 0 and (self is :singles(_)) == (precision == :single)
+  claim @size() == 0 and @precision() == precision
 
   match edit self {
     :singles(patterns) if precision == :single => patterns.clear()
@@ -763,9 +770,9 @@ inline fn add_guesses<T: Sample>(
 pub fn Scan.save_plane<T: Sample>(self, recent: [T], edit saved: Plane) {
   proved require @extents.are_saved(@position - recent.size, saved.size())
   claim @extents.are_saved(@position, saved.size())
-  claim (saved is :singles(_)) == (old saved is :singles(_))
+  claim saved.precision() == (old saved).precision()
   claim every grid: List<u64> {
-    if (saved is :singles(_)) == (T.precision == :single)
+    if saved.precision() == T.precision
         and are_words(recent, grid, @position - recent.size)
         and (old saved).is_of(@extents, grid, @position - recent.size) {
       saved.is_of(@extents, grid, @position)

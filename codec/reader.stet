@@ -5,7 +5,7 @@ part proofs/reader
 import parallel
 import ./block
 import ./frames { Frame }
-import ./header { Header }
+import ./header { MixedHeader }
 import ./lorenzo { Extents, Past, Scan, Stretch, are_misses, are_words, can_hold }
 import ./refusal { Misuse, Refusal }
 import ./sample { Precision, Sample }
@@ -14,7 +14,7 @@ import ./sweep { Sweep, block_count, block_size, blocks_in, is_in_block, misses_
 pub unique type Reader {
   pub readonly input: frames.Reader,
   sweep: Sweep,
-  pub readonly contents: ProofOnly<Header>,
+  pub readonly contents: ProofOnly<MixedHeader>,
   // The first has the block that's under way.
   jobs: List<Job> = [],
   // A call that failed has lost its place in the sweep, so nothing can follow it.
@@ -40,12 +40,13 @@ fn batch_size(extents: Extents) -> Size { (extents.plane / block.max_misses).cla
 // A row that's longer than this takes too long to sum up and skip.
 const max_shared_row = block.max_misses / 4
 
-// The checkpoint is either all in `whole`, or all to come from `source`.
+// The checkpoint is either all in `whole`, or all to come from `source`. If there's an `only`
+// width, all of the checkpoint has to have it.
 pub fn Reader.start<E>(
-  wanted: Precision,
   source: fn() -> List<u8>? fails E,
   whole: [u8]? = none,
-) -> (Reader, Header) fails E | Refusal {
+  only: Precision? = none,
+) -> (Reader, MixedHeader) fails E | Refusal {
   claim if succeeds {
     result.0.is_between_grids() and result.0.contents == result.1
   }
@@ -54,12 +55,9 @@ pub fn Reader.start<E>(
 
   var input = frames.Reader.start(source, whole)
   offset = input.offset
-  (contents, precision) = header.decode(input.next(source)) else fail Refusal.malformed(offset)
-  if precision != wanted { fail Refusal.wrong_precision(precision) }
-  (
-    Reader { input, sweep: Sweep.new(contents, precision), contents: proof_only(contents) },
-    contents,
-  )
+  (contents, common) = header.decode(input.next(source)) else fail Refusal.malformed(offset)
+  if only is some(wanted) and common != wanted { fail Refusal.wrong_precision(wanted.other()) }
+  (Reader { input, sweep: Sweep.new(contents.grids), contents: proof_only(contents) }, contents)
 }
 
 // Fills `values` with the next ones of the sweep.
@@ -151,7 +149,7 @@ pub fn Reader.finish<E>(edit self, source: fn() -> List<u8>? fails E) fails E | 
 
   // The input is exactly the header and all of its grids' blocks, and each passed its checksums.
   claim if succeeds {
-    frames.sound_end(@input.input.arrived, 1 + block_count(@contents)) == @input.input.size
+    frames.sound_end(@input.input.arrived, 1 + block_count(@contents.grids)) == @input.input.size
   }
 
   // Nothing can follow this.

@@ -1,4 +1,7 @@
 // The reasons why a checkpoint can't be written or restored.
+//
+// Callers match on every case of Refusal and Misuse, so a new case would stop their programs from
+// compiling. The reasons that came with mixed widths have types of their own.
 
 import ./sample { Precision }
 import ./shape { Shape }
@@ -51,6 +54,17 @@ Misuse is Shown {
       :too_many_values => "there are more values than the checkpoint's grids have room for"
       :too_few_values => "there are too few values to fill the checkpoint's grids"
       :earlier_call_failed => "an earlier call failed, so the checkpoint can't go on"
+    }
+  }
+}
+
+// The caller's calls don't fit one of the grids.
+pub type GridMisuse = wrong_width(Precision)
+
+GridMisuse is Shown {
+  fn text(self) -> LogLine {
+    match self {
+      :wrong_width(needed) => "a portion has values of the other width for a {needed.bits}-bit grid"
     }
   }
 }

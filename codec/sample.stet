@@ -7,6 +7,13 @@ pub table Precision | bits: u8 | spare_bits: u8 {
   double            | 64       | 0
 }
 
+pub fn Precision.other(self) -> Precision {
+  match self {
+    :single => :double
+    :double => :single
+  }
+}
+
 // A float, or the bit pattern of one. Stet's F64 and F32 have only one NaN each, so a grid whose
 // NaNs have signs or payloads has to be held as u64s or u32s.
 //

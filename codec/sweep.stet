@@ -2,7 +2,7 @@
 // blocks, which are full, except perhaps for its last.
 
 import ./block
-import ./header { Header }
+import ./header { MixedGridInfo }
 import ./lorenzo { Extents, Plane, Scan }
 import ./sample { Precision }
 
@@ -10,15 +10,15 @@ pub type Sweep {
   // The grids that have values and haven't been started, with the next one last.
   pub readonly waiting: List<Waiting>,
   pub scan: Scan = Scan.finished(),
-  // The last plane's worth of values from this grid's earlier portions.
+  // The last plane's worth of values from this grid's earlier portions, at the grid's width.
   pub saved: Plane = :doubles([]),
 }
 
 pub data Waiting { extents: Extents, precision: Precision }
 
-// How many blocks a checkpoint with this header has.
-pub spec fn block_count(header: Header) -> Int {
-  header.grids.sum(grid => grid.shape.size().ceil_div(block.max_misses))
+// How many blocks a checkpoint with these grids has.
+pub spec fn block_count(grids: [MixedGridInfo]) -> Int {
+  grids.sum(grid => grid.shape.size().ceil_div(block.max_misses))
 }
 
 // How many of those haven't been started.
@@ -28,11 +28,14 @@ pub spec fn Sweep.blocks_left(self) -> Int {
     + @waiting.sum(grid => blocks_in(grid.extents.grid))
 }
 
-pub fn Sweep.new(header: Header, precision: Precision) -> Sweep {
-  claim result.blocks_left() == block_count(header) and result.scan.values_left() == 0
+pub fn Sweep.new(grids: [MixedGridInfo]) -> Sweep {
+  claim result.blocks_left() == block_count(grids) and result.scan.values_left() == 0
 
-  waiting =
-    header.grids.filter_map(grid => Waiting { extents: try Extents.of(grid.shape), precision })
+  waiting = grids.filter_map(grid => Waiting {
+    extents: try Extents.of(grid.shape),
+    precision: grid.precision,
+  })
+
   Sweep { waiting: waiting.reversed() }
 }
 
@@ -54,6 +57,19 @@ pub fn Sweep.resume(edit self) -> Size? {
   }
 
   @scan.values_left()
+}
+
+// Whether the next `count` values are all in grids of this width, as far as there are any grids.
+pub fn Sweep.has_width(self, count: Size, precision: Precision) -> Bool {
+  if min(count, @scan.values_left()) > 0 and @saved.precision() != precision { return false }
+  var beyond = count - @scan.values_left()
+  for grid in reverse @waiting {
+    if beyond <= 0 { break }
+    if grid.precision != precision { return false }
+    beyond -= grid.extents.grid
+  }
+
+  true
 }
 
 pub spec fn Sweep.is_saved(self) -> Bool { @scan.extents.are_saved(@scan.position, @saved.size()) }

@@ -4,11 +4,12 @@ part proofs/writer
 
 import ./block { Encoder }
 import ./frames { Payload }
-import ./header { Header }
+import ./header { MixedGridInfo }
 import ./lorenzo { Extents, Past, Scan, are_misses }
-import ./refusal { Misuse }
+import ./refusal { GridMisuse, Misuse }
 import ./sample { Precision, Sample }
 import ./sweep { Batch, Sweep, block_size, is_in_block }
+import ./typed { Values }
 
 // How many blocks are encoded at once. More would keep the cores a little busier, but each takes
 // about 130 KB.
@@ -29,9 +30,9 @@ type Job { encoder: Encoder, checksum: u64 = 0, scan: Scan = Scan.finished() }
 
 fn Job.new(precision: Precision) -> Job { Job { encoder: Encoder.new(precision.spare_bits) } }
 
-pub fn Writer.new(contents: Header, precision: Precision) -> Writer fails Misuse {
-  if contents.repeated_name() is some(name) { fail Misuse.repeated_name(name) }
-  Writer { sweep: Sweep.new(contents, precision) }
+pub fn Writer.new(grids: [MixedGridInfo]) -> Writer fails Misuse {
+  if header.repeated_name(grids) is some(name) { fail Misuse.repeated_name(name) }
+  Writer { sweep: Sweep.new(grids) }
 }
 
 // Takes the next values of the sweep, and sends the blocks that they complete, a few at a time.
@@ -50,6 +51,27 @@ pub fn Writer.put<T: Sample, E>(edit self, values: [T], send: fn([Payload]) fail
   }
 
   @has_failed = false
+}
+
+// Like `put`, where the grids needn't all have these values' width.
+pub fn Writer.put_mixed<E>(edit self, portion: Values, send: fn([Payload]) fails E)
+    fails E | Misuse | GridMisuse {
+  match portion {
+    :f64(values) => @put_checked(values, send)
+    :f32(values) => @put_checked(values, send)
+    :u64(values) => @put_checked(values, send)
+    :u32(values) => @put_checked(values, send)
+  }
+}
+
+fn Writer.put_checked<T: Sample, E>(edit self, values: [T], send: fn([Payload]) fails E)
+    fails E | Misuse | GridMisuse {
+  if not @has_failed and not @sweep.has_width(values.size, T.precision) {
+    @has_failed = true
+    fail GridMisuse.wrong_width(T.precision.other())
+  }
+
+  @put(values, send)
 }
 
 // Fails unless the whole checkpoint has been sent.

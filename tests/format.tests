@@ -2,7 +2,7 @@
 
 import crc
 import leb128
-import magma { Grid, Refusal, Shape, pack, read_with, unpack }
+import magma { Grid, MixedGrid, Refusal, Shape, pack, pack_mixed, read_with, unpack }
 import streams
 
 // Never regenerate these. If a change to the format breaks them, it needs a new version number, and
@@ -45,6 +45,16 @@ test "the same grids give the same bytes on every machine" {
   ]
   expect pack(grids, "step 7") == doubles_v1
   expect pack([Grid { name: "odd", shape: small, values: singles }]) == singles_v1
+}
+
+test "grids of a single width give those bytes through the calls for mixed widths too" {
+  (smooth, odd, singles) = (bowl().map(F64.from_bits), odd_patterns(), odd_singles())
+  grids = [
+    MixedGrid { name: "bowl", shape: two_blocks, values: :f64(smooth) },
+    MixedGrid { name: "odd", shape: small, values: :u64(odd) },
+  ]
+  expect pack_mixed(grids, "step 7") == doubles_v1
+  expect pack_mixed([MixedGrid { name: "odd", shape: small, values: :u32(singles) }]) == singles_v1
 }
 
 // Frames any payloads with good checksums, so that they reach the code behind those.

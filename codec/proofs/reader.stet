@@ -2,9 +2,9 @@
 
 part of reader
 
-spec fn has_passed(input: frames.Reader, progress: Sweep, contents: Header) -> Bool {
+spec fn has_passed(input: frames.Reader, progress: Sweep, contents: MixedHeader) -> Bool {
   input.passed_to == input.offset
-    and input.passed == 1 + block_count(contents) - progress.blocks_left()
+    and input.passed == 1 + block_count(contents.grids) - progress.blocks_left()
 }
 
 spec fn keeps_block(jobs: [Job], scan: Scan) -> Bool {

@@ -1,0 +1,117 @@
+// Saving and restoring checkpoints of both widths.
+
+import magma { Grid, GridMisuse, Misuse, MixedGrid, MixedHeader, Refusal, write_mixed_with }
+import streams
+import ./samples {
+  melt, melt_shape, pressure, pressure_shape, spare_shape, step_7, step_7_header, temperature,
+}
+
+test "saving whole, and one value at a time, gives the same bytes" {
+  var out = List<u8>()
+  write_mixed_with(
+    step_7_header,
+    bytes => out.extend(bytes),
+    put => {
+      for value in temperature { put(:f64([value])) }
+      for pattern in melt { put(:u32([pattern])) }
+      for value in pressure { put(:f64([value])) }
+    },
+  )
+
+  expect out == step_7()
+}
+
+test "one grid's portions can be floats and bit patterns, and an empty portion has no width" {
+  var out = List<u8>()
+  write_mixed_with(
+    step_7_header,
+    bytes => out.extend(bytes),
+    put => {
+      put(:f32([]))
+      put(:f64(temperature[..5]))
+      put(:u32([]))
+      put(:u64(temperature[5..].map(value => value.bits())))
+      put(:u32(melt[..2]))
+      put(:f32([-0.0, 0.5, F32.infinity(), 1.0]))
+      put(:f64(pressure))
+      put(:f32([]))
+    },
+  )
+
+  expect out == step_7()
+}
+
+test "a portion with any value at another width than its grid's is a misuse" {
+  expect write_mixed_with(
+    step_7_header,
+    _ => {},
+    put => put(:f64([1.0; 13])),
+  ) fails GridMisuse.wrong_width(:single)
+
+  before = each(0, 1, 11)
+  expect write_mixed_with(
+    step_7_header,
+    _ => {},
+    put => {
+      put(:f64(temperature[..before]))
+      put(:u32([1]))
+    },
+  ) fails GridMisuse.wrong_width(:double)
+}
+
+test "a save can't succeed by ignoring that misuse" {
+  expect write_mixed_with(
+    step_7_header,
+    _ => {},
+    put => {
+      put(:f64(temperature))
+      put(:f64(pressure)) catch _ {}
+      put(:u32(melt)) catch _ {}
+      put(:f64(pressure)) catch _ {}
+    },
+  ) fails Misuse.earlier_call_failed
+}
+
+test "a portion can run on over an empty grid of the other width" {
+  contents = MixedHeader { grids: step_7_header.grids.filter(grid => grid.name != "melt") }
+  var out = List<u8>()
+  write_mixed_with(contents, bytes => out.extend(bytes), put => put(:f64(temperature + pressure)))
+
+  // That grid still makes the checkpoint a mixed one.
+  expect magma.unpack<F64>(out) fails :wrong_precision(:single)
+}
+
+test "mixed grids that contradict themselves aren't written at all" {
+  grid = MixedGrid { name: "P", shape: pressure_shape, values: :f64(pressure) }
+  short = MixedGrid { name: "m", shape: melt_shape, values: :u32(melt[1..]) }
+  twin = MixedGrid { name: "P", shape: melt_shape, values: :u32(melt) }
+  var sent = 0
+  expect magma.write_mixed([grid, short], [], bytes => sent += bytes.size) fails :wrong_size("m")
+  expect magma.write_mixed([grid, twin], [], bytes => sent += bytes.size) fails :repeated_name("P")
+  expect sent == 0
+}
+
+test "no values at all give the same bytes as they do at one width" {
+  expect magma.pack_mixed([]) == magma.pack<F64>([])
+  expect magma.pack_mixed([MixedGrid { name: "spare", shape: spare_shape, values: :f32([]) }])
+    == magma.pack<F32>([Grid { name: "spare", shape: spare_shape, values: [] }])
+}
+
+fn check_refused_as<T: magma.Sample>(bytes: [u8]) {
+  var at: Size = 0, is_consumed = false
+  expect magma.unpack<T>(bytes) fails :wrong_precision(_)
+  expect magma.read<T>(() => streams.next_from(bytes, edit at)) fails :wrong_precision(_)
+  at = 0
+  expect magma.read_with<T>(
+    () => streams.next_from(bytes, edit at),
+    (_, _) => is_consumed = true,
+  ) fails Refusal.wrong_precision(_)
+  expect not is_consumed
+}
+
+test "the calls that read at one width refuse a mixed checkpoint, before they hand anything over" {
+  check_refused_as<F64>(step_7())
+  check_refused_as<F32>(step_7())
+  check_refused_as<u64>(step_7())
+  check_refused_as<u32>(step_7())
+}
