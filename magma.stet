@@ -21,7 +21,7 @@ import ./codec/refusal
 import ./codec/sample
 import ./codec/shape
 import ./codec/sweep
-import ./codec/typed
+import ./codec/typed { Restored }
 import ./codec/writer { Writer }
 
 pub type Shape = shape.Shape
@@ -30,6 +30,7 @@ pub type GridInfo = header.GridInfo
 pub trait Sample = sample.Sample
 pub type Precision = sample.Precision
 pub type Refusal = refusal.Refusal
+pub type WidthRefusal = refusal.WidthRefusal
 pub type Misuse = refusal.Misuse
 pub type GridMisuse = refusal.GridMisuse
 
@@ -91,11 +92,7 @@ fn read_all<T: Sample, E>(
 
   var (reader, listed) = Reader.start(source, whole, only: T.precision)
   contents = header.without_widths(listed)
-  var allowed = max_values
-  for grid in contents.grids {
-    allowed = Size.of(allowed - grid.shape.size()) else fail Refusal.too_large(max_values)
-  }
-
+  check_limit(contents.grids.map(grid => grid.shape.size()), max_values)
   var grids = Map<Text, (Shape, List<T>)>()
   for grid in contents.grids {
     invariant reader.is_between_grids() and reader.input.input.whole == whole
@@ -106,6 +103,16 @@ fn read_all<T: Sample, E>(
 
   reader.finish(source)
   Checkpoint { header: contents, grids }
+}
+
+// Fails if these counts of values come to more than `max_values`.
+fn check_limit(counts: [Size], max_values: Size) fails Refusal {
+  claim succeeds == (counts.sum() <= max_values)
+
+  var allowed = max_values
+  for count in counts {
+    allowed = Size.of(allowed - count) else fail Refusal.too_large(max_values)
+  }
 }
 
 // Like `write`, but returns the checkpoint's bytes.

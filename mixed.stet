@@ -5,6 +5,8 @@ part of magma
 pub type MixedHeader = header.MixedHeader
 pub type MixedGridInfo = header.MixedGridInfo
 pub type Values = typed.Values
+pub type Form = typed.Form
+pub trait Restorable = typed.Restorable
 
 // A grid to save, which has the width of its values even if there are none.
 pub data MixedGrid { name: Str, shape: Shape, values: Values }
@@ -64,4 +66,95 @@ pub fn write_mixed_with<E>(
     )
   )
   blocks.finish()
+}
+
+// A checkpoint of any widths that has been read to its end, and found whole.
+pub type MixedCheckpoint { pub readonly header: MixedHeader, grids: Map<Text, HeldGrid> }
+
+// Its values are none once they've been taken.
+data HeldGrid { shape: Shape, precision: Precision, values: Restored? }
+
+// Like `Checkpoint.take_grid`. The type has to have the grid's width, and the form that it was
+// restored in.
+pub fn MixedCheckpoint.take_grid<T: Restorable>(edit self, name: Str, expected: Shape) -> List<T>
+    fails Refusal | WidthRefusal | GridMisuse {
+  edit grid = @grids.get(name) else fail Refusal.no_such_grid(name)
+  if grid.values is none { fail Refusal.no_such_grid(name) }
+  if grid.shape != expected { fail Refusal.wrong_shape(name, grid.shape) }
+  if grid.precision != T.precision { fail WidthRefusal { name, found: grid.precision } }
+  T.take_restored(edit grid.values) else fail GridMisuse.wrong_type(name)
+}
+
+// Like `read`, for a checkpoint of any widths. Each grid comes back at its own width, and `form_of`
+// says whether as floats or as bit patterns.
+//
+//     var checkpoint = magma.read_mixed(() => file.next(), _ => :floats)
+//     melt = checkpoint.take_grid<F32>("melt", shape)
+pub fn read_mixed<E>(
+  source: fn() -> List<u8>? fails E,
+  form_of: fn(MixedGridInfo) -> Form,
+  max_values: Size = system.default_decode_limit,
+) -> MixedCheckpoint fails E | Refusal {
+  read_all_mixed<E>(none, source, form_of, max_values)
+}
+
+// Like `read_mixed`, for a checkpoint that's in memory.
+pub fn unpack_mixed(
+  bytes: [u8],
+  form_of: fn(MixedGridInfo) -> Form,
+  max_values: Size = system.default_decode_limit,
+) -> MixedCheckpoint fails Refusal {
+  read_all_mixed(bytes, () => none, form_of, max_values)
+}
+
+fn read_all_mixed<E>(
+  whole: [u8]?,
+  source: fn() -> List<u8>? fails E,
+  form_of: fn(MixedGridInfo) -> Form,
+  max_values: Size,
+) -> MixedCheckpoint fails E | Refusal {
+  var (reader, contents) = Reader.start(source, whole)
+  check_limit(contents.grids.map(grid => grid.shape.size()), max_values)
+  var grids = Map<Text, HeldGrid>()
+  for grid in contents.grids {
+    invariant reader.is_between_grids() and reader.input.input.whole == whole
+
+    wanted = typed.value_type(form_of(grid), grid.precision)
+    values = reader.next_grid_as(wanted, grid.shape.size(), source)
+    grids[grid.name] = HeldGrid { shape: grid.shape, precision: grid.precision, values }
+  }
+
+  reader.finish(source)
+  MixedCheckpoint { header: contents, grids }
+}
+
+// The values of a checkpoint that `read_mixed_with` is reading.
+pub unique type Portions { reader: Reader }
+
+// Fills a slice of any size and type with the next values. It's refused unless every one of those
+// has that type's width.
+pub fn Portions.get<T: Sample, E>(edit self, edit values: [T], source: fn() -> List<u8>? fails E)
+    fails E | Refusal | Misuse {
+  @reader.get_mixed(edit values, source)
+}
+
+// Like `read_with`, for a checkpoint of any widths. One function couldn't fill slices of several
+// types, so `consume` gets the portions instead, and the source to pass to each of their calls.
+//
+//     magma.read_mixed_with(() => file.next(), (header, edit portions, source) => {
+//       if header.grids != expected { fail OtherGrids {} }
+//       portions.get(edit temperature, source)
+//       portions.get(edit melt, source)
+//     })
+//
+// Don't resume from the values until this call has returned.
+pub fn read_mixed_with<E>(
+  source: fn() -> List<u8>? fails E,
+  consume: fn(MixedHeader, edit Portions, fn() -> List<u8>? fails E) fails E | Refusal | Misuse,
+) fails E | Refusal | Misuse {
+  (reader, contents) = Reader.start(source)
+  var portions = Portions { reader }
+  consume(contents, edit portions, source)
+  if portions.reader.has_failed { fail Misuse.earlier_call_failed }
+  portions.reader.finish(source)
 }

@@ -10,6 +10,7 @@ import ./lorenzo { Extents, Past, Scan, Stretch, are_misses, are_words, can_hold
 import ./refusal { Misuse, Refusal }
 import ./sample { Precision, Sample }
 import ./sweep { Sweep, block_count, block_size, blocks_in, is_in_block, misses_from }
+import ./typed { Restored, ValueType }
 
 pub unique type Reader {
   pub readonly input: frames.Reader,
@@ -80,6 +81,20 @@ pub fn Reader.get<T: Sample, E>(edit self, edit values: [T], source: fn() -> Lis
   @has_failed = false
 }
 
+// Like `get`, where the grids needn't all have these values' width.
+pub fn Reader.get_mixed<T: Sample, E>(
+  edit self,
+  edit values: [T],
+  source: fn() -> List<u8>? fails E,
+) fails E | Refusal | Misuse {
+  if not @has_failed and not @sweep.has_width(values.size, T.precision) {
+    @has_failed = true
+    fail Refusal.wrong_precision(T.precision.other())
+  }
+
+  @get(edit values, source)
+}
+
 // Returns the whole of the next grid that has any values, or an empty list if there's none.
 pub fn Reader.next_grid<T: Sample, E>(edit self, source: fn() -> List<u8>? fails E) -> List<T>
     fails E | Refusal {
@@ -118,6 +133,25 @@ pub fn Reader.next_grid<T: Sample, E>(edit self, source: fn() -> List<u8>? fails
 
   @has_failed = false
   values
+}
+
+// Returns the whole of the next grid, which has `size` values, as a type that has its width.
+pub fn Reader.next_grid_as<E>(
+  edit self,
+  wanted: ValueType,
+  size: Size,
+  source: fn() -> List<u8>? fails E,
+) -> Restored fails E | Refusal {
+  proved require @is_between_grids()
+  claim if succeeds { @is_between_grids() }
+  claim @input.input.whole == old @input.input.whole
+
+  match wanted {
+    :f64 => :f64(if size == 0 { [] } else { @next_grid<F64, E>(source) })
+    :f32 => :f32(if size == 0 { [] } else { @next_grid<F32, E>(source) })
+    :u64 => :u64(if size == 0 { [] } else { @next_grid<u64, E>(source) })
+    :u32 => :u32(if size == 0 { [] } else { @next_grid<u32, E>(source) })
+  }
 }
 
 // How many values a grid has room for before any have arrived.

@@ -38,6 +38,13 @@ Refusal is Shown {
   }
 }
 
+// The refusal of a grid that was asked for by name, at a width that it doesn't have.
+pub data WidthRefusal { name: Text, found: Precision }
+
+WidthRefusal is Shown {
+  fn text(self) -> LogLine { "the checkpoint's grid {@name} has {@found.bits}-bit values" }
+}
+
 // The caller's calls don't fit the checkpoint's header.
 pub type Misuse =
   | repeated_name(Text)
@@ -59,12 +66,13 @@ Misuse is Shown {
 }
 
 // The caller's calls don't fit one of the grids.
-pub type GridMisuse = wrong_width(Precision)
+pub type GridMisuse = wrong_width(Precision) | wrong_type(Text)
 
 GridMisuse is Shown {
   fn text(self) -> LogLine {
     match self {
       :wrong_width(needed) => "a portion has values of the other width for a {needed.bits}-bit grid"
+      :wrong_type(name) => "the grid {name} was restored as another type of value"
     }
   }
 }

@@ -1,9 +1,13 @@
 // Saving and restoring checkpoints of both widths.
 
-import magma { Grid, GridMisuse, Misuse, MixedGrid, MixedHeader, Refusal, write_mixed_with }
+import magma {
+  Grid, GridMisuse, Misuse, MixedGrid, MixedHeader, Refusal, WidthRefusal, read_mixed_with,
+  unpack_mixed, write_mixed_with,
+}
 import streams
 import ./samples {
   melt, melt_shape, pressure, pressure_shape, spare_shape, step_7, step_7_header, temperature,
+  temperature_shape,
 }
 
 test "saving whole, and one value at a time, gives the same bytes" {
@@ -114,4 +118,92 @@ test "the calls that read at one width refuse a mixed checkpoint, before they ha
   check_refused_as<F32>(step_7())
   check_refused_as<u64>(step_7())
   check_refused_as<u32>(step_7())
+}
+
+fn melt_as_bits(grid: magma.MixedGridInfo) -> magma.Form {
+  if grid.name == "melt" { :bits } else { :floats }
+}
+
+test "one pass restores the state and every grid, from memory or from a source" {
+  bytes = step_7()
+  var at: Size = 0
+  var checkpoint = if each(true, false) {
+    unpack_mixed(bytes, melt_as_bits)
+  } else {
+    magma.read_mixed(() => streams.next_from(bytes, edit at), melt_as_bits)
+  }
+
+  expect checkpoint.header == step_7_header
+  expect checkpoint.take_grid<F64>("pressure", pressure_shape) == pressure
+  expect checkpoint.take_grid<u32>("melt", melt_shape) == melt
+  expect checkpoint.take_grid<F32>("spare", spare_shape).is_empty()
+  expect checkpoint.take_grid<F64>("temperature", temperature_shape) == temperature
+}
+
+test "restoring whole keeps to max_values, and never changes a NaN" {
+  expect unpack_mixed(step_7(), _ => :bits, max_values: 20).header == step_7_header
+  expect unpack_mixed(step_7(), _ => :bits, max_values: 19) fails :too_large(19)
+  expect unpack_mixed(step_7(), _ => :floats) fails :nan_would_change
+}
+
+test "a grid is taken once, and asking for it wrongly doesn't lose it" {
+  var checkpoint = unpack_mixed(step_7(), _ => :bits)
+  expect checkpoint.take_grid<u32>("density", melt_shape) fails :no_such_grid("density")
+  expect checkpoint.take_grid<u64>("melt", spare_shape) fails :wrong_shape("melt", _)
+  expect checkpoint.take_grid<u64>("melt", melt_shape) fails WidthRefusal {
+    name: "melt",
+    found: :single,
+  }
+
+  expect checkpoint.take_grid<F32>("melt", melt_shape) fails :wrong_type("melt")
+  expect checkpoint.take_grid<u32>("melt", melt_shape) == melt
+  expect checkpoint.take_grid<u32>("melt", melt_shape) fails :no_such_grid("melt")
+}
+
+test "one pass restores them one value at a time" {
+  bytes = step_7()
+  var at: Size = 0, doubles = [0.0; 14], singles = [u32(0); 6]
+  read_mixed_with(
+    () => streams.next_from(bytes, edit at),
+    (header, edit portions, source) => {
+      expect header == step_7_header
+      for i in 0..12 { portions.get(edit doubles[i..i + 1], source) }
+      for i in 0..6 { portions.get(edit singles[i..i + 1], source) }
+      for i in 12..14 { portions.get(edit doubles[i..i + 1], source) }
+    },
+  )
+
+  expect doubles == temperature + pressure and singles == melt
+}
+
+test "floats can be restored after a portion of NaN patterns in the same grid" {
+  bytes = step_7()
+  var at: Size = 0, doubles = [0.0; 12], nans = [u32(0); 2], floats = [F32(0); 4]
+  read_mixed_with(
+    () => streams.next_from(bytes, edit at),
+    (_, edit portions, source) => {
+      portions.get(edit doubles, source)
+      portions.get(edit nans, source)
+      portions.get(edit doubles[..0], source)
+      portions.get(edit floats, source)
+    },
+  )
+
+  expect nans == melt[..2] and floats.map(value => value.bits()) == melt[2..]
+}
+
+test "a portion with any value at another width is refused, and that can't be ignored" {
+  bytes = step_7()
+  var at: Size = 0, values = [0.0; 13], refused: Refusal? = none
+  before = each(0, 5, 12)
+  expect read_mixed_with(
+    () => streams.next_from(bytes, edit at),
+    (_, edit portions, source) => {
+      portions.get(edit values[..before], source)
+      portions.get(edit values[before..], source) catch Refusal(refusal) { refused = refusal }
+    },
+  ) fails Misuse.earlier_call_failed
+
+  expect refused == :wrong_precision(:single)
+  expect values[before..].all(value => value == 0.0)
 }
