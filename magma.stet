@@ -4,14 +4,14 @@
 // or output of its own. It sends bytes to a sink, such as the one that `io.save_with` gives, and
 // takes them from a source, such as `File.next_at`.
 //
-// The calls in this file are for checkpoints of one width, and those in mixed.stet are for any.
+// The calls in this file are for checkpoints of one width, and those in its parts are for any.
 
 pub module
 
 // No index, shift or sum in the package may fail, whatever bytes it's given.
 must only panic explicitly
 
-part mixed
+part listing, mixed
 
 import system
 import ./codec/frames { Payload }

@@ -249,6 +249,23 @@ pub fn Reader.next<E>(edit self, source: fn() -> List<u8>? fails E) -> List<u8> 
   payload
 }
 
+// Moves past `count` frames, each once it has passed its checksums.
+pub fn Reader.skip<E>(edit self, count: Size, source: fn() -> List<u8>? fails E) fails E | Refusal {
+  proved require @passed_to == @offset
+  claim @input.whole == old @input.whole and @offset >= old @offset
+  claim (old @input.arrived).is_prefix_of(@input.arrived)
+  claim if succeeds { @passed == old @passed + count and @passed_to == @offset }
+
+  for k in 0..count {
+    invariant @passed == old @passed + k and @passed_to == @offset
+
+    frame = @find(source)
+    @open(frame, _ => {})
+    @pass(frame)
+    @release()
+  }
+}
+
 // Fails unless the input ends here.
 pub fn Reader.finish<E>(edit self, source: fn() -> List<u8>? fails E) fails E | Refusal {
   proved require @passed_to == @offset

@@ -176,6 +176,37 @@ fn earned_room(size: Size, arrived: Size) -> Size {
   earned
 }
 
+// Checks the next grid that has any values, and decodes none of them. Returns how many bytes its
+// frames take.
+pub fn Reader.skip_grid<E>(edit self, source: fn() -> List<u8>? fails E) -> Size fails E | Refusal {
+  proved require @is_between_grids()
+  claim if succeeds {
+    @is_between_grids() and result == @input.offset - old @input.offset
+  }
+
+  claim @input.input.whole == old @input.input.whole
+
+  start = @input.offset
+  _ = @sweep.resume()
+  @has_failed = true
+  @skip_rest_of_grid(source)
+  @has_failed = false
+  @input.offset - start
+}
+
+fn Reader.skip_rest_of_grid<E>(edit self, source: fn() -> List<u8>? fails E) fails E | Refusal {
+  proved require @has_failed and has_passed(@input, @sweep, @contents)
+  claim if succeeds {
+    @sweep.scan.values_left() == 0 and has_passed(@input, @sweep, @contents)
+  }
+
+  claim @input.input.whole == old @input.input.whole and @input.offset >= old @input.offset
+  claim (old @input.input.arrived).is_prefix_of(@input.input.arrived)
+
+  @input.skip(blocks_in(@sweep.scan.extents.grid) - blocks_in(@sweep.scan.position), source)
+  @sweep.scan = Scan.finished()
+}
+
 // Checks the frames that weren't asked for, and that nothing follows them.
 pub fn Reader.finish<E>(edit self, source: fn() -> List<u8>? fails E) fails E | Refusal {
   proved require not @has_failed
@@ -192,11 +223,7 @@ pub fn Reader.finish<E>(edit self, source: fn() -> List<u8>? fails E) fails E | 
   for grid, count in counts {
     invariant @input.passed == old @input.passed + counts[..grid].sum()
 
-    for k in 0..count {
-      invariant @input.passed == old @input.passed + counts[..grid].sum() + k
-
-      _ = @input.next(source)
-    }
+    @input.skip(count, source)
   }
 
   @input.finish(source)

@@ -158,3 +158,8 @@ test "a header that promises a vast grid doesn't get the memory for it" {
   ) fails Refusal.cut_short
   expect values == [0.0; 3]
 }
+
+test "listing decodes no block" {
+  listing = magma.list_packed(forged([[32, 0, 1, 'T', 1, 1, 1], [99]]))
+  expect listing.grids.map(grid => grid.stored_size) == [25]
+}

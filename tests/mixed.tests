@@ -207,3 +207,16 @@ test "a portion with any value at another width is refused, and that can't be ig
   expect refused == :wrong_precision(:single)
   expect values[before..].all(value => value == 0.0)
 }
+
+test "restoring a mixed checkpoint refuses any damage, even after the last portion" {
+  samples.check_refuses_damage(bytes => { _ = unpack_mixed(bytes, _ => :bits) })
+  samples.check_refuses_damage(bytes => {
+    var at: Size = 0, first = [0.0]
+    read_mixed_with(
+      () => samples.trickle(bytes, edit at),
+      (_, edit portions, source) => portions.get(edit first, source),
+    ) catch Misuse(_) {
+      panic("the first grid has that value")
+    }
+  })
+}

@@ -1,6 +1,6 @@
-// A small checkpoint of both widths, which several files of tests share.
+// Small checkpoints that several files of tests share.
 
-import magma { MixedGrid, MixedGridInfo, MixedHeader, Shape }
+import magma { MixedGrid, MixedGridInfo, MixedHeader, Refusal, Shape }
 
 pub const temperature_shape = Shape { nx: 2, ny: 2, nz: 3 }
 pub const melt_shape = Shape { nx: 2, ny: 1, nz: 3 }
@@ -35,4 +35,34 @@ pub fn step_7() -> List<u8> {
     ],
     "step 7",
   )
+}
+
+// The release before mixed widths saved this, from one grid of positive zeros. Never regenerate it.
+pub const old_zeros: [u8] = embed "golden/zeros-v1.magma"
+pub const zeros_shape = Shape { nx: 128, ny: 128, nz: 2 }
+
+// A source that gives a few bytes at a time.
+pub fn trickle(bytes: [u8], edit at: Size) -> List<u8>? {
+  if at == bytes.size { return none }
+  chunk = bytes[at..].first_items(7)
+  at += chunk.size
+  copy chunk
+}
+
+// Expects `use` to accept `step_7`, but not with any cut, any flipped bit or a byte after its end.
+pub fn check_refuses_damage(use: fn([u8]) fails Refusal) {
+  var bytes = step_7()
+  use(bytes)
+  expect use(bytes + [0]) fails :trailing_bytes(_)
+  for size in 0..bytes.size { expect use(bytes[..size]) fails :cut_short }
+  for bit in 0..8 * bytes.size {
+    bytes[bit / 8] ^= u8(1) << (bit % 8)
+    match bit / 8 {
+      0..=6 => { expect use(bytes) fails :not_a_checkpoint }
+      7 => { expect use(bytes) fails :unknown_version(_) }
+      else => { expect use(bytes) fails :bad_checksum(_) }
+    }
+
+    bytes[bit / 8] ^= u8(1) << (bit % 8)
+  }
 }

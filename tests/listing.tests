@@ -1,0 +1,40 @@
+import magma { ListedGrid, Listing, list, list_packed }
+import ./samples { check_refuses_damage, old_zeros, step_7, step_7_header, trickle, zeros_shape }
+
+test "a listing has the state, and each grid in saved order" {
+  bytes = step_7()
+  listing = list_packed(bytes)
+  expect listing.state == "step 7".bytes
+  expect listing.grids.map(grid => grid.name) == ["temperature", "melt", "spare", "pressure"]
+  expect listing.grids.map(grid => grid.shape) == step_7_header.grids.map(grid => grid.shape)
+  expect listing.grids.map(grid => grid.precision.bits) == [64, 32, 32, 64]
+
+  var at: Size = 0
+  expect list(() => trickle(bytes, edit at)) == listing
+}
+
+test "a grid's stored size is that of its frames" {
+  bytes = step_7()
+  var frames = List<Size>(), at = 8
+  while at < bytes.size {
+    frames.push(24 + Int(bytes.load_le64(at)))
+    at = 8 + frames.sum()
+  }
+
+  expect list_packed(bytes).grids.map(grid => grid.stored_size)
+    == [frames[1], frames[2], 0, frames[3]]
+}
+
+test "an old checkpoint can be listed" {
+  zeros = ListedGrid { name: "zeros", shape: zeros_shape, precision: :double, stored_size: 50 }
+  expect old_zeros.size == 95
+  expect list_packed(old_zeros) == Listing { grids: [zeros], state: [] }
+}
+
+test "listing refuses any damage" {
+  check_refuses_damage(bytes => { _ = list_packed(bytes) })
+  check_refuses_damage(bytes => {
+    var at: Size = 0
+    _ = list(() => trickle(bytes, edit at))
+  })
+}
