@@ -11,13 +11,14 @@ pub module
 // No index, shift or sum in the package may fail, whatever bytes it's given.
 must only panic explicitly
 
-part listing, mixed
+part listing, mixed, selecting
 
 import system
 import ./codec/frames { Payload }
 import ./codec/header
 import ./codec/reader { Reader }
 import ./codec/refusal
+import ./codec/requesting { Answer }
 import ./codec/sample
 import ./codec/shape
 import ./codec/sweep

@@ -8,6 +8,7 @@ import ./frames { Frame }
 import ./header { MixedHeader }
 import ./lorenzo { Extents, Past, Scan, Stretch, are_misses, are_words, can_hold }
 import ./refusal { Misuse, Refusal }
+import ./requesting { Answer }
 import ./sample { Precision, Sample }
 import ./sweep { Sweep, block_count, block_size, blocks_in, is_in_block, misses_from }
 import ./typed { Restored, ValueType }
@@ -159,7 +160,7 @@ const first_room = 4 * block.max_misses
 
 // How many of a grid's values to make room for, once some have arrived. The steps are counted back
 // from its size, so that little is moved even if the list can't grow in place.
-fn earned_room(size: Size, arrived: Size) -> Size {
+pub fn earned_room(size: Size, arrived: Size) -> Size {
   require arrived < size
   claim arrived < result <= size
 
@@ -174,6 +175,36 @@ fn earned_room(size: Size, arrived: Size) -> Size {
   }
 
   earned
+}
+
+// Fills in answers from the next grid that has any values, and only checks the blocks after the
+// last that they need. B is the type of the grid's bit patterns.
+pub fn Reader.select_from_grid<B: Sample, E>(
+  edit self,
+  edit answers: [Answer],
+  source: fn() -> List<u8>? fails E,
+) fails E | Refusal {
+  proved require @is_between_grids()
+  claim if succeeds { @is_between_grids() }
+  claim @input.input.whole == old @input.input.whole
+
+  _ = @sweep.resume() else return
+  @has_failed = true
+  needed = requesting.values_needed(answers)
+  var buffer =
+    List.filled(min(needed, batch_size(@sweep.scan.extents) * block.max_misses), B.from_word(0))
+  while @sweep.scan.position < needed {
+    decreases needed - @sweep.scan.position
+
+    start = @sweep.scan.position
+    edit patterns = buffer.first_items(needed - start)
+    @restore(start, edit patterns, source)
+    @sweep.scan.save_plane(patterns, edit @sweep.saved)
+    for edit answer in answers { answer.offer(start, patterns) }
+  }
+
+  @skip_rest_of_grid(source)
+  @has_failed = false
 }
 
 // Checks the next grid that has any values, and decodes none of them. Returns how many bytes its

@@ -66,13 +66,19 @@ Misuse is Shown {
 }
 
 // The caller's calls don't fit one of the grids.
-pub type GridMisuse = wrong_width(Precision) | wrong_type(Text)
+pub type GridMisuse =
+  | wrong_width(Precision)
+  | wrong_type(Text)
+  | bad_planes(Text)
+  | no_such_answer(Size)
 
 GridMisuse is Shown {
   fn text(self) -> LogLine {
     match self {
       :wrong_width(needed) => "a portion has values of the other width for a {needed.bits}-bit grid"
       :wrong_type(name) => "the grid {name} was restored as another type of value"
+      :bad_planes(name) => "the planes requested of {name} run backwards, or outside its shape"
+      :no_such_answer(index) => "request {index} has no answer of that type left to take"
     }
   }
 }

@@ -41,6 +41,15 @@ pub fn Values.precision(self) -> Precision {
 // Values that have been restored, and that their caller hasn't taken yet.
 pub type Restored = f64(List<F64>) | f32(List<F32>) | u64(List<u64>) | u32(List<u32>)
 
+pub fn Restored.empty(wanted: ValueType) -> Restored {
+  match wanted {
+    :f64 => :f64([])
+    :f32 => :f32([])
+    :u64 => :u64([])
+    :u32 => :u32([])
+  }
+}
+
 // One of those four types.
 pub trait Restorable: Sample {
   // Moves the values out and leaves none, if they have this type.

@@ -1,0 +1,77 @@
+// Restores only the planes that are asked for.
+
+part of magma
+
+pub type Request = requesting.Request
+pub type Planes = requesting.Planes
+pub type ValueType = typed.ValueType
+
+// The answers to all of a caller's requests, from a checkpoint that was found whole.
+pub type Selection { pub readonly header: MixedHeader, answers: Map<Size, Restored?> }
+
+// Moves out the answer to the request at `index`, so each can be taken once. The type has to be the
+// one that was requested.
+pub fn Selection.take_answer<T: Restorable>(edit self, index: Size) -> List<T> fails GridMisuse {
+  edit held = @answers.get(index) else fail GridMisuse.no_such_answer(index)
+  T.take_restored(edit held) else fail GridMisuse.no_such_answer(index)
+}
+
+// Answers every request in one pass over any checkpoint, or none of them. They may come in any
+// order, and overlap. `max_values` is the most that their answers together may have.
+//
+//     slab = Request { name: "melt", shape, value_type: :f32, planes: Planes { start: 8, end: 10 } }
+//     var selection = magma.select(() => file.next(), [slab])
+//     melt = selection.take_answer<F32>(0)
+pub fn select<E>(
+  source: fn() -> List<u8>? fails E,
+  requests: [Request],
+  max_values: Size = system.default_decode_limit,
+) -> Selection fails E | Refusal | WidthRefusal | GridMisuse {
+  select_all<E>(none, source, requests, max_values)
+}
+
+// Like `select`, for a checkpoint that's in memory.
+pub fn select_packed(
+  bytes: [u8],
+  requests: [Request],
+  max_values: Size = system.default_decode_limit,
+) -> Selection fails Refusal | WidthRefusal | GridMisuse {
+  select_all(bytes, () => none, requests, max_values)
+}
+
+fn select_all<E>(
+  whole: [u8]?,
+  source: fn() -> List<u8>? fails E,
+  requests: [Request],
+  max_values: Size,
+) -> Selection fails E | Refusal | WidthRefusal | GridMisuse {
+  var by_grid = Map<Text, List<Answer>>(), counts = List<Size>()
+  for index, request in requests {
+    answer = Answer.new(index, request)
+    counts.push(answer.end - answer.start)
+    by_grid.get_or_insert(request.name, []).push(answer)
+  }
+
+  var (reader, contents) = Reader.start(source, whole)
+  found = Map.of(contents.grids.filter(grid => by_grid.has(grid.name)), grid => (grid.name, grid))
+  for request in requests { requesting.check_fit(request, found.get(request.name)) }
+  check_limit(counts, max_values)
+
+  var answers = Map<Size, Restored?>()
+  for grid in contents.grids {
+    invariant reader.is_between_grids() and reader.input.input.whole == whole
+
+    var wanted = by_grid.swap_remove(grid.name) else []
+    if grid.shape.size() > 0 {
+      match grid.precision {
+        :single => reader.select_from_grid<u32, E>(edit wanted, source)
+        :double => reader.select_from_grid<u64, E>(edit wanted, source)
+      }
+    }
+
+    for answer in take wanted { answers[answer.index] = take answer.values }
+  }
+
+  reader.finish(source)
+  Selection { header: contents, answers }
+}

@@ -1,0 +1,149 @@
+import magma {
+  GridMisuse, Planes, Refusal, Request, Shape, ValueType, WidthRefusal, select, select_packed,
+}
+import ./samples {
+  check_refuses_damage, melt_shape, old_zeros, pressure_shape, spare_shape, step_7, step_7_header,
+  temperature_shape, trickle, zeros_shape,
+}
+
+const all_pressure = Request { name: "pressure", shape: pressure_shape, value_type: :f64 }
+const viscosity = Request { name: "viscosity", shape: pressure_shape, value_type: :f64 }
+
+fn temperature_planes(start: Int, end: Int) -> Request {
+  Request {
+    name: "temperature",
+    shape: temperature_shape,
+    value_type: :f64,
+    planes: Planes { start, end },
+  }
+}
+
+fn melt_planes(start: Int, end: Int, value_type: ValueType) -> Request {
+  Request { name: "melt", shape: melt_shape, value_type, planes: Planes { start, end } }
+}
+
+fn four_requests() -> List<Request> {
+  [all_pressure, temperature_planes(1, 3), temperature_planes(0, 2), temperature_planes(3, 3)]
+}
+
+test "requests may come in any order and overlap, from memory or from a source" {
+  bytes = step_7()
+  var at: Size = 0
+  var selection = if each(true, false) {
+    select_packed(bytes, four_requests())
+  } else {
+    select(() => trickle(bytes, edit at), four_requests())
+  }
+
+  expect selection.header == step_7_header
+  expect selection.take_answer<F64>(0) == [100.0, 200.0]
+  expect selection.take_answer<F64>(1) == [5.0, 6.0, 7.0, 8.0, 9.0, 10.0, 11.0, 12.0]
+  expect selection.take_answer<F64>(2) == [1.0, 2.0, 3.0, 4.0, 5.0, 6.0, 7.0, 8.0]
+  expect selection.take_answer<F64>(3).is_empty()
+}
+
+test "max_values counts only the values requested, summed over the requests" {
+  _ = select_packed(step_7(), four_requests(), max_values: 18)
+  expect select_packed(step_7(), four_requests(), max_values: 17) fails :too_large(17)
+  _ = select_packed(step_7(), [temperature_planes(2, 3)], max_values: 4)
+  _ = select_packed(step_7(), [], max_values: 0)
+}
+
+test "a NaN pattern is only refused in planes that are requested as floats" {
+  floats = melt_planes(1, 3, :f32)
+  expected = [F32(-0.0), 0.5, F32.infinity(), 1.0].map(value => value.bits())
+  var alone = select_packed(step_7(), [floats])
+  expect alone.take_answer<F32>(0).map(value => value.bits()) == expected
+
+  var both = select_packed(step_7(), [floats, melt_planes(0, 1, :u32)])
+  expect both.take_answer<F32>(0).map(value => value.bits()) == expected
+  expect both.take_answer<u32>(1) == [0x7fc0_0001, 0xff80_0001]
+  expect select_packed(step_7(), [melt_planes(0, 2, :f32)]) fails :nan_would_change
+}
+
+test "the first request that doesn't fit is refused, for its name, else its shape, else its width" {
+  wide_melt = Request { name: "melt", shape: melt_shape, value_type: :f64 }
+  expect select_packed(step_7(), [wide_melt, viscosity]) fails WidthRefusal {
+    name: "melt",
+    found: :single,
+  }
+
+  expect select_packed(step_7(), [viscosity, wide_melt]) fails :no_such_grid("viscosity")
+
+  shape = Shape { nx: 3, ny: 2, nz: 2 }
+  for planes in [none, some(Planes { start: 1, end: 1 })] {
+    request = Request { name: "temperature", shape, value_type: :f32, planes }
+    expect select_packed(step_7(), [request]) fails :wrong_shape("temperature", Shape {
+      nx: 2,
+      ny: 2,
+      nz: 3,
+    })
+  }
+}
+
+test "that comes before any value is decoded" {
+  expect select_packed(step_7(), [melt_planes(0, 1, :f32), viscosity]) fails :no_such_grid(
+    "viscosity"
+  )
+}
+
+test "an empty grid gives no values, but only at its own width" {
+  spare = Request {
+    name: "spare",
+    shape: spare_shape,
+    value_type: :u32,
+    planes: Planes { start: 1, end: 4 },
+  }
+
+  var selection = select_packed(step_7(), [spare, all_pressure])
+  expect selection.take_answer<u32>(0).is_empty()
+  expect selection.take_answer<F64>(1) == [100.0, 200.0]
+  expect select_packed(step_7(), [Request { ..spare, value_type: :u64 }]) fails WidthRefusal {
+    name: "spare",
+    found: :single,
+  }
+}
+
+test "a range that runs backwards or outside the shape is a misuse, before anything is read" {
+  (start, end) = each((2, 4), (2, 1), (4, 4), (-1, 1), (0, Int.max_value()))
+  var calls = 0
+  expect select(
+    () => {
+      calls += 1
+      none
+    },
+    [viscosity, temperature_planes(start, end)],
+  ) fails :bad_planes("temperature")
+  expect calls == 0
+}
+
+test "an answer is taken once, as the type that was requested" {
+  var selection = select_packed(step_7(), [all_pressure])
+  expect selection.take_answer<F64>(1) fails :no_such_answer(1)
+  expect selection.take_answer<u64>(0) fails :no_such_answer(0)
+  expect selection.take_answer<F64>(0) == [100.0, 200.0]
+  expect selection.take_answer<F64>(0) fails :no_such_answer(0)
+}
+
+test "an old checkpoint can be selected from" {
+  planes = Planes { start: 1, end: 2 }
+  var selection = select_packed(old_zeros, [
+    Request { name: "zeros", shape: zeros_shape, value_type: :f64, planes },
+  ])
+  expect selection.take_answer<F64>(0).map(value => value.bits()) == List.filled(16_384, u64(0))
+}
+
+test "selecting refuses any damage, even in a part that wasn't asked for" {
+  requests = List.filled(each(0, 1), temperature_planes(0, 1))
+  is_in_memory = each(true, false)
+  check_refuses_damage(bytes => {
+    var at: Size = 0
+    _ = (if is_in_memory {
+      select_packed(bytes, requests)
+    } else {
+      select(() => trickle(bytes, edit at), requests)
+    }) catch WidthRefusal(_) | GridMisuse(_) {
+      panic("the requests fit")
+    }
+  })
+}
