@@ -89,6 +89,12 @@ fn Writer.put_in_grid<T: Sample, E>(edit self, values: [T], send: fn([Payload]) 
   }
 
   start = @sweep.scan.position
+
+  // An encoder is for one width, and the last grid may have had the other.
+  if start == 0 {
+    @jobs.retain(job => job.encoder.min_shift == T.precision.spare_bits)
+  }
+
   while @sweep.scan.position < start + values.size {
     spec position = @sweep.scan.position
     spec saved_at = if position == start + values.size { position } else { start }

@@ -220,3 +220,14 @@ test "restoring a mixed checkpoint refuses any damage, even after the last porti
     }
   })
 }
+
+test "doubles that use all their digits can follow singles" {
+  thirds = [1.0 / 3.0, 2.0 / 3.0]
+  bytes = magma.pack_mixed([
+    MixedGrid { name: "melt", shape: melt_shape, values: :u32(melt) },
+    MixedGrid { name: "pressure", shape: pressure_shape, values: :f64(thirds) },
+  ])
+
+  var checkpoint = unpack_mixed(bytes, melt_as_bits)
+  expect checkpoint.take_grid<F64>("pressure", pressure_shape) == thirds
+}
