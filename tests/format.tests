@@ -1,9 +1,9 @@
 // Checkpoints that this build didn't write: old ones, and ones that were made to do harm.
 
-import crc
 import leb128
 import magma { Grid, MixedGrid, Refusal, Shape, pack, pack_mixed, read_with, unpack }
 import streams
+import ./samples { forged, payloads_of }
 
 // Never regenerate these. If a change to the format breaks them, it needs a new version number, and
 // a reader for the old one.
@@ -55,31 +55,6 @@ test "grids of a single width give those bytes through the calls for mixed width
   ]
   expect pack_mixed(grids, "step 7") == doubles_v1
   expect pack_mixed([MixedGrid { name: "odd", shape: small, values: :u32(singles) }]) == singles_v1
-}
-
-// Frames any payloads with good checksums, so that they reach the code behind those.
-fn forged(payloads: [List<u8>]) -> List<u8> {
-  var out = concat(["MAGMACP", [1]]), checksum = u64(0)
-  for payload in payloads {
-    for part in [copy u64(payload.size).le_bytes()[..], payload] {
-      checksum = crc.crc64(checksum, part)
-      out.extend(part)
-      out.extend(checksum.le_bytes())
-    }
-  }
-
-  out
-}
-
-fn payloads_of(bytes: [u8]) -> List<List<u8>> {
-  var payloads = List<List<u8>>(), at = 8
-  while at < bytes.size {
-    size = Int(bytes.load_le64(at))
-    payloads.push(copy bytes[at + 16..at + 16 + size])
-    at += size + 24
-  }
-
-  payloads
 }
 
 // Whatever the bytes, they give grids of the sizes in their header, or a refusal that's about their

@@ -15,12 +15,7 @@ test "a listing has the state, and each grid in saved order" {
 
 test "a grid's stored size is that of its frames" {
   bytes = step_7()
-  var frames = List<Size>(), at = 8
-  while at < bytes.size {
-    frames.push(24 + Int(bytes.load_le64(at)))
-    at = 8 + frames.sum()
-  }
-
+  frames = samples.payloads_of(bytes).map(payload => payload.size + 24)
   expect list_packed(bytes).grids.map(grid => grid.stored_size)
     == [frames[1], frames[2], 0, frames[3]]
 }

@@ -1,5 +1,6 @@
-// Small checkpoints that several files of tests share.
+// Checkpoints and helpers that several files of tests share.
 
+import crc
 import magma { MixedGrid, MixedGridInfo, MixedHeader, Refusal, Shape }
 
 pub const temperature_shape = Shape { nx: 2, ny: 2, nz: 3 }
@@ -65,4 +66,29 @@ pub fn check_refuses_damage(use: fn([u8]) fails Refusal) {
 
     bytes[bit / 8] ^= u8(1) << (bit % 8)
   }
+}
+
+// Frames any payloads with good checksums, so that they reach the code behind those.
+pub fn forged(payloads: [List<u8>]) -> List<u8> {
+  var out = concat(["MAGMACP", [1]]), checksum = u64(0)
+  for payload in payloads {
+    for part in [copy u64(payload.size).le_bytes()[..], payload] {
+      checksum = crc.crc64(checksum, part)
+      out.extend(part)
+      out.extend(checksum.le_bytes())
+    }
+  }
+
+  out
+}
+
+pub fn payloads_of(bytes: [u8]) -> List<List<u8>> {
+  var payloads = List<List<u8>>(), at = 8
+  while at < bytes.size {
+    size = Int(bytes.load_le64(at))
+    payloads.push(copy bytes[at + 16..at + 16 + size])
+    at += size + 24
+  }
+
+  payloads
 }

@@ -1,3 +1,4 @@
+import leb128
 import magma {
   GridMisuse, Planes, Refusal, Request, Shape, ValueType, WidthRefusal, select, select_packed,
 }
@@ -146,4 +147,37 @@ test "selecting refuses any damage, even in a part that wasn't asked for" {
       panic("the requests fit")
     }
   })
+}
+
+test "blocks that no request needs aren't decoded" {
+  // Each plane is a block, and the second makes no sense.
+  var payloads = samples.payloads_of(old_zeros)
+  payloads[2] = [99]
+  bytes = samples.forged(payloads)
+  whole = Request { name: "zeros", shape: zeros_shape, value_type: :u64 }
+  expect select_packed(bytes, [whole]) fails :malformed(_)
+
+  first = Request { ..whole, planes: Planes { start: 0, end: 1 } }
+  empty = Request { ..whole, planes: Planes { start: 2, end: 2 } }
+  var selection = select_packed(bytes, [first, empty])
+  expect selection.take_answer<u64>(0) == List.filled(16_384, u64(0))
+}
+
+test "nor are grids that nobody requested, before or after one that was" {
+  var payloads = samples.payloads_of(step_7())
+  (payloads[1], payloads[3]) = ([99], [99])
+  var selection =
+    select_packed(samples.forged(payloads), [melt_planes(0, 3, :u32), temperature_planes(1, 1)])
+  expect selection.take_answer<u32>(0) == samples.melt
+}
+
+test "a vast grid that's cut short is refused, even if all of it was requested" {
+  var header: List<u8> = [64, 0, 1, 'T']
+  for side in [1 << 26, 1 << 26, 16] { leb128.put(edit header, u64(side)) }
+  bytes = samples.forged([header] + List<List<u8>>.filled(9, [64]))
+  vast = Request { name: "T", shape: Shape { nx: 1 << 26, ny: 1 << 26, nz: 16 }, value_type: :f64 }
+  expect select_packed(bytes, [vast]) fails :cut_short
+
+  // These come to more than an Int can count.
+  expect select_packed(bytes, List.filled(200, vast)) fails :too_large(_)
 }
