@@ -9,6 +9,7 @@ import ./samples { forged, payloads_of }
 // a reader for the old one.
 const doubles_v1: [u8] = embed "golden/doubles-v1.magma"
 const singles_v1: [u8] = embed "golden/singles-v1.magma"
+const mixed_v1: [u8] = embed "golden/mixed-v1.magma"
 
 const two_blocks = Shape { nx: 30, ny: 28, nz: 20 }
 const small = Shape { nx: 4, ny: 3, nz: 4 }
@@ -55,6 +56,11 @@ test "grids of a single width give those bytes through the calls for mixed width
   ]
   expect pack_mixed(grids, "step 7") == doubles_v1
   expect pack_mixed([MixedGrid { name: "odd", shape: small, values: :u32(singles) }]) == singles_v1
+}
+
+test "a mixed checkpoint keeps its bytes, which an earlier release can't take for either width" {
+  expect samples.step_7() == mixed_v1
+  expect payloads_of(mixed_v1)[0][0] == 0
 }
 
 // Whatever the bytes, they give grids of the sizes in their header, or a refusal that's about their
