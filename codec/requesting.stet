@@ -75,12 +75,17 @@ pub fn Answer.offer<B: Sample>(edit self, position: Size, patterns: [B]) fails R
   }
 }
 
+// An answer gets room as if this many of its values had arrived. Its size is the caller's own, and
+// when many answers grow side by side, the allocator keeps much of what they outgrow.
+const advance = 1 << 22
+
 // Adds values with these bits to a list that will have `size` in the end.
 fn append<B: Sample, T: Sample>(patterns: [B], size: Size, edit values: List<T>) fails Refusal {
   proved require patterns.size > 0 and values.size + patterns.size <= size
 
   (start, end) = (values.size, values.size + patterns.size)
-  values.reserve_exact(earned_room(size, end - 1) - start)
+  room = earned_room(size, min(max(end, advance), size) - 1)
+  values.reserve_exact(room - start)
   values.grow_to(end, T.from_word(0))
   if not convert(patterns, edit values[start..]) { fail Refusal.nan_would_change }
 }

@@ -32,6 +32,7 @@ def check_large_file():
     assert working_memory("read", 8, shape) < 16 * MB
     assert working_memory("select", 8, shape, [(grid, 0, 160) for grid in range(8)]) < 16 * MB
     assert working_memory("select", 8, shape, [(0, z, z + 7) for z in range(60)]) < 16 * MB
+    assert working_memory("select", 8, shape, [(0, 3, 8)] * 300) < 16 * MB
 
 
 def check_two_planes(grids, shape):
