@@ -4,7 +4,7 @@ import ./codec/block { Encoder }
 import ./codec/input
 import ./codec/lorenzo { Extents, along_x, along_z, miss_at, word_at }
 import ./codec/reader { Reader }
-import ./magma { Sample }
+import ./magma { Form, Portions, Request, Sample, ValueType }
 
 // No bytes crash `unpack`, or keep it busy for ever.
 pub fn unpack_anything(bytes: [u8], max_values: Size) {
@@ -56,6 +56,92 @@ fn read_portions<T: Sample>(take answers: List<Answer>, portions: [u32]) {
       get(edit values) catch _ {}
     },
   )
+}
+
+// The same goes for listing, selecting and reading at any widths.
+pub fn unpack_any_widths(bytes: [u8], form: Form, requests: [Request], max_values: Size) {
+  claim never panics except [reader.out_of_step]
+  claim terminates
+
+  list_packed(bytes) catch _ {}
+  select_packed(bytes, requests, max_values) catch _ {}
+  unpack_mixed(bytes, form, max_values) catch _ {}
+}
+
+pub fn read_any_widths(
+  answers: [Answer],
+  form: Form,
+  requests: [Request],
+  max_values: Size,
+  portions: [(ValueType, u32)],
+) {
+  claim never panics except [input.too_much_input, reader.out_of_step]
+
+  list(copy answers) catch _ {}
+  select(copy answers, requests, max_values) catch _ {}
+  read_mixed(copy answers, form, max_values) catch _ {}
+  read_mixed_portions(copy answers, portions) catch _ {}
+}
+
+fn list_packed(bytes: [u8]) {
+  claim if succeeds { Reader.finish returned _ }
+
+  _ = magma.list_packed(bytes)
+}
+
+fn select_packed(bytes: [u8], requests: [Request], max_values: Size) {
+  claim if succeeds { Reader.finish returned _ }
+
+  _ = magma.select_packed(bytes, requests, max_values)
+}
+
+fn unpack_mixed(bytes: [u8], form: Form, max_values: Size) {
+  claim if succeeds { Reader.finish returned _ }
+
+  _ = magma.unpack_mixed(bytes, _ => form, max_values)
+}
+
+fn list(take answers: List<Answer>) {
+  claim if succeeds { Reader.finish returned _ }
+
+  _ = magma.list(() => next_answer(edit answers))
+}
+
+fn select(take answers: List<Answer>, requests: [Request], max_values: Size) {
+  claim if succeeds { Reader.finish returned _ }
+
+  _ = magma.select(() => next_answer(edit answers), requests, max_values)
+}
+
+fn read_mixed(take answers: List<Answer>, form: Form, max_values: Size) {
+  claim if succeeds { Reader.finish returned _ }
+
+  _ = magma.read_mixed(() => next_answer(edit answers), _ => form, max_values)
+}
+
+fn read_mixed_portions(take answers: List<Answer>, sizes: [(ValueType, u32)]) {
+  claim if succeeds { Reader.finish returned _ }
+
+  magma.read_mixed_with(
+    () => next_answer(edit answers),
+    (_, edit portions, source) => for (value_type, size) in sizes {
+      match value_type {
+        :f64 => get_portion<F64>(edit portions, size, source)
+        :f32 => get_portion<F32>(edit portions, size, source)
+        :u64 => get_portion<u64>(edit portions, size, source)
+        :u32 => get_portion<u32>(edit portions, size, source)
+      }
+    },
+  )
+}
+
+fn get_portion<T: Sample>(
+  edit portions: Portions,
+  size: u32,
+  source: fn() -> List<u8>? fails SourceFailed,
+) {
+  var values = List.filled(size, T.from_word(0))
+  portions.get(edit values, source) catch _ {}
 }
 
 fn next_answer(edit answers: List<Answer>) -> List<u8>? fails SourceFailed {

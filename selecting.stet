@@ -47,6 +47,10 @@ fn select_all<E>(
 ) -> Selection fails E | Refusal | WidthRefusal | GridMisuse {
   var by_grid = Map<Text, List<Answer>>(), counts = List<Size>()
   for index, request in requests {
+    invariant every _, listed in by_grid {
+      every answer in listed { answer.has_reached(0) }
+    }
+
     answer = Answer.new(index, request)
     counts.push(answer.end - answer.start)
     by_grid.get_or_insert(request.name, []).push(answer)
@@ -60,6 +64,9 @@ fn select_all<E>(
   var answers = Map<Size, Restored?>()
   for grid in contents.grids {
     invariant reader.is_between_grids() and reader.input.input.whole == whole
+    invariant every _, listed in by_grid {
+      every answer in listed { answer.has_reached(0) }
+    }
 
     var wanted = by_grid.swap_remove(grid.name) else []
     if grid.shape.size() > 0 {

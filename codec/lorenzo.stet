@@ -77,6 +77,11 @@ pub fn Plane.precision(self) -> Precision {
   }
 }
 
+// Its patterns have room for all of these values' bits.
+pub spec fn Plane.is_wide_enough<T: Sample>(self, values: [T]) -> Bool {
+  @precision() == :double or every value in values { sample.holds<u32>(value.to_word()) }
+}
+
 // Empties it for another grid, and keeps its memory if that has the same width.
 pub fn Plane.clear(edit self, precision: Precision) {
   claim @size() == 0 and @precision() == precision
@@ -354,6 +359,13 @@ pub fn Scan.ahead<T: Sample>(self, position: Size, past: Past<T>) -> Scan {
   }
 
   scan
+}
+
+// Gives up the rest of the grid.
+pub fn Scan.jump_to_end(edit self) {
+  claim @extents == old @extents and @position == @extents.grid
+
+  self = @blank_at(@extents.grid)
 }
 
 fn Scan.blank_at(self, position: Int) -> Scan {
@@ -772,7 +784,7 @@ pub fn Scan.save_plane<T: Sample>(self, recent: [T], edit saved: Plane) {
   claim @extents.are_saved(@position, saved.size())
   claim saved.precision() == (old saved).precision()
   claim every grid: List<u64> {
-    if saved.precision() == T.precision
+    if saved.is_wide_enough(recent)
         and are_words(recent, grid, @position - recent.size)
         and (old saved).is_of(@extents, grid, @position - recent.size) {
       saved.is_of(@extents, grid, @position)
@@ -789,7 +801,7 @@ fn Scan.save_patterns<T: Sample, B: Sample>(self, recent: [T], edit saved: List<
   proved require @extents.are_saved(@position - recent.size, saved.size)
   claim @extents.are_saved(@position, saved.size)
   claim every grid: List<u64> {
-    if B.precision == T.precision
+    if (every value in recent { sample.holds<B>(value.to_word()) })
         and are_words(recent, grid, @position - recent.size)
         and are_last_plane(old saved, @extents, grid, @position - recent.size) {
       are_last_plane(saved, @extents, grid, @position)

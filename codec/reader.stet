@@ -73,13 +73,37 @@ pub fn Reader.get<T: Sample, E>(edit self, edit values: [T], source: fn() -> Lis
 
     left = @sweep.resume() else fail Misuse.too_many_values
     end = min(values.size, done + left)
-    start = @sweep.scan.position
-    @restore(start, edit values[done..end], source)
-    @sweep.scan.save_plane(values[done..end], edit @sweep.saved)
+    @get_in_grid(edit values[done..end], source)
     done = end
   }
 
   @has_failed = false
+}
+
+// Fills `values` from the grid that's under way, and keeps what its next portion will look back at.
+fn Reader.get_in_grid<T: Sample, E>(edit self, edit values: [T], source: fn() -> List<u8>? fails E)
+    fails E | Refusal {
+  spec start = old @sweep.scan.position
+  spec earlier = old @input.passed - blocks_in(start)
+
+  proved require @has_failed and @sweep.is_saved() and @is_in_step(earlier)
+  proved require 0 < values.size <= @sweep.scan.values_left()
+  claim @goes_on_from(old self) and @sweep.saved.precision() == (old @sweep.saved).precision()
+  claim if succeeds {
+    @sweep.scan.position == start + values.size and @sweep.is_saved() and @is_in_step(earlier)
+  }
+
+  claim every file: List<u8>, grid: List<u64> {
+    if succeeds
+        and @sweep.saved.is_wide_enough(values)
+        and @is_reading<T>(file, earlier, grid)
+        and (old self).can_go_on(grid) {
+      are_words(values, grid, start) and @can_go_on(grid)
+    }
+  }
+
+  @restore(@sweep.scan.position, edit values, source)
+  @sweep.scan.save_plane(values, edit @sweep.saved)
 }
 
 // Like `get`, where the grids needn't all have these values' width.
@@ -184,27 +208,62 @@ pub fn Reader.select_from_grid<B: Sample, E>(
   edit answers: [Answer],
   source: fn() -> List<u8>? fails E,
 ) fails E | Refusal {
-  proved require @is_between_grids()
+  proved require @is_between_grids() and every answer in answers { answer.has_reached(0) }
   claim if succeeds { @is_between_grids() }
   claim @input.input.whole == old @input.input.whole
 
-  _ = @sweep.resume() else return
-  @has_failed = true
+  // Each answer gets all of its range. If the input goes on with a grid's blocks, those values are
+  // that grid's bit for bit, whatever the other answers are.
+  claim if succeeds {
+    every k, answer in answers {
+      answer.start == old answers[k].start
+        and answer.end == old answers[k].end
+        and answer.has_reached(answer.end)
+    }
+  }
+
+  claim every file: List<u8>, grid: List<u64> {
+    if succeeds and @is_reading<B>(file, old @input.passed, grid) {
+      every answer in answers { answer.is_of(grid) }
+    }
+  }
+
+  size = @sweep.resume() else out_of_step()
   needed = requesting.values_needed(answers)
+  if needed > size or @sweep.saved.precision() != B.precision { out_of_step() }
+  @has_failed = true
   var buffer =
     List.filled(min(needed, batch_size(@sweep.scan.extents) * block.max_misses), B.from_word(0))
   while @sweep.scan.position < needed {
+    invariant @has_failed and @sweep.scan.extents.grid == size and @sweep.is_saved()
+    invariant @sweep.saved.precision() == B.precision
+    invariant @is_in_step(old @input.passed) and has_passed(@input, @sweep, @contents)
+    invariant every k, answer in answers {
+      answer.start == old answers[k].start
+        and answer.end == old answers[k].end
+        and answer.has_reached(@sweep.scan.position)
+    }
+
+    invariant every file: List<u8>, grid: List<u64> {
+      if @is_reading<B>(file, old @input.passed, grid) {
+        @can_go_on(grid) and every answer in answers { answer.is_of(grid) }
+      }
+    }
+
     decreases needed - @sweep.scan.position
 
     start = @sweep.scan.position
     edit patterns = buffer.first_items(needed - start)
-    @restore(start, edit patterns, source)
-    @sweep.scan.save_plane(patterns, edit @sweep.saved)
-    for edit answer in answers { answer.offer(start, patterns) }
+    @get_in_grid(edit patterns, source)
+    requesting.offer_to_all(edit answers, start, patterns)
   }
 
   @skip_rest_of_grid(source)
   @has_failed = false
+}
+
+pub fn out_of_step() -> never {
+  panic("the requests were checked against this grid's header")
 }
 
 // Checks the next grid that has any values, and decodes none of them. Returns how many bytes its
@@ -231,11 +290,10 @@ fn Reader.skip_rest_of_grid<E>(edit self, source: fn() -> List<u8>? fails E) fai
     @sweep.scan.values_left() == 0 and has_passed(@input, @sweep, @contents)
   }
 
-  claim @input.input.whole == old @input.input.whole and @input.offset >= old @input.offset
-  claim (old @input.input.arrived).is_prefix_of(@input.input.arrived)
+  claim @goes_on_from(old self) and @input.offset >= old @input.offset
 
   @input.skip(blocks_in(@sweep.scan.extents.grid) - blocks_in(@sweep.scan.position), source)
-  @sweep.scan = Scan.finished()
+  @sweep.scan.jump_to_end()
 }
 
 // Checks the frames that weren't asked for, and that nothing follows them.

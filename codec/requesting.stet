@@ -37,7 +37,42 @@ pub type Answer {
   pub values: Restored,
 } where start <= end
 
+// It has all of its values from before this position of its grid.
+pub spec fn Answer.has_reached(self, position: Int) -> Bool {
+  @values.size() == max(min(position, @end) - @start, 0)
+}
+
+// Those that it has are this grid's, bit for bit.
+pub spec fn Answer.is_of(self, grid: [u64]) -> Bool {
+  match @values {
+    :f64(values) => are_words(values, grid, @start)
+    :f32(values) => are_words(values, grid, @start)
+    :u64(values) => are_words(values, grid, @start)
+    :u32(values) => are_words(values, grid, @start)
+  }
+}
+
+// Its type can hold the grid's values from `first` to `end`.
+spec fn Answer.can_hold(self, grid: [u64], first: Int, end: Int) -> Bool {
+  match @values {
+    :f64(_) => can_hold<F64>(grid, first, end)
+    :f32(_) => can_hold<F32>(grid, first, end)
+    :u64(_) => can_hold<u64>(grid, first, end)
+    :u32(_) => can_hold<u32>(grid, first, end)
+  }
+}
+
 pub fn Answer.new(index: Size, request: Request) -> Answer fails GridMisuse {
+  spec first = request.planes?.start else 0
+  spec last = request.planes?.end else request.shape.nz
+
+  claim succeeds == (0 <= first <= last <= request.shape.nz)
+  claim if succeeds {
+    result.start == first * request.shape.plane_size()
+      and result.end == last * request.shape.plane_size() <= request.shape.size()
+      and result.has_reached(0)
+  }
+
   planes = request.planes else Planes { start: 0, end: request.shape.nz }
   if not (0 <= planes.start <= planes.end <= request.shape.nz) {
     fail GridMisuse.bad_planes(request.name)
@@ -54,6 +89,9 @@ pub fn Answer.new(index: Size, request: Request) -> Answer fails GridMisuse {
 
 // How many of a grid's values have to be decoded for these answers.
 pub fn values_needed(answers: [Answer]) -> Size {
+  claim every answer in answers { answer.start == answer.end or answer.end <= result }
+  claim result == 0 or any answer in answers { answer.start < answer.end == result }
+
   var needed: Size = 0
   for answer in answers {
     if answer.start < answer.end { needed = max(needed, answer.end) }
@@ -62,8 +100,43 @@ pub fn values_needed(answers: [Answer]) -> Size {
   needed
 }
 
-// Takes its share of the grid's next bit patterns, which begin at `position`.
-pub fn Answer.offer<B: Sample>(edit self, position: Size, patterns: [B]) fails Refusal {
+// Gives each answer its share of the grid's next bit patterns, which begin at `position`.
+pub fn offer_to_all<B: Sample>(edit answers: [Answer], position: Size, patterns: [B])
+    fails Refusal {
+  proved require every answer in answers { answer.has_reached(position) }
+  claim if succeeds {
+    every k, answer in answers {
+      answer.start == old answers[k].start
+        and answer.end == old answers[k].end
+        and answer.has_reached(position + patterns.size)
+    }
+  }
+
+  claim every grid: List<u64> {
+    if succeeds and are_words(patterns, grid, position) {
+      every k, answer in answers {
+        if (old answers)[k].is_of(grid) { answer.is_of(grid) }
+      }
+    }
+  }
+
+  for edit answer in answers { answer.offer(position, patterns) }
+}
+
+fn Answer.offer<B: Sample>(edit self, position: Size, patterns: [B]) fails Refusal {
+  proved require @has_reached(position)
+  claim @start == old @start and @end == old @end
+  claim if succeeds { @has_reached(position + patterns.size) }
+
+  // It fails just when a value in its own range would change.
+  claim every grid: List<u64> {
+    if (old self).is_of(grid) and are_words(patterns, grid, position) {
+      succeeds
+          == (old self).can_hold(grid, max(@start, position), min(@end, position + patterns.size))
+        and if succeeds { @is_of(grid) }
+    }
+  }
+
   (first, end) = (max(@start, position), min(@end, position + patterns.size))
   if first >= end { return }
   (share, size) = (patterns[first - position..end - position], @end - @start)
@@ -82,6 +155,13 @@ const advance = 1 << 22
 // Adds values with these bits to a list that will have `size` in the end.
 fn append<B: Sample, T: Sample>(patterns: [B], size: Size, edit values: List<T>) fails Refusal {
   proved require patterns.size > 0 and values.size + patterns.size <= size
+  claim values.size == old values.size + patterns.size
+  claim every grid: List<u64>, first: Size {
+    if are_words(old values, grid, first) and are_words(patterns, grid, first + old values.size) {
+      succeeds == can_hold<T>(grid, first + old values.size, first + values.size)
+        and if succeeds { are_words(values, grid, first) }
+    }
+  }
 
   (start, end) = (values.size, values.size + patterns.size)
   room = earned_room(size, min(max(end, advance), size) - 1)
@@ -93,6 +173,8 @@ fn append<B: Sample, T: Sample>(patterns: [B], size: Size, edit values: List<T>)
 // Returns false if any of the values couldn't hold exactly the bits of its pattern.
 simd fn convert<B: Sample, T: Sample>(patterns: [B], edit values: [T]) -> Bool {
   require patterns.size == values.size
+  claim result == every i in 0..values.size { values[i].to_word() == patterns[i].to_word() }
+  claim result == every pattern in patterns { sample.holds<T>(pattern.to_word()) }
 
   var is_changed = false
   for i in 0..patterns.size {

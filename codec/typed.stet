@@ -50,6 +50,15 @@ pub fn Restored.empty(wanted: ValueType) -> Restored {
   }
 }
 
+pub spec fn Restored.size(self) -> Int {
+  match self {
+    :f64(values) => values.size
+    :f32(values) => values.size
+    :u64(values) => values.size
+    :u32(values) => values.size
+  }
+}
+
 // One of those four types.
 pub trait Restorable: Sample {
   // Moves the values out and leaves none, if they have this type.

@@ -77,6 +77,13 @@ spec fn Reader.is_restoring<T: Sample>(self, grid: [u64], start: Int, values: [T
   has_restored(@sweep, grid, start, values) and keeps_misses(@jobs, @sweep.scan, grid)
 }
 
+// It has all that it needs to restore this grid's next portion.
+spec fn Reader.can_go_on(self, grid: [u64]) -> Bool {
+  @sweep.scan.follows(grid)
+    and @sweep.saved.is_of(@sweep.scan.extents, grid, @sweep.scan.position)
+    and keeps_misses(@jobs, @sweep.scan, grid)
+}
+
 // What has arrived is the start of this file, which has this grid after its first `earlier` frames.
 spec fn Reader.is_reading<T: Sample>(self, file: [u8], earlier: Int, grid: [u64]) -> Bool {
   @input.input.arrived.is_prefix_of(file)
