@@ -1,7 +1,7 @@
 # Notes
 
 ## Open questions
-None.
+- **May `Refusal` and `Misuse` ever get new cases?** Programs have to compile as before, and a new case breaks any `match` that lists them all. So the new reasons have their own types, `WidthRefusal` and `GridMisuse`, and a caller of `select` who only catches `Refusal` doesn't catch a wrong width. For the same reason, `read`, `unpack` and `read_with` refuse a mixed checkpoint with `wrong_precision`, whose message suggests the other width and not `read_mixed`.
 
 ## Rules that must always hold
 1. Every value comes back with the bits it went in with, even a negative zero, an infinity or a NaN pattern.
@@ -19,7 +19,8 @@ None.
 - A checkpoint holds any number of grids, each with its own name, shape and width, even if it's empty.
 - Grids of a single width give the same bytes however they're saved. A release from before mixed widths refuses a mixed checkpoint.
 - `read`, `unpack` and `read_with` refuse a checkpoint that has any grid of the other width, before they hand over a value.
-- A portion with any value at another width than its grid's is a misuse when saving, and is refused when restoring.
+- A portion with any value at another width than its grid's is a misuse when saving, and is refused when restoring. None of it is used. One grid's portions can be floats and bit patterns by turns.
+- A mixed save of no grids at all makes a 64-bit checkpoint.
 - Floats and their bit patterns make the same checkpoint, so either can read what the other wrote.
 - Two grids can't share a name. A grid may be empty, and so may a checkpoint.
 - `take_grid` gives each grid once, and refuses if its shape isn't the one that the caller expects.
@@ -27,16 +28,18 @@ None.
 - A source has to end with none. An empty chunk isn't an end, so the reader asks again, for as long as it gets those.
 - `read_with` leaves checking the header to its caller.
 - `read_with` may hand over values from the sound part of a checkpoint before it meets the damage and fails. It checks to the end even if the caller stops reading early.
-- Once a call inside `write_with` or `read_with` has failed, the whole call fails, even if the caller catches that failure.
+- Once a call inside `write_with`, `read_with` or their mixed versions has failed, the whole call fails, even if the caller catches that failure.
 - There's no limit on how much a checkpoint may unpack to, unless the caller passes `max_values`. A header has no limit at all.
 - `read` and `unpack` don't take a header's word for a grid's size. They start with room for at most 65,536 of its values, and make four times as much each time that it has been filled with values that passed their checksums.
-- A caller's own `Sample` type can't use ports in its conversions, which run on other cores. If it's a single, the low half of its word has to be zero, or writing it panics.
+- A caller's own `Sample` type can't use ports in its conversions, which run on other cores. If it's a single, the low half of its word has to be zero, or writing it panics. Mixed saves, `read_mixed` and selections only take the package's four types.
 - A block costs about 70 bytes, and each grid starts a new one, so a grid of a few values grows.
 - The cores' fixed buffers don't count toward the two planes of memory.
 - A grid's stored size is the bytes of its blocks, with their framing. Listing decodes no values.
 - Requests may come in any order, mix types, repeat a grid and overlap. The caller gets every answer or none.
-- A range of planes that runs backwards or past the expected shape is a misuse, before anything is read. An empty range gives no values, but its request is still checked.
+- A range of planes that runs backwards, starts below zero or goes past the expected shape is a misuse, before anything is read. An empty range gives no values, but its request is still checked.
 - Before any value is decoded, the first request that doesn't fit is refused by its grid's name: for a missing grid, else another shape, else another width.
 - A NaN pattern that a float can't hold only refuses a selection if it's in planes that were requested as floats.
-- A selection's `max_values` counts the values requested, summed over the requests.
+- A selection's `max_values` counts the values requested, summed over the requests. It's checked once they've all been found to fit.
 - Grids that nobody requested, and blocks after a grid's last requested plane, are checksummed but not decoded.
+- `take_answer` gives each answer once, and only as the type that was requested.
+- Once an answer's first values have passed their checksums, it reserves room for up to 16 million, and then grows as a grid does in `read`.

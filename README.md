@@ -38,6 +38,55 @@ fn main() {
 
 The values can be `F64` or `F32`, or their bit patterns as `u64` or `u32`. **To keep a NaN's sign and payload, use the bit patterns,** since Stet's floats have only one NaN. Reading any other NaN as a float is refused. A checkpoint that can't be restored fails with a `Refusal`, and calls that contradict the grids' shapes with a `Misuse` (codec/refusal.stet).
 
+## Mix widths, and restore only some planes
+Each grid can have its own width. Here one checkpoint has 64-bit temperature and 32-bit melt fraction, and two planes of the melt are read back.
+
+```stet
+import io
+import volcano/magma { MixedGrid, Planes, Request, Shape }
+
+fn main() {
+  shape = Shape { nx: 64, ny: 64, nz: 32 }
+  plane_size = shape.plane_size()
+  temperature = List.filled_by(shape.size(), i => 900.0 + 7.5 * F64(i / plane_size))
+  melt = temperature.map(kelvins => F32((kelvins - 900.0) / 400.0))
+
+  // The grids are borrowed, and not copied.
+  grids = [
+    MixedGrid { name: "temperature", shape, values: :f64(temperature) },
+    MixedGrid { name: "melt", shape, values: :f32(melt) },
+  ]
+  io.save_with("run.magma", add => magma.write_mixed(grids, "step 120", add))
+
+  var file = io.reader("run.magma")
+  for grid in magma.list(() => file.next()).grids {
+    Console.print("{grid.name}: {grid.shape}, {grid.precision.bits}-bit")
+  }
+
+  // The end of a range is left out. A request with no planes gets the whole grid.
+  requests = [
+    Request { name: "melt", shape, value_type: :f32, planes: Planes { start: 20, end: 22 } },
+    Request { name: "temperature", shape, value_type: :f64 },
+  ]
+  file = io.reader("run.magma")
+  var selection = magma.select(() => file.next(), requests)
+  slab = selection.take_answer<F32>(0)
+  restored = selection.take_answer<F64>(1)
+  is_same = slab == melt[20 * plane_size..22 * plane_size] and restored == temperature
+  Console.print("{selection.header.state.utf8_lossy()}: {is_same}")
+}
+```
+
+| Streamed | In memory | What they do |
+|-|-|-|
+| `write_mixed` | `pack_mixed` | Save whole grids, each as `:f64`, `:f32`, `:u64` or `:u32`. |
+| `read_mixed` | `unpack_mixed` | Restore every grid at its own width, as floats or as bit patterns. |
+| `write_mixed_with`, `read_mixed_with` | The same, with a list's `extend` and `streams.next_from` | Pass the values a portion at a time, each with its own type. |
+| `list` | `list_packed` | Give the state, and each grid's name, shape, width and stored size. |
+| `select` | `select_packed` | Answer any number of requests in one pass, or none of them. |
+
+mixed.stet, listing.stet and selecting.stet describe each call. They take checkpoints of one width too, including old ones, and all check every checksum to the end. `read`, `unpack` and `read_with` refuse a mixed checkpoint. Asking for a grid by name at the wrong width fails with a `WidthRefusal`. Saving a portion at the wrong width, requesting a bad range of planes, or taking values as another type than they were restored as fails with a `GridMisuse`.
+
 ## The demo
 A made-up magma chamber, which saves every 50 steps. Stop it or kill it, and the next run carries on.
 
@@ -65,6 +114,8 @@ The package uses up to eight cores, or as many as `STET_CORES` allows, and the b
 
 Besides your own grids, the package takes 2 to 5 MB for its cores' buffers and rows, however large the planes are, and up to 8 MB to restore rows of a few thousand values. Each list that it returns may add up to 4 MB, since memory comes in huge pages. If you pass a grid in portions, it also keeps one plane of it. A very long row adds eight bytes for each of its values. The list that `pack` returns has spare room, up to its own size again, which is never touched. The header is held whole, which takes up to three times the size of the state, and some 200 bytes for each grid.
 
+Selecting has to decode a grid from its start to the last plane requested, and keeps one plane and up to 1 MB more as it goes. In a file of eight grids of 256 x 256 x 160, with 503 MB of values, selecting the seventh's planes 150 up to 152 takes 0.1 s and 3.3 MB. Listing it takes 0.07 s and 0.4 MB (bench/mixed.stet). To restore everything, `read_mixed` is quicker than `select`.
+
 ## The format
 The prediction is wrapping integer arithmetic on the floats' bits, so nothing is rounded and every machine agrees. A corner outside the grid counts as zero. Each layer is described at the top of its file in codec/: frames.stet (checksums), header.stet, lorenzo.stet (the predictor), block.stet (16,384 misses) and huffman.stet (their lengths) and bits.stet (the bit packer). writer.stet and reader.stet share the blocks among the cores. The lemmas are in codec/proofs/, and `stet doc FILE --code` prints a file without its proofs.
 
@@ -76,29 +127,34 @@ These hold for the package's four types of value. They suppose that memory doesn
 - The predictor's misses are those of the seven corners, however a grid's rows are cut into portions or shared among the cores. Those misses give back the grid's bits.
 - Any block of misses is accepted and comes back, through the Huffman code and the bit packer (`block_comes_back` in proved.stet).
 - If the input has a grid's blocks where the reader expects them, it restores that grid bit for bit or fails, so it never quietly changes a NaN. A batch of sound blocks is refused exactly when the type can't hold one of its values.
+- Likewise, selecting from that grid gives each answer its whole range, bit for bit, or fails, whatever else is requested of the grid. An answer refuses a portion exactly when its type can't hold a value in its own range. Pairing each request with its grid and its answer is only tested.
 - The proofs stop at one batch of blocks when writing, and at one grid, or one portion of it, when reading. The code that joins those into a whole checkpoint is only tested, as the next list says.
 
 **Damage is refused.**
-- `unpack`, `read` and `read_with` only accept a checkpoint if it's exactly one frame for its header and one for each block of the grids that it lists, and every frame passes both of its checksums.
+- Every call that restores, lists or selects only accepts a checkpoint if it's exactly one frame for its header and one for each block of the grids that it lists, and every frame passes both of its checksums.
 - Even when reading a portion of a grid fails, no value is handed over from a block that hasn't passed its checksums, or from one after it. Cutting a caller's slice into those portions is only tested.
 - The rule that makes room for a grid never gives more than 65,536 values, or four times as many as have arrived. The memory that a refusal really takes is only tested.
 
 **No file crashes the reader.**
 - No bytes make `unpack` panic or run for ever. None make `read` or `read_with` panic, however they arrive and whatever portions are asked for, short of 2^56 bytes of input (proved.stet). Those two keep calling a source that keeps giving empty chunks.
+- The same holds for listing, selecting and reading mixed widths, from memory and from a source, apart from selecting's one check below.
 - No index, shift or sum in the package can fail. The scans, tiles and batches stay in step with the grid, both in writing and in reading.
 
 ## What's checked as it runs
 Writing has five deliberate panics, which are checked on every call and not proved. Choosing a block's Huffman code has four: that the code is complete, that each length in use has a code, and two on its counts. So a slip there would stop a save, and not spoil it. The other is that a single's word has nothing in its low half.
 
+Selecting has one such check: that the grid it has reached has the width that was requested, and all of the planes.
+
 ## What's only tested
 - The whole round trip, on generated and special bit patterns, with whole checkpoints of many blocks compared with a plain version, in many shapes and portions. That's all that covers the header, the rows and planes that a shape gives, the order in which blocks and grids are sent and returned, carrying a grid from one call to the next, and writing the frames and their checksums.
+- Mixed checkpoints and selections as a whole, on drawn grids, portions and requests. The refusal of a portion at the wrong width, the order of a selection's refusals, which blocks it decodes, and what a listing says are only tested too.
 - That writing ends, that the Huffman code is the shortest one, and that `max_values` is kept to.
 - The demo finishes identical when it's stopped at any step, and through simulated crashes, power cuts and disk failures.
 - Sample checkpoints are refused when they're cut at any byte or have any one bit flipped. Lost, repeated and spliced frames are refused too.
 - Saved checkpoints of format version 1 still restore, and the same grids still give those bytes.
 - If several blocks are read at once, the first fault is the one that's reported.
-- Time and size on twenty million values (test/full_size.py). The working memory of each call, on whole grids and on planes of several sizes, with drawn shapes and fields, and of refusing a vast grid that's cut short (test/memory.py).
+- Time and size on twenty million values (test/full_size.py). The working memory of each call, on whole grids and on planes of several sizes, with drawn shapes and fields, and of refusing a vast grid that's cut short (test/memory.py). The same for listing, selecting and mixed widths (test/mixed.py).
 - One core and several write the same bytes, with AVX-512 and without (test/cores.py).
-- Another program can add the package and run the example above (slow/as_dependency.py, which has to be run by hand).
+- The examples above run (test/readme.py), and another program can add the package and run them (slow/as_dependency.py, which has to be run by hand).
 
 The checksum finds accidents. It doesn't stop someone who alters a checkpoint on purpose.

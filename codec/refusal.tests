@@ -5,4 +5,6 @@ test "a message says what's wrong, and where" {
   expect "{Refusal.too_large(9)}".contains("max_values, which is 9")
   expect "{Refusal.wrong_shape("pressure", Shape { nx: 2, ny: 3, nz: 4 })}".contains("2 x 3 x 4")
   expect "{Misuse.wrong_size("pressure")}".contains("pressure")
+  expect "{WidthRefusal { name: "melt", found: :single }}".contains("melt")
+  expect "{GridMisuse.bad_planes("melt")}".contains("melt")
 }

@@ -1,5 +1,5 @@
 #!/usr/bin/env python3
-"""Adds the package to an empty program, and runs the README's example there.
+"""Adds the package to an empty program, and runs the README's examples there.
 
 `stet add` proves the package for any caller's types and closures, which `stet prove` here doesn't.
 """
@@ -9,7 +9,7 @@ import subprocess
 import tempfile
 
 package = pathlib.Path.cwd()
-example = (package / "README.md").read_text().split("```stet\n")[1].split("```")[0]
+blocks = (package / "README.md").read_text().split("```stet\n")[1:]
 
 with tempfile.TemporaryDirectory() as folder:
     def run(*command):
@@ -17,9 +17,11 @@ with tempfile.TemporaryDirectory() as folder:
 
     run("stet", "new", ".", "tool", "empty")
     run("stet", "add", package, "volcano/magma")
-    pathlib.Path(folder, "src/main.stet").write_text(example)
     settings = pathlib.Path(folder, "package.stet")
     limits = settings.read_text().replace("  may run", "  may edit run.magma\n  may run")
     settings.write_text(limits)
-    run("stet", "build", "-o", "example")
-    assert run("./example").stdout == "step 120: true\n"
+    listed = "temperature: 64 x 64 x 32, 64-bit\nmelt: 64 x 64 x 32, 32-bit\n"
+    for block, first_lines in zip(blocks, ["", listed], strict=True):
+        pathlib.Path(folder, "src/main.stet").write_text(block.split("```")[0])
+        run("stet", "build", "-o", "example")
+        assert run("./example").stdout == first_lines + "step 120: true\n"
