@@ -20,8 +20,6 @@ fn list_all<E>(whole: [u8]?, source: fn() -> List<u8>? fails E) -> Listing fails
   var (reader, contents) = Reader.start(source, whole)
   var grids = List<ListedGrid>()
   for grid in contents.grids {
-    invariant reader.is_between_grids() and reader.input.input.whole == whole
-
     stored_size = if grid.shape.size() == 0 { 0 } else { reader.skip_grid(source) }
     grids.push(ListedGrid {
       name: grid.name,

@@ -117,8 +117,6 @@ fn read_all_mixed<E>(
   check_limit(contents.grids.map(grid => grid.shape.size()), max_values)
   var grids = Map<Text, HeldGrid>()
   for grid in contents.grids {
-    invariant reader.is_between_grids() and reader.input.input.whole == whole
-
     wanted = typed.value_type(form_of(grid), grid.precision)
     values = reader.next_grid_as(wanted, grid.shape.size(), source)
     grids[grid.name] = HeldGrid { shape: grid.shape, precision: grid.precision, values }

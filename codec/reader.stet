@@ -238,6 +238,8 @@ pub fn Reader.select_from_grid<B: Sample, E>(
     invariant @has_failed and @sweep.scan.extents.grid == size and @sweep.is_saved()
     invariant @sweep.saved.precision() == B.precision
     invariant @is_in_step(old @input.passed) and has_passed(@input, @sweep, @contents)
+
+    // Every answer keeps up with the sweep.
     invariant every k, answer in answers {
       answer.start == old answers[k].start
         and answer.end == old answers[k].end
