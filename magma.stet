@@ -14,6 +14,7 @@ must only panic explicitly
 part listing, mixed, selecting
 
 import system
+import ./codec/block
 import ./codec/frames { Payload }
 import ./codec/header
 import ./codec/reader { Reader }
@@ -21,7 +22,6 @@ import ./codec/refusal
 import ./codec/requesting { Answer }
 import ./codec/sample
 import ./codec/shape
-import ./codec/sweep
 import ./codec/typed { Restored }
 import ./codec/writer { Writer }
 
@@ -126,8 +126,10 @@ pub fn pack<T: Sample>(grids: [Grid<T>], state: [u8] = []) -> List<u8> fails Mis
 // The bytes are exactly a frame for the header and one for each block, and all pass their
 // checksums.
 spec fn is_whole(bytes: [u8], contents: Header) -> Bool {
-  frames.sound_end(bytes, 1 + contents.grids.sum(grid => sweep.blocks_in(grid.shape.size())))
-    == bytes.size
+  frames.sound_end(
+    bytes,
+    1 + contents.grids.sum(grid => grid.shape.size().ceil_div(block.max_misses)),
+  ) == bytes.size
 }
 
 // Like `read`, for a checkpoint that's in memory.
