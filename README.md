@@ -3,7 +3,7 @@
 Lossless checkpoints of three-dimensional floating-point grids, as a Stet package. A simulation saves its grids, and after a crash it restarts from them bit for bit. Each value is guessed from the seven visited corners of its cube (the Lorenzo predictor), and only the length of the miss and its significant bits are stored. A checkpoint that's cut short or fails its checksum is refused.
 
 ## Use it
-Add the package with `stet add PATH_TO_THIS_FOLDER volcano/magma`. The first time, that takes a minute or two, since it checks some of the proofs. It opens no files itself, so it needs no permissions. The program below needs `may edit run.magma` in the limits of its own package.stet.
+Add the package with `stet add PATH_TO_THIS_FOLDER volcano/magma`. The first time, that takes several minutes, since it checks some of the proofs. It opens no files itself, so it needs no permissions. The program below needs `may edit run.magma` in the limits of its own package.stet.
 
 ```stet
 import io
