@@ -1,7 +1,7 @@
 # Notes
 
 ## Open questions
-- **May `Refusal` and `Misuse` ever get new cases?** Programs have to compile as before, and a new case breaks any `match` that lists them all. So the new reasons have their own types, `WidthRefusal` and `GridMisuse`, and a caller of `select` who only catches `Refusal` doesn't catch a wrong width. For the same reason, `read`, `unpack` and `read_with` refuse a mixed checkpoint with `wrong_precision`, whose message suggests the other width and not `read_mixed`.
+- **Should a request ever round?** The ticket doesn't say what a 64-bit value such as 0.1 becomes when it's requested as a 32-bit float, at either width. Rounding it would break rules 1, 2 and 8, so the selection is refused, with a `WidthRefusal`. A field that was widened before it was saved is never refused for that. One that was really computed in 64 bits usually is, so there rule 11 gives way, and a restart has to request 64-bit floats and round them itself.
 
 ## Rules that must always hold
 1. Every value comes back with the bits it went in with, even a negative zero, an infinity or a NaN pattern.
@@ -11,14 +11,17 @@
 5. No file, however mangled, crashes the program that reads it.
 6. Twenty million values pack or unpack in a few seconds, in about two planes of working memory.
 7. A smooth field shrinks, and pure noise grows only slightly.
-8. The planes I ask for come back with exactly the bits I saved, whatever else the checkpoint holds and whatever else I ask for.
+8. The planes I ask for come back with exactly the bits I saved, whatever else the checkpoint holds and whatever else I ask for. If I accept the other width, they're exactly the same values, which convert back to those bits.
 9. Listing and selecting refuse a checkpoint that's cut short, fails a checksum or has bytes after its end, even in a part I didn't ask for.
 10. Besides its answers, the header and the fixed buffers, selecting takes about two planes of memory, however large the checkpoint is and however deep my planes lie.
+11. One restart, with the same requests, works on my checkpoints from before and after a field changed its width, so long as the width that I request can hold its values.
+12. A request that doesn't accept either width gets the answer or the refusal that it always did, and as fast.
+13. Programs that use the package go on compiling. So the existing kinds of failure get no new cases, and nor do the other public variants, and a record that callers can take apart gets no new fields.
 
 ## Other rules
 - A checkpoint holds any number of grids, each with its own name, shape and width, even if it's empty.
 - Grids of a single width give the same bytes however they're saved. A release from before mixed widths refuses a mixed checkpoint.
-- `read`, `unpack` and `read_with` refuse a checkpoint that has any grid of the other width, before they hand over a value.
+- `read`, `unpack` and `read_with` refuse a checkpoint that has any grid of the other width, before they hand over a value. That refusal's message names the other width, and also points to `read_mixed`.
 - A portion with any value at another width than its grid's is a misuse when saving, and is refused when restoring. None of it is used. One grid's portions can be floats and bit patterns by turns.
 - A mixed save of no grids at all makes a 64-bit checkpoint.
 - Floats and their bit patterns make the same checkpoint, so either can read what the other wrote.
@@ -37,8 +40,9 @@
 - A grid's stored size is the bytes of its blocks, with their framing. Listing decodes no values.
 - Requests may come in any order, mix types, repeat a grid and overlap. The caller gets every answer or none.
 - A range of planes that runs backwards, starts below zero or goes past the expected shape is a misuse, before anything is read. An empty range gives no values, but its request is still checked.
-- Before any value is decoded, the first request that doesn't fit is refused by its grid's name: for a missing grid, else another shape, else another width.
-- A NaN pattern that a float can't hold only refuses a selection if it's in planes that were requested as floats.
+- Before any value is decoded, the first request that doesn't fit is refused by its grid's name: for a missing grid, else another shape, else another width. A request for floats that accepts either width fits both, and one for bit patterns only ever fits the grid's own.
+- A NaN pattern that a float can't hold only refuses a selection if it's in planes that were requested as floats. That holds at either width, and the one NaN that a float can hold becomes the other width's.
+- A 64-bit value that no 32-bit float equals, because it's too precise, too large or too small, only refuses a selection if it's in planes that were requested as 32-bit floats. If an answer meets both that and such a NaN, the first of them decides the refusal.
 - A selection's `max_values` counts the values requested, summed over the requests. It's checked once they've all been found to fit.
 - Grids that nobody requested, and blocks after a grid's last requested plane, are checksummed but not decoded.
 - `take_answer` gives each answer once, and only as the type that was requested.
