@@ -29,7 +29,7 @@ Refusal is Shown {
       :bad_checksum(offset) => "the checkpoint fails its checksum in the frame at byte {offset}"
       :malformed(offset) => "the frame at byte {offset} passes its checksum, but makes no sense"
       :trailing_bytes(offset) => "there's more data after the checkpoint ends, at byte {offset}"
-      :wrong_precision(found) => "the checkpoint holds {found.bits}-bit values, so read it as those"
+      :wrong_precision(found) => "the checkpoint holds {found.bits}-bit values, so read it as those, or with read_mixed if it has mixed widths"
       :nan_would_change => "the checkpoint has a NaN that a float can't hold, so read its bits"
       :too_large(limit) => "the checkpoint has more values than max_values, which is {limit}"
       :no_such_grid(name) => "the checkpoint has no grid named {name}"
