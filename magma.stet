@@ -19,7 +19,7 @@ import ./codec/frames { Payload }
 import ./codec/header
 import ./codec/reader { Reader }
 import ./codec/refusal
-import ./codec/requesting { Answer }
+import ./codec/requesting { Answer, WouldRound }
 import ./codec/sample
 import ./codec/shape
 import ./codec/typed { Restored }

@@ -3,6 +3,7 @@
 part of magma
 
 pub type Request = requesting.Request
+pub type FlexibleRequest = requesting.FlexibleRequest
 pub type Planes = requesting.Planes
 pub type ValueType = typed.ValueType
 
@@ -27,7 +28,7 @@ pub fn select<E>(
   requests: [Request],
   max_values: Size = system.default_decode_limit,
 ) -> Selection fails E | Refusal | WidthRefusal | GridMisuse {
-  select_all<E>(none, source, requests, max_values)
+  select_flexible<E>(source, requests.map(requesting.as_flexible), max_values)
 }
 
 // Like `select`, for a checkpoint that's in memory.
@@ -36,13 +37,37 @@ pub fn select_packed(
   requests: [Request],
   max_values: Size = system.default_decode_limit,
 ) -> Selection fails Refusal | WidthRefusal | GridMisuse {
+  select_flexible_packed(bytes, requests.map(requesting.as_flexible), max_values)
+}
+
+// Like `select`, but each request for floats can accept a grid that was saved at either width. The
+// header still gives the saved widths. Nothing is rounded, so if planes that are requested as F32s
+// have a value that only an F64 can hold, it fails with a WidthRefusal.
+//
+//     request = FlexibleRequest { name: "melt", shape, value_type: :f32, either_width: true }
+//     var selection = magma.select_flexible(() => file.next(), [request])
+//     melt = selection.take_answer<F32>(0)
+pub fn select_flexible<E>(
+  source: fn() -> List<u8>? fails E,
+  requests: [FlexibleRequest],
+  max_values: Size = system.default_decode_limit,
+) -> Selection fails E | Refusal | WidthRefusal | GridMisuse {
+  select_all<E>(none, source, requests, max_values)
+}
+
+// Like `select_flexible`, for a checkpoint that's in memory.
+pub fn select_flexible_packed(
+  bytes: [u8],
+  requests: [FlexibleRequest],
+  max_values: Size = system.default_decode_limit,
+) -> Selection fails Refusal | WidthRefusal | GridMisuse {
   select_all(bytes, () => none, requests, max_values)
 }
 
 fn select_all<E>(
   whole: [u8]?,
   source: fn() -> List<u8>? fails E,
-  requests: [Request],
+  requests: [FlexibleRequest],
   max_values: Size,
 ) -> Selection fails E | Refusal | WidthRefusal | GridMisuse {
   var by_grid = Map<Text, List<Answer>>(), counts = List<Size>()
@@ -73,6 +98,8 @@ fn select_all<E>(
       match grid.precision {
         :single => reader.select_from_grid<u32, E>(edit wanted, source)
         :double => reader.select_from_grid<u64, E>(edit wanted, source)
+      } catch WouldRound(_) {
+        fail WidthRefusal { name: grid.name, found: grid.precision }
       }
     }
 

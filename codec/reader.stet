@@ -8,7 +8,7 @@ import ./frames { Frame }
 import ./header { MixedHeader }
 import ./lorenzo { Extents, Past, Scan, Stretch, are_misses, are_words, can_hold }
 import ./refusal { Misuse, Refusal }
-import ./requesting { Answer }
+import ./requesting { Answer, WouldRound }
 import ./sample { Precision, Sample }
 import ./sweep { Sweep, block_count, block_size, blocks_in, is_in_block, misses_from }
 import ./typed { Restored, ValueType }
@@ -207,7 +207,7 @@ pub fn Reader.select_from_grid<B: Sample, E>(
   edit self,
   edit answers: [Answer],
   source: fn() -> List<u8>? fails E,
-) fails E | Refusal {
+) fails E | Refusal | WouldRound {
   proved require @is_between_grids() and every answer in answers { answer.has_reached(0) }
   claim if succeeds { @is_between_grids() }
   claim @input.input.whole == old @input.input.whole

@@ -11,19 +11,40 @@ import ./typed { Restored, ValueType }
 // `shape` is what the whole grid is expected to have. With no `planes`, it asks for all of them.
 pub data Request { name: Text, shape: Shape, value_type: ValueType, planes: Planes? = none }
 
+// The same, but a request for floats can accept a grid that was saved at `either_width`. Its values
+// are converted, and never rounded. This isn't a field of Request, since a new one would stop a
+// caller's pattern from compiling.
+pub data FlexibleRequest {
+  name: Text,
+  shape: Shape,
+  value_type: ValueType,
+  planes: Planes? = none,
+  either_width: Bool = false,
+}
+
+pub fn as_flexible(request: Request) -> FlexibleRequest {
+  Request { name, shape, value_type, planes } = request
+  FlexibleRequest { name, shape, value_type, planes }
+}
+
+// An answer of singles has met a double that none of them equals.
+pub data WouldRound {}
+
 // The planes from z = `start` up to z = `end`, which is left out. They're counted from zero.
 pub data Planes { start: Int, end: Int }
 
 // Fails unless the request fits `found`, which is the checkpoint's grid of that name.
-pub fn check_fit(request: Request, found: MixedGridInfo?) fails Refusal | WidthRefusal {
+pub fn check_fit(request: FlexibleRequest, found: MixedGridInfo?) fails Refusal | WidthRefusal {
   claim succeeds
     == (found is some(grid)
       and grid.shape == request.shape
-      and grid.precision == request.value_type.precision)
+      and (grid.precision == request.value_type.precision
+        or request.either_width and request.value_type is :f64 | :f32))
 
   grid = found else fail Refusal.no_such_grid(request.name)
   if grid.shape != request.shape { fail Refusal.wrong_shape(request.name, grid.shape) }
-  if grid.precision != request.value_type.precision {
+  takes_either = request.either_width and request.value_type is :f64 | :f32
+  if grid.precision != request.value_type.precision and not takes_either {
     fail WidthRefusal { name: request.name, found: grid.precision }
   }
 }
@@ -62,7 +83,7 @@ spec fn Answer.can_hold(self, grid: [u64], first: Int, end: Int) -> Bool {
   }
 }
 
-pub fn Answer.new(index: Size, request: Request) -> Answer fails GridMisuse {
+pub fn Answer.new(index: Size, request: FlexibleRequest) -> Answer fails GridMisuse {
   spec first = request.planes?.start else 0
   spec last = request.planes?.end else request.shape.nz
 
@@ -102,7 +123,7 @@ pub fn values_needed(answers: [Answer]) -> Size {
 
 // Gives each answer its share of the grid's next bit patterns, which begin at `position`.
 pub fn offer_to_all<B: Sample>(edit answers: [Answer], position: Size, patterns: [B])
-    fails Refusal {
+    fails Refusal | WouldRound {
   proved require every answer in answers { answer.has_reached(position) }
   claim if succeeds {
     every k, answer in answers {
@@ -123,7 +144,7 @@ pub fn offer_to_all<B: Sample>(edit answers: [Answer], position: Size, patterns:
   for edit answer in answers { answer.offer(position, patterns) }
 }
 
-fn Answer.offer<B: Sample>(edit self, position: Size, patterns: [B]) fails Refusal {
+fn Answer.offer<B: Sample>(edit self, position: Size, patterns: [B]) fails Refusal | WouldRound {
   proved require @has_reached(position)
   claim @start == old @start and @end == old @end
   claim if succeeds { @has_reached(position + patterns.size) }
@@ -152,8 +173,9 @@ fn Answer.offer<B: Sample>(edit self, position: Size, patterns: [B]) fails Refus
 // when many answers grow side by side, the allocator keeps much of what they outgrow.
 const advance = 1 << 22
 
-// Adds values with these bits to a list that will have `size` in the end.
-fn append<B: Sample, T: Sample>(patterns: [B], size: Size, edit values: List<T>) fails Refusal {
+// Adds the values of these bit patterns to a list that will have `size` in the end.
+fn append<B: Sample, T: Sample>(patterns: [B], size: Size, edit values: List<T>)
+    fails Refusal | WouldRound {
   proved require patterns.size > 0 and values.size + patterns.size <= size
   claim values.size == old values.size + patterns.size
   claim every grid: List<u64>, first: Size {
@@ -167,10 +189,15 @@ fn append<B: Sample, T: Sample>(patterns: [B], size: Size, edit values: List<T>)
   room = earned_room(size, min(max(end, advance), size) - 1)
   values.reserve_exact(room - start)
   values.grow_to(end, T.from_word(0))
-  if not convert(patterns, edit values[start..]) { fail Refusal.nan_would_change }
+  if convert(patterns, edit values[start..]) { return }
+
+  // The first value that changed decides, so it doesn't matter where the portions end.
+  changed = patterns.first_where(pattern => not converts_back(value_of<B, T>(pattern), pattern))
+  if changed is some(pattern) and not value_of<B, F64>(pattern).is_nan() { fail WouldRound {} }
+  fail Refusal.nan_would_change
 }
 
-// Returns false if any of the values couldn't hold exactly the bits of its pattern.
+// Returns false if any of the values wouldn't convert back to exactly the bits of its pattern.
 simd fn convert<B: Sample, T: Sample>(patterns: [B], edit values: [T]) -> Bool {
   require patterns.size == values.size
   claim result == every i in 0..values.size { values[i].to_word() == patterns[i].to_word() }
@@ -178,9 +205,17 @@ simd fn convert<B: Sample, T: Sample>(patterns: [B], edit values: [T]) -> Bool {
 
   var is_changed = false
   for i in 0..patterns.size {
-    values[i] = T.from_word(patterns[i].to_word())
-    is_changed |= values[i].to_word() != patterns[i].to_word()
+    values[i] = value_of<B, T>(patterns[i])
+    is_changed |= not converts_back(values[i], patterns[i])
   }
 
   not is_changed
+}
+
+inline fn value_of<B: Sample, T: Sample>(pattern: B) -> T {
+  T.from_word(sample.at_width(pattern.to_word(), B.precision, T.precision))
+}
+
+inline fn converts_back<B: Sample, T: Sample>(value: T, pattern: B) -> Bool {
+  sample.at_width(value.to_word(), T.precision, B.precision) == pattern.to_word()
 }

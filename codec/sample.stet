@@ -52,6 +52,15 @@ u32 is Sample {
 // A value of this type can have exactly these bits.
 pub spec fn holds<T: Sample>(word: u64) -> Bool { T.from_word(word).to_word() == word }
 
+// The word of the nearest float of another width.
+pub inline fn at_width(word: u64, from: Precision, to: Precision) -> u64 {
+  match (from, to) {
+    (:single, :double) => F64(F32.from_word(word)).to_word()
+    (:double, :single) => F32(F64.from_word(word)).to_word()
+    else => word
+  }
+}
+
 // Returns false if any of the values couldn't hold exactly the bits of its word.
 pub inline fn from_words<T: Sample>(words: [u64], edit values: [T]) -> Bool {
   require words.size == values.size
