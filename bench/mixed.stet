@@ -3,12 +3,13 @@
 // returns.
 
 import io
-import magma { MixedGrid, MixedGridInfo, MixedHeader, Planes, Request, Shape }
+import magma { FlexibleRequest, MixedGrid, MixedGridInfo, MixedHeader, Planes, Request, Shape }
 import unix
 
-// The first two save the file, and the others read it. `select` takes three numbers for each
-// request: a grid, and the start and the end of its planes.
-type Call = write | write_with | read | read_with | list | select
+// The first three save the file, and the others read it. `select` takes three numbers for each
+// request: a grid, and the start and the end of its planes. `convert` does too, and asks for the
+// width that the grid doesn't have, so it needs a file from `write_widened`.
+type Call = write | write_with | write_widened | read | read_with | list | select | convert
 
 data WrongValues {}
 
@@ -41,10 +42,12 @@ fn main() -> u8 {
   match call {
     :write => write(path, shape, grids)
     :write_with => write_with(path, shape, grids)
+    :write_widened => write_widened(path, shape, grids)
     :read => read(path, grids)
     :read_with => read_with(path, shape, grids)
     :list => list(path, grids)
     :select => select(path, shape, grids, numbers[4..])
+    :convert => convert(path, shape, grids, numbers[4..])
   }
 
   0
@@ -67,10 +70,19 @@ fn smooth(shape: Shape, grid: Int, planes: Planes) -> List<F64> {
 // Here all the grids have the first one's field.
 fn write(path: Path, shape: Shape, grids: [MixedGridInfo]) {
   doubles = smooth(shape, 0, Planes { start: 0, end: shape.nz })
-  singles = doubles.map(F32)
+  write_whole(path, grids, doubles, doubles.map(F32))
+}
+
+// Here they all have that field as singles, which are widened for the 64-bit grids.
+fn write_widened(path: Path, shape: Shape, grids: [MixedGridInfo]) {
+  singles = smooth(shape, 0, Planes { start: 0, end: shape.nz }).map(F32)
+  write_whole(path, grids, singles.map(F64), singles)
+}
+
+fn write_whole(path: Path, grids: [MixedGridInfo], doubles: [F64], singles: [F32]) {
   whole = grids.map(grid => MixedGrid {
     name: grid.name,
-    shape,
+    shape: grid.shape,
     values: if grid.precision == :double { :f64(doubles) } else { :f32(singles) },
   })
 
@@ -157,6 +169,33 @@ fn select(path: Path, shape: Shape, grids: [MixedGridInfo], numbers: [Size]) {
     is_right = match grids[i].precision {
       :double => selection.take_answer<F64>(index) == expected
       :single => selection.take_answer<F32>(index) == expected.map(F32)
+    }
+
+    if not is_right { fail WrongValues {} }
+  }
+}
+
+fn convert(path: Path, shape: Shape, grids: [MixedGridInfo], numbers: [Size]) {
+  wanted = numbers.chunks(3).map(three => (three[0], Planes { start: three[1], end: three[2] }))
+  requests = wanted.map(((i, planes)) => FlexibleRequest {
+    name: grids[i].name,
+    shape,
+    value_type: if grids[i].precision == :double { :f32 } else { :f64 },
+    planes,
+    either_width: true,
+  })
+
+  var file = io.reader(path)
+  before = Reading.now()
+  var selection = magma.select_flexible(() => file.next(), requests)
+  bits = wanted.sum(((i, planes)) => (planes.end - planes.start) * grids[i].precision.other().bits)
+  report_since(before, bits / 8 * shape.plane_size())
+
+  for index, (i, planes) in wanted {
+    expected = smooth(shape, 0, planes).map(F32)
+    is_right = match grids[i].precision {
+      :double => selection.take_answer<F32>(index) == expected
+      :single => selection.take_answer<F64>(index) == expected.map(F64)
     }
 
     if not is_right { fail WrongValues {} }

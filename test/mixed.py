@@ -35,6 +35,15 @@ def check_large_file():
     assert working_memory("select", 8, shape, [(0, 3, 8)] * 300) < 16 * MB
 
 
+def check_other_width():
+    """The first grid is 64-bit and is requested as singles, and the second the other way round."""
+    shape = (256, 256, 160)
+    for grids in [1, 2]:
+        working_memory("write_widened", grids, shape)
+        assert working_memory("convert", grids, shape, [(grids - 1, 150, 152)]) < 7 * MB
+        assert working_memory("convert", grids, shape, [(grids - 1, 0, 160)]) < 9 * MB
+
+
 def check_two_planes(grids, shape):
     """It takes two planes of the widest grid that's requested, whatever else the file has."""
     plane, last = shape[0] * shape[1], (shape[2] - 1, shape[2])
@@ -49,6 +58,7 @@ with tempfile.TemporaryDirectory() as folder:
     program, file = f"{folder}/mixed", f"{folder}/checkpoint"
     subprocess.run(["stet", "build", "bench/mixed.stet", "-o", program], check=True)
     check_large_file()
+    check_other_width()
     check_two_planes(4, (2000, 2000, 3))
     check_two_planes(40, (500, 500, 3))
     check_two_planes(2, (30, 20, 30_000))
