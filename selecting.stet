@@ -28,7 +28,7 @@ pub fn select<E>(
   requests: [Request],
   max_values: Size = system.default_decode_limit,
 ) -> Selection fails E | Refusal | WidthRefusal | GridMisuse {
-  select_flexible<E>(source, requests.map(requesting.as_flexible), max_values)
+  select_all<E>(none, source, requests, Set(), max_values)
 }
 
 // Like `select`, for a checkpoint that's in memory.
@@ -37,7 +37,7 @@ pub fn select_packed(
   requests: [Request],
   max_values: Size = system.default_decode_limit,
 ) -> Selection fails Refusal | WidthRefusal | GridMisuse {
-  select_flexible_packed(bytes, requests.map(requesting.as_flexible), max_values)
+  select_all(bytes, () => none, requests, Set(), max_values)
 }
 
 // Like `select`, but each request for floats can accept a grid that was saved at either width. The
@@ -52,7 +52,8 @@ pub fn select_flexible<E>(
   requests: [FlexibleRequest],
   max_values: Size = system.default_decode_limit,
 ) -> Selection fails E | Refusal | WidthRefusal | GridMisuse {
-  select_all<E>(none, source, requests, max_values)
+  (plain, flexible) = requesting.split(requests)
+  select_all<E>(none, source, plain, flexible, max_values)
 }
 
 // Like `select_flexible`, for a checkpoint that's in memory.
@@ -61,13 +62,16 @@ pub fn select_flexible_packed(
   requests: [FlexibleRequest],
   max_values: Size = system.default_decode_limit,
 ) -> Selection fails Refusal | WidthRefusal | GridMisuse {
-  select_all(bytes, () => none, requests, max_values)
+  (plain, flexible) = requesting.split(requests)
+  select_all(bytes, () => none, plain, flexible, max_values)
 }
 
+// `flexible` has the indexes of the requests that accept either width.
 fn select_all<E>(
   whole: [u8]?,
   source: fn() -> List<u8>? fails E,
-  requests: [FlexibleRequest],
+  requests: [Request],
+  flexible: Set<Size>,
   max_values: Size,
 ) -> Selection fails E | Refusal | WidthRefusal | GridMisuse {
   var by_grid = Map<Text, List<Answer>>(), counts = List<Size>()
@@ -83,7 +87,10 @@ fn select_all<E>(
 
   var (reader, contents) = Reader.start(source, whole)
   found = Map.of(contents.grids.filter(grid => by_grid.has(grid.name)), grid => (grid.name, grid))
-  for request in requests { requesting.check_fit(request, found.get(request.name)) }
+  for index, request in requests {
+    requesting.check_fit(request, flexible.has(index), found.get(request.name))
+  }
+
   check_limit(counts, max_values)
 
   var answers = Map<Size, Restored?>()

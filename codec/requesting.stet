@@ -22,9 +22,15 @@ pub data FlexibleRequest {
   either_width: Bool = false,
 }
 
-pub fn as_flexible(request: Request) -> FlexibleRequest {
-  Request { name, shape, value_type, planes } = request
-  FlexibleRequest { name, shape, value_type, planes }
+// Returns the plain requests, and the indexes of those that accept either width.
+pub fn split(requests: [FlexibleRequest]) -> (List<Request>, Set<Size>) {
+  var plain = List<Request>(), flexible = Set<Size>()
+  for index, FlexibleRequest { name, shape, value_type, planes, either_width } in requests {
+    plain.push(Request { name, shape, value_type, planes })
+    if either_width { flexible.add(index) }
+  }
+
+  (plain, flexible)
 }
 
 // An answer of singles has met a double that none of them equals.
@@ -34,16 +40,17 @@ pub data WouldRound {}
 pub data Planes { start: Int, end: Int }
 
 // Fails unless the request fits `found`, which is the checkpoint's grid of that name.
-pub fn check_fit(request: FlexibleRequest, found: MixedGridInfo?) fails Refusal | WidthRefusal {
+pub fn check_fit(request: Request, either_width: Bool, found: MixedGridInfo?)
+    fails Refusal | WidthRefusal {
   claim succeeds
     == (found is some(grid)
       and grid.shape == request.shape
       and (grid.precision == request.value_type.precision
-        or request.either_width and request.value_type is :f64 | :f32))
+        or either_width and request.value_type is :f64 | :f32))
 
   grid = found else fail Refusal.no_such_grid(request.name)
   if grid.shape != request.shape { fail Refusal.wrong_shape(request.name, grid.shape) }
-  takes_either = request.either_width and request.value_type is :f64 | :f32
+  takes_either = either_width and request.value_type is :f64 | :f32
   if grid.precision != request.value_type.precision and not takes_either {
     fail WidthRefusal { name: request.name, found: grid.precision }
   }
@@ -83,7 +90,7 @@ spec fn Answer.can_hold(self, grid: [u64], first: Int, end: Int) -> Bool {
   }
 }
 
-pub fn Answer.new(index: Size, request: FlexibleRequest) -> Answer fails GridMisuse {
+pub fn Answer.new(index: Size, request: Request) -> Answer fails GridMisuse {
   spec first = request.planes?.start else 0
   spec last = request.planes?.end else request.shape.nz
 
