@@ -87,6 +87,39 @@ fn main() {
 
 mixed.stet, listing.stet and selecting.stet describe each call. They take checkpoints of one width too, including old ones, and all check every checksum to the end. `read`, `unpack` and `read_with` refuse a mixed checkpoint. Asking for a grid by name at the wrong width fails with a `WidthRefusal`. Saving a portion at the wrong width, requesting a bad range of planes, or taking values as another type than they were restored as fails with a `GridMisuse`.
 
+## Take a grid at either width
+A `FlexibleRequest` is like a `Request`, but one for floats can say `either_width: true`. Its answer then has the width that you requested, whichever the grid was saved at. Pass these to `select_flexible`, or in memory to `select_flexible_packed`. Here one restart reads checkpoints from before and after the melt went from 64 bits to 32.
+
+```stet
+import io
+import volcano/magma { FlexibleRequest, Grid, Shape }
+
+const shape = Shape { nx: 64, ny: 64, nz: 32 }
+
+fn restart() -> List<F32> {
+  requests = [FlexibleRequest { name: "melt", shape, value_type: :f32, either_width: true }]
+  var file = io.reader("run.magma")
+  var selection = magma.select_flexible(() => file.next(), requests)
+  Console.print("saved as {selection.header.grids[0].precision.bits}-bit")
+  selection.take_answer<F32>(0)
+}
+
+fn main() {
+  melt = List.filled_by(shape.size(), i => F32(i / shape.plane_size()) / 40.0)
+  widened = melt.map(F64)
+  wide = Grid { name: "melt", shape, values: widened }
+  io.save_with("run.magma", add => magma.write([wide], "step 120", add))
+  before = restart()
+
+  narrow = Grid { name: "melt", shape, values: melt }
+  io.save_with("run.magma", add => magma.write([narrow], "step 130", add))
+  after = restart()
+  Console.print("the same: {before == melt and after == melt}")
+}
+```
+
+**Nothing is rounded.** Any 32-bit number can be requested as a 64-bit float, and any that was widened can be requested back. But if the planes that you request as `:f32` have a value that no 32-bit float equals, such as the 64-bit 0.1, the selection fails with a `WidthRefusal`. To round those, request `:f64` and convert them yourself. A NaN with a sign or a payload is refused as a float of either width. A request for bit patterns, or one without `either_width`, needs the grid's own width.
+
 ## The demo
 A made-up magma chamber, which saves every 50 steps. Stop it or kill it, and the next run carries on.
 
@@ -114,7 +147,7 @@ The package uses up to eight cores, or as many as `STET_CORES` allows, and the b
 
 Besides your own grids, the package takes 2 to 5 MB for its cores' buffers and rows, however large the planes are, and up to 8 MB to restore rows of a few thousand values. Each list that it returns may add up to 4 MB, since memory comes in huge pages. If you pass a grid in portions, it also keeps one plane of it. A very long row adds eight bytes for each of its values. The list that `pack` returns has spare room, up to its own size again, which is never touched. The header is held whole, which takes up to three times the size of the state, and some 200 bytes for each grid.
 
-Selecting has to decode a grid from its start to the last plane requested, and keeps one plane and up to 1 MB more as it goes. In a file of eight grids of 256 x 256 x 160, with 503 MB of values, selecting the seventh's planes 150 up to 152 takes 0.1 s and 3.3 MB. Listing it takes 0.07 s and 0.4 MB (bench/mixed.stet). To restore everything, `read_mixed` is quicker than `select`.
+Selecting has to decode a grid from its start to the last plane requested, and keeps one plane and up to 1 MB more as it goes. In a file of eight grids of 256 x 256 x 160, with 503 MB of values, selecting the seventh's planes 150 up to 152 takes 0.1 s and 3.3 MB. Listing it takes 0.07 s and 0.4 MB (bench/mixed.stet). Requesting the other width takes about the same time and memory. To restore everything, `read_mixed` is quicker than `select`.
 
 ## The format
 The prediction is wrapping integer arithmetic on the floats' bits, so nothing is rounded and every machine agrees. A corner outside the grid counts as zero. Each layer is described at the top of its file in codec/: frames.stet (checksums), header.stet, lorenzo.stet (the predictor), block.stet (16,384 misses) and huffman.stet (their lengths) and bits.stet (the bit packer). writer.stet and reader.stet share the blocks among the cores. The lemmas are in codec/proofs/, and `stet doc FILE --code` prints a file without its proofs.
@@ -127,7 +160,9 @@ These hold for the package's four types of value. They suppose that memory doesn
 - The predictor's misses are those of the seven corners, however a grid's rows are cut into portions or shared among the cores. Those misses give back the grid's bits.
 - Any block of misses is accepted and comes back, through the Huffman code and the bit packer (`block_comes_back` in proved.stet).
 - If the input has a grid's blocks where the reader expects them, it restores that grid bit for bit or fails, so it never quietly changes a NaN. A batch of sound blocks is refused exactly when the type can't hold one of its values.
-- Likewise, selecting from that grid gives each answer its whole range, bit for bit, or fails, whatever else is requested of the grid. An answer refuses a portion exactly when its type can't hold a value in its own range. Pairing each request with its grid and its answer is only tested.
+- Likewise, selecting from that grid gives each answer its whole range, bit for bit at the grid's own width, or fails, whatever else is requested of the grid. An answer refuses a portion exactly when its type can't hold a value in its own range. Pairing each request with its grid and its answer is only tested.
+- At the other width, an answer is never rounded: of each value saved and the one returned, the 64-bit one is exactly the 32-bit one widened. That holds because each value is converted back and compared as it's read. An answer refuses a portion exactly when a value in its own range wouldn't keep its bits on that round trip. That every 32-bit number does keep them is only tested.
+- A request fits a grid of its shape exactly when it has the grid's width, or is for floats and accepts either. Passing each request's own `either_width` to that rule is only tested.
 - The proofs stop at one batch of blocks when writing, and at one grid, or one portion of it, when reading. The code that joins those into a whole checkpoint is only tested, as the next list says.
 
 **Damage is refused.**
@@ -143,17 +178,18 @@ These hold for the package's four types of value. They suppose that memory doesn
 ## What's checked as it runs
 Writing has five deliberate panics, which are checked on every call and not proved. Choosing a block's Huffman code has four: that the code is complete, that each length in use has a code, and two on its counts. So a slip there would stop a save, and not spoil it. The other is that a single's word has nothing in its low half.
 
-Selecting has one such check: that the grid it has reached has the width that was requested, and all of the planes.
+Selecting has one such check: that the grid it has reached has the width that the header gave, and all of the planes requested.
 
 ## What's only tested
 - The whole round trip, on generated and special bit patterns, with whole checkpoints of many blocks compared with a plain version, in many shapes and portions. That's all that covers the header, the rows and planes that a shape gives, the order in which blocks and grids are sent and returned, carrying a grid from one call to the next, and writing the frames and their checksums.
 - Mixed checkpoints and selections as a whole, on drawn grids, portions and requests. The refusal of a portion at the wrong width, the order of a selection's refusals, which blocks it decodes, and what a listing says are only tested too.
+- Requests at either width as a whole, on drawn fields and ranges, against widening by integers. So is whether a value that would change is refused for the width or as a NaN.
 - That writing ends, that the Huffman code is the shortest one, and that `max_values` is kept to.
 - The demo finishes identical when it's stopped at any step, and through simulated crashes, power cuts and disk failures.
 - Sample checkpoints are refused when they're cut at any byte or have any one bit flipped. Lost, repeated and spliced frames are refused too.
 - Saved checkpoints of format version 1 still restore, and the same grids still give those bytes.
 - If several blocks are read at once, the first fault is the one that's reported.
-- Time and size on twenty million values (test/full_size.py). The working memory of each call, on whole grids and on planes of several sizes, with drawn shapes and fields, and of refusing a vast grid that's cut short (test/memory.py). The same for listing, selecting and mixed widths (test/mixed.py).
+- Time and size on twenty million values (test/full_size.py). The working memory of each call, on whole grids and on planes of several sizes, with drawn shapes and fields, and of refusing a vast grid that's cut short (test/memory.py). The same for listing, selecting at either width, and mixed widths (test/mixed.py).
 - One core and several write the same bytes, with AVX-512 and without (test/cores.py).
 - The examples above run (test/readme.py), and another program can add the package and run them (slow/as_dependency.py, which has to be run by hand).
 

@@ -4,7 +4,7 @@ import ./codec/block { Encoder }
 import ./codec/input
 import ./codec/lorenzo { Extents, along_x, along_z, miss_at, word_at }
 import ./codec/reader { Reader }
-import ./magma { Form, Portions, Request, Sample, ValueType }
+import ./magma { FlexibleRequest, Form, Portions, Request, Sample, ValueType }
 
 // No bytes crash `unpack`, or keep it busy for ever.
 pub fn unpack_anything(bytes: [u8], max_values: Size) {
@@ -81,6 +81,26 @@ pub fn read_any_widths(
   select(copy answers, requests, max_values) catch _ {}
   read_mixed(copy answers, form, max_values) catch _ {}
   read_mixed_portions(copy answers, portions) catch _ {}
+}
+
+// And for requests that accept either width.
+pub fn select_packed_at_either_width(bytes: [u8], requests: [FlexibleRequest], max_values: Size) {
+  claim never panics except [reader.out_of_step]
+  claim terminates
+  claim if succeeds { Reader.finish returned _ }
+
+  _ = magma.select_flexible_packed(bytes, requests, max_values)
+}
+
+pub fn select_at_either_width(
+  take answers: List<Answer>,
+  requests: [FlexibleRequest],
+  max_values: Size,
+) {
+  claim never panics except [input.too_much_input, reader.out_of_step]
+  claim if succeeds { Reader.finish returned _ }
+
+  _ = magma.select_flexible(() => next_answer(edit answers), requests, max_values)
 }
 
 fn list_packed(bytes: [u8]) {

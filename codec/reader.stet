@@ -213,7 +213,7 @@ pub fn Reader.select_from_grid<B: Sample, E>(
   claim @input.input.whole == old @input.input.whole
 
   // Each answer gets all of its range. If the input goes on with a grid's blocks, those values are
-  // that grid's bit for bit, whatever the other answers are.
+  // exactly that grid's, and at its own width bit for bit, whatever the other answers are.
   claim if succeeds {
     every k, answer in answers {
       answer.start == old answers[k].start
@@ -224,7 +224,7 @@ pub fn Reader.select_from_grid<B: Sample, E>(
 
   claim every file: List<u8>, grid: List<u64> {
     if succeeds and @is_reading<B>(file, old @input.passed, grid) {
-      every answer in answers { answer.is_of(grid) }
+      every answer in answers { answer.is_of(B.precision, grid) }
     }
   }
 
@@ -248,7 +248,7 @@ pub fn Reader.select_from_grid<B: Sample, E>(
 
     invariant every file: List<u8>, grid: List<u64> {
       if @is_reading<B>(file, old @input.passed, grid) {
-        @can_go_on(grid) and every answer in answers { answer.is_of(grid) }
+        @can_go_on(grid) and every answer in answers { answer.is_of(B.precision, grid) }
       }
     }
 

@@ -1,10 +1,10 @@
 // What a caller can ask a checkpoint for, and the answers as they're filled in.
 
 import ./header { MixedGridInfo }
-import ./lorenzo { are_words, can_hold }
+import ./lorenzo { are_words, word_at }
 import ./reader { earned_room }
 import ./refusal { GridMisuse, Refusal, WidthRefusal }
-import ./sample { Sample }
+import ./sample { Precision, Sample, can_become, is_saved_as }
 import ./shape { Shape }
 import ./typed { Restored, ValueType }
 
@@ -70,24 +70,33 @@ pub spec fn Answer.has_reached(self, position: Int) -> Bool {
   @values.size() == max(min(position, @end) - @start, 0)
 }
 
-// Those that it has are this grid's, bit for bit.
-pub spec fn Answer.is_of(self, grid: [u64]) -> Bool {
+// Those that it has are exactly this grid's, whose words have the `saved` width.
+pub spec fn Answer.is_of(self, saved: Precision, grid: [u64]) -> Bool {
   match @values {
-    :f64(values) => are_words(values, grid, @start)
-    :f32(values) => are_words(values, grid, @start)
-    :u64(values) => are_words(values, grid, @start)
-    :u32(values) => are_words(values, grid, @start)
+    :f64(values) => are_values(values, saved, grid, @start)
+    :f32(values) => are_values(values, saved, grid, @start)
+    :u64(values) => are_values(values, saved, grid, @start)
+    :u32(values) => are_values(values, saved, grid, @start)
   }
 }
 
 // Its type can hold the grid's values from `first` to `end`.
-spec fn Answer.can_hold(self, grid: [u64], first: Int, end: Int) -> Bool {
+spec fn Answer.can_hold(self, saved: Precision, grid: [u64], first: Int, end: Int) -> Bool {
   match @values {
-    :f64(_) => can_hold<F64>(grid, first, end)
-    :f32(_) => can_hold<F32>(grid, first, end)
-    :u64(_) => can_hold<u64>(grid, first, end)
-    :u32(_) => can_hold<u32>(grid, first, end)
+    :f64(_) => can_hold<F64>(saved, grid, first, end)
+    :f32(_) => can_hold<F32>(saved, grid, first, end)
+    :u64(_) => can_hold<u64>(saved, grid, first, end)
+    :u32(_) => can_hold<u32>(saved, grid, first, end)
   }
+}
+
+// Like lorenzo's `are_words` and `can_hold`, for a type that needn't have the grid's width.
+spec fn are_values<T: Sample>(values: [T], saved: Precision, grid: [u64], start: Int) -> Bool {
+  every i in 0..values.size { is_saved_as(values[i], saved, word_at(grid, start + i)) }
+}
+
+spec fn can_hold<T: Sample>(saved: Precision, grid: [u64], start: Int, end: Int) -> Bool {
+  every i in start..end { can_become<T>(saved, word_at(grid, i)) }
 }
 
 pub fn Answer.new(index: Size, request: Request) -> Answer fails GridMisuse {
@@ -143,7 +152,7 @@ pub fn offer_to_all<B: Sample>(edit answers: [Answer], position: Size, patterns:
   claim every grid: List<u64> {
     if succeeds and are_words(patterns, grid, position) {
       every k, answer in answers {
-        if (old answers)[k].is_of(grid) { answer.is_of(grid) }
+        if (old answers)[k].is_of(B.precision, grid) { answer.is_of(B.precision, grid) }
       }
     }
   }
@@ -158,10 +167,13 @@ fn Answer.offer<B: Sample>(edit self, position: Size, patterns: [B]) fails Refus
 
   // It fails just when a value in its own range would change.
   claim every grid: List<u64> {
-    if (old self).is_of(grid) and are_words(patterns, grid, position) {
-      succeeds
-          == (old self).can_hold(grid, max(@start, position), min(@end, position + patterns.size))
-        and if succeeds { @is_of(grid) }
+    if (old self).is_of(B.precision, grid) and are_words(patterns, grid, position) {
+      succeeds == (old self).can_hold(
+        B.precision,
+        grid,
+        max(@start, position),
+        min(@end, position + patterns.size),
+      ) and if succeeds { @is_of(B.precision, grid) }
     }
   }
 
@@ -185,10 +197,14 @@ fn append<B: Sample, T: Sample>(patterns: [B], size: Size, edit values: List<T>)
     fails Refusal | WouldRound {
   proved require patterns.size > 0 and values.size + patterns.size <= size
   claim values.size == old values.size + patterns.size
+
+  // At the grid's own width, nothing is refused for rounding.
+  claim if B.precision == T.precision { succeeds or fails Refusal }
   claim every grid: List<u64>, first: Size {
-    if are_words(old values, grid, first) and are_words(patterns, grid, first + old values.size) {
-      succeeds == can_hold<T>(grid, first + old values.size, first + values.size)
-        and if succeeds { are_words(values, grid, first) }
+    if are_values(old values, B.precision, grid, first)
+        and are_words(patterns, grid, first + old values.size) {
+      succeeds == can_hold<T>(B.precision, grid, first + old values.size, first + values.size)
+        and if succeeds { are_values(values, B.precision, grid, first) }
     }
   }
 
@@ -207,8 +223,15 @@ fn append<B: Sample, T: Sample>(patterns: [B], size: Size, edit values: List<T>)
 // Returns false if any of the values wouldn't convert back to exactly the bits of its pattern.
 simd fn convert<B: Sample, T: Sample>(patterns: [B], edit values: [T]) -> Bool {
   require patterns.size == values.size
-  claim result == every i in 0..values.size { values[i].to_word() == patterns[i].to_word() }
-  claim result == every pattern in patterns { sample.holds<T>(pattern.to_word()) }
+  claim if result {
+    every i in 0..values.size { is_saved_as(values[i], B.precision, patterns[i].to_word()) }
+  }
+
+  claim if B.precision == T.precision {
+    result == every i in 0..values.size { values[i].to_word() == patterns[i].to_word() }
+  }
+
+  claim result == every pattern in patterns { can_become<T>(B.precision, pattern.to_word()) }
 
   var is_changed = false
   for i in 0..patterns.size {

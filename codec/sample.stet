@@ -52,6 +52,29 @@ u32 is Sample {
 // A value of this type can have exactly these bits.
 pub spec fn holds<T: Sample>(word: u64) -> Bool { T.from_word(word).to_word() == word }
 
+// The value is exactly the one whose word was saved. At the saved width it has those bits, and at
+// the other, the double of the two is the single widened.
+pub spec fn is_saved_as<T: Sample>(value: T, saved: Precision, word: u64) -> Bool {
+  match (saved, T.precision) {
+    (:single, :double) => widens_to(word, value.to_word())
+    (:double, :single) => widens_to(value.to_word(), word)
+    else => value.to_word() == word
+  }
+}
+
+spec fn widens_to(single: u64, double: u64) -> Bool {
+  holds<F32>(single) and F64(F32.from_word(single)).bits() == double
+}
+
+// The saved word keeps its bits on the way to this type and back.
+pub spec fn can_become<T: Sample>(saved: Precision, word: u64) -> Bool {
+  match (saved, T.precision) {
+    (:single, :double) => F32(F64(F32.from_word(word))).to_word() == word
+    (:double, :single) => F64(F32(F64.from_word(word))).to_word() == word
+    else => holds<T>(word)
+  }
+}
+
 // The word of the nearest float of another width.
 pub inline fn at_width(word: u64, from: Precision, to: Precision) -> u64 {
   match (from, to) {

@@ -21,7 +21,9 @@ with tempfile.TemporaryDirectory() as folder:
     limits = settings.read_text().replace("  may run", "  may edit run.magma\n  may run")
     settings.write_text(limits)
     listed = "temperature: 64 x 64 x 32, 64-bit\nmelt: 64 x 64 x 32, 32-bit\n"
-    for block, first_lines in zip(blocks, ["", listed], strict=True):
+    restarted = "saved as 64-bit\nsaved as 32-bit\nthe same: true\n"
+    outputs = ["step 120: true\n", listed + "step 120: true\n", restarted]
+    for block, output in zip(blocks, outputs, strict=True):
         pathlib.Path(folder, "src/main.stet").write_text(block.split("```")[0])
         run("stet", "build", "-o", "example")
-        assert run("./example").stdout == first_lines + "step 120: true\n"
+        assert run("./example").stdout == output

@@ -8,6 +8,7 @@ import tempfile
 OUTPUTS = [
     "step 120: true\n",
     "temperature: 64 x 64 x 32, 64-bit\nmelt: 64 x 64 x 32, 32-bit\nstep 120: true\n",
+    "saved as 64-bit\nsaved as 32-bit\nthe same: true\n",
 ]
 
 blocks = pathlib.Path("README.md").read_text().split("```stet\n")[1:]
