@@ -153,27 +153,29 @@ Selecting has to decode a grid from its start to the last plane requested, and k
 The prediction is wrapping integer arithmetic on the floats' bits, so nothing is rounded and every machine agrees. A corner outside the grid counts as zero. Each layer is described at the top of its file in codec/: frames.stet (checksums), header.stet, lorenzo.stet (the predictor), block.stet (16,384 misses) and huffman.stet (their lengths) and bits.stet (the bit packer). writer.stet and reader.stet share the blocks among the cores. The lemmas are in codec/proofs/, and `stet doc FILE --code` prints a file without its proofs.
 
 ## What's proved
-These hold for the package's four types of value. They suppose that memory doesn't run out, and that work on several cores has a plain loop's result.
+These hold for the package's four types of value. They suppose that memory doesn't run out, and that work on several cores has a plain loop's result. A *miss* is a value minus its guess, a *block* holds up to 16,384 misses, and a *frame* is the header or a block with its size and two checksums.
 
-**Values come back.** This is proved a layer at a time, on the vector code that ships.
-- Each value becomes a 64-bit word that has all of its bits, and that word gives it back.
-- The predictor's misses are those of the seven corners, however a grid's rows are cut into portions or shared among the cores. Those misses give back the grid's bits.
-- Any block of misses is accepted and comes back, through the Huffman code and the bit packer (`block_comes_back` in proved.stet).
-- If the input has a grid's blocks where the reader expects them, it restores that grid bit for bit or fails, so it never quietly changes a NaN. A batch of sound blocks is refused exactly when the type can't hold one of its values.
-- Likewise, selecting from that grid gives each answer its whole range, bit for bit at the grid's own width, or fails, whatever else is requested of the grid. An answer refuses a portion exactly when its type can't hold a value in its own range. Pairing each request with its grid and its answer is only tested.
-- At the other width, an answer is never rounded: of each value saved and the one returned, the 64-bit one is exactly the 32-bit one widened. That holds because each value is converted back and compared as it's read. An answer refuses a portion exactly when a value in its own range wouldn't keep its bits on that round trip. That every 32-bit number does keep them is only tested.
-- A request fits a grid of its shape exactly when it has the grid's width, or is for floats and accepts either. Passing each request's own `either_width` to that rule is only tested.
-- The proofs stop at one batch of blocks when writing, and at one grid, or one portion of it, when reading. The code that joins those into a whole checkpoint is only tested, as the next list says.
+**Values come back.** This is proved a step at a time, on the vector code that ships. The proofs stop at a few blocks when writing, and at one grid or one portion of it when reading. So it's only tested that a whole checkpoint that you saved is accepted, and that each grid comes back under its own name.
+- None of a value's bits are lost on the way into the predictor, or out of it.
+- Each guess is that of the seven corners, wherever the work is cut or shared among the cores. The misses give back the grid's bits.
+- Any misses that are packed into a block unpack unchanged.
+- Reading a grid from its blocks gives it back bit for bit or fails, so a NaN is never quietly changed. Decoding undamaged blocks fails only if your type can't hold one of their values.
+- Selecting from those blocks gives each request all of its planes or fails, whatever else is requested. At the grid's own width, they're bit for bit.
+- At the other width, nothing is rounded: the 64-bit value is exactly the 32-bit one widened. That's checked on every value, by converting it back. That every 32-bit number passes the check is only tested.
+- Copying decoded values into an answer fails exactly when one in the requested planes wouldn't keep its bits on the way to the requested type and back.
+- A request fits a grid of its shape exactly when it has the grid's width, or is for floats and accepts either. Pairing each request with its grid, its `either_width` and its answer is only tested.
 
-**Damage is refused.**
-- Every call that restores, lists or selects only accepts a checkpoint if it's exactly one frame for its header and one for each block of the grids that it lists, and every frame passes both of its checksums.
-- Even when reading a portion of a grid fails, no value is handed over from a block that hasn't passed its checksums, or from one after it. Cutting a caller's slice into those portions is only tested.
-- The rule that makes room for a grid never gives more than 65,536 values, or four times as many as have arrived. The memory that a refusal really takes is only tested.
+**A checkpoint that's cut short or fails a checksum is refused.**
+- A call that restores, lists or selects only succeeds if the bytes that it has read are exactly a frame for the header and one for each block, and all pass their checksums. That it reads to the end of its input, and so finds any bytes after the checkpoint, is only tested.
+- Even when reading a portion fails, no value is handed over from a block that hasn't passed its checksums, or from a later one. Splitting your slice among the grids is only tested.
+- A header alone can't reserve much memory for a grid. Restoring makes room for at most 65,536 values, or four times as many as have arrived. That rule is proved, but using it, and the memory that a refusal really takes, are only tested. Selecting makes room sooner, for up to 16 million values in each answer.
+
+Which damage the checksums notice is only tested, and they can miss a file that's made of two saves (REVIEWS.md).
 
 **No file crashes the reader.**
-- No bytes make `unpack` panic or run for ever. None make `read` or `read_with` panic, however they arrive and whatever portions are asked for, short of 2^56 bytes of input (proved.stet). Those two keep calling a source that keeps giving empty chunks.
-- The same holds for listing, selecting and reading mixed widths, from memory and from a source, apart from selecting's one check below.
-- No index, shift or sum in the package can fail. The scans, tiles and batches stay in step with the grid, both in writing and in reading.
+- No bytes make restoring, listing or selecting panic, however they arrive and whatever portions you ask for (proved.stet). The exceptions are selecting's one check below, and 2^56 bytes of input. A small file can still unpack to more memory than you have, unless you pass `max_values`.
+- The calls that read from memory always end. Those that read from a source keep asking it for as long as it gives empty chunks.
+- No index, shift or sum in the package can fail, in writing or in reading.
 
 ## What's checked as it runs
 Writing has five deliberate panics, which are checked on every call and not proved. Choosing a block's Huffman code has four: that the code is complete, that each length in use has a code, and two on its counts. So a slip there would stop a save, and not spoil it. The other is that a single's word has nothing in its low half.
@@ -186,7 +188,7 @@ Selecting has one such check: that the grid it has reached has the width that th
 - Requests at either width as a whole, on drawn fields and ranges, against widening by integers. So is whether a value that would change is refused for the width or as a NaN.
 - That writing ends, that the Huffman code is the shortest one, and that `max_values` is kept to.
 - The demo finishes identical when it's stopped at any step, and through simulated crashes, power cuts and disk failures.
-- Sample checkpoints are refused when they're cut at any byte or have any one bit flipped. Lost, repeated and spliced frames are refused too.
+- Sample checkpoints are refused when they're cut at any byte or have any one bit flipped. So are samples with a frame that's lost, repeated or from another checkpoint.
 - Saved checkpoints of format version 1 still restore, and the same grids still give those bytes.
 - If several blocks are read at once, the first fault is the one that's reported.
 - Time and size on twenty million values (test/full_size.py). The working memory of each call, on whole grids and on planes of several sizes, with drawn shapes and fields, and of refusing a vast grid that's cut short (test/memory.py). The same for listing, selecting at either width, and mixed widths (test/mixed.py).
