@@ -1,0 +1,103 @@
+// Files that start as one save and go on as another, as when a copy over the last one has stopped.
+
+import codec
+import crc
+import magma { Grid, GridMisuse, Refusal, Request, Shape, WidthRefusal, pack }
+import sha256
+import streams
+import ./samples { forged, payloads_of }
+
+const shape = Shape { nx: 64, ny: 64, nz: 32 }
+
+fn density() -> List<F64> {
+  List.filled_by(shape.size(), i => 2700.0 + (F64(i) / 1000.0).sin())
+}
+
+fn temperature(step: Int) -> List<F64> { List.filled(shape.size(), F64(900 + step)) }
+
+fn save(step: Int, state: [u8]) -> List<u8> {
+  (densities, temperatures) = (density(), temperature(step))
+  grids = [
+    Grid { name: "density", shape, values: densities },
+    Grid { name: "temperature", shape, values: temperatures },
+  ]
+  pack(grids, state)
+}
+
+fn small_checkpoint(text: [u8]) -> List<u8> { pack<F64>([], text) }
+
+// The same grids and state, as the releases that wrote format version 1 saved them.
+fn as_version_1(bytes: [u8]) -> List<u8> { forged(payloads_of(bytes)) }
+
+fn with_own_crc(text: [u8]) -> List<u8> { concat([text, crc.crc64(0, text).le_bytes()]) }
+
+fn check_restores(bytes: [u8], step: Int, state: [u8]) {
+  var checkpoint = magma.unpack<u64>(bytes)
+  expect checkpoint.header.state == state
+  expect checkpoint.take_grid("density", shape) == density().map(value => value.bits())
+  expect checkpoint.take_grid("temperature", shape) == temperature(step).map(value => value.bits())
+}
+
+// Expects restoring, listing and selecting to refuse the file.
+fn check_refused(file: [u8], requests: [Request]) {
+  var at: Size = 0
+  expect magma.unpack<u64>(file) fails Refusal(_)
+  expect magma.read_with<u64>(() => streams.next_from(file, edit at), (_, _) => {}) fails Refusal(_)
+  expect magma.list_packed(file) fails Refusal(_)
+  expect magma.select_packed(file, requests) fails Refusal(_)
+}
+
+const all_temperatures = Request { name: "temperature", shape, value_type: :f64 }
+
+// Copies each save over the other, and stops after each multiple of `stride` bytes.
+fn check_joins(one: [u8], other: [u8], stride: Size, requests: [Request]) {
+  for (top, below) in [(one, other), (other, one)] {
+    for join in 0..=top.size by stride {
+      file = concat([top[..join], below[min(join, below.size)..]])
+      if file != one and file != other { check_refused(file, requests) }
+    }
+  }
+}
+
+type StateKind = checkpoint | old_checkpoint | own_crc
+
+test "steps 121 and 131 each restore, and no join of them does" {
+  set_time_limit(120s)
+  kind = each(StateKind.all)
+  states = ["step 121", "step 131"].map(text => match kind {
+    :checkpoint => small_checkpoint(text)
+    :old_checkpoint => as_version_1(small_checkpoint(text))
+    :own_crc => with_own_crc(text)
+  })
+
+  (earlier, later) = (save(121, states[0]), save(131, states[1]))
+  check_restores(earlier, 121, states[0])
+  check_restores(later, 131, states[1])
+  check_joins(earlier, later, 4096, [all_temperatures])
+}
+
+test "a join between two checkpoints in the state is refused" {
+  earlier = save(121, small_checkpoint("step 121") + small_checkpoint("seed 121"))
+  first = small_checkpoint("step 131")
+  later = save(131, first + small_checkpoint("seed 131"))
+  join = (later.find_bytes(first) else panic("the state is stored as it is")) + first.size
+  check_refused(concat([later[..join], earlier[join..]]), [all_temperatures])
+}
+
+test "old saves of both steps restore, and a join of an old save and a new one doesn't" {
+  set_time_limit(120s)
+
+  // These are the SHA-256s of the files that the last release of version 1 saved.
+  (step, other_step, digest) = each(
+    (121, 131, "b389a1e30cdaadbbc1caf0cb57d7cbb68220ae1a8cbbec023f5c95f8ce96cdd3"),
+    (131, 121, "0cbbf3e058c5ba61d55da00e7cfdfa7995d1e06d97ac79cbc9690cd408bc3615"),
+  )
+
+  state = as_version_1(small_checkpoint("step {step}"))
+  old_save = as_version_1(save(step, state))
+  expect codec.hex(sha256.sha256(old_save)) == digest
+  check_restores(old_save, step, state)
+
+  new_save = save(other_step, small_checkpoint("step {other_step}"))
+  check_joins(old_save, new_save, 4096, [all_temperatures])
+}
