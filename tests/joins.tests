@@ -1,11 +1,9 @@
 // Files that start as one save and go on as another, as when a copy over the last one has stopped.
 
 import codec
-import crc
-import magma { Grid, GridMisuse, Refusal, Request, Shape, WidthRefusal, pack }
+import magma { Grid, Request, Shape, pack }
 import sha256
-import streams
-import ./samples { forged, payloads_of }
+import ./samples { as_version_1, check_joins, check_refused, small_checkpoint, with_own_crc }
 
 const shape = Shape { nx: 64, ny: 64, nz: 32 }
 
@@ -24,13 +22,6 @@ fn save(step: Int, state: [u8]) -> List<u8> {
   pack(grids, state)
 }
 
-fn small_checkpoint(text: [u8]) -> List<u8> { pack<F64>([], text) }
-
-// The same grids and state, as the releases that wrote format version 1 saved them.
-fn as_version_1(bytes: [u8]) -> List<u8> { forged(payloads_of(bytes)) }
-
-fn with_own_crc(text: [u8]) -> List<u8> { concat([text, crc.crc64(0, text).le_bytes()]) }
-
 fn check_restores(bytes: [u8], step: Int, state: [u8]) {
   var checkpoint = magma.unpack<u64>(bytes)
   expect checkpoint.header.state == state
@@ -38,26 +29,7 @@ fn check_restores(bytes: [u8], step: Int, state: [u8]) {
   expect checkpoint.take_grid("temperature", shape) == temperature(step).map(value => value.bits())
 }
 
-// Expects restoring, listing and selecting to refuse the file.
-fn check_refused(file: [u8], requests: [Request]) {
-  var at: Size = 0
-  expect magma.unpack<u64>(file) fails Refusal(_)
-  expect magma.read_with<u64>(() => streams.next_from(file, edit at), (_, _) => {}) fails Refusal(_)
-  expect magma.list_packed(file) fails Refusal(_)
-  expect magma.select_packed(file, requests) fails Refusal(_)
-}
-
 const all_temperatures = Request { name: "temperature", shape, value_type: :f64 }
-
-// Copies each save over the other, and stops after each multiple of `stride` bytes.
-fn check_joins(one: [u8], other: [u8], stride: Size, requests: [Request]) {
-  for (top, below) in [(one, other), (other, one)] {
-    for join in 0..=top.size by stride {
-      file = concat([top[..join], below[min(join, below.size)..]])
-      if file != one and file != other { check_refused(file, requests) }
-    }
-  }
-}
 
 type StateKind = checkpoint | old_checkpoint | own_crc
 

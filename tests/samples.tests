@@ -1,7 +1,8 @@
 // Checkpoints and helpers that several files of tests share.
 
 import crc
-import magma { MixedGrid, MixedGridInfo, MixedHeader, Refusal, Shape }
+import magma { MixedGrid, MixedGridInfo, MixedHeader, Refusal, Request, Shape }
+import streams
 
 pub const temperature_shape = Shape { nx: 2, ny: 2, nz: 3 }
 pub const melt_shape = Shape { nx: 2, ny: 1, nz: 3 }
@@ -91,4 +92,30 @@ pub fn payloads_of(bytes: [u8]) -> List<List<u8>> {
   }
 
   payloads
+}
+
+pub fn small_checkpoint(text: [u8]) -> List<u8> { magma.pack<F64>([], text) }
+
+// The same grids and state, as the releases that wrote format version 1 saved them.
+pub fn as_version_1(bytes: [u8]) -> List<u8> { forged(payloads_of(bytes)) }
+
+pub fn with_own_crc(text: [u8]) -> List<u8> { concat([text, crc.crc64(0, text).le_bytes()]) }
+
+// Expects restoring, listing and selecting to refuse the file.
+pub fn check_refused(file: [u8], requests: [Request]) {
+  var at: Size = 0
+  expect magma.unpack<u64>(file) fails Refusal(_)
+  expect magma.read_with<u64>(() => streams.next_from(file, edit at), (_, _) => {}) fails Refusal(_)
+  expect magma.list_packed(file) fails Refusal(_)
+  expect magma.select_packed(file, requests) fails Refusal(_)
+}
+
+// Copies each save over the other, and stops after each multiple of `stride` bytes.
+pub fn check_joins(one: [u8], other: [u8], stride: Size, requests: [Request]) {
+  for (top, below) in [(one, other), (other, one)] {
+    for join in 0..=top.size by stride {
+      file = concat([top[..join], below[min(join, below.size)..]])
+      if file != one and file != other { check_refused(file, requests) }
+    }
+  }
 }
