@@ -17,10 +17,11 @@
 11. One restart, with the same requests, works on my checkpoints from before and after a field changed its width, so long as the width that I request can hold its values.
 12. A request that doesn't accept either width gets the answer or the refusal that it always did, and as fast.
 13. Programs that use the package go on compiling. So the existing kinds of failure get no new cases, and nor do the other public variants, and a record that callers can take apart gets no new fields.
+14. A restart gets the state and the grids of one single save, or a refusal. Only a join of two saves in format version 1 is let off, since those all have to restore.
 
 ## Other rules
 - A checkpoint holds any number of grids, each with its own name, shape and width, even if it's empty.
-- Grids of a single width give the same bytes however they're saved. A release from before mixed widths refuses a mixed checkpoint.
+- The same grids and state give the same bytes, on any machine and however they're saved.
 - `read`, `unpack` and `read_with` refuse a checkpoint that has any grid of the other width, before they hand over a value. That refusal's message names the other width, and also points to `read_mixed`.
 - A portion with any value at another width than its grid's is a misuse when saving, and is refused when restoring. None of it is used. One grid's portions can be floats and bit patterns by turns.
 - A mixed save of no grids at all makes a 64-bit checkpoint.

@@ -1,6 +1,6 @@
 # magma
 
-Lossless checkpoints of three-dimensional floating-point grids, as a Stet package. A simulation saves its grids, and after a crash it restarts from them bit for bit. Each value is guessed from the seven visited corners of its cube (the Lorenzo predictor), and only the length of the miss and its significant bits are stored. A checkpoint that's cut short or fails its checksum is refused.
+Lossless checkpoints of three-dimensional floating-point grids, as a Stet package. A simulation saves its grids, and after a crash it restarts from them bit for bit. Each value is guessed from the seven visited corners of its cube (the Lorenzo predictor), and only the length of the miss and its significant bits are stored. A checkpoint that's cut short or fails its checksum is refused, and so is a file that starts as one save and goes on as another.
 
 ## Use it
 Add the package with `stet add PATH_TO_THIS_FOLDER volcano/magma`. The first time, that takes several minutes, since it checks some of the proofs. It opens no files itself, so it needs no permissions. The program below needs `may edit run.magma` in the limits of its own package.stet.
@@ -150,7 +150,9 @@ Besides your own grids, the package takes 2 to 5 MB for its cores' buffers and r
 Selecting has to decode a grid from its start to the last plane requested, and keeps one plane and up to 1 MB more as it goes. In a file of eight grids of 256 x 256 x 160, with 503 MB of values, selecting the seventh's planes 150 up to 152 takes 0.1 s and 3.3 MB. Listing it takes 0.07 s and 0.4 MB (bench/mixed.stet). Requesting the other width takes about the same time and memory. To restore everything, `read_mixed` is quicker than `select`.
 
 ## The format
-The prediction is wrapping integer arithmetic on the floats' bits, so nothing is rounded and every machine agrees. A corner outside the grid counts as zero. Each layer is described at the top of its file in codec/: frames.stet (checksums), header.stet, lorenzo.stet (the predictor), block.stet (16,384 misses) and huffman.stet (their lengths) and bits.stet (the bit packer). writer.stet and reader.stet share the blocks among the cores. The lemmas are in codec/proofs/, and `stet doc FILE --code` prints a file without its proofs.
+The prediction is wrapping integer arithmetic on the floats' bits, so nothing is rounded and every machine agrees. A corner outside the grid counts as zero. Each layer is described at the top of its file in codec/: frames.stet and checksum.stet, header.stet, lorenzo.stet (the predictor), block.stet (16,384 misses) and huffman.stet (their lengths) and bits.stet (the bit packer). writer.stet and reader.stet share the blocks among the cores. The lemmas are in codec/proofs/, and `stet doc FILE --code` prints a file without its proofs.
+
+Saves have format version 2, which earlier releases refuse as an unknown version. Version 1 still restores, and differs only in its checksums. **A join of two version 1 saves may pass,** since their CRCs can't tell some states apart, such as those that hold a checkpoint or end in their own CRC-64. If either save has version 2, the join is refused. To protect an old checkpoint, restore it and save it again.
 
 ## What's proved
 These hold for the package's four types of value. They suppose that memory doesn't run out, and that work on several cores has a plain loop's result. A *miss* is a value minus its guess, a *block* holds up to 16,384 misses, and a *frame* is the header or a block with its size and two checksums.
@@ -170,7 +172,7 @@ These hold for the package's four types of value. They suppose that memory doesn
 - Even when reading a portion fails, no value is handed over from a block that hasn't passed its checksums, or from a later one. Splitting your slice among the grids is only tested.
 - A header alone can't reserve much memory for a grid. Restoring makes room for at most 65,536 values, or four times as many as have arrived. That rule is proved, but using it, and the memory that a refusal really takes, are only tested. Selecting makes room sooner, for up to 16 million values in each answer.
 
-Which damage the checksums notice is only tested, and they can miss a file that's made of two saves (REVIEWS.md).
+Which damage the checksums notice is only tested, and that includes a file that's made of two saves.
 
 **No file crashes the reader.**
 - No bytes make restoring, listing or selecting panic, however they arrive and whatever portions you ask for (proved.stet). The exceptions are selecting's one check below, and 2^56 bytes of input. A small file can still unpack to more memory than you have, unless you pass `max_values`.
@@ -189,10 +191,11 @@ Selecting has one such check: that the grid it has reached has the width that th
 - That writing ends, that the Huffman code is the shortest one, and that `max_values` is kept to.
 - The demo finishes identical when it's stopped at any step, and through simulated crashes, power cuts and disk failures.
 - Sample checkpoints are refused when they're cut at any byte or have any one bit flipped. So are samples with a frame that's lost, repeated or from another checkpoint.
-- Saved checkpoints of format version 1 still restore, and the same grids still give those bytes.
+- Drawn pairs of saves are refused when they're joined at any byte, if at least one has version 2. Their states hold checkpoints and checksums, and their states and grids differ in ways that no CRC-64 sees.
+- Saved checkpoints of both versions still restore, and the same grids still give version 2's bytes.
 - If several blocks are read at once, the first fault is the one that's reported.
 - Time and size on twenty million values (test/full_size.py). The working memory of each call, on whole grids and on planes of several sizes, with drawn shapes and fields, and of refusing a vast grid that's cut short (test/memory.py). The same for listing, selecting at either width, and mixed widths (test/mixed.py).
 - One core and several write the same bytes, with AVX-512 and without (test/cores.py).
 - The examples above run (test/readme.py), and another program can add the package and run them (slow/as_dependency.py, which has to be run by hand).
 
-The checksum finds accidents. It doesn't stop someone who alters a checkpoint on purpose.
+The checksums have 64 bits, and find accidents. They don't stop someone who alters a checkpoint on purpose, or who works out two saves that will pass when joined.

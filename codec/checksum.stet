@@ -1,36 +1,38 @@
-// Joins CRC-64s (xz's) that were worked out apart. `Crc64.combine` gives the same answers, but
-// takes several times as long, and the other cores would be waiting for it.
+// The checksums of a checkpoint. Each covers some bytes and the checksum before them, and so all of
+// the checkpoint so far. That catches a frame that's lost, repeated or from another save.
 //
-// A CRC is a polynomial over bits, and each later byte multiplies it by x^8. The highest bit of a
-// word is x^0.
+// A CRC alone can't do that job. Bytes that end in their own CRC all leave the same one, so it
+// can't tell apart two states that hold checkpoints, say, and nor can any checksum that's linear.
 
-const polynomial: u64 = 0xc96c_5795_d787_0f42
+import crc
+import xxh
 
-// x^8, x^16, x^32 and so on, for each bit of a size.
-const powers = squares_of(1 << 55)
+// The format's version, which only decides the checksums. Version 1 is still read.
+pub type Version = u8 where 1 <= it <= 2
 
-// Returns the checksum of two strings of bytes end to end, from the checksum of each.
-pub fn joined(first: u64, second: u64, second_size: Size) -> u64 {
-  var moved = first
-  for bit, power in powers.first_items(second_size.bit_width()) {
-    if (second_size >> bit) & 1 == 1 { moved = product(moved, power) }
-  }
+pub const latest: Version = 2
 
-  moved ^ second
+// What the format says that the checksum after these bytes is, if the one before them is `so_far`.
+// The first follows 0.
+pub spec fn expected(version: u8, so_far: u64, bytes: [u8]) -> u64 {
+  opaque
+
+  if version == 1 { return crc.crc64_of(so_far, bytes) }
+  xxh.xxh64_spec((xxh.xxh64_spec(bytes, 0) ^ crc.crc64_of(0, bytes)).le_bytes(), so_far)
 }
 
-fn squares_of(first: u64) -> [u64; 57] {
-  var squares = [first; 57]
-  for i in 1..squares.size { squares[i] = product(squares[i - 1], squares[i - 1]) }
-  squares
+pub fn after(version: Version, so_far: u64, bytes: [u8]) -> u64 {
+  claim result == expected(version, so_far, bytes)
+
+  if version == 1 { crc.crc64(so_far, bytes) } else { chained(so_far, digest(bytes)) }
 }
 
-fn product(a: u64, b: u64) -> u64 {
-  var sum = u64(0), term = b
-  for bit in reverse 0..64 {
-    sum ^= term & (0 -% ((a >> bit) & 1))
-    term = (term >> 1) ^ (polynomial & (0 -% (term & 1)))
-  }
+// Sums up some bytes by themselves, so that any core can. The CRC-64 (xz's) costs little beside
+// XXH64, and notices the changes that cancel out in one of that hash's lanes.
+pub fn digest(bytes: [u8]) -> u64 { xxh.xxh64(bytes) ^ crc.crc64(0, bytes) }
 
-  sum
+// With either argument fixed, this gives a different result for each value of the other. So once
+// two saves' checksums differ, no bytes that they go on to share can make them agree again.
+pub fn chained(so_far: u64, next_digest: u64) -> u64 {
+  xxh.xxh64(next_digest.le_bytes(), seed: so_far)
 }

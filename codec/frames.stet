@@ -7,44 +7,41 @@
 //   payload
 //   8 bytes   a checksum
 //
-// Numbers are little-endian. Each checksum is the CRC-64 (xz's) of all the sizes and payloads so
-// far, so it also catches a frame that's lost, repeated or from another checkpoint. It mustn't
-// cover the earlier checksums, since a CRC that's followed by itself forgets all that came before.
+// Numbers are little-endian. Each checksum covers all the sizes and payloads so far, in the way
+// that checksum.stet gives for that version.
 //
 // The size has a checksum of its own, so that a damaged one is never used to wait for more input.
 
 part proofs/frames
 
-import crc
-import ./checksum
+import ./checksum { Version }
 import ./input { Input }
 import ./refusal { Refusal }
 
 const magic = "MAGMACP"
-const version: u8 = 1
 
 const checksum_size = 8
 const head_size = 8 + checksum_size
 
-// `checksum` is the CRC-64 of these bytes alone, so that the core that made them can work it out.
-pub data Payload { bytes: [u8], checksum: u64 }
+// The core that made the bytes can work out their digest too.
+pub data Payload { bytes: [u8], digest: u64 }
 
-pub fn Payload.of(bytes: [u8]) -> Payload { Payload { bytes, checksum: crc.crc64(0, bytes) } }
+pub fn Payload.of(bytes: [u8]) -> Payload { Payload { bytes, digest: checksum.digest(bytes) } }
 
 pub type Writer { checksum: u64 }
 
 // Sends the bytes that begin a checkpoint.
 pub fn Writer.start<E>(add: fn([u8]) fails E) -> Writer fails E {
-  add(concat([magic, [version]]))
+  add(concat([magic, [checksum.latest]]))
   Writer { checksum: 0 }
 }
 
 pub fn Writer.put<E>(edit self, payload: Payload, add: fn([u8]) fails E) fails E {
   var head = [u8(0); head_size]
   head.store_le64(0, u64(payload.bytes.size))
-  @checksum = crc.crc64(@checksum, head[..8])
+  @checksum = checksum.after(checksum.latest, @checksum, head[..8])
   head.store_le64(8, @checksum)
-  @checksum = checksum.joined(@checksum, payload.checksum, payload.bytes.size)
+  @checksum = checksum.chained(@checksum, payload.digest)
   add(head)
   add(payload.bytes)
   add(@checksum.le_bytes())
@@ -58,7 +55,7 @@ spec fn checksum_before(bytes: [u8], offset: Int) -> u64 {
 // The checksum at `end` is there, and follows from `so_far` and the bytes since `start`.
 spec fn checks_out(bytes: [u8], start: Int, end: Int, so_far: u64) -> Bool {
   0 <= start <= end <= bytes.size - 8
-    and bytes.load_le64(end) == crc.crc64_of(so_far, bytes[start..end])
+    and bytes.load_le64(end) == checksum.expected(bytes[magic.size], so_far, bytes[start..end])
 }
 
 // A whole frame goes from `start` to `end`, and its size has passed its checksum.
@@ -98,6 +95,7 @@ pub spec fn payload_of(bytes: [u8], index: Int) -> [u8]? {
 
 pub unique type Reader {
   pub readonly input: Input,
+  version: Version,
   // Where the next frame begins.
   pub readonly offset: Size,
   // The last checksum in the input before that.
@@ -109,7 +107,8 @@ pub unique type Reader {
 }
   claim @checked.is_prefix_of(@input.arrived) and sound_end(@checked, @passed) == @passed_to
   claim @input.held_from <= @offset and 8 <= @offset <= @input.size
-  claim @checksum == checksum_before(@input.arrived, @offset)
+  claim @version == @input.arrived[magic.size]
+    and @checksum == checksum_before(@input.arrived, @offset)
 
 // A frame that has arrived, and whose size has passed its checksum. `so_far` is that checksum.
 pub type Frame { pub readonly offset: Size, pub readonly size: Size, pub readonly so_far: u64 }
@@ -145,8 +144,8 @@ pub fn Reader.start<E>(source: fn() -> List<u8>? fails E, whole: [u8]? = none) -
   first = input.lend(0, min(input.size, magic.size + 1), bytes => bytes.list())
   if not magic.bytes.starts_with(first.first_items(magic.size)) { fail Refusal.not_a_checkpoint }
   found = first.get(magic.size) else fail Refusal.cut_short
-  if found != version { fail Refusal.unknown_version(found) }
-  Reader { input, offset: magic.size + 1 }
+  version = Version.of(found) else fail Refusal.unknown_version(found)
+  Reader { input, version, offset: magic.size + 1 }
 }
 
 // Moves past the next frame, and leaves its payload for `open` to check. Several can be found
@@ -162,7 +161,7 @@ pub fn Reader.find<E>(edit self, source: fn() -> List<u8>? fails E) -> Frame fai
   offset = @offset
   if not @input.fill(offset + head_size, source) { fail Refusal.cut_short }
   (stated_size, so_far) = @input.lend(offset, head_size, head => {
-    (head.load_le64(0), verify(head, 8, @checksum, offset))
+    (head.load_le64(0), verify(@version, head, 8, @checksum, offset))
   })
 
   // No input is as long as a size that doesn't fit.
@@ -206,7 +205,7 @@ pub inline fn Reader.open<R: Owned>(self, frame: Frame, use: fn([u8]) -> R) -> R
   claim succeeds == is_sound(@input.arrived, frame.offset, frame.end())
 
   @input.lend(frame.offset + head_size, frame.size + checksum_size, bytes => {
-    _ = verify(bytes, frame.size, frame.so_far, frame.offset)
+    _ = verify(@version, bytes, frame.size, frame.so_far, frame.offset)
     use(bytes[..frame.size])
   })
 }
@@ -276,13 +275,17 @@ pub fn Reader.finish<E>(edit self, source: fn() -> List<u8>? fails E) fails E | 
 }
 
 // Checks the first `size` bytes against the checksum that follows them, and returns that checksum.
-fn verify(bytes: [u8], size: Size, so_far: u64, frame_offset: Size) -> u64 fails Refusal {
+fn verify(version: Version, bytes: [u8], size: Size, so_far: u64, frame_offset: Size) -> u64
+    fails Refusal {
   claim succeeds
     == (bytes.size >= size + checksum_size
-      and bytes.load_le64(size) == crc.crc64(so_far, bytes[..size]))
-  claim if succeeds { result == crc.crc64(so_far, bytes[..size]) }
+      and bytes.load_le64(size) == checksum.expected(version, so_far, bytes[..size]))
+  claim if succeeds { result == checksum.expected(version, so_far, bytes[..size]) }
 
   stored = bytes.le64(size) else fail Refusal.cut_short
-  if crc.crc64(so_far, bytes[..size]) != stored { fail Refusal.bad_checksum(frame_offset) }
+  if checksum.after(version, so_far, bytes[..size]) != stored {
+    fail Refusal.bad_checksum(frame_offset)
+  }
+
   stored
 }

@@ -1,3 +1,6 @@
+import crc
+import xxh
+
 type ChunkSize = Int where 1 <= it <= 50
 
 fn framed(payloads: [List<u8>]) -> List<u8> {
@@ -30,7 +33,15 @@ fn three_frames(first: u8 = 1) -> List<u8> { framed([[first, 2], [3, 4], [5, 6]]
 
 test "the format, worked by hand" {
   size = u64(2).le_bytes()
-  expect framed([[7, 9]]) == concat([
+  first = xxh.xxh64((xxh.xxh64(size) ^ crc.crc64(0, size)).le_bytes(), 0)
+  second = xxh.xxh64((xxh.xxh64([7, 9]) ^ crc.crc64(0, [7, 9])).le_bytes(), first)
+  expect framed([[7, 9]])
+    == concat(["MAGMACP", [2], size, first.le_bytes(), [7, 9], second.le_bytes()])
+}
+
+test "version 1, worked by hand" {
+  size = u64(2).le_bytes()
+  bytes = concat([
     "MAGMACP",
     [1],
     size,
@@ -38,6 +49,7 @@ test "the format, worked by hand" {
     [7, 9],
     crc.crc64(0, concat([size, [7, 9]])).le_bytes(),
   ])
+  expect unframed(bytes, 1) == [[7, 9]]
 }
 
 test "frames come back, however they arrive" (payloads: List<List<u8>>, chunk_size: ChunkSize) {
@@ -85,6 +97,7 @@ test "bytes after the last frame are refused" {
 
 test "a huge size with a good checksum only finds the input's end" {
   size = each(u64(1) << 56, u64.max_value()).le_bytes()
-  bytes = concat([framed([]), size, crc.crc64(0, size).le_bytes(), "more"])
+  version: Version = each(1, 2)
+  bytes = concat([magic, [version], size, checksum.after(version, 0, size).le_bytes(), "more"])
   expect unframed(bytes, 1) fails Refusal.cut_short
 }

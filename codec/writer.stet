@@ -25,8 +25,8 @@ pub type Writer {
   // The sweep is in step with the grid.
   claim @has_failed or @sweep.is_saved() and keeps_block(@jobs, @sweep.scan)
 
-// One core's block, its checksum once it's finished, and the scan as that core left it.
-type Job { encoder: Encoder, checksum: u64 = 0, scan: Scan = Scan.finished() }
+// One core's block, its digest once it's finished, and the scan as that core left it.
+type Job { encoder: Encoder, digest: u64 = 0, scan: Scan = Scan.finished() }
 
 fn Job.new(precision: Precision) -> Job { Job { encoder: Encoder.new(precision.spare_bits) } }
 
@@ -115,10 +115,7 @@ fn Writer.put_in_grid<T: Sample, E>(edit self, values: [T], send: fn([Payload]) 
     }
 
     if finished > 0 {
-      send(@jobs[..finished].map(job => Payload {
-        bytes: job.encoder.block(),
-        checksum: job.checksum,
-      }))
+      send(@jobs[..finished].map(job => Payload { bytes: job.encoder.block(), digest: job.digest }))
     }
 
     if 0 < finished < batch.size() { @jobs.swap(0, finished) }
@@ -214,5 +211,5 @@ fn Job.encode_to<T: Sample>(edit self, end: Size, edit scan: Scan, past: Past<T>
     @encoder.add(end - scan.position, (edit misses) => scan.to_misses(past, edit misses))
   }
 
-  if @encoder.is_finished() { @checksum = Payload.of(@encoder.block()).checksum }
+  if @encoder.is_finished() { @digest = Payload.of(@encoder.block()).digest }
 }

@@ -4,6 +4,7 @@ import crc
 import magma { Grid, GridInfo, Header, Refusal, Sample, Shape, pack, read_with, unpack, write_with }
 import random
 import streams
+import xxh
 import /codec/block
 import /codec/header
 
@@ -38,10 +39,10 @@ fn plain_checkpoint<T: Sample>(contents: Header, values: [T]) -> List<u8> {
     start += misses.size
   }
 
-  var out = concat(["MAGMACP", [1]]), checksum = u64(0)
+  var out = concat(["MAGMACP", [2]]), checksum = u64(0)
   for payload in payloads {
     for part in [copy u64(payload.size).le_bytes()[..], payload] {
-      checksum = crc.crc64(checksum, part)
+      checksum = xxh.xxh64((xxh.xxh64(part) ^ crc.crc64(0, part)).le_bytes(), checksum)
       out.extend(part)
       out.extend(checksum.le_bytes())
     }

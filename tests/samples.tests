@@ -51,9 +51,10 @@ pub fn trickle(bytes: [u8], edit at: Size) -> List<u8>? {
   copy chunk
 }
 
-// Expects `use` to accept `step_7`, but not with any cut, any flipped bit or a byte after its end.
+// Expects `use` to accept `step_7` in either version, but not with any cut, any flipped bit or a
+// byte after its end.
 pub fn check_refuses_damage(use: fn([u8]) fails Refusal) {
-  var bytes = step_7()
+  var bytes = if each(true, false) { step_7() } else { as_version_1(step_7()) }
   use(bytes)
   expect use(bytes + [0]) fails :trailing_bytes(_)
   for size in 0..bytes.size { expect use(bytes[..size]) fails :cut_short }
@@ -69,7 +70,7 @@ pub fn check_refuses_damage(use: fn([u8]) fails Refusal) {
   }
 }
 
-// Frames any payloads with good checksums, so that they reach the code behind those.
+// Frames any payloads with version 1's checksums, so that they reach the code behind those.
 pub fn forged(payloads: [List<u8>]) -> List<u8> {
   var out = concat(["MAGMACP", [1]]), checksum = u64(0)
   for payload in payloads {
