@@ -1,0 +1,77 @@
+// A caller's own types of value, which don't allow every word.
+
+import magma { Grid, Sample, Shape }
+import streams
+
+data Kelvins { value: F64 } where value > 0.0
+
+Kelvins is Sample {
+  precision = :double
+  fn to_word(self) -> u64 { @value.to_word() }
+  fn from_word(word: u64) -> Kelvins { Kelvins { value: F64.from_word(word) } }
+}
+
+data SingleKelvins { value: F32 } where value > 0.0
+
+SingleKelvins is Sample {
+  precision = :single
+  fn to_word(self) -> u64 { @value.to_word() }
+  fn from_word(word: u64) -> SingleKelvins { SingleKelvins { value: F32.from_word(word) } }
+}
+
+// Saves the values as a grid of each shape, and restores them in every way that takes their type.
+fn check_comes_back<T: Sample + Equal>(shapes: [Shape], values: [T], portion: Size) {
+  var grids = List<Grid<T>>()
+  names = List.filled_by(shapes.size, i => "{i}")
+  for i, shape in shapes {
+    grids.push(Grid { name: names[i], shape, values: values[..shape.size()] })
+  }
+
+  bytes = magma.pack(grids)
+
+  var at: Size = 0
+  var from_memory = magma.unpack<T>(bytes)
+  var from_source = magma.read<T>(() => streams.next_from(bytes, edit at))
+  for grid in grids {
+    expect from_memory.take_grid(grid.name, grid.shape) == grid.values
+    expect from_source.take_grid(grid.name, grid.shape) == grid.values
+  }
+
+  at = 0
+  magma.read_with<T>(
+    () => streams.next_from(bytes, edit at),
+    (_, get) => check_portions(grids, portion, get),
+  )
+
+  at = 0
+  magma.read_mixed_with(
+    () => streams.next_from(bytes, edit at),
+    (_, edit portions, source) => check_portions(
+      grids,
+      portion,
+      (edit room) => portions.get(edit room, source),
+    ),
+  )
+}
+
+fn check_portions<T: Sample + Equal, E>(grids: [Grid<T>], portion: Size, get: fn(edit [T]) fails E)
+    fails E {
+  for grid in grids {
+    for expected in grid.values.chunks(portion) {
+      var room = List.filled(expected.size, grid.values[0])
+      get(edit room)
+      expect room == expected
+    }
+  }
+}
+
+test "kelvins, which are all above zero, come back at either width" {
+  shape = each(Shape { nx: 2, ny: 1, nz: 1 }, Shape { nx: 64, ny: 64, nz: 32 })
+  values = List.filled_by(shape.size(), i => F64(900 + i))
+  check_comes_back([shape], values.map(value => Kelvins { value }), shape.plane_size())
+  check_comes_back(
+    [shape],
+    values.map(value => SingleKelvins { value: F32(value) }),
+    shape.plane_size(),
+  )
+}
