@@ -1,6 +1,8 @@
 // A caller's own types of value, which don't allow every word.
 
 import magma { Grid, Sample, Shape }
+import random
+import splitmix
 import streams
 
 data Kelvins { value: F64 } where value > 0.0
@@ -74,4 +76,56 @@ test "kelvins, which are all above zero, come back at either width" {
     values.map(value => SingleKelvins { value: F32(value) }),
     shape.plane_size(),
   )
+}
+
+// Half of each value's bits follow from the other half. So these types allow almost no word that
+// wasn't saved, whether it's a filler, a miss, a guess or a piece of a damaged block.
+data Sealed { bits: u64 } where bits == sealed(bits >> 32, 32)
+data SingleSealed { bits: u64 } where bits == sealed(bits >> 48, 16) <<% 32
+
+fn sealed(half: u64, width: Int) -> u64 {
+  (half <<% width) | (splitmix.mix(half +% 1) >> (64 - width))
+}
+
+Sealed is Sample {
+  precision = :double
+  fn to_word(self) -> u64 { @bits }
+  fn from_word(word: u64) -> Sealed { Sealed { bits: word } }
+}
+
+SingleSealed is Sample {
+  precision = :single
+  fn to_word(self) -> u64 { @bits }
+  fn from_word(word: u64) -> SingleSealed { SingleSealed { bits: word } }
+}
+
+// A checkpoint that's cut or flipped at this bit is refused, and the type never hears of it.
+fn check_damage_is_refused<T: Sample>(shape: Shape, values: [T], place: Size) {
+  var bytes = magma.pack([Grid { name: "T", shape, values: values[..shape.size()] }])
+  at = place / 8 % bytes.size
+  expect magma.unpack<T>(bytes[..at]) fails :cut_short
+  bytes[at] ^= u8(1) << (place % 8)
+  expect magma.unpack<T>(bytes) fails magma.Refusal(_)
+}
+
+test "a type is only ever asked for values that were saved" (seed: u64) {
+  set_time_limit(120s)
+  var rng = random.new(seed)
+  shapes = List.filled_by(1 + rng.below(3), _ => {
+    nx = rng.below(1 << rng.below(13))
+    ny = 1 + rng.below(1 + ((50_000 / max(nx, 1)) >> rng.below(8)))
+    Shape { nx, ny, nz: 1 + rng.below(3) }
+  })
+
+  halves = List.filled_by(shapes.map(shape => shape.size()).max() else 0, _ => rng.next() >> 32)
+  (portion, place) = (100 + rng.below(1 << rng.below(18)), rng.below(1 << 30))
+  if rng.chance(0.5) {
+    values = halves.map(half => Sealed { bits: sealed(half, 32) })
+    check_comes_back(shapes, values, portion)
+    check_damage_is_refused(shapes[0], values, place)
+  } else {
+    values = halves.map(half => SingleSealed { bits: sealed(half >> 16, 16) <<% 32 })
+    check_comes_back(shapes, values, portion)
+    check_damage_is_refused(shapes[0], values, place)
+  }
 }
