@@ -8,7 +8,7 @@
 2. A simulation that is stopped and restored finishes identical to one left running.
 3. A checkpoint that is cut short or fails its checksum is refused, and I'm never handed a value from the damaged part.
 4. A checkpoint that I saved on one machine restores on any other, and with any later version of the package.
-5. No file, however mangled, crashes the program that reads it.
+5. No file, however mangled, crashes the program that reads it. My own type of value is only asked for values that the file holds, and what it does with one that it rejects is its own business.
 6. Twenty million values pack or unpack in a few seconds, in about two planes of working memory.
 7. A smooth field shrinks, and pure noise grows only slightly.
 8. The planes I ask for come back with exactly the bits I saved, whatever else the checkpoint holds and whatever else I ask for. If I accept the other width, they're exactly the same values, which convert back to those bits.

@@ -38,6 +38,8 @@ fn main() {
 
 The values can be `F64` or `F32`, or their bit patterns as `u64` or `u32`. **To keep a NaN's sign and payload, use the bit patterns,** since Stet's floats have only one NaN. Reading any other NaN as a float is refused. A checkpoint that can't be restored fails with a `Refusal`, and calls that contradict the grids' shapes with a `Misuse` (codec/refusal.stet).
 
+They can also have a type of your own that's a `Sample`, such as kelvins that are always above zero. Restoring only asks your type for values that the checkpoint holds, once they've passed their checksums. **If a file really holds a value that your type rejects, that's your type's business:** a `where` that fails stops the program. To check such a file first, read it as floats or bit patterns. `read` and `unpack` restore every grid as your type, even those that you don't take.
+
 ## Mix widths, and restore only some planes
 Each grid can have its own width. Here one checkpoint has 64-bit temperature and 32-bit melt fraction, and two planes of the melt are read back.
 
@@ -186,6 +188,7 @@ Selecting has one such check: that the grid it has reached has the width that th
 
 ## What's only tested
 - The whole round trip, on generated and special bit patterns, with whole checkpoints of many blocks compared with a plain version, in many shapes and portions. That's all that covers the header, the rows and planes that a shape gives, the order in which blocks and grids are sent and returned, carrying a grid from one call to the next, and writing the frames and their checksums.
+- A type of your own comes back in every way of restoring that takes it, and is asked for no value that wasn't saved.
 - Mixed checkpoints and selections as a whole, on drawn grids, portions and requests. The refusal of a portion at the wrong width, the order of a selection's refusals, which blocks it decodes, and what a listing says are only tested too.
 - Requests at either width as a whole, on drawn fields and ranges, against widening by integers. So is whether a value that would change is refused for the width or as a NaN.
 - That writing ends, that the Huffman code is the shortest one, and that `max_values` is kept to.

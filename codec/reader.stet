@@ -138,7 +138,17 @@ pub fn Reader.next_grid<T: Sample, E>(edit self, source: fn() -> List<u8>? fails
 
   size = @sweep.resume() else return []
   @has_failed = true
-  var values = List<T>()
+
+  // New room is filled with the first value, since a caller's type needn't allow any that it didn't
+  // save.
+  word = match T.precision {
+    :single => @first_word<u32, E>(source)
+    :double => @first_word<u64, E>(source)
+  }
+
+  first = T.from_word(word)
+  if first.to_word() != word { fail Refusal.nan_would_change }
+  var values: List<T> = [first]
   while values.size < size {
     invariant @has_failed and @sweep.scan.extents.grid == size and @sweep.saved.size() == 0
     invariant @sweep.scan.position == values.size and keeps_block(@jobs, @sweep.scan)
@@ -152,12 +162,20 @@ pub fn Reader.next_grid<T: Sample, E>(edit self, source: fn() -> List<u8>? fails
     // The list grows in place. If it were copied to a new one, the allocator might keep the old.
     room = earned_room(size, values.size)
     values.reserve_exact(room - values.size)
-    values.grow_to(room, T.from_word(0))
+    values.grow_to(room, first)
     @restore(0, edit values[..], source)
   }
 
   @has_failed = false
   values
+}
+
+// Restores the first value of a grid that has just been started. B is the type of its bit patterns.
+inline fn Reader.first_word<B: Sample, E>(edit self, source: fn() -> List<u8>? fails E) -> u64
+    fails E | Refusal {
+  var patterns = [B.from_word(0)]
+  @restore(0, edit patterns, source)
+  patterns[0].to_word()
 }
 
 // Returns the whole of the next grid, which has `size` values, as a type that has its width.

@@ -19,6 +19,8 @@ pub fn Precision.other(self) -> Precision {
 //
 // The codec works on 64-bit words. A single's bits go in the top half, where they wrap as they
 // would by themselves, and a block doesn't store the zeros below them.
+//
+// `from_word` is only given the words that a checkpoint holds, so a type needn't allow any others.
 pub trait Sample: Plain {
   const precision: Precision
   pure to_word(self) -> u64
