@@ -2,13 +2,14 @@
 // grid or the bytes that it returns. A peak never falls, so each call needs a run of its own.
 
 import io
-import magma { Grid, GridInfo, Header, Refusal, Sample, Shape }
+import magma { Grid, GridInfo, Header, Planes, Refusal, Request, Sample, Shape }
 import splitmix
 import unix
 
-// The first three save a field, and the next three read what one of those left in the file.
-// `write_cut` leaves the start of a grid of zeros, for `read_cut`.
-type Call = write | pack | write_with | read | unpack | read_with | write_cut | read_cut
+// The first three save a field, and the next four read what one of those left in the file.
+// `select` asks for the last plane. `write_cut` leaves the start of a grid of zeros, for
+// `read_cut`.
+type Call = write | pack | write_with | read | unpack | read_with | select | write_cut | read_cut
 
 data NotRefused {}
 
@@ -45,6 +46,7 @@ fn measure<T: Sample>(call: Call, shape: Shape, field: Field, portion: Size, pat
   match call {
     :write | :pack | :write_with => measure_saving<T>(call, shape, field, portion, path)
     :read | :unpack | :read_with => measure_restoring<T>(call, shape, portion, path)
+    :select => measure_selecting(shape, T.precision, path)
     :write_cut => write_cut(shape, portion, path)
     :read_cut => measure_refusal(path)
   }
@@ -95,6 +97,20 @@ fn measure_restoring<T: Sample>(call: Call, shape: Shape, portion: Size, path: P
 
   _ = if call == :read { magma.read<T>(() => file.next()) } else { magma.unpack<T>(bytes) }
   peak() - before - shape.size() * T.precision.bits / 8
+}
+
+fn measure_selecting(shape: Shape, precision: magma.Precision, path: Path) -> Int {
+  request = Request {
+    name: "T",
+    shape,
+    value_type: if precision == :single { :f32 } else { :f64 },
+    planes: Planes { start: shape.nz - 1, end: shape.nz },
+  }
+
+  var file = io.reader(path)
+  before = peak()
+  _ = magma.select(() => file.next(), [request])
+  peak() - before - shape.plane_size() * precision.bits / 8
 }
 
 // The large state makes the file as long as a whole checkpoint of such a grid could be.

@@ -75,6 +75,18 @@ def check_drawn_rows():
         assert working_memory("read", shape) < 9 * MB
 
 
+def check_deep_noise():
+    """A plane at a time or just the last, 1,400 planes of long rows take no more than 256 do."""
+    used = {}
+    for depth in [256, 1400]:
+        shape = (4096, 32, depth)
+        working_memory("write", shape)
+        used[depth] = working_memory("read_with", shape, 4096 * 32), working_memory("select", shape)
+
+    assert used[1400][0] < 9_000_000 and used[1400][1] < 10_000_000
+    assert all(deep < shallow + MB for shallow, deep in zip(used[256], used[1400]))
+
+
 draws = random.Random(1)
 os.environ["STET_CORES"] = "4"
 with tempfile.TemporaryDirectory() as folder:
@@ -83,6 +95,7 @@ with tempfile.TemporaryDirectory() as folder:
     check_refusals()
     check_drawn_grids()
     check_drawn_rows()
+    check_deep_noise()
 
     # Each has some twenty million values, so memory that's kept for each block would show too.
     check_buffers((256, 256, 300), 4.5 * MB)
