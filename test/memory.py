@@ -87,6 +87,19 @@ def check_deep_noise():
     assert all(deep < shallow + MB for shallow, deep in zip(used[256], used[1400]))
 
 
+def check_drawn_depths():
+    """Whatever its planes, a grid that's twenty times as deep takes no more to save or restore."""
+    # The allocator treats each size of row in its own way, so one is drawn from every doubling.
+    for power in range(7, 15):
+        nx = between(1 << power, 2 << power)
+        ny = between(100_000, 300_000) // nx
+        bits, depth = draws.choice([32, 64]), 3_000_000 // (nx * ny)
+        calls = ["write_with", "read_with", "select"]
+        shallow = [working_memory(call, (nx, ny, depth), nx * ny, bits=bits) for call in calls]
+        for call, used in zip(calls, shallow):
+            assert working_memory(call, (nx, ny, 20 * depth), nx * ny, bits=bits) < used + MB
+
+
 draws = random.Random(1)
 os.environ["STET_CORES"] = "4"
 with tempfile.TemporaryDirectory() as folder:
@@ -95,6 +108,7 @@ with tempfile.TemporaryDirectory() as folder:
     check_refusals()
     check_drawn_grids()
     check_drawn_rows()
+    check_drawn_depths()
     check_deep_noise()
 
     # Each has some twenty million values, so memory that's kept for each block would show too.
