@@ -147,7 +147,7 @@ Some 20 to 40 ms of each time for doubles goes to clearing new memory on one cor
 
 The package uses up to eight cores, or as many as `STET_CORES` allows, and the bytes are the same on any number. They share the blocks of one call, each of 16,384 values, so **pass whole grids or large planes.** Small portions stay on one core, and a single value costs some 50 ns. Restoring gains less from the cores if a plane has under 32,768 values or a row has over 4,096, and writing gains nothing if rows are a block long.
 
-Besides your own grids, the package takes 2 to 5 MB for its cores' buffers and rows, however large the planes are, and up to 8 MB to restore rows of a few thousand values. Each list that it returns may add up to 4 MB, since memory comes in huge pages. If you pass a grid in portions, it also keeps one plane of it. A very long row adds eight bytes for each of its values. The list that `pack` returns has spare room, up to its own size again, which is never touched. The header is held whole, which takes up to three times the size of the state, and some 200 bytes for each grid.
+Besides your own grids, the package takes 2 to 5 MB for its cores' buffers and rows, however large the planes are and however many, and up to 8 MB to restore rows of a few thousand values. Each list that it returns may add up to 4 MB, since memory comes in huge pages. If you pass a grid in portions, it also keeps one plane of it. A very long row adds eight bytes for each of its values. The list that `pack` returns has spare room, up to its own size again, which is never touched. The header is held whole, which takes up to three times the size of the state, and some 200 bytes for each grid.
 
 Selecting has to decode a grid from its start to the last plane requested, and keeps one plane and up to 1 MB more as it goes. In a file of eight grids of 256 x 256 x 160, with 503 MB of values, selecting the seventh's planes 150 up to 152 takes 0.1 s and 3.3 MB. Listing it takes 0.07 s and 0.4 MB (bench/mixed.stet). Requesting the other width takes about the same time and memory. To restore everything, `read_mixed` is quicker than `select`.
 
@@ -197,7 +197,7 @@ Selecting has one such check: that the grid it has reached has the width that th
 - Drawn pairs of saves are refused when they're joined at any byte, if at least one has version 2. Their states hold checkpoints and checksums, and their states and grids differ in ways that no CRC-64 sees.
 - Saved checkpoints of both versions still restore, and the same grids still give version 2's bytes.
 - If several blocks are read at once, the first fault is the one that's reported.
-- Time and size on twenty million values (test/full_size.py). The working memory of each call, on whole grids and on planes of several sizes, with drawn shapes and fields, and of refusing a vast grid that's cut short (test/memory.py). The same for listing, selecting at either width, and mixed widths (test/mixed.py).
+- Time and size on twenty million values (test/full_size.py). The working memory of each call, on whole grids and on planes of several sizes, with drawn shapes and fields, and of refusing a vast grid that's cut short, and that it doesn't grow with a grid's depth (test/memory.py). The same for listing, selecting at either width, and mixed widths (test/mixed.py).
 - One core and several write the same bytes, with AVX-512 and without (test/cores.py).
 - The examples above run (test/readme.py), and another program can add the package and run them (slow/as_dependency.py, which has to be run by hand).
 

@@ -361,6 +361,15 @@ pub fn Scan.ahead<T: Sample>(self, position: Size, past: Past<T>) -> Scan {
   scan
 }
 
+// A copy that has room for all of its row, so that it never has to allocate.
+pub fn Scan.roomy_copy(self) -> Scan {
+  claim identical(result, self)
+
+  var scan = copy self
+  scan.row.reserve_exact(max(@extents.row - @row.size, 0))
+  scan
+}
+
 // Gives up the rest of the grid.
 pub fn Scan.jump_to_end(edit self) {
   claim @extents == old @extents and @position == @extents.grid

@@ -688,10 +688,14 @@ fn restore_parts<T: Sample>(scan: Scan, past: Past<T>, jobs: [Job], edit values:
     }
   }
 
+  // This core frees the scans, so it has to make them too. Memory that one core allocates and
+  // another frees piles up in the allocator, batch after batch.
+  var copies = List.filled_by(jobs.size, _ => scan.roomy_copy())
   var scans = List<Scan?>.filled(jobs.size, none)
   parallel.each_index(jobs.size, k => {
     spec done = min(k * block.max_misses, values.size)
 
+    invariant every j in k..jobs.size { identical(copies[j], scan) }
     invariant if k > 0 and scans[k - 1] is some(after) {
       after.extents == extents and after.position == first + done
     }
@@ -706,7 +710,9 @@ fn restore_parts<T: Sample>(scan: Scan, past: Past<T>, jobs: [Job], edit values:
       }
     }
 
-    scans[k] = restore_part(scan, past, jobs, k, edit values.chunk_up_to(k, block.max_misses))
+    // It's moved out of the list, where it would share a cache line with another core's.
+    own = replace(edit copies[k], Scan.finished())
+    scans[k] = restore_part(own, past, jobs, k, edit values.chunk_up_to(k, block.max_misses))
   })
 
   if scans.any(after => after is none) { return none }
@@ -715,41 +721,41 @@ fn restore_parts<T: Sample>(scan: Scan, past: Past<T>, jobs: [Job], edit values:
 
 // Restores one job's block, with a scan that skips the blocks before it.
 fn restore_part<T: Sample>(
-  scan: Scan,
+  take scan: Scan,
   past: Past<T>,
   jobs: [Job],
   k: Size,
   edit values: [T],
 ) -> Scan? {
-  spec extents = scan.extents
-  spec first = scan.position + k * block.max_misses
+  spec extents = old scan.extents
+  spec start = old scan.position
+  spec first = start + k * block.max_misses
 
   proved require can_share(jobs, scan) and k < jobs.size and values.size <= block.max_misses
-  proved require past.reaches(extents, scan.position, first + values.size)
+  proved require past.reaches(extents, start, first + values.size)
   claim if result is some(after) {
     after.extents == extents and after.position == first + values.size
   }
 
   claim every grid: List<u64> {
-    if scan.follows(grid)
+    if (old scan).follows(grid)
         and past.is_of(extents, grid)
-        and are_blocks_of(jobs, extents, grid, scan.position) {
+        and are_blocks_of(jobs, extents, grid, start) {
       (result is not none) == can_hold<T>(grid, first, first + values.size)
         and if result is some(after) { after.follows(grid) and are_words(values, grid, first) }
     }
   }
 
-  var own = copy scan
   for j in 0..k {
-    invariant own.extents == extents and own.position == scan.position + j * block.max_misses
+    invariant scan.extents == extents and scan.position == start + j * block.max_misses
     invariant every grid: List<u64> {
-      if scan.follows(grid) and are_blocks_of(jobs, extents, grid, scan.position) {
-        own.follows(grid)
+      if (old scan).follows(grid) and are_blocks_of(jobs, extents, grid, start) {
+        scan.follows(grid)
       }
     }
 
-    own.skip(jobs[j].stretch)
+    scan.skip(jobs[j].stretch)
   }
 
-  if own.to_values(past, jobs[k].misses[..values.size], edit values) { own } else { none }
+  if scan.to_values(past, jobs[k].misses[..values.size], edit values) { scan } else { none }
 }
