@@ -53,12 +53,22 @@ def check_two_planes(grids, shape):
     assert working_memory("select", grids, shape, requests) < 2 * 8 * plane + 8 * MB
 
 
+def check_many_grids(shape):
+    """Apart from their header, 500 grids take no more to save or restore than ten do."""
+    calls = ["write", "read_with"]
+    few = [working_memory(call, 10, shape) for call in calls]
+    for call, used in zip(calls, few):
+        assert working_memory(call, 500, shape) < used + 1.5 * MB
+
+
 os.environ["STET_CORES"] = "4"
 with tempfile.TemporaryDirectory() as folder:
     program, file = f"{folder}/mixed", f"{folder}/checkpoint"
     subprocess.run(["stet", "build", "bench/mixed.stet", "-o", program], check=True)
     check_large_file()
     check_other_width()
+    for shape in [(256, 512, 1), (1797, 52, 2), (4096, 32, 1), (8000, 16, 1)]:
+        check_many_grids(shape)
     check_two_planes(4, (2000, 2000, 3))
     check_two_planes(40, (500, 500, 3))
     check_two_planes(2, (30, 20, 30_000))
