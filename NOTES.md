@@ -37,7 +37,7 @@
 - `read` and `unpack` don't take a header's word for a grid's size. They start with room for at most 65,536 of its values, and make four times as much each time that it has been filled with values that passed their checksums.
 - A caller's own `Sample` type can't use ports in its conversions, which run on other cores. If it's a single, the low half of its word has to be zero, or writing it panics. Mixed saves, `read_mixed` and selections only take the package's four types.
 - A block costs about 70 bytes, and each grid starts a new one, so a grid of a few values grows.
-- The cores' fixed buffers don't count toward the two planes of memory. They don't grow with a grid's depth.
+- The cores' fixed buffers don't count toward the two planes of memory. They don't grow with a grid's depth, or with the number of grids.
 - A grid's stored size is the bytes of its blocks, with their framing. Listing decodes no values.
 - Requests may come in any order, mix types, repeat a grid and overlap. The caller gets every answer or none.
 - A range of planes that runs backwards, starts below zero or goes past the expected shape is a misuse, before anything is read. An empty range gives no values, but its request is still checked.

@@ -197,7 +197,7 @@ Selecting has one such check: that the grid it has reached has the width that th
 - Drawn pairs of saves are refused when they're joined at any byte, if at least one has version 2. Their states hold checkpoints and checksums, and their states and grids differ in ways that no CRC-64 sees.
 - Saved checkpoints of both versions still restore, and the same grids still give version 2's bytes.
 - If several blocks are read at once, the first fault is the one that's reported.
-- Time and size on twenty million values (test/full_size.py). The working memory of each call, on whole grids and on planes of several sizes, with drawn shapes and fields, and of refusing a vast grid that's cut short, and that it doesn't grow with a grid's depth (test/memory.py). The same for listing, selecting at either width, and mixed widths (test/mixed.py).
+- Time and size on twenty million values (test/full_size.py). The working memory of each call, on whole grids and on planes of several sizes, with drawn shapes and fields, and of refusing a vast grid that's cut short, and that it doesn't grow with a grid's depth (test/memory.py). The same for listing, selecting at either width, mixed widths, and many grids (test/mixed.py).
 - One core and several write the same bytes, with AVX-512 and without (test/cores.py).
 - The examples above run (test/readme.py), and another program can add the package and run them (slow/as_dependency.py, which has to be run by hand).
 

@@ -105,6 +105,9 @@ pub type Encoder {
 
 pub fn Encoder.new(min_shift: Shift) -> Encoder { Encoder { min_shift } }
 
+// This is for between blocks, since the encoder isn't valid again until it begins one.
+pub fn Encoder.set_min_shift(edit self, min_shift: Shift) { @min_shift = min_shift }
+
 // Once it's finished, it has a block of the misses that it was given.
 pub spec fn Encoder.is_valid(self) -> Bool {
   @given.size == @taken()

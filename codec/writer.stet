@@ -25,8 +25,8 @@ pub type Writer {
   // The sweep is in step with the grid.
   claim @has_failed or @sweep.is_saved() and keeps_block(@jobs, @sweep.scan)
 
-// One core's block, its digest once it's finished, and the scan as that core left it.
-type Job { encoder: Encoder, digest: u64 = 0, scan: Scan = Scan.finished() }
+// One core's block, and its digest once it's finished.
+type Job { encoder: Encoder, digest: u64 = 0 }
 
 fn Job.new(precision: Precision) -> Job { Job { encoder: Encoder.new(precision.spare_bits) } }
 
@@ -90,9 +90,10 @@ fn Writer.put_in_grid<T: Sample, E>(edit self, values: [T], send: fn([Payload]) 
 
   start = @sweep.scan.position
 
-  // An encoder is for one width, and the last grid may have had the other.
+  // The last grid may have had the other width. Its encoders are kept even so, since memory that
+  // other cores allocated would pile up in the allocator if this one freed it.
   if start == 0 {
-    @jobs.retain(job => job.encoder.min_shift == T.precision.spare_bits)
+    for edit job in @jobs { job.encoder.set_min_shift(T.precision.spare_bits) }
   }
 
   while @sweep.scan.position < start + values.size {
@@ -159,26 +160,20 @@ fn encode_batch<T: Sample>(edit scan: Scan, past: Past<T>, batch: Batch, edit jo
     }
   } else {
     jobs.parallel_each((k, edit job) => {
-      invariant every j in 0..k {
-        jobs[j].has_reached(extents, batch.bound(j + 1))
-          and jobs[j].scan.extents == extents
-          and jobs[j].scan.position == batch.bound(j + 1)
-      }
-
+      invariant every j in 0..k { jobs[j].has_reached(extents, batch.bound(j + 1)) }
       invariant every grid: List<u64> {
         if (old jobs)[0].follows(scan, past, grid) {
-          (if k == 0 { jobs[0].follows(scan, past, grid) }) and every j in 0..k {
-            jobs[j].is_of(extents, grid, batch.bound(j)) and jobs[j].scan.follows(grid)
-          }
+          (if k == 0 { jobs[0].follows(scan, past, grid) })
+            and every j in 0..k { jobs[j].is_of(extents, grid, batch.bound(j)) }
         }
       }
 
       var own = scan.ahead(batch.bound(k), past)
       job.encode_to(batch.bound(k + 1), edit own, past)
-      job.scan = own
     })
 
-    swap(edit scan, edit jobs[jobs.size - 1].scan)
+    // It could take over the last job's scan, but then it would free another core's memory.
+    scan = scan.ahead(batch.end, past)
   }
 
   jobs.size - Int(not jobs[jobs.size - 1].encoder.is_finished())
