@@ -179,6 +179,27 @@ test "a double that no single equals is refused, but only in planes that are req
   expect single_bits(edit selection, 2) == [0x7f80_0000, 0x7fc0_0000]
 }
 
+test "refusing to round says why, and points to 64 bits" {
+  is_in_memory = each(true, false)
+  shape = Shape { nx: 2, ny: 1, nz: 1 }
+  bytes = magma.pack<F64>([Grid { name: "melt", shape, values: [0.5, 0.1] }])
+  refusal = WidthRefusal { name: "melt", found: :double }
+  expect select(is_in_memory, bytes, [
+    FlexibleRequest { ..single_melt, shape },
+  ]) fails WidthRefusal { name: "melt", found: :double }
+
+  advice = "and values are never rounded, but you can request 64 bits"
+  expect "{refusal}" == "the checkpoint's grid melt has 64-bit values, {advice}"
+
+  var selection = select(is_in_memory, bytes, [FlexibleRequest { ..double_melt, shape }])
+  expect selection.take_answer<F64>(0) == [0.5, 0.1]
+}
+
+test "a 32-bit grid's refusal doesn't speak of rounding" {
+  refusal = WidthRefusal { name: "melt", found: :single }
+  expect "{refusal}" == "the checkpoint's grid melt has 32-bit values"
+}
+
 test "a NaN with a sign or a payload is refused at either width, but only in the planes requested" {
   bytes = if each(true, false) {
     melt_alone<u32>([0x7fc0_0000, 0, 0, 0, 0, each(0x7fc0_0001, 0x7f80_0001, 0xffc0_0000)])
