@@ -8,3 +8,12 @@ test "a message says what's wrong, and where" {
   expect "{WidthRefusal { name: "melt", found: :single }}".contains("melt")
   expect "{GridMisuse.bad_planes("melt")}".contains("melt")
 }
+
+test "every refusal of a 64-bit grid for its width says why, and what to do" (
+  refusal: WidthRefusal,
+) {
+  expect "{refusal}".contains("has {refusal.found.bits}-bit values")
+  if refusal.found == :double {
+    expect "{refusal}".contains("never rounded") and "{refusal}".contains("request 64 bits")
+  }
+}
