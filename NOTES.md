@@ -42,6 +42,7 @@
 - Requests may come in any order, mix types, repeat a grid and overlap. The caller gets every answer or none.
 - A range of planes that runs backwards, starts below zero or goes past the expected shape is a misuse, before anything is read. An empty range gives no values, but its request is still checked.
 - Before any value is decoded, the first request that doesn't fit is refused by its grid's name: for a missing grid, else another shape, else another width. A request for floats that accepts either width fits both, and one for bit patterns only ever fits the grid's own.
+- A `WidthRefusal` of a 64-bit grid says that values are never rounded, and points to requesting 64 bits, whether or not the request accepts either width.
 - A NaN pattern that a float can't hold only refuses a selection if it's in planes that were requested as floats. That holds at either width, and the one NaN that a float can hold becomes the other width's.
 - A 64-bit value that no 32-bit float equals, because it's too precise, too large or too small, only refuses a selection if it's in planes that were requested as 32-bit floats. If an answer meets both that and such a NaN, the first of them decides the refusal.
 - A selection's `max_values` counts the values requested, summed over the requests. It's checked once they've all been found to fit.

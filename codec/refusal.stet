@@ -42,7 +42,12 @@ Refusal is Shown {
 pub data WidthRefusal { name: Text, found: Precision }
 
 WidthRefusal is Shown {
-  fn text(self) -> LogLine { "the checkpoint's grid {@name} has {@found.bits}-bit values" }
+  fn text(self) -> LogLine {
+    match @found {
+      :single => "the checkpoint's grid {@name} has 32-bit values"
+      :double => "the checkpoint's grid {@name} has 64-bit values, and values are never rounded, but you can request 64 bits"
+    }
+  }
 }
 
 // The caller's calls don't fit the checkpoint's header.
