@@ -1,8 +1,5 @@
 # Notes
 
-## Open questions
-- **Should a request ever round?** The ticket doesn't say what a 64-bit value such as 0.1 becomes when it's requested as a 32-bit float, at either width. Rounding it would break rules 1, 2 and 8, so the selection is refused, with a `WidthRefusal`. A field that was widened before it was saved is never refused for that. One that was really computed in 64 bits usually is, so there rule 11 gives way, and a restart has to request 64-bit floats and round them itself.
-
 ## Rules that must always hold
 1. Every value comes back with the bits it went in with, even a negative zero, an infinity or a NaN pattern.
 2. A simulation that is stopped and restored finishes identical to one left running.
@@ -33,7 +30,7 @@
 - `read_with` leaves checking the header to its caller.
 - `read_with` may hand over values from the sound part of a checkpoint before it meets the damage and fails. It checks to the end even if the caller stops reading early.
 - Once a call inside `write_with`, `read_with` or their mixed versions has failed, the whole call fails, even if the caller catches that failure.
-- There's no limit on how much a checkpoint may unpack to, unless the caller passes `max_values`. A header has no limit at all.
+- There's no limit on how much a checkpoint may unpack to, unless the caller passes `max_values`. It has no default, since a large sound checkpoint has to restore. A header has no limit at all.
 - `read` and `unpack` don't take a header's word for a grid's size. They start with room for at most 65,536 of its values, and make four times as much each time that it has been filled with values that passed their checksums.
 - A caller's own `Sample` type can't use ports in its conversions, which run on other cores. If it's a single, the low half of its word has to be zero, or writing it panics. Mixed saves, `read_mixed` and selections only take the package's four types.
 - A block costs about 70 bytes, and each grid starts a new one, so a grid of a few values grows.
@@ -44,7 +41,7 @@
 - Before any value is decoded, the first request that doesn't fit is refused by its grid's name: for a missing grid, else another shape, else another width. A request for floats that accepts either width fits both, and one for bit patterns only ever fits the grid's own.
 - A `WidthRefusal` of a 64-bit grid says that values are never rounded, and points to requesting 64 bits, whether or not the request accepts either width.
 - A NaN pattern that a float can't hold only refuses a selection if it's in planes that were requested as floats. That holds at either width, and the one NaN that a float can hold becomes the other width's.
-- A 64-bit value that no 32-bit float equals, because it's too precise, too large or too small, only refuses a selection if it's in planes that were requested as 32-bit floats. If an answer meets both that and such a NaN, the first of them decides the refusal.
+- A request never rounds. A 64-bit value that no 32-bit float equals, because it's too precise, too large or too small, only refuses a selection if it's in planes that were requested as 32-bit floats. If an answer meets both that and such a NaN, the first of them decides the refusal.
 - A selection's `max_values` counts the values requested, summed over the requests. It's checked once they've all been found to fit.
 - Grids that nobody requested, and blocks after a grid's last requested plane, are checksummed but not decoded.
 - `take_answer` gives each answer once, and only as the type that was requested.
