@@ -86,6 +86,13 @@ test "singles are widened, and an empty grid gives no values" {
   expect double_bits(edit selection, 1).is_empty()
 }
 
+test "an old checkpoint's doubles can be requested as singles" {
+  zeros = FlexibleRequest { ..single_melt, name: "zeros", shape: samples.zeros_shape }
+  var selection = select(each(true, false), samples.old_zeros, [in_planes(zeros, 1, 2)], 16_384)
+  expect single_bits(edit selection, 0) == List.filled(16_384, u32(0))
+  expect selection.header.grids[0].precision == :double
+}
+
 test "overlapping requests each have their own width, and the limit counts their values" {
   is_in_memory = each(true, false)
   requests = [

@@ -58,6 +58,14 @@ test "version 2 only has other checksums, and a number that an earlier release r
   }
 }
 
+test "a checkpoint that claims the other version fails its first checksum" {
+  var new_save = samples.step_3(), old_save = copy samples.old_zeros
+  expect (new_save[7], old_save[7]) == (2, 1)
+  (new_save[7], old_save[7]) = (1, 2)
+  expect unpack<F64>(new_save) fails :bad_checksum(8)
+  expect magma.list_packed(old_save) fails :bad_checksum(8)
+}
+
 test "the same grids give the same bytes on every machine" {
   (smooth, odd, singles) = (bowl(), odd_patterns(), odd_singles())
   grids = [

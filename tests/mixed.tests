@@ -1,13 +1,13 @@
 // Saving and restoring checkpoints of both widths.
 
 import magma {
-  Grid, GridMisuse, Misuse, MixedGrid, MixedHeader, Refusal, WidthRefusal, read_mixed_with,
-  unpack_mixed, write_mixed_with,
+  Grid, GridMisuse, Misuse, MixedGrid, MixedGridInfo, MixedHeader, Refusal, WidthRefusal,
+  read_mixed_with, unpack_mixed, write_mixed_with,
 }
 import streams
 import ./samples {
-  melt, melt_shape, pressure, pressure_shape, spare_shape, step_7, step_7_header, temperature,
-  temperature_shape,
+  melt, melt_shape, one_point, pressure, pressure_shape, spare_shape, step_3, step_7, step_7_header,
+  temperature, temperature_shape, two_points,
 }
 
 test "saving whole, and one value at a time, gives the same bytes" {
@@ -95,6 +95,32 @@ test "mixed grids that contradict themselves aren't written at all" {
   expect sent == 0
 }
 
+test "a wrong size is found before a repeated name, at one width or at any" {
+  expect magma.pack<F64>([
+    Grid { name: "T", shape: one_point, values: [1.0] },
+    Grid { name: "T", shape: two_points, values: [1.0] },
+  ]) fails :wrong_size("T")
+  expect magma.pack_mixed([
+    MixedGrid { name: "T", shape: one_point, values: :f64([1.0]) },
+    MixedGrid { name: "T", shape: two_points, values: :f64([1.0]) },
+  ]) fails :wrong_size("T")
+}
+
+test "the wrong number of values is a misuse in portions of any widths" {
+  grid = MixedGridInfo { name: "T", shape: two_points, precision: :single }
+  contents = MixedHeader { grids: [grid] }
+  values = [F32(1); 3]
+  expect write_mixed_with(contents, _ => {}, put => put(:f32(values[..1]))) fails :too_few_values
+  expect write_mixed_with(contents, _ => {}, put => put(:f32(values))) fails :too_many_values
+
+  bytes = step_3()
+  var at: Size = 0, room = [0.0; 4]
+  expect read_mixed_with(
+    () => streams.next_from(bytes, edit at),
+    (_, edit portions, source) => portions.get(edit room, source),
+  ) fails :too_many_values
+}
+
 test "no values at all give the same bytes as they do at one width" {
   expect magma.pack_mixed([]) == magma.pack<F64>([])
   expect magma.pack_mixed([MixedGrid { name: "spare", shape: spare_shape, values: :f32([]) }])
@@ -144,6 +170,29 @@ test "restoring whole keeps to max_values, and never changes a NaN" {
   expect unpack_mixed(step_7(), _ => :bits, max_values: 20).header == step_7_header
   expect unpack_mixed(step_7(), _ => :bits, max_values: 19) fails :too_large(19)
   expect unpack_mixed(step_7(), _ => :floats) fails :nan_would_change
+}
+
+test "restoring from a source keeps to max_values, at one width or at any" {
+  bytes = step_3()
+  var at: [Size; 4] = [0; 4]
+  _ = magma.read<F64>(() => streams.next_from(bytes, edit at[0]), 3)
+  _ = magma.read_mixed(() => streams.next_from(bytes, edit at[1]), _ => :floats, 3)
+  expect magma.read<F64>(() => streams.next_from(bytes, edit at[2]), 2) fails :too_large(2)
+  expect magma.read_mixed(
+    () => streams.next_from(bytes, edit at[3]),
+    _ => :floats,
+    2,
+  ) fails :too_large(2)
+}
+
+test "a grid that has been taken is gone, whatever shape or width is asked for" {
+  name = "température"
+  var doubles = magma.unpack<F64>(step_3()), mixed = unpack_mixed(step_3(), _ => :floats)
+  _ = doubles.take_grid(name, one_point)
+  _ = mixed.take_grid<F64>(name, one_point)
+  expect doubles.take_grid(name, two_points) fails :no_such_grid("température")
+  expect mixed.take_grid<F64>(name, two_points) fails :no_such_grid("température")
+  expect mixed.take_grid<F32>(name, two_points) fails :no_such_grid("température")
 }
 
 test "a grid is taken once, and asking for it wrongly doesn't lose it" {

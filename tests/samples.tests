@@ -1,7 +1,7 @@
 // Checkpoints and helpers that several files of tests share.
 
 import crc
-import magma { MixedGrid, MixedGridInfo, MixedHeader, Refusal, Request, Shape }
+import magma { Grid, MixedGrid, MixedGridInfo, MixedHeader, Refusal, Request, Shape }
 import streams
 
 pub const temperature_shape = Shape { nx: 2, ny: 2, nz: 3 }
@@ -36,6 +36,25 @@ pub fn step_7() -> List<u8> {
       MixedGrid { name: "pressure", shape: pressure_shape, values: :f64(pressure) },
     ],
     "step 7",
+  )
+}
+
+pub const no_points = Shape { nx: 0, ny: 3, nz: 3 }
+pub const one_point = Shape { nx: 1, ny: 1, nz: 1 }
+pub const two_points = Shape { nx: 2, ny: 1, nz: 1 }
+
+// It has empty grids before, between and after the two that have values.
+pub fn step_3() -> List<u8> {
+  magma.pack<F64>(
+    [
+      Grid { name: "a", shape: no_points, values: [] },
+      Grid { name: "", shape: two_points, values: [1.5, -0.0] },
+      Grid { name: "b", shape: no_points, values: [] },
+      Grid { name: "c", shape: no_points, values: [] },
+      Grid { name: "température", shape: one_point, values: [900.0] },
+      Grid { name: "d", shape: no_points, values: [] },
+    ],
+    "step 3",
   )
 }
 
