@@ -9,6 +9,7 @@ import ./header { MixedHeader }
 import ./lorenzo { Extents, Past, Scan, Stretch, are_misses, are_words, can_hold }
 import ./refusal { Misuse, Refusal }
 import ./requesting { Answer, WouldRound }
+import ./room { earned_room }
 import ./sample { Precision, Sample }
 import ./sweep { Sweep, block_count, block_size, blocks_in, is_in_block, misses_from }
 import ./typed { Restored, ValueType }
@@ -195,28 +196,6 @@ pub fn Reader.next_grid_as<E>(
     :u64 => :u64(if size == 0 { [] } else { @next_grid<u64, E>(source) })
     :u32 => :u32(if size == 0 { [] } else { @next_grid<u32, E>(source) })
   }
-}
-
-// How many values a grid has room for before any have arrived.
-const first_room = 4 * block.max_misses
-
-// How many of a grid's values to make room for, once some have arrived. The steps are counted back
-// from its size, so that little is moved even if the list can't grow in place.
-pub fn earned_room(size: Size, arrived: Size) -> Size {
-  require arrived < size
-  claim arrived < result <= size
-
-  // A header can't claim memory by itself, and nor can bytes that aren't this grid's.
-  claim result <= max(4 * arrived, 65_536)
-
-  var earned = size
-  while earned > max(4 * arrived, first_room) {
-    decreases earned
-
-    earned = earned.ceil_div(4)
-  }
-
-  earned
 }
 
 // Fills in answers from the next grid that has any values, and only checks the blocks after the

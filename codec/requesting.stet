@@ -2,8 +2,8 @@
 
 import ./header { MixedGridInfo }
 import ./lorenzo { are_words, word_at }
-import ./reader { earned_room }
 import ./refusal { GridMisuse, Refusal, WidthRefusal }
+import ./room { earned_room }
 import ./sample { Precision, Sample, can_become, is_saved_as }
 import ./shape { Shape }
 import ./typed { Restored, ValueType }
