@@ -1,0 +1,100 @@
+// Decodes as much of a grid as its answers need, and only checks the rest.
+
+part of reader
+
+// Fills in answers from the next grid that has any values, and only checks the blocks after the
+// last that they need. B is the type of the grid's bit patterns.
+pub fn Reader.select_from_grid<B: Sample, E>(
+  edit self,
+  edit answers: [Answer],
+  source: fn() -> List<u8>? fails E,
+) fails E | Refusal | WouldRound {
+  proved require @is_between_grids() and every answer in answers { answer.has_reached(0) }
+  claim if succeeds { @is_between_grids() }
+  claim @input.input.whole == old @input.input.whole
+
+  // Each answer gets all of its range. If the input goes on with a grid's blocks, those values are
+  // exactly that grid's, and at its own width bit for bit, whatever the other answers are.
+  claim if succeeds {
+    every k, answer in answers {
+      answer.start == old answers[k].start
+        and answer.end == old answers[k].end
+        and answer.has_reached(answer.end)
+    }
+  }
+
+  claim every file: List<u8>, grid: List<u64> {
+    if succeeds and @is_reading<B>(file, old @input.passed, grid) {
+      every answer in answers { answer.is_of(B.precision, grid) }
+    }
+  }
+
+  size = @sweep.resume() else out_of_step()
+  needed = requesting.values_needed(answers)
+  if needed > size or @sweep.saved.precision() != B.precision { out_of_step() }
+  @has_failed = true
+  var buffer =
+    List.filled(min(needed, batch_size(@sweep.scan.extents) * block.max_misses), B.from_word(0))
+  while @sweep.scan.position < needed {
+    invariant @has_failed and @sweep.scan.extents.grid == size and @sweep.is_saved()
+    invariant @sweep.saved.precision() == B.precision
+    invariant @is_in_step(old @input.passed) and has_passed(@input, @sweep, @contents)
+
+    // Every answer keeps up with the sweep.
+    invariant every k, answer in answers {
+      answer.start == old answers[k].start
+        and answer.end == old answers[k].end
+        and answer.has_reached(@sweep.scan.position)
+    }
+
+    invariant every file: List<u8>, grid: List<u64> {
+      if @is_reading<B>(file, old @input.passed, grid) {
+        @can_go_on(grid) and every answer in answers { answer.is_of(B.precision, grid) }
+      }
+    }
+
+    decreases needed - @sweep.scan.position
+
+    start = @sweep.scan.position
+    edit patterns = buffer.first_items(needed - start)
+    @get_in_grid(edit patterns, source)
+    requesting.offer_to_all(edit answers, start, patterns)
+  }
+
+  @skip_rest_of_grid(source)
+  @has_failed = false
+}
+
+pub fn out_of_step() -> never {
+  panic("the requests were checked against this grid's header")
+}
+
+// Checks the next grid that has any values, and decodes none of them. Returns how many bytes its
+// frames take.
+pub fn Reader.skip_grid<E>(edit self, source: fn() -> List<u8>? fails E) -> Size fails E | Refusal {
+  proved require @is_between_grids()
+  claim if succeeds {
+    @is_between_grids() and result == @input.offset - old @input.offset
+  }
+
+  claim @input.input.whole == old @input.input.whole
+
+  start = @input.offset
+  _ = @sweep.resume()
+  @has_failed = true
+  @skip_rest_of_grid(source)
+  @has_failed = false
+  @input.offset - start
+}
+
+fn Reader.skip_rest_of_grid<E>(edit self, source: fn() -> List<u8>? fails E) fails E | Refusal {
+  proved require @has_failed and has_passed(@input, @sweep, @contents)
+  claim if succeeds {
+    @sweep.scan.values_left() == 0 and has_passed(@input, @sweep, @contents)
+  }
+
+  claim @goes_on_from(old self) and @input.offset >= old @input.offset
+
+  @input.skip(blocks_in(@sweep.scan.extents.grid) - blocks_in(@sweep.scan.position), source)
+  @sweep.scan.jump_to_end()
+}
