@@ -20,7 +20,7 @@ fn list_all<E>(whole: [u8]?, source: fn() -> List<u8>? fails E) -> Listing fails
   var (reader, contents) = Reader.start(source, whole)
   var grids = List<ListedGrid>()
   for grid in contents.grids {
-    stored_size = if grid.shape.size() == 0 { 0 } else { reader.skip_grid(source) }
+    stored_size = reader.skip_grid(grid.shape, source)
     grids.push(ListedGrid {
       name: grid.name,
       shape: grid.shape,

@@ -19,7 +19,7 @@ import ./codec/frames { Payload }
 import ./codec/header
 import ./codec/reader { Reader }
 import ./codec/refusal
-import ./codec/requesting { Answer, WouldRound }
+import ./codec/requesting { Answer }
 import ./codec/sample
 import ./codec/shape
 import ./codec/typed { Restored }
@@ -98,8 +98,7 @@ fn read_all<T: Sample, E>(
   for grid in contents.grids {
     invariant reader.is_between_grids() and reader.input.input.whole == whole
 
-    grids[grid.name] =
-      (grid.shape, if grid.shape.size() == 0 { [] } else { reader.next_grid<T, E>(source) })
+    grids[grid.name] = (grid.shape, reader.next_grid<T, E>(grid.shape, source))
   }
 
   reader.finish(source)

@@ -118,7 +118,7 @@ fn read_all_mixed<E>(
   var grids = Map<Text, HeldGrid>()
   for grid in contents.grids {
     wanted = typed.value_type(form_of(grid), grid.precision)
-    values = reader.next_grid_as(wanted, grid.shape.size(), source)
+    values = reader.next_grid_as(grid.shape, wanted, source)
     grids[grid.name] = HeldGrid { shape: grid.shape, precision: grid.precision, values }
   }
 

@@ -101,15 +101,7 @@ fn select_all<E>(
     }
 
     var wanted = by_grid.swap_remove(grid.name) else []
-    if grid.shape.size() > 0 {
-      match grid.precision {
-        :single => reader.select_from_grid<u32, E>(edit wanted, source)
-        :double => reader.select_from_grid<u64, E>(edit wanted, source)
-      } catch WouldRound(_) {
-        fail WidthRefusal { name: grid.name, found: grid.precision }
-      }
-    }
-
+    reader.select_from_grid(grid, edit wanted, source)
     for answer in take wanted { answers[answer.index] = take answer.values }
   }
 

@@ -10,12 +10,13 @@ import ./decoder {
   restore_alone, restore_together,
 }
 import ./frames { Frame }
-import ./header { MixedHeader }
+import ./header { MixedGridInfo, MixedHeader }
 import ./lorenzo { Extents, Scan, are_misses, are_words, can_hold }
-import ./refusal { Misuse, Refusal }
+import ./refusal { Misuse, Refusal, WidthRefusal }
 import ./requesting { Answer, WouldRound }
 import ./room { earned_room }
 import ./sample { Precision, Sample }
+import ./shape { Shape }
 import ./sweep { Sweep, block_count, block_size, blocks_in, is_in_block, misses_from }
 import ./typed { Restored, ValueType }
 
@@ -92,7 +93,7 @@ fn Reader.get_in_grid<T: Sample, E>(edit self, edit values: [T], source: fn() ->
   claim every file: List<u8>, grid: List<u64> {
     if succeeds
         and @sweep.saved.is_wide_enough(values)
-        and @is_reading<T>(file, earlier, grid)
+        and @is_reading(file, earlier, T.precision, grid)
         and (old self).can_go_on(grid) {
       are_words(values, grid, start) and @can_go_on(grid)
     }

@@ -5,6 +5,7 @@ import ./block
 import ./header { MixedGridInfo }
 import ./lorenzo { Extents, Plane, Scan }
 import ./sample { Precision }
+import ./shape { Shape }
 
 pub type Sweep {
   // The grids that have values and haven't been started, with the next one last.
@@ -57,6 +58,12 @@ pub fn Sweep.resume(edit self) -> Size? {
   }
 
   @scan.values_left()
+}
+
+// Starts the header's next grid, which has this shape, and returns its size. Returns none if it's
+// empty, since it then has no blocks to go through.
+pub inline fn Sweep.start_grid(edit self, shape: Shape) -> Size? {
+  if shape.size() == 0 { none } else { @resume() }
 }
 
 // Whether the next `count` values are all in grids of this width, as far as there are any grids.

@@ -85,9 +85,15 @@ spec fn Reader.can_go_on(self, grid: [u64]) -> Bool {
 }
 
 // What has arrived is the start of this file, which has this grid after its first `earlier` frames.
-spec fn Reader.is_reading<T: Sample>(self, file: [u8], earlier: Int, grid: [u64]) -> Bool {
+spec fn Reader.is_reading(
+  self,
+  file: [u8],
+  earlier: Int,
+  precision: Precision,
+  grid: [u64],
+) -> Bool {
   @input.input.arrived.is_prefix_of(file)
-    and has_grid(file, earlier, T.precision, @sweep.scan.extents, grid)
+    and has_grid(file, earlier, precision, @sweep.scan.extents, grid)
 }
 
 // It has only gone further in the same grid of the same input.

@@ -30,7 +30,7 @@ fn Reader.restore<T: Sample, E>(
   // What it hands over without a failure has the grid's own bits, so no NaN was changed.
   claim every file: List<u8>, grid: List<u64> {
     if succeeds
-        and @is_reading<T>(file, earlier, grid)
+        and @is_reading(file, earlier, T.precision, grid)
         and (old self).is_restoring(grid, start, old values) {
       @is_restoring(grid, start, values)
     }
@@ -77,7 +77,7 @@ fn Reader.read_batch<T: Sample, E>(
   claim are_untouched(values, old values, start, (@input.passed - earlier) * block.max_misses)
   claim every file: List<u8>, grid: List<u64> {
     if succeeds
-        and @is_reading<T>(file, earlier, grid)
+        and @is_reading(file, earlier, T.precision, grid)
         and (old self).is_restoring(grid, start, old values) {
       @is_restoring(grid, start, values)
     }
@@ -91,7 +91,7 @@ fn Reader.read_batch<T: Sample, E>(
   }
 
   prove every file: List<u8>, grid: List<u64> {
-    if @is_reading<T>(file, earlier, grid) {
+    if @is_reading(file, earlier, T.precision, grid) {
       have_blocks(
         found, @input.input.arrived, T.precision, @sweep.scan.extents, grid, @sweep.scan.position,
       )

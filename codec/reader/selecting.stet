@@ -2,13 +2,14 @@
 
 part of reader
 
-// Fills in answers from the next grid that has any values, and only checks the blocks after the
-// last that they need. B is the type of the grid's bit patterns.
-pub fn Reader.select_from_grid<B: Sample, E>(
+// Fills in answers from the header's next grid, which `info` describes. It only checks the blocks
+// after the last that they need.
+pub fn Reader.select_from_grid<E>(
   edit self,
+  info: MixedGridInfo,
   edit answers: [Answer],
   source: fn() -> List<u8>? fails E,
-) fails E | Refusal | WouldRound {
+) fails E | Refusal | WidthRefusal {
   proved require @is_between_grids() and every answer in answers { answer.has_reached(0) }
   claim if succeeds { @is_between_grids() }
   claim @input.input.whole == old @input.input.whole
@@ -24,20 +25,62 @@ pub fn Reader.select_from_grid<B: Sample, E>(
   }
 
   claim every file: List<u8>, grid: List<u64> {
-    if succeeds and @is_reading<B>(file, old @input.passed, grid) {
+    if succeeds and @is_reading(file, old @input.passed, info.precision, grid) {
+      every answer in answers { answer.is_of(info.precision, grid) }
+    }
+  }
+
+  size = @sweep.start_grid(info.shape) else 0
+  needed = requesting.values_needed(answers)
+  if needed > size or (size > 0 and @sweep.saved.precision() != info.precision) { out_of_step() }
+  @has_failed = true
+  if needed > 0 {
+    match info.precision {
+      :single => @fill_answers<u32, E>(needed, edit answers, source)
+      :double => @fill_answers<u64, E>(needed, edit answers, source)
+    } catch WouldRound(_) {
+      fail WidthRefusal { name: info.name, found: info.precision }
+    }
+  }
+
+  @skip_rest_of_grid(source)
+  @has_failed = false
+}
+
+// Offers the answers the first `needed` values of a grid that has just been started. B is the type
+// of its bit patterns.
+fn Reader.fill_answers<B: Sample, E>(
+  edit self,
+  needed: Size,
+  edit answers: [Answer],
+  source: fn() -> List<u8>? fails E,
+) fails E | Refusal | WouldRound {
+  proved require @has_failed and @sweep.scan.position == 0 and needed <= @sweep.scan.extents.grid
+  proved require @sweep.is_saved() and @sweep.saved.precision() == B.precision
+  proved require has_passed(@input, @sweep, @contents)
+  proved require every answer in answers { answer.has_reached(0) }
+  claim @goes_on_from(old self)
+  claim if succeeds {
+    has_passed(@input, @sweep, @contents) and every k, answer in answers {
+      answer.start == old answers[k].start
+        and answer.end == old answers[k].end
+        and answer.has_reached(needed)
+    }
+  }
+
+  claim every file: List<u8>, grid: List<u64> {
+    if succeeds
+        and @is_reading(file, old @input.passed, B.precision, grid)
+        and (old self).can_go_on(grid) {
       every answer in answers { answer.is_of(B.precision, grid) }
     }
   }
 
-  size = @sweep.resume() else out_of_step()
-  needed = requesting.values_needed(answers)
-  if needed > size or @sweep.saved.precision() != B.precision { out_of_step() }
-  @has_failed = true
   var buffer =
     List.filled(min(needed, batch_size(@sweep.scan.extents) * block.max_misses), B.from_word(0))
   while @sweep.scan.position < needed {
-    invariant @has_failed and @sweep.scan.extents.grid == size and @sweep.is_saved()
-    invariant @sweep.saved.precision() == B.precision
+    invariant @has_failed and @goes_on_from(old self) and @sweep.scan.position <= needed
+    invariant @sweep.is_saved() and @sweep.saved.precision() == B.precision
     invariant @is_in_step(old @input.passed) and has_passed(@input, @sweep, @contents)
 
     // Every answer keeps up with the sweep.
@@ -48,7 +91,7 @@ pub fn Reader.select_from_grid<B: Sample, E>(
     }
 
     invariant every file: List<u8>, grid: List<u64> {
-      if @is_reading<B>(file, old @input.passed, grid) {
+      if @is_reading(file, old @input.passed, B.precision, grid) and (old self).can_go_on(grid) {
         @can_go_on(grid) and every answer in answers { answer.is_of(B.precision, grid) }
       }
     }
@@ -60,18 +103,16 @@ pub fn Reader.select_from_grid<B: Sample, E>(
     @get_in_grid(edit patterns, source)
     requesting.offer_to_all(edit answers, start, patterns)
   }
-
-  @skip_rest_of_grid(source)
-  @has_failed = false
 }
 
 pub fn out_of_step() -> never {
   panic("the requests were checked against this grid's header")
 }
 
-// Checks the next grid that has any values, and decodes none of them. Returns how many bytes its
-// frames take.
-pub fn Reader.skip_grid<E>(edit self, source: fn() -> List<u8>? fails E) -> Size fails E | Refusal {
+// Checks the header's next grid, which has this shape, and decodes none of it. Returns how many
+// bytes its frames take.
+pub fn Reader.skip_grid<E>(edit self, shape: Shape, source: fn() -> List<u8>? fails E) -> Size
+    fails E | Refusal {
   proved require @is_between_grids()
   claim if succeeds {
     @is_between_grids() and result == @input.offset - old @input.offset
@@ -80,7 +121,7 @@ pub fn Reader.skip_grid<E>(edit self, source: fn() -> List<u8>? fails E) -> Size
   claim @input.input.whole == old @input.input.whole
 
   start = @input.offset
-  _ = @sweep.resume()
+  _ = @sweep.start_grid(shape)
   @has_failed = true
   @skip_rest_of_grid(source)
   @has_failed = false

@@ -2,23 +2,28 @@
 
 part of reader
 
-// Returns the whole of the next grid that has any values, or an empty list if there's none.
-pub fn Reader.next_grid<T: Sample, E>(edit self, source: fn() -> List<u8>? fails E) -> List<T>
-    fails E | Refusal {
+// Returns the whole of the header's next grid, which has this shape.
+pub fn Reader.next_grid<T: Sample, E>(
+  edit self,
+  shape: Shape,
+  source: fn() -> List<u8>? fails E,
+) -> List<T> fails E | Refusal {
   proved require @is_between_grids()
   claim if succeeds { @is_between_grids() }
   claim if succeeds and not old @sweep.waiting.is_empty() {
-    result.size == @sweep.scan.extents.grid
+    result.size == if shape.size() == 0 { 0 } else { @sweep.scan.extents.grid }
   }
 
   claim @input.input.whole == old @input.input.whole
 
   // If the input goes on with a grid's blocks, it returns that grid bit for bit, or it fails.
   claim every file: List<u8>, grid: List<u64> {
-    if succeeds and @is_reading<T>(file, old @input.passed, grid) { are_words(result, grid, 0) }
+    if succeeds and @is_reading(file, old @input.passed, T.precision, grid) {
+      are_words(result, grid, 0)
+    }
   }
 
-  size = @sweep.resume() else return []
+  size = @sweep.start_grid(shape) else return []
   @has_failed = true
 
   // New room is filled with the first value, since a caller's type needn't allow any that it didn't
@@ -36,7 +41,7 @@ pub fn Reader.next_grid<T: Sample, E>(edit self, source: fn() -> List<u8>? fails
     invariant @sweep.scan.position == values.size and keeps_block(@jobs, @sweep.scan)
     invariant @input.passed == old @input.passed + blocks_in(values.size)
     invariant every file: List<u8>, grid: List<u64> {
-      if @is_reading<T>(file, old @input.passed, grid) { @is_restoring(grid, 0, values) }
+      if @is_reading(file, old @input.passed, T.precision, grid) { @is_restoring(grid, 0, values) }
     }
 
     decreases size - values.size
@@ -60,11 +65,11 @@ inline fn Reader.first_word<B: Sample, E>(edit self, source: fn() -> List<u8>? f
   patterns[0].to_word()
 }
 
-// Returns the whole of the next grid, which has `size` values, as a type that has its width.
+// Like `next_grid`, for a type that's chosen as the program runs. It has to have the grid's width.
 pub fn Reader.next_grid_as<E>(
   edit self,
+  shape: Shape,
   wanted: ValueType,
-  size: Size,
   source: fn() -> List<u8>? fails E,
 ) -> Restored fails E | Refusal {
   proved require @is_between_grids()
@@ -72,9 +77,9 @@ pub fn Reader.next_grid_as<E>(
   claim @input.input.whole == old @input.input.whole
 
   match wanted {
-    :f64 => :f64(if size == 0 { [] } else { @next_grid<F64, E>(source) })
-    :f32 => :f32(if size == 0 { [] } else { @next_grid<F32, E>(source) })
-    :u64 => :u64(if size == 0 { [] } else { @next_grid<u64, E>(source) })
-    :u32 => :u32(if size == 0 { [] } else { @next_grid<u32, E>(source) })
+    :f64 => :f64(@next_grid<F64, E>(shape, source))
+    :f32 => :f32(@next_grid<F32, E>(shape, source))
+    :u64 => :u64(@next_grid<u64, E>(shape, source))
+    :u32 => :u32(@next_grid<u32, E>(shape, source))
   }
 }
