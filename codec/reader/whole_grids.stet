@@ -25,16 +25,7 @@ pub fn Reader.next_grid<T: Sample, E>(
 
   size = @sweep.start_grid(shape) else return []
   @has_failed = true
-
-  // New room is filled with the first value, since a caller's type needn't allow any that it didn't
-  // save.
-  word = match T.precision {
-    :single => @first_word<u32, E>(source)
-    :double => @first_word<u64, E>(source)
-  }
-
-  first = T.from_word(word)
-  if first.to_word() != word { fail Refusal.nan_would_change }
+  first = @first_value<T, E>(source)
   var values: List<T> = [first]
   while values.size < size {
     invariant @has_failed and @sweep.scan.extents.grid == size and @sweep.saved.size() == 0
@@ -57,7 +48,21 @@ pub fn Reader.next_grid<T: Sample, E>(
   values
 }
 
-// Restores the first value of a grid that has just been started. B is the type of its bit patterns.
+// Restores the first value of a grid that has just been started. A list's new room has to be filled
+// with some value, and a caller's type needn't allow any that wasn't saved. So this one is restored
+// as a bit pattern, and the room for the others is filled with it.
+inline fn Reader.first_value<T: Sample, E>(edit self, source: fn() -> List<u8>? fails E) -> T
+    fails E | Refusal {
+  word = match T.precision {
+    :single => @first_word<u32, E>(source)
+    :double => @first_word<u64, E>(source)
+  }
+
+  value = T.from_word(word)
+  if value.to_word() != word { fail Refusal.nan_would_change }
+  value
+}
+
 inline fn Reader.first_word<B: Sample, E>(edit self, source: fn() -> List<u8>? fails E) -> u64
     fails E | Refusal {
   var patterns = [B.from_word(0)]
