@@ -153,7 +153,10 @@ pub fn write_with<T: Sample, E>(
   produce: fn(fn([T]) fails E | Misuse) fails E | Misuse,
 ) fails E | Misuse {
   var blocks = Writer.new(header.grids_at(contents, T.precision)), output = frames.Writer.start(add)
-  output.put(Payload.of(header.encode(contents, T.precision)), add)
+  output.put(
+    Payload.of(header.encode(header.grids_at(contents, T.precision), contents.state, T.precision)),
+    add,
+  )
   produce(
     values => blocks.put(values, payloads => for payload in payloads { output.put(payload, add) })
   )

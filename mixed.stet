@@ -58,7 +58,7 @@ pub fn write_mixed_with<E>(
   produce: fn(fn(Values) fails E | Misuse | GridMisuse) fails E | Misuse | GridMisuse,
 ) fails E | Misuse | GridMisuse {
   var blocks = Writer.new(contents.grids), output = frames.Writer.start(add)
-  output.put(Payload.of(header.encode_mixed(contents)), add)
+  output.put(Payload.of(header.encode(contents.grids, contents.state, :double)), add)
   produce(
     values => blocks.put_mixed(
       values,

@@ -36,33 +36,29 @@ pub fn without_widths(take header: MixedHeader) -> Header {
 }
 
 // Returns the first name that two grids share, if any.
-pub fn Header.repeated_name(self) -> Text? { repeated_name(grids_at(self, :double)) }
+pub fn Header.repeated_name(self) -> Text? { first_repeat(@grids, grid => grid.name) }
 
-pub fn repeated_name(grids: [MixedGridInfo]) -> Text? {
+pub fn repeated_name(grids: [MixedGridInfo]) -> Text? { first_repeat(grids, grid => grid.name) }
+
+fn first_repeat<G>(grids: [G], name_of: fn(G) -> Str) -> Text? {
   var seen = Set<Text>()
   for grid in grids {
-    if seen.has(grid.name) { return grid.name }
-    seen.add(grid.name)
+    name = name_of(grid)
+    if seen.has(name) { return name }
+    seen.add(name)
   }
 
   none
 }
 
-pub fn encode(header: Header, precision: Precision) -> List<u8> {
-  write_fields(grids_at(header, precision), header.state, precision)
-}
+// A checkpoint of no grids still has a width, which is `width_if_empty`.
+pub fn encode(grids: [MixedGridInfo], state: [u8], width_if_empty: Precision) -> List<u8> {
+  common = if has_both_widths(grids) {
+    none
+  } else {
+    some(grids.first()?.precision else width_if_empty)
+  }
 
-// Grids of a single width get the bytes that `encode` gives them. No grids at all count as doubles.
-pub fn encode_mixed(header: MixedHeader) -> List<u8> {
-  write_fields(header.grids, header.state, shared_precision(header.grids))
-}
-
-fn shared_precision(grids: [MixedGridInfo]) -> Precision? {
-  first = grids.first() else return Precision.double
-  if grids.all(grid => grid.precision == first.precision) { first.precision } else { none }
-}
-
-fn write_fields(grids: [MixedGridInfo], state: [u8], common: Precision?) -> List<u8> {
   var out: List<u8> = [common?.bits else both_widths]
   cursor.put_length_prefixed(edit out, state)
   for grid in grids {
@@ -72,6 +68,10 @@ fn write_fields(grids: [MixedGridInfo], state: [u8], common: Precision?) -> List
   }
 
   out
+}
+
+fn has_both_widths(grids: [MixedGridInfo]) -> Bool {
+  grids.any(grid => grid.precision != grids[0].precision)
 }
 
 // Returns none unless the bytes are exactly a header, whose grids have different names. It comes
@@ -95,7 +95,7 @@ fn read_fields(edit input: cursor.Cursor) -> (MixedHeader, Precision?)? {
     header.grids.push(MixedGridInfo { name, shape, precision })
   }
 
-  if common is none and shared_precision(header.grids) is not none { return none }
+  if common is none and not has_both_widths(header.grids) { return none }
   if repeated_name(header.grids) is not none { return none }
   (header, common)
 }

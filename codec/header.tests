@@ -1,6 +1,6 @@
 test "the format, worked by hand" {
-  grid = GridInfo { name: "T", shape: Shape { nx: 300, ny: 2, nz: 0 } }
-  bytes = encode(Header { grids: [grid], state: [9, 8] }, :single)
+  grid = MixedGridInfo { name: "T", shape: Shape { nx: 300, ny: 2, nz: 0 }, precision: :single }
+  bytes = encode([grid], [9, 8], each(Precision.all))
   expect bytes == [32, 2, 9, 8, 1, 'T', 0xac, 0x02, 2, 0]
 }
 
@@ -8,7 +8,7 @@ test "a header comes back, unless it repeats a name" (header: Header, precision:
   names = Set.of(header.grids.map(grid => grid.name))
   listed = MixedHeader { grids: grids_at(header, precision), state: header.state }
   expected = if names.size == header.grids.size { some((listed, some(precision))) } else { none }
-  expect decode(encode(header, precision)) == expected
+  expect decode(encode(listed.grids, listed.state, precision)) == expected
   expect without_widths(listed) == header
   expect (header.repeated_name() is none) == (names.size == header.grids.size)
 }
@@ -23,13 +23,14 @@ test "the format of both widths, worked by hand" {
     state: [9],
   }
 
-  expect encode_mixed(header) == [0, 1, 9, 1, 'T', 3, 2, 0, 64, 1, 'm', 3, 2, 0, 32]
+  expect encode(header.grids, header.state, :double)
+    == [0, 1, 9, 1, 'T', 3, 2, 0, 64, 1, 'm', 3, 2, 0, 32]
 }
 
 test "a header comes back with each grid's width" (header: MixedHeader) {
   names = Set.of(header.grids.map(grid => grid.name))
   expected = if names.size == header.grids.size { some(header) } else { none }
-  expect decode(encode_mixed(header)).map(decoded => decoded.0) == expected
+  expect decode(encode(header.grids, header.state, :double)).map(decoded => decoded.0) == expected
 }
 
 test "a header of both widths has to give each grid one, and to use both" {

@@ -10,7 +10,8 @@ import /codec/header
 
 // The seven corners, as SPEC.md words them, and then one block after another.
 fn plain_checkpoint<T: Sample>(contents: Header, values: [T]) -> List<u8> {
-  var payloads: List<List<u8>> = [header.encode(contents, T.precision)], start = 0
+  listed = header.grids_at(contents, T.precision)
+  var payloads: List<List<u8>> = [header.encode(listed, contents.state, T.precision)], start = 0
   for grid in contents.grids {
     Shape { nx, ny, nz } = grid.shape
     var misses = List<u64>()
