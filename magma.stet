@@ -15,7 +15,7 @@ part listing, mixed, selecting
 
 import system
 import ./codec/block
-import ./codec/frames { Payload }
+import ./codec/frames
 import ./codec/header
 import ./codec/reader { Reader }
 import ./codec/refusal
@@ -57,17 +57,28 @@ pub fn Checkpoint.take_grid(edit self, name: Str, expected: Shape) -> List<T> fa
 //
 //     io.save_with(path, add => magma.write(grids, state, add))
 pub fn write<T: Sample, E>(grids: [Grid<T>], state: [u8], add: fn([u8]) fails E) fails E | Misuse {
-  write_with<T, E>(header_of(grids, state), add, put => for grid in grids { put(grid.values) })
-}
-
-fn header_of<T: Sample>(grids: [Grid<T>], state: [u8]) -> Header fails Misuse {
-  claim succeeds == every grid in grids { grid.values.size == grid.shape.size() }
-
-  if grids.first_where(grid => grid.values.size != grid.shape.size()) is some(grid) {
-    fail Misuse.wrong_size(grid.name)
+  claim if succeeds {
+    every grid in grids { grid.values.size == grid.shape.size() }
   }
 
-  Header { grids: grids.map(grid => GridInfo { name: grid.name, shape: grid.shape }), state }
+  var writer = Writer.start(
+    grids.map(grid => checked_info(grid.name, grid.shape, T.precision, grid.values.size)),
+    state,
+    T.precision,
+    add,
+  )
+
+  for grid in grids { writer.put(grid.values, add) }
+  writer.finish()
+}
+
+// What the header says of a grid that's being saved whole, with `count` values.
+fn checked_info(name: Str, dimensions: Shape, precision: Precision, count: Size) -> MixedGridInfo
+    fails Misuse {
+  claim succeeds == (count == dimensions.size())
+
+  if count != dimensions.size() { fail Misuse.wrong_size(name) }
+  MixedGridInfo { name, shape: dimensions, precision }
 }
 
 // Reads a whole checkpoint, or refuses it. Constant grids shrink some 5,000 times, so for a file
@@ -152,15 +163,10 @@ pub fn write_with<T: Sample, E>(
   add: fn([u8]) fails E,
   produce: fn(fn([T]) fails E | Misuse) fails E | Misuse,
 ) fails E | Misuse {
-  var blocks = Writer.new(header.grids_at(contents, T.precision)), output = frames.Writer.start(add)
-  output.put(
-    Payload.of(header.encode(header.grids_at(contents, T.precision), contents.state, T.precision)),
-    add,
-  )
-  produce(
-    values => blocks.put(values, payloads => for payload in payloads { output.put(payload, add) })
-  )
-  blocks.finish()
+  var writer =
+    Writer.start(header.grids_at(contents, T.precision), contents.state, T.precision, add)
+  produce(values => writer.put(values, add))
+  writer.finish()
 }
 
 // Reads a checkpoint into memory that the caller provides. `consume` gets the header, and a

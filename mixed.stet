@@ -20,27 +20,21 @@ pub data MixedGrid { name: Str, shape: Shape, values: Values }
 //     io.save_with(path, add => magma.write_mixed(grids, state, add))
 pub fn write_mixed<E>(grids: [MixedGrid], state: [u8], add: fn([u8]) fails E)
     fails E | Misuse | GridMisuse {
-  write_mixed_with<E>(
-    mixed_header_of(grids, state),
-    add,
-    put => for grid in grids { put(grid.values) },
-  )
-}
-
-fn mixed_header_of(grids: [MixedGrid], state: [u8]) -> MixedHeader fails Misuse {
-  claim succeeds == every grid in grids { grid.values.size() == grid.shape.size() }
-
-  if grids.first_where(grid => grid.values.size() != grid.shape.size()) is some(grid) {
-    fail Misuse.wrong_size(grid.name)
+  claim if succeeds {
+    every grid in grids { grid.values.size() == grid.shape.size() }
   }
 
-  listed = grids.map(grid => MixedGridInfo {
-    name: grid.name,
-    shape: grid.shape,
-    precision: grid.values.precision(),
-  })
+  var writer = Writer.start(
+    grids.map(
+      grid => checked_info(grid.name, grid.shape, grid.values.precision(), grid.values.size())
+    ),
+    state,
+    :double,
+    add,
+  )
 
-  MixedHeader { grids: listed, state }
+  for grid in grids { writer.put_mixed(grid.values, add) }
+  writer.finish()
 }
 
 // Like `write_mixed`, but returns the checkpoint's bytes.
@@ -57,15 +51,9 @@ pub fn write_mixed_with<E>(
   add: fn([u8]) fails E,
   produce: fn(fn(Values) fails E | Misuse | GridMisuse) fails E | Misuse | GridMisuse,
 ) fails E | Misuse | GridMisuse {
-  var blocks = Writer.new(contents.grids), output = frames.Writer.start(add)
-  output.put(Payload.of(header.encode(contents.grids, contents.state, :double)), add)
-  produce(
-    values => blocks.put_mixed(
-      values,
-      payloads => for payload in payloads { output.put(payload, add) },
-    )
-  )
-  blocks.finish()
+  var writer = Writer.start(contents.grids, contents.state, :double, add)
+  produce(values => writer.put_mixed(values, add))
+  writer.finish()
 }
 
 // A checkpoint of any widths that has been read to its end, and found whole.

@@ -1,4 +1,4 @@
-// Turns values into blocks. A checkpoint has a frame for its header, and then one for each block.
+// Turns values into a checkpoint, which has a frame for its header, and then one for each block.
 
 part proofs/writer
 
@@ -16,6 +16,7 @@ import ./typed { Values }
 const batch_size = 8
 
 pub type Writer {
+  output: frames.Writer,
   sweep: Sweep,
   // The first has the block that's under way.
   jobs: List<Job> = [],
@@ -30,14 +31,21 @@ type Job { encoder: Encoder, digest: u64 = 0 }
 
 fn Job.new(precision: Precision) -> Job { Job { encoder: Encoder.new(precision.spare_bits) } }
 
-pub fn Writer.new(grids: [MixedGridInfo]) -> Writer fails Misuse {
+// Sends the start of a checkpoint and its header, unless two of the grids share a name.
+pub fn Writer.start<E>(
+  grids: [MixedGridInfo],
+  state: [u8],
+  width_if_empty: Precision,
+  add: fn([u8]) fails E,
+) -> Writer fails E | Misuse {
   if header.repeated_name(grids) is some(name) { fail Misuse.repeated_name(name) }
-  Writer { sweep: Sweep.new(grids) }
+  var output = frames.Writer.start(add)
+  output.put(Payload.of(header.encode(grids, state, width_if_empty)), add)
+  Writer { output, sweep: Sweep.new(grids) }
 }
 
 // Takes the next values of the sweep, and sends the blocks that they complete, a few at a time.
-pub fn Writer.put<T: Sample, E>(edit self, values: [T], send: fn([Payload]) fails E)
-    fails E | Misuse {
+pub fn Writer.put<T: Sample, E>(edit self, values: [T], add: fn([u8]) fails E) fails E | Misuse {
   if @has_failed { fail Misuse.earlier_call_failed }
   @has_failed = true
   var done: Size = 0
@@ -46,7 +54,7 @@ pub fn Writer.put<T: Sample, E>(edit self, values: [T], send: fn([Payload]) fail
 
     left = @sweep.resume() else fail Misuse.too_many_values
     portion = values[done..].first_items(left)
-    @put_in_grid(portion, send)
+    @put_in_grid(portion, add)
     done += portion.size
   }
 
@@ -54,24 +62,24 @@ pub fn Writer.put<T: Sample, E>(edit self, values: [T], send: fn([Payload]) fail
 }
 
 // Like `put`, where the grids needn't all have these values' width.
-pub fn Writer.put_mixed<E>(edit self, portion: Values, send: fn([Payload]) fails E)
+pub fn Writer.put_mixed<E>(edit self, portion: Values, add: fn([u8]) fails E)
     fails E | Misuse | GridMisuse {
   match portion {
-    :f64(values) => @put_checked(values, send)
-    :f32(values) => @put_checked(values, send)
-    :u64(values) => @put_checked(values, send)
-    :u32(values) => @put_checked(values, send)
+    :f64(values) => @put_checked(values, add)
+    :f32(values) => @put_checked(values, add)
+    :u64(values) => @put_checked(values, add)
+    :u32(values) => @put_checked(values, add)
   }
 }
 
-fn Writer.put_checked<T: Sample, E>(edit self, values: [T], send: fn([Payload]) fails E)
+fn Writer.put_checked<T: Sample, E>(edit self, values: [T], add: fn([u8]) fails E)
     fails E | Misuse | GridMisuse {
   if not @has_failed and not @sweep.has_width(values.size, T.precision) {
     @has_failed = true
     fail GridMisuse.wrong_width(T.precision.other())
   }
 
-  @put(values, send)
+  @put(values, add)
 }
 
 // Fails unless the whole checkpoint has been sent.
@@ -80,7 +88,7 @@ pub fn Writer.finish(edit self) fails Misuse {
   if @sweep.resume() is not none { fail Misuse.too_few_values }
 }
 
-fn Writer.put_in_grid<T: Sample, E>(edit self, values: [T], send: fn([Payload]) fails E) fails E {
+fn Writer.put_in_grid<T: Sample, E>(edit self, values: [T], add: fn([u8]) fails E) fails E {
   proved require @has_failed and @sweep.is_saved() and keeps_block(@jobs, @sweep.scan)
   proved require 0 < values.size <= @sweep.scan.values_left()
   claim if succeeds { @sweep.is_saved() and keeps_block(@jobs, @sweep.scan) }
@@ -115,8 +123,8 @@ fn Writer.put_in_grid<T: Sample, E>(edit self, values: [T], send: fn([Payload]) 
       @sweep.scan.save_plane(values, edit @sweep.saved)
     }
 
-    if finished > 0 {
-      send(@jobs[..finished].map(job => Payload { bytes: job.encoder.block(), digest: job.digest }))
+    for job in @jobs[..finished] {
+      @output.put(Payload { bytes: job.encoder.block(), digest: job.digest }, add)
     }
 
     if 0 < finished < batch.size() { @jobs.swap(0, finished) }
