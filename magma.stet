@@ -11,7 +11,7 @@ pub module
 // No index, shift or sum in the package may fail, whatever bytes it's given.
 must only panic explicitly
 
-part listing, mixed, selecting
+part listing, mixed, restoring, selecting
 
 import system
 import ./codec/block
@@ -39,17 +39,12 @@ pub type GridMisuse = refusal.GridMisuse
 pub data Grid<T: Sample> { name: Str, shape: Shape, values: [T] }
 
 // A checkpoint that has been read to its end, and found whole.
-pub type Checkpoint<T: Sample> { pub readonly header: Header, grids: Map<Text, (Shape, List<T>)> }
+pub type Checkpoint<T: Sample> { pub readonly header: Header, grids: HeldGrids<List<T>> }
 
 // Moves a grid's values out of the checkpoint, so each grid can be taken once. The shape is the one
 // that the caller expects, since the right number of values in the wrong shape would go unnoticed.
 pub fn Checkpoint.take_grid(edit self, name: Str, expected: Shape) -> List<T> fails Refusal {
-  if @grids.get(name) is some((found, _)) and found != expected {
-    fail Refusal.wrong_shape(name, found)
-  }
-
-  (_, values) = @grids.swap_remove(name) else fail Refusal.no_such_grid(name)
-  values
+  untaken_grid(edit @grids, name, expected).values.take() else fail Refusal.no_such_grid(name)
 }
 
 // Writes a checkpoint of the grids. `state` is whatever else the simulation needs in order to
@@ -105,11 +100,14 @@ fn read_all<T: Sample, E>(
   var (reader, listed) = Reader.start(source, whole, only: T.precision)
   contents = header.without_widths(listed)
   check_limit(contents.grids.map(grid => grid.shape.size()), max_values)
-  var grids = Map<Text, (Shape, List<T>)>()
+  var grids = HeldGrids<List<T>>()
   for grid in contents.grids {
     invariant reader.is_between_grids() and reader.input.input.whole == whole
 
-    grids[grid.name] = (grid.shape, reader.next_grid<T, E>(grid.shape, source))
+    grids[grid.name] = HeldGrid {
+      shape: grid.shape,
+      values: reader.next_grid<T, E>(grid.shape, source),
+    }
   }
 
   reader.finish(source)

@@ -57,19 +57,17 @@ pub fn write_mixed_with<E>(
 }
 
 // A checkpoint of any widths that has been read to its end, and found whole.
-pub type MixedCheckpoint { pub readonly header: MixedHeader, grids: Map<Text, HeldGrid> }
-
-// Its values are none once they've been taken.
-data HeldGrid { shape: Shape, precision: Precision, values: Restored? }
+pub type MixedCheckpoint { pub readonly header: MixedHeader, grids: HeldGrids<Restored> }
 
 // Like `Checkpoint.take_grid`. The type has to have the grid's width, and the form that it was
 // restored in.
 pub fn MixedCheckpoint.take_grid<T: Restorable>(edit self, name: Str, expected: Shape) -> List<T>
     fails Refusal | WidthRefusal | GridMisuse {
-  edit grid = @grids.get(name) else fail Refusal.no_such_grid(name)
-  if grid.values is none { fail Refusal.no_such_grid(name) }
-  if grid.shape != expected { fail Refusal.wrong_shape(name, grid.shape) }
-  if grid.precision != T.precision { fail WidthRefusal { name, found: grid.precision } }
+  edit grid = untaken_grid(edit @grids, name, expected)
+  if grid.values is some(values) and values.precision() != T.precision {
+    fail WidthRefusal { name, found: values.precision() }
+  }
+
   T.take_restored(edit grid.values) else fail GridMisuse.wrong_type(name)
 }
 
@@ -103,11 +101,11 @@ fn read_all_mixed<E>(
 ) -> MixedCheckpoint fails E | Refusal {
   var (reader, contents) = Reader.start(source, whole)
   check_limit(contents.grids.map(grid => grid.shape.size()), max_values)
-  var grids = Map<Text, HeldGrid>()
+  var grids = HeldGrids<Restored>()
   for grid in contents.grids {
     wanted = typed.value_type(form_of(grid), grid.precision)
     values = reader.next_grid_as(grid.shape, wanted, source)
-    grids[grid.name] = HeldGrid { shape: grid.shape, precision: grid.precision, values }
+    grids[grid.name] = HeldGrid { shape: grid.shape, values }
   }
 
   reader.finish(source)

@@ -50,6 +50,13 @@ pub fn Restored.empty(wanted: ValueType) -> Restored {
   }
 }
 
+pub fn Restored.precision(self) -> Precision {
+  match self {
+    :f64(_) | :u64(_) => :double
+    :f32(_) | :u32(_) => :single
+  }
+}
+
 pub spec fn Restored.size(self) -> Int {
   match self {
     :f64(values) => values.size
