@@ -16,7 +16,7 @@ part listing, mixed, restoring, selecting
 import system
 import ./codec/block
 import ./codec/frames
-import ./codec/header
+import ./codec/header { AnyGridInfo }
 import ./codec/reader { Reader }
 import ./codec/refusal
 import ./codec/requesting { Answer }
@@ -99,29 +99,11 @@ fn read_all<T: Sample, E>(
 
   var (reader, listed) = Reader.start(source, whole, only: T.precision)
   contents = header.without_widths(listed)
-  check_limit(contents.grids.map(grid => grid.shape.size()), max_values)
-  var grids = HeldGrids<List<T>>()
-  for grid in contents.grids {
-    invariant reader.is_between_grids() and reader.input.input.whole == whole
+  grids = read_grids(edit reader, contents.grids, source, max_values, (edit same, grid, more) => {
+    same.next_grid<T, E>(grid.shape, more)
+  })
 
-    grids[grid.name] = HeldGrid {
-      shape: grid.shape,
-      values: reader.next_grid<T, E>(grid.shape, source),
-    }
-  }
-
-  reader.finish(source)
   Checkpoint { header: contents, grids }
-}
-
-// Fails if these counts of values come to more than `max_values`.
-fn check_limit(counts: [Size], max_values: Size) fails Refusal {
-  claim succeeds == (counts.sum() <= max_values)
-
-  var allowed = max_values
-  for count in counts {
-    allowed = Size.of(allowed - count) else fail Refusal.too_large(max_values)
-  }
 }
 
 // Like `write`, but returns the checkpoint's bytes.

@@ -100,15 +100,10 @@ fn read_all_mixed<E>(
   max_values: Size,
 ) -> MixedCheckpoint fails E | Refusal {
   var (reader, contents) = Reader.start(source, whole)
-  check_limit(contents.grids.map(grid => grid.shape.size()), max_values)
-  var grids = HeldGrids<Restored>()
-  for grid in contents.grids {
-    wanted = typed.value_type(form_of(grid), grid.precision)
-    values = reader.next_grid_as(grid.shape, wanted, source)
-    grids[grid.name] = HeldGrid { shape: grid.shape, values }
-  }
+  grids = read_grids(edit reader, contents.grids, source, max_values, (edit same, grid, more) => {
+    same.next_grid_as(grid.shape, typed.value_type(form_of(grid), grid.precision), more)
+  })
 
-  reader.finish(source)
   MixedCheckpoint { header: contents, grids }
 }
 

@@ -16,3 +16,34 @@ fn untaken_grid<V: Owned>(grids: HeldGrids<V>, name: Str, expected: Shape) -> ed
   if grid.shape != expected { fail Refusal.wrong_shape(name, grid.shape) }
   grid
 }
+
+// Restores each of the header's grids by calling `next_grid`, and then checks the checkpoint's end.
+inline fn read_grids<G: AnyGridInfo, V: Owned, E>(
+  edit reader: Reader,
+  listed: [G],
+  source: fn() -> List<u8>? fails E,
+  max_values: Size,
+  next_grid: fn(edit Reader, G, fn() -> List<u8>? fails E) -> V fails E | Refusal,
+) -> HeldGrids<V> fails E | Refusal {
+  check_limit(listed.map(grid => grid.grid_shape().size()), max_values)
+  var grids = HeldGrids<V>()
+  for grid in listed {
+    invariant reader.is_between_grids() and reader.input.input.whole == old reader.input.input.whole
+
+    values = next_grid(edit reader, grid, source)
+    grids[grid.grid_name()] = HeldGrid { shape: grid.grid_shape(), values }
+  }
+
+  reader.finish(source)
+  grids
+}
+
+// Fails if these counts of values come to more than `max_values`.
+fn check_limit(counts: [Size], max_values: Size) fails Refusal {
+  claim succeeds == (counts.sum() <= max_values)
+
+  var allowed = max_values
+  for count in counts {
+    allowed = Size.of(allowed - count) else fail Refusal.too_large(max_values)
+  }
+}

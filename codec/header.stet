@@ -24,6 +24,22 @@ pub data MixedHeader { grids: List<MixedGridInfo>, state: List<u8> = [] }
 
 pub data MixedGridInfo { name: Text, shape: Shape, precision: Precision }
 
+// What either kind of header says of a grid.
+pub trait AnyGridInfo {
+  grid_name(self) -> Str uses nothing
+  grid_shape(self) -> Shape uses nothing
+}
+
+pub GridInfo is AnyGridInfo {
+  fn grid_name(self) -> Str { @name }
+  fn grid_shape(self) -> Shape { @shape }
+}
+
+pub MixedGridInfo is AnyGridInfo {
+  fn grid_name(self) -> Str { @name }
+  fn grid_shape(self) -> Shape { @shape }
+}
+
 const both_widths: u8 = 0
 
 pub fn grids_at(header: Header, precision: Precision) -> List<MixedGridInfo> {
@@ -36,14 +52,12 @@ pub fn without_widths(take header: MixedHeader) -> Header {
 }
 
 // Returns the first name that two grids share, if any.
-pub fn Header.repeated_name(self) -> Text? { first_repeat(@grids, grid => grid.name) }
+pub fn Header.repeated_name(self) -> Text? { repeated_name(@grids) }
 
-pub fn repeated_name(grids: [MixedGridInfo]) -> Text? { first_repeat(grids, grid => grid.name) }
-
-fn first_repeat<G>(grids: [G], name_of: fn(G) -> Str) -> Text? {
+pub fn repeated_name(grids: [any AnyGridInfo]) -> Text? {
   var seen = Set<Text>()
   for grid in grids {
-    name = name_of(grid)
+    name = grid.grid_name()
     if seen.has(name) { return name }
     seen.add(name)
   }
