@@ -14,12 +14,13 @@ must only panic explicitly
 part listing, mixed, restoring, selecting
 
 import system
+import ./codec/answering { Answer }
 import ./codec/block
 import ./codec/frames
 import ./codec/header { AnyGridInfo }
 import ./codec/reader { Reader }
 import ./codec/refusal
-import ./codec/requesting { Answer }
+import ./codec/requesting
 import ./codec/sample
 import ./codec/shape
 import ./codec/typed { Restored }

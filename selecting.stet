@@ -80,7 +80,7 @@ fn select_all<E>(
       every answer in listed { answer.has_reached(0) }
     }
 
-    answer = Answer.new(index, request)
+    answer = requesting.empty_answer(index, request)
     counts.push(answer.end - answer.start)
     by_grid.get_or_insert(request.name, []).push(answer)
   }

@@ -4,6 +4,7 @@
 
 part reader/batches, reader/selecting, reader/whole_grids, proofs/reader
 
+import ./answering { Answer, WouldRound }
 import ./block
 import ./decoder {
   Job, are_untouched, decode_each, has_misses, has_restored, have_blocks, is_among, needs_blocks,
@@ -13,7 +14,6 @@ import ./frames { Frame }
 import ./header { MixedGridInfo, MixedHeader }
 import ./lorenzo { Extents, Scan, are_misses, are_words, can_hold }
 import ./refusal { Misuse, Refusal, WidthRefusal }
-import ./requesting { Answer, WouldRound }
 import ./room { earned_room }
 import ./sample { Precision, Sample }
 import ./shape { Shape }

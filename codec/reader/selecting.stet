@@ -31,7 +31,7 @@ pub fn Reader.select_from_grid<E>(
   }
 
   size = @sweep.start_grid(info.shape) else 0
-  needed = requesting.values_needed(answers)
+  needed = answering.values_needed(answers)
   if needed > size or (size > 0 and @sweep.saved.precision() != info.precision) { out_of_step() }
   @has_failed = true
   if needed > 0 {
@@ -101,7 +101,7 @@ fn Reader.fill_answers<B: Sample, E>(
     start = @sweep.scan.position
     edit patterns = buffer.first_items(needed - start)
     @get_in_grid(edit patterns, source)
-    requesting.offer_to_all(edit answers, start, patterns)
+    answering.offer_to_all(edit answers, start, patterns)
   }
 }
 
