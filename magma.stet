@@ -14,13 +14,12 @@ must only panic explicitly
 part listing, mixed, restoring, selecting
 
 import system
-import ./codec/answering { Answer }
 import ./codec/block
 import ./codec/frames
 import ./codec/header { AnyGridInfo }
 import ./codec/reader { Reader }
 import ./codec/refusal
-import ./codec/requesting
+import ./codec/requesting { AnyRequest, Pending }
 import ./codec/sample
 import ./codec/shape
 import ./codec/typed { Restored }

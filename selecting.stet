@@ -28,7 +28,7 @@ pub fn select<E>(
   requests: [Request],
   max_values: Size = system.default_decode_limit,
 ) -> Selection fails E | Refusal | WidthRefusal | GridMisuse {
-  select_all<E>(none, source, requests, Set(), max_values)
+  select_all<Request, E>(none, source, requests, max_values)
 }
 
 // Like `select`, for a checkpoint that's in memory.
@@ -37,7 +37,7 @@ pub fn select_packed(
   requests: [Request],
   max_values: Size = system.default_decode_limit,
 ) -> Selection fails Refusal | WidthRefusal | GridMisuse {
-  select_all(bytes, () => none, requests, Set(), max_values)
+  select_all(bytes, () => none, requests, max_values)
 }
 
 // Like `select`, but each request for floats can accept a grid that was saved at either width. The
@@ -52,8 +52,7 @@ pub fn select_flexible<E>(
   requests: [FlexibleRequest],
   max_values: Size = system.default_decode_limit,
 ) -> Selection fails E | Refusal | WidthRefusal | GridMisuse {
-  (plain, flexible) = requesting.split(requests)
-  select_all<E>(none, source, plain, flexible, max_values)
+  select_all<FlexibleRequest, E>(none, source, requests, max_values)
 }
 
 // Like `select_flexible`, for a checkpoint that's in memory.
@@ -62,45 +61,26 @@ pub fn select_flexible_packed(
   requests: [FlexibleRequest],
   max_values: Size = system.default_decode_limit,
 ) -> Selection fails Refusal | WidthRefusal | GridMisuse {
-  (plain, flexible) = requesting.split(requests)
-  select_all(bytes, () => none, plain, flexible, max_values)
+  select_all(bytes, () => none, requests, max_values)
 }
 
-// `flexible` has the indexes of the requests that accept either width.
-fn select_all<E>(
+fn select_all<R: AnyRequest, E>(
   whole: [u8]?,
   source: fn() -> List<u8>? fails E,
-  requests: [Request],
-  flexible: Set<Size>,
+  requests: [R],
   max_values: Size,
 ) -> Selection fails E | Refusal | WidthRefusal | GridMisuse {
-  var by_grid = Map<Text, List<Answer>>(), counts = List<Size>()
-  for index, request in requests {
-    invariant every _, listed in by_grid {
-      every answer in listed { answer.has_reached(0) }
-    }
-
-    answer = requesting.empty_answer(index, request)
-    counts.push(answer.end - answer.start)
-    by_grid.get_or_insert(request.name, []).push(answer)
-  }
-
+  var pending = Pending.of(requests)
   var (reader, contents) = Reader.start(source, whole)
-  found = Map.of(contents.grids.filter(grid => by_grid.has(grid.name)), grid => (grid.name, grid))
-  for index, request in requests {
-    requesting.check_fit(request, flexible.has(index), found.get(request.name))
-  }
-
-  check_limit(counts, max_values)
+  pending.check_fits(requests, contents.grids)
+  check_limit(pending.counts, max_values)
 
   var answers = Map<Size, Restored?>()
+  answers.reserve(requests.size)
   for grid in contents.grids {
     invariant reader.is_between_grids() and reader.input.input.whole == whole
-    invariant every _, listed in by_grid {
-      every answer in listed { answer.has_reached(0) }
-    }
 
-    var wanted = by_grid.swap_remove(grid.name) else []
+    var wanted = pending.take_for(grid.name)
     reader.select_from_grid(grid, edit wanted, source)
     for answer in take wanted { answers[answer.index] = take answer.values }
   }
