@@ -187,7 +187,7 @@ pub fn block_comes_back(misses: [u64]) -> Bool {
   require misses.size <= block.max_misses
   claim result
 
-  var encoder = Encoder.new(0), done: Size = 0
+  var encoder = Encoder.new(), done: Size = 0
   encoder.begin(misses.size)
   while done < misses.size {
     invariant encoder.is_valid() and encoder.given == misses[..done]

@@ -84,8 +84,8 @@ pub spec fn has_bits(bytes: [u8], start: Int, misses: [u64], shift: Shift) -> Bo
 
 // Takes the misses of one block after another, in portions of any size.
 pub type Encoder {
-  // No block's shift is less than this.
-  pub readonly min_shift: Shift,
+  // The block's shift is no less than this.
+  pub readonly min_shift: Shift = 0,
   pub readonly size: Size = 0,
   // The misses that the block has had so far.
   pub readonly given: ProofOnly<List<u64>> = proof_only([]),
@@ -103,10 +103,7 @@ pub type Encoder {
   start: Size = 0,
 } where lengths.size + waiting <= size <= max_misses and waiting <= misses.size
 
-pub fn Encoder.new(min_shift: Shift) -> Encoder { Encoder { min_shift } }
-
-// This is for between blocks, since the encoder isn't valid again until it begins one.
-pub fn Encoder.set_min_shift(edit self, min_shift: Shift) { @min_shift = min_shift }
+pub fn Encoder.new() -> Encoder { Encoder {} }
 
 // Once it's finished, it has a block of the misses that it was given.
 pub spec fn Encoder.is_valid(self) -> Bool {
@@ -119,12 +116,12 @@ pub spec fn Encoder.is_valid(self) -> Bool {
     }
 }
 
-// Begins a block of `size` misses.
-pub fn Encoder.begin(edit self, size: Size) {
+// Begins a block of `size` misses, whose lowest `min_shift` bits are all zero.
+pub fn Encoder.begin(edit self, size: Size, min_shift: Shift = 0) {
   require size <= max_misses
-  claim @size == size and @given.is_empty() and @is_valid()
+  claim @size == size and @min_shift == min_shift and @given.is_empty() and @is_valid()
 
-  (@size, @waiting, @used_bits) = (size, 0, 0)
+  (@size, @min_shift, @waiting, @used_bits) = (size, min_shift, 0, 0)
   @given = proof_only([])
   @lengths.clear()
   @position = 8 * gap_size(size)

@@ -1,12 +1,17 @@
 import random
 
 fn encoded(misses: [u64]) -> List<u8> {
-  var encoder = Encoder.new(0)
+  var encoder = Encoder.new()
   encode_next(edit encoder, misses, max_misses)
 }
 
-fn encode_next(edit encoder: Encoder, misses: [u64], portion: Size) -> List<u8> {
-  encoder.begin(misses.size)
+fn encode_next(
+  edit encoder: Encoder,
+  misses: [u64],
+  portion: Size,
+  min_shift: Shift = 0,
+) -> List<u8> {
+  encoder.begin(misses.size, min_shift)
   var done: Size = 0
   while done < misses.size {
     expect not encoder.is_finished()
@@ -109,15 +114,15 @@ test "a shift that's too large or too small is refused" {
 }
 
 test "one encoder matches the plain version, however late each block's shift is settled" {
-  var rng = random.new(1), encoder = Encoder.new(8)
+  var rng = random.new(1), encoder = Encoder.new()
   portion = each(1, 1000, 5000)
   for (size, first_odd) in [(3100, 0), (3000, 1500), (70, 70), (2048, 2047), (2100, 2100), (1, 0)] {
     misses = List.filled_by(size, i => {
       if i == first_odd { 1 << 8 } else { (rng.next() >> rng.below(64)) <<% 11 }
     })
 
-    bytes = encode_next(edit encoder, misses, portion)
+    bytes = encode_next(edit encoder, misses, portion, min_shift: 8)
     expect bytes == plain_encoded(misses) and decoded(bytes, size) == misses
-    expect encode_next(edit encoder, List.filled(size, 0), portion) == [64]
+    expect encode_next(edit encoder, List.filled(size, 0), portion, min_shift: 8) == [64]
   }
 }

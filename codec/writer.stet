@@ -3,6 +3,7 @@
 part proofs/writer
 
 import ./block { Encoder }
+import ./checksum
 import ./frames { Payload }
 import ./header { MixedGridInfo }
 import ./lorenzo { Extents, Past, Scan, are_misses }
@@ -27,9 +28,7 @@ pub type Writer {
   claim @has_failed or @sweep.is_saved() and keeps_block(@jobs, @sweep.scan)
 
 // One core's block, and its digest once it's finished.
-type Job { encoder: Encoder, digest: u64 = 0 }
-
-fn Job.new(precision: Precision) -> Job { Job { encoder: Encoder.new(precision.spare_bits) } }
+type Job { encoder: Encoder = Encoder.new(), digest: u64 = 0 }
 
 // Sends the start of a checkpoint and its header, unless two of the grids share a name.
 pub fn Writer.start<E>(
@@ -97,13 +96,6 @@ fn Writer.put_in_grid<T: Sample, E>(edit self, values: [T], add: fn([u8]) fails 
   }
 
   start = @sweep.scan.position
-
-  // The last grid may have had the other width. Its encoders are kept even so, since memory that
-  // other cores allocated would pile up in the allocator if this one freed it.
-  if start == 0 {
-    for edit job in @jobs { job.encoder.set_min_shift(T.precision.spare_bits) }
-  }
-
   while @sweep.scan.position < start + values.size {
     spec position = @sweep.scan.position
     spec saved_at = if position == start + values.size { position } else { start }
@@ -114,7 +106,7 @@ fn Writer.put_in_grid<T: Sample, E>(edit self, values: [T], add: fn([u8]) fails 
     decreases start + values.size - position
 
     batch = @sweep.next_batch(start + values.size, batch_size)
-    while @jobs.size < batch.size() { @jobs.push(Job.new(T.precision)) }
+    while @jobs.size < batch.size() { @jobs.push(Job {}) }
     past = Past { start, recent: values, saved: @sweep.saved }
     finished = encode_batch(edit @sweep.scan, past, batch, edit @jobs[..batch.size()])
 
@@ -203,7 +195,7 @@ fn Job.encode_to<T: Sample>(edit self, end: Size, edit scan: Scan, past: Past<T>
   }
 
   if scan.position % block.max_misses == 0 {
-    @encoder.begin(min(scan.values_left(), block.max_misses))
+    @encoder.begin(min(scan.values_left(), block.max_misses), T.precision.spare_bits)
   }
 
   while scan.position < end {
@@ -214,5 +206,5 @@ fn Job.encode_to<T: Sample>(edit self, end: Size, edit scan: Scan, past: Past<T>
     @encoder.add(end - scan.position, (edit misses) => scan.to_misses(past, edit misses))
   }
 
-  if @encoder.is_finished() { @digest = Payload.of(@encoder.block()).digest }
+  if @encoder.is_finished() { @digest = checksum.digest(@encoder.block()) }
 }

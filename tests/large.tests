@@ -31,7 +31,7 @@ fn plain_checkpoint<T: Sample>(contents: Header, values: [T]) -> List<u8> {
     }
 
     for part in misses.chunks(block.max_misses) {
-      var encoder = block.Encoder.new(0)
+      var encoder = block.Encoder.new()
       encoder.begin(part.size)
       for miss in part { encoder.add(1, (edit room) => room.fill(miss)) }
       payloads.push(copy encoder.block())
