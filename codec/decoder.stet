@@ -188,9 +188,8 @@ fn restore_parts<T: Sample>(scan: Scan, past: Past<T>, jobs: [Job], edit values:
     }
   }
 
-  // This core frees the scans, so it has to make them too. Memory that one core allocates and
-  // another frees piles up in the allocator, batch after batch.
-  var copies = List.filled_by(jobs.size, _ => scan.roomy_copy())
+  // This core frees the scans, so it makes them too (see room.stet).
+  var copies = List.filled_by(jobs.size, _ => roomy_copy(scan))
   var scans = List<Scan?>.filled(jobs.size, none)
   parallel.each_index(jobs.size, k => {
     spec done = min(k * block.max_misses, values.size)
@@ -217,6 +216,14 @@ fn restore_parts<T: Sample>(scan: Scan, past: Past<T>, jobs: [Job], edit values:
 
   if scans.any(after => after is none) { return none }
   scans.remove(jobs.size - 1)
+}
+
+fn roomy_copy(scan: Scan) -> Scan {
+  claim identical(result, scan)
+
+  var own = copy scan
+  own.reserve_row()
+  own
 }
 
 // Restores one job's block, with a scan that skips the blocks before it.

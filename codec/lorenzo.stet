@@ -344,9 +344,7 @@ pub fn Scan.ahead<T: Sample>(self, position: Size, past: Past<T>) -> Scan {
     copy self
   }
 
-  // If the row grew by steps, each core's allocator would keep every size that it passed through.
-  scan.row.reserve_exact(max(@memory() - 1 - scan.row.size, 0))
-
+  scan.reserve_row()
   var unused = [u64(0); 128]
   while scan.position < position {
     invariant every grid: List<u64> {
@@ -361,13 +359,12 @@ pub fn Scan.ahead<T: Sample>(self, position: Size, past: Past<T>) -> Scan {
   scan
 }
 
-// A copy that has room for all of its row, so that it never has to allocate.
-pub fn Scan.roomy_copy(self) -> Scan {
-  claim identical(result, self)
+// Makes room for all of the row that it has to remember, so that the row needn't grow by steps, or
+// on another core (see room.stet).
+pub inline fn Scan.reserve_row(edit self) {
+  claim identical(self, old self)
 
-  var scan = copy self
-  scan.row.reserve_exact(max(@extents.row - @row.size, 0))
-  scan
+  if not @is_one_row() { @row.reserve_exact(max(@extents.row - @row.size, 0)) }
 }
 
 // Gives up the rest of the grid.

@@ -24,7 +24,7 @@ pub unique type Reader {
   pub readonly input: frames.Reader,
   sweep: Sweep,
   pub readonly contents: ProofOnly<MixedHeader>,
-  // The first has the block that's under way.
+  // The first has the block that's under way. They're kept for every grid (see room.stet).
   jobs: List<Job> = [],
   // A call that failed has lost its place in the sweep, so nothing can follow it.
   pub readonly has_failed: Bool = false,

@@ -1,5 +1,14 @@
-// Decides how much room a list of restored values gets, since a file's word for its size can't be
-// trusted.
+// How the package keeps its memory small. There are three rules, and no claim covers the first two,
+// so test/memory.py and test/mixed.py measure them.
+//
+// A core frees only what it allocated. Memory that one core allocates and another frees piles up in
+// the allocator, batch after batch. So the writer's and the reader's jobs, whose buffers the other
+// cores allocate, are kept from the first grid to the last. A scan that's made for another core is
+// either made and dropped there, or made by the calling core with all the room that it will need.
+//
+// A list grows in place, and in few steps, since the allocator may keep each size that it outgrows.
+//
+// A file's word for a grid's size isn't trusted. Values earn their room as they arrive.
 
 import ./block
 

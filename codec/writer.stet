@@ -19,7 +19,7 @@ const batch_size = 8
 pub type Writer {
   output: frames.Writer,
   sweep: Sweep,
-  // The first has the block that's under way.
+  // The first has the block that's under way. They're kept for every grid (see room.stet).
   jobs: List<Job> = [],
   // A call that failed may have sent part of a block, so nothing can follow it.
   has_failed: Bool = false,
@@ -172,7 +172,6 @@ fn encode_batch<T: Sample>(edit scan: Scan, past: Past<T>, batch: Batch, edit jo
       job.encode_to(batch.bound(k + 1), edit own, past)
     })
 
-    // It could take over the last job's scan, but then it would free another core's memory.
     scan = scan.ahead(batch.end, past)
   }
 

@@ -37,7 +37,6 @@ pub fn Reader.next_grid<T: Sample, E>(
 
     decreases size - values.size
 
-    // The list grows in place. If it were copied to a new one, the allocator might keep the old.
     room = earned_room(size, values.size)
     values.reserve_exact(room - values.size)
     values.grow_to(room, first)
