@@ -1,4 +1,8 @@
 // Claims about the package's calls, for each type of value. Nothing imports this.
+//
+// Each call that reads a checkpoint has a function of its own name here, which makes that call on
+// any input. They all claim that it doesn't panic, and that it accepts nothing unless
+// `Reader.finish` has, which claims that the checkpoint is whole and passed all of its checksums.
 
 import ./codec/block { Encoder }
 import ./codec/input
@@ -6,85 +10,46 @@ import ./codec/lorenzo { Extents, along_x, along_z, miss_at, word_at }
 import ./codec/reader { Reader }
 import ./magma { FlexibleRequest, Form, Portions, Request, Sample, ValueType }
 
-// No bytes crash `unpack`, or keep it busy for ever.
-pub fn unpack_anything(bytes: [u8], max_values: Size) {
+// The calls that read from memory also claim that no bytes keep them busy for ever.
+
+pub fn unpack(bytes: [u8], value_type: ValueType, max_values: Size) {
   claim never panics
   claim terminates
-
-  _ = magma.unpack<F64>(bytes, max_values) catch _ {}
-  _ = magma.unpack<F32>(bytes, max_values) catch _ {}
-  _ = magma.unpack<u64>(bytes, max_values) catch _ {}
-  _ = magma.unpack<u32>(bytes, max_values) catch _ {}
-}
-
-// What a source does at one call.
-pub type Answer = bytes(List<u8>) | end | failure
-
-data SourceFailed {}
-
-// Nor do they crash `read` or `read_with`, however they arrive, whichever portions are asked for,
-// and even if the caller carries on after a failure.
-pub fn read_anything(answers: [Answer], max_values: Size, portions: [u32]) {
-  claim never panics except [input.too_much_input]
-
-  read_both_ways<F64>(answers, max_values, portions)
-  read_both_ways<F32>(answers, max_values, portions)
-  read_both_ways<u64>(answers, max_values, portions)
-  read_both_ways<u32>(answers, max_values, portions)
-}
-
-fn read_both_ways<T: Sample>(answers: [Answer], max_values: Size, portions: [u32]) {
-  read_whole<T>(copy answers, max_values) catch _ {}
-  read_portions<T>(copy answers, portions) catch _ {}
-}
-
-// Neither call accepts a checkpoint unless `Reader.finish` has, which claims that it's whole and
-// that every frame passed its checksums.
-fn read_whole<T: Sample>(take answers: List<Answer>, max_values: Size) {
   claim if succeeds { Reader.finish returned _ }
 
-  _ = magma.read<T>(() => next_answer(edit answers), max_values)
+  match value_type {
+    :f64 => _ = magma.unpack<F64>(bytes, max_values)
+    :f32 => _ = magma.unpack<F32>(bytes, max_values)
+    :u64 => _ = magma.unpack<u64>(bytes, max_values)
+    :u32 => _ = magma.unpack<u32>(bytes, max_values)
+  }
 }
 
-fn read_portions<T: Sample>(take answers: List<Answer>, portions: [u32]) {
+pub fn unpack_mixed(bytes: [u8], form: Form, max_values: Size) {
+  claim never panics
+  claim terminates
   claim if succeeds { Reader.finish returned _ }
 
-  magma.read_with<T>(
-    () => next_answer(edit answers),
-    (_, get) => for size in portions {
-      var values = List.filled(size, T.from_word(0))
-      get(edit values) catch _ {}
-    },
-  )
+  _ = magma.unpack_mixed(bytes, _ => form, max_values)
 }
 
-// The same goes for listing, selecting and reading at any widths.
-pub fn unpack_any_widths(bytes: [u8], form: Form, requests: [Request], max_values: Size) {
+pub fn list_packed(bytes: [u8]) {
+  claim never panics
+  claim terminates
+  claim if succeeds { Reader.finish returned _ }
+
+  _ = magma.list_packed(bytes)
+}
+
+pub fn select_packed(bytes: [u8], requests: [Request], max_values: Size) {
   claim never panics except [reader.out_of_step]
   claim terminates
+  claim if succeeds { Reader.finish returned _ }
 
-  list_packed(bytes) catch _ {}
-  select_packed(bytes, requests, max_values) catch _ {}
-  unpack_mixed(bytes, form, max_values) catch _ {}
+  _ = magma.select_packed(bytes, requests, max_values)
 }
 
-pub fn read_any_widths(
-  answers: [Answer],
-  form: Form,
-  requests: [Request],
-  max_values: Size,
-  portions: [(ValueType, u32)],
-) {
-  claim never panics except [input.too_much_input, reader.out_of_step]
-
-  list(copy answers) catch _ {}
-  select(copy answers, requests, max_values) catch _ {}
-  read_mixed(copy answers, form, max_values) catch _ {}
-  read_mixed_portions(copy answers, portions) catch _ {}
-}
-
-// And for requests that accept either width.
-pub fn select_packed_at_either_width(bytes: [u8], requests: [FlexibleRequest], max_values: Size) {
+pub fn select_flexible_packed(bytes: [u8], requests: [FlexibleRequest], max_values: Size) {
   claim never panics except [reader.out_of_step]
   claim terminates
   claim if succeeds { Reader.finish returned _ }
@@ -92,58 +57,91 @@ pub fn select_packed_at_either_width(bytes: [u8], requests: [FlexibleRequest], m
   _ = magma.select_flexible_packed(bytes, requests, max_values)
 }
 
-pub fn select_at_either_width(
-  take answers: List<Answer>,
-  requests: [FlexibleRequest],
-  max_values: Size,
-) {
+// The calls that read from a source get any list of replies from it, so the bytes arrive in any
+// way.
+pub type Reply = bytes(List<u8>) | end | failure
+
+data SourceFailed {}
+
+fn next_reply(edit replies: List<Reply>) -> List<u8>? fails SourceFailed {
+  match take try replies.pop() {
+    :bytes(bytes) => bytes
+    :end => none
+    :failure => fail SourceFailed {}
+  }
+}
+
+pub fn read(take replies: List<Reply>, value_type: ValueType, max_values: Size) {
+  claim never panics except [input.too_much_input]
+  claim if succeeds { Reader.finish returned _ }
+
+  match value_type {
+    :f64 => _ = magma.read<F64>(() => next_reply(edit replies), max_values)
+    :f32 => _ = magma.read<F32>(() => next_reply(edit replies), max_values)
+    :u64 => _ = magma.read<u64>(() => next_reply(edit replies), max_values)
+    :u32 => _ = magma.read<u32>(() => next_reply(edit replies), max_values)
+  }
+}
+
+pub fn read_mixed(take replies: List<Reply>, form: Form, max_values: Size) {
+  claim never panics except [input.too_much_input]
+  claim if succeeds { Reader.finish returned _ }
+
+  _ = magma.read_mixed(() => next_reply(edit replies), _ => form, max_values)
+}
+
+pub fn list(take replies: List<Reply>) {
+  claim never panics except [input.too_much_input]
+  claim if succeeds { Reader.finish returned _ }
+
+  _ = magma.list(() => next_reply(edit replies))
+}
+
+pub fn select(take replies: List<Reply>, requests: [Request], max_values: Size) {
   claim never panics except [input.too_much_input, reader.out_of_step]
   claim if succeeds { Reader.finish returned _ }
 
-  _ = magma.select_flexible(() => next_answer(edit answers), requests, max_values)
+  _ = magma.select(() => next_reply(edit replies), requests, max_values)
 }
 
-fn list_packed(bytes: [u8]) {
+pub fn select_flexible(take replies: List<Reply>, requests: [FlexibleRequest], max_values: Size) {
+  claim never panics except [input.too_much_input, reader.out_of_step]
   claim if succeeds { Reader.finish returned _ }
 
-  _ = magma.list_packed(bytes)
+  _ = magma.select_flexible(() => next_reply(edit replies), requests, max_values)
 }
 
-fn select_packed(bytes: [u8], requests: [Request], max_values: Size) {
+// The calls that hand out portions are asked for any sizes, by a caller who carries on after a
+// failure.
+
+pub fn read_with(take replies: List<Reply>, value_type: ValueType, sizes: [u32]) {
+  claim never panics except [input.too_much_input]
   claim if succeeds { Reader.finish returned _ }
 
-  _ = magma.select_packed(bytes, requests, max_values)
+  match value_type {
+    :f64 => read_portions<F64>(replies, sizes)
+    :f32 => read_portions<F32>(replies, sizes)
+    :u64 => read_portions<u64>(replies, sizes)
+    :u32 => read_portions<u32>(replies, sizes)
+  }
 }
 
-fn unpack_mixed(bytes: [u8], form: Form, max_values: Size) {
-  claim if succeeds { Reader.finish returned _ }
-
-  _ = magma.unpack_mixed(bytes, _ => form, max_values)
+fn read_portions<T: Sample>(take replies: List<Reply>, sizes: [u32]) {
+  magma.read_with<T>(
+    () => next_reply(edit replies),
+    (_, get) => for size in sizes {
+      var values = List.filled(size, T.from_word(0))
+      get(edit values) catch _ {}
+    },
+  )
 }
 
-fn list(take answers: List<Answer>) {
-  claim if succeeds { Reader.finish returned _ }
-
-  _ = magma.list(() => next_answer(edit answers))
-}
-
-fn select(take answers: List<Answer>, requests: [Request], max_values: Size) {
-  claim if succeeds { Reader.finish returned _ }
-
-  _ = magma.select(() => next_answer(edit answers), requests, max_values)
-}
-
-fn read_mixed(take answers: List<Answer>, form: Form, max_values: Size) {
-  claim if succeeds { Reader.finish returned _ }
-
-  _ = magma.read_mixed(() => next_answer(edit answers), _ => form, max_values)
-}
-
-fn read_mixed_portions(take answers: List<Answer>, sizes: [(ValueType, u32)]) {
+pub fn read_mixed_with(take replies: List<Reply>, sizes: [(ValueType, u32)]) {
+  claim never panics except [input.too_much_input]
   claim if succeeds { Reader.finish returned _ }
 
   magma.read_mixed_with(
-    () => next_answer(edit answers),
+    () => next_reply(edit replies),
     (_, edit portions, source) => for (value_type, size) in sizes {
       match value_type {
         :f64 => get_portion<F64>(edit portions, size, source)
@@ -162,14 +160,6 @@ fn get_portion<T: Sample>(
 ) {
   var values = List.filled(size, T.from_word(0))
   portions.get(edit values, source) catch _ {}
-}
-
-fn next_answer(edit answers: List<Answer>) -> List<u8>? fails SourceFailed {
-  match take try answers.pop() {
-    :bytes(bytes) => bytes
-    :end => none
-    :failure => fail SourceFailed {}
-  }
 }
 
 // The other claims are about 64-bit words. A value's word has all of its bits, and gives them back.
