@@ -32,7 +32,8 @@ pub fn Reader.select_from_grid<E>(
 
   size = @sweep.start_grid(info.shape) else 0
   needed = answering.values_needed(answers)
-  if needed > size or (size > 0 and @sweep.saved.precision() != info.precision) { out_of_step() }
+  if size == 0 and needed == 0 { return }
+  if needed > size or @sweep.saved.precision() != info.precision { out_of_step() }
   @has_failed = true
   if needed > 0 {
     match info.precision {
@@ -121,7 +122,7 @@ pub fn Reader.skip_grid<E>(edit self, shape: Shape, source: fn() -> List<u8>? fa
   claim @input.input.whole == old @input.input.whole
 
   start = @input.offset
-  _ = @sweep.start_grid(shape)
+  _ = @sweep.start_grid(shape) else return 0
   @has_failed = true
   @skip_rest_of_grid(source)
   @has_failed = false
