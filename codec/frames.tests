@@ -1,5 +1,6 @@
 import crc
 import xxh
+import /tests/helpers/sources { trickle }
 
 type ChunkSize = Int where 1 <= it <= 50
 
@@ -10,21 +11,14 @@ fn framed(payloads: [List<u8>]) -> List<u8> {
   out
 }
 
-fn next_chunk(input: [u8], edit at: Size, chunk_size: ChunkSize) -> List<u8>? {
-  if at == input.size { return none }
-  chunk = input[at..].first_items(chunk_size)
-  at += chunk.size
-  copy chunk
-}
-
 fn unframed(input: [u8], count: Size, chunk_size: ChunkSize = 50) -> List<List<u8>> {
   var at: Size = 0, payloads = List<List<u8>>()
-  var reader = Reader.start(() => next_chunk(input, edit at, chunk_size))
+  var reader = Reader.start(() => trickle(input, edit at, chunk_size))
   for _ in 0..count {
-    payloads.push(reader.next(() => next_chunk(input, edit at, chunk_size)))
+    payloads.push(reader.next(() => trickle(input, edit at, chunk_size)))
   }
 
-  reader.finish(() => next_chunk(input, edit at, chunk_size))
+  reader.finish(() => trickle(input, edit at, chunk_size))
   payloads
 }
 

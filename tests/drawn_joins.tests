@@ -3,7 +3,8 @@
 import crc
 import magma { Grid, Shape, pack }
 import random { Rng }
-import ./samples { as_version_1, check_joins, forged, payloads_of, small_checkpoint, with_own_crc }
+import ./helpers/forging { as_version_1, forged, payloads_of }
+import ./helpers/samples { check_joins, small_checkpoint, with_own_crc }
 
 // Changes the sixteen bytes from `at` on, differently for each step, and leaves the CRC-64 of
 // anything that holds them as it was.

@@ -6,7 +6,7 @@ import magma {
 }
 import random { Rng }
 import streams
-import ./samples { forged, payloads_of }
+import ./helpers/forging { forged, payloads_of }
 
 // A grid's values are held as the codec's words, so that one model serves every type.
 data Field { info: MixedGridInfo, words: List<u64> }

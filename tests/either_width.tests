@@ -4,7 +4,8 @@ import magma {
   FlexibleRequest, Grid, MixedGrid, Planes, Refusal, Request, Sample, Selection, Shape,
   WidthRefusal,
 }
-import ./samples { trickle }
+import ./helpers/samples
+import ./helpers/sources { trickle }
 
 const melt_shape = Shape { nx: 2, ny: 1, nz: 3 }
 const porosity_shape = Shape { nx: 2, ny: 1, nz: 2 }

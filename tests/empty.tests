@@ -1,7 +1,7 @@
 // Empty grids among others, empty checkpoints, and empty chunks from a source.
 
 import magma { Checkpoint, Request, Selection, Shape }
-import ./samples { no_points, one_point, step_3, two_points }
+import ./helpers/samples { no_points, one_point, step_3, two_points }
 
 // Each grid's name, shape and bit patterns.
 const step_3_grids: List<(Text, Shape, List<u64>)> = [

@@ -1,9 +1,10 @@
 // Checkpoints that this build didn't write: old ones, and ones that were made to do harm.
 
-import leb128
+import arrays
 import magma { Grid, MixedGrid, Refusal, Shape, pack, pack_mixed, read_with, unpack }
 import streams
-import ./samples { as_version_1, forged, payloads_of }
+import ./helpers/forging { as_version_1, forged, header_payload, payloads_of, zero_blocks }
+import ./helpers/samples
 
 // Never regenerate these. If a change to the format breaks them, it needs a new version number, and
 // a reader for the old one.
@@ -138,14 +139,13 @@ test "nor can edits to a block that's long enough for the vector code" (edits: L
 }
 
 test "nor can any shape, over blocks that fit them all" (sides: [u16; 3], shifts: [u8; 3]) {
-  var header: List<u8> = [32, 0, 1, 'T']
-  for k in 0..3 { leb128.put(edit header, u64(sides[k] >> (shifts[k] % 16))) }
-  check_forgery([header] + List<List<u8>>.filled(9, [64]))
+  drawn = arrays.map([0, 1, 2], k => Int(sides[k] >> (shifts[k] % 16)))
+  check_forgery([header_payload(32, drawn)] + zero_blocks(9))
 }
 
 test "a frame that makes no sense is refused, with its offset" {
   expect unpack<u32>(forged([[7]])) fails :malformed(8)
-  expect unpack<u32>(forged([[32, 0, 1, 'T', 1, 1, 1], [99]])) fails :malformed(39)
+  expect unpack<u32>(forged([header_payload(32, [1, 1, 1]), [99]])) fails :malformed(39)
 
   // This block is fine for a double, but has bits that a single doesn't.
   var payloads =
@@ -155,9 +155,7 @@ test "a frame that makes no sense is refused, with its offset" {
 }
 
 test "a header that promises a vast grid doesn't get the memory for it" {
-  var header: List<u8> = [64, 0, 1, 'T']
-  for side in [1 << 26, 1 << 26, 4] { leb128.put(edit header, u64(side)) }
-  bytes = forged([header, [64]])
+  bytes = forged([header_payload(64, [1 << 26, 1 << 26, 4])] + zero_blocks(1))
   expect unpack<F64>(bytes) fails :cut_short
 
   var at: Size = 0, values = [1.0; 3]
@@ -169,6 +167,6 @@ test "a header that promises a vast grid doesn't get the memory for it" {
 }
 
 test "listing decodes no block" {
-  listing = magma.list_packed(forged([[32, 0, 1, 'T', 1, 1, 1], [99]]))
+  listing = magma.list_packed(forged([header_payload(32, [1, 1, 1]), [99]]))
   expect listing.grids.map(grid => grid.stored_size) == [25]
 }

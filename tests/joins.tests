@@ -3,7 +3,8 @@
 import codec
 import magma { Grid, Request, Shape, pack }
 import sha256
-import ./samples { as_version_1, check_joins, check_refused, small_checkpoint, with_own_crc }
+import ./helpers/forging { as_version_1 }
+import ./helpers/samples { check_joins, check_refused, small_checkpoint, with_own_crc }
 
 const shape = Shape { nx: 64, ny: 64, nz: 32 }
 

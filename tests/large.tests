@@ -1,12 +1,14 @@
 // Grids of many blocks, which are shared among cores, against a plain version of the whole package.
 
 import crc
-import magma { Grid, GridInfo, Header, Refusal, Sample, Shape, pack, read_with, unpack, write_with }
+import magma { Grid, Header, Refusal, Sample, Shape, pack, read_with, unpack, write_with }
 import random
 import streams
 import xxh
 import /codec/block
 import /codec/header
+import ./helpers/forging { frame_offsets }
+import ./helpers/samples { header_of }
 
 // The seven corners, as SPEC.md words them, and then one block after another.
 fn plain_checkpoint<T: Sample>(contents: Header, values: [T]) -> List<u8> {
@@ -50,10 +52,6 @@ fn plain_checkpoint<T: Sample>(contents: Header, values: [T]) -> List<u8> {
   }
 
   out
-}
-
-fn header_of(shapes: [Shape]) -> Header {
-  Header { grids: List.filled_by(shapes.size, i => GridInfo { name: "{i}", shape: shapes[i] }) }
 }
 
 // A wave that crosses zero, with some noise on it, and a stretch of zeros now and then.
@@ -156,17 +154,6 @@ test "so do generated shapes and portions" (seed: u64) {
 const six_blocks = Shape { nx: 256, ny: 192, nz: 2 }
 
 data BadDisk {}
-
-// Where each frame begins, and where the last one ends.
-fn frame_offsets(bytes: [u8]) -> List<Size> {
-  var offsets: List<Size> = [8]
-  while offsets[offsets.size - 1] < bytes.size {
-    at = offsets[offsets.size - 1]
-    offsets.push(at + Int(bytes.load_le64(at)) + 24)
-  }
-
-  offsets
-}
 
 // Reads into `back` from a source that fails at `limit`, and returns the refusal if there is one.
 fn refusal_of<T: Sample>(bytes: [u8], limit: Size, edit back: [T]) -> Refusal? fails BadDisk {

@@ -1,5 +1,7 @@
 import magma { ListedGrid, Listing, list, list_packed }
-import ./samples { check_refuses_damage, old_zeros, step_7, step_7_header, trickle, zeros_shape }
+import ./helpers/forging { payloads_of }
+import ./helpers/samples { check_refuses_damage, old_zeros, step_7, step_7_header, zeros_shape }
+import ./helpers/sources { trickle }
 
 test "a listing has the state, and each grid in saved order" {
   bytes = step_7()
@@ -15,7 +17,7 @@ test "a listing has the state, and each grid in saved order" {
 
 test "a grid's stored size is that of its frames" {
   bytes = step_7()
-  frames = samples.payloads_of(bytes).map(payload => payload.size + 24)
+  frames = payloads_of(bytes).map(payload => payload.size + 24)
   expect list_packed(bytes).grids.map(grid => grid.stored_size)
     == [frames[1], frames[2], 0, frames[3]]
 }

@@ -5,10 +5,11 @@ import magma {
   read_mixed_with, unpack_mixed, write_mixed_with,
 }
 import streams
-import ./samples {
+import ./helpers/samples {
   melt, melt_shape, one_point, pressure, pressure_shape, spare_shape, step_3, step_7, step_7_header,
   temperature, temperature_shape, two_points,
 }
+import ./helpers/sources { trickle }
 
 test "saving whole, and one value at a time, gives the same bytes" {
   var out = List<u8>()
@@ -262,7 +263,7 @@ test "restoring a mixed checkpoint refuses any damage, even after the last porti
   samples.check_refuses_damage(bytes => {
     var at: Size = 0, first = [0.0]
     read_mixed_with(
-      () => samples.trickle(bytes, edit at),
+      () => trickle(bytes, edit at),
       (_, edit portions, source) => portions.get(edit first, source),
     ) catch Misuse(_) {
       panic("the first grid has that value")

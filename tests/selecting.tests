@@ -1,11 +1,12 @@
-import leb128
 import magma {
   GridMisuse, Planes, Refusal, Request, Shape, ValueType, WidthRefusal, select, select_packed,
 }
-import ./samples {
+import ./helpers/forging { forged, header_payload, payloads_of, zero_blocks }
+import ./helpers/samples {
   check_refuses_damage, melt_shape, old_zeros, pressure_shape, spare_shape, step_7, step_7_header,
-  temperature_shape, trickle, zeros_shape,
+  temperature_shape, zeros_shape,
 }
+import ./helpers/sources { trickle }
 
 const all_pressure = Request { name: "pressure", shape: pressure_shape, value_type: :f64 }
 const viscosity = Request { name: "viscosity", shape: pressure_shape, value_type: :f64 }
@@ -151,9 +152,9 @@ test "selecting refuses any damage, even in a part that wasn't asked for" {
 
 test "blocks that no request needs aren't decoded" {
   // Each plane is a block, and the second makes no sense.
-  var payloads = samples.payloads_of(old_zeros)
+  var payloads = payloads_of(old_zeros)
   payloads[2] = [99]
-  bytes = samples.forged(payloads)
+  bytes = forged(payloads)
   whole = Request { name: "zeros", shape: zeros_shape, value_type: :u64 }
   expect select_packed(bytes, [whole]) fails :malformed(_)
 
@@ -164,17 +165,15 @@ test "blocks that no request needs aren't decoded" {
 }
 
 test "nor are grids that nobody requested, before or after one that was" {
-  var payloads = samples.payloads_of(step_7())
+  var payloads = payloads_of(step_7())
   (payloads[1], payloads[3]) = ([99], [99])
   var selection =
-    select_packed(samples.forged(payloads), [melt_planes(0, 3, :u32), temperature_planes(1, 1)])
+    select_packed(forged(payloads), [melt_planes(0, 3, :u32), temperature_planes(1, 1)])
   expect selection.take_answer<u32>(0) == samples.melt
 }
 
 test "a vast grid that's cut short is refused, even if all of it was requested" {
-  var header: List<u8> = [64, 0, 1, 'T']
-  for side in [1 << 26, 1 << 26, 16] { leb128.put(edit header, u64(side)) }
-  bytes = samples.forged([header] + List<List<u8>>.filled(9, [64]))
+  bytes = forged([header_payload(64, [1 << 26, 1 << 26, 16])] + zero_blocks(9))
   vast = Request { name: "T", shape: Shape { nx: 1 << 26, ny: 1 << 26, nz: 16 }, value_type: :f64 }
   expect select_packed(bytes, [vast]) fails :cut_short
 

@@ -1,16 +1,13 @@
 import magma { GridInfo, Header, Misuse, Refusal, Shape, read_with, write_with }
 import random
 import streams
+import ./helpers/samples { header_of }
 
 type Side = Int where 0 <= it <= 6
 type Portion = Int where 1 <= it <= 50
 
 data DiskFull {}
 data OtherGrids {}
-
-fn header_of(shapes: [Shape]) -> Header {
-  Header { grids: List.filled_by(shapes.size, i => GridInfo { name: "{i}", shape: shapes[i] }) }
-}
 
 fn noise(count: Size, seed: u64 = 1) -> List<u64> {
   var rng = random.new(seed)

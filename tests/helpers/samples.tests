@@ -1,8 +1,11 @@
 // Checkpoints and helpers that several files of tests share.
 
 import crc
-import magma { Grid, MixedGrid, MixedGridInfo, MixedHeader, Refusal, Request, Shape }
+import magma {
+  Grid, GridInfo, Header, MixedGrid, MixedGridInfo, MixedHeader, Refusal, Request, Shape,
+}
 import streams
+import ./forging { as_version_1 }
 
 pub const temperature_shape = Shape { nx: 2, ny: 2, nz: 3 }
 pub const melt_shape = Shape { nx: 2, ny: 1, nz: 3 }
@@ -59,15 +62,12 @@ pub fn step_3() -> List<u8> {
 }
 
 // The release before mixed widths saved this, from one grid of positive zeros. Never regenerate it.
-pub const old_zeros: [u8] = embed "golden/zeros-v1.magma"
+pub const old_zeros: [u8] = embed "../golden/zeros-v1.magma"
 pub const zeros_shape = Shape { nx: 128, ny: 128, nz: 2 }
 
-// A source that gives a few bytes at a time.
-pub fn trickle(bytes: [u8], edit at: Size) -> List<u8>? {
-  if at == bytes.size { return none }
-  chunk = bytes[at..].first_items(7)
-  at += chunk.size
-  copy chunk
+// Its grids are named by their positions.
+pub fn header_of(shapes: [Shape]) -> Header {
+  Header { grids: List.filled_by(shapes.size, i => GridInfo { name: "{i}", shape: shapes[i] }) }
 }
 
 // Expects `use` to accept `step_7` in either version, but not with any cut, any flipped bit or a
@@ -89,35 +89,7 @@ pub fn check_refuses_damage(use: fn([u8]) fails Refusal) {
   }
 }
 
-// Frames any payloads with version 1's checksums, so that they reach the code behind those.
-pub fn forged(payloads: [List<u8>]) -> List<u8> {
-  var out = concat(["MAGMACP", [1]]), checksum = u64(0)
-  for payload in payloads {
-    for part in [copy u64(payload.size).le_bytes()[..], payload] {
-      checksum = crc.crc64(checksum, part)
-      out.extend(part)
-      out.extend(checksum.le_bytes())
-    }
-  }
-
-  out
-}
-
-pub fn payloads_of(bytes: [u8]) -> List<List<u8>> {
-  var payloads = List<List<u8>>(), at = 8
-  while at < bytes.size {
-    size = Int(bytes.load_le64(at))
-    payloads.push(copy bytes[at + 16..at + 16 + size])
-    at += size + 24
-  }
-
-  payloads
-}
-
 pub fn small_checkpoint(text: [u8]) -> List<u8> { magma.pack<F64>([], text) }
-
-// The same grids and state, as the releases that wrote format version 1 saved them.
-pub fn as_version_1(bytes: [u8]) -> List<u8> { forged(payloads_of(bytes)) }
 
 pub fn with_own_crc(text: [u8]) -> List<u8> { concat([text, crc.crc64(0, text).le_bytes()]) }
 
