@@ -1,10 +1,35 @@
 // Files that start as one save and go on as another, as when a copy over the last one has stopped.
 
 import codec
-import magma { Grid, Request, Shape, pack }
+import crc
+import magma { Grid, Refusal, Request, Shape, pack }
+import random { Rng }
 import sha256
-import ./helpers/forging { as_version_1 }
-import ./helpers/samples { check_joins, check_refused, small_checkpoint, with_own_crc }
+import streams
+import ./helpers/forging { as_version_1, forged, payloads_of }
+
+fn small_checkpoint(text: [u8]) -> List<u8> { magma.pack<F64>([], text) }
+
+fn with_own_crc(text: [u8]) -> List<u8> { concat([text, crc.crc64(0, text).le_bytes()]) }
+
+// Expects restoring, listing and selecting to refuse the file.
+fn check_every_call_refuses(file: [u8], requests: [Request]) {
+  var at: Size = 0
+  expect magma.unpack<u64>(file) fails Refusal(_)
+  expect magma.read_with<u64>(() => streams.next_from(file, edit at), (_, _) => {}) fails Refusal(_)
+  expect magma.list_packed(file) fails Refusal(_)
+  expect magma.select_packed(file, requests) fails Refusal(_)
+}
+
+// Copies each save over the other, and stops after each multiple of `stride` bytes.
+fn check_joins(one: [u8], other: [u8], stride: Size, requests: [Request]) {
+  for (top, below) in [(one, other), (other, one)] {
+    for join in 0..=top.size by stride {
+      file = concat([top[..join], below[min(join, below.size)..]])
+      if file != one and file != other { check_every_call_refuses(file, requests) }
+    }
+  }
+}
 
 const shape = Shape { nx: 64, ny: 64, nz: 32 }
 
@@ -54,7 +79,7 @@ test "a join between two checkpoints in the state is refused" {
   first = small_checkpoint("step 131")
   later = save(131, first + small_checkpoint("seed 131"))
   join = (later.find_bytes(first) else panic("the state is stored as it is")) + first.size
-  check_refused(concat([later[..join], earlier[join..]]), [all_temperatures])
+  check_every_call_refuses(concat([later[..join], earlier[join..]]), [all_temperatures])
 }
 
 test "old saves of both steps restore, and a join of an old save and a new one doesn't" {
@@ -73,4 +98,76 @@ test "old saves of both steps restore, and a join of an old save and a new one d
 
   new_save = save(other_step, small_checkpoint("step {other_step}"))
   check_joins(old_save, new_save, 4096, [all_temperatures])
+}
+
+// The rest are pairs of saves that are drawn to be hard to tell apart.
+
+// Changes the sixteen bytes from `at` on, differently for each step, and leaves the CRC-64 of
+// anything that holds them as it was.
+fn change_unseen(edit bytes: [u8], at: Size, step: Size) {
+  change = u64(step).le_bytes()
+  undoing = crc.crc64(0, change) ^ crc.crc64(0, [0; 8])
+  for i, byte in concat([change, undoing.le_bytes()]) { bytes[at + i] ^= byte }
+}
+
+// A part of the state, which may depend on the parts `before` it.
+fn draw_part(edit rng: Rng, step: Size, before: [u8]) -> List<u8> {
+  text = "step {step}"
+  match rng.below(8) {
+    0 => copy "the same at every step".bytes
+    1 => copy text.bytes
+    2 => with_own_crc(text)
+    3 => small_checkpoint(text)
+    4 => as_version_1(small_checkpoint(text))
+    5 => small_checkpoint(small_checkpoint(text))
+
+    // The checksum that the package itself would put here, if the state ended.
+    6 => copy small_checkpoint(before).last_items(8)
+    else => {
+      var noise = List.filled_by(24, _ => u8.wrap(rng.next()))
+      change_unseen(edit noise, rng.below(9), step)
+      noise
+    }
+  }
+}
+
+const small_shape = Shape { nx: 3, ny: 2, nz: 2 }
+
+fn draw_values(edit rng: Rng, step: Size) -> List<u64> {
+  noise = List.filled_by(small_shape.size(), _ => rng.next())
+  match rng.below(3) {
+    0 => noise
+    1 => List.filled(small_shape.size(), F64(900 + step).bits())
+    else => {
+      // A block of noise ends in its misses' own bits, so any bytes there are some grid's.
+      var payloads = payloads_of(pack([Grid { name: "T", shape: small_shape, values: noise }]))
+      at = payloads[1].size - 17 - rng.below(40)
+      change_unseen(edit payloads[1], at, step)
+      var checkpoint = magma.unpack<u64>(forged(payloads))
+      checkpoint.take_grid("T", small_shape)
+    }
+  }
+}
+
+// Saves of one seed have the same layout, and differ by their step.
+fn draw_save(seed: u64, step: Size) -> List<u8> {
+  var rng = random.new(seed), state = List<u8>()
+  for _ in 0..rng.below(4) { state.append(draw_part(edit rng, step, state)) }
+  fields = List.filled_by(rng.below(4), i => ("{i}", draw_values(edit rng, step)))
+  var grids = List<Grid<u64>>()
+  for (name, values) in fields { grids.push(Grid { name, shape: small_shape, values }) }
+  pack(grids, state)
+}
+
+type Step = Int where 0 <= it <= 999
+
+test "a file that starts as one save and goes on as another is one of the two, or is refused" (
+  seed: u64,
+  steps: (Step, Step),
+  is_one_old: Bool,
+) {
+  set_time_limit(120s)
+  (new_save, other) = (draw_save(seed, steps.0), draw_save(seed, steps.1))
+  _ = magma.unpack<u64>(new_save)
+  check_joins(new_save, if is_one_old { as_version_1(other) } else { other }, 1, [])
 }

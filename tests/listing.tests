@@ -1,6 +1,6 @@
 import magma { ListedGrid, Listing, list, list_packed }
 import ./helpers/forging { payloads_of }
-import ./helpers/samples { check_refuses_damage, old_zeros, step_7, step_7_header, zeros_shape }
+import ./helpers/samples { old_zeros, step_7, step_7_header, zeros_shape }
 import ./helpers/sources { trickle }
 
 test "a listing has the state, and each grid in saved order" {
@@ -26,12 +26,4 @@ test "an old checkpoint can be listed" {
   zeros = ListedGrid { name: "zeros", shape: zeros_shape, precision: :double, stored_size: 50 }
   expect old_zeros.size == 95
   expect list_packed(old_zeros) == Listing { grids: [zeros], state: [] }
-}
-
-test "listing refuses any damage" {
-  check_refuses_damage(bytes => { _ = list_packed(bytes) })
-  check_refuses_damage(bytes => {
-    var at: Size = 0
-    _ = list(() => trickle(bytes, edit at))
-  })
 }

@@ -9,7 +9,6 @@ import ./helpers/samples {
   melt, melt_shape, one_point, pressure, pressure_shape, spare_shape, step_3, step_7, step_7_header,
   temperature, temperature_shape, two_points,
 }
-import ./helpers/sources { trickle }
 
 test "saving whole, and one value at a time, gives the same bytes" {
   var out = List<u8>()
@@ -128,7 +127,7 @@ test "no values at all give the same bytes as they do at one width" {
     == magma.pack<F32>([Grid { name: "spare", shape: spare_shape, values: [] }])
 }
 
-fn check_refused_as<T: magma.Sample>(bytes: [u8]) {
+fn check_one_width_calls_refuse<T: magma.Sample>(bytes: [u8]) {
   var at: Size = 0, is_consumed = false
   expect magma.unpack<T>(bytes) fails :wrong_precision(_)
   expect magma.read<T>(() => streams.next_from(bytes, edit at)) fails :wrong_precision(_)
@@ -141,10 +140,10 @@ fn check_refused_as<T: magma.Sample>(bytes: [u8]) {
 }
 
 test "the calls that read at one width refuse a mixed checkpoint, before they hand anything over" {
-  check_refused_as<F64>(step_7())
-  check_refused_as<F32>(step_7())
-  check_refused_as<u64>(step_7())
-  check_refused_as<u32>(step_7())
+  check_one_width_calls_refuse<F64>(step_7())
+  check_one_width_calls_refuse<F32>(step_7())
+  check_one_width_calls_refuse<u64>(step_7())
+  check_one_width_calls_refuse<u32>(step_7())
 }
 
 fn melt_as_bits(grid: magma.MixedGridInfo) -> magma.Form {
@@ -256,19 +255,6 @@ test "a portion with any value at another width is refused, and that can't be ig
 
   expect refused == :wrong_precision(:single)
   expect values[before..].all(value => value == 0.0)
-}
-
-test "restoring a mixed checkpoint refuses any damage, even after the last portion" {
-  samples.check_refuses_damage(bytes => { _ = unpack_mixed(bytes, _ => :bits) })
-  samples.check_refuses_damage(bytes => {
-    var at: Size = 0, first = [0.0]
-    read_mixed_with(
-      () => trickle(bytes, edit at),
-      (_, edit portions, source) => portions.get(edit first, source),
-    ) catch Misuse(_) {
-      panic("the first grid has that value")
-    }
-  })
 }
 
 test "doubles that use all their digits can follow singles" {

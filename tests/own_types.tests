@@ -100,7 +100,7 @@ SingleSealed is Sample {
 }
 
 // A checkpoint that's cut or flipped at this bit is refused, and the type never hears of it.
-fn check_damage_is_refused<T: Sample>(shape: Shape, values: [T], place: Size) {
+fn check_type_never_sees_damage<T: Sample>(shape: Shape, values: [T], place: Size) {
   var bytes = magma.pack([Grid { name: "T", shape, values: values[..shape.size()] }])
   at = place / 8 % bytes.size
   expect magma.unpack<T>(bytes[..at]) fails :cut_short
@@ -122,10 +122,10 @@ test "a type is only ever asked for values that were saved" (seed: u64) {
   if rng.chance(0.5) {
     values = halves.map(half => Sealed { bits: sealed(half, 32) })
     check_comes_back(shapes, values, portion)
-    check_damage_is_refused(shapes[0], values, place)
+    check_type_never_sees_damage(shapes[0], values, place)
   } else {
     values = halves.map(half => SingleSealed { bits: sealed(half >> 16, 16) <<% 32 })
     check_comes_back(shapes, values, portion)
-    check_damage_is_refused(shapes[0], values, place)
+    check_type_never_sees_damage(shapes[0], values, place)
   }
 }

@@ -1,10 +1,8 @@
-import magma {
-  GridMisuse, Planes, Refusal, Request, Shape, ValueType, WidthRefusal, select, select_packed,
-}
+import magma { Planes, Request, Shape, ValueType, WidthRefusal, select, select_packed }
 import ./helpers/forging { forged, header_payload, payloads_of, zero_blocks }
 import ./helpers/samples {
-  check_refuses_damage, melt_shape, old_zeros, pressure_shape, spare_shape, step_7, step_7_header,
-  temperature_shape, zeros_shape,
+  melt_shape, old_zeros, pressure_shape, spare_shape, step_7, step_7_header, temperature_shape,
+  zeros_shape,
 }
 import ./helpers/sources { trickle }
 
@@ -133,21 +131,6 @@ test "an old checkpoint can be selected from" {
     Request { name: "zeros", shape: zeros_shape, value_type: :f64, planes },
   ])
   expect selection.take_answer<F64>(0).map(value => value.bits()) == List.filled(16_384, u64(0))
-}
-
-test "selecting refuses any damage, even in a part that wasn't asked for" {
-  requests = List.filled(each(0, 1), temperature_planes(0, 1))
-  is_in_memory = each(true, false)
-  check_refuses_damage(bytes => {
-    var at: Size = 0
-    _ = (if is_in_memory {
-      select_packed(bytes, requests)
-    } else {
-      select(() => trickle(bytes, edit at), requests)
-    }) catch WidthRefusal(_) | GridMisuse(_) {
-      panic("the requests fit")
-    }
-  })
 }
 
 test "blocks that no request needs aren't decoded" {

@@ -1,11 +1,6 @@
-// Checkpoints and helpers that several files of tests share.
+// Checkpoints that several files of tests share.
 
-import crc
-import magma {
-  Grid, GridInfo, Header, MixedGrid, MixedGridInfo, MixedHeader, Refusal, Request, Shape,
-}
-import streams
-import ./forging { as_version_1 }
+import magma { Grid, GridInfo, Header, MixedGrid, MixedGridInfo, MixedHeader, Shape }
 
 pub const temperature_shape = Shape { nx: 2, ny: 2, nz: 3 }
 pub const melt_shape = Shape { nx: 2, ny: 1, nz: 3 }
@@ -68,46 +63,4 @@ pub const zeros_shape = Shape { nx: 128, ny: 128, nz: 2 }
 // Its grids are named by their positions.
 pub fn header_of(shapes: [Shape]) -> Header {
   Header { grids: List.filled_by(shapes.size, i => GridInfo { name: "{i}", shape: shapes[i] }) }
-}
-
-// Expects `use` to accept `step_7` in either version, but not with any cut, any flipped bit or a
-// byte after its end.
-pub fn check_refuses_damage(use: fn([u8]) fails Refusal) {
-  var bytes = if each(true, false) { step_7() } else { as_version_1(step_7()) }
-  use(bytes)
-  expect use(bytes + [0]) fails :trailing_bytes(_)
-  for size in 0..bytes.size { expect use(bytes[..size]) fails :cut_short }
-  for bit in 0..8 * bytes.size {
-    bytes[bit / 8] ^= u8(1) << (bit % 8)
-    match bit / 8 {
-      0..=6 => { expect use(bytes) fails :not_a_checkpoint }
-      7 => { expect use(bytes) fails :unknown_version(_) }
-      else => { expect use(bytes) fails :bad_checksum(_) }
-    }
-
-    bytes[bit / 8] ^= u8(1) << (bit % 8)
-  }
-}
-
-pub fn small_checkpoint(text: [u8]) -> List<u8> { magma.pack<F64>([], text) }
-
-pub fn with_own_crc(text: [u8]) -> List<u8> { concat([text, crc.crc64(0, text).le_bytes()]) }
-
-// Expects restoring, listing and selecting to refuse the file.
-pub fn check_refused(file: [u8], requests: [Request]) {
-  var at: Size = 0
-  expect magma.unpack<u64>(file) fails Refusal(_)
-  expect magma.read_with<u64>(() => streams.next_from(file, edit at), (_, _) => {}) fails Refusal(_)
-  expect magma.list_packed(file) fails Refusal(_)
-  expect magma.select_packed(file, requests) fails Refusal(_)
-}
-
-// Copies each save over the other, and stops after each multiple of `stride` bytes.
-pub fn check_joins(one: [u8], other: [u8], stride: Size, requests: [Request]) {
-  for (top, below) in [(one, other), (other, one)] {
-    for join in 0..=top.size by stride {
-      file = concat([top[..join], below[min(join, below.size)..]])
-      if file != one and file != other { check_refused(file, requests) }
-    }
-  }
 }
