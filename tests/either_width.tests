@@ -1,9 +1,12 @@
 // Checkpoints from before and after a field changed its width.
 
 import magma {
-  FlexibleRequest, Grid, MixedGrid, Planes, Refusal, Request, Sample, Selection, Shape,
+  FlexibleRequest, Grid, MixedGrid, Planes, Refusal, Request, Sample, Selection, Shape, ValueType,
   WidthRefusal,
 }
+import random { Rng }
+import streams
+import ./helpers/drawing { answer_words, draw_planes, draw_shape }
 import ./helpers/samples
 import ./helpers/sources { trickle }
 
@@ -240,4 +243,83 @@ test "reading a mixed checkpoint at one width is refused, and the message points
   advice = "so read it as those, or with read_mixed if it has mixed widths"
   expect "{Refusal.wrong_precision(:single)}" == "the checkpoint holds 32-bit values, {advice}"
   expect "{Refusal.wrong_precision(:double)}" == "the checkpoint holds 64-bit values, {advice}"
+}
+
+// IEEE 754's widening, by integers alone. The only NaN that it's for is the standard one.
+fn widened(single: u32) -> u64 {
+  (sign, exponent, fraction) =
+    (u64(single >> 31) << 63, u64(single >> 23) & 0xff, u64(single) & 0x7f_ffff)
+  if exponent == 0xff { return sign | (0x7ff << 52) | (fraction << 29) }
+  if exponent > 0 { return sign | ((exponent + 896) << 52) | (fraction << 29) }
+  if fraction == 0 { return sign }
+
+  // A subnormal single is a normal double, whose leading one isn't stored.
+  top = 63 - fraction.leading_zeros()
+  sign | (u64(874 + top) << 52) | ((fraction ^ (1 << top)) << (52 - top))
+}
+
+// Any single that a float can hold, with plenty of zeros, subnormals, infinities and NaNs.
+fn draw_single(edit rng: Rng) -> u32 {
+  bits = u32(rng.below(1 << 32))
+  single = match rng.below(8) {
+    0 => (bits & 0x8000_0000) | ((bits & 0x7f_ffff) >> rng.below(24))
+    1 => (bits & 0x8000_0000) | 0x7f80_0000
+    else => bits
+  }
+
+  if (single & 0x7fff_ffff) > 0x7f80_0000 { 0x7fc0_0000 } else { single }
+}
+
+test "a field gives the same answers whichever width it was saved at, and is never rounded" (
+  seed: u64,
+) {
+  set_time_limit(120s)
+  var rng = random.new(seed), requests = List<FlexibleRequest>(), expected = List<[u64]>()
+  shape = draw_shape(edit rng)
+  singles = List.filled_by(shape.size(), _ => draw_single(edit rng))
+  (narrow, wide) = (singles.map(single => single.to_word()), singles.map(widened))
+
+  // One value of this grid is a number with a bit that no single has.
+  var precise = copy wide
+  odd = rng.below(max(precise.size, 1))
+  if precise.size > 0 {
+    precise[odd] = (precise[odd] & ~(1 << 62)) | (1 << rng.below(29))
+  }
+
+  bytes = magma.pack_mixed([
+    MixedGrid { name: "wide", shape, values: :u64(wide) },
+    MixedGrid { name: "narrow", shape, values: :u32(singles) },
+    MixedGrid { name: "precise", shape, values: :u64(precise) },
+  ])
+  for _ in 0..1 + rng.below(8) {
+    name = ["wide", "narrow", "precise"][rng.below(3)]
+    planes = draw_planes(edit rng, shape)
+    (start, end) = (planes.start * shape.plane_size(), planes.end * shape.plane_size())
+    value_type: ValueType = if rng.chance(0.5) { :f32 } else { :f64 }
+    request = FlexibleRequest { name, shape, value_type, planes, either_width: true }
+    if name == "precise" and value_type == :f32 and start <= odd < end {
+      expect magma.select_flexible_packed(bytes, requests + [request]) fails WidthRefusal {
+        name: "precise",
+        found: :double,
+      }
+    } else {
+      words = if value_type == :f32 {
+        narrow[..]
+      } else if name == "precise" {
+        precise[..]
+      } else {
+        wide[..]
+      }
+
+      requests.push(request)
+      expected.push(words[start..end])
+    }
+  }
+
+  var at: Size = 0
+  limit = expected.sum(words => words.size)
+  var selection = magma.select_flexible(() => streams.next_from(bytes, edit at), requests, limit)
+  for index, request in requests {
+    expect answer_words(edit selection, index, request.value_type) == expected[index]
+  }
 }

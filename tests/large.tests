@@ -7,6 +7,7 @@ import streams
 import xxh
 import /codec/block
 import /codec/header
+import ./helpers/drawing { draw_large_shape }
 import ./helpers/forging { frame_offsets }
 import ./helpers/samples { header_of }
 
@@ -144,9 +145,7 @@ test "so do singles, in portions that run from one grid into the next" {
 test "so do generated shapes and portions" (seed: u64) {
   set_time_limit(120s)
   var rng = random.new(seed)
-  nx = 1 + rng.below(1 << rng.below(15))
-  ny = 1 + rng.below(1 + ((50_000 / nx) >> rng.below(3)))
-  shape = Shape { nx, ny, nz: 2 + rng.below(1 + 60_000 / (nx * ny)) }
+  shape = draw_large_shape(edit rng, 60_000)
   portions = List<Size>.filled_by(3, _ => 1 + rng.below(1 << (10 + rng.below(8))))
   check_against_plain([shape], wave(shape.size()), [portions])
 }

@@ -1,10 +1,12 @@
 // Saving and restoring checkpoints of both widths.
 
 import magma {
-  Grid, GridMisuse, Misuse, MixedGrid, MixedGridInfo, MixedHeader, Refusal, WidthRefusal,
-  read_mixed_with, unpack_mixed, write_mixed_with,
+  Grid, GridMisuse, Misuse, MixedGrid, MixedGridInfo, MixedHeader, Portions, Refusal, Sample,
+  WidthRefusal, read_mixed_with, unpack_mixed, write_mixed_with,
 }
+import random
 import streams
+import ./helpers/drawing { Field, draw_fields, each_portion, saved_in_portions }
 import ./helpers/samples {
   melt, melt_shape, one_point, pressure, pressure_shape, spare_shape, step_3, step_7, step_7_header,
   temperature, temperature_shape, two_points,
@@ -266,4 +268,42 @@ test "doubles that use all their digits can follow singles" {
 
   var checkpoint = unpack_mixed(bytes, melt_as_bits)
   expect checkpoint.take_grid<F64>("pressure", pressure_shape) == thirds
+}
+
+fn next_words<T: Sample>(
+  edit portions: Portions,
+  count: Size,
+  source: fn() -> List<u8>?,
+) -> List<u64> {
+  var values = List.filled(count, T.from_word(0))
+  portions.get(edit values, source)
+  values.map(value => value.to_word())
+}
+
+test "the grids come back whole, and in portions of any sizes and types" (seed: u64) {
+  set_time_limit(120s)
+  var rng = random.new(seed), at: Size = 0
+  fields = draw_fields(edit rng)
+  bytes = saved_in_portions(edit rng, fields)
+  var checkpoint = magma.unpack_mixed(bytes, _ => :bits)
+  for Field { info, words } in fields {
+    expect words == match info.precision {
+      :single => checkpoint.take_grid<u32>(info.name, info.shape).map(value => value.to_word())
+      :double => checkpoint.take_grid<u64>(info.name, info.shape)
+    }
+  }
+
+  magma.read_mixed_with(
+    () => streams.next_from(bytes, edit at),
+    (_, edit portions, source) => for field in fields {
+      each_portion(edit rng, field, (words, value_type) => {
+        expect words == match value_type {
+          :f64 => next_words<F64>(edit portions, words.size, source)
+          :f32 => next_words<F32>(edit portions, words.size, source)
+          :u64 => next_words<u64>(edit portions, words.size, source)
+          :u32 => next_words<u32>(edit portions, words.size, source)
+        }
+      })
+    },
+  )
 }

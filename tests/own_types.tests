@@ -1,9 +1,10 @@
 // A caller's own types of value, which don't allow every word.
 
 import magma { Grid, Sample, Shape }
-import random
+import random { Rng }
 import splitmix
 import streams
+import ./helpers/drawing { draw_large_shape }
 
 data Kelvins { value: F64 } where value > 0.0
 
@@ -108,15 +109,20 @@ fn check_type_never_sees_damage<T: Sample>(shape: Shape, values: [T], place: Siz
   expect magma.unpack<T>(bytes) fails magma.Refusal(_)
 }
 
+// It has one to three planes, of any size from nothing up to a few blocks.
+fn draw_shallow_shape(edit rng: Rng) -> Shape {
+  Shape { nx, ny, .. } = draw_large_shape(edit rng, 0)
+  Shape {
+    nx: if rng.chance(0.15) { 0 } else { nx },
+    ny: ny.ceil_div(1 << rng.below(6)),
+    nz: 1 + rng.below(3),
+  }
+}
+
 test "a type is only ever asked for values that were saved" (seed: u64) {
   set_time_limit(120s)
   var rng = random.new(seed)
-  shapes = List.filled_by(1 + rng.below(3), _ => {
-    nx = rng.below(1 << rng.below(13))
-    ny = 1 + rng.below(1 + ((50_000 / max(nx, 1)) >> rng.below(8)))
-    Shape { nx, ny, nz: 1 + rng.below(3) }
-  })
-
+  shapes = List.filled_by(1 + rng.below(3), _ => draw_shallow_shape(edit rng))
   halves = List.filled_by(shapes.map(shape => shape.size()).max() else 0, _ => rng.next() >> 32)
   (portion, place) = (100 + rng.below(1 << rng.below(18)), rng.below(1 << 30))
   if rng.chance(0.5) {

@@ -1,4 +1,9 @@
 import magma { Planes, Request, Shape, ValueType, WidthRefusal, select, select_packed }
+import random
+import streams
+import ./helpers/drawing {
+  answer_words, draw_fields, draw_planes, has_nan, saved_in_portions, type_of,
+}
 import ./helpers/forging { forged, header_payload, payloads_of, zero_blocks }
 import ./helpers/samples {
   melt_shape, old_zeros, pressure_shape, spare_shape, step_7, step_7_header, temperature_shape,
@@ -162,4 +167,32 @@ test "a vast grid that's cut short is refused, even if all of it was requested" 
 
   // These come to more than an Int can count.
   expect select_packed(bytes, List.filled(200, vast)) fails :too_large(_)
+}
+
+test "the planes asked for have the bits that were saved, whatever else is asked for" (seed: u64) {
+  set_time_limit(120s)
+  var rng = random.new(seed), requests = List<Request>(), expected = List<[u64]>()
+  fields = draw_fields(edit rng)
+  bytes = saved_in_portions(edit rng, fields)
+  for _ in 0..rng.below(7) {
+    field = fields[rng.below(fields.size)]
+    (name, shape) = (field.info.name, field.info.shape)
+    planes = draw_planes(edit rng, shape)
+    words = field.words[planes.start * shape.nx * shape.ny..planes.end * shape.nx * shape.ny]
+    is_float = rng.chance(0.6)
+    request = Request { name, shape, value_type: type_of(field, is_float), planes }
+    if is_float and has_nan(words) {
+      expect magma.select_packed(bytes, requests + [request]) fails :nan_would_change
+    } else {
+      requests.push(request)
+      expected.push(words)
+    }
+  }
+
+  var at: Size = 0
+  limit = expected.sum(words => words.size)
+  var selection = magma.select(() => streams.next_from(bytes, edit at), requests, limit)
+  for index, request in requests {
+    expect answer_words(edit selection, index, request.value_type) == expected[index]
+  }
 }
