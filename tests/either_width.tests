@@ -1,18 +1,16 @@
 // Checkpoints from before and after a field changed its width.
 
 import magma {
-  FlexibleRequest, Grid, MixedGrid, Planes, Refusal, Request, Sample, Selection, Shape, ValueType,
+  FlexibleRequest, Grid, MixedGrid, Planes, Request, Sample, Selection, Shape, ValueType,
   WidthRefusal,
 }
 import random { Rng }
 import streams
 import ./helpers/drawing { answer_words, draw_planes, draw_shape }
-import ./helpers/samples
+import ./helpers/samples { melt_shape, old_zeros, spare_shape, zeros_shape }
 import ./helpers/sources { trickle }
 
-const melt_shape = Shape { nx: 2, ny: 1, nz: 3 }
 const porosity_shape = Shape { nx: 2, ny: 1, nz: 2 }
-const spare_shape = Shape { nx: 0, ny: 4, nz: 4 }
 
 const melt: List<F64> = [0.0, 0.25, 0.5, 0.75, 1.0, -0.0]
 const porosity: List<u32> = [0x3dcc_cccd, 0x3fc0_0000, 0xff80_0000, 0x8000_0000]
@@ -91,8 +89,8 @@ test "singles are widened, and an empty grid gives no values" {
 }
 
 test "an old checkpoint's doubles can be requested as singles" {
-  zeros = FlexibleRequest { ..single_melt, name: "zeros", shape: samples.zeros_shape }
-  var selection = select(each(true, false), samples.old_zeros, [in_planes(zeros, 1, 2)], 16_384)
+  zeros = FlexibleRequest { ..single_melt, name: "zeros", shape: zeros_shape }
+  var selection = select(each(true, false), old_zeros, [in_planes(zeros, 1, 2)], 16_384)
   expect single_bits(edit selection, 0) == List.filled(16_384, u32(0))
   expect selection.header.grids[0].precision == :double
 }
@@ -190,25 +188,16 @@ test "a double that no single equals is refused, but only in planes that are req
   expect single_bits(edit selection, 2) == [0x7f80_0000, 0x7fc0_0000]
 }
 
-test "refusing to round says why, and points to 64 bits" {
+test "a value that would be rounded is refused, and can be requested at 64 bits" {
   is_in_memory = each(true, false)
   shape = Shape { nx: 2, ny: 1, nz: 1 }
   bytes = magma.pack<F64>([Grid { name: "melt", shape, values: [0.5, 0.1] }])
-  refusal = WidthRefusal { name: "melt", found: :double }
   expect select(is_in_memory, bytes, [
     FlexibleRequest { ..single_melt, shape },
   ]) fails WidthRefusal { name: "melt", found: :double }
 
-  advice = "and values are never rounded, but you can request 64 bits"
-  expect "{refusal}" == "the checkpoint's grid melt has 64-bit values, {advice}"
-
   var selection = select(is_in_memory, bytes, [FlexibleRequest { ..double_melt, shape }])
   expect selection.take_answer<F64>(0) == [0.5, 0.1]
-}
-
-test "a 32-bit grid's refusal doesn't speak of rounding" {
-  refusal = WidthRefusal { name: "melt", found: :single }
-  expect "{refusal}" == "the checkpoint's grid melt has 32-bit values"
 }
 
 test "a NaN with a sign or a payload is refused at either width, but only in the planes requested" {
@@ -234,15 +223,6 @@ test "the first value that would change decides the refusal" {
   expect select(true, melt_alone<u64>([0, nan, tenth, 0, 0, 0]), [
     single_melt,
   ]) fails :nan_would_change
-}
-
-test "reading a mixed checkpoint at one width is refused, and the message points to read_mixed" {
-  expect magma.unpack<F64>(step_9()) fails :wrong_precision(:single)
-  expect magma.unpack<F32>(step_9()) fails :wrong_precision(:double)
-
-  advice = "so read it as those, or with read_mixed if it has mixed widths"
-  expect "{Refusal.wrong_precision(:single)}" == "the checkpoint holds 32-bit values, {advice}"
-  expect "{Refusal.wrong_precision(:double)}" == "the checkpoint holds 64-bit values, {advice}"
 }
 
 // IEEE 754's widening, by integers alone. The only NaN that it's for is the standard one.

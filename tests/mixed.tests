@@ -148,6 +148,11 @@ test "the calls that read at one width refuse a mixed checkpoint, before they ha
   check_one_width_calls_refuse<u32>(step_7())
 }
 
+test "reading a mixed checkpoint at one width is refused for the other width" {
+  expect magma.unpack<F64>(step_7()) fails :wrong_precision(:single)
+  expect magma.unpack<F32>(step_7()) fails :wrong_precision(:double)
+}
+
 fn melt_as_bits(grid: magma.MixedGridInfo) -> magma.Form {
   if grid.name == "melt" { :bits } else { :floats }
 }

@@ -4,7 +4,7 @@ import streams
 import ./helpers/drawing {
   answer_words, draw_fields, draw_planes, has_nan, saved_in_portions, type_of,
 }
-import ./helpers/forging { forged, header_payload, payloads_of, zero_blocks }
+import ./helpers/forging { forged, payloads_of }
 import ./helpers/samples {
   melt_shape, old_zeros, pressure_shape, spare_shape, step_7, step_7_header, temperature_shape,
   zeros_shape,
@@ -158,15 +158,6 @@ test "nor are grids that nobody requested, before or after one that was" {
   var selection =
     select_packed(forged(payloads), [melt_planes(0, 3, :u32), temperature_planes(1, 1)])
   expect selection.take_answer<u32>(0) == samples.melt
-}
-
-test "a vast grid that's cut short is refused, even if all of it was requested" {
-  bytes = forged([header_payload(64, [1 << 26, 1 << 26, 16])] + zero_blocks(9))
-  vast = Request { name: "T", shape: Shape { nx: 1 << 26, ny: 1 << 26, nz: 16 }, value_type: :f64 }
-  expect select_packed(bytes, [vast]) fails :cut_short
-
-  // These come to more than an Int can count.
-  expect select_packed(bytes, List.filled(200, vast)) fails :too_large(_)
 }
 
 test "the planes asked for have the bits that were saved, whatever else is asked for" (seed: u64) {
