@@ -6,6 +6,7 @@
 import io
 import magma { Grid, GridInfo, Header, Sample, Shape }
 import splitmix
+import ./fields { smooth }
 
 const portion = 4096
 
@@ -41,14 +42,6 @@ fn read_shape(nx: Str, ny: Str, nz: Str) -> Shape? {
 }
 
 fn read_side(text: Str) -> Size? { Size.of(try text.to_int()) }
-
-// A hot body under a geothermal gradient, in kelvins.
-fn smooth(shape: Shape, i: Int) -> F64 {
-  x = F64(i % shape.nx) / F64(shape.nx) - 0.45
-  y = F64(i / shape.nx % shape.ny) / F64(shape.ny) - 0.55
-  z = F64(i / shape.plane_size()) / F64(shape.nz) - 0.6
-  700.0 + 250.0 * z + 700.0 / (1.0 + 20.0 * (x * x + y * y + z * z))
-}
 
 fn noise(i: Int) -> u64 { splitmix.mix(u64(i)) }
 

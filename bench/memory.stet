@@ -1,10 +1,9 @@
-// Prints the working memory of one call, in bytes: how far it raises the program's peak, less the
-// grid or the bytes that it returns. A peak never falls, so each call needs a run of its own.
+// Measures one call on a checkpoint of one grid, whose field has noise and zeros.
 
 import io
 import magma { Grid, GridInfo, Header, Planes, Refusal, Request, Sample, Shape }
 import splitmix
-import unix
+import ./measuring { Arguments, Reading, report_since }
 
 // The first three save a field, and the next four read what one of those left in the file.
 // `select` asks for the last plane. `write_cut` leaves the start of a grid of zeros, for
@@ -21,20 +20,16 @@ fn Field.word_at(self, i: Size) -> u64 {
 }
 
 fn main() -> u8 {
-  args = Env.args()
-  [name, file, ..] = args else return usage()
-  call = Call.from_name("{name}") else return usage()
-  numbers = args[2..].filter_map(arg => Size.of(try arg.to_int()))
+  Arguments { call: name, path, numbers } = Arguments.read() else return usage()
+  call = Call.from_name(name) else return usage()
   [bits, nx, ny, nz, portion, period, start, end] = numbers else return usage()
   (shape, field) = (Shape { nx, ny, nz }, Field { period, start, end })
-  path: Path = "{file}"
-  used = match bits {
+  match bits {
     32 => measure<F32>(call, shape, field, portion, path)
     64 => measure<F64>(call, shape, field, portion, path)
     else => return usage()
   }
 
-  Console.print("{used}")
   0
 }
 
@@ -42,7 +37,7 @@ fn usage() -> u8 {
   io.report(2, "usage: memory CALL FILE BITS NX NY NZ PORTION PERIOD START END")
 }
 
-fn measure<T: Sample>(call: Call, shape: Shape, field: Field, portion: Size, path: Path) -> Int {
+fn measure<T: Sample>(call: Call, shape: Shape, field: Field, portion: Size, path: Path) {
   match call {
     :write | :pack | :write_with => measure_saving<T>(call, shape, field, portion, path)
     :read | :unpack | :read_with => measure_restoring<T>(call, shape, portion, path)
@@ -52,21 +47,15 @@ fn measure<T: Sample>(call: Call, shape: Shape, field: Field, portion: Size, pat
   }
 }
 
-fn measure_saving<T: Sample>(
-  call: Call,
-  shape: Shape,
-  field: Field,
-  portion: Size,
-  path: Path,
-) -> Int {
+fn measure_saving<T: Sample>(call: Call, shape: Shape, field: Field, portion: Size, path: Path) {
   values = List.filled_by(shape.size(), i => T.from_word(field.word_at(i)))
   grids = [Grid { name: "T", shape, values }]
-  before = peak()
+  before = Reading.now()
   if call == :pack {
     bytes = magma.pack(grids)
-    used = peak() - before - bytes.size
+    report_since(before, bytes.size)
     io.save(path, bytes)
-    return used
+    return
   }
 
   io.save_with(path, durable: false, add => if call == :write {
@@ -76,14 +65,14 @@ fn measure_saving<T: Sample>(
     magma.write_with<T>(header, add, put => for part in values.chunks(portion) { put(part) })
   })
 
-  peak() - before
+  report_since(before)
 }
 
-fn measure_restoring<T: Sample>(call: Call, shape: Shape, portion: Size, path: Path) -> Int {
+fn measure_restoring<T: Sample>(call: Call, shape: Shape, portion: Size, path: Path) {
   var file = io.reader(path)
   var values = List.filled(if call == :read_with { portion } else { 0 }, T.from_word(1 << 32))
   bytes = if call == :unpack { io.read(path) } else { List<u8>() }
-  before = peak()
+  before = Reading.now()
   if call == :read_with {
     magma.read_with<T>(
       () => file.next(),
@@ -92,14 +81,14 @@ fn measure_restoring<T: Sample>(call: Call, shape: Shape, portion: Size, path: P
       },
     )
 
-    return peak() - before
+    return report_since(before)
   }
 
   _ = if call == :read { magma.read<T>(() => file.next()) } else { magma.unpack<T>(bytes) }
-  peak() - before - shape.size() * T.precision.bits / 8
+  report_since(before, shape.size() * T.precision.bits / 8)
 }
 
-fn measure_selecting(shape: Shape, precision: magma.Precision, path: Path) -> Int {
+fn measure_selecting(shape: Shape, precision: magma.Precision, path: Path) {
   request = Request {
     name: "T",
     shape,
@@ -108,35 +97,31 @@ fn measure_selecting(shape: Shape, precision: magma.Precision, path: Path) -> In
   }
 
   var file = io.reader(path)
-  before = peak()
+  before = Reading.now()
   _ = magma.select(() => file.next(), [request])
-  peak() - before - shape.plane_size() * precision.bits / 8
+  report_since(before, shape.plane_size() * precision.bits / 8)
 }
 
 // The large state makes the file as long as a whole checkpoint of such a grid could be.
-fn write_cut(shape: Shape, count: Size, path: Path) -> Int {
+fn write_cut(shape: Shape, count: Size, path: Path) {
   header = Header { grids: [GridInfo { name: "T", shape }], state: List.filled(900_000, u8(7)) }
   var bytes = List<u8>()
+  before = Reading.now()
   magma.write_with<F64>(
     header,
     more => bytes.extend(more),
     put => put(List.filled(count, 0.0)),
   ) catch :too_few_values {}
+  report_since(before, bytes.size)
   io.save(path, bytes)
-  0
 }
 
-fn measure_refusal(path: Path) -> Int {
+fn measure_refusal(path: Path) {
   var file = io.reader(path)
-  before = peak()
+  before = Reading.now()
   _ = magma.read<F64>(() => file.next()) catch Refusal(:cut_short | :bad_checksum(_)) {
-    return peak() - before
+    return report_since(before)
   }
 
   fail NotRefused {}
-}
-
-fn peak() -> Int {
-  :ok(_, _, bytes) = Process.resource_usage() else panic("a process can see its own usage")
-  bytes
 }

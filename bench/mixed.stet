@@ -1,10 +1,11 @@
-// Prints the working memory in bytes, and the time in milliseconds, of one call on a checkpoint
-// whose grids are 64-bit and 32-bit by turns. Like memory.stet, it leaves out what the call
-// returns.
+// Measures one call on a checkpoint whose grids are 64-bit and 32-bit by turns.
 
 import io
-import magma { FlexibleRequest, MixedGrid, MixedGridInfo, MixedHeader, Planes, Request, Shape }
-import unix
+import magma {
+  FlexibleRequest, MixedGrid, MixedGridInfo, MixedHeader, Planes, Request, Shape, ValueType,
+}
+import ./fields
+import ./measuring { Arguments, Reading, report_since }
 
 // The first three save the file, and the others read it. `select` takes three numbers for each
 // request: a grid, and the start and the end of its planes. `convert` does too, and asks for the
@@ -13,23 +14,9 @@ type Call = write | write_with | write_widened | read | read_with | list | selec
 
 data WrongValues {}
 
-data Reading { peak: Int, time: MonotonicTime }
-
-fn Reading.now() -> Reading {
-  :ok(_, _, peak) = Process.resource_usage() else panic("a process can see its own usage")
-  Reading { peak, time: Clock.monotonic() }
-}
-
-fn report_since(before: Reading, returned_bytes: Int = 0) {
-  now = Reading.now()
-  Console.print("{now.peak - before.peak - returned_bytes} {(now.time - before.time).ms()}")
-}
-
 fn main() -> u8 {
-  args = Env.args()
-  [name, file, ..] = args else return usage()
-  call = Call.from_name("{name}") else return usage()
-  numbers = args[2..].filter_map(arg => Size.of(try arg.to_int()))
+  Arguments { call: name, path, numbers } = Arguments.read() else return usage()
+  call = Call.from_name(name) else return usage()
   [count, nx, ny, nz, ..] = numbers else return usage()
   shape = Shape { nx, ny, nz }
   grids = List.filled_by(count, i => MixedGridInfo {
@@ -38,7 +25,6 @@ fn main() -> u8 {
     precision: if i % 2 == 0 { :double } else { :single },
   })
 
-  path: Path = "{file}"
   match call {
     :write => write(path, shape, grids)
     :write_with => write_with(path, shape, grids)
@@ -46,8 +32,7 @@ fn main() -> u8 {
     :read => read(path, grids)
     :read_with => read_with(path, shape, grids)
     :list => list(path, grids)
-    :select => select(path, shape, grids, numbers[4..])
-    :convert => convert(path, shape, grids, numbers[4..])
+    :select | :convert => select(path, shape, grids, numbers[4..], call == :convert)
   }
 
   0
@@ -57,14 +42,10 @@ fn usage() -> u8 {
   io.report(2, "usage: mixed CALL FILE GRIDS NX NY NZ [GRID START END]...")
 }
 
-// Some planes of a hot body under a geothermal gradient. Each grid's is hotter than the last.
+// Some planes of a grid's field. Each grid's is hotter than the last.
 fn smooth(shape: Shape, grid: Int, planes: Planes) -> List<F64> {
-  List.filled_by((planes.end - planes.start) * shape.plane_size(), i => {
-    x = F64(i % shape.nx) / F64(shape.nx) - 0.45
-    y = F64(i / shape.nx % shape.ny) / F64(shape.ny) - 0.55
-    z = F64(planes.start + i / shape.plane_size()) / F64(shape.nz) - 0.6
-    700.0 + 250.0 * z + F64(700 + grid) / (1.0 + 20.0 * (x * x + y * y + z * z))
-  })
+  (start, end) = (planes.start * shape.plane_size(), planes.end * shape.plane_size())
+  List.filled_by(end - start, i => fields.smooth(shape, start + i, grid))
 }
 
 // Here all the grids have the first one's field.
@@ -149,24 +130,38 @@ fn list(path: Path, grids: [MixedGridInfo]) {
   }
 }
 
-fn select(path: Path, shape: Shape, grids: [MixedGridInfo], numbers: [Size]) {
+fn select(path: Path, shape: Shape, grids: [MixedGridInfo], numbers: [Size], is_converted: Bool) {
   wanted = numbers.chunks(3).map(three => (three[0], Planes { start: three[1], end: three[2] }))
-  requests = wanted.map(((i, planes)) => Request {
-    name: grids[i].name,
-    shape,
-    value_type: if grids[i].precision == :double { :f64 } else { :f32 },
-    planes,
+  requests = wanted.map(((i, planes)) => {
+    precision = if is_converted { grids[i].precision.other() } else { grids[i].precision }
+    value_type: ValueType = if precision == :double { :f64 } else { :f32 }
+    Request { name: grids[i].name, shape, value_type, planes }
   })
 
+  flexible = requests.map(at_either_width)
   var file = io.reader(path)
   before = Reading.now()
-  var selection = magma.select(() => file.next(), requests)
-  bits = wanted.sum(((i, planes)) => (planes.end - planes.start) * grids[i].precision.bits)
+  var selection = if is_converted {
+    magma.select_flexible(() => file.next(), flexible)
+  } else {
+    magma.select(() => file.next(), requests)
+  }
+
+  var bits = 0
+  for index, (_, planes) in wanted {
+    bits += (planes.end - planes.start) * requests[index].value_type.precision.bits
+  }
+
   report_since(before, bits / 8 * shape.plane_size())
 
   for index, (i, planes) in wanted {
-    expected = smooth(shape, i, planes)
-    is_right = match grids[i].precision {
+    expected = if is_converted {
+      smooth(shape, 0, planes).map(value => F64(F32(value)))
+    } else {
+      smooth(shape, i, planes)
+    }
+
+    is_right = match requests[index].value_type.precision {
       :double => selection.take_answer<F64>(index) == expected
       :single => selection.take_answer<F32>(index) == expected.map(F32)
     }
@@ -175,29 +170,7 @@ fn select(path: Path, shape: Shape, grids: [MixedGridInfo], numbers: [Size]) {
   }
 }
 
-fn convert(path: Path, shape: Shape, grids: [MixedGridInfo], numbers: [Size]) {
-  wanted = numbers.chunks(3).map(three => (three[0], Planes { start: three[1], end: three[2] }))
-  requests = wanted.map(((i, planes)) => FlexibleRequest {
-    name: grids[i].name,
-    shape,
-    value_type: if grids[i].precision == :double { :f32 } else { :f64 },
-    planes,
-    either_width: true,
-  })
-
-  var file = io.reader(path)
-  before = Reading.now()
-  var selection = magma.select_flexible(() => file.next(), requests)
-  bits = wanted.sum(((i, planes)) => (planes.end - planes.start) * grids[i].precision.other().bits)
-  report_since(before, bits / 8 * shape.plane_size())
-
-  for index, (i, planes) in wanted {
-    expected = smooth(shape, 0, planes).map(F32)
-    is_right = match grids[i].precision {
-      :double => selection.take_answer<F32>(index) == expected
-      :single => selection.take_answer<F64>(index) == expected.map(F64)
-    }
-
-    if not is_right { fail WrongValues {} }
-  }
+fn at_either_width(request: Request) -> FlexibleRequest {
+  Request { name, shape, value_type, planes } = request
+  FlexibleRequest { name, shape, value_type, planes, either_width: true }
 }

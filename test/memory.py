@@ -4,48 +4,41 @@
 import math
 import os
 import random
-import subprocess
-import tempfile
 
-MB = 1 << 20
+from support.measuring import MB, built
 
 # A field is a period, and the start and the end of the noise in it. This fills the most buffers.
 NOISE = (1, 0, 1)
 
 
-def working_memory(call, shape, portion=0, field=NOISE, bits=64):
-    # A child's peak starts at its parent's, so a small shell stands between it and Python.
-    numbers = map(str, [bits, *shape, portion, *field])
-    command = ["sh", "-c", '"$@"; exit $?', "sh", program, call, file, *numbers]
-    used = int(subprocess.run(command, check=True, stdout=subprocess.PIPE).stdout)
-    print(call, bits, shape, portion, field, f"{used / MB:.1f} MB", flush=True)
-    return used
+def measure(call, shape, portion=0, field=NOISE, bits=64):
+    return bench.working_memory(call, bits, *shape, portion, *field)
 
 
 def check_refusals():
     """A grid of 4 GB that's cut or damaged costs at most four times its sound part."""
     shape, sound = (1024, 1024, 512), 400 * 16_384
-    working_memory("write_cut", shape, sound)
-    assert os.path.getsize(file) == 910_044
-    assert working_memory("read_cut", shape) < 4 * 8 * sound
-    with open(file, "ab") as damaged:
+    measure("write_cut", shape, sound)
+    assert os.path.getsize(bench.file) == 910_044
+    assert measure("read_cut", shape) < 4 * 8 * sound
+    with open(bench.file, "ab") as damaged:
         damaged.write(bytes(MB))
-    assert working_memory("read_cut", shape) < 4 * 8 * sound
+    assert measure("read_cut", shape) < 4 * 8 * sound
 
 
 def check_buffers(shape, buffers):
     """Every call stays within its buffers, and a plane more if the grid is passed in portions."""
     plane, grid = shape[0] * shape[1], math.prod(shape)
-    assert working_memory("write", shape) < buffers
+    assert measure("write", shape) < buffers
 
     # The list that these return ends in a huge page that's only partly used, and may start in one.
     for call in ["pack", "read", "unpack"]:
-        assert working_memory(call, shape) < buffers + 3 * MB
+        assert measure(call, shape) < buffers + 3 * MB
 
     for call in ["write_with", "read_with"]:
-        assert working_memory(call, shape, grid) < buffers
+        assert measure(call, shape, grid) < buffers
         for portion in [4096, plane, 3 * plane + 1]:
-            assert working_memory(call, shape, portion) < buffers + 8 * plane
+            assert measure(call, shape, portion) < buffers + 8 * plane
 
 
 def between(low, high):
@@ -61,9 +54,9 @@ def check_drawn_grids():
         period = between(100_000, math.prod(shape))
         field = (period, *sorted(draws.sample(range(period), 2)))
         bits = draws.choice([32, 64])
-        assert working_memory("write", shape, field=field, bits=bits) < 5 * MB
+        assert measure("write", shape, field=field, bits=bits) < 5 * MB
         for call in ["pack", "read", "unpack"]:
-            assert working_memory(call, shape, field=field, bits=bits) < 9 * MB
+            assert measure(call, shape, field=field, bits=bits) < 9 * MB
 
 
 def check_drawn_rows():
@@ -71,8 +64,8 @@ def check_drawn_rows():
     for _ in range(15):
         nx, ny = between(1000, 40_000), between(2, 100)
         shape = (nx, ny, 2 + 5_000_000 // (nx * ny))
-        assert working_memory("write", shape) < 6 * MB
-        assert working_memory("read", shape) < 9 * MB
+        assert measure("write", shape) < 6 * MB
+        assert measure("read", shape) < 9 * MB
 
 
 def check_deep_noise():
@@ -80,8 +73,8 @@ def check_deep_noise():
     used = {}
     for depth in [256, 1400]:
         shape = (4096, 32, depth)
-        working_memory("write", shape)
-        used[depth] = working_memory("read_with", shape, 4096 * 32), working_memory("select", shape)
+        measure("write", shape)
+        used[depth] = measure("read_with", shape, 4096 * 32), measure("select", shape)
 
     assert used[1400][0] < 9_000_000 and used[1400][1] < 10_000_000
     assert all(deep < shallow + MB for shallow, deep in zip(used[256], used[1400]))
@@ -95,16 +88,13 @@ def check_drawn_depths():
         ny = between(100_000, 300_000) // nx
         bits, depth = draws.choice([32, 64]), 3_000_000 // (nx * ny)
         calls = ["write_with", "read_with", "select"]
-        shallow = [working_memory(call, (nx, ny, depth), nx * ny, bits=bits) for call in calls]
+        shallow = [measure(call, (nx, ny, depth), nx * ny, bits=bits) for call in calls]
         for call, used in zip(calls, shallow):
-            assert working_memory(call, (nx, ny, 20 * depth), nx * ny, bits=bits) < used + MB
+            assert measure(call, (nx, ny, 20 * depth), nx * ny, bits=bits) < used + MB
 
 
 draws = random.Random(1)
-os.environ["STET_CORES"] = "4"
-with tempfile.TemporaryDirectory() as folder:
-    program, file = f"{folder}/memory", f"{folder}/checkpoint"
-    subprocess.run(["stet", "build", "bench/memory.stet", "-o", program], check=True)
+with built("bench/memory.stet") as bench:
     check_refusals()
     check_drawn_grids()
     check_drawn_rows()
@@ -118,7 +108,7 @@ with tempfile.TemporaryDirectory() as folder:
     check_buffers((4096, 64, 70), 9 * MB)  # These are the longest rows that each core copies.
 
     # A dike of magma runs through the middle of each plane, and the rock around it is uniform.
-    assert working_memory("pack", (1000, 1000, 20), field=(1_000_000, 450_000, 550_000)) < 9 * MB
+    assert measure("pack", (1000, 1000, 20), field=(1_000_000, 450_000, 550_000)) < 9 * MB
 
     # The rooms that this grid outgrows are small enough for the allocator to keep them.
     check_buffers((272, 272, 200), 4.5 * MB)
