@@ -22,6 +22,7 @@ import ./codec/refusal
 import ./codec/requesting { AnyRequest, Pending }
 import ./codec/sample
 import ./codec/shape
+import ./codec/sweep
 import ./codec/typed { Restored }
 import ./codec/writer { Writer }
 

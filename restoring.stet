@@ -25,10 +25,16 @@ inline fn read_grids<G: AnyGridInfo, V: Owned, E>(
   max_values: Size,
   next_grid: fn(edit Reader, G, fn() -> List<u8>? fails E) -> V fails E | Refusal,
 ) -> HeldGrids<V> fails E | Refusal {
+  proved require reader.is_between_grids()
+  claim if succeeds and old reader.input.input.whole is some(bytes) {
+    frames.sound_end(bytes, 1 + sweep.block_count(old reader.contents.grids)) == bytes.size
+  }
+
   check_limit(listed.map(grid => grid.grid_shape().size()), max_values)
   var grids = HeldGrids<V>()
   for grid in listed {
     invariant reader.is_between_grids() and reader.input.input.whole == old reader.input.input.whole
+    invariant reader.contents == old reader.contents
 
     values = next_grid(edit reader, grid, source)
     grids[grid.grid_name()] = HeldGrid { shape: grid.grid_shape(), values }
