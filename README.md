@@ -30,6 +30,12 @@ fn main() {
 }
 ```
 
+It prints:
+
+```text
+step 120: true
+```
+
 | Calls | What they do |
 |-|-|
 | `write`, `read` | Send whole grids to a sink, and restore them from a source. `read` returns everything or nothing. |
@@ -79,6 +85,14 @@ fn main() {
 }
 ```
 
+It prints:
+
+```text
+temperature: 64 x 64 x 32, 64-bit
+melt: 64 x 64 x 32, 32-bit
+step 120: true
+```
+
 | Streamed | In memory | What they do |
 |-|-|-|
 | `write_mixed` | `pack_mixed` | Save whole grids, each as `:f64`, `:f32`, `:u64` or `:u32`. |
@@ -118,6 +132,14 @@ fn main() {
   after = restart()
   Console.print("the same: {before == melt and after == melt}")
 }
+```
+
+It prints:
+
+```text
+saved as 64-bit
+saved as 32-bit
+the same: true
 ```
 
 **Nothing is rounded.** Any 32-bit number can be requested as a 64-bit float, and any that was widened can be requested back. But if the planes that you request as `:f32` have a value that no 32-bit float equals, such as the 64-bit 0.1, the selection fails with a `WidthRefusal`. To round those, request `:f64` and convert them yourself. A NaN with a sign or a payload is refused as a float of either width. A request for bit patterns, or one without `either_width`, needs the grid's own width.

@@ -6,10 +6,13 @@
 
 import pathlib
 import subprocess
+import sys
 import tempfile
 
+sys.path.insert(0, "test")
+from support.examples import examples
+
 package = pathlib.Path.cwd()
-blocks = (package / "README.md").read_text().split("```stet\n")[1:]
 
 with tempfile.TemporaryDirectory() as folder:
     def run(*command):
@@ -20,10 +23,7 @@ with tempfile.TemporaryDirectory() as folder:
     settings = pathlib.Path(folder, "package.stet")
     limits = settings.read_text().replace("  may run", "  may edit run.magma\n  may run")
     settings.write_text(limits)
-    listed = "temperature: 64 x 64 x 32, 64-bit\nmelt: 64 x 64 x 32, 32-bit\n"
-    restarted = "saved as 64-bit\nsaved as 32-bit\nthe same: true\n"
-    outputs = ["step 120: true\n", listed + "step 120: true\n", restarted]
-    for block, output in zip(blocks, outputs, strict=True):
-        pathlib.Path(folder, "src/main.stet").write_text(block.split("```")[0])
+    for program, output in examples():
+        pathlib.Path(folder, "src/main.stet").write_text(program)
         run("stet", "build", "-o", "example")
         assert run("./example").stdout == output
