@@ -6,7 +6,8 @@ import re
 
 def examples():
     """Returns each Stet program, with the output that the next block shows."""
-    blocks = re.findall(r"^```(\w+)\n(.*?)^```$", pathlib.Path("README.md").read_text(), re.M | re.S)
+    readme = pathlib.Path("README.md").read_text()
+    blocks = re.findall(r"^```(\w+)\n(.*?)^```$", readme, re.M | re.S)
     programs, outputs = blocks[::2], blocks[1::2]
     assert programs and [kind for kind, _ in blocks] == ["stet", "text"] * len(programs)
     return [(program, output) for (_, program), (_, output) in zip(programs, outputs)]
