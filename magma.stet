@@ -53,28 +53,34 @@ pub fn Checkpoint.take_grid(edit self, name: Str, expected: Shape) -> List<T> fa
 //
 //     io.save_with(path, add => magma.write(grids, state, add))
 pub fn write<T: Sample, E>(grids: [Grid<T>], state: [u8], add: fn([u8]) fails E) fails E | Misuse {
-  claim if succeeds {
-    every grid in grids { grid.values.size == grid.shape.size() }
-  }
-
-  var writer = Writer.start(
-    grids.map(grid => checked_info(grid.name, grid.shape, T.precision, grid.values.size)),
-    state,
-    T.precision,
-    add,
-  )
-
+  var writer = Writer.start(checked_infos(grids), state, T.precision, add)
   for grid in grids { writer.put(grid.values, add) }
   writer.finish()
 }
 
-// What the header says of a grid that's being saved whole, with `count` values.
-fn checked_info(name: Str, dimensions: Shape, precision: Precision, count: Size) -> MixedGridInfo
-    fails Misuse {
-  claim succeeds == (count == dimensions.size())
+// A grid of either kind that's saved whole. `count` is how many values it was given.
+trait WholeGrid {
+  info(self) -> MixedGridInfo uses nothing
+  count(self) -> Size uses nothing
+}
 
-  if count != dimensions.size() { fail Misuse.wrong_size(name) }
-  MixedGridInfo { name, shape: dimensions, precision }
+Grid<T> is WholeGrid {
+  fn info(self) -> MixedGridInfo {
+    MixedGridInfo { name: @name, shape: @shape, precision: T.precision }
+  }
+
+  fn count(self) -> Size { @values.size }
+}
+
+// What the header says of these grids, unless one has the wrong number of values.
+fn checked_infos<G: WholeGrid>(grids: [G]) -> List<MixedGridInfo> fails Misuse {
+  claim succeeds == every grid in grids { grid.count() == grid.info().shape.size() }
+
+  grids.map(grid => {
+    info = grid.info()
+    if grid.count() != info.shape.size() { fail Misuse.wrong_size(info.name) }
+    info
+  })
 }
 
 // Reads a whole checkpoint, or refuses it. Constant grids shrink some 5,000 times, so for a file

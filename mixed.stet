@@ -11,6 +11,14 @@ pub trait Restorable = typed.Restorable
 // A grid to save, which has the width of its values even if there are none.
 pub data MixedGrid { name: Str, shape: Shape, values: Values }
 
+MixedGrid is WholeGrid {
+  fn info(self) -> MixedGridInfo {
+    MixedGridInfo { name: @name, shape: @shape, precision: @values.precision() }
+  }
+
+  fn count(self) -> Size { @values.size() }
+}
+
 // Like `write`, for grids of any types.
 //
 //     grids = [
@@ -20,19 +28,7 @@ pub data MixedGrid { name: Str, shape: Shape, values: Values }
 //     io.save_with(path, add => magma.write_mixed(grids, state, add))
 pub fn write_mixed<E>(grids: [MixedGrid], state: [u8], add: fn([u8]) fails E)
     fails E | Misuse | GridMisuse {
-  claim if succeeds {
-    every grid in grids { grid.values.size() == grid.shape.size() }
-  }
-
-  var writer = Writer.start(
-    grids.map(
-      grid => checked_info(grid.name, grid.shape, grid.values.precision(), grid.values.size())
-    ),
-    state,
-    :double,
-    add,
-  )
-
+  var writer = Writer.start(checked_infos(grids), state, :double, add)
   for grid in grids { writer.put_mixed(grid.values, add) }
   writer.finish()
 }
