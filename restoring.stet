@@ -33,6 +33,7 @@ inline fn read_grids<G: AnyGridInfo, V: Owned, E>(
   check_limit(listed.map(grid => grid.grid_shape().size()), max_values)
   var grids = HeldGrids<V>()
   for grid in listed {
+    // Each call reads one whole grid, and leaves the reader in the same checkpoint.
     invariant reader.is_between_grids() and reader.input.input.whole == old reader.input.input.whole
     invariant reader.contents == old reader.contents
 

@@ -78,6 +78,7 @@ fn select_all<R: AnyRequest, E>(
   var answers = Map<Size, Restored?>()
   answers.reserve(requests.size)
   for grid in contents.grids {
+    // Each grid is read to its end, however few of its planes are wanted.
     invariant reader.is_between_grids() and reader.input.input.whole == whole
 
     var wanted = pending.take_for(grid.name)
