@@ -1,6 +1,5 @@
 // Files that pass their checksums, and were made to do harm.
 
-import arrays
 import magma { Grid, Refusal, Request, Shape, pack, read_with, select_packed, unpack }
 import streams
 import ./helpers/forging { forged, header_payload, payloads_of, zero_blocks }
@@ -54,7 +53,7 @@ test "nor can edits to a block that's long enough for the vector code" (edits: L
 }
 
 test "nor can any shape, over blocks that fit them all" (sides: [u16; 3], shifts: [u8; 3]) {
-  drawn = arrays.map([0, 1, 2], k => Int(sides[k] >> (shifts[k] % 16)))
+  drawn = List.filled_by(3, k => Int(sides[k] >> (shifts[k] % 16)))
   check_forgery([header_payload(32, drawn)] + zero_blocks(9))
 }
 

@@ -37,7 +37,7 @@ pub fn forged(payloads: [List<u8>]) -> List<u8> {
 pub fn as_version_1(bytes: [u8]) -> List<u8> { forged(payloads_of(bytes)) }
 
 // The payload of a header that has no state, and one grid named T.
-pub fn header_payload(bits: u8, sides: [Int; 3]) -> List<u8> {
+pub fn header_payload(bits: u8, sides: [Int]) -> List<u8> {
   var payload: List<u8> = [bits, 0, 1, 'T']
   for side in sides { leb128.put(edit payload, u64(side)) }
   payload
